@@ -1,0 +1,31 @@
+# Notes
+
+## Open questions
+The brief leaves these open. Each says what the app does today.
+
+- **Can she drive on the day of a show?** Yes, up to her daily limit. So shows on Monday and Tuesday have one day's driving between them, and each free day adds another.
+- **What if a cancellation leaves a journey that doesn't fit?** A hall can't be made to hold a show, so the cancellation stands, and her date book flags the journey. The same goes for a driving time that she corrects upward.
+- **Can a hall have two nights?** No. It has one night on each tour, which it can move.
+- **Where is she between shows, once the tour has begun?** The app can't know. For a late booking, it takes her to be at her last stop, setting off tomorrow.
+
+## Rules that always hold
+
+### Who may see and do what
+- Anyone can make an account and plan a tour, and is then that tour's **performer**. Only she can change its dates, limits, halls and driving times. She can book, move or cancel for any of its halls.
+- A **volunteer** joins a hall by the link that the performer sends them. They see who has which night, and can reserve, move or cancel for their own hall alone. No hall can move or cancel another's night.
+- Only the performer sees the halls' links, the volunteers' email addresses and the tour's history, which has the reasons for cancellations.
+- To anyone else, the site's staff included, a tour doesn't exist.
+
+### Bookings
+- A night has one show at most, and a hall has one night at most.
+- Every show is within the tour's dates, and none is on a night that she's keeping free.
+- A new show can be reached from the stop before it, and the stop after it can be reached from there, within her daily driving. Home is the first stop and the last. A journey with no driving time never counts as reachable.
+- She never has more shows in a row than her limit.
+- Of two halls that book at once, the second is checked against the first.
+- A booking or a move never leaves her with a new journey that doesn't fit. A move that's refused keeps the old night.
+- Nothing is booked for today or earlier, and a show whose night has passed is never moved or cancelled.
+
+## Other rules
+- She can perform on the day that she leaves home, but not on the day that she's due back.
+- A driving time is the same in both directions.
+- "Today" is by the time zone that the performer was in when she planned the tour.
