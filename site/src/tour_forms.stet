@@ -1,0 +1,62 @@
+// The forms for a tour's name, dates and limits.
+import editing { Draft }
+import locale
+import router
+import ../../share/wording
+import ../../src/tours { Details }
+import ./layout { Field, Shell }
+
+view NewTourScreen() at "/new-tour" in Shell {
+  var draft = Draft<Details>.blank()
+
+  <title>"Plan a tour"</title>
+  <h1>"Plan a tour"</h1>
+  <form
+    class="card tour-form"
+    edits={edit @draft}
+    key={1}
+    on.submit={
+      _ = await Server.tours.create(locale.zone_name() else "UTC", form)
+      router.push("/")
+    }
+  >
+    <TourFields details={edit @draft}/>
+    <footer><button class="primary">"Start the date book"</button></footer>
+  </form>
+}
+
+view TourFields(edit details: Draft<Details>) {
+  <Field label="Name of the show or tour" value={edit @details.title} required/>
+  <div class="pair">
+    <Field label="Leave home on" type="date" value={edit @details.leaves} required/>
+    <Field label="Back home on" type="date" value={edit @details.returns} required/>
+    <small class="muted">
+      "You can perform on the day you leave, but not on the day you're back."
+    </small>
+  </div>
+  <div class="pair">
+    <div>
+      <label>
+        "Most driving in a day"
+        <select value={edit @details.daily_minutes}>
+          for halves in 1..=24 {
+            <option value="{halves * 30}">{wording.duration(halves * 30)}</option>
+          }
+        </select>
+      </label>
+    </div>
+    <Field label="Most shows in a row" type="number" value={edit @details.shows_in_a_row} required/>
+    <small class="muted">
+      "The day of a show counts as a driving day, and so does every free day."
+    </small>
+  </div>
+  <div>
+    <label>
+      "Notes for the halls"
+      <textarea
+        value={edit @details.notes}
+        placeholder="What the show is, the space you need, and how to reach you"
+      ></textarea>
+    </label>
+  </div>
+}

@@ -1,0 +1,54 @@
+import test_tabs { css, open_tab }
+import server/scenarios
+import ./account { join_by_form, joined }
+import ./main { play }
+
+with scenarios
+
+// A scene starts on Monday 1 March.
+pub fn march(day: Int) -> Date { Date.of(2027, 3, day) else panic("March has no such day") }
+
+pub fn spring() -> Details {
+  Details {
+    title: "Spring",
+    leaves: march(8),
+    returns: march(18),
+    daily_minutes: 120,
+    shows_in_a_row: 2,
+  }
+}
+
+test "a performer joins and plans a tour" with test_tabs {
+  play(() => {
+    tab = open_tab("/")
+    join_by_form(tab, "mara")
+    tab.click("Plan a tour")
+    tab.type("Name of the show or tour", "Spring")
+    tab.type("Leave home on", "2027-03-08")
+    tab.type("Back home on", "2027-03-08")
+    tab.click("Start the date book")
+    expect tab.is_visible("Choose a day after you leave home.")
+
+    tab.type("Back home on", "2027-03-18")
+    tab.click("Start the date book")
+    tab.visit("/")
+    expect tab.texts(css(".ticket h3")) == ["Spring"]
+    expect tab.is_visible("Mon 8 Mar to Thu 18 Mar 2027")
+  })
+}
+
+test "a tour can't start in the past, by the performer's own clock, or last over a year" {
+  play(() => {
+    mara = joined("mara")
+    from_sunday = Details { ..spring(), leaves: Date { year: 2027, month: 2, day: 28 } }
+    expect mara.send(Server.tours.create("Europe/London", from_sunday)) fails e
+      and e.message == "That day has already passed."
+
+    // It's still Sunday in Hawaii.
+    _ = mara.send(Server.tours.create("Pacific/Honolulu", from_sunday))
+
+    endless = Details { ..spring(), returns: Date { year: 9999, month: 12, day: 31 } }
+    expect mara.send(Server.tours.create("UTC", endless)) fails e
+      and e.message == "A tour can last up to a year."
+  })
+}
