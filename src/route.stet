@@ -1,0 +1,73 @@
+// The performer's way from home, through her shows, and home again.
+import ./terms { Night, Place, Terms, home }
+
+// The hall that has each night. Being a Map, it can't hold two shows on one night.
+pub type Shows = Map<Night, Place>
+
+// Where she is on a night. Home is her stop on the night before she leaves, and on the night that
+// she's back.
+pub data Stop { night: Night, place: Place }
+
+pub data Journey { from: Stop, to: Stop }
+
+pub fn stop_before(tour: Terms, shows: Shows, night: Night) -> Stop {
+  var latest = Stop { night: tour.leaves - 1, place: home }
+  for other, hall in shows {
+    if latest.night < other < night { latest = Stop { night: other, place: hall } }
+  }
+
+  latest
+}
+
+pub fn stop_after(tour: Terms, shows: Shows, night: Night) -> Stop {
+  var earliest = Stop { night: tour.returns, place: home }
+  for other, hall in shows {
+    if night < other < earliest.night { earliest = Stop { night: other, place: hall } }
+  }
+
+  earliest
+}
+
+// The journey that she's on during a night with no show.
+pub fn journey_across(tour: Terms, shows: Shows, night: Night) -> Journey {
+  Journey { from: stop_before(tour, shows, night), to: stop_after(tour, shows, night) }
+}
+
+// Every journey of the tour, in order. With no shows, she has nowhere to go.
+pub fn journeys(tour: Terms, shows: Shows) -> List<Journey> {
+  if shows.is_empty() { return [] }
+  (shows.keys().sorted() + [tour.returns]).map(night => Journey {
+    from: stop_before(tour, shows, night),
+    to: Stop { night, place: shows.get(night) else home },
+  })
+}
+
+// She can drive on each free day, and on the day that she arrives.
+pub fn Journey.days(self) -> Int { @to.night - @from.night }
+
+pub fn Journey.minutes(self, tour: Terms) -> Int? {
+  if @from.place == @to.place { return 0 }
+  Int(try tour.drive(@from.place, @to.place))
+}
+
+pub fn Journey.allowance(self, tour: Terms) -> Int { @days() * tour.daily_minutes }
+
+pub fn Journey.fits(self, tour: Terms) -> Bool {
+  @minutes(tour) is some(minutes) and minutes <= @allowance(tour)
+}
+
+// How many shows in a row there are, if `night` has one.
+pub fn run_through(shows: Shows, night: Night) -> Int {
+  var first = night, last = night
+  while shows.has(first - 1) { first -= 1 }
+  while shows.has(last + 1) { last += 1 }
+  last - first + 1
+}
+
+pub fn night_of(shows: Shows, hall: Place) -> Night? {
+  for night, other in shows {
+    if other == hall { return night }
+  }
+
+  none
+}
