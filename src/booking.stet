@@ -1,0 +1,65 @@
+// Deciding whether a hall can have a night.
+import ./route { Journey, Shows, Stop }
+import ./terms { Night, Place, Terms }
+
+pub type Obstacle =
+  | outside_tour
+  | too_late
+  | already_played
+  | night_off
+  | taken(hall: Place)
+  | too_many_in_a_row(shows: Int)
+  | cannot_arrive(Journey)
+  | cannot_go_on(Journey)
+  | cannot_bypass(Journey)  // across the night that a move would leave empty
+
+// The journeys to a show and on from it.
+pub data Visit { arrival: Journey, onward: Journey }
+
+// Days that have gone by can't be spent on a journey that she didn't know about, so the arrival
+// starts no earlier than tomorrow.
+pub fn visit(tour: Terms, shows: Shows, hall: Place, night: Night, today: Night) -> Visit {
+  show = Stop { night, place: hall }
+  before = route.stop_before(tour, shows, night)
+  Visit {
+    arrival: Journey { from: Stop { ..before, night: max(before.night, today) }, to: show },
+    onward: Journey { from: show, to: route.stop_after(tour, shows, night) },
+  }
+}
+
+pub fn without(shows: Shows, hall: Place) -> Shows {
+  var others = copy shows
+  others.retain((_, other) => other != hall)
+  others
+}
+
+// Returns why the hall can't have the night, or none if it can. A hall that already has a night
+// would give that one up.
+pub fn obstacle(tour: Terms, shows: Shows, hall: Place, night: Night, today: Night) -> Obstacle? {
+  if not tour.leaves <= night < tour.returns { return :outside_tour }
+  if shows.get(night) is some(holder) { return :taken(holder) }
+  if night <= today { return :too_late }
+  if tour.nights_off.has(night) { return :night_off }
+
+  held = route.night_of(shows, hall)
+  if held is some(played) and played < today { return :already_played }
+
+  var proposed = without(shows, hall)
+  proposed[night] = hall
+  run = route.run_through(proposed, night)
+  if run > tour.shows_in_a_row { return :too_many_in_a_row(run) }
+
+  Visit { arrival, onward } = visit(tour, proposed, hall, night, today)
+  if not arrival.fits(tour) { return :cannot_arrive(arrival) }
+  if not onward.fits(tour) { return :cannot_go_on(onward) }
+
+  bypass = route.journey_across(tour, proposed, try held)
+  if bypass.fits(tour) { none } else { :cannot_bypass(bypass) }
+}
+
+// Gives the hall the night, in place of any that it had.
+pub fn reserve(tour: Terms, edit shows: Shows, hall: Place, night: Night, today: Night) {
+  if obstacle(tour, shows, hall, night, today) is some(found) { fail found }
+  shows = without(shows, hall)
+  shows[night] = hall
+}

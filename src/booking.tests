@@ -1,0 +1,90 @@
+import random
+import ./route { ash, birch, cove, dale, shows_of, valley }
+import ./terms { home }
+
+fn open_nights(shows: Shows, hall: Place, today: Night = 1) -> List<Night> {
+  List
+    .filled_by(25, night => night)
+    .filter(night => obstacle(valley(), shows, hall, night, today) is none)
+}
+
+test "in an empty book, a far hall leaves time for the drives from home and back" {
+  expect open_nights(Map(), ash) == [8, 9, 10, 11, 12, 13, 14, 15, 16, 17]
+  expect open_nights(Map(), cove) == [10, 11, 12, 13, 14, 15]
+}
+
+test "a show has to be reachable from the one before, and leave the next reachable" {
+  shows = shows_of([(12, ash)])
+  expect open_nights(shows, cove) == [15]
+  expect obstacle(valley(), shows, cove, 14, 1) is some(:cannot_arrive(_))
+  expect obstacle(valley(), shows, cove, 10, 1) is some(:cannot_go_on(_))
+}
+
+test "a show can't lengthen a run past the limit, from either end or the middle" {
+  expect open_nights(shows_of([(10, ash), (11, birch)]), dale) == [8, 13, 14, 15, 16, 17]
+  expect obstacle(valley(), shows_of([(10, ash), (12, birch)]), dale, 11, 1)
+    == :too_many_in_a_row(3)
+}
+
+test "days that have gone by don't count as travel days" {
+  expect open_nights(shows_of([(8, ash)]), cove, today: 11) == [14, 15]
+  expect open_nights(shows_of([(8, ash)]), dale, today: 15) == [16, 17]
+}
+
+test "a hall's own night doesn't stand in the way of its move" {
+  var shows = shows_of([(10, ash), (11, birch)])
+  reserve(valley(), edit shows, ash, 12, 1)
+  expect shows == shows_of([(11, birch), (12, ash)])
+}
+
+test "a hall can't move away if the halls on either side are too far apart" {
+  shows = shows_of([(9, ash), (10, birch), (11, cove)])
+  expect obstacle(valley(), shows, birch, 14, 1) is some(:cannot_bypass(_))
+}
+
+test "a show that has been played can't be moved" {
+  expect obstacle(valley(), shows_of([(9, ash)]), ash, 14, 10) == :already_played
+}
+
+// A slow model, which lives through the tour a day at a time.
+fn can_be_toured(tour: Terms, shows: Shows) -> Bool {
+  var place = home, driven = 0, run = 0
+  for day in tour.leaves..=tour.returns {
+    driven += tour.daily_minutes
+    run = if shows.has(day) { run + 1 } else { 0 }
+    if run > tour.shows_in_a_row { return false }
+    if not shows.has(day) and day != tour.returns { continue }
+
+    next = shows.get(day) else home
+    needed = tour.drive(place, next) else return false
+    if needed > driven { return false }
+    (place, driven) = (next, 0)
+  }
+
+  true
+}
+
+test "a night is given just when the whole tour could still be driven" (seed: u32) {
+  var rng = random.new(seed), shows = Map<Night, Place>()
+  var tour = Terms { leaves: 8, returns: 20, daily_minutes: 60, shows_in_a_row: 1 + rng.below(3) }
+  for from in 0..8 {
+    for to in 0..from {
+      if rng.below(10) > 0 { tour.set_drive(from, to, 30 + 30 * rng.below(5)) }
+    }
+  }
+
+  for _ in 0..60 {
+    (hall, night) = (1 + rng.below(7), 8 + rng.below(12))
+    var wanted = copy shows
+    wanted.retain((_, other) => other != hall)
+    wanted[night] = hall
+    expected = if not shows.has(night) and can_be_toured(tour, wanted) {
+      wanted
+    } else {
+      copy shows
+    }
+
+    reserve(tour, edit shows, hall, night, 1) catch _ {}
+    expect shows == expected
+  }
+}
