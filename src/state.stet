@@ -2,11 +2,12 @@
 // synced to a log on disk before the reply is sent.
 import time
 import tzdata
+import unicode
 import server/members
 import server/saved_state
 import server/store
 import ./roles { Role }
-import ./terms { Night, Terms }
+import ./terms { Night, Place, Terms, home }
 
 // A form shows the message that follows each `where`.
 pub type UserName = Text
@@ -17,12 +18,31 @@ pub type Title = Text
 
 pub type Notes = Text where it.char_count() <= 2_000, "Keep this to 2,000 characters."
 
-pub data Tour { performer_id: Text, title: Title, notes: Notes, time_zone: Text, terms: Terms }
+pub data Hall { name: Title }
+
+pub data Tour {
+  performer_id: Text,
+  title: Title,
+  notes: Notes,
+  time_zone: Text,
+  terms: Terms,
+  halls: Map<Place, Hall> = Map(),
+  last_hall: Place = home,  // A removed hall's number is never used again.
+}
 
 pub data TourIndexes { performer: store.Index<Text> }
 
 pub TourIndexes is store.Indexes<Text, Tour> {
   fn add_keys(edit self, _id: Text, tour: Tour) { @performer.add(tour.performer_id) }
+}
+
+pub fn Tour.name_of(self, place: Place) -> Text {
+  if place == home { "Home" } else { @halls.get(place)?.name else "A former hall" }
+}
+
+// The halls, in alphabetical order.
+pub fn Tour.hall_numbers(self) -> List<Place> {
+  @halls.keys().sorted_by(hall => unicode.name_key(@name_of(hall)))
 }
 
 // A zone that isn't known counts as UTC.

@@ -78,3 +78,7 @@ export mutation create(
   db.tours.insert(id, tour)
   id
 }
+
+export query one(user: User, db: State, tour_id: Text) -> Details {
+  details_of(access.own_tour(db, user, tour_id))
+}

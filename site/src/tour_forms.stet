@@ -16,8 +16,8 @@ view NewTourScreen() at "/new-tour" in Shell {
     edits={edit @draft}
     key={1}
     on.submit={
-      _ = await Server.tours.create(locale.zone_name() else "UTC", form)
-      router.push("/")
+      tour_id = await Server.tours.create(locale.zone_name() else "UTC", form)
+      router.push("/tours/{tour_id}/halls")
     }
   >
     <TourFields details={edit @draft}/>

@@ -1,0 +1,1 @@
+.add-hall { max-width: 32rem; align-items: start }

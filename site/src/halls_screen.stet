@@ -1,0 +1,53 @@
+// The performer's list of halls.
+import extra/data_table
+import ../../src/halls
+import ../../src/tours
+import ./hall_dialog { HallDialog }
+import ./layout { Shell }
+import ./tour_header { TourHeader }
+
+view HallsScreen(tour_id: Text) at "/tours/{tour_id}/halls" in Shell {
+  live tour = await Server.tours.one(tour_id)
+  live listed = await Server.halls.list(tour_id)
+  live columns = [
+    data_table.column("name", "Hall"),
+    data_table.actions_column("Actions", width: 110),
+  ]
+  live table = data_table.table(@listed, hall => "{hall.number}", @columns, is_paged: false)
+  var managed: Int? = none
+
+  <TourHeader tour_id={tour_id} tour={@tour}/>
+  <form
+    class="row add-hall"
+    on.submit={
+      _ = await Server.halls.add(tour_id, form)
+      form.reset()
+    }
+  >
+    <div>
+      <input name="name" aria-label="Name of a hall" placeholder="Name of a hall" required/>
+    </div>
+    <button class="primary">"Add hall"</button>
+  </form>
+  <data_table.Table
+    table={@table}
+    label="Halls"
+    empty="Add each hall that might have the show. Then enter the driving times between them."
+  >
+    view cell(hall, field) {
+      match field {
+        "name" => <b class="hall-name">{hall.name}</b>
+        else => <button
+          class="small"
+          aria-label="Manage {hall.name}"
+          on.click={@managed = hall.number}
+        >
+          "Manage"
+        </button>
+      }
+    }
+  </data_table.Table>
+  if @listed.first_where(hall => hall.number == @managed) is some(hall) {
+    <HallDialog tour_id={tour_id} hall={hall} on.close={@managed = none}/>
+  }
+}

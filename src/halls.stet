@@ -1,0 +1,54 @@
+// The halls that a performer hopes to visit.
+import calls { Edit }
+import fields
+import unicode
+import server/backend { User }
+import ./access
+import ./state { Hall, State, Title, Tour }
+import ./terms { Place }
+
+// Each hall needs a driving time to every other, so this is already 1,830 of those.
+const max_halls = 60
+
+pub data ListedHall { key number: Place, name: Title }
+
+pub ListedHall is fields.Fields
+
+export query list(user: User, db: State, tour_id: Text) -> List<ListedHall> {
+  tour = access.own_tour(db, user, tour_id)
+  tour.hall_numbers().map(number => ListedHall { number, name: tour.name_of(number) })
+}
+
+export mutation add(user: User, edit db: State, tour_id: Text, name: Title) -> Place {
+  var tour = access.own_tour(db, user, tour_id)
+  if tour.halls.size >= max_halls { fail calls.invalid("A tour can have up to 60 halls.") }
+
+  number = tour.last_hall + 1
+  check_name_is_free(tour, number, name)
+  tour.last_hall = number
+  tour.halls[number] = Hall { name }
+  db.tours.put(tour_id, tour)
+  number
+}
+
+export mutation rename(
+  user: User,
+  edit db: State,
+  tour_id: Text,
+  hall: Place,
+  change: Edit<Title>,
+) -> Title {
+  var tour = access.own_tour_with(db, user, tour_id, hall)
+  name = change.over(tour.name_of(hall))
+  check_name_is_free(tour, hall, name)
+  tour.halls[hall] = Hall { name }
+  db.tours.put(tour_id, tour)
+  name
+}
+
+fn check_name_is_free(tour: Tour, hall: Place, name: Str) {
+  wanted = unicode.name_key(name)
+  if tour.halls.any((number, other) => number != hall and unicode.name_key(other.name) == wanted) {
+    fail calls.invalid("This tour already has a hall with that name.")
+  }
+}
