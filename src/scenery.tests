@@ -1,0 +1,26 @@
+// The tour that most scenes start from. It has the dates, limits and drives of route.tests' valley.
+import calls { Edit }
+import server/scenarios { TestClient }
+import ./account { joined }
+import ./drives { Drive }
+import ./halls
+import ./route
+import ./tours { spring }
+
+pub data Valley { mara: TestClient, id: Text }
+
+pub fn plan_valley(performer: Str = "mara") -> Valley {
+  mara = joined(performer)
+  id = mara.send(Server.tours.create("Europe/London", spring()))
+  for name in ["Ash", "Birch", "Cove", "Dale"] { _ = mara.send(Server.halls.add(id, name)) }
+
+  tour = Valley { mara, id }
+  for road, minutes in route.valley().drives { tour.set_drive(road.0, road.1, minutes) }
+  tour
+}
+
+pub fn Valley.set_drive(self, from: Int, to: Int, minutes: Int) {
+  saved = copy @mara.send(Server.drives.signposts(@id))[from].drives
+  typed = saved.map(drive => if drive.to == to { Drive { to, minutes } } else { drive })
+  _ = @mara.send(Server.drives.save(@id, from, Edit.of(saved, typed)))
+}
