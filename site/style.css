@@ -25,6 +25,7 @@
 .tour-form { max-width: 40rem }
 .pair { display: grid; grid-template-columns: 1fr 1fr; gap: 0.4rem 1rem }
 .pair > small { grid-column: 1 / -1 }
+.notes { white-space: pre-line; overflow-wrap: anywhere }
 
 .sign-in { width: 100%; max-width: 24rem; margin-inline: auto }
 .signed-out { visibility: hidden }

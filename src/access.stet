@@ -1,7 +1,9 @@
 // Who may see and do what. Queries and mutations get their rows from these functions, and don't
 // test the user themselves.
 import calls
+import sha256
 import server/backend { User }
+import server/private_rows { Private }
 import ./state { State, Tour }
 import ./terms { Place }
 
@@ -20,4 +22,41 @@ pub fn own_tour_with(db: State, user: User, tour_id: Str, hall: Place) -> Tour {
   tour = own_tour(db, user, tour_id)
   if not tour.halls.has(hall) { fail calls.not_found("That hall is no longer on the tour.") }
   tour
+}
+
+// The tour, for its performer or for one of this hall's volunteers.
+pub fn tour_for_hall(db: State, user: User, tour_id: Str, hall: Place) -> Tour {
+  if db.speaks_for(user.id, tour_id, hall)
+      and db.tours.get(tour_id) is some(tour)
+      and tour.halls.has(hall) {
+    return tour
+  }
+
+  fail calls.not_found("That isn't one of your halls.")
+}
+
+// The tour, for someone who has this hall's link.
+pub fn tour_by_link(db: State, tour_id: Str, hall: Place, code: Str) -> Tour {
+  if opens_link(db, tour_id, hall, code) and db.tours.get(tour_id) is some(tour) { return tour }
+  fail calls.not_found("That link no longer works. Ask the performer for a new one.")
+}
+
+pub fn opens_link(db: State, tour_id: Str, hall: Place, code: Str) -> Bool {
+  stored = db.link_codes.get((tour_id, hall)) else return false
+  stored.read(private_rows.read_as(stored.owner)) is some(saved)
+    and sha256.constant_time_eq(saved.bytes, code.bytes)
+}
+
+// The tour and the number of each hall that the user volunteers for.
+pub fn own_halls(db: State, user: User) -> List<(Text, Place)> {
+  db.volunteers.all_with_key(it => it.user, user.id).keys().map(key => (key.0, key.1))
+}
+
+// Returns none if the row is someone else's.
+pub fn own<T>(user: User, stored: Private<T>) -> read T? {
+  from stored
+
+  claim if result is not none { stored.owner == user.id }
+
+  stored.read(private_rows.read_as(user.id))
 }

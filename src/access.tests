@@ -8,6 +8,7 @@ import ./people { invited }
 import ./route { ash }
 import ./scenery { plan_valley }
 import ./halls
+import ./volunteers
 
 // This fails if a user can see or change what's another's, or use what's only for staff. It finds
 // each export by itself, so keep it when you replace the example. If the app is meant to share
@@ -17,6 +18,12 @@ test "each route keeps users apart" with scenarios {
   access_test.run(play, set_up_users, [
     :shared("/_calls/account/join"),
     :shared("/_calls/reset/*"),
+
+    // A hall's link is meant to work for whoever has it.
+    :shared_input("POST /_calls/volunteers/invitation", "tour_id"),
+    :shared_input("POST /_calls/volunteers/invitation", "code"),
+    :shared_input("POST /_calls/volunteers/join", "tour_id"),
+    :shared_input("POST /_calls/volunteers/join", "code"),
   ])
 }
 
@@ -62,5 +69,6 @@ fn set_up_users(name: Str) -> Customer {
 fn busy_performer(name: Str) -> TestClient {
   tour = plan_valley(performer: name)
   _ = tour.mara.send(Server.halls.rename(tour.id, ash, Edit.of("Ash", "Ash Hall")))
+  tour.mara.send(Server.volunteers.join(tour.id, ash, tour.listed(ash).link_code))
   tour.mara
 }

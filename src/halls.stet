@@ -2,24 +2,31 @@
 import calls { Edit }
 import fields
 import unicode
-import server/backend { User }
+import server/backend { Tx, User }
+import server/private_rows { Private }
 import ./access
 import ./state { Hall, State, Title, Tour }
 import ./terms { Place }
+import ./volunteers { Contact }
 
 // Each hall needs a driving time to every other, so this is already 1,830 of those.
 const max_halls = 60
 
-pub data ListedHall { key number: Place, name: Title }
+pub data ListedHall { key number: Place, name: Title, link_code: Text, volunteers: List<Contact> }
 
 pub ListedHall is fields.Fields
 
 export query list(user: User, db: State, tour_id: Text) -> List<ListedHall> {
   tour = access.own_tour(db, user, tour_id)
-  tour.hall_numbers().map(number => ListedHall { number, name: tour.name_of(number) })
+  tour.hall_numbers().map(number => ListedHall {
+    number,
+    name: tour.name_of(number),
+    link_code: volunteers.link_code(db, user, tour_id, number),
+    volunteers: volunteers.contacts(db, user, tour_id, number),
+  })
 }
 
-export mutation add(user: User, edit db: State, tour_id: Text, name: Title) -> Place {
+export mutation add(user: User, edit db: State, edit tx: Tx, tour_id: Text, name: Title) -> Place {
   var tour = access.own_tour(db, user, tour_id)
   if tour.halls.size >= max_halls { fail calls.invalid("A tour can have up to 60 halls.") }
 
@@ -28,6 +35,7 @@ export mutation add(user: User, edit db: State, tour_id: Text, name: Title) -> P
   tour.last_hall = number
   tour.halls[number] = Hall { name }
   db.tours.put(tour_id, tour)
+  db.link_codes.put((tour_id, number), Private(user.id, tx.new_id()))
   number
 }
 

@@ -6,6 +6,7 @@ import ./drives { Drive }
 import ./halls
 import ./route
 import ./tours { spring }
+import ./volunteers
 
 pub data Valley { mara: TestClient, id: Text }
 
@@ -23,4 +24,15 @@ pub fn Valley.set_drive(self, from: Int, to: Int, minutes: Int) {
   saved = copy @mara.send(Server.drives.signposts(@id))[from].drives
   typed = saved.map(drive => if drive.to == to { Drive { to, minutes } } else { drive })
   _ = @mara.send(Server.drives.save(@id, from, Edit.of(saved, typed)))
+}
+
+pub fn Valley.listed(self, hall: Int) -> halls.ListedHall {
+  copy @mara.send(Server.halls.list(@id))[hall - 1]
+}
+
+// Someone makes an account, and joins the hall by its link.
+pub fn Valley.volunteer(self, name: Str, hall: Int) -> TestClient {
+  person = joined(name)
+  person.send(Server.volunteers.join(@id, hall, @listed(hall).link_code))
+  person
 }

@@ -4,6 +4,7 @@ import time
 import tzdata
 import unicode
 import server/members
+import server/private_rows { Private }
 import server/saved_state
 import server/store
 import ./roles { Role }
@@ -50,13 +51,38 @@ pub fn Tour.today(self, now: Moment) -> Night {
   (tzdata.load(@time_zone)?.to_local(now).date else time.date(now)).day_number()
 }
 
+// The tour's id, the hall's number and the volunteer's user id.
+pub type VolunteerKey = (Text, Place, Text)
+
+pub data Volunteer { email: Text }
+
+pub data VolunteerIndexes { user: store.Index<Text> }
+
+pub VolunteerIndexes is store.Indexes<VolunteerKey, Private<Volunteer>> {
+  fn add_keys(edit self, key: VolunteerKey, _row: Private<Volunteer>) { @user.add(key.2) }
+}
+
+// Each private row belongs to its tour's performer.
 pub type State {
   // By user id. Show these to others, and not email addresses.
   pub names: store.Table<Text, UserName> = store.Table(),
   pub tours: store.Table<Text, Tour, store.InMemory, TourIndexes> = store.Table(),  // by id
+
+  // The code in each hall's link, by the tour's id and the hall's number.
+  pub link_codes: store.Table<(Text, Place), Private<Text>> = store.Table(),
+  pub volunteers: store.Table<VolunteerKey, Private<Volunteer>, store.InMemory, VolunteerIndexes> =
+    store.Table(),
 }
 
 pub State is store.Tables
+
+pub fn State.is_performer(self, user_id: Str, tour_id: Str) -> Bool {
+  @tours.get(tour_id)?.performer_id == user_id
+}
+
+pub fn State.speaks_for(self, user_id: Str, tour_id: Str, hall: Place) -> Bool {
+  @is_performer(user_id, tour_id) or @volunteers.has((tour_id, hall, user_id))
+}
 
 pub const database = saved_state.Database<State>.new()
 
@@ -80,7 +106,7 @@ pub State is saved_state.Stored {
   // nothing is saved. To add a rule, copy one of these, and test it in state.tests.
   fn rules(before: State, after: State, edit tx: saved_state.Tx) {
     // A new table won't compile until it's listed here. Give it a rule, or write `name: _`.
-    State { names, tours } = after
+    State { names, tours, link_codes, volunteers } = after
 
     only_own_name = names.all_changes(before.names, (member_id, _, _) => member_id == tx.user_id)
     tx.guard_rule(
@@ -92,5 +118,22 @@ pub State is saved_state.Stored {
       and tours.all_new_values(before.tours, tour => tour.performer_id, id => id == tx.user_id)
     kept_own_tours = tx.keeps_rule("only its performer sets up a tour", only_own_tours)
     proved require kept_own_tours
+
+    only_own_links = link_codes.all_changes(before.link_codes, (key, _, _) => {
+      before.is_performer(tx.user_id, key.0)
+    })
+
+    kept_own_links = tx.keeps_rule("only the performer changes a hall's link", only_own_links)
+    proved require kept_own_links
+
+    join_themselves = volunteers.all_changes(before.volunteers, (key, _, row) => {
+      key.2 == tx.user_id or (row is none and before.is_performer(tx.user_id, key.0))
+    })
+
+    kept_volunteers = tx.keeps_rule(
+      "volunteers add themselves, and only they or the performer remove them",
+      join_themselves,
+    )
+    proved require kept_volunteers
   }
 }

@@ -14,7 +14,12 @@ fn tour_by(performer_id: Str) -> Tour {
 fn sample_state() -> State {
   var sample = State {}
   sample.tours.insert("spring", tour_by("mara"))
+  add_volunteer(edit sample, "ann", 1)
   sample
+}
+
+fn add_volunteer(edit db: State, user_id: Str, hall: Place) {
+  db.volunteers.put(("spring", hall, user_id), Private("mara", Volunteer { email: "" }))
 }
 
 // Returns the name of the rule that this edit would break, or none if it's allowed.
@@ -38,4 +43,17 @@ test "only its performer sets up a tour" {
   expect broken_rule("bo", db => db.tours.put("autumn", tour_by("mara"))) == rule
   expect broken_rule("bo", db => db.tours.put("spring", tour_by("bo"))) == rule
   expect broken_rule("bo", Role.admin.rank(), db => db.tours.remove("spring")) == rule
+}
+
+test "only the performer changes a hall's link" {
+  code = Private("mara", Text("known"))
+  expect broken_rule("mara", db => db.link_codes.put(("spring", 1), code)) is none
+  expect broken_rule("ann", db => db.link_codes.put(("spring", 1), code)) is not none
+}
+
+test "volunteers add themselves, and only they or the performer remove them" {
+  expect broken_rule("bo", db => add_volunteer(edit db, "bo", 2)) is none
+  expect broken_rule("mara", db => add_volunteer(edit db, "bo", 2)) is not none
+  expect broken_rule(each("ann", "mara"), db => db.volunteers.remove(("spring", 1, "ann"))) is none
+  expect broken_rule("bo", db => db.volunteers.remove(("spring", 1, "ann"))) is not none
 }

@@ -7,6 +7,7 @@ import ./account_screen
 import ./drives_screen
 import ./halls_screen
 import ./home_screen
+import ./invitation_screen
 import ./people_screen
 import ./reset_screens
 import ./tour_forms

@@ -2,7 +2,7 @@
 import extra/data_table
 import ../../src/halls
 import ../../src/tours
-import ./hall_dialog { HallDialog }
+import ./hall_dialog { CopyLinkButton, HallDialog }
 import ./layout { Shell }
 import ./tour_header { TourHeader }
 
@@ -11,7 +11,8 @@ view HallsScreen(tour_id: Text) at "/tours/{tour_id}/halls" in Shell {
   live listed = await Server.halls.list(tour_id)
   live columns = [
     data_table.column("name", "Hall"),
-    data_table.actions_column("Actions", width: 110),
+    data_table.column("volunteers", "Volunteers", sortable: false),
+    data_table.actions_column("Actions", width: 220),
   ]
   live table = data_table.table(@listed, hall => "{hall.number}", @columns, is_paged: false)
   var managed: Int? = none
@@ -37,13 +38,17 @@ view HallsScreen(tour_id: Text) at "/tours/{tour_id}/halls" in Shell {
     view cell(hall, field) {
       match field {
         "name" => <b class="hall-name">{hall.name}</b>
-        else => <button
-          class="small"
-          aria-label="Manage {hall.name}"
-          on.click={@managed = hall.number}
-        >
-          "Manage"
-        </button>
+        "volunteers" => if hall.volunteers.is_empty() {
+          <span class="muted">"Nobody yet. Send them the link."</span>
+        } else {
+          {hall.volunteers.map(person => person.name).join(", ")}
+        }
+        else => <div class="row">
+          <CopyLinkButton tour_id={tour_id} hall={hall}/>
+          <button class="small" aria-label="Manage {hall.name}" on.click={@managed = hall.number}>
+            "Manage"
+          </button>
+        </div>
       }
     }
   </data_table.Table>

@@ -1,5 +1,6 @@
 // What a visitor sees before they sign in.
 import icons { Icon }
+import router
 import ./sign_in { SignInForm }
 
 pub view Welcome() {
@@ -15,6 +16,13 @@ pub view Welcome() {
         <li><b>"If a hall cancels,"</b> " the date book shows who else could fill the night."</li>
       </ol>
     </div>
-    <div class="door"><SignInForm/></div>
+    <div class="door">
+      if router.segments().first() == "join" {
+        <p class="alert sign-in">
+          "You've been invited to choose a night for your hall. Sign in, or create an account."
+        </p>
+      }
+      <SignInForm/>
+    </div>
   </main>
 }
