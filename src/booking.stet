@@ -1,4 +1,5 @@
 // Deciding whether a hall can have a night.
+import ./promises { is_overworked, is_stranded }
 import ./route { Journey, Shows, Stop }
 import ./terms { Night, Place, Terms }
 
@@ -40,9 +41,7 @@ pub fn obstacle(tour: Terms, shows: Shows, hall: Place, night: Night, today: Nig
   if shows.get(night) is some(holder) { return :taken(holder) }
   if night <= today { return :too_late }
   if tour.nights_off.has(night) { return :night_off }
-
-  held = route.night_of(shows, hall)
-  if held is some(played) and played < today { return :already_played }
+  if shows.any((other, holder) => holder == hall and other < today) { return :already_played }
 
   var proposed = without(shows, hall)
   proposed[night] = hall
@@ -53,12 +52,48 @@ pub fn obstacle(tour: Terms, shows: Shows, hall: Place, night: Night, today: Nig
   if not arrival.fits(tour) { return :cannot_arrive(arrival) }
   if not onward.fits(tour) { return :cannot_go_on(onward) }
 
-  bypass = route.journey_across(tour, proposed, try held)
+  bypass = route.journey_across(tour, proposed, try route.night_of(shows, hall))
   if bypass.fits(tour) { none } else { :cannot_bypass(bypass) }
 }
 
 // Gives the hall the night, in place of any that it had.
 pub fn reserve(tour: Terms, edit shows: Shows, hall: Place, night: Night, today: Night) {
+  claim if fails { shows == old shows } else { shows.get(night) == hall }
+  claim if succeeds {
+    today < night and tour.leaves <= night < tour.returns and not tour.nights_off.has(night)
+  }
+
+  // No other hall gains or loses a night, and this hall is left with just one.
+  claim every other, holder in old shows { holder == hall or shows.get(other) == holder }
+  claim every other, holder in shows { holder == hall or (old shows).get(other) == holder }
+  claim if succeeds {
+    every other, holder in shows { holder != hall or other == night }
+  }
+
+  // A show that has been played stays where it was.
+  claim every other, holder in old shows { other >= today or shows.get(other) == holder }
+
+  // She can get to the new show and on from it.
+  claim if succeeds {
+    every other: Night {
+      not is_stranded(tour, shows, other, night) and not is_stranded(tour, shows, night, other)
+    }
+  }
+
+  // Anywhere on the tour, a booking never causes a journey that she can't make, or too many shows
+  // in a row.
+  claim if promises.has_one_night_at_most(old shows, hall) {
+    every first: Night {
+      every last: Night {
+        if is_stranded(tour, shows, first, last) { is_stranded(tour, old shows, first, last) }
+      }
+    }
+  }
+
+  claim every first: Night {
+    if is_overworked(tour, shows, first) { is_overworked(tour, old shows, first) }
+  }
+
   if obstacle(tour, shows, hall, night, today) is some(found) { fail found }
   shows = without(shows, hall)
   shows[night] = hall

@@ -1,4 +1,5 @@
 // The performer's way from home, through her shows, and home again.
+import ./promises
 import ./terms { Night, Place, Terms, home }
 
 // The hall that has each night. Being a Map, it can't hold two shows on one night.
@@ -11,6 +12,12 @@ pub data Stop { night: Night, place: Place }
 pub data Journey { from: Stop, to: Stop }
 
 pub fn stop_before(tour: Terms, shows: Shows, night: Night) -> Stop {
+  claim if tour.leaves <= night <= tour.returns {
+    result.night < night
+      and promises.place_on(tour, shows, result.night) == result.place
+      and promises.is_free_between(shows, result.night, night)
+  }
+
   var latest = Stop { night: tour.leaves - 1, place: home }
   for other, hall in shows {
     if latest.night < other < night { latest = Stop { night: other, place: hall } }
@@ -20,6 +27,12 @@ pub fn stop_before(tour: Terms, shows: Shows, night: Night) -> Stop {
 }
 
 pub fn stop_after(tour: Terms, shows: Shows, night: Night) -> Stop {
+  claim if tour.leaves <= night < tour.returns {
+    result.night > night
+      and promises.place_on(tour, shows, result.night) == result.place
+      and promises.is_free_between(shows, night, result.night)
+  }
+
   var earliest = Stop { night: tour.returns, place: home }
   for other, hall in shows {
     if night < other < earliest.night { earliest = Stop { night: other, place: hall } }
