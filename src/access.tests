@@ -68,7 +68,10 @@ fn set_up_users(name: Str) -> Customer {
 // Makes each call that only works with what an earlier one returned.
 fn busy_performer(name: Str) -> TestClient {
   tour = plan_valley(performer: name)
-  _ = tour.mara.send(Server.halls.rename(tour.id, ash, Edit.of("Ash", "Ash Hall")))
+  _ = tour.mara.send(Server.halls.rename(tour.id, ash, Edit.of("Ash", "Ash of {name}")))
   tour.mara.send(Server.volunteers.join(tour.id, ash, tour.listed(ash).link_code))
+  tour.mara.send(tour.reserve(ash, 9))
+  tour.mara.send(tour.cancel(ash, 9))
+  tour.mara.send(tour.reserve(ash, 10))
   tour.mara
 }

@@ -7,6 +7,7 @@ import ./drives
 import ./halls
 import ./people
 import ./reset
+import ./shows
 import ./state { database }
 import ./tours
 import ./volunteers
@@ -25,6 +26,7 @@ pub fn add(edit router: backend.Router) {
   halls.add_routes(edit router)
   people.add_routes(edit router)
   reset.add_routes(edit router)
+  shows.add_routes(edit router)
   tours.add_routes(edit router)
   volunteers.add_routes(edit router)
   backend.add_sign_out(edit router, database)

@@ -1,11 +1,12 @@
 // The tour that most scenes start from. It has the dates, limits and drives of route.tests' valley.
-import calls { Edit }
+import calls { Edit, ExportCall }
 import server/scenarios { TestClient }
 import ./account { joined }
 import ./drives { Drive }
 import ./halls
 import ./route
-import ./tours { spring }
+import ./shows
+import ./tours { march, spring }
 import ./volunteers
 
 pub data Valley { mara: TestClient, id: Text }
@@ -35,4 +36,12 @@ pub fn Valley.volunteer(self, name: Str, hall: Int) -> TestClient {
   person = joined(name)
   person.send(Server.volunteers.join(@id, hall, @listed(hall).link_code))
   person
+}
+
+pub fn Valley.reserve(self, hall: Int, day: Int, held: Int? = none) -> ExportCall<()> {
+  Server.shows.reserve(@id, hall, march(day), held.map(march))
+}
+
+pub fn Valley.cancel(self, hall: Int, day: Int) -> ExportCall<()> {
+  Server.shows.cancel(@id, hall, march(day))
 }

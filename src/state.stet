@@ -8,6 +8,8 @@ import server/private_rows { Private }
 import server/saved_state
 import server/store
 import ./roles { Role }
+import ./route { Shows }
+import ./show_rules
 import ./terms { Night, Place, Terms, home }
 
 // A form shows the message that follows each `where`.
@@ -67,6 +69,7 @@ pub type State {
   // By user id. Show these to others, and not email addresses.
   pub names: store.Table<Text, UserName> = store.Table(),
   pub tours: store.Table<Text, Tour, store.InMemory, TourIndexes> = store.Table(),  // by id
+  pub shows: store.Table<Text, Shows> = store.Table(),  // by the tour's id
 
   // The code in each hall's link, by the tour's id and the hall's number.
   pub link_codes: store.Table<(Text, Place), Private<Text>> = store.Table(),
@@ -75,6 +78,8 @@ pub type State {
 }
 
 pub State is store.Tables
+
+pub fn State.shows_of(self, tour_id: Str) -> Shows { @shows.get(tour_id) else Map() }
 
 pub fn State.is_performer(self, user_id: Str, tour_id: Str) -> Bool {
   @tours.get(tour_id)?.performer_id == user_id
@@ -106,7 +111,7 @@ pub State is saved_state.Stored {
   // nothing is saved. To add a rule, copy one of these, and test it in state.tests.
   fn rules(before: State, after: State, edit tx: saved_state.Tx) {
     // A new table won't compile until it's listed here. Give it a rule, or write `name: _`.
-    State { names, tours, link_codes, volunteers } = after
+    State { names, tours, shows, link_codes, volunteers } = after
 
     only_own_name = names.all_changes(before.names, (member_id, _, _) => member_id == tx.user_id)
     tx.guard_rule(
@@ -135,5 +140,60 @@ pub State is saved_state.Stored {
       join_themselves,
     )
     proved require kept_volunteers
+
+    only_own_nights = shows.all_changes(before.shows, (id, _, _) => {
+      (was, now) = (before.shows_of(id), after.shows_of(id))
+      show_rules.all_missing(was, now, (_, hall) => before.speaks_for(tx.user_id, id, hall))
+        and show_rules.all_missing(now, was, (_, hall) => before.speaks_for(tx.user_id, id, hall))
+    })
+
+    kept_own_nights = tx.keeps_rule("no hall changes another's night", only_own_nights)
+    proved require kept_own_nights
+
+    past_is_kept = shows.all_changes(before.shows, (id, _, _) => {
+      tour = tours.get(id) else return false
+      show_rules.keeps_the_past(before.shows_of(id), after.shows_of(id), tour.today(tx.now))
+    })
+
+    kept_past = tx.keeps_rule("a night that has passed is never changed", past_is_kept)
+    proved require kept_past
+
+    journeys_fit = shows.all_changes(before.shows, (id, _, _) => {
+      tour = tours.get(id) else return false
+      show_rules.new_shows_fit(
+        tour.terms,
+        before.shows_of(id),
+        after.shows_of(id),
+        tour.today(tx.now),
+      )
+    })
+
+    tx.guard_rule("a new show can be reached, and so can the next", journeys_fit)
   }
+
+  fn invariants(before: State, after: State, edit checks: saved_state.Checks) {
+    checks.guard_rule(
+      "every show is at one of the tour's halls, on a night that's offered",
+      changed_tours_pass(before, after, show_rules.are_on_tour),
+    )
+    checks.guard_rule(
+      "there are never too many shows in a row",
+      changed_tours_pass(before, after, show_rules.keep_run_limit),
+    )
+    checks.guard_rule(
+      "a hall has one night at most",
+      changed_tours_pass(before, after, (_, shows) => show_rules.have_a_hall_each(shows)),
+    )
+  }
+}
+
+// A rule about a tour and its shows can be broken by a change to either.
+fn changed_tours_pass(before: State, after: State, passes: fn(Tour, Shows) -> Bool) -> Bool {
+  after.tours.all_changes(before.tours, (id, _, _) => tour_passes(after, id, passes))
+    and after.shows.all_changes(before.shows, (id, _, _) => tour_passes(after, id, passes))
+}
+
+fn tour_passes(db: State, tour_id: Str, passes: fn(Tour, Shows) -> Bool) -> Bool {
+  shows = db.shows_of(tour_id)
+  if db.tours.get(tour_id) is some(tour) { passes(tour, shows) } else { shows.is_empty() }
 }

@@ -1,5 +1,6 @@
 // These tests break each rule in `State.rules` on purpose. The mutations never do, so nothing else
 // would notice if a rule were weakened or removed.
+import ./route { ash, birch, cove, dale, shows_of, valley }
 
 fn tour_by(performer_id: Str) -> Tour {
   Tour {
@@ -7,13 +8,15 @@ fn tour_by(performer_id: Str) -> Tour {
     title: "Spring",
     notes: "",
     time_zone: "UTC",
-    terms: Terms { leaves: 10, returns: 20, daily_minutes: 120, shows_in_a_row: 2 },
+    terms: valley(),
+    halls: Map.of([ash, birch, cove, dale], hall => (hall, Hall { name: "Hall" })),
   }
 }
 
 fn sample_state() -> State {
   var sample = State {}
   sample.tours.insert("spring", tour_by("mara"))
+  sample.shows.insert("spring", shows_of([(10, ash), (11, birch)]))
   add_volunteer(edit sample, "ann", 1)
   sample
 }
@@ -23,9 +26,9 @@ fn add_volunteer(edit db: State, user_id: Str, hall: Place) {
 }
 
 // Returns the name of the rule that this edit would break, or none if it's allowed.
-fn broken_rule(user_id: Str, role: Int = 0, make_edit: fn(edit State)) -> Text? {
+fn broken_rule(user_id: Str, role: Int = 0, today: Night = 0, make_edit: fn(edit State)) -> Text? {
   before = sample_state()
-  var after = copy before, tx = saved_state.fake_tx(user_id, Moment.epoch(), role)
+  var after = copy before, tx = saved_state.fake_tx(user_id, Moment.epoch() + 24h * today, role)
   make_edit(edit after)
   saved_state.run_rules(before, after, edit tx)
   tx.broken_rule.map(rule => "{rule}")
@@ -56,4 +59,59 @@ test "volunteers add themselves, and only they or the performer remove them" {
   expect broken_rule("mara", db => add_volunteer(edit db, "bo", 2)) is not none
   expect broken_rule(each("ann", "mara"), db => db.volunteers.remove(("spring", 1, "ann"))) is none
   expect broken_rule("bo", db => db.volunteers.remove(("spring", 1, "ann"))) is not none
+}
+
+fn set_shows(edit db: State, shows: [(Night, Place)]) { db.shows.put("spring", shows_of(shows)) }
+
+fn add_show(edit db: State, night: Night, hall: Place) {
+  set_shows(edit db, [(10, ash), (11, birch), (night, hall)])
+}
+
+fn set_terms(edit db: State, terms: Terms) {
+  db.tours.put("spring", Tour { ..tour_by("mara"), terms })
+}
+
+test "no hall changes another's night" {
+  rule = "no hall changes another's night"
+  expect broken_rule(each("ann", "mara"), db => set_shows(edit db, [(9, ash), (11, birch)])) is none
+  expect broken_rule("ann", db => set_shows(edit db, [(10, ash), (12, birch)])) == rule
+  expect broken_rule("ann", db => set_shows(edit db, [(11, ash)])) == rule
+  expect broken_rule("ann", db => add_show(edit db, 14, dale)) == rule
+}
+
+test "a night that has passed is never changed" {
+  rule = "a night that has passed is never changed"
+  expect broken_rule("mara", today: 10, db => set_shows(edit db, [(11, birch)])) is none
+  expect broken_rule("mara", today: 11, db => set_shows(edit db, [(11, birch)])) == rule
+  expect broken_rule("mara", today: 14, db => add_show(edit db, 14, dale)) == rule
+}
+
+test "a new show can be reached, and so can the next" {
+  expect broken_rule("mara", db => add_show(edit db, 15, cove)) is none
+  rule = "a new show can be reached, and so can the next"
+  expect broken_rule("mara", db => add_show(edit db, 16, cove)) == rule
+  expect broken_rule("mara", db => set_shows(edit db, [(10, ash), (12, cove)])) == rule
+}
+
+test "every show is at one of the tour's halls, on a night that's offered" {
+  rule = "every show is at one of the tour's halls, on a night that's offered"
+  narrower = each(
+    Terms { ..valley(), leaves: 11 },
+    Terms { ..valley(), returns: 11 },
+    Terms { ..valley(), nights_off: Set.of([10]) },
+  )
+  expect broken_rule("mara", db => set_terms(edit db, narrower)) == rule
+  expect broken_rule("mara", db => db.tours.put("spring", Tour { ..tour_by("mara"), halls: Map() }))
+    == rule
+}
+
+test "there are never too many shows in a row" {
+  rule = "there are never too many shows in a row"
+  expect broken_rule("mara", db => add_show(edit db, 12, dale)) == rule
+  expect broken_rule("mara", db => set_terms(edit db, Terms { ..valley(), shows_in_a_row: 1 }))
+    == rule
+}
+
+test "a hall has one night at most" {
+  expect broken_rule("ann", db => add_show(edit db, 14, ash)) == "a hall has one night at most"
 }
