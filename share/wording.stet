@@ -8,6 +8,8 @@ pub fn day(date: Date) -> Text { zone.format("%a %-d %b", date.start_of_day()) }
 // As in "Monday 8 March 2027".
 pub fn full_day(date: Date) -> Text { zone.format("%A %-d %B %Y", date.start_of_day()) }
 
+pub fn month(date: Date) -> Text { zone.format("%b", date.start_of_day()) }
+
 pub fn span(first: Date, last: Date) -> Text { "{day(first)} to {day(last)} {last.year}" }
 
 pub fn duration(minutes: Int) -> Text {

@@ -22,6 +22,12 @@
 .wordmark svg { color: var(--footlights) }
 @media print { .masthead { display: none } }
 
+.with-aside { display: grid; gap: 1.5rem; align-items: start }
+@media (min-width: 64rem) {
+  .with-aside { grid-template-columns: minmax(0, 1fr) 20rem }
+  .with-aside > aside { order: 1 }
+}
+
 .tour-form { max-width: 40rem }
 .pair { display: grid; grid-template-columns: 1fr 1fr; gap: 0.4rem 1rem }
 .pair > small { grid-column: 1 / -1 }

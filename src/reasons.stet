@@ -4,6 +4,23 @@ import ./booking { Obstacle }
 import ./route { Journey }
 import ./state { Tour }
 
+// A word or two, for a square on the calendar.
+pub fn label(tour: Tour, obstacle: Obstacle) -> Text {
+  match obstacle {
+    :outside_tour | :already_played => ""
+    :too_late => "Too late"
+    :night_off => "Night off"
+    :taken(hall) => tour.name_of(hall)
+    :too_many_in_a_row(_) => "Rest night"
+    :cannot_arrive(journey) | :cannot_go_on(journey) => if journey.minutes(tour.terms) is none {
+      "No drive time"
+    } else {
+      "Too far"
+    }
+    :cannot_bypass(_) => "Leaves a gap"
+  }
+}
+
 pub fn explain(tour: Tour, obstacle: Obstacle) -> Text {
   match obstacle {
     :outside_tour => "That night isn't part of the tour."

@@ -30,6 +30,9 @@ pub data Terms {
 
 pub fn date_of(night: Night) -> Date { Date.from_day_number(night) }
 
+// Each night that could have a show.
+pub fn Terms.nights(self) -> List<Night> { List.filled_by(@returns - @leaves, i => @leaves + i) }
+
 // A drive takes as long in both directions, so they share a key.
 fn road(a: Place, b: Place) -> (Place, Place) { (min(a, b), max(a, b)) }
 

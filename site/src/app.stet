@@ -4,6 +4,7 @@ import calls { CallError }
 import site
 import ./layout { Layout }
 import ./account_screen
+import ./choices_screen
 import ./drives_screen
 import ./halls_screen
 import ./home_screen

@@ -22,7 +22,7 @@ view InvitationScreen(
       class="primary"
       on.click={
         await Server.volunteers.join(tour_id, hall, code)
-        router.replace("/")
+        router.replace("/book/{tour_id}/{hall}")
       }
     >
       "Join and see the nights"

@@ -1,0 +1,72 @@
+// What a volunteer sees: their halls, and the nights that each could have.
+import time { Date }
+import server/backend { Now, User }
+import ./access
+import ./account
+import ./booking
+import ./legs { Legs }
+import ./reasons
+import ./route { Shows }
+import ./state { State, Tour }
+import ./terms { Night, Place, date_of }
+import ./tours { Details }
+
+pub type Availability = open(Legs) | ours | taken(hall: Text) | closed(label: Text, reason: Text)
+
+pub data Choice { key date: Date, availability: Availability }
+
+pub data HallChoices {
+  performer: Text,
+  hall: Text,
+  tour: Details,
+  held: Date?,
+  may_cancel: Bool,
+  nights: List<Choice>,
+}
+
+pub data OwnHall { tour_id: Text, number: Place, name: Text, tour: Details, held: Date? }
+
+// The hall on the latest tour comes first.
+export query my_halls(user: User, db: State) -> List<OwnHall> {
+  found = access.own_halls(db, user).map(((tour_id, number)) => {
+    tour = access.tour_for_hall(db, user, tour_id, number)
+    held = route.night_of(db.shows_of(tour_id), number).map(date_of)
+    OwnHall { tour_id, number, name: tour.name_of(number), tour: tours.details_of(tour), held }
+  })
+
+  found.sorted_by(hall => hall.tour.leaves).reversed()
+}
+
+export query for_hall(user: User, db: State, now: Now, tour_id: Text, hall: Place) -> HallChoices {
+  tour = access.tour_for_hall(db, user, tour_id, hall)
+  (shows, today) = (db.shows_of(tour_id), tour.today(now))
+  held = route.night_of(shows, hall)
+  HallChoices {
+    performer: account.name_of(db, tour.performer_id),
+    hall: tour.name_of(hall),
+    tour: tours.details_of(tour),
+    held: held.map(date_of),
+    may_cancel: held is some(booked) and booked >= today,
+    nights: tour.terms.nights().map(night => Choice {
+      date: date_of(night),
+      availability: availability(tour, shows, hall, night, today),
+    }),
+  }
+}
+
+pub fn availability(
+  tour: Tour,
+  shows: Shows,
+  hall: Place,
+  night: Night,
+  today: Night,
+) -> Availability {
+  match booking.obstacle(tour.terms, shows, hall, night, today) {
+    some(:taken(holder)) => if holder == hall { :ours } else { :taken(tour.name_of(holder)) }
+    some(obstacle) => :closed(reasons.label(tour, obstacle), reasons.explain(tour, obstacle))
+    none => {
+      others = booking.without(shows, hall)
+      :open(Legs(tour, booking.visit(tour.terms, others, hall, night, today)))
+    }
+  }
+}

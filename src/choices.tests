@@ -1,0 +1,95 @@
+import test_tabs { BrowserTab, css }
+import server/scenarios { becomes_true, wait }
+import ./main { play }
+import ./route { ash, birch, cove, dale }
+import ./scenery { Valley, plan_valley }
+
+with scenarios
+
+fn open_hall(tour: Valley, name: Str, hall: Int) -> BrowserTab {
+  tour.volunteer(name, hall).open_tab("/book/{tour.id}/{hall}")
+}
+
+test "a volunteer sees the nights that fit, reserves one, moves it and gives it up" with test_tabs {
+  play(() => {
+    tour = plan_valley()
+    tour.mara.send(tour.reserve(ash, 10))
+    tab = open_hall(tour, "cy", cove)
+    expect tab.texts(css(".night.open b")) == ["13", "14", "15"]
+    expect tab.is_visible("3 nights fit the drive")
+
+    tab.click("Fri 12 Mar: Too far")
+    expect tab.is_visible("Ash to Cove takes 4h 1m, and the limit for 2 days is 4h.")
+    expect not tab.is_visible("Reserve this night")
+    tab.click("Close")
+
+    tab.click("Sat 13 Mar: Open")
+    expect tab.texts(css(".leg > span")) == ["Ash → Cove", "Cove → Home"]
+    expect tab.texts(css(".leg b")) == ["4h 1m", "5h"]
+    expect tab.texts(css(".leg small"))
+      == ["3 days to drive it, so up to 6h", "5 days to drive it, so up to 10h"]
+    tab.click("Reserve this night")
+    expect tab.texts(css(".standing h2")) == ["Saturday 13 March 2027"]
+
+    tab.click("Mon 15 Mar: Open")
+    expect tab.texts(css(".leg > span")) == ["Ash → Cove", "Cove → Home"]
+    tab.click("Move here from Sat 13 Mar")
+    expect tab.texts(css(".night.booked b")) == ["15"]
+    tab.visit("/")
+    expect tab.texts(css(".ticket .badge")) == ["Monday 15 March 2027"]
+
+    tab.back()
+    tab.click("Give up this night")
+    tab.click("Cancel the show")
+    expect tab.is_visible("3 nights fit the drive")
+  })
+}
+
+test "each night that's closed says why" with test_tabs {
+  play(() => {
+    tour = plan_valley()
+    for (hall, day) in [(ash, 9), (birch, 10), (cove, 12)] {
+      tour.mara.send(tour.reserve(hall, day))
+    }
+
+    tab = open_hall(tour, "di", dale)
+    expect tab.texts(css(".night .label"))[..6]
+      == ["Rest night", "Ash", "Birch", "Rest night", "Cove", "No drive time"]
+    expect tab.is_visible("No night fits just now")
+  })
+}
+
+test "of two halls that both see a night as open, the slower is told who has it" with test_tabs {
+  play(() => {
+    tour = plan_valley()
+    (ann, bo) = (open_hall(tour, "ann", ash), open_hall(tour, "bo", birch))
+    ann.click("Fri 12 Mar: Open")
+    bo.click("Fri 12 Mar: Open")
+    bo.set_network(:late_request(2s))
+    bo.click("Reserve this night")
+    ann.click("Reserve this night")
+    expect becomes_true(10s, () => bo.is_visible("Ash has that night."))
+    expect ann.texts(css(".night.booked b")) == ["12"] and bo.count(css(".night.booked")) == 0
+  })
+}
+
+test "a booking whose reply is lost is confirmed, and not refused as a second one" with test_tabs {
+  play(() => {
+    tab = open_hall(plan_valley(), "ann", ash)
+    tab.click("Fri 12 Mar: Open")
+    tab.set_network(each(:lost_request(1), :lost_reply(1)))
+    tab.click("Reserve this night")
+    expect becomes_true(45s, () => tab.is_visible("Fri 12 Mar is booked."))
+    expect tab.texts(css(".night.booked b")) == ["12"]
+  })
+}
+
+test "once its show has been played, a hall is offered nothing" with test_tabs {
+  play(() => {
+    tour = plan_valley()
+    tour.mara.send(tour.reserve(ash, 8))
+    wait(24h * 8)
+    tab = open_hall(tour, "ann", ash)
+    expect tab.count(css(".night.open")) == 0 and not tab.is_visible("Give up this night")
+  })
+}
