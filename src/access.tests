@@ -7,8 +7,10 @@ import ./main { play }
 import ./people { invited }
 import ./route { ash }
 import ./scenery { plan_valley }
+import ./tours { march }
 import ./halls
 import ./volunteers
+import ./date_book
 
 // This fails if a user can see or change what's another's, or use what's only for staff. It finds
 // each export by itself, so keep it when you replace the example. If the app is meant to share
@@ -73,5 +75,7 @@ fn busy_performer(name: Str) -> TestClient {
   tour.mara.send(tour.reserve(ash, 9))
   tour.mara.send(tour.cancel(ash, 9))
   tour.mara.send(tour.reserve(ash, 10))
+  tour.mara.send(tour.reserve(ash, 11, held: 10))
+  tour.mara.send(Server.date_book.set_night_off(tour.id, march(14), true))
   tour.mara
 }

@@ -48,9 +48,7 @@ test "a volunteer sees the nights that fit, reserves one, moves it and gives it 
 test "each night that's closed says why" with test_tabs {
   play(() => {
     tour = plan_valley()
-    for (hall, day) in [(ash, 9), (birch, 10), (cove, 12)] {
-      tour.mara.send(tour.reserve(hall, day))
-    }
+    tour.book([(ash, 9), (birch, 10), (cove, 12)])
 
     tab = open_hall(tour, "di", dale)
     expect tab.texts(css(".night .label"))[..6]

@@ -4,6 +4,7 @@ import server/http
 import ./account
 import ./account_mail
 import ./choices
+import ./date_book
 import ./drives
 import ./halls
 import ./people
@@ -24,6 +25,7 @@ pub fn config() -> http.Config {
 pub fn add(edit router: backend.Router) {
   account.add_routes(edit router)
   choices.add_routes(edit router)
+  date_book.add_routes(edit router)
   drives.add_routes(edit router)
   halls.add_routes(edit router)
   people.add_routes(edit router)

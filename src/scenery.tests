@@ -42,6 +42,11 @@ pub fn Valley.reserve(self, hall: Int, day: Int, held: Int? = none) -> ExportCal
   Server.shows.reserve(@id, hall, march(day), held.map(march))
 }
 
+// The performer books each hall for its day in March.
+pub fn Valley.book(self, bookings: [(Int, Int)]) {
+  for (hall, day) in bookings { @mara.send(@reserve(hall, day)) }
+}
+
 pub fn Valley.cancel(self, hall: Int, day: Int) -> ExportCall<()> {
   Server.shows.cancel(@id, hall, march(day))
 }

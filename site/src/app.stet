@@ -5,6 +5,7 @@ import site
 import ./layout { Layout }
 import ./account_screen
 import ./choices_screen
+import ./date_book_screen
 import ./drives_screen
 import ./halls_screen
 import ./home_screen

@@ -10,7 +10,9 @@ const weekdays: List<Text> = ["Mon", "Tue", "Wed", "Thu", "Fri", "Sat", "Sun"]
 pub view Calendar(first: Date, children: view()) {
   <div class="calendar">
     for name in weekdays { <span class="weekday" aria-hidden="true">{name}</span> }
-    for blank in 0..time.days_between(first.monday(), first) key blank { <span></span> }
+    for blank in 0..time.days_between(first.monday(), first) key blank {
+      <span class="blank"></span>
+    }
     children()
   </div>
 }

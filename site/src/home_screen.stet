@@ -35,7 +35,7 @@ view HomeScreen() at "/" in Shell {
 }
 
 view TourTicket(tour: ListedTour) {
-  <a class="card ticket" href="/tours/{tour.id}">
+  <a class="card ticket" href="/tours/{tour.id}/dates">
     <h3>{tour.details.title}</h3>
     <p class="muted">{wording.span(tour.details.leaves, tour.details.returns)}</p>
   </a>

@@ -8,8 +8,10 @@ pub view LegBar(leg: Leg) {
 
   <div class="leg" class.over={not leg.fits}>
     <span>"{leg.from} → {leg.to}"</span>
-    <b>{leg.minutes.map(wording.duration) else "No time yet"}</b>
+    <b>{driving_time(leg)}</b>
     <div class="track"><div class="used" style.width="{@used}%"></div></div>
     <small class="muted">"{@days} to drive it, so up to {wording.duration(leg.allowance)}"</small>
   </div>
 }
+
+pub fn driving_time(leg: Leg) -> Text { leg.minutes.map(wording.duration) else "No time yet" }

@@ -14,6 +14,7 @@ pub view TourHeader(tour_id: Text, tour: Details) {
     </p>
   </hgroup>
   <nav class="sections" aria-label="This tour">
+    <SectionLink tour_id={tour_id} section="dates" label="Date book"/>
     <SectionLink tour_id={tour_id} section="halls" label="Halls"/>
     <SectionLink tour_id={tour_id} section="drives" label="Driving times"/>
   </nav>

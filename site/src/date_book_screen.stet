@@ -1,0 +1,58 @@
+// The performer's main screen for a tour.
+import time { Date }
+import ../../src/date_book { DateBook, Entry }
+import ../../src/tours
+import ./calendar { Calendar, NightTile, Tone }
+import ./layout { Shell }
+import ./night_dialog { NightDialog }
+import ./tour_header { TourHeader }
+
+view DateBookScreen(tour_id: Text) at "/tours/{tour_id}/dates" in Shell {
+  live tour = await Server.tours.one(tour_id)
+  live book = await Server.date_book.calendar(tour_id)
+  var opened: Date? = none
+
+  <TourHeader tour_id={tour_id} tour={@tour}/>
+  if @book.hall_count == 0 {
+    <p class="alert">
+      <span>
+        "Begin by "
+        <a href="/tours/{tour_id}/halls">"adding the halls"</a>
+        " that you hope to visit."
+      </span>
+    </p>
+  } else {
+    <Totals book={@book}/>
+  }
+  <Calendar first={@tour.leaves}>
+    for entry in @book.entries {
+      (tone, label) = look_of(entry)
+      <NightTile date={entry.date} tone={tone} label={label} on.open={@opened = entry.date}/>
+    }
+  </Calendar>
+  for entry in @book.entries if entry.date == @opened {
+    <NightDialog tour_id={tour_id} entry={entry} on.close={@opened = none}/>
+  }
+}
+
+fn look_of(entry: Entry) -> (Tone, Text) {
+  match entry.use {
+    :show(show) if show.legs.arrival.fits => (:booked, show.name)
+    :show(show) => (:trouble, "{show.name} (check the drive)")
+    :night_off => (:night_off, "Night off")
+    :passed => (:closed, "No show")
+    :free(0) => (:closed, "Free day")
+    :free(takers) => (:open, takers.with_noun("hall fits", "halls fit"))
+  }
+}
+
+view Totals(book: DateBook) {
+  live shows = book.entries.count(entry => entry.use is :show(_))
+  live open = book.entries.count(entry => entry.use is :free(takers) and takers > 0)
+
+  <dl class="stats">
+    <div><dt>"Shows booked"</dt><dd>{@shows}</dd></div>
+    <div><dt>"Halls with no night"</dt><dd>{book.hall_count - @shows}</dd></div>
+    <div><dt>"Nights they could take"</dt><dd>{@open}</dd></div>
+  </dl>
+}

@@ -1,0 +1,98 @@
+// What the performer can see and do about one night.
+import time { Date }
+import widgets/dialog
+import ../../share/wording
+import ../../src/date_book { Candidate, Entry, Show }
+import ./leg_bar { LegBar, driving_time }
+import ./show_actions { CancelForm, ReserveButton }
+
+pub view NightDialog(tour_id: Text, entry: Entry, on.close) {
+  // This keeps the show that she chose to cancel, in case another hall has the night by then.
+  var cancelling: Show? = none
+
+  fn set_off(is_off: Bool) {
+    await Server.date_book.set_night_off(tour_id, entry.date, is_off)
+    await on.close()
+  }
+
+  <dialog.Dialog aria-label={wording.full_day(entry.date)} on.close={on.close()}>
+    <div class="stack">
+      <h2>{wording.full_day(entry.date)}</h2>
+      if @cancelling is some(show) {
+        <p>"Cancel the show at {show.name}? Another hall could then take the night."</p>
+        <CancelForm tour_id={tour_id} hall={show.hall} date={entry.date} on.done={on.close()}/>
+      } else {
+        <NightDetails tour_id={tour_id} entry={entry}/>
+        <footer class="row">
+          match entry.use {
+            :show(show) if show.may_cancel => <button on.click={@cancelling = show}>
+              "Cancel this show"
+            </button>
+            :night_off => <button on.click={await set_off(false)}>"Offer this night again"</button>
+            :free(_) => <button on.click={await set_off(true)}>"Take this night off"</button>
+            else => {}
+          }
+          <button class="end" autofocus on.click={on.close()}>"Close"</button>
+        </footer>
+      }
+    </div>
+  </dialog.Dialog>
+}
+
+view NightDetails(tour_id: Text, entry: Entry) {
+  match entry.use {
+    :show(show) => {
+      <p class="status primary">"Show at {show.name}"</p>
+      <LegBar leg={show.legs.arrival}/>
+      <LegBar leg={show.legs.onward}/>
+    }
+    :night_off => <p>"No hall can book this night. The day still counts for driving."</p>
+    :passed => <p>"It's too late to book this night."</p>
+    :free(_) => <FreeNight tour_id={tour_id} date={entry.date}/>
+  }
+}
+
+view FreeNight(tour_id: Text, date: Date) {
+  live found = Server.date_book.candidates(tour_id, date)
+
+  if @found is some(candidates) {
+    if candidates.is_empty() { <p>"No hall is waiting for a night."</p> }
+    <Candidates
+      tour_id={tour_id}
+      date={date}
+      candidates={candidates.sorted_by(it => it.availability is not :open(_))}
+    />
+  }
+}
+
+pub view Candidates(tour_id: Text, date: Date, candidates: [Candidate]) {
+  <ul class="list candidates">
+    for candidate in candidates {
+      <li>
+        match candidate.availability {
+          :open(legs) => {
+            <div>
+              <b>{candidate.name}</b>
+              <small>
+                "{driving_time(legs.arrival)} from {legs.arrival.from}, " "then {driving_time(legs.onward)} to {legs.onward.to}"
+              </small>
+            </div>
+            <ReserveButton
+              class="small"
+              aria-label="Book {candidate.name} for {wording.day(date)}"
+              tour_id={tour_id}
+              hall={candidate.hall}
+              date={date}
+              held={none}
+              on.done={}
+            >
+              "Book"
+            </ReserveButton>
+          }
+          :closed(_, reason) => <div class="muted">{candidate.name}<small>{reason}</small></div>
+          else => {}
+        }
+      </li>
+    }
+  </ul>
+}

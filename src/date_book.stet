@@ -1,0 +1,93 @@
+// The performer's calendar: who has each night, and who could have the rest.
+import calls
+import time { Date }
+import server/backend { Now, User }
+import ./access
+import ./booking
+import ./choices { Availability }
+import ./legs { Legs }
+import ./route { Shows }
+import ./state { State, Tour }
+import ./terms { Night, Place, date_of }
+
+pub data Show { hall: Place, name: Text, legs: Legs, may_cancel: Bool }
+
+pub type Use = show(Show) | night_off | passed | free(takers: Int)
+
+pub data Entry { key date: Date, use: Use }
+
+pub data DateBook { hall_count: Int, entries: List<Entry> }
+
+// A hall that has no night, and whether it could have the one that was asked about.
+pub data Candidate { key hall: Place, name: Text, availability: Availability }
+
+export query calendar(user: User, db: State, now: Now, tour_id: Text) -> DateBook {
+  tour = access.own_tour(db, user, tour_id)
+  (shows, today) = (db.shows_of(tour_id), tour.today(now))
+  waiting = waiting_halls(tour, shows)
+  entries = tour.terms.nights()
+    .map(night => Entry { date: date_of(night), use: use_of(tour, shows, waiting, night, today) })
+
+  DateBook { hall_count: tour.halls.size, entries }
+}
+
+fn use_of(tour: Tour, shows: Shows, waiting: [Place], night: Night, today: Night) -> Use {
+  if shows.get(night) is some(hall) {
+    // She has known of a booked show all along, so all of its travel days count.
+    visit = booking.visit(tour.terms, shows, hall, night, today: tour.terms.leaves - 1)
+    return :show(Show {
+      hall,
+      name: tour.name_of(hall),
+      legs: Legs(tour, visit),
+      may_cancel: night >= today,
+    })
+  }
+
+  if tour.terms.nights_off.has(night) { return :night_off }
+  if night <= today { return :passed }
+  :free(waiting.count(hall => booking.obstacle(tour.terms, shows, hall, night, today) is none))
+}
+
+fn waiting_halls(tour: Tour, shows: Shows) -> List<Place> {
+  tour.hall_numbers().filter(hall => route.night_of(shows, hall) is none)
+}
+
+export query candidates(
+  user: User,
+  db: State,
+  now: Now,
+  tour_id: Text,
+  date: Date,
+) -> List<Candidate> {
+  tour = access.own_tour(db, user, tour_id)
+  candidates_for(tour, db.shows_of(tour_id), date.day_number(), tour.today(now))
+}
+
+pub fn candidates_for(tour: Tour, shows: Shows, night: Night, today: Night) -> List<Candidate> {
+  waiting_halls(tour, shows).map(hall => Candidate {
+    hall,
+    name: tour.name_of(hall),
+    availability: choices.availability(tour, shows, hall, night, today),
+  })
+}
+
+// A night off can't be booked, but its day still counts for driving.
+export mutation set_night_off(user: User, edit db: State, tour_id: Text, date: Date, is_off: Bool) {
+  var tour = access.own_tour(db, user, tour_id)
+  night = date.day_number()
+  if not tour.terms.leaves <= night < tour.terms.returns {
+    fail calls.invalid("That night isn't part of the tour.")
+  }
+
+  if db.shows_of(tour_id).get(night) is some(hall) {
+    fail calls.invalid("{tour.name_of(hall)} has that night.")
+  }
+
+  if is_off {
+    _ = tour.terms.nights_off.add(night)
+  } else {
+    _ = tour.terms.nights_off.swap_remove(night)
+  }
+
+  db.tours.put(tour_id, tour)
+}

@@ -1,0 +1,67 @@
+import test_tabs { css }
+import server/scenarios
+import ./main { play }
+import ./route { ash, birch, dale }
+import ./scenery { plan_valley }
+import ./tours { march }
+
+with scenarios
+
+test "the date book counts the halls that fit each night, and she books one" with test_tabs {
+  play(() => {
+    tour = plan_valley()
+    tour.book([(ash, 9), (birch, 10)])
+    tab = tour.mara.open_tab("/tours/{tour.id}/dates")
+    labels = tab.texts(css(".night .label"))
+    expect labels[..4] == ["Free day", "Ash", "Birch", "Free day"]
+    expect labels[4..8].all(label => label == "2 halls fit")
+    expect labels[8..] == ["1 hall fits", "1 hall fits"]
+    expect tab.texts(css(".stats dd")) == ["2", "2", "6"]
+
+    tab.click("Tue 16 Mar: 1 hall fits")
+    expect tab.texts(css(".candidates small")) == [
+      "45m from Birch, then 1h 30m to Home",
+      "Cove to Home takes 5h, and the limit for 2 days is 4h.",
+    ]
+    tab.click("Book Dale for Tue 16 Mar")
+    expect tab.texts(css(".leg > span")) == ["Birch → Dale", "Dale → Home"]
+    expect tab.texts(css(".stats dd")) == ["3", "1", "0"]
+
+    tab.click("Cancel this show")
+    tab.click("Cancel the show")
+    expect tab.texts(css(".night.booked b")) == ["9", "10"]
+  })
+}
+
+test "a night off can't be booked until she offers it again" with test_tabs {
+  play(() => {
+    tour = plan_valley()
+    (di, tab) = (tour.volunteer("di", dale), tour.mara.open_tab("/tours/{tour.id}/dates"))
+    tab.click("Fri 12 Mar: 4 halls fit")
+    tab.click("Take this night off")
+    expect di.send(tour.reserve(dale, 12)) fails e
+      and e.message == "The performer is keeping that night free."
+    expect di.send(Server.date_book.set_night_off(tour.id, march(12), false)) fails e
+      and e.kind is :not_found
+
+    tab.click("Fri 12 Mar: Night off")
+    tab.click("Offer this night again")
+    di.send(tour.reserve(dale, 12))
+    expect tour.mara.send(Server.date_book.set_night_off(tour.id, march(12), true)) fails e
+      and e.message == "Dale has that night."
+  })
+}
+
+test "a tour that starts on a Thursday starts in the fourth column" with test_tabs {
+  play(() => {
+    mara = plan_valley().mara
+    id = mara.send(Server.tours.create("UTC", tours.Details {
+      ..tours.spring(),
+      leaves: march(11),
+    }))
+
+    tab = mara.open_tab("/tours/{id}/dates")
+    expect tab.count(css(".calendar > .blank")) == 3
+    expect tab.texts(css(".night b")) == ["11", "12", "13", "14", "15", "16", "17"]
+  })
+}
