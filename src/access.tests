@@ -5,7 +5,7 @@ import server/two_worlds
 import ./account { joined, signed_in }
 import ./main { play }
 import ./people { invited }
-import ./route { ash }
+import ./route { ash, birch }
 import ./scenery { plan_valley }
 import ./tours { march }
 import ./halls
@@ -42,6 +42,24 @@ test "only staff can tell what a member's email address is" with scenarios {
       () => admin.post_call(Server.people.invite("Ann", "ann@example.com", :member)),
       () => admin.post_call(Server.people.invite("Ann", "amy@example.com", :member)),
     )
+  })
+}
+
+test "no other hall can tell why a hall cancelled" with scenarios {
+  set_time_limit(5m)
+  two_worlds.run(play, worlds => {
+    tour = plan_valley()
+    (ann, bo) = (tour.volunteer("ann", ash), tour.volunteer("bo", birch))
+    ann.send(tour.reserve(ash, 10))
+    _ = worlds.secretly_either(
+      owner: tour.mara,
+      outsiders: [bo],
+      () => ann.post_call(tour.cancel(ash, 10, reason: "damp")),
+      () => ann.post_call(tour.cancel(ash, 10, reason: "debt")),
+    )
+
+    bo.send(tour.reserve(birch, 10))
+    bo.send(tour.cancel(birch, 10))
   })
 }
 

@@ -7,6 +7,7 @@ import ./choices
 import ./date_book
 import ./drives
 import ./halls
+import ./history
 import ./people
 import ./reset
 import ./shows
@@ -28,6 +29,7 @@ pub fn add(edit router: backend.Router) {
   date_book.add_routes(edit router)
   drives.add_routes(edit router)
   halls.add_routes(edit router)
+  history.add_routes(edit router)
   people.add_routes(edit router)
   reset.add_routes(edit router)
   shows.add_routes(edit router)

@@ -47,6 +47,6 @@ pub fn Valley.book(self, bookings: [(Int, Int)]) {
   for (hall, day) in bookings { @mara.send(@reserve(hall, day)) }
 }
 
-pub fn Valley.cancel(self, hall: Int, day: Int) -> ExportCall<()> {
-  Server.shows.cancel(@id, hall, march(day))
+pub fn Valley.cancel(self, hall: Int, day: Int, reason: Str = "") -> ExportCall<()> {
+  Server.shows.cancel(@id, hall, march(day), reason)
 }

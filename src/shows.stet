@@ -5,9 +5,10 @@ import time { Date }
 import server/backend { Tx, User }
 import ./access
 import ./booking
+import ./history
 import ./reasons
 import ./route { Shows }
-import ./state { State }
+import ./state { Happening, Notes, State }
 import ./terms { Place }
 
 // `held` is the night that the person saw the hall as having, which this gives up.
@@ -23,17 +24,19 @@ export mutation reserve(
   tour = access.tour_for_hall(db, user, tour_id, hall)
   var shows = db.shows_of(tour_id)
   check_holds(shows, hall, held)
-  booking.reserve(
-    tour.terms,
-    edit shows,
-    hall,
-    date.day_number(),
-    tour.today(tx.now),
-  ) catch obstacle {
+  night = date.day_number()
+  booking.reserve(tour.terms, edit shows, hall, night, tour.today(tx.now)) catch obstacle {
     fail calls.invalid(reasons.explain(tour, obstacle))
   }
 
   db.shows.put(tour_id, shows)
+  what: Happening = if held is some(left) {
+    :moved(left.day_number(), night)
+  } else {
+    :booked(night)
+  }
+
+  history.record(edit db, edit tx, tour_id, tour, hall, what)
 }
 
 // A hall can't be made to hold a show, so this goes through whatever journey it leaves.
@@ -44,6 +47,7 @@ export mutation cancel(
   tour_id: Text,
   hall: Place,
   date: Date,
+  reason: Notes,
 ) {
   tour = access.tour_for_hall(db, user, tour_id, hall)
   var shows = db.shows_of(tour_id)
@@ -53,6 +57,7 @@ export mutation cancel(
 
   _ = shows.swap_remove(night)
   db.shows.put(tour_id, shows)
+  history.record(edit db, edit tx, tour_id, tour, hall, :cancelled(night, reason))
 }
 
 const changed_meanwhile =

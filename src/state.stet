@@ -64,12 +64,23 @@ pub VolunteerIndexes is store.Indexes<VolunteerKey, Private<Volunteer>> {
   fn add_keys(edit self, key: VolunteerKey, _row: Private<Volunteer>) { @user.add(key.2) }
 }
 
+pub type Happening =
+  | booked(Night)
+  | moved(from: Night, to: Night)
+  | cancelled(night: Night, reason: Notes)
+
+// This keeps the hall's name, so that it still makes sense if the hall is removed.
+pub data Event { at: Moment, user_id: Text, hall_name: Text, what: Happening }
+
 // Each private row belongs to its tour's performer.
 pub type State {
   // By user id. Show these to others, and not email addresses.
   pub names: store.Table<Text, UserName> = store.Table(),
   pub tours: store.Table<Text, Tour, store.InMemory, TourIndexes> = store.Table(),  // by id
   pub shows: store.Table<Text, Shows> = store.Table(),  // by the tour's id
+
+  // By the tour's id and then the event's, so oldest first.
+  pub history: store.Table<(Text, Text), Private<Event>> = store.Table(),
 
   // The code in each hall's link, by the tour's id and the hall's number.
   pub link_codes: store.Table<(Text, Place), Private<Text>> = store.Table(),
@@ -111,7 +122,7 @@ pub State is saved_state.Stored {
   // nothing is saved. To add a rule, copy one of these, and test it in state.tests.
   fn rules(before: State, after: State, edit tx: saved_state.Tx) {
     // A new table won't compile until it's listed here. Give it a rule, or write `name: _`.
-    State { names, tours, shows, link_codes, volunteers } = after
+    State { names, tours, shows, history, link_codes, volunteers } = after
 
     only_own_name = names.all_changes(before.names, (member_id, _, _) => member_id == tx.user_id)
     tx.guard_rule(
@@ -140,6 +151,10 @@ pub State is saved_state.Stored {
       join_themselves,
     )
     proved require kept_volunteers
+
+    history_is_fixed = history.all_old_rows(before.history, _ => false)
+    kept_history = tx.keeps_rule("the history is never rewritten", history_is_fixed)
+    proved require kept_history
 
     only_own_nights = shows.all_changes(before.shows, (id, _, _) => {
       (was, now) = (before.shows_of(id), after.shows_of(id))

@@ -17,7 +17,9 @@ fn sample_state() -> State {
   var sample = State {}
   sample.tours.insert("spring", tour_by("mara"))
   sample.shows.insert("spring", shows_of([(10, ash), (11, birch)]))
-  add_volunteer(edit sample, "ann", 1)
+  add_volunteer(edit sample, "ann", ash)
+  event = Event { at: Moment.epoch(), user_id: "ann", hall_name: "Ash", what: :booked(10) }
+  sample.history.insert(("spring", "first"), Private("mara", event))
   sample
 }
 
@@ -114,4 +116,8 @@ test "there are never too many shows in a row" {
 
 test "a hall has one night at most" {
   expect broken_rule("ann", db => add_show(edit db, 14, ash)) == "a hall has one night at most"
+}
+
+test "the history is never rewritten" {
+  expect broken_rule("mara", db => db.history.remove(("spring", "first"))) is not none
 }

@@ -14,6 +14,7 @@ test "a newcomer follows a hall's link, and the performer sees them join" with t
     desk.click("Manage Ash")
     path = "/join/{tour.id}/{ash}/{tour.listed(ash).link_code}"
     expect desk.value("Link for volunteers").ends_with(path)
+    expect desk.value("Link for volunteers").starts_with("http")
 
     tab = open_tab(path, browser: "phone")
     join_by_form(tab, "ann")

@@ -8,6 +8,7 @@ import ./choices_screen
 import ./date_book_screen
 import ./drives_screen
 import ./halls_screen
+import ./history_screen
 import ./home_screen
 import ./invitation_screen
 import ./people_screen

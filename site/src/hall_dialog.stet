@@ -70,13 +70,15 @@ view VolunteerRow(tour_id: Text, hall: Int, person: Contact) {
   </li>
 }
 
-var origin = browser.window.origin
+var origin = ""
 
 fn link_to(tour_id: Str, hall: ListedHall) -> Text {
   "{@origin}/join/{tour_id}/{hall.number}/{hall.link_code}"
 }
 
 pub view CopyLinkButton(tour_id: Text, hall: ListedHall) {
+  task find_origin { @origin = browser.window.origin }
+
   <button
     class="small"
     aria-label="Copy link for {hall.name}"

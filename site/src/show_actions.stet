@@ -28,11 +28,15 @@ pub view ReserveButton(
 pub view CancelForm(tour_id: Text, hall: Int, date: Date, on.done) {
   <form
     on.submit={
-      await Server.shows.cancel(tour_id, hall, date)
+      await Server.shows.cancel(tour_id, hall, date, form)
       toasts.show("The show on {wording.day(date)} is cancelled.")
       await on.done()
     }
   >
+    <div>
+      <label>"Reason, if you'd like to give one" <textarea name="reason"></textarea></label>
+      <small class="muted">"The other halls won't see it."</small>
+    </div>
     <footer>
       <button type="button" autofocus on.click={on.done()}>"Keep the show"</button>
       <button class="danger">"Cancel the show"</button>

@@ -17,6 +17,7 @@ pub view TourHeader(tour_id: Text, tour: Details) {
     <SectionLink tour_id={tour_id} section="dates" label="Date book"/>
     <SectionLink tour_id={tour_id} section="halls" label="Halls"/>
     <SectionLink tour_id={tour_id} section="drives" label="Driving times"/>
+    <SectionLink tour_id={tour_id} section="history" label="History"/>
   </nav>
 }
 

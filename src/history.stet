@@ -1,0 +1,48 @@
+// The record of who booked, moved and cancelled, which only the performer reads.
+import server/backend { Tx, User }
+import server/private_rows { Private }
+import ../share/wording
+import ./access
+import ./account
+import ./state { Event, Happening, State, Tour }
+import ./terms { Night, Place, date_of }
+
+pub data Line { key id: Text, at: Moment, person: Text, summary: Text, reason: Text }
+
+// `next` is what to pass as `before` for the following page, if there is one.
+pub data Lines { lines: List<Line>, next: Text? }
+
+const page_size = 50
+
+pub fn record(edit db: State, edit tx: Tx, tour_id: Str, tour: Tour, hall: Place, what: Happening) {
+  event = Event { at: tx.now, user_id: tx.user_id, hall_name: tour.name_of(hall), what }
+  db.history.insert((tour_id, tx.new_id()), Private(tour.performer_id, event))
+}
+
+fn day(night: Night) -> Text { wording.day(date_of(night)) }
+
+pub fn summary(event: Event) -> Text {
+  match event.what {
+    :booked(night) => "{event.hall_name} is booked for {day(night)}"
+    :moved(from, to) => "{event.hall_name} has moved from {day(from)} to {day(to)}"
+    :cancelled(night, _) => "{event.hall_name} on {day(night)} is cancelled"
+  }
+}
+
+// The newest comes first.
+export query recent(user: User, db: State, tour_id: Text, before: Text?) -> Lines {
+  _ = access.own_tour(db, user, tour_id)
+  newest_first = db.history.all().under(tour_id).reversed()
+  page = newest_first.page(before else "", page_size, (key, stored) => {
+    event = try access.own(user, stored)
+    some(Line {
+      id: key.1,
+      at: event.at,
+      person: account.name_of(db, event.user_id),
+      summary: summary(event),
+      reason: if event.what is :cancelled(_, reason) { reason } else { "" },
+    })
+  })
+
+  Lines { lines: page.items, next: page.next }
+}
