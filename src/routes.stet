@@ -8,6 +8,7 @@ import ./date_book
 import ./drives
 import ./halls
 import ./history
+import ./itinerary
 import ./people
 import ./reset
 import ./shows
@@ -30,6 +31,7 @@ pub fn add(edit router: backend.Router) {
   drives.add_routes(edit router)
   halls.add_routes(edit router)
   history.add_routes(edit router)
+  itinerary.add_routes(edit router)
   people.add_routes(edit router)
   reset.add_routes(edit router)
   shows.add_routes(edit router)

@@ -13,6 +13,7 @@ import ./home_screen
 import ./invitation_screen
 import ./people_screen
 import ./reset_screens
+import ./route_screen
 import ./tour_forms
 import ./welcome { Welcome }
 

@@ -1,15 +1,18 @@
 // The performer's main screen for a tour.
 import time { Date }
 import ../../src/date_book { DateBook, Entry }
+import ../../src/itinerary
 import ../../src/tours
 import ./calendar { Calendar, NightTile, Tone }
 import ./layout { Shell }
 import ./night_dialog { NightDialog }
+import ./route_screen { Problems }
 import ./tour_header { TourHeader }
 
 view DateBookScreen(tour_id: Text) at "/tours/{tour_id}/dates" in Shell {
   live tour = await Server.tours.one(tour_id)
   live book = await Server.date_book.calendar(tour_id)
+  live stages = await Server.itinerary.stages(tour_id)
   var opened: Date? = none
 
   <TourHeader tour_id={tour_id} tour={@tour}/>
@@ -24,6 +27,7 @@ view DateBookScreen(tour_id: Text) at "/tours/{tour_id}/dates" in Shell {
   } else {
     <Totals book={@book}/>
   }
+  <Problems tour_id={tour_id} stages={@stages}/>
   <Calendar first={@tour.leaves}>
     for entry in @book.entries {
       (tone, label) = look_of(entry)

@@ -15,6 +15,7 @@ pub view TourHeader(tour_id: Text, tour: Details) {
   </hgroup>
   <nav class="sections" aria-label="This tour">
     <SectionLink tour_id={tour_id} section="dates" label="Date book"/>
+    <SectionLink tour_id={tour_id} section="route" label="Route"/>
     <SectionLink tour_id={tour_id} section="halls" label="Halls"/>
     <SectionLink tour_id={tour_id} section="drives" label="Driving times"/>
     <SectionLink tour_id={tour_id} section="history" label="History"/>
