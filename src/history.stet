@@ -15,7 +15,7 @@ pub data Lines { lines: List<Line>, next: Text? }
 const page_size = 50
 
 pub fn record(edit db: State, edit tx: Tx, tour_id: Str, tour: Tour, hall: Place, what: Happening) {
-  event = Event { at: tx.now, user_id: tx.user_id, hall_name: tour.name_of(hall), what }
+  event = Event { at: tx.now, user_id: tx.user_id, hall, hall_name: tour.name_of(hall), what }
   db.history.insert((tour_id, tx.new_id()), Private(tour.performer_id, event))
 }
 

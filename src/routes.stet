@@ -14,6 +14,7 @@ import ./reset
 import ./shows
 import ./state { database }
 import ./tours
+import ./vacancies
 import ./volunteers
 
 // To keep one user from filling the server, add `calls_per_tenant` (`stet doc OVERLOAD`).
@@ -36,6 +37,7 @@ pub fn add(edit router: backend.Router) {
   reset.add_routes(edit router)
   shows.add_routes(edit router)
   tours.add_routes(edit router)
+  vacancies.add_routes(edit router)
   volunteers.add_routes(edit router)
   backend.add_sign_out(edit router, database)
   router.background(() => account_mail.send_codes(database))

@@ -70,7 +70,7 @@ pub type Happening =
   | cancelled(night: Night, reason: Notes)
 
 // This keeps the hall's name, so that it still makes sense if the hall is removed.
-pub data Event { at: Moment, user_id: Text, hall_name: Text, what: Happening }
+pub data Event { at: Moment, user_id: Text, hall: Place, hall_name: Text, what: Happening }
 
 // Each private row belongs to its tour's performer.
 pub type State {

@@ -18,7 +18,14 @@ fn sample_state() -> State {
   sample.tours.insert("spring", tour_by("mara"))
   sample.shows.insert("spring", shows_of([(10, ash), (11, birch)]))
   add_volunteer(edit sample, "ann", ash)
-  event = Event { at: Moment.epoch(), user_id: "ann", hall_name: "Ash", what: :booked(10) }
+  event = Event {
+    at: Moment.epoch(),
+    user_id: "ann",
+    hall: ash,
+    hall_name: "Ash",
+    what: :booked(10),
+  }
+
   sample.history.insert(("spring", "first"), Private("mara", event))
   sample
 }

@@ -3,16 +3,19 @@ import time { Date }
 import ../../src/date_book { DateBook, Entry }
 import ../../src/itinerary
 import ../../src/tours
+import ../../src/vacancies
 import ./calendar { Calendar, NightTile, Tone }
 import ./layout { Shell }
 import ./night_dialog { NightDialog }
 import ./route_screen { Problems }
 import ./tour_header { TourHeader }
+import ./vacancy_card { VacancyCard }
 
 view DateBookScreen(tour_id: Text) at "/tours/{tour_id}/dates" in Shell {
   live tour = await Server.tours.one(tour_id)
   live book = await Server.date_book.calendar(tour_id)
   live stages = await Server.itinerary.stages(tour_id)
+  live cancelled = await Server.vacancies.list(tour_id)
   var opened: Date? = none
 
   <TourHeader tour_id={tour_id} tour={@tour}/>
@@ -28,12 +31,19 @@ view DateBookScreen(tour_id: Text) at "/tours/{tour_id}/dates" in Shell {
     <Totals book={@book}/>
   }
   <Problems tour_id={tour_id} stages={@stages}/>
-  <Calendar first={@tour.leaves}>
-    for entry in @book.entries {
-      (tone, label) = look_of(entry)
-      <NightTile date={entry.date} tone={tone} label={label} on.open={@opened = entry.date}/>
+  <div class.with-aside={not @cancelled.is_empty()}>
+    if not @cancelled.is_empty() {
+      <aside class="stack">
+        for vacancy in @cancelled { <VacancyCard tour_id={tour_id} vacancy={vacancy}/> }
+      </aside>
     }
-  </Calendar>
+    <Calendar first={@tour.leaves}>
+      for entry in @book.entries {
+        (tone, label) = look_of(entry)
+        <NightTile date={entry.date} tone={tone} label={label} on.open={@opened = entry.date}/>
+      }
+    </Calendar>
+  </div>
   for entry in @book.entries if entry.date == @opened {
     <NightDialog tour_id={tour_id} entry={entry} on.close={@opened = none}/>
   }

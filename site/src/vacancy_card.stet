@@ -1,0 +1,33 @@
+// A night that a cancellation has left empty, and what the performer can do about it.
+import ../../share/wording
+import ../../src/vacancies { Vacancy }
+import ./leg_bar { LegBar }
+import ./night_dialog { Candidates }
+
+pub view VacancyCard(tour_id: Text, vacancy: Vacancy) {
+  live fillers = vacancy.others.filter(other => other.availability is :open(_))
+
+  <div class="card stack vacancy">
+    <hgroup>
+      <h2>"{wording.day(vacancy.date)} is free again"</h2>
+      <p>"The show at {vacancy.hall_name} was cancelled."</p>
+    </hgroup>
+    if not vacancy.reason.is_blank() { <p class="notes">"“{vacancy.reason}”"</p> }
+    if vacancy.new_journey is some(leg) {
+      if leg.fits {
+        <p class="status success">"The new journey fits"</p>
+      } else if leg.minutes is none {
+        <p class="status warning">"The new journey needs a driving time"</p>
+      } else {
+        <p class="status danger">"The new journey is too long"</p>
+      }
+      <LegBar leg={leg}/>
+    }
+    if @fillers.is_empty() {
+      <p class="muted">"No other hall that's waiting for a night could fill this one."</p>
+    } else {
+      <h3>"Could fill the night"</h3>
+      <Candidates tour_id={tour_id} date={vacancy.date} candidates={@fillers}/>
+    }
+  </div>
+}

@@ -1,0 +1,58 @@
+// The nights that cancellations have left empty, with the journey that each leaves and the halls
+// that could fill it.
+import time { Date }
+import server/backend { Now, User }
+import ./access
+import ./date_book { Candidate }
+import ./legs { Leg }
+import ./route
+import ./state { State }
+import ./terms { Night, Place, date_of }
+
+pub data Vacancy {
+  key date: Date,
+  hall_name: Text,
+  reason: Text,
+  new_journey: Leg?,  // This is none if the tour has no shows left.
+  others: List<Candidate>,
+}
+
+data Cancellation { hall: Place, hall_name: Text, reason: Text }
+
+export query list(user: User, db: State, now: Now, tour_id: Text) -> List<Vacancy> {
+  tour = access.own_tour(db, user, tour_id)
+  (shows, today) = (db.shows_of(tour_id), tour.today(now))
+  cancelled = unfilled_cancellations(db, user, tour_id)
+  tour.terms.nights().filter_map(night => {
+    cancellation = try cancelled.get(night)
+    if night <= today or tour.terms.nights_off.has(night) { return none }
+
+    journey = route.journey_across(tour.terms, shows, night)
+    candidates = date_book.candidates_for(tour, shows, night, today)
+    some(Vacancy {
+      date: date_of(night),
+      hall_name: cancellation.hall_name,
+      reason: cancellation.reason,
+      new_journey: if shows.is_empty() { none } else { Leg(tour, journey) },
+      others: candidates.filter(candidate => candidate.hall != cancellation.hall),
+    })
+  })
+}
+
+// The nights that have been cancelled, and not booked since.
+fn unfilled_cancellations(db: State, user: User, tour_id: Text) -> Map<Night, Cancellation> {
+  var found = Map<Night, Cancellation>()
+  for stored in db.history.all().under(tour_id).values() {
+    event = access.own(user, stored) else continue
+    match event.what {
+      :cancelled(night, reason) => found[night] = Cancellation {
+        hall: event.hall,
+        hall_name: event.hall_name,
+        reason,
+      }
+      :booked(night) | :moved(_, night) => _ = found.swap_remove(night)
+    }
+  }
+
+  found
+}

@@ -1,0 +1,74 @@
+import test_tabs { css }
+import server/scenarios { becomes_true, wait }
+import ./main { play }
+import ./route { ash, birch, cove, dale }
+import ./scenery { plan_valley }
+import ./tours { march }
+
+with scenarios
+
+test "a cancellation shows the new journey, and just the other halls that fit" with test_tabs {
+  play(() => {
+    tour = plan_valley()
+    tour.book([(ash, 9), (birch, 10)])
+    tab = tour.mara.open_tab("/tours/{tour.id}/dates")
+    tour.volunteer("bo", birch).send(tour.cancel(birch, 10, reason: "Flooded."))
+    expect becomes_true(15s, () => tab.is_visible("Wed 10 Mar is free again"))
+    expect tab.is_visible("“Flooded.”") and tab.is_visible("The new journey fits")
+    expect tab.texts(css(".leg > span")) == ["Ash → Home"]
+    expect tab.texts(css(".candidates b")) == ["Dale"]
+
+    tab.click("Book Dale for Wed 10 Mar")
+    expect tab.count(css(".vacancy")) == 0 and tab.is_visible("Wed 10 Mar: Dale")
+  })
+}
+
+test "a cancellation stands even if it leaves too long a drive, which is flagged" with test_tabs {
+  play(() => {
+    tour = plan_valley()
+    tour.set_drive(ash, cove, 400)
+    tour.book([(ash, 9), (birch, 10), (cove, 12)])
+    tour.mara.send(tour.cancel(birch, 10))
+    tab = tour.mara.open_tab("/tours/{tour.id}/dates")
+    expect tab.is_visible("The new journey is too long") and tab.count(css(".candidates")) == 0
+    expect tab.has_text(
+      css(".problem"),
+      "Ash to Cove takes 6h 40m, and the limit for 3 days is 6h.",
+    )
+    expect tab.texts(css(".night.trouble b")) == ["12"]
+
+    // Once Dale has a time to Cove, it can fill the night and mend the route.
+    tour.set_drive(cove, dale, 200)
+    tab.reload()
+    tab.click("Book Dale for Wed 10 Mar")
+    expect tab.count(css(".problem")) == 0
+  })
+}
+
+test "a cancellation can join two halls that have no driving time" with test_tabs {
+  play(() => {
+    tour = plan_valley()
+    tour.book([(dale, 9), (birch, 10), (cove, 12)])
+    tour.mara.send(tour.cancel(birch, 10))
+    tab = tour.mara.open_tab("/tours/{tour.id}/dates")
+    expect tab.is_visible("The new journey needs a driving time")
+    tab.click("See the driving times")
+    expect tab.is_visible("From Dale")
+    tab.click("Route")
+    expect tab.texts(css(".stats dd"))[0] == "6h 30m+"
+  })
+}
+
+test "a cancelled night stops being offered once it's taken off or has come" {
+  play(() => {
+    tour = plan_valley()
+    tour.book([(ash, 9), (birch, 12)])
+    for request in [tour.cancel(birch, 12), tour.cancel(ash, 9)] { tour.mara.send(request) }
+    listing = Server.vacancies.list(tour.id)
+    expect tour.mara.send(listing).map(it => it.date) == [march(9), march(12)]
+    tour.mara.send(Server.date_book.set_night_off(tour.id, march(12), true))
+    expect tour.mara.send(listing).map(it => it.date) == [march(9)]
+    wait(24h * 8)
+    expect tour.mara.send(listing).is_empty()
+  })
+}
