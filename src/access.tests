@@ -7,7 +7,7 @@ import ./main { play }
 import ./people { invited }
 import ./route { ash, birch }
 import ./scenery { plan_valley }
-import ./tours { march }
+import ./tours { Details, march, spring }
 import ./halls
 import ./volunteers
 import ./date_book
@@ -95,5 +95,7 @@ fn busy_performer(name: Str) -> TestClient {
   tour.mara.send(tour.reserve(ash, 10))
   tour.mara.send(tour.reserve(ash, 11, held: 10))
   tour.mara.send(Server.date_book.set_night_off(tour.id, march(14), true))
+  renamed = Details { ..spring(), title: "Spring with {name}" }
+  _ = tour.mara.send(Server.tours.update(tour.id, Edit.of(spring(), renamed)))
   tour.mara
 }

@@ -1,8 +1,11 @@
 // Planning a tour: its name, its dates and the performer's limits.
-import calls
+import calls { Edit }
 import time { Date }
 import server/backend { Tx, User }
+import ../share/wording
 import ./access
+import ./reasons
+import ./route { Shows }
 import ./state { Notes, State, Title, Tour }
 import ./terms { DailyMinutes, RunLimit, Terms, date_of }
 
@@ -70,10 +73,7 @@ export mutation create(
     terms: terms_from(details),
   }
 
-  if tour.terms.leaves < tour.today(tx.now) {
-    fail calls.invalid("That day has already passed.", field: "leaves")
-  }
-
+  check_start(tour, tx.now)
   id = tx.new_id()
   db.tours.insert(id, tour)
   id
@@ -81,4 +81,59 @@ export mutation create(
 
 export query one(user: User, db: State, tour_id: Text) -> Details {
   details_of(access.own_tour(db, user, tour_id))
+}
+
+export mutation update(
+  user: User,
+  edit db: State,
+  edit tx: Tx,
+  tour_id: Text,
+  change: Edit<Details>,
+) -> Details {
+  saved = access.own_tour(db, user, tour_id)
+  details = change.over(details_of(saved))
+  wanted = Terms {
+    ..terms_from(details),
+    nights_off: saved.terms.nights_off,
+    drives: saved.terms.drives,
+  }
+
+  tour = Tour { ..saved, title: details.title, notes: details.notes, terms: wanted }
+  if wanted.leaves != saved.terms.leaves { check_start(tour, tx.now) }
+
+  shows = db.shows_of(tour_id)
+  check_keeps_shows(tour, shows)
+  check_keeps_journeys(saved, tour, shows)
+  db.tours.put(tour_id, tour)
+  details
+}
+
+fn check_start(tour: Tour, now: Moment) {
+  if tour.terms.leaves < tour.today(now) {
+    fail calls.invalid("That day has already passed.", field: "leaves")
+  }
+}
+
+fn check_keeps_shows(tour: Tour, shows: Shows) {
+  for night, hall in shows {
+    if not tour.terms.leaves <= night < tour.terms.returns {
+      day = wording.day(date_of(night))
+      fail calls.invalid("{tour.name_of(hall)} has {day}, which those dates would leave out.")
+    }
+
+    run = route.run_through(shows, night)
+    if run > tour.terms.shows_in_a_row {
+      fail calls.invalid("You already have {run} shows in a row.", field: "shows_in_a_row")
+    }
+  }
+}
+
+// A journey that already doesn't fit mustn't stop her from changing anything else.
+fn check_keeps_journeys(saved: Tour, tour: Tour, shows: Shows) {
+  as_they_were = route.journeys(saved.terms, shows)
+  for i, journey in route.journeys(tour.terms, shows) {
+    if as_they_were[i].fits(saved.terms) and not journey.fits(tour.terms) {
+      fail calls.invalid("A booked journey would no longer fit. {reasons.shortfall(tour, journey)}")
+    }
+  }
 }

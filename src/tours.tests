@@ -2,6 +2,8 @@ import test_tabs { css, open_tab }
 import server/scenarios
 import ./account { join_by_form, joined }
 import ./main { play }
+import ./route { ash, birch, cove }
+import ./scenery { plan_valley }
 
 with scenarios
 
@@ -50,5 +52,37 @@ test "a tour can't start in the past, by the performer's own clock, or last over
     endless = Details { ..spring(), returns: Date { year: 9999, month: 12, day: 31 } }
     expect mara.send(Server.tours.create("UTC", endless)) fails e
       and e.message == "A tour can last up to a year."
+  })
+}
+
+test "new dates and limits are refused if they'd spoil a show that's booked" {
+  (wanted, refusal) = each(
+    (Details { ..spring(), leaves: march(10) }, "Ash has Tue 9 Mar, which those dates"),
+    (Details { ..spring(), returns: march(14) }, "Cove has Sun 14 Mar, which those dates"),
+    (Details { ..spring(), returns: march(16) }, "Cove to Home takes 5h"),
+    (Details { ..spring(), daily_minutes: 90 }, "Ash to Birch takes 2h"),
+    (Details { ..spring(), shows_in_a_row: 1 }, "You already have 2 shows in a row."),
+    (Details { ..spring(), leaves: Date { year: 2027, month: 2, day: 1 } }, "already passed"),
+  )
+  play(() => {
+    tour = plan_valley()
+    tour.book([(ash, 9), (birch, 10), (cove, 14)])
+    expect tour.mara.send(Server.tours.update(tour.id, Edit.of(spring(), wanted))) fails e
+      and e.message.contains(refusal)
+  })
+}
+
+test "a higher limit opens more nights, even while a journey doesn't fit" with test_tabs {
+  play(() => {
+    tour = plan_valley()
+    tour.book([(ash, 13), (birch, 14)])
+    tour.set_drive(ash, birch, 900)
+    expect tour.mara.send(tour.reserve(cove, 8)) fails _
+
+    tab = tour.mara.open_tab("/tours/{tour.id}/settings")
+    tab.type("Most driving in a day", "5h")
+    tab.click("Save changes")
+    expect tab.has_text(css("hgroup"), "up to 5h of driving a day and 2 shows in a row")
+    tour.mara.send(tour.reserve(cove, 8))
   })
 }

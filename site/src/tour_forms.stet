@@ -2,9 +2,11 @@
 import editing { Draft }
 import locale
 import router
+import widgets/toasts
 import ../../share/wording
 import ../../src/tours { Details }
 import ./layout { Field, Shell }
+import ./tour_header { TourHeader }
 
 view NewTourScreen() at "/new-tour" in Shell {
   var draft = Draft<Details>.blank()
@@ -22,6 +24,25 @@ view NewTourScreen() at "/new-tour" in Shell {
   >
     <TourFields details={edit @draft}/>
     <footer><button class="primary">"Start the date book"</button></footer>
+  </form>
+}
+
+view SettingsScreen(tour_id: Text) at "/tours/{tour_id}/settings" in Shell {
+  live tour = await Server.tours.one(tour_id)
+  var draft = Draft.of(@tour)
+
+  <TourHeader tour_id={tour_id} tour={@tour}/>
+  <form
+    class="card tour-form"
+    edits={edit @draft}
+    key={tour_id}
+    on.submit={
+      await Server.tours.update(tour_id, form)
+      toasts.show("Your changes are saved.", kind: :success)
+    }
+  >
+    <TourFields details={edit @draft}/>
+    <footer><button class="primary">"Save changes"</button></footer>
   </form>
 }
 

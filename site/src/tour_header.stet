@@ -18,6 +18,7 @@ pub view TourHeader(tour_id: Text, tour: Details) {
     <SectionLink tour_id={tour_id} section="route" label="Route"/>
     <SectionLink tour_id={tour_id} section="halls" label="Halls"/>
     <SectionLink tour_id={tour_id} section="drives" label="Driving times"/>
+    <SectionLink tour_id={tour_id} section="settings" label="Dates and limits"/>
     <SectionLink tour_id={tour_id} section="history" label="History"/>
   </nav>
 }
