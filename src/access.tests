@@ -11,6 +11,10 @@ import ./tours { Details, march, spring }
 import ./halls
 import ./volunteers
 import ./date_book
+import ./drives
+import ./itinerary
+import ./vacancies
+import ./history
 
 // This fails if a user can see or change what's another's, or use what's only for staff. It finds
 // each export by itself, so keep it when you replace the example. If the app is meant to share
@@ -63,6 +67,31 @@ test "no other hall can tell why a hall cancelled" with scenarios {
   })
 }
 
+test "a volunteer can't use any of the performer's calls" with scenarios {
+  play(() => {
+    tour = plan_valley()
+    (ann, id) = (tour.volunteer("ann", ash), tour.id)
+    times = copy tour.mara.send(Server.drives.signposts(id))[ash].drives
+    replies = [
+      ann.post_call(Server.tours.update(id, Edit.of(spring(), spring()))),
+      ann.post_call(Server.halls.list(id)),
+      ann.post_call(Server.halls.add(id, "Elm")),
+      ann.post_call(Server.halls.rename(id, ash, Edit.of("Ash", "Elm"))),
+      ann.post_call(Server.halls.remove(id, birch)),
+      ann.post_call(Server.drives.signposts(id)),
+      ann.post_call(Server.drives.save(id, ash, Edit.of(times, times))),
+      ann.post_call(Server.volunteers.replace_link(id, ash)),
+      ann.post_call(Server.volunteers.remove(id, ash, tour.listed(ash).volunteers[0].user_id)),
+      ann.post_call(Server.date_book.calendar(id)),
+      ann.post_call(Server.date_book.candidates(id, march(10))),
+      ann.post_call(Server.itinerary.stages(id)),
+      ann.post_call(Server.vacancies.list(id)),
+      ann.post_call(Server.history.recent(id, none)),
+    ]
+    expect replies.all(reply => reply.contains("That isn't one of your tours."))
+  })
+}
+
 // List what a lower role may use after `except`, so that a route that's added later is refused too.
 const only_for_admins = """
   /_calls/people/* except /_calls/people/list /_calls/people/invite /_calls/people/withdraw
@@ -97,5 +126,6 @@ fn busy_performer(name: Str) -> TestClient {
   tour.mara.send(Server.date_book.set_night_off(tour.id, march(14), true))
   renamed = Details { ..spring(), title: "Spring with {name}" }
   _ = tour.mara.send(Server.tours.update(tour.id, Edit.of(spring(), renamed)))
+  tour.mara.send(Server.halls.remove(tour.id, birch))
   tour.mara
 }

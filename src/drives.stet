@@ -12,7 +12,7 @@ pub data Signpost { key place: Place, name: Text, drives: List<Drive> }
 
 fn places(tour: Tour) -> List<Place> { [home] + tour.hall_numbers() }
 
-fn drives_from(tour: Tour, place: Place) -> List<Drive> {
+pub fn drives_from(tour: Tour, place: Place) -> List<Drive> {
   others = places(tour).filter(other => other != place)
   others.map(to => Drive { to, minutes: tour.terms.drive(place, to) })
 }

@@ -1,18 +1,28 @@
 // The halls that a performer hopes to visit.
 import calls { Edit }
 import fields
+import time { Date }
 import unicode
 import server/backend { Tx, User }
 import server/private_rows { Private }
 import ./access
+import ./drives
+import ./route
 import ./state { Hall, State, Title, Tour }
-import ./terms { Place }
+import ./terms { Place, date_of }
 import ./volunteers { Contact }
 
 // Each hall needs a driving time to every other, so this is already 1,830 of those.
 const max_halls = 60
 
-pub data ListedHall { key number: Place, name: Title, link_code: Text, volunteers: List<Contact> }
+pub data ListedHall {
+  key number: Place,
+  name: Title,
+  night: Date?,
+  missing_times: Int,
+  link_code: Text,
+  volunteers: List<Contact>,
+}
 
 pub ListedHall is fields.Fields
 
@@ -21,6 +31,8 @@ export query list(user: User, db: State, tour_id: Text) -> List<ListedHall> {
   tour.hall_numbers().map(number => ListedHall {
     number,
     name: tour.name_of(number),
+    night: route.night_of(db.shows_of(tour_id), number).map(date_of),
+    missing_times: drives.drives_from(tour, number).count(drive => drive.minutes is none),
     link_code: volunteers.link_code(db, user, tour_id, number),
     volunteers: volunteers.contacts(db, user, tour_id, number),
   })
@@ -52,6 +64,22 @@ export mutation rename(
   tour.halls[hall] = Hall { name }
   db.tours.put(tour_id, tour)
   name
+}
+
+export mutation remove(user: User, edit db: State, tour_id: Text, hall: Place) {
+  var tour = access.own_tour_with(db, user, tour_id, hall)
+  if route.night_of(db.shows_of(tour_id), hall) is not none {
+    fail calls.invalid("{tour.name_of(hall)} can't be removed while it has a night.")
+  }
+
+  for key in db.volunteers.all().under((tour_id, hall)).keys() {
+    db.volunteers.remove((tour_id, hall, key.2))
+  }
+
+  db.link_codes.remove((tour_id, hall))
+  _ = tour.halls.swap_remove(hall)
+  tour.terms.drives.retain((road, _) => road.0 != hall and road.1 != hall)
+  db.tours.put(tour_id, tour)
 }
 
 fn check_name_is_free(tour: Tour, hall: Place, name: Str) {

@@ -44,5 +44,6 @@ test "a volunteer who is removed can't come back by the old link" {
     tour.mara.send(Server.volunteers.remove(tour.id, ash, listed.volunteers[0].user_id))
     expect tour.listed(ash).volunteers.is_empty()
     expect ann.send(Server.volunteers.join(tour.id, ash, listed.link_code)) fails _
+    expect ann.send(tour.reserve(ash, 10)) fails e and e.kind is :not_found
   })
 }

@@ -32,10 +32,29 @@ pub view HallDialog(tour_id: Text, hall: ListedHall, on.close) {
         }
       </ul>
       <footer class="row">
+        if hall.night is none { <RemoveHallButton tour_id={tour_id} hall={hall}/> }
         <button class="end" on.click={on.close()}>"Done"</button>
       </footer>
     </div>
   </dialog.Dialog>
+}
+
+view RemoveHallButton(tour_id: Text, hall: ListedHall) {
+  <button
+    on.click={
+      detail = "Its driving times, its volunteers and its link go with it."
+      if await dialog.confirm(
+        "Remove {hall.name}?",
+        detail,
+        accept: "Remove it",
+        is_destructive: true,
+      ) {
+        await Server.halls.remove(tour_id, hall.number)
+      }
+    }
+  >
+    "Remove this hall"
+  </button>
 }
 
 view RenameForm(tour_id: Text, hall: ListedHall) {

@@ -1,5 +1,6 @@
 // The performer's list of halls.
 import extra/data_table
+import ../../share/wording
 import ../../src/halls
 import ../../src/tours
 import ./hall_dialog { CopyLinkButton, HallDialog }
@@ -11,6 +12,8 @@ view HallsScreen(tour_id: Text) at "/tours/{tour_id}/halls" in Shell {
   live listed = await Server.halls.list(tour_id)
   live columns = [
     data_table.column("name", "Hall"),
+    data_table.column("night", "Night"),
+    data_table.column("missing_times", "Driving times"),
     data_table.column("volunteers", "Volunteers", sortable: false),
     data_table.actions_column("Actions", width: 220),
   ]
@@ -38,6 +41,18 @@ view HallsScreen(tour_id: Text) at "/tours/{tour_id}/halls" in Shell {
     view cell(hall, field) {
       match field {
         "name" => <b class="hall-name">{hall.name}</b>
+        "night" => if hall.night is some(date) {
+          <span class="badge primary">{wording.day(date)}</span>
+        } else {
+          <span class="muted">"No night yet"</span>
+        }
+        "missing_times" => <a
+          href="/tours/{tour_id}/drives?place={hall.number}"
+          class.warning={hall.missing_times > 0}
+          class.muted={hall.missing_times == 0}
+        >
+          if hall.missing_times > 0 { "{hall.missing_times} to enter" } else { "All entered" }
+        </a>
         "volunteers" => if hall.volunteers.is_empty() {
           <span class="muted">"Nobody yet. Send them the link."</span>
         } else {
