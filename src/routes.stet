@@ -11,6 +11,7 @@ import ./history
 import ./itinerary
 import ./people
 import ./reset
+import ./sample
 import ./shows
 import ./state { database }
 import ./tours
@@ -35,6 +36,7 @@ pub fn add(edit router: backend.Router) {
   itinerary.add_routes(edit router)
   people.add_routes(edit router)
   reset.add_routes(edit router)
+  sample.add_routes(edit router)
   shows.add_routes(edit router)
   tours.add_routes(edit router)
   vacancies.add_routes(edit router)

@@ -136,7 +136,7 @@ pub State is saved_state.Stored {
     proved require kept_own_tours
 
     only_own_links = link_codes.all_changes(before.link_codes, (key, _, _) => {
-      before.is_performer(tx.user_id, key.0)
+      after.is_performer(tx.user_id, key.0)
     })
 
     kept_own_links = tx.keeps_rule("only the performer changes a hall's link", only_own_links)

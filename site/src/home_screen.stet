@@ -1,9 +1,12 @@
 // The first screen, which lists a person's halls and tours.
 import icons { Icon }
+import router
 import ../../share/wording
 import ../../src/choices { OwnHall }
+import ../../src/sample
 import ../../src/tours { ListedTour }
 import ./layout { Shell }
+import ./tour_forms { time_zone }
 
 view HomeScreen() at "/" in Shell {
   live my_tours = await Server.tours.mine()
@@ -24,6 +27,14 @@ view HomeScreen() at "/" in Shell {
   if @my_tours.is_empty() {
     <div class="empty">
       <p>"Taking a show on the road? Plan a tour, and let the halls choose their nights."</p>
+      <button
+        on.click={
+          tour_id = await Server.sample.load(time_zone())
+          router.push("/tours/{tour_id}/dates")
+        }
+      >
+        "Try a sample tour"
+      </button>
       if @my_halls.is_empty() {
         <p>"Booking for a hall? Ask the performer for your hall's link."</p>
       }

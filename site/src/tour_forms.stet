@@ -8,6 +8,8 @@ import ../../src/tours { Details }
 import ./layout { Field, Shell }
 import ./tour_header { TourHeader }
 
+pub fn time_zone() -> Text { locale.zone_name() else "UTC" }
+
 view NewTourScreen() at "/new-tour" in Shell {
   var draft = Draft<Details>.blank()
 
@@ -18,7 +20,7 @@ view NewTourScreen() at "/new-tour" in Shell {
     edits={edit @draft}
     key={1}
     on.submit={
-      tour_id = await Server.tours.create(locale.zone_name() else "UTC", form)
+      tour_id = await Server.tours.create(time_zone(), form)
       router.push("/tours/{tour_id}/halls")
     }
   >
