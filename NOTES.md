@@ -29,3 +29,9 @@ The brief leaves these open. Each says what the app does today.
 - She can perform on the day that she leaves home, but not on the day that she's due back.
 - A driving time is the same in both directions.
 - "Today" is by the time zone that the performer was in when she planned the tour.
+- New dates or limits are refused if they'd leave out a booked show, or spoil a journey that fits. A tour can't be set to start in the past.
+- A hall can't move if that would leave too long a drive between its neighbours, but it can always cancel, up to the day of its show.
+- The halls that could fill a cancelled night are the others that have no night. The notice stays until the night is booked, is taken off, or has come.
+- A hall can only be removed while it has no night. Removing a volunteer replaces the hall's link.
+- A tour lasts up to 366 nights, and has up to 60 halls. It can't be deleted.
+- Bookings and cancellations show on everyone's screens at once, but no email is sent about them.
