@@ -22,6 +22,10 @@
 .wordmark svg { color: var(--footlights) }
 @media print { .masthead { display: none } }
 
+.stats { margin-bottom: 0.75rem }
+.stats > div { padding-top: 0; border: 0 }
+.list small { white-space: normal }
+
 .with-aside { display: grid; gap: 1.5rem; align-items: start }
 @media (min-width: 64rem) {
   .with-aside { grid-template-columns: minmax(0, 1fr) 20rem }

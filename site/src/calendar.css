@@ -19,5 +19,5 @@
   .weekday { padding-inline: 0.15rem }
   .night { min-height: 4.5rem; padding: 0.25rem 0.15rem }
   .date b { margin-inline-end: 0.1rem; font-size: 0.95rem }
-  .date small, .label { font-size: 0.62rem }
+  .date small, .label { font-size: 0.62rem; letter-spacing: -0.02em }
 }

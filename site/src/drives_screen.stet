@@ -64,7 +64,7 @@ view DrivesForm(tour_id: Text, signpost: Signpost, places: [Signpost]) {
         <span>"to {name}"</span>
         <span class="input">
           <input aria-label="Minutes to {name}" inputmode="numeric" value={edit @draft[i].minutes}/>
-          "min"
+          <span>"min"</span>
         </span>
         <output class="muted">{drive.minutes.text().to_int().map(wording.duration) else ""}</output>
       </div>

@@ -54,7 +54,7 @@ view HallsScreen(tour_id: Text) at "/tours/{tour_id}/halls" in Shell {
           if hall.missing_times > 0 { "{hall.missing_times} to enter" } else { "All entered" }
         </a>
         "volunteers" => if hall.volunteers.is_empty() {
-          <span class="muted">"Nobody yet. Send them the link."</span>
+          <span class="muted">"Nobody yet"</span>
         } else {
           {hall.volunteers.map(person => person.name).join(", ")}
         }
@@ -67,6 +67,9 @@ view HallsScreen(tour_id: Text) at "/tours/{tour_id}/halls" in Shell {
       }
     }
   </data_table.Table>
+  if not @listed.is_empty() {
+    <p class="muted">"Send each hall its link. Its volunteers join by that, and choose a night."</p>
+  }
   if @listed.first_where(hall => hall.number == @managed) is some(hall) {
     <HallDialog tour_id={tour_id} hall={hall} on.close={@managed = none}/>
   }
