@@ -14,7 +14,7 @@ The brief leaves these open. Each says what the app does today.
 - Anyone can make an account and plan a tour, and is then that tour's **performer**. Only she can change its dates, limits, halls and driving times. She can book, move or cancel for any of its halls.
 - A **volunteer** joins a hall by the link that the performer sends them. They see who has which night, and can reserve, move or cancel for their own hall alone. No hall can move or cancel another's night.
 - Only the performer sees the halls' links, the volunteers' email addresses and the tour's history, which has the reasons for cancellations.
-- To anyone else, the site's staff included, a tour doesn't exist.
+- Nobody else, the site's staff included, sees anything of a tour without a hall's link.
 
 ### Bookings
 - A night has one show at most, and a hall has one night at most.

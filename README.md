@@ -14,7 +14,8 @@ It needs no settings. Create an account with the code that `stet run` prints, an
 ## What's proved
 Of `reserve` in src/booking.stet, which decides every booking and move:
 - She can reach the new show from the stop before it, and the next stop from there.
-- It never causes too many shows in a row, or a journey that she can't make anywhere on the tour. The second assumes that the hall had one night at most.
+- It never causes too many shows in a row.
+- It never causes a journey that she can't make, anywhere on the tour, given that the hall had one night at most.
 - No other hall gains or loses a night, and a refusal changes nothing.
 - The night is after today, within the tour, and not a night off.
 
@@ -30,7 +31,8 @@ The rest is only tested. That includes:
 - That every night that fits is offered, which is compared with a slow model on random tours.
 - Working out today's date, and not counting days that have gone by for a late booking.
 - The recheck after a cancellation, and the list of who could fill the night.
-- That joining a hall takes its link, and who can see what.
+- Who counts as a hall's volunteer, that joining takes the hall's link, and who can see what.
+- Refusing new dates or limits that would spoil a journey.
 - Halls booking at once, lost replies, restarts, and all that the page shows.
 
 ## Reading the code
