@@ -6,7 +6,7 @@ The brief leaves these open. Each says what the app does today.
 - **Can she drive on the day of a show?** Yes, up to her daily limit. So shows on Monday and Tuesday have one day's driving between them, and each free day adds another.
 - **What if a cancellation leaves a journey that doesn't fit?** A hall can't be made to hold a show, so the cancellation stands, and her date book flags the journey. The same goes for a driving time that she corrects upward.
 - **Can a hall have two nights?** No. It has one night on each tour, which it can move.
-- **Where is she between shows, once the tour has begun?** The app can't know. For a late booking, it takes her to be at her last stop, setting off tomorrow.
+- **Where is she between shows, once the tour has begun?** The app can't know. For a late booking or move, it takes her to be at her last stop, setting off tomorrow.
 
 ## Rules that always hold
 

@@ -15,7 +15,7 @@ It needs no settings. Create an account with the code that `stet run` prints, an
 Of `reserve` in src/booking.stet, which decides every booking and move:
 - She can reach the new show from the stop before it, and the next stop from there.
 - It never causes too many shows in a row.
-- It never causes a journey that she can't make, anywhere on the tour, given that the hall had one night at most.
+- It never causes a journey that she can't make, anywhere on the tour. That includes the one across the night that a move leaves, and a new journey never counts today or an earlier day for driving.
 - No other hall gains or loses a night, and a refusal changes nothing.
 - The night is after today, within the tour, and not a night off.
 
@@ -29,7 +29,7 @@ The store checks these on every save, without a proof: that each new show's jour
 
 The rest is only tested. That includes:
 - That every night that fits is offered, which is compared with a slow model on random tours.
-- Working out today's date, and not counting days that have gone by for a late booking.
+- Working out today's date.
 - The recheck after a cancellation, and the list of who could fill the night.
 - Who counts as a hall's volunteer, that joining takes the hall's link, and who can see what.
 - Refusing new dates or limits that would spoil a journey.

@@ -17,13 +17,11 @@ pub type Obstacle =
 // The journeys to a show and on from it.
 pub data Visit { arrival: Journey, onward: Journey }
 
-// Days that have gone by can't be spent on a journey that she didn't know about, so the arrival
-// starts no earlier than tomorrow.
+// The journeys that she'd have if the hall booked the night today.
 pub fn visit(tour: Terms, shows: Shows, hall: Place, night: Night, today: Night) -> Visit {
   show = Stop { night, place: hall }
-  before = route.stop_before(tour, shows, night)
   Visit {
-    arrival: Journey { from: Stop { ..before, night: max(before.night, today) }, to: show },
+    arrival: Journey { from: route.stop_before(tour, shows, night), to: show }.learned_on(today),
     onward: Journey { from: show, to: route.stop_after(tour, shows, night) },
   }
 }
@@ -32,6 +30,15 @@ pub fn without(shows: Shows, hall: Place) -> Shows {
   var others = copy shows
   others.retain((_, other) => other != hall)
   others
+}
+
+// The shows as they'd be if the hall had the night, in place of any other.
+pub fn with_show(shows: Shows, hall: Place, night: Night) -> Shows {
+  claim promises.is_booking(shows, result, hall, night)
+
+  var proposed = without(shows, hall)
+  proposed[night] = hall
+  proposed
 }
 
 // Returns why the hall can't have the night, or none if it can. A hall that already has a night
@@ -43,17 +50,43 @@ pub fn obstacle(tour: Terms, shows: Shows, hall: Place, night: Night, today: Nig
   if tour.nights_off.has(night) { return :night_off }
   if shows.any((other, holder) => holder == hall and other < today) { return :already_played }
 
-  var proposed = without(shows, hall)
-  proposed[night] = hall
+  proposed = with_show(shows, hall, night)
   run = route.run_through(proposed, night)
   if run > tour.shows_in_a_row { return :too_many_in_a_row(run) }
+
+  journey_obstacle(tour, shows, proposed, hall, night, today)
+}
+
+// A booking makes new journeys to its show and on from it, and across any night that it gives up.
+fn journey_obstacle(
+  tour: Terms,
+  shows: Shows,
+  proposed: Shows,
+  hall: Place,
+  night: Night,
+  today: Night,
+) -> Obstacle? {
+  proved require promises.is_booking(shows, proposed, hall, night) and not shows.has(night)
+  proved require tour.leaves <= night < tour.returns and today < night
+  claim if result is none { promises.new_journeys_fit(tour, shows, proposed, today) }
 
   Visit { arrival, onward } = visit(tour, proposed, hall, night, today)
   if not arrival.fits(tour) { return :cannot_arrive(arrival) }
   if not onward.fits(tour) { return :cannot_go_on(onward) }
 
-  bypass = route.journey_across(tour, proposed, try route.night_of(shows, hall))
-  if bypass.fits(tour) { none } else { :cannot_bypass(bypass) }
+  for left, holder in shows {
+    invariant every other, other_holder in shows {
+      if other_holder == hall and not _rest.has(other) {
+        promises.can_cross(tour, proposed, other, today)
+      }
+    }
+
+    if holder != hall { continue }
+    bypass = route.journey_across(tour, proposed, left).learned_on(today)
+    if not bypass.fits(tour) { return :cannot_bypass(bypass) }
+  }
+
+  none
 }
 
 // Gives the hall the night, in place of any that it had.
@@ -82,11 +115,9 @@ pub fn reserve(tour: Terms, edit shows: Shows, hall: Place, night: Night, today:
 
   // Anywhere on the tour, a booking never causes a journey that she can't make, or too many shows
   // in a row.
-  claim if promises.has_one_night_at_most(old shows, hall) {
-    every first: Night {
-      every last: Night {
-        if is_stranded(tour, shows, first, last) { is_stranded(tour, old shows, first, last) }
-      }
+  claim every first: Night {
+    every last: Night {
+      if is_stranded(tour, shows, first, last) { is_stranded(tour, old shows, first, last) }
     }
   }
 
@@ -94,7 +125,9 @@ pub fn reserve(tour: Terms, edit shows: Shows, hall: Place, night: Night, today:
     if is_overworked(tour, shows, first) { is_overworked(tour, old shows, first) }
   }
 
+  // Nor does it ever ask her to drive on a day that has already gone by.
+  claim promises.new_journeys_fit(tour, old shows, shows, today)
+
   if obstacle(tour, shows, hall, night, today) is some(found) { fail found }
-  shows = without(shows, hall)
-  shows[night] = hall
+  shows = with_show(shows, hall, night)
 }

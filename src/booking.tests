@@ -42,6 +42,13 @@ test "a hall can't move away if the halls on either side are too far apart" {
   expect obstacle(valley(), shows, birch, 14, 1) is some(:cannot_bypass(_))
 }
 
+test "days that have gone by don't count for the journey that a move leaves" {
+  shows = shows_of([(8, ash), (13, birch), (14, cove)])
+  expect obstacle(valley(), shows, birch, 16, today: 11) is none
+  expect obstacle(valley(), shows, birch, 16, today: 12) is some(:cannot_bypass(journey))
+    and (journey.from.place, journey.to.place, journey.days()) == (ash, cove, 2)
+}
+
 test "a show that has been played can't be moved" {
   expect obstacle(valley(), shows_of([(9, ash)]), ash, 14, 10) == :already_played
 }

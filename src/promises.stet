@@ -28,17 +28,57 @@ pub spec fn is_stranded(tour: Terms, shows: Shows, first: Night, last: Night) ->
     and not can_drive(tour, from, to, last - first)
 }
 
-// Starting on `first`, she has one more show in a row than her limit.
-pub spec fn is_overworked(tour: Terms, shows: Shows, first: Night) -> Bool {
-  every night: Night {
-    if first <= night <= first + tour.shows_in_a_row { shows.has(night) }
+// She had the same journey between these nights in `was`.
+pub spec fn had_journey(tour: Terms, was: Shows, now: Shows, first: Night, last: Night) -> Bool {
+  is_free_between(was, first, last)
+    and place_on(tour, was, first) == place_on(tour, now, first)
+    and place_on(tour, was, last) == place_on(tour, now, last)
+}
+
+// She goes straight from one of these nights' stops to the other's, and can't do it if she only
+// drives on the days after `day`.
+pub spec fn is_late(tour: Terms, shows: Shows, first: Night, last: Night, day: Night) -> Bool {
+  first < last
+    and is_free_between(shows, first, last)
+    and place_on(tour, shows, first) is some(from)
+    and place_on(tour, shows, last) is some(to)
+    and not can_drive(tour, from, to, last - max(first, day))
+}
+
+// She can make the journey that she's on during this night, on the days after `day`.
+pub spec fn can_cross(tour: Terms, shows: Shows, night: Night, day: Night) -> Bool {
+  every first: Night {
+    every last: Night {
+      if first < night < last { not is_late(tour, shows, first, last, day) }
+    }
   }
 }
 
-pub spec fn has_one_night_at_most(shows: Shows, hall: Place) -> Bool {
-  every night, holder in shows {
-    every other, other_holder in shows {
-      if holder == hall and other_holder == hall { night == other }
+// She can make each journey that she didn't have before, without setting off until tomorrow.
+pub spec fn new_journeys_fit(tour: Terms, was: Shows, now: Shows, today: Night) -> Bool {
+  every first: Night {
+    every last: Night {
+      had_journey(tour, was, now, first, last) or not is_late(tour, now, first, last, today)
+    }
+  }
+}
+
+pub spec fn is_run(shows: Shows, first: Night, last: Night) -> Bool {
+  every night: Night {
+    if first <= night <= last { shows.has(night) }
+  }
+}
+
+// Starting on `first`, she has one more show in a row than her limit.
+pub spec fn is_overworked(tour: Terms, shows: Shows, first: Night) -> Bool {
+  is_run(shows, first, first + tour.shows_in_a_row)
+}
+
+// The hall has been given the night in place of any that it had, and nothing else has changed.
+pub spec fn is_booking(was: Shows, now: Shows, hall: Place, night: Night) -> Bool {
+  now.get(night) == hall and every other: Night {
+    if other != night {
+      now.get(other) == if was.get(other) == hall { none } else { was.get(other) }
     }
   }
 }

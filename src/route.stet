@@ -58,6 +58,12 @@ pub fn journeys(tour: Terms, shows: Shows) -> List<Journey> {
 // She can drive on each free day, and on the day that she arrives.
 pub fn Journey.days(self) -> Int { @to.night - @from.night }
 
+// Days that have gone by can't be spent on a journey that she didn't know about. So one that she
+// learns of on `day` starts no earlier than the morning after.
+pub fn Journey.learned_on(self, day: Night) -> Journey {
+  Journey { from: Stop { ..@from, night: max(@from.night, day) }, to: @to }
+}
+
 pub fn Journey.minutes(self, tour: Terms) -> Int? {
   if @from.place == @to.place { return 0 }
   Int(try tour.drive(@from.place, @to.place))
@@ -71,6 +77,12 @@ pub fn Journey.fits(self, tour: Terms) -> Bool {
 
 // How many shows in a row there are, if `night` has one.
 pub fn run_through(shows: Shows, night: Night) -> Int {
+  claim every first: Night {
+    every last: Night {
+      if first <= night <= last and promises.is_run(shows, first, last) { last - first < result }
+    }
+  }
+
   var first = night, last = night
   while shows.has(first - 1) { first -= 1 }
   while shows.has(last + 1) { last += 1 }

@@ -94,3 +94,13 @@ test "once the tour is under way, the past can't be booked, moved or cancelled" 
     tour.mara.send(tour.reserve(birch, 10))
   })
 }
+
+test "a move can't leave her a journey that a new booking would be refused for" {
+  play(() => {
+    tour = plan_valley()
+    tour.book([(ash, 8), (birch, 13), (cove, 14)])
+    wait(24h * 11)
+    expect tour.mara.send(tour.reserve(birch, 16, held: 13)) fails e
+      and e.message.ends_with("Ash to Cove takes 4h 1m, and the limit for 2 days is 4h.")
+  })
+}
