@@ -13,6 +13,7 @@ It needs no settings. Create an account with the code that `stet run` prints, an
 
 ## What's proved
 Of `reserve` in src/booking.stet, which decides every booking and move:
+- A night is given, and shown as open, just when it fits, as long as the tour's shows are within its dates.
 - She can reach the new show from the stop before it, and the next stop from there.
 - It never causes too many shows in a row.
 - It never causes a journey that she can't make, anywhere on the tour. That includes the one across the night that a move leaves, and a new journey never counts today or an earlier day for driving.
@@ -28,7 +29,6 @@ Of every mutation, in src/state.stet:
 The store checks these on every save, without a proof: that each new show's journeys fit, that every show is within the dates and the limit on shows in a row, and that a hall has one night at most.
 
 The rest is only tested. That includes:
-- That every night that fits is offered, which is compared with a slow model on random tours.
 - Working out today's date.
 - The recheck after a cancellation, and the list of who could fill the night.
 - Who counts as a hall's volunteer, that joining takes the hall's link, and who can see what.

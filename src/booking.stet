@@ -1,5 +1,5 @@
 // Deciding whether a hall can have a night.
-import ./promises { is_overworked, is_stranded }
+import ./promises { are_within_dates, had_journey, is_late, is_overworked, is_stranded, may_have }
 import ./route { Journey, Shows, Stop }
 import ./terms { Night, Place, Terms }
 
@@ -44,6 +44,11 @@ pub fn with_show(shows: Shows, hall: Place, night: Night) -> Shows {
 // Returns why the hall can't have the night, or none if it can. A hall that already has a night
 // would give that one up.
 pub fn obstacle(tour: Terms, shows: Shows, hall: Place, night: Night, today: Night) -> Obstacle? {
+  claim if result is none { may_have(tour, shows, hall, night, today) }
+  claim if are_within_dates(tour, shows) and may_have(tour, shows, hall, night, today) {
+    result is none
+  }
+
   if not tour.leaves <= night < tour.returns { return :outside_tour }
   if shows.get(night) is some(holder) { return :taken(holder) }
   if night <= today { return :too_late }
@@ -51,8 +56,7 @@ pub fn obstacle(tour: Terms, shows: Shows, hall: Place, night: Night, today: Nig
   if shows.any((other, holder) => holder == hall and other < today) { return :already_played }
 
   proposed = with_show(shows, hall, night)
-  run = route.run_through(proposed, night)
-  if run > tour.shows_in_a_row { return :too_many_in_a_row(run) }
+  if route.overlong_run(tour, proposed, night) is some(run) { return :too_many_in_a_row(run) }
 
   journey_obstacle(tour, shows, proposed, hall, night, today)
 }
@@ -68,9 +72,19 @@ fn journey_obstacle(
 ) -> Obstacle? {
   proved require promises.is_booking(shows, proposed, hall, night) and not shows.has(night)
   proved require tour.leaves <= night < tour.returns and today < night
+  proved require every other, holder in shows { holder != hall or today <= other }
   claim if result is none { promises.new_journeys_fit(tour, shows, proposed, today) }
+  claim if are_within_dates(tour, shows)
+      and promises.new_journeys_fit(tour, shows, proposed, today) {
+    result is none
+  }
 
   Visit { arrival, onward } = visit(tour, proposed, hall, night, today)
+  spec before = route.stop_before(tour, proposed, night).night
+  prove not had_journey(tour, shows, proposed, before, night)
+  prove arrival.fits(tour) != is_late(tour, proposed, before, night, today)
+  prove not had_journey(tour, shows, proposed, night, onward.to.night)
+  prove onward.fits(tour) != is_late(tour, proposed, night, onward.to.night, today)
   if not arrival.fits(tour) { return :cannot_arrive(arrival) }
   if not onward.fits(tour) { return :cannot_go_on(onward) }
 
@@ -83,6 +97,12 @@ fn journey_obstacle(
 
     if holder != hall { continue }
     bypass = route.journey_across(tour, proposed, left).learned_on(today)
+    spec from = route.stop_before(tour, proposed, left).night
+    prove if are_within_dates(tour, shows) {
+      not had_journey(tour, shows, proposed, from, bypass.to.night)
+        and (bypass.fits(tour) or is_late(tour, proposed, from, bypass.to.night, today))
+    }
+
     if not bypass.fits(tour) { return :cannot_bypass(bypass) }
   }
 
@@ -91,6 +111,11 @@ fn journey_obstacle(
 
 // Gives the hall the night, in place of any that it had.
 pub fn reserve(tour: Terms, edit shows: Shows, hall: Place, night: Night, today: Night) {
+  // A night is given just when it fits.
+  claim if are_within_dates(tour, old shows) {
+    succeeds == may_have(tour, old shows, hall, night, today)
+  }
+
   claim if fails { shows == old shows } else { shows.get(night) == hall }
   claim if succeeds {
     today < night and tour.leaves <= night < tour.returns and not tour.nights_off.has(night)

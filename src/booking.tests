@@ -95,3 +95,80 @@ test "a night is given just when the whole tour could still be driven" (seed: u3
     expect shows == expected
   }
 }
+
+// Each journey, as the stop that it starts from and the one that it ends at.
+pub fn walked_journeys(tour: Terms, shows: Shows) -> List<(Stop, Stop)> {
+  var found = List<(Stop, Stop)>(), last = Stop { night: tour.leaves - 1, place: home }
+  for night in tour.leaves..=tour.returns {
+    if not shows.has(night) and night != tour.returns { continue }
+    next = Stop { night, place: shows.get(night) else home }
+    found.push((last, next))
+    last = next
+  }
+
+  found
+}
+
+// She only drives on the days after she has learned of the journey.
+pub fn can_be_driven(tour: Terms, from: Stop, to: Stop, learned: Night) -> Bool {
+  var to_go = Int(tour.drive(from.place, to.place) else return false)
+  for day in from.night + 1..=to.night {
+    if day > learned { to_go -= tour.daily_minutes }
+  }
+
+  to_go <= 0
+}
+
+// The model for a tour that's under way, or that already has a journey that doesn't fit. It returns
+// the shows as they'd be, or none if the hall can't have the night.
+pub fn modelled_booking(
+  tour: Terms,
+  shows: Shows,
+  hall: Place,
+  night: Night,
+  today: Night,
+) -> Shows? {
+  is_offered = night >= tour.leaves and night < tour.returns and not tour.nights_off.has(night)
+  if not is_offered or night <= today or shows.has(night) { return none }
+
+  var wanted = Map<Night, Place>(), run = 0
+  for day in tour.leaves..tour.returns {
+    if shows.get(day) == hall and day < today { return none }
+    if shows.get(day) is some(holder) and holder != hall { wanted[day] = holder }
+    if day == night { wanted[day] = hall }
+    run = if wanted.has(day) { run + 1 } else { 0 }
+    if run > tour.shows_in_a_row { return none }
+  }
+
+  known = walked_journeys(tour, shows)
+  for (from, to) in walked_journeys(tour, wanted) {
+    if not known.has((from, to)) and not can_be_driven(tour, from, to, today) { return none }
+  }
+
+  wanted
+}
+
+test "the same goes for a tour under way, with nights off and cancellations" (seed: u32) {
+  var rng = random.new(seed), shows = Map<Night, Place>(), today = 5
+  var tour = Terms { leaves: 8, returns: 22, daily_minutes: 60, shows_in_a_row: 1 + rng.below(3) }
+  for _ in 0..rng.below(4) { _ = tour.nights_off.add(8 + rng.below(14)) }
+  for from in 0..8 {
+    for to in 0..from {
+      if rng.below(10) > 0 { tour.set_drive(from, to, 30 + 30 * rng.below(8)) }
+    }
+  }
+
+  while today < 23 {
+    (hall, night) = (1 + rng.below(7), 7 + rng.below(16))
+    match rng.below(16) {
+      0 => today += 1
+      1 | 2 => if night >= today { _ = shows.swap_remove(night) }
+      3 => tour.set_drive(hall, rng.below(hall), 30 + 30 * rng.below(8))
+      else => {
+        expected = modelled_booking(tour, shows, hall, night, today) else copy shows
+        reserve(tour, edit shows, hall, night, today) catch _ {}
+        expect shows == expected
+      }
+    }
+  }
+}

@@ -5,6 +5,7 @@ import ./access
 import ./account
 import ./booking
 import ./legs { Legs }
+import ./promises
 import ./reasons
 import ./route { Shows }
 import ./state { State, Tour }
@@ -61,6 +62,11 @@ pub fn availability(
   night: Night,
   today: Night,
 ) -> Availability {
+  // A night is shown as open just when it fits.
+  claim if promises.are_within_dates(tour.terms, shows) {
+    (result is :open(_)) == promises.may_have(tour.terms, shows, hall, night, today)
+  }
+
   match booking.obstacle(tour.terms, shows, hall, night, today) {
     some(:taken(holder)) => if holder == hall { :ours } else { :taken(tour.name_of(holder)) }
     some(obstacle) => :closed(reasons.label(tour, obstacle), reasons.explain(tour, obstacle))

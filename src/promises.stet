@@ -1,5 +1,6 @@
 // The booking rules, as the claims in booking.stet use them. They're stated over every night, and
 // don't use route.stet's searches or sums, so a slip there can't change both.
+import ./booking
 import ./route { Shows }
 import ./terms { Night, Place, Terms, home }
 
@@ -74,6 +75,13 @@ pub spec fn is_overworked(tour: Terms, shows: Shows, first: Night) -> Bool {
   is_run(shows, first, first + tour.shows_in_a_row)
 }
 
+// This night isn't one of too many shows in a row.
+pub spec fn is_rested(tour: Terms, shows: Shows, night: Night) -> Bool {
+  every first: Night {
+    if first <= night <= first + tour.shows_in_a_row { not is_overworked(tour, shows, first) }
+  }
+}
+
 // The hall has been given the night in place of any that it had, and nothing else has changed.
 pub spec fn is_booking(was: Shows, now: Shows, hall: Place, night: Night) -> Bool {
   now.get(night) == hall and every other: Night {
@@ -81,4 +89,26 @@ pub spec fn is_booking(was: Shows, now: Shows, hall: Place, night: Night) -> Boo
       now.get(other) == if was.get(other) == hall { none } else { was.get(other) }
     }
   }
+}
+
+pub spec fn are_within_dates(tour: Terms, shows: Shows) -> Bool {
+  every night, _ in shows { tour.leaves <= night < tour.returns }
+}
+
+// The hall has this night and no other, or has none if this is none.
+pub spec fn holds(shows: Shows, hall: Place, held: Night?) -> Bool {
+  (if held is some(night) { shows.get(night) == hall })
+    and every night, holder in shows { holder != hall or held == night }
+}
+
+// All that the rules ask of a booking or a move. `with_show` is proved to be `is_booking`.
+pub spec fn may_have(tour: Terms, shows: Shows, hall: Place, night: Night, today: Night) -> Bool {
+  proposed = booking.with_show(shows, hall, night)
+  tour.leaves <= night < tour.returns
+    and today < night
+    and not tour.nights_off.has(night)
+    and not shows.has(night)
+    and every other, holder in shows { holder != hall or today <= other }
+    and is_rested(tour, proposed, night)
+    and new_journeys_fit(tour, shows, proposed, today)
 }

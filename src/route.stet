@@ -75,21 +75,28 @@ pub fn Journey.fits(self, tour: Terms) -> Bool {
   @minutes(tour) is some(minutes) and minutes <= @allowance(tour)
 }
 
-// How many shows in a row there are, if `night` has one.
-pub fn run_through(shows: Shows, night: Night) -> Int {
-  claim every first: Night {
-    every last: Night {
-      if first <= night <= last and promises.is_run(shows, first, last) { last - first < result }
-    }
-  }
+// Returns the length of the run that this night's show is in, if that's over her limit.
+pub fn overlong_run(tour: Terms, shows: Shows, night: Night) -> Int? {
+  claim if shows.has(night) { (result is none) == promises.is_rested(tour, shows, night) }
 
   var first = night, last = night
   while shows.has(first - 1) { first -= 1 }
   while shows.has(last + 1) { last += 1 }
+  if last - first < tour.shows_in_a_row { return none }
+
+  prove if shows.has(night) {
+    promises.is_overworked(tour, shows, max(first, night - tour.shows_in_a_row))
+  }
+
   last - first + 1
 }
 
 pub fn night_of(shows: Shows, hall: Place) -> Night? {
+  claim match result {
+    some(night) => shows.get(night) == hall
+    none => every _, other in shows { other != hall }
+  }
+
   for night, other in shows {
     if other == hall { return night }
   }

@@ -43,5 +43,6 @@ test "a journey with no driving time never fits" { expect not fits_in(9, cove, d
 
 test "a night between two runs joins them" {
   shows = shows_of([(8, ash), (9, birch), (11, dale)])
-  expect [10, 12, 13].map(night => run_through(shows, night)) == [4, 2, 1]
+  strict = Terms { ..valley(), shows_in_a_row: 1 }
+  expect [10, 12, 13].map(night => overlong_run(strict, shows, night)) == [some(4), some(2), none]
 }

@@ -31,7 +31,7 @@ pub fn are_on_tour(tour: Tour, shows: Shows) -> Bool {
 }
 
 pub fn keep_run_limit(tour: Tour, shows: Shows) -> Bool {
-  shows.all((night, _) => route.run_through(shows, night) <= tour.terms.shows_in_a_row)
+  shows.all((night, _) => route.overlong_run(tour.terms, shows, night) is none)
 }
 
 pub fn have_a_hall_each(shows: Shows) -> Bool {

@@ -6,10 +6,11 @@ import server/backend { Tx, User }
 import ./access
 import ./booking
 import ./history
+import ./promises
 import ./reasons
 import ./route { Shows }
-import ./state { Happening, Notes, State }
-import ./terms { Place }
+import ./state { Happening, Notes, State, Tour }
+import ./terms { Night, Place }
 
 // `held` is the night that the person saw the hall as having, which this gives up.
 export mutation reserve(
@@ -21,9 +22,21 @@ export mutation reserve(
   date: Date,
   held: Date?,
 ) {
+  spec was = (old db).shows_of(tour_id)
+  spec wanted = date.day_number()
+
+  // Whoever speaks for the hall, and has an up-to-date screen, is given any night that fits.
+  claim if tour_spoken_for(old db, user.id, tour_id, hall) is some(tour)
+      and promises.holds(was, hall, held?.day_number())
+      and promises.are_within_dates(tour.terms, was) {
+    succeeds == promises.may_have(tour.terms, was, hall, wanted, tour.today(old tx.now))
+  }
+
+  claim if succeeds { promises.is_booking(was, db.shows_of(tour_id), hall, wanted) }
+
   tour = access.tour_for_hall(db, user, tour_id, hall)
   var shows = db.shows_of(tour_id)
-  check_holds(shows, hall, held)
+  check_holds(shows, hall, held?.day_number())
   night = date.day_number()
   booking.reserve(tour.terms, edit shows, hall, night, tour.today(tx.now)) catch obstacle {
     fail calls.invalid(reasons.explain(tour, obstacle))
@@ -49,6 +62,21 @@ export mutation cancel(
   date: Date,
   reason: Notes,
 ) {
+  spec was = (old db).shows_of(tour_id)
+  spec freed = date.day_number()
+
+  // They can always cancel, up to the day of the show, and that frees just the one night.
+  claim if tour_spoken_for(old db, user.id, tour_id, hall) is some(tour)
+      and was.get(freed) == hall {
+    succeeds == (tour.today(old tx.now) <= freed)
+  }
+
+  claim if succeeds {
+    every night: Night {
+      db.shows_of(tour_id).get(night) == if night == freed { none } else { was.get(night) }
+    }
+  }
+
   tour = access.tour_for_hall(db, user, tour_id, hall)
   var shows = db.shows_of(tour_id)
   night = date.day_number()
@@ -60,12 +88,20 @@ export mutation cancel(
   history.record(edit db, edit tx, tour_id, tour, hall, :cancelled(night, reason))
 }
 
+// The tour, if it has this hall and the user is its performer or one of the hall's volunteers.
+spec fn tour_spoken_for(db: State, user_id: Str, tour_id: Str, hall: Place) -> Tour? {
+  tour = try db.tours.row(tour_id)
+  is_theirs =
+    tour.performer_id == user_id or db.volunteers.row((tour_id, hall, user_id)) is not none
+  if is_theirs and tour.halls.has(hall) { tour } else { none }
+}
+
 const changed_meanwhile =
   "Someone else has just changed this hall's booking. Have another look, and try again."
 
 // Without this, a volunteer whose screen is out of date would move a night that they hadn't seen.
-fn check_holds(shows: Shows, hall: Place, held: Date?) {
-  if route.night_of(shows, hall) != held.map(date => Int(date.day_number())) {
-    fail calls.invalid(changed_meanwhile)
-  }
+fn check_holds(shows: Shows, hall: Place, held: Night?) {
+  claim if promises.holds(shows, hall, held) { succeeds }
+
+  if route.night_of(shows, hall) != held { fail calls.invalid(changed_meanwhile) }
 }

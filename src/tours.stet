@@ -121,8 +121,7 @@ fn check_keeps_shows(tour: Tour, shows: Shows) {
       fail calls.invalid("{tour.name_of(hall)} has {day}, which those dates would leave out.")
     }
 
-    run = route.run_through(shows, night)
-    if run > tour.terms.shows_in_a_row {
+    if route.overlong_run(tour.terms, shows, night) is some(run) {
       fail calls.invalid("You already have {run} shows in a row.", field: "shows_in_a_row")
     }
   }
