@@ -22,11 +22,12 @@ Of `reserve` in src/booking.stet, which decides every booking and move:
 
 Of every mutation, in src/state.stet:
 - A hall's night is only changed by its volunteers or the performer.
+- Every journey that a booking or a move makes fits, including the one across the night that's given up.
 - Nothing is booked for today or earlier, and no show before today is moved or cancelled.
 - Only its performer changes a tour's set-up or its links, and the history is never rewritten.
 
 ## What's only checked or tested
-The store checks these on every save, without a proof: that each new show's journeys fit, that every show is within the dates and the limit on shows in a row, and that a hall has one night at most.
+The store checks these on every save, without a proof: that every show is within the dates and the limit on shows in a row, and that a hall has one night at most.
 
 The rest is only tested. That includes:
 - Working out today's date.

@@ -1,20 +1,55 @@
 // The tests that `State.rules` puts each change to a tour's shows through. They look only at what
-// would be saved, so they hold whichever mutation made the change.
-import ./booking
+// would be saved, so they hold whichever mutation made the change. They share no search or sum with
+// route.stet or booking.stet, so one slip can't both make a bad booking and let it be saved.
+import ./promises
 import ./route { Shows }
 import ./state { Tour }
-import ./terms { Night, Place, Terms }
+import ./terms { Night, Place, Terms, home }
 
 // Whether each show that's in `these` and not in `those` passes the test.
 pub fn all_missing(these: Shows, those: Shows, passes: fn(Night, Place) -> Bool) -> Bool {
   these.all((night, hall) => those.get(night) == hall or passes(night, hall))
 }
 
-pub fn new_shows_fit(tour: Terms, was: Shows, now: Shows, today: Night) -> Bool {
-  all_missing(now, was, (night, hall) => {
-    visit = booking.visit(tour, now, hall, night, today)
-    visit.arrival.fits(tour) and visit.onward.fits(tour)
-  })
+pub fn only_cancels(was: Shows, now: Shows) -> Bool { all_missing(now, was, (_, _) => false) }
+
+fn can_drive(tour: Terms, from: Place, to: Place, days: Int) -> Bool {
+  from == to or (tour.drive(from, to) is some(minutes) and minutes <= days * tour.daily_minutes)
+}
+
+// This walks the whole tour, so it finds a new journey wherever the change has made one.
+pub fn new_journeys_fit(tour: Terms, was: Shows, now: Shows, today: Night) -> Bool {
+  claim result == promises.new_journeys_fit(tour, was, now, today)
+
+  var first = tour.leaves - 1, from = home, is_new = false
+  for night in tour.leaves..tour.returns {
+    invariant first < night and promises.place_on(tour, now, first) == from
+    invariant promises.is_free_between(now, first, night)
+    invariant is_new
+      != (promises.place_on(tour, was, first) == from
+        and promises.is_free_between(was, first, night))
+    invariant every start: Night {
+      every end: Night {
+        if end < night and promises.is_late(tour, now, start, end, today) {
+          promises.had_journey(tour, was, now, start, end)
+        }
+      }
+    }
+
+    is_changed = was.get(night) != now.get(night)
+    is_new = is_new or is_changed
+    to = now.get(night) else continue
+    if is_new and not can_drive(tour, from, to, night - max(first, today)) {
+      prove promises.is_late(tour, now, first, night, today)
+      return false
+    }
+
+    (first, from, is_new) = (night, to, is_changed)
+  }
+
+  fits = can_drive(tour, from, home, tour.returns - max(first, today))
+  prove fits != promises.is_late(tour, now, first, tour.returns, today)
+  fits or not is_new
 }
 
 pub fn keeps_the_past(was: Shows, now: Shows, today: Night) -> Bool {

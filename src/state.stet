@@ -175,15 +175,13 @@ pub State is saved_state.Stored {
 
     journeys_fit = shows.all_changes(before.shows, (id, _, _) => {
       tour = tours.get(id) else return false
-      show_rules.new_shows_fit(
-        tour.terms,
-        before.shows_of(id),
-        after.shows_of(id),
-        tour.today(tx.now),
-      )
+      (was, now) = (before.shows_of(id), after.shows_of(id))
+      show_rules.only_cancels(was, now)
+        or show_rules.new_journeys_fit(tour.terms, was, now, tour.today(tx.now))
     })
 
-    tx.guard_rule("a new show can be reached, and so can the next", journeys_fit)
+    kept_journeys = tx.keeps_rule("each journey that a booking or a move makes fits", journeys_fit)
+    proved require kept_journeys
   }
 
   fn invariants(before: State, after: State, edit checks: saved_state.Checks) {

@@ -13,10 +13,10 @@ fn tour_by(performer_id: Str) -> Tour {
   }
 }
 
-fn sample_state() -> State {
+fn sample_state(shows: [(Night, Place)]) -> State {
   var sample = State {}
   sample.tours.insert("spring", tour_by("mara"))
-  sample.shows.insert("spring", shows_of([(10, ash), (11, birch)]))
+  sample.shows.insert("spring", shows_of(shows))
   add_volunteer(edit sample, "ann", ash)
   event = Event {
     at: Moment.epoch(),
@@ -35,8 +35,14 @@ fn add_volunteer(edit db: State, user_id: Str, hall: Place) {
 }
 
 // Returns the name of the rule that this edit would break, or none if it's allowed.
-fn broken_rule(user_id: Str, role: Int = 0, today: Night = 0, make_edit: fn(edit State)) -> Text? {
-  before = sample_state()
+fn broken_rule(
+  user_id: Str,
+  role: Int = 0,
+  today: Night = 0,
+  shows: [(Night, Place)] = [(10, ash), (11, birch)],
+  make_edit: fn(edit State),
+) -> Text? {
+  before = sample_state(shows)
   var after = copy before, tx = saved_state.fake_tx(user_id, Moment.epoch() + 24h * today, role)
   make_edit(edit after)
   saved_state.run_rules(before, after, edit tx)
@@ -97,9 +103,24 @@ test "a night that has passed is never changed" {
 
 test "a new show can be reached, and so can the next" {
   expect broken_rule("mara", db => add_show(edit db, 15, cove)) is none
-  rule = "a new show can be reached, and so can the next"
+  rule = "each journey that a booking or a move makes fits"
   expect broken_rule("mara", db => add_show(edit db, 16, cove)) == rule
   expect broken_rule("mara", db => set_shows(edit db, [(10, ash), (12, cove)])) == rule
+}
+
+test "a move can't leave too long a journey, though a cancellation can" {
+  rule = "each journey that a booking or a move makes fits"
+  booked = [(8, ash), (13, birch), (14, cove)]
+  (moved, cancelled) = ([(8, ash), (14, cove), (16, birch)], [(8, ash), (14, cove)])
+  expect broken_rule("mara", today: 11, shows: booked, db => set_shows(edit db, moved)) is none
+  expect broken_rule("mara", today: 12, shows: booked, db => set_shows(edit db, moved)) == rule
+  expect broken_rule("mara", today: 12, shows: booked, db => set_shows(edit db, cancelled)) is none
+}
+
+test "a journey that already doesn't fit doesn't stop a booking elsewhere" {
+  broken = [(9, ash), (10, cove)]
+  booked = [(9, ash), (10, cove), (13, birch)]
+  expect broken_rule("mara", shows: broken, db => set_shows(edit db, booked)) is none
 }
 
 test "every show is at one of the tour's halls, on a night that's offered" {
