@@ -23,6 +23,7 @@ Of `reserve` in src/booking.stet, which decides every booking and move:
 Of every mutation, in src/state.stet:
 - A hall's night is only changed by its volunteers or the performer.
 - Every journey that a booking or a move makes fits, including the one across the night that's given up.
+- New dates or limits never spoil a journey that fits.
 - Nothing is booked for today or earlier, and no show before today is moved or cancelled.
 - Only its performer changes a tour's set-up or its links, and the history is never rewritten.
 
@@ -33,7 +34,6 @@ The rest is only tested. That includes:
 - Working out today's date.
 - The recheck after a cancellation, and the list of who could fill the night.
 - Who counts as a hall's volunteer, that joining takes the hall's link, and who can see what.
-- Refusing new dates or limits that would spoil a journey.
 - Halls booking at once, lost replies, restarts, and all that the page shows.
 
 ## Reading the code

@@ -1,7 +1,7 @@
 // The booking rules, as the claims in booking.stet use them. They're stated over every night, and
 // don't use route.stet's searches or sums, so a slip there can't change both.
 import ./booking
-import ./route { Shows }
+import ./route { Shows, Stop }
 import ./terms { Night, Place, Terms, home }
 
 pub spec fn place_on(tour: Terms, shows: Shows, night: Night) -> Place? {
@@ -14,6 +14,14 @@ pub spec fn is_free_between(shows: Shows, first: Night, last: Night) -> Bool {
   every night: Night {
     if first < night < last { not shows.has(night) }
   }
+}
+
+// She goes straight from one of these stops to the other.
+pub spec fn is_journey(tour: Terms, shows: Shows, from: Stop, to: Stop) -> Bool {
+  from.night < to.night
+    and is_free_between(shows, from.night, to.night)
+    and place_on(tour, shows, from.night) == from.place
+    and place_on(tour, shows, to.night) == to.place
 }
 
 pub spec fn can_drive(tour: Terms, from: Place, to: Place, days: Int) -> Bool {
@@ -111,4 +119,25 @@ pub spec fn may_have(tour: Terms, shows: Shows, hall: Place, night: Night, today
     and every other, holder in shows { holder != hall or today <= other }
     and is_rested(tour, proposed, night)
     and new_journeys_fit(tour, shows, proposed, today)
+}
+
+// She can't make the journey between these nights, though she could by the dates and limits in
+// `was`. Only a journey from home or back to it changes its length with the dates.
+pub spec fn is_spoiled(was: Terms, now: Terms, shows: Shows, first: Night, last: Night) -> Bool {
+  is_stranded(now, shows, first, last)
+    and place_on(now, shows, first) is some(from)
+    and place_on(now, shows, last) is some(to)
+    and can_drive(
+      was,
+      from,
+      to,
+      (if to == home { was.returns } else { last })
+        - (if from == home { was.leaves - 1 } else { first }),
+    )
+}
+
+pub spec fn spoils_no_journey(was: Terms, now: Terms, shows: Shows) -> Bool {
+  every first: Night {
+    every last: Night { not is_spoiled(was, now, shows, first, last) }
+  }
 }

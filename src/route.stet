@@ -48,6 +48,20 @@ pub fn journey_across(tour: Terms, shows: Shows, night: Night) -> Journey {
 
 // Every journey of the tour, in order. With no shows, she has nowhere to go.
 pub fn journeys(tour: Terms, shows: Shows) -> List<Journey> {
+  claim if promises.are_within_dates(tour, shows) {
+    every journey in result { promises.is_journey(tour, shows, journey.from, journey.to) }
+  }
+
+  claim every from: Stop {
+    every to: Stop {
+      if not shows.is_empty()
+          and promises.are_within_dates(tour, shows)
+          and promises.is_journey(tour, shows, from, to) {
+        result.has(Journey { from, to })
+      }
+    }
+  }
+
   if shows.is_empty() { return [] }
   (shows.keys().sorted() + [tour.returns]).map(night => Journey {
     from: stop_before(tour, shows, night),
@@ -62,6 +76,14 @@ pub fn Journey.days(self) -> Int { @to.night - @from.night }
 // learns of on `day` starts no earlier than the morning after.
 pub fn Journey.learned_on(self, day: Night) -> Journey {
   Journey { from: Stop { ..@from, night: max(@from.night, day) }, to: @to }
+}
+
+// The same journey, if she leaves home and is due back on this tour's dates.
+pub fn Journey.on_dates_of(self, tour: Terms) -> Journey {
+  Journey {
+    from: if @from.place == home { Stop { night: tour.leaves - 1, place: home } } else { @from },
+    to: if @to.place == home { Stop { night: tour.returns, place: home } } else { @to },
+  }
 }
 
 pub fn Journey.minutes(self, tour: Terms) -> Int? {

@@ -52,6 +52,37 @@ pub fn new_journeys_fit(tour: Terms, was: Shows, now: Shows, today: Night) -> Bo
   fits or not is_new
 }
 
+pub fn has_same_limits(was: Terms, now: Terms) -> Bool {
+  (was.leaves, was.returns, was.daily_minutes) == (now.leaves, now.returns, now.daily_minutes)
+}
+
+pub fn spoils_no_journey(was: Terms, now: Terms, shows: Shows) -> Bool {
+  claim result == promises.spoils_no_journey(was, now, shows)
+
+  var first = now.leaves - 1, from = home
+  for night in now.leaves..=now.returns {
+    invariant first < night and promises.place_on(now, shows, first) == from
+    invariant promises.is_free_between(shows, first, night)
+    invariant every start: Night {
+      every end: Night {
+        end >= night or not promises.is_spoiled(was, now, shows, start, end)
+      }
+    }
+
+    to = if night == now.returns { home } else { shows.get(night) else continue }
+    set_off = if from == home { was.leaves - 1 } else { first }
+    arrived = if to == home { was.returns } else { night }
+    if can_drive(was, from, to, arrived - set_off) and not can_drive(now, from, to, night - first) {
+      prove promises.is_spoiled(was, now, shows, first, night)
+      return false
+    }
+
+    (first, from) = (night, to)
+  }
+
+  true
+}
+
 pub fn keeps_the_past(was: Shows, now: Shows, today: Night) -> Bool {
   all_missing(now, was, (night, _) => night > today)
     and all_missing(was, now, (night, _) => night >= today)

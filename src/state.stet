@@ -182,6 +182,16 @@ pub State is saved_state.Stored {
 
     kept_journeys = tx.keeps_rule("each journey that a booking or a move makes fits", journeys_fit)
     proved require kept_journeys
+
+    // A corrected driving time may spoil one, since refusing it wouldn't shorten the road.
+    limits_fit = tours.all_changes(before.tours, (id, old_tour, new_tour) => {
+      (some(was), some(now)) = (old_tour, new_tour) else return true
+      show_rules.has_same_limits(was.terms, now.terms)
+        or show_rules.spoils_no_journey(was.terms, now.terms, after.shows_of(id))
+    })
+
+    kept_limits = tx.keeps_rule("new dates or limits never spoil a journey that fits", limits_fit)
+    proved require kept_limits
   }
 
   fn invariants(before: State, after: State, edit checks: saved_state.Checks) {

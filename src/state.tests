@@ -123,6 +123,22 @@ test "a journey that already doesn't fit doesn't stop a booking elsewhere" {
   expect broken_rule("mara", shows: broken, db => set_shows(edit db, booked)) is none
 }
 
+test "new dates or limits never spoil a journey that fits, though a driving time can" {
+  rule = "new dates or limits never spoil a journey that fits"
+  far = [(10, ash), (11, birch), (15, cove)]
+  tighter = each(Terms { ..valley(), daily_minutes: 90 }, Terms { ..valley(), returns: 17 })
+  expect broken_rule("mara", shows: far, db => set_terms(edit db, tighter)) == rule
+
+  later = Terms { ..valley(), leaves: 9 }
+  expect broken_rule("mara", shows: [(10, cove)], db => set_terms(edit db, later)) == rule
+  expect broken_rule("mara", shows: [(11, cove)], db => set_terms(edit db, later)) is none
+  expect broken_rule("mara", shows: [(9, cove)], db => set_terms(edit db, later)) is none
+
+  var longer = valley()
+  longer.set_drive(ash, birch, 900)
+  expect broken_rule("mara", db => set_terms(edit db, longer)) is none
+}
+
 test "every show is at one of the tour's halls, on a night that's offered" {
   rule = "every show is at one of the tour's halls, on a night that's offered"
   narrower = each(

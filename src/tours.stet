@@ -4,6 +4,7 @@ import time { Date }
 import server/backend { Tx, User }
 import ../share/wording
 import ./access
+import ./promises
 import ./reasons
 import ./route { Shows }
 import ./state { Notes, State, Title, Tour }
@@ -129,9 +130,11 @@ fn check_keeps_shows(tour: Tour, shows: Shows) {
 
 // A journey that already doesn't fit mustn't stop her from changing anything else.
 fn check_keeps_journeys(saved: Tour, tour: Tour, shows: Shows) {
-  as_they_were = route.journeys(saved.terms, shows)
-  for i, journey in route.journeys(tour.terms, shows) {
-    if as_they_were[i].fits(saved.terms) and not journey.fits(tour.terms) {
+  proved require promises.are_within_dates(tour.terms, shows)
+  claim if succeeds { promises.spoils_no_journey(saved.terms, tour.terms, shows) }
+
+  for journey in route.journeys(tour.terms, shows) {
+    if journey.on_dates_of(saved.terms).fits(saved.terms) and not journey.fits(tour.terms) {
       fail calls.invalid("A booked journey would no longer fit. {reasons.shortfall(tour, journey)}")
     }
   }
