@@ -13,7 +13,7 @@ It needs no settings. Create an account with the code that `stet run` prints, an
 
 ## What's proved
 Of `reserve` in src/booking.stet, which decides every booking and move:
-- A night is given, and shown as open, just when it fits, as long as the tour's shows are within its dates.
+- A night is given, and shown as open, just when it fits.
 - She can reach the new show from the stop before it, and the next stop from there.
 - It never causes too many shows in a row.
 - It never causes a journey that she can't make, anywhere on the tour. That includes the one across the night that a move leaves, and a new journey never counts today or an earlier day for driving.
@@ -24,12 +24,11 @@ Of every mutation, in src/state.stet:
 - A hall's night is only changed by its volunteers or the performer.
 - Every journey that a booking or a move makes fits, including the one across the night that's given up.
 - New dates or limits never spoil a journey that fits.
+- Every show is at one of the tour's halls, within its dates and not on a night off. A hall has one night at most, and there are never too many shows in a row.
 - Nothing is booked for today or earlier, and no show before today is moved or cancelled.
 - Only its performer changes a tour's set-up or its links, and the history is never rewritten.
 
 ## What's only checked or tested
-The store checks these on every save, without a proof: that every show is within the dates and the limit on shows in a row, and that a hall has one night at most.
-
 The rest is only tested. That includes:
 - Working out today's date.
 - The recheck after a cancellation, and the list of who could fill the night.

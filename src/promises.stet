@@ -2,6 +2,7 @@
 // don't use route.stet's searches or sums, so a slip there can't change both.
 import ./booking
 import ./route { Shows, Stop }
+import ./state { Tour }
 import ./terms { Night, Place, Terms, home }
 
 pub spec fn place_on(tour: Terms, shows: Shows, night: Night) -> Place? {
@@ -140,4 +141,25 @@ pub spec fn spoils_no_journey(was: Terms, now: Terms, shows: Shows) -> Bool {
   every first: Night {
     every last: Night { not is_spoiled(was, now, shows, first, last) }
   }
+}
+
+pub spec fn are_on_tour(tour: Tour, shows: Shows) -> Bool {
+  are_within_dates(tour.terms, shows) and every night, hall in shows {
+    tour.halls.has(hall) and not tour.terms.nights_off.has(night)
+  }
+}
+
+pub spec fn keep_run_limit(tour: Terms, shows: Shows) -> Bool {
+  every first: Night { not is_overworked(tour, shows, first) }
+}
+
+pub spec fn have_a_hall_each(shows: Shows) -> Bool {
+  every night, hall in shows {
+    every other, holder in shows { holder != hall or other == night }
+  }
+}
+
+// What's always true of a tour's shows.
+pub spec fn are_in_order(tour: Tour, shows: Shows) -> Bool {
+  are_on_tour(tour, shows) and keep_run_limit(tour.terms, shows) and have_a_hall_each(shows)
 }

@@ -89,6 +89,8 @@ pub fn keeps_the_past(was: Shows, now: Shows, today: Night) -> Bool {
 }
 
 pub fn are_on_tour(tour: Tour, shows: Shows) -> Bool {
+  claim result == promises.are_on_tour(tour, shows)
+
   shows.all((night, hall) => {
     tour.halls.has(hall)
       and tour.terms.leaves <= night < tour.terms.returns
@@ -97,9 +99,23 @@ pub fn are_on_tour(tour: Tour, shows: Shows) -> Bool {
 }
 
 pub fn keep_run_limit(tour: Tour, shows: Shows) -> Bool {
-  shows.all((night, _) => route.overlong_run(tour.terms, shows, night) is none)
+  claim result == promises.keep_run_limit(tour.terms, shows)
+
+  shows.all((first, _) => has_a_rest(tour.terms, shows, first))
+}
+
+fn has_a_rest(tour: Terms, shows: Shows, first: Night) -> Bool {
+  claim result != promises.is_overworked(tour, shows, first)
+
+  for night in first..=first + tour.shows_in_a_row {
+    if not shows.has(night) { return true }
+  }
+
+  false
 }
 
 pub fn have_a_hall_each(shows: Shows) -> Bool {
+  claim result == promises.have_a_hall_each(shows)
+
   shows.all((night, hall) => shows.all((other, holder) => holder != hall or other == night))
 }

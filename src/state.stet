@@ -7,6 +7,7 @@ import server/members
 import server/private_rows { Private }
 import server/saved_state
 import server/store
+import ./promises
 import ./roles { Role }
 import ./route { Shows }
 import ./show_rules
@@ -192,6 +193,11 @@ pub State is saved_state.Stored {
 
     kept_limits = tx.keeps_rule("new dates or limits never spoil a journey that fits", limits_fit)
     proved require kept_limits
+
+    // No mutation can break the invariants below.
+    if not tx.skips_proof {
+      proved require if before.is_valid() { after.is_valid() }
+    }
   }
 
   fn invariants(before: State, after: State, edit checks: saved_state.Checks) {
@@ -207,8 +213,41 @@ pub State is saved_state.Stored {
       "a hall has one night at most",
       changed_tours_pass(before, after, (_, shows) => show_rules.have_a_hall_each(shows)),
     )
+
+    // A start goes from no rows to any at all, and a proof can't follow the guards above through
+    // that. So this tests the same things in a way that it can follow.
+    in_order = before.shows.size() > 0 or after.has_valid_shows()
+    checks.guard_rule("the stored shows are in order", in_order)
+    if checks.have_passed() and in_order {
+      proved require if before.is_valid() { after.is_valid() }
+    }
   }
 }
+
+fn State.has_valid_shows(self) -> Bool {
+  claim if result { @is_valid() }
+
+  @shows.all().to_map().all((id, shows) => {
+    tour = @tours.get(id) else return shows.is_empty()
+    show_rules.are_on_tour(tour, shows)
+      and show_rules.keep_run_limit(tour, shows)
+      and show_rules.have_a_hall_each(shows)
+  })
+}
+
+pub spec fn State.is_valid(self) -> Bool {
+  every id: Text {
+    if @shows.row(id) is some(shows) {
+      if @tours.row(id) is some(tour) {
+        promises.are_in_order(tour, shows)
+      } else {
+        shows.is_empty()
+      }
+    }
+  }
+}
+
+pub proof fn new_state_is_valid() { claim State {}.is_valid() }
 
 // A rule about a tour and its shows can be broken by a change to either.
 fn changed_tours_pass(before: State, after: State, passes: fn(Tour, Shows) -> Bool) -> Bool {
