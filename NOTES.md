@@ -6,7 +6,7 @@ The brief leaves these open. Each says what the app does today.
 - **Can she drive on the day of a show?** Yes, up to her daily limit. So shows on Monday and Tuesday have one day's driving between them, and each free day adds another.
 - **What if a cancellation leaves a journey that doesn't fit?** A hall can't be made to hold a show, so the cancellation stands, and her date book flags the journey. The same goes for a driving time that she corrects upward.
 - **Can a hall have two nights?** No. It has one night on each tour, which it can move.
-- **Where is she between shows, once the tour has begun?** The app can't know. For a late booking or move, it takes her to be at her last stop, setting off tomorrow.
+- **Where is she between shows, once the tour has begun?** The app can't know. When a booking, a move or a cancellation gives her a new journey, it takes her to be at her last stop, setting off the next day. The journey keeps those days from then on, in the date book and on the route.
 
 ## Rules that always hold
 
@@ -29,7 +29,7 @@ The brief leaves these open. Each says what the app does today.
 - She can perform on the day that she leaves home, but not on the day that she's due back.
 - A driving time is the same in both directions.
 - "Today" is by the time zone that the performer was in when she planned the tour.
-- New dates or limits are refused if they'd leave out a booked show, or spoil a journey that fits. A tour can't be set to start in the past.
+- New dates or limits are refused if they'd leave out a booked show, or spoil a journey that fits. That includes one that has been driven, and one that's only flagged because she learned of it late. A tour can't be set to start in the past.
 - A hall can't move if that would leave too long a drive between its neighbours, but it can always cancel, up to the day of its show.
 - The halls that could fill a cancelled night are the others that have no night. The notice stays until the night is booked, is taken off, or has come.
 - A hall can only be removed while it has no night. Removing a volunteer replaces the hall's link.

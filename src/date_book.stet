@@ -3,10 +3,11 @@ import calls
 import time { Date }
 import server/backend { Now, User }
 import ./access
-import ./booking
+import ./booking { Visit }
 import ./choices { Availability }
+import ./history
 import ./legs { Legs }
-import ./route { Shows }
+import ./route { Changes, Shows }
 import ./state { State, Tour }
 import ./terms { Night, Place, date_of }
 
@@ -25,16 +26,31 @@ export query calendar(user: User, db: State, now: Now, tour_id: Text) -> DateBoo
   tour = access.own_tour(db, user, tour_id)
   (shows, today) = (db.shows_of(tour_id), tour.today(now))
   waiting = waiting_halls(tour, shows)
-  entries = tour.terms.nights()
-    .map(night => Entry { date: date_of(night), use: use_of(tour, shows, waiting, night, today) })
+  changes = history.changes(db, user, tour_id, tour)
+  entries = tour.terms.nights().map(night => Entry {
+    date: date_of(night),
+    use: use_of(tour, shows, changes, waiting, night, today),
+  })
 
   DateBook { hall_count: tour.halls.size, entries }
 }
 
-fn use_of(tour: Tour, shows: Shows, waiting: [Place], night: Night, today: Night) -> Use {
+fn use_of(
+  tour: Tour,
+  shows: Shows,
+  changes: Changes,
+  waiting: [Place],
+  night: Night,
+  today: Night,
+) -> Use {
   if shows.get(night) is some(hall) {
-    // She has known of a booked show all along, so all of its travel days count.
-    visit = booking.visit(tour.terms, shows, hall, night, today: tour.terms.leaves - 1)
+    // A booked show's journeys don't lose days as time passes.
+    whole = booking.visit(tour.terms, shows, hall, night, today: tour.terms.leaves - 1)
+    visit = Visit {
+      arrival: whole.arrival.as_learned(changes),
+      onward: whole.onward.as_learned(changes),
+    }
+
     return :show(Show {
       hall,
       name: tour.name_of(hall),

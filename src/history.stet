@@ -4,6 +4,7 @@ import server/private_rows { Private }
 import ../share/wording
 import ./access
 import ./account
+import ./route { Changes }
 import ./state { Event, Happening, State, Tour }
 import ./terms { Night, Place, date_of }
 
@@ -17,6 +18,21 @@ const page_size = 50
 pub fn record(edit db: State, edit tx: Tx, tour_id: Str, tour: Tour, hall: Place, what: Happening) {
   event = Event { at: tx.now, user_id: tx.user_id, hall, hall_name: tour.name_of(hall), what }
   db.history.insert((tour_id, tx.new_id()), Private(tour.performer_id, event))
+}
+
+// This is empty for anyone but the performer.
+pub fn changes(db: State, user: User, tour_id: Str, tour: Tour) -> Changes {
+  var latest = Map<Night, Moment>()
+  for stored in db.history.all().under(tour_id).values() {
+    event = access.own(user, stored) else continue
+    match event.what {
+      :booked(night) | :cancelled(night, _) => latest[night] = event.at
+      :moved(from, to) => (latest[from], latest[to]) = (event.at, event.at)
+    }
+  }
+
+  zone = tour.zone()
+  Map.of(latest.map((night, at) => (night, Int(zone.to_local(at).date.day_number()))), pair => pair)
 }
 
 fn day(night: Night) -> Text { wording.day(date_of(night)) }

@@ -3,6 +3,7 @@
 import time { Date }
 import server/backend { Now, User }
 import ./access
+import ./history
 import ./legs { Leg }
 import ./reasons
 import ./route
@@ -15,7 +16,9 @@ pub data Stage { key arrives: Date, from: Place, leg: Leg, is_homeward: Bool, pr
 export query stages(user: User, db: State, now: Now, tour_id: Text) -> List<Stage> {
   tour = access.own_tour(db, user, tour_id)
   today = tour.today(now)
-  route.journeys(tour.terms, db.shows_of(tour_id)).map(journey => {
+  changes = history.changes(db, user, tour_id, tour)
+  route.journeys(tour.terms, db.shows_of(tour_id)).map(whole => {
+    journey = whole.as_learned(changes)
     is_problem = journey.to.night >= today and not journey.fits(tour.terms)
     Stage {
       arrives: date_of(journey.to.night),

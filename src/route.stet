@@ -5,6 +5,9 @@ import ./terms { Night, Place, Terms, home }
 // The hall that has each night. Being a Map, it can't hold two shows on one night.
 pub type Shows = Map<Night, Place>
 
+// The day on which each night was last booked or given up.
+pub type Changes = Map<Night, Night>
+
 // Where she is on a night. Home is her stop on the night before she leaves, and on the night that
 // she's back.
 pub data Stop { night: Night, place: Place }
@@ -76,6 +79,17 @@ pub fn Journey.days(self) -> Int { @to.night - @from.night }
 // learns of on `day` starts no earlier than the morning after.
 pub fn Journey.learned_on(self, day: Night) -> Journey {
   Journey { from: Stop { ..@from, night: max(@from.night, day) }, to: @to }
+}
+
+// A journey that's in the book dates from the last change to any of its nights. The way home also
+// dates from any change after it, since she can bring her return forward.
+pub fn Journey.as_learned(self, changes: Changes) -> Journey {
+  var day = @from.night
+  for night, changed in changes {
+    if @from.night < night and (night <= @to.night or @to.place == home) { day = max(day, changed) }
+  }
+
+  @learned_on(min(day, @to.night))
 }
 
 // The same journey, if she leaves home and is due back on this tour's dates.

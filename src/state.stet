@@ -1,8 +1,8 @@
 // What the server saves, and the rules that it follows. Rows are held in memory, and each change is
 // synced to a log on disk before the reply is sent.
-import time
 import tzdata
 import unicode
+import zone { Zone }
 import server/members
 import server/private_rows { Private }
 import server/saved_state
@@ -50,9 +50,9 @@ pub fn Tour.hall_numbers(self) -> List<Place> {
 }
 
 // A zone that isn't known counts as UTC.
-pub fn Tour.today(self, now: Moment) -> Night {
-  (tzdata.load(@time_zone)?.to_local(now).date else time.date(now)).day_number()
-}
+pub fn Tour.zone(self) -> Zone { tzdata.load(@time_zone) else Zone.new_utc() }
+
+pub fn Tour.today(self, now: Moment) -> Night { @zone().to_local(now).date.day_number() }
 
 // The tour's id, the hall's number and the volunteer's user id.
 pub type VolunteerKey = (Text, Place, Text)

@@ -4,9 +4,10 @@ import time { Date }
 import server/backend { Tx, User }
 import ../share/wording
 import ./access
+import ./history
 import ./promises
 import ./reasons
-import ./route { Shows }
+import ./route { Changes, Journey, Shows }
 import ./state { Notes, State, Title, Tour }
 import ./terms { DailyMinutes, RunLimit, Terms, date_of }
 
@@ -104,7 +105,7 @@ export mutation update(
 
   shows = db.shows_of(tour_id)
   check_keeps_shows(tour, shows)
-  check_keeps_journeys(saved, tour, shows)
+  check_keeps_journeys(saved, tour, shows, history.changes(db, user, tour_id, saved))
   db.tours.put(tour_id, tour)
   details
 }
@@ -128,14 +129,28 @@ fn check_keeps_shows(tour: Tour, shows: Shows) {
   }
 }
 
-// A journey that already doesn't fit mustn't stop her from changing anything else.
-fn check_keeps_journeys(saved: Tour, tour: Tour, shows: Shows) {
+// A journey that already doesn't fit mustn't stop her from changing anything else. One that she
+// learned of late is judged both by the days that she has for it, and by all of its days.
+fn check_keeps_journeys(saved: Tour, tour: Tour, shows: Shows, changes: Changes) {
   proved require promises.are_within_dates(tour.terms, shows)
   claim if succeeds { promises.spoils_no_journey(saved.terms, tour.terms, shows) }
 
-  for journey in route.journeys(tour.terms, shows) {
-    if journey.on_dates_of(saved.terms).fits(saved.terms) and not journey.fits(tour.terms) {
-      fail calls.invalid("A booked journey would no longer fit. {reasons.shortfall(tour, journey)}")
+  journeys = route.journeys(tour.terms, shows)
+  for done, journey in journeys {
+    invariant every passed in journeys[..done] {
+      not promises.is_spoiled(saved.terms, tour.terms, shows, passed.from.night, passed.to.night)
     }
+
+    was = journey.on_dates_of(saved.terms)
+    check_still_fits(saved, was.as_learned(changes), tour, journey.as_learned(changes))
+    check_still_fits(saved, was, tour, journey)
+  }
+}
+
+fn check_still_fits(saved: Tour, was: Journey, tour: Tour, journey: Journey) {
+  claim fails == (was.fits(saved.terms) and not journey.fits(tour.terms))
+
+  if was.fits(saved.terms) and not journey.fits(tour.terms) {
+    fail calls.invalid("A booked journey would no longer fit. {reasons.shortfall(tour, journey)}")
   }
 }

@@ -4,6 +4,7 @@ import ./account { join_by_form, joined }
 import ./main { play }
 import ./route { ash, birch, cove }
 import ./scenery { plan_valley }
+import ./terms { home }
 
 with scenarios
 
@@ -84,5 +85,23 @@ test "a higher limit opens more nights, even while a journey doesn't fit" with t
     tab.click("Save changes")
     expect tab.has_text(css("hgroup"), "up to 5h of driving a day and 2 shows in a row")
     tour.mara.send(tour.reserve(cove, 8))
+  })
+}
+
+test "a lower limit is refused if it only fits by the days before a late booking" {
+  play(() => {
+    tour = plan_valley()
+    tour.set_drive(home, cove, 60)
+    tour.book([(ash, 8)])
+    scenarios.wait(24h * 10)
+    tour.book([(cove, 14)])
+    slower = Details { ..spring(), daily_minutes: 60 }
+    expect tour.mara.send(Server.tours.update(tour.id, Edit.of(spring(), slower))) fails e
+      and e.message.ends_with("Ash to Cove takes 4h 1m, and the limit for 3 days is 3h.")
+
+    _ = tour.mara.send(Server.tours.update(tour.id, Edit.of(spring(), Details {
+      ..slower,
+      daily_minutes: 90,
+    })))
   })
 }

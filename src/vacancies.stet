@@ -4,6 +4,7 @@ import time { Date }
 import server/backend { Now, User }
 import ./access
 import ./date_book { Candidate }
+import ./history
 import ./legs { Leg }
 import ./route
 import ./state { State }
@@ -23,11 +24,12 @@ export query list(user: User, db: State, now: Now, tour_id: Text) -> List<Vacanc
   tour = access.own_tour(db, user, tour_id)
   (shows, today) = (db.shows_of(tour_id), tour.today(now))
   cancelled = unfilled_cancellations(db, user, tour_id)
+  changes = history.changes(db, user, tour_id, tour)
   tour.terms.nights().filter_map(night => {
     cancellation = try cancelled.get(night)
     if night <= today or tour.terms.nights_off.has(night) { return none }
 
-    journey = route.journey_across(tour.terms, shows, night)
+    journey = route.journey_across(tour.terms, shows, night).as_learned(changes)
     candidates = date_book.candidates_for(tour, shows, night, today)
     some(Vacancy {
       date: date_of(night),

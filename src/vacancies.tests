@@ -72,3 +72,33 @@ test "a cancelled night stops being offered once it's taken off or has come" {
     expect tour.mara.send(listing).is_empty()
   })
 }
+
+test "the recheck only counts the days after the cancellation, however long ago that was" {
+  (day, fits) = each((11, true), (12, false))
+  play(() => {
+    tour = plan_valley()
+    tour.book([(ash, 8), (birch, 13), (cove, 14)])
+    wait(24h * (day - 1))
+    tour.mara.send(tour.cancel(birch, 13))
+    wait(24h * (12 - day))
+    expect tour.mara.send(Server.vacancies.list(tour.id))[0].new_journey is some(leg)
+      and (leg.from, leg.to, leg.days, leg.fits) == ("Ash", "Cove", 14 - day, fits)
+  })
+}
+
+test "a show that's cancelled on its day leaves no notice, but its journey is flagged"
+    with test_tabs {
+  play(() => {
+    tour = plan_valley()
+    tour.book([(ash, 8), (birch, 13), (cove, 14)])
+    wait(24h * 12)
+    tour.mara.send(tour.cancel(birch, 13))
+    tab = tour.mara.open_tab("/tours/{tour.id}/dates")
+    expect tab.has_text(css(".problem"), "Ash to Cove takes 4h 1m, and the limit for 1 day is 2h.")
+    expect tab.texts(css(".night.trouble b")) == ["14"] and tab.count(css(".vacancy")) == 0
+
+    // The days that she can't drive on are still nights with no show.
+    tab.click("Route")
+    expect tab.texts(css(".stats dd"))[2] == "8"
+  })
+}

@@ -16,7 +16,7 @@ view RouteScreen(tour_id: Text) at "/tours/{tour_id}/route" in Shell {
     <p class="empty">"Your route will appear here once a hall has booked."</p>
   } else {
     <Problems tour_id={tour_id} stages={@stages}/>
-    <Totals stages={@stages}/>
+    <Totals stages={@stages} nights={@tour.returns.day_number() - @tour.leaves.day_number()}/>
     <ol class="road">
       <li><Stop date={@tour.leaves} name="Leave home"/></li>
       for stage in @stages {
@@ -36,7 +36,8 @@ view Stop(date: Date, name: Str) {
   <div class="stop"><time>{wording.day(date)}</time><h3>{name}</h3></div>
 }
 
-view Totals(stages: [Stage]) {
+view Totals(stages: [Stage], nights: Int) {
+  live shows = stages.count(stage => not stage.is_homeward)
   live known = stages.filter_map(stage => stage.leg.minutes)
   live at_least = if @known.size < stages.size { "+" } else { "" }
 
@@ -45,7 +46,7 @@ view Totals(stages: [Stage]) {
     <div>
       <dt>"Longest journey"</dt><dd>"{wording.duration(@known.max() else 0)}{@at_least}"</dd>
     </div>
-    <div><dt>"Nights with no show"</dt><dd>{stages.sum(stage => stage.leg.days - 1)}</dd></div>
+    <div><dt>"Nights with no show"</dt><dd>{nights - @shows}</dd></div>
   </dl>
 }
 
