@@ -7,6 +7,7 @@ import ./booking { Visit }
 import ./choices { Availability }
 import ./history
 import ./legs { Legs }
+import ./promises
 import ./route { Changes, Shows }
 import ./state { State, Tour }
 import ./terms { Night, Place, date_of }
@@ -65,6 +66,10 @@ fn use_of(
 }
 
 fn waiting_halls(tour: Tour, shows: Shows) -> List<Place> {
+  claim every hall: Place {
+    result.has(hall) == (tour.halls.has(hall) and promises.holds(shows, hall, none))
+  }
+
   tour.hall_numbers().filter(hall => route.night_of(shows, hall) is none)
 }
 
@@ -80,6 +85,22 @@ export query candidates(
 }
 
 pub fn candidates_for(tour: Tour, shows: Shows, night: Night, today: Night) -> List<Candidate> {
+  // These are just the halls that have no night, and each is offered this one just when it fits.
+  claim every hall: Place {
+    if tour.halls.has(hall) and promises.holds(shows, hall, none) {
+      any candidate in result { candidate.hall == hall }
+    }
+  }
+
+  claim every candidate in result {
+    tour.halls.has(candidate.hall)
+      and promises.holds(shows, candidate.hall, none)
+      and if promises.are_within_dates(tour.terms, shows) {
+        (candidate.availability is :open(_))
+          == promises.may_have(tour.terms, shows, candidate.hall, night, today)
+      }
+  }
+
   waiting_halls(tour, shows).map(hall => Candidate {
     hall,
     name: tour.name_of(hall),

@@ -1,7 +1,7 @@
 // The booking rules, as the claims in booking.stet use them. They're stated over every night, and
 // don't use route.stet's searches or sums, so a slip there can't change both.
 import ./booking
-import ./route { Shows, Stop }
+import ./route { Changes, Shows, Stop }
 import ./state { Tour }
 import ./terms { Night, Place, Terms, home }
 
@@ -36,6 +36,20 @@ pub spec fn is_stranded(tour: Terms, shows: Shows, first: Night, last: Night) ->
     and place_on(tour, shows, first) is some(from)
     and place_on(tour, shows, last) is some(to)
     and not can_drive(tour, from, to, last - first)
+}
+
+// A change to this night would have changed the journey. For the way home, that's any later night.
+pub spec fn bears_on(from: Stop, to: Stop, night: Night) -> Bool {
+  from.night < night and (night <= to.night or to.place == home)
+}
+
+// She can drive between these stops, even if she only sets off after each change that bears on it.
+pub spec fn has_time(tour: Terms, changes: Changes, from: Stop, to: Stop) -> Bool {
+  can_drive(tour, from.place, to.place, to.night - from.night) and every night, day in changes {
+    if bears_on(from, to, night) {
+      can_drive(tour, from.place, to.place, to.night - min(day, to.night))
+    }
+  }
 }
 
 // She had the same journey between these nights in `was`.

@@ -84,8 +84,24 @@ pub fn Journey.learned_on(self, day: Night) -> Journey {
 // A journey that's in the book dates from the last change to any of its nights. The way home also
 // dates from any change after it, since she can bring her return forward.
 pub fn Journey.as_learned(self, changes: Changes) -> Journey {
+  claim result.to == @to and result.from.place == @from.place
+  claim every tour: Terms {
+    if @from.night < @to.night {
+      result.fits(tour) == promises.has_time(tour, changes, @from, @to)
+    }
+  }
+
   var day = @from.night
   for night, changed in changes {
+    invariant day >= @from.night
+    invariant every other, other_day in changes {
+      _rest.has(other) or not promises.bears_on(@from, @to, other) or other_day <= day
+    }
+
+    invariant day == @from.night or any other, other_day in changes {
+      promises.bears_on(@from, @to, other) and other_day == day
+    }
+
     if @from.night < night and (night <= @to.night or @to.place == home) { day = max(day, changed) }
   }
 

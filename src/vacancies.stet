@@ -6,8 +6,9 @@ import ./access
 import ./date_book { Candidate }
 import ./history
 import ./legs { Leg }
-import ./route
-import ./state { State }
+import ./promises
+import ./route { Changes, Shows, Stop }
+import ./state { State, Tour }
 import ./terms { Night, Place, date_of }
 
 pub data Vacancy {
@@ -29,16 +30,55 @@ export query list(user: User, db: State, now: Now, tour_id: Text) -> List<Vacanc
     cancellation = try cancelled.get(night)
     if night <= today or tour.terms.nights_off.has(night) { return none }
 
-    journey = route.journey_across(tour.terms, shows, night).as_learned(changes)
-    candidates = date_book.candidates_for(tour, shows, night, today)
-    some(Vacancy {
-      date: date_of(night),
-      hall_name: cancellation.hall_name,
-      reason: cancellation.reason,
-      new_journey: if shows.is_empty() { none } else { Leg(tour, journey) },
-      others: candidates.filter(candidate => candidate.hall != cancellation.hall),
-    })
+    some(vacancy(tour, shows, changes, cancellation, night, today))
   })
+}
+
+fn vacancy(
+  tour: Tour,
+  shows: Shows,
+  changes: Changes,
+  cancellation: Cancellation,
+  night: Night,
+  today: Night,
+) -> Vacancy {
+  // The journey that's rechecked is the one across the night, and it's said to fit just when it
+  // does.
+  claim every from: Stop {
+    every to: Stop {
+      if not shows.is_empty()
+          and promises.is_journey(tour.terms, shows, from, to)
+          and from.night < night < to.night {
+        result.new_journey is some(leg)
+          and leg.from == tour.name_of(from.place)
+          and leg.to == tour.name_of(to.place)
+          and leg.fits == promises.has_time(tour.terms, changes, from, to)
+      }
+    }
+  }
+
+  // Those who could fill it are just the other halls that have no night, and may have this one.
+  claim every hall: Place {
+    (any other in result.others { other.hall == hall })
+      == (hall != cancellation.hall and tour.halls.has(hall) and promises.holds(shows, hall, none))
+  }
+
+  claim if promises.are_within_dates(tour.terms, shows) {
+    every other in result.others {
+      (other.availability is :open(_))
+        == promises.may_have(tour.terms, shows, other.hall, night, today)
+    }
+  }
+
+  journey = route.journey_across(tour.terms, shows, night).as_learned(changes)
+  candidates = date_book.candidates_for(tour, shows, night, today)
+  Vacancy {
+    date: date_of(night),
+    hall_name: cancellation.hall_name,
+    reason: cancellation.reason,
+    new_journey: if shows.is_empty() { none } else { Leg(tour, journey) },
+    others: candidates.filter(candidate => candidate.hall != cancellation.hall),
+  }
 }
 
 // The nights that have been cancelled, and not booked since.
