@@ -1,0 +1,277 @@
+// Plays random seasons through the real mutations, queries and store rules, beside a slow model.
+// The model has no history. It notes the day on which each journey first appears, and works out her
+// date from a fixed offset.
+import calls { Edit }
+import random { Rng }
+import server/backend { Tx, User }
+import server/saved_state
+import ./booking { can_be_driven, modelled_booking, walked_journeys }
+import ./choices
+import ./date_book
+import ./drives { Drive }
+import ./halls
+import ./itinerary
+import ./route { Shows, Stop }
+import ./shows
+import ./state { State }
+import ./terms { Night, Place, Terms, date_of, home }
+import ./tours { Details, march, spring }
+import ./vacancies
+import ./legs
+
+const all_halls: List<Place> = [1, 2, 3, 4, 5, 6]
+
+data Trip { from: Stop, to: Stop, learned: Night }
+
+data Model {
+  terms: Terms,
+  today: Night,
+  booked: Shows = Map(),
+  trips: List<Trip> = [],
+  cancelled: Map<Night, Place> = Map(),
+}
+
+fn Trip.fits(self, terms: Terms) -> Bool { can_be_driven(terms, @from, @to, @learned) }
+
+fn Trip.days(self) -> Int { max(0, @to.night - max(@from.night, @learned)) }
+
+fn Model.set_shows(edit self, wanted: Shows) {
+  journeys = if wanted.is_empty() { [] } else { walked_journeys(@terms, wanted) }
+  @trips = journeys.map(((from, to)) => {
+    known = @trips.first_where(trip => (trip.from, trip.to) == (from, to))
+    Trip { from, to, learned: known?.learned else @today }
+  })
+
+  @booked = wanted
+}
+
+fn Model.held(self, hall: Place) -> Night? {
+  @terms.nights().first_where(night => @booked.get(night) == hall)
+}
+
+fn Model.may_have(self, hall: Place, night: Night) -> Bool {
+  modelled_booking(@terms, @booked, hall, night, @today) is not none
+}
+
+fn Model.takers(self, night: Night) -> List<Place> {
+  all_halls.filter(hall => @held(hall) is none and @may_have(hall, night))
+}
+
+// Returns none if these dates and limits are to be refused.
+fn Model.with_terms(self, terms: Terms) -> Model? {
+  if terms.leaves != @terms.leaves and terms.leaves < @today { return none }
+  if terms.nights().count(night => @booked.has(night)) < @booked.size { return none }
+
+  var run = 0
+  for night in terms.nights() {
+    run = if @booked.has(night) { run + 1 } else { 0 }
+    if run > terms.shows_in_a_row { return none }
+  }
+
+  var trips = List<Trip>()
+  for i, was in @trips {
+    (from, to) = walked_journeys(terms, @booked)[i]
+    now = Trip { from, to, learned: was.learned }
+    if was.fits(@terms) and not now.fits(terms) { return none }
+    if can_be_driven(@terms, was.from, was.to, 0) and not can_be_driven(terms, from, to, 0) {
+      return none
+    }
+
+    trips.push(now)
+  }
+
+  Model { ..self, terms, trips }
+}
+
+type Season { model: Model, db: State = State {}, id: Text = "", now: Moment, offset: Duration }
+
+fn mara() -> User { backend.fake_user("mara") }
+
+// Returns false if the mutation refuses. Whatever it accepts has to pass the store's rules.
+fn Season.accepts<E>(edit self, mutation: fn(edit State, edit Tx) fails E) -> Bool {
+  var after = copy @db, tx = saved_state.fake_tx("mara", @now)
+  mutation(edit after, edit tx) catch _ { return false }
+  saved_state.run_rules(@db, after, edit tx)
+  expect tx.broken_rule is none
+  @db = after
+  true
+}
+
+fn Season.pass(edit self, time: Duration) {
+  @now += time
+  @model.today = (@now + @offset).ms() / 86_400_000
+}
+
+fn Season.set_drive(edit self, from: Place, to: Place, minutes: terms.Minutes?) {
+  (id, saved) = (copy @id, copy drives.signposts(mara(), @db, @id)[from].drives)
+  change =
+    Edit.of(saved, saved.map(drive => if drive.to == to { Drive { to, minutes } } else { drive }))
+  expect @accepts((db, _) => { _ = drives.save(mara(), edit db, id, from, change) })
+  @model.terms.set_drive(from, to, minutes)
+}
+
+fn random_minutes(edit rng: Rng) -> terms.Minutes? {
+  if rng.below(12) == 0 { none } else { 60 + 60 * rng.below(6) }
+}
+
+fn plan_season(edit rng: Rng) -> Season {
+  (zone, offset) =
+    [("UTC", 0h), ("Pacific/Honolulu", -10h), ("Pacific/Kiritimati", 14h)][rng.below(3)]
+  (leaves, returns) = (march(8).day_number(), march(18).day_number())
+  model = Model {
+    terms: Terms { leaves, returns, daily_minutes: 120, shows_in_a_row: 2 },
+    today: 0,
+  }
+
+  var season = Season { model, now: march(6).start_of_day(), offset }
+  var tx = saved_state.fake_tx("mara", season.now)
+  season.id = tours.create(mara(), edit season.db, edit tx, zone, spring())
+  for hall in all_halls {
+    _ = halls.add(mara(), edit season.db, edit tx, season.id, "Hall {hall}")
+  }
+
+  for hall in all_halls {
+    for other in home..hall { season.set_drive(hall, other, random_minutes(edit rng)) }
+  }
+
+  season
+}
+
+fn Season.reserve(edit self, hall: Place, night: Night) {
+  (id, held) = (copy @id, @model.held(hall).map(date_of))
+  wanted = modelled_booking(@model.terms, @model.booked, hall, night, @model.today)
+  is_given =
+    @accepts((db, tx) => shows.reserve(mara(), edit db, edit tx, id, hall, date_of(night), held))
+  expect is_given == (wanted is not none)
+  @model.set_shows(wanted else return)
+  _ = @model.cancelled.swap_remove(night)
+}
+
+fn Season.cancel(edit self, hall: Place) {
+  (id, night) = (copy @id, @model.held(hall) else return)
+  is_cancelled =
+    @accepts((db, tx) => shows.cancel(mara(), edit db, edit tx, id, hall, date_of(night), ""))
+  expect is_cancelled == (night >= @model.today)
+  if not is_cancelled { return }
+
+  var left = copy @model.booked
+  _ = left.swap_remove(night)
+  @model.set_shows(left)
+  @model.cancelled[night] = hall
+}
+
+fn Season.toggle_night_off(edit self, night: Night) {
+  (id, is_off) = (copy @id, not @model.terms.nights_off.has(night))
+  is_set = @accepts((db, _) => date_book.set_night_off(mara(), edit db, id, date_of(night), is_off))
+  expect is_set == (@model.terms.nights().has(night) and not @model.booked.has(night))
+  if not is_set { return }
+  _ = if is_off {
+    @model.terms.nights_off.add(night)
+  } else {
+    @model.terms.nights_off.swap_remove(night)
+  }
+}
+
+fn Season.change_terms(edit self, edit rng: Rng) {
+  var terms = copy @model.terms
+  match rng.below(4) {
+    0 => terms = Terms { ..terms, leaves: march(6 + rng.below(6)).day_number() }
+    1 => terms = Terms { ..terms, returns: march(14 + rng.below(7)).day_number() }
+    2 => terms.daily_minutes = 60 + 30 * rng.below(5)
+    else => terms.shows_in_a_row = 1 + rng.below(3)
+  }
+
+  (id, saved) = (copy @id, tours.one(mara(), @db, @id))
+  change = Edit.of(saved, Details {
+    ..saved,
+    leaves: date_of(terms.leaves),
+    returns: date_of(terms.returns),
+    daily_minutes: terms.daily_minutes,
+    shows_in_a_row: terms.shows_in_a_row,
+  })
+
+  wanted = @model.with_terms(terms)
+  expect @accepts((db, tx) => { _ = tours.update(mara(), edit db, edit tx, id, change) })
+    == (wanted is not none)
+  @model = wanted else return
+}
+
+fn name_of(place: Place) -> Text {
+  if place == home { "Home" } else { "Hall {place}" }
+}
+
+fn Model.is_shown_as(self, trip: Trip, leg: legs.Leg) -> Bool {
+  (leg.from, leg.to, leg.days, leg.fits)
+    == (name_of(trip.from.place), name_of(trip.to.place), trip.days(), trip.fits(@terms))
+}
+
+fn Season.check_route(self) {
+  stages = itinerary.stages(mara(), @db, @now, @id)
+  expect stages.map(stage => stage.arrives) == @model.trips.map(trip => date_of(trip.to.night))
+  for i, trip in @model.trips {
+    expect @model.is_shown_as(trip, stages[i].leg)
+    expect (stages[i].problem is none) == (trip.fits(@model.terms) or trip.to.night < @model.today)
+  }
+}
+
+fn Season.check_vacancies(self) {
+  nights = @model.terms.nights().filter(night => {
+    @model.cancelled.has(night) and night > @model.today and not @model.terms.nights_off.has(night)
+  })
+
+  listed = vacancies.list(mara(), @db, @now, @id)
+  expect listed.map(vacancy => vacancy.date) == nights.map(date_of)
+  for i, night in nights {
+    canceller = @model.cancelled.get(night) else panic("it was cancelled")
+    fillers =
+      listed[i].others.filter(other => other.availability is :open(_)).map(other => other.hall)
+    expect listed[i].hall_name == name_of(canceller)
+    expect fillers == @model.takers(night).filter(hall => hall != canceller)
+    match @model.trips.first_where(trip => trip.from.night < night < trip.to.night) {
+      some(trip) => expect listed[i].new_journey is some(leg) and @model.is_shown_as(trip, leg)
+      none => expect listed[i].new_journey is none
+    }
+  }
+}
+
+fn Season.check_calendars(self, hall: Place) {
+  book = date_book.calendar(mara(), @db, @now, @id)
+  offered = choices.for_hall(mara(), @db, @now, @id, hall)
+  expect offered.may_cancel == (@model.held(hall) is some(held) and held >= @model.today)
+  for i, night in @model.terms.nights() {
+    expect (offered.nights[i].availability is :open(_)) == @model.may_have(hall, night)
+    if @model.trips.find_where(trip => trip.to.night == night) is some(at) {
+      expect book.entries[i].use is :show(show)
+        and show.may_cancel == (night >= @model.today)
+        and @model.is_shown_as(@model.trips[at], show.legs.arrival)
+        and @model.is_shown_as(@model.trips[at + 1], show.legs.onward)
+    } else if @model.terms.nights_off.has(night) {
+      expect book.entries[i].use is :night_off
+    } else {
+      expect book.entries[i].use
+        == if night <= @model.today { :passed } else { :free(@model.takers(night).size) }
+    }
+  }
+}
+
+test "every change, notice, route and calendar of a season agrees with a slow model" (seed: u32) {
+  set_time_limit(120s)
+  var rng = random.new(seed)
+  var season = plan_season(edit rng)
+  for _ in 0..80 {
+    season.pass(1s + 1h * rng.below(8))
+    (hall, night) = (1 + rng.below(6), march(7 + rng.below(13)).day_number())
+    match rng.below(16) {
+      0..=2 => season.cancel(hall)
+      3 => season.toggle_night_off(night)
+      4 => season.set_drive(hall, rng.below(hall), random_minutes(edit rng))
+      5 | 6 => season.change_terms(edit rng)
+      else => season.reserve(hall, night)
+    }
+
+    expect season.db.shows_of(season.id) == season.model.booked
+    season.check_route()
+    season.check_vacancies()
+    season.check_calendars(hall)
+  }
+}
