@@ -11,9 +11,9 @@ import ./volunteers
 
 pub data Valley { mara: TestClient, id: Text }
 
-pub fn plan_valley(performer: Str = "mara") -> Valley {
+pub fn plan_valley(performer: Str = "mara", time_zone: Str = "Europe/London") -> Valley {
   mara = joined(performer)
-  id = mara.send(Server.tours.create("Europe/London", spring()))
+  id = mara.send(Server.tours.create(time_zone, spring()))
   for name in ["Ash", "Birch", "Cove", "Dale"] { _ = mara.send(Server.halls.add(id, name)) }
 
   tour = Valley { mara, id }

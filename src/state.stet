@@ -136,6 +136,14 @@ pub State is saved_state.Stored {
     kept_own_tours = tx.keeps_rule("only its performer sets up a tour", only_own_tours)
     proved require kept_own_tours
 
+    // Another zone could bring back a night that has passed.
+    zones_stay = tours.all_changes(before.tours, (_, old_tour, new_tour) => {
+      old_tour is none or new_tour?.time_zone == old_tour?.time_zone
+    })
+
+    kept_zones = tx.keeps_rule("a tour is never deleted, and keeps its time zone", zones_stay)
+    proved require kept_zones
+
     only_own_links = link_codes.all_changes(before.link_codes, (key, _, _) => {
       after.is_performer(tx.user_id, key.0)
     })

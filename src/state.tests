@@ -63,6 +63,14 @@ test "only its performer sets up a tour" {
   expect broken_rule("bo", Role.admin.rank(), db => db.tours.remove("spring")) == rule
 }
 
+test "a tour is never deleted, and keeps its time zone" {
+  rule = "a tour is never deleted, and keeps its time zone"
+  elsewhere = Tour { ..tour_by("mara"), time_zone: "Pacific/Honolulu" }
+  expect broken_rule("mara", db => db.tours.put("autumn", elsewhere)) is none
+  expect broken_rule("mara", db => db.tours.put("spring", elsewhere)) == rule
+  expect broken_rule("mara", shows: [], db => db.tours.remove("spring")) == rule
+}
+
 test "only the performer changes a hall's link" {
   code = Private("mara", Text("known"))
   expect broken_rule("mara", db => db.link_codes.put(("spring", 1), code)) is none
