@@ -5,8 +5,8 @@ import server/two_worlds
 import ./account { joined, signed_in }
 import ./main { play }
 import ./people { invited }
-import ./route { ash, birch }
-import ./scenery { plan_valley }
+import ./route { ash, birch, dale }
+import ./scenery { plan_valley, plan_valley_as }
 import ./tours { Details, march, spring }
 import ./halls
 import ./volunteers
@@ -15,6 +15,8 @@ import ./drives
 import ./itinerary
 import ./vacancies
 import ./history
+import ./shows
+import ./choices
 
 // This fails if a user can see or change what's another's, or use what's only for staff. It finds
 // each export by itself, so keep it when you replace the example. If the app is meant to share
@@ -64,7 +66,91 @@ test "no other hall can tell why a hall cancelled" with scenarios {
 
     bo.send(tour.reserve(birch, 10))
     bo.send(tour.cancel(birch, 10))
+    pry(bo, tour.id, tour.listed(ash).link_code)
   })
+}
+
+// Sends the calls that two_worlds can't find arguments for, or has too many combinations of.
+fn pry(outsider: TestClient, id: Str, code: Str) {
+  _ = outsider.post_call(Server.tours.update(id, Edit.of(spring(), spring())))
+  _ = outsider.post_call(Server.date_book.candidates(id, march(10)))
+  for hall in [ash, birch] {
+    _ = outsider.post_call(Server.choices.for_hall(id, hall))
+    _ = outsider.post_call(Server.volunteers.invitation(id, hall, code))
+    _ = outsider.post_call(Server.shows.reserve(id, hall, march(10), none))
+    _ = outsider.post_call(Server.shows.cancel(id, hall, march(10), ""))
+  }
+}
+
+// Outsiders are given every code that the scene shows to anyone, and a link is meant to work for
+// whoever has it. So the two worlds have different links, and the scene only shows an old one.
+test "no volunteer can tell what a hall's link is" with scenarios {
+  set_time_limit(5m)
+  two_worlds.run(play, worlds => {
+    tour = plan_valley()
+    (ann, bo) = (tour.volunteer("ann", ash), tour.volunteer("bo", birch))
+    (old_code, replacing) =
+      (tour.listed(birch).link_code, Server.volunteers.replace_link(tour.id, birch))
+    _ = worlds.secretly_either(
+      owner: tour.mara,
+      outsiders: [ann, bo],
+      () => tour.mara.post_call(replacing),
+      () => {
+        tour.mara.send(replacing)
+        tour.mara.post_call(replacing)
+      },
+    )
+
+    for outsider in [copy ann, copy bo] { pry(outsider, tour.id, old_code) }
+  })
+}
+
+test "no volunteer can tell which address another has joined with" with scenarios {
+  set_time_limit(5m)
+  two_worlds.run(play, worlds => {
+    tour = plan_valley()
+    (ann, bo) = (tour.volunteer("ann", ash), tour.volunteer("bo", birch))
+    (cy, di, code) = (joined("cy"), joined("di"), tour.listed(birch).link_code)
+    joining = Server.volunteers.join(tour.id, birch, code)
+    _ = worlds.secretly_either(
+      owner: tour.mara,
+      outsiders: [ann, bo],
+      () => cy.post_call(joining),
+      () => di.post_call(joining),
+    )
+
+    for outsider in [copy ann, copy bo] { pry(outsider, tour.id, code) }
+  })
+}
+
+// This leaves out signing in, which reads no tour. It sets a random cookie, and the simulation
+// draws another one once a tour has been given its id.
+test "neither a stranger nor the site's staff can tell that a tour exists" with scenarios {
+  set_time_limit(5m)
+  two_worlds.run(
+    play,
+    worlds => {
+      (mara, ann, mal, admin) = (joined("mara"), joined("ann"), joined("mal"), signed_in("admin"))
+
+      // Outsiders are given what the owner can read, so that's a volunteer, who can't see the
+      // links.
+      listed = worlds.secretly(owner: ann, outsiders: [mal, admin, anonymous()], () => {
+        tour = plan_valley_as(mara)
+        ann.send(Server.volunteers.join(tour.id, ash, tour.listed(ash).link_code))
+        tour.book([(ash, 9), (birch, 10)])
+        ann.send(tour.cancel(ash, 9, reason: "damp"))
+
+        // The outsiders get the links that the scene has shown, which must now tell them nothing.
+        for hall in ash..=dale { mara.send(Server.volunteers.replace_link(tour.id, hall)) }
+        mara.post_call(Server.tours.mine())
+      })
+
+      for outsider in [copy mal, copy admin, anonymous()] {
+        pry(outsider, listed.text_at("0.id"), "")
+      }
+    },
+    except: ["POST /_calls/account/sign_in"],
+  )
 }
 
 test "a volunteer can't use any of the performer's calls" with scenarios {

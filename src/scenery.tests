@@ -12,7 +12,10 @@ import ./volunteers
 pub data Valley { mara: TestClient, id: Text }
 
 pub fn plan_valley(performer: Str = "mara", time_zone: Str = "Europe/London") -> Valley {
-  mara = joined(performer)
+  plan_valley_as(joined(performer), time_zone: time_zone)
+}
+
+pub fn plan_valley_as(mara: TestClient, time_zone: Str = "Europe/London") -> Valley {
   id = mara.send(Server.tours.create(time_zone, spring()))
   for name in ["Ash", "Birch", "Cove", "Dale"] { _ = mara.send(Server.halls.add(id, name)) }
 
