@@ -49,6 +49,8 @@ pub fn opens_link(db: State, tour_id: Str, hall: Place, code: Str) -> Bool {
 
 // The tour and the number of each hall that the user volunteers for.
 pub fn own_halls(db: State, user: User) -> List<(Text, Place)> {
+  claim every hall in result { db.volunteers.row((hall.0, hall.1, user.id)) is not none }
+
   db.volunteers.all_with_key(it => it.user, user.id).keys().map(key => (key.0, key.1))
 }
 

@@ -29,6 +29,12 @@ pub data OwnHall { tour_id: Text, number: Place, name: Text, tour: Details, held
 
 // The hall on the latest tour comes first.
 export query my_halls(user: User, db: State) -> List<OwnHall> {
+  claim if succeeds {
+    every hall in result {
+      db.volunteers.row((hall.tour_id, hall.number, user.id)) is not none
+    }
+  }
+
   found = access.own_halls(db, user).map(((tour_id, number)) => {
     tour = access.tour_for_hall(db, user, tour_id, number)
     held = route.night_of(db.shows_of(tour_id), number).map(date_of)

@@ -55,6 +55,10 @@ fn terms_from(details: Details) -> Terms {
 
 // The latest tour comes first.
 export query mine(user: User, db: State) -> List<ListedTour> {
+  claim if succeeds {
+    every tour in result { db.tours.row(tour.id)?.performer_id == user.id }
+  }
+
   listed =
     access.own_tours(db, user).map((id, tour) => ListedTour { id, details: details_of(tour) })
   listed.sorted_by(tour => tour.details.leaves).reversed()
