@@ -48,3 +48,15 @@ test "a hall is removed with its volunteers and its link, unless it has a night"
     expect cy.send(Server.volunteers.join(tour.id, cove, code)) fails e and e.kind is :not_found
   })
 }
+
+test "a tour has up to 60 halls" {
+  play(() => {
+    tour = plan_valley()
+    for number in 5..=60 {
+      _ = tour.mara.send(Server.halls.add(tour.id, "Hall {number}"))
+    }
+
+    expect tour.mara.send(Server.halls.add(tour.id, "Hall 61")) fails e
+      and e.message == "A tour can have up to 60 halls."
+  })
+}

@@ -1,9 +1,11 @@
+import calls { Edit }
 import tasks
 import server/scenarios { anonymous, kill, start, wait }
 import ./account { joined, signed_in }
 import ./main { play }
 import ./route { ash, birch, cove, dale }
 import ./scenery { plan_valley }
+import ./tours { Details, spring }
 
 with scenarios
 
@@ -31,6 +33,26 @@ test "three halls that book three nights at once don't pass the limit of two in 
       replies = tasks.map_index(3, i => people[i].post_call(tour.reserve(halls[i], 10 + i)))
       expect replies.count(reply => reply.status() == 200) == 2
       expect replies.count(reply => reply.contains("3 shows in a row, and the limit is 2")) == 1
+    })
+  })
+}
+
+test "a booking and a lower limit that rules it out can't both be saved" {
+  play(() => {
+    tour = plan_valley()
+    cy = tour.volunteer("cy", cove)
+    lowering =
+      Server.tours.update(tour.id, Edit.of(spring(), Details { ..spring(), daily_minutes: 90 }))
+    simulate(only: [], () => {
+      replies = tasks.map_index(2, i => if i == 0 {
+        cy.post_call(tour.reserve(cove, 10))
+      } else {
+        tour.mara.post_call(lowering)
+      })
+
+      expect replies.count(reply => reply.status() == 200) == 1
+      expect replies.count(reply => reply.contains("takes 5h, and the limit for 3 days is 4h 30m"))
+        == 1
     })
   })
 }

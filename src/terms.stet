@@ -41,6 +41,11 @@ pub fn Terms.drive(self, from: Place, to: Place) -> Minutes? { @drives.get(road(
 
 pub fn Terms.set_drive(edit self, from: Place, to: Place, minutes: Minutes?) {
   claim @drive(from, to) == minutes and @drive(to, from) == minutes
+  claim every a: Place {
+    every b: Place {
+      (a, b) == (from, to) or (a, b) == (to, from) or @drive(a, b) == (old self).drive(a, b)
+    }
+  }
 
   match minutes {
     some(known) => @drives[road(from, to)] = known
