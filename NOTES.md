@@ -22,6 +22,7 @@ The brief leaves these open. Each says what the app does today.
 - A new show can be reached from the stop before it, and the stop after it can be reached from there, within her daily driving. Home is the first stop and the last. A journey with no driving time never counts as reachable.
 - She never has more shows in a row than her limit.
 - Of two halls that book at once, the second is checked against the first.
+- Days that have gone by, and today, are never travel days for a new journey.
 - A booking or a move never leaves her with a new journey that doesn't fit. A move that's refused keeps the old night.
 - Nothing is booked for today or earlier, and a show whose night has passed is never moved or cancelled.
 

@@ -12,31 +12,53 @@ The performer enters her dates, her limits and the driving times, and sends each
 It needs no settings. Create an account with the code that `stet run` prints, and press "Try a sample tour". An admin (below) only looks after accounts. Admins can demote or disable each other.
 
 ## What's proved
-Of `reserve` in src/booking.stet, which decides every booking and move:
-- A night is given, and shown as open, just when it fits.
-- She can reach the new show from the stop before it, and the next stop from there.
-- It never causes too many shows in a row.
-- It never causes a journey that she can't make, anywhere on the tour. That includes the one across the night that a move leaves, and a new journey never counts today or an earlier day for driving.
-- No other hall gains or loses a night, and a refusal changes nothing.
-- The night is after today, within the tour, and not a night off.
+The rules are stated in src/promises.stet, apart from the code that they judge. Each proof takes the performer's date for today as given, and relies on Stet's store and sign-in to work as they say.
 
-Of every mutation, in src/state.stet:
+Of booking, moving and cancelling, in src/booking.stet and src/shows.stet:
+- A hall's volunteer or the performer is given a night just when it fits, unless the hall's booking has changed since they looked. It fits if it's free, after today, within the tour and not a night off, the hall's show hasn't been played, it doesn't make too many shows in a row, and she can make each new journey.
+- The new journeys are those to the show, on from it, and across the night that a move leaves. None of them counts today or an earlier day for driving.
+- No other hall gains or loses a night, and a refusal changes nothing.
+- They can always cancel up to the day of the show, and that frees just the one night.
+
+Of every mutation, in src/state.stet. The store also checks these on every save, and doesn't use the booking code to do it:
 - A hall's night is only changed by its volunteers or the performer.
-- Every journey that a booking or a move makes fits, including the one across the night that's given up.
-- New dates or limits never spoil a journey that fits.
+- Every journey that a booking or a move makes fits, by the days after today.
+- New dates or limits never spoil a journey that fits, counting all of its days.
 - Every show is at one of the tour's halls, within its dates and not on a night off. A hall has one night at most, and there are never too many shows in a row.
 - Nothing is booked for today or earlier, and no show before today is moved or cancelled.
-- Only its performer changes a tour's set-up or its links, and the history is never rewritten.
+- Only its performer changes a tour's set-up or its links, and nobody is made a volunteer by someone else.
+- A tour keeps its time zone and is never deleted, and the history is never rewritten.
+
+Of the functions that work out what people are shown, in src/choices.stet, src/vacancies.stet and src/itinerary.stet:
+- A night is open to a hall just when it fits.
+- After a cancellation, the journey that's rechecked is the one across that night. It's said to fit just when she can drive it on the days after she learned of it.
+- The halls that could fill the night are just the others that have no night, and that it fits.
+- The route has every journey, and flags one just when it's still to come and she hasn't time for it.
+
+Of who sees what, mostly in src/privacy.stet. It lists the queries and mutations by hand, so a new one isn't covered until it's added:
+- The performer's calls refuse everyone else, the site's staff included. A hall's calls refuse all but her and its volunteers, and a wrong link neither shows a tour nor joins a hall. No such refusal says whether the tour exists.
+- A volunteer's calendar, and what a link shows, don't depend on any link, other volunteer, email address or line of the history.
+- People's lists of their own tours and halls have nobody else's.
 
 ## What's only checked or tested
-The rest is only tested. That includes:
-- Working out today's date.
-- The recheck after a cancellation, and the list of who could fill the night.
-- Who counts as a hall's volunteer, that joining takes the hall's link, and who can see what.
+The store checks on every save, without a proof, that only staff set someone else's name.
+
+These are compared with a slow model on random seasons, in src/season.tests:
+- That the queries give those proved functions the right tour, shows and date.
+- Reading from the history which nights were cancelled, and on which day she learned of each journey.
+- That new dates or limits are accepted when they spoil nothing, and refused if a journey only fits by days before she learned of it.
+- The performer's calendar, with its count of the halls that fit each night.
+
+These are played twice with a different secret, to see that no call answers an outsider differently, though not how long it takes:
+- A cancellation's reason, a hall's link, a volunteer's email address, and a whole tour against a stranger, an admin and a visitor.
+
+The rest is tested by hand-made scenes. That includes:
+- Working out today's date, on either side of her midnight in several time zones.
+- That the right link lets a volunteer join, and that a replaced one doesn't.
 - Halls booking at once, lost replies, restarts, and all that the page shows.
 
 ## Reading the code
-In src/, start with terms, route and booking, which are plain functions, and then state and access. Most of the other files there export what the screens in site/src/ call.
+In src/, start with terms, route, promises and booking, which are plain functions, and then state and access. Most of the other files there export what the screens in site/src/ call.
 
 The page uses Stet's look, data_table, dialog, toasts, icons, avatar and relative_time. It leaves out tabs, since each of a tour's sections is a screen with its own address, and tooltips, since the reason that a night is closed has to be readable on a phone. The calendar and the driving times aren't data tables, since one is a grid of buttons and the other is a form.
 

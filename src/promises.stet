@@ -1,5 +1,5 @@
-// The booking rules, as the claims in booking.stet use them. They're stated over every night, and
-// don't use route.stet's searches or sums, so a slip there can't change both.
+// The rules, as the claims use them. They're stated over every night, and don't use the searches or
+// sums in route.stet or show_rules.stet, so a slip there can't change both.
 import ./booking
 import ./route { Changes, Shows, Stop }
 import ./state { Tour }
