@@ -33,7 +33,7 @@ Of the functions that work out what people are shown, in src/choices.stet, src/v
 - A night is open to a hall just when it fits.
 - After a cancellation, the journey that's rechecked is the one across that night. It's said to fit just when she can drive it on the days after she learned of it.
 - The halls that could fill the night are just the others that have no night, and that it fits.
-- The route has every journey, and flags one just when it's still to come and she hasn't time for it.
+- The route has every journey, and each of those is flagged just when it's still to come and she hasn't time for it.
 
 Of who sees what, mostly in src/privacy.stet. It lists the queries and mutations by hand, so a new one isn't covered until it's added:
 - The performer's calls refuse everyone else, the site's staff included. A hall's calls refuse all but her and its volunteers, and a wrong link neither shows a tour nor joins a hall. No such refusal says whether the tour exists.
@@ -49,7 +49,7 @@ These are compared with a slow model on random seasons, in src/season.tests:
 - That new dates or limits are accepted when they spoil nothing, and refused if a journey only fits by days before she learned of it.
 - The performer's calendar, with its count of the halls that fit each night.
 
-These are played twice with a different secret, to see that no call answers an outsider differently, though not how long it takes:
+These are played twice with a different secret, to see that no call answers an outsider differently. That leaves out how long a call takes, resetting a password and, for the whole tour, signing in:
 - A cancellation's reason, a hall's link, a volunteer's email address, and a whole tour against a stranger, an admin and a visitor.
 
 The rest is tested by hand-made scenes. That includes:
