@@ -105,3 +105,16 @@ test "a lower limit is refused if it only fits by the days before a late booking
     })))
   })
 }
+
+test "two halls can't get the same night by way of two of her tours" {
+  play(() => {
+    tour = plan_valley()
+    tour.book([(ash, 10)])
+    expect tour.mara.send(Server.tours.create("Europe/London", Details {
+      ..spring(),
+      title: "Ghost stories",
+    })) fails e
+      and e.message
+        == "Those dates overlap with Spring, from Mon 8 Mar to Thu 18 Mar 2027. Choose others, or change that tour's."
+  })
+}
