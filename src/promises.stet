@@ -2,7 +2,7 @@
 // sums in route.stet or show_rules.stet, so a slip there can't change both.
 import ./booking
 import ./route { Changes, Shows, Stop }
-import ./state { Tour }
+import ./state { Tour, sample_title }
 import ./terms { Night, Place, Terms, home }
 
 pub spec fn place_on(tour: Terms, shows: Shows, night: Night) -> Place? {
@@ -155,6 +155,11 @@ pub spec fn spoils_no_journey(was: Terms, now: Terms, shows: Shows) -> Bool {
   every first: Night {
     every last: Night { not is_spoiled(was, now, shows, first, last) }
   }
+}
+
+// The tour may have her perform or drive on this day.
+pub spec fn is_away(tour: Tour, day: Night) -> Bool {
+  tour.title != sample_title and tour.terms.leaves <= day <= tour.terms.returns
 }
 
 pub spec fn are_on_tour(tour: Tour, shows: Shows) -> Bool {

@@ -3,7 +3,7 @@ import time
 import server/backend { Tx, User }
 import ./access
 import ./halls
-import ./state { State, Title }
+import ./state { State, Title, sample_title }
 import ./terms { Minutes, Terms, date_of }
 import ./tours { Details, ZoneName }
 
@@ -28,7 +28,7 @@ const notes = """
 export mutation load(user: User, edit db: State, edit tx: Tx, time_zone: ZoneName) -> Text {
   leaves = time.date(tx.now).monday().day_number() + 28
   details = Details {
-    title: "The Lighthouse Keeper (sample)",
+    title: sample_title,
     leaves: date_of(leaves),
     returns: date_of(leaves + 21),
     daily_minutes: 120,

@@ -54,6 +54,21 @@ pub fn Tour.zone(self) -> Zone { tzdata.load(@time_zone) else Zone.new_utc() }
 
 pub fn Tour.today(self, now: Moment) -> Night { @zone().to_local(now).date.day_number() }
 
+// A tour is made up for as long as it has this name, which its halls are shown too.
+pub const sample_title = "The Lighthouse Keeper (sample)"
+
+// Whether both tours need her on some day, for a show or for driving. A sample never does.
+pub fn Tour.overlaps(self, other: Tour) -> Bool {
+  claim result == (any day: Night { promises.is_away(self, day) and promises.is_away(other, day) })
+
+  day = max(@terms.leaves, other.terms.leaves)
+  is_shared = @title != sample_title
+    and other.title != sample_title
+    and day <= min(@terms.returns, other.terms.returns)
+  prove is_shared == (promises.is_away(self, day) and promises.is_away(other, day))
+  is_shared
+}
+
 // The tour's id, the hall's number and the volunteer's user id.
 pub type VolunteerKey = (Text, Place, Text)
 
@@ -99,6 +114,11 @@ pub fn State.is_performer(self, user_id: Str, tour_id: Str) -> Bool {
 
 pub fn State.speaks_for(self, user_id: Str, tour_id: Str, hall: Place) -> Bool {
   @is_performer(user_id, tour_id) or @volunteers.has((tour_id, hall, user_id))
+}
+
+// An earlier release let tours overlap, and those that do can still be changed.
+pub fn State.tours_overlap(self, tour_id: Str, other_id: Str) -> Bool {
+  @tours.get(tour_id) is some(tour) and @tours.get(other_id) is some(other) and tour.overlaps(other)
 }
 
 pub const database = saved_state.Database<State>.new()
@@ -201,6 +221,23 @@ pub State is saved_state.Stored {
 
     kept_limits = tx.keeps_rule("new dates or limits never spoil a journey that fits", limits_fit)
     proved require kept_limits
+
+    // A booking is only checked against its own tour's shows, which is enough if tours are apart.
+    tours_are_apart = tours.all_changes(before.tours, (id, old_tour, new_tour) => {
+      tour = new_tour else return true
+      if old_tour is some(was)
+          and was.title == tour.title
+          and show_rules.has_same_limits(was.terms, tour.terms) {
+        return true
+      }
+
+      tours.all_with_key(it => it.performer, tour.performer_id).to_map().all((other_id, other) => {
+        other_id == id or not tour.overlaps(other) or before.tours_overlap(id, other_id)
+      })
+    })
+
+    kept_apart = tx.keeps_rule("a performer's tours never come to overlap", tours_are_apart)
+    proved require kept_apart
 
     // No mutation can break the invariants below.
     if not tx.skips_proof {

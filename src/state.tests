@@ -66,9 +66,27 @@ test "only its performer sets up a tour" {
 test "a tour is never deleted, and keeps its time zone" {
   rule = "a tour is never deleted, and keeps its time zone"
   elsewhere = Tour { ..tour_by("mara"), time_zone: "Pacific/Honolulu" }
-  expect broken_rule("mara", db => db.tours.put("autumn", elsewhere)) is none
+  autumn = Tour { ..elsewhere, terms: Terms { ..valley(), leaves: 200, returns: 210 } }
+  expect broken_rule("mara", db => db.tours.put("autumn", autumn)) is none
   expect broken_rule("mara", db => db.tours.put("spring", elsewhere)) == rule
   expect broken_rule("mara", shows: [], db => db.tours.remove("spring")) == rule
+}
+
+test "a performer's tours never come to overlap, even on a day of driving" {
+  rule = "a performer's tours never come to overlap"
+  (leaves, returns, is_apart) = each(
+    (1, 7, true),
+    (1, 8, false),
+    (10, 12, false),
+    (1, 30, false),
+    (18, 30, false),
+    (19, 30, true),
+  )
+  next = Tour { ..tour_by("mara"), terms: Terms { ..valley(), leaves, returns } }
+  expect broken_rule("mara", db => db.tours.put("next", next))
+    == if is_apart { none } else { some(Text(rule)) }
+  expect broken_rule("mara", db => db.tours.put("next", Tour { ..next, title: sample_title }))
+    is none
 }
 
 test "only the performer changes a hall's link" {
