@@ -6,6 +6,7 @@ The brief leaves these open. Each says what the app does today.
 - **Can she drive on the day of a show?** Yes, up to her daily limit. So shows on Monday and Tuesday have one day's driving between them, and each free day adds another.
 - **What if a cancellation leaves a journey that doesn't fit?** A hall can't be made to hold a show, so the cancellation stands, and her date book flags the journey. The same goes for a driving time that she corrects upward.
 - **Can a hall have two nights?** No. It has one night on each tour, which it can move.
+- **Can two of her tours overlap?** No, since a booking is only checked against its own tour. She has to be home for a night between them. The alternative is one route through all of her tours. A sample tour doesn't count until she renames it. Tours that overlapped before this rule are left as they are, and aren't checked against each other.
 - **Where is she between shows, once the tour has begun?** The app can't know. When a booking, a move or a cancellation gives her a new journey, it takes her to be at her last stop, setting off the next day. The journey keeps those days from then on, in the date book and on the route.
 
 ## Rules that always hold

@@ -27,6 +27,7 @@ Of every mutation, in src/state.stet. The store also checks these on every save,
 - Every show is at one of the tour's halls, within its dates and not on a night off. A hall has one night at most, and there are never too many shows in a row.
 - Nothing is booked for today or earlier, and no show before today is moved or cancelled.
 - Only its performer changes a tour's set-up or its links, and nobody is made a volunteer by someone else.
+- A performer's tours never come to overlap, apart from a sample. The store and the code share the test for that, which has its own proof.
 - A tour keeps its time zone and is never deleted, and the history is never rewritten.
 
 Of the functions that work out what people are shown, in src/choices.stet, src/vacancies.stet and src/itinerary.stet:

@@ -1,5 +1,6 @@
 import test_tabs { css }
 import server/scenarios
+import ./account { joined }
 import ./main { play }
 import ./route { ash, birch, dale }
 import ./scenery { plan_valley }
@@ -54,7 +55,7 @@ test "a night off can't be booked until she offers it again" with test_tabs {
 
 test "a tour that starts on a Thursday starts in the fourth column" with test_tabs {
   play(() => {
-    mara = plan_valley().mara
+    mara = joined("mara")
     id = mara.send(Server.tours.create("UTC", tours.Details {
       ..tours.spring(),
       leaves: march(11),

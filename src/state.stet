@@ -282,12 +282,8 @@ fn State.has_valid_shows(self) -> Bool {
 
 pub spec fn State.is_valid(self) -> Bool {
   every id: Text {
-    if @shows.row(id) is some(shows) {
-      if @tours.row(id) is some(tour) {
-        promises.are_in_order(tour, shows)
-      } else {
-        shows.is_empty()
-      }
+    if @shows.row(id) is some(shows) and not shows.is_empty() {
+      @tours.row(id) is some(tour) and promises.are_in_order(tour, shows)
     }
   }
 }

@@ -81,6 +81,7 @@ export mutation create(
 
   check_start(tour, tx.now)
   id = tx.new_id()
+  check_is_apart(db, user, id, tour)
   db.tours.insert(id, tour)
   id
 }
@@ -106,6 +107,7 @@ export mutation update(
 
   tour = Tour { ..saved, title: details.title, notes: details.notes, terms: wanted }
   if wanted.leaves != saved.terms.leaves { check_start(tour, tx.now) }
+  check_is_apart(db, user, tour_id, tour)
 
   shows = db.shows_of(tour_id)
   check_keeps_shows(tour, shows)
@@ -117,6 +119,23 @@ export mutation update(
 fn check_start(tour: Tour, now: Moment) {
   if tour.terms.leaves < tour.today(now) {
     fail calls.invalid("That day has already passed.", field: "leaves")
+  }
+}
+
+fn check_is_apart(db: State, user: User, tour_id: Str, tour: Tour) {
+  claim succeeds == every other_id: Text {
+    if db.tours.row(other_id) is some(other) and other.performer_id == user.id {
+      other_id == tour_id or not tour.overlaps(other) or db.tours_overlap(tour_id, other_id)
+    }
+  }
+
+  for other_id, other in access.own_tours(db, user) {
+    if other_id != tour_id and tour.overlaps(other) and not db.tours_overlap(tour_id, other_id) {
+      dates = wording.span(date_of(other.terms.leaves), date_of(other.terms.returns))
+      fail calls.invalid(
+        "Those dates overlap with {other.title}, from {dates}. Choose others, or change that tour's."
+      )
+    }
   }
 }
 

@@ -1,8 +1,11 @@
 import test_tabs { css, open_tab }
+import server/backend
+import server/saved_state
 import server/scenarios
 import ./account { join_by_form, joined }
 import ./main { play }
 import ./route { ash, birch, cove }
+import ./sample
 import ./scenery { plan_valley }
 import ./terms { home }
 
@@ -117,4 +120,42 @@ test "two halls can't get the same night by way of two of her tours" {
       and e.message
         == "Those dates overlap with Spring, from Mon 8 Mar to Thu 18 Mar 2027. Choose others, or change that tour's."
   })
+}
+
+test "nor can a tour be stretched over another, though a sample is never in the way" {
+  play(() => {
+    mara = joined("mara")
+    sample_id = mara.send(Server.sample.load("UTC"))
+    sample = mara.send(Server.tours.one(sample_id))
+    _ = mara.send(Server.tours.create("UTC", Details { ..sample, title: "Summer" }))
+    adopted = Edit.of(sample, Details { ..sample, title: "The Lighthouse Keeper" })
+    expect mara.send(Server.tours.update(sample_id, adopted)) fails e
+      and e.message.starts_with("Those dates overlap with Summer")
+
+    // The sample, and so Summer, starts on the 29th.
+    id = mara.send(Server.tours.create("UTC", spring()))
+    (too_long, longest) =
+      (Details { ..spring(), returns: march(29) }, Details { ..spring(), returns: march(28) })
+    expect mara.send(Server.tours.update(id, Edit.of(spring(), too_long))) fails e
+      and e.message.starts_with("Those dates overlap with Summer")
+    _ = mara.send(Server.tours.update(id, Edit.of(spring(), longest)))
+
+    // Nobody else's tours count.
+    _ = joined("nia").send(Server.tours.create("UTC", spring()))
+  })
+}
+
+test "tours that overlap from before that was refused can still be changed" {
+  var db = State {}, tx = saved_state.fake_tx("mara", march(1).start_of_day())
+  mara = backend.fake_user("mara")
+  id = create(mara, edit db, edit tx, "UTC", spring())
+  db.tours.insert("twin", access.own_tour(db, mara, id))
+  before = copy db
+  _ = update(mara, edit db, edit tx, id, Edit.of(spring(), Details {
+    ..spring(),
+    leaves: march(9),
+  }))
+
+  saved_state.run_rules(before, db, edit tx)
+  expect tx.broken_rule is none
 }
