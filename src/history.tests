@@ -1,7 +1,7 @@
 import test_tabs { css }
 import server/scenarios
 import ./main { play }
-import ./route { ash }
+import ./route { ash, birch }
 import ./scenery { plan_valley }
 
 test "the history says who did what, newest first" with scenarios, test_tabs {
@@ -20,5 +20,23 @@ test "the history says who did what, newest first" with scenarios, test_tabs {
     ]
     expect tab.texts(css("li small")).map(line => Text(line.cut(',').0)) == ["ann", "mara", "ann"]
     expect tab.texts(css("li .notes")) == ["“The boiler has gone.”"]
+  })
+}
+
+test "a hall that keeps changing its mind is stopped, and nobody else is" with scenarios {
+  play(() => {
+    tour = plan_valley()
+    (ann, bo) = (tour.volunteer("ann", ash), tour.volunteer("bo", birch))
+    for _ in 0..25 {
+      ann.send(tour.reserve(ash, 10))
+      ann.send(tour.cancel(ash, 10))
+    }
+
+    expect ann.send(tour.reserve(ash, 10)) fails e
+      and e.message == "This hall's night has changed too often. Ask the performer to book it."
+    bo.send(tour.reserve(birch, 12))
+    tour.mara.send(tour.reserve(ash, 10))
+    expect ann.send(tour.reserve(ash, 9, held: 10)) fails e and e.message.contains("too often")
+    ann.send(tour.cancel(ash, 10))
   })
 }

@@ -159,3 +159,21 @@ test "tours that overlap from before that was refused can still be changed" {
   saved_state.run_rules(before, db, edit tx)
   expect tx.broken_rule is none
 }
+
+test "an account has up to 200 tours" {
+  play(() => {
+    mara = joined("mara")
+    for i in 0..200 {
+      leaves = march(8).day_number() + 2 * i
+      _ = mara.send(Server.tours.create("UTC", Details {
+        ..spring(),
+        leaves: date_of(leaves),
+        returns: date_of(leaves + 1),
+      }))
+    }
+
+    expect mara.send(Server.sample.load("UTC")) fails e
+      and e.message == "An account can have up to 200 tours."
+    _ = joined("nia").send(Server.sample.load("UTC"))
+  })
+}
