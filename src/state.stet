@@ -88,6 +88,22 @@ pub type Happening =
 // This keeps the hall's name, so that it still makes sense if the hall is removed.
 pub data Event { at: Moment, user_id: Text, hall: Place, hall_name: Text, what: Happening }
 
+pub data HistoryIndexes { performer: store.Index<Text>, hall: store.Index<(Text, Place)> }
+
+pub HistoryIndexes is store.Indexes<(Text, Text), Private<Event>> {
+  fn add_keys(edit self, key: (Text, Text), row: Private<Event>) {
+    @performer.add(row.owner)
+    @hall.add((key.0, row.read_for_index(@hall).hall))
+  }
+}
+
+// Anyone can join, and tours and their history are kept for good, so an account has a quota.
+pub const max_tours = 200
+pub const max_history_lines = 10_000
+
+// This keeps one hall's volunteers from using up the performer's quota.
+pub const max_lines_by_hall = 50
+
 // Each private row belongs to its tour's performer.
 pub type State {
   // By user id. Show these to others, and not email addresses.
@@ -96,7 +112,8 @@ pub type State {
   pub shows: store.Table<Text, Shows> = store.Table(),  // by the tour's id
 
   // By the tour's id and then the event's, so oldest first.
-  pub history: store.Table<(Text, Text), Private<Event>> = store.Table(),
+  pub history: store.Table<(Text, Text), Private<Event>, store.InMemory, HistoryIndexes> =
+    store.Table(),
 
   // The code in each hall's link, by the tour's id and the hall's number.
   pub link_codes: store.Table<(Text, Place), Private<Text>> = store.Table(),
@@ -238,6 +255,35 @@ pub State is saved_state.Stored {
 
     kept_apart = tx.keeps_rule("a performer's tours never come to overlap", tours_are_apart)
     proved require kept_apart
+
+    tours_in_quota = tours.all_new_values(
+      before.tours,
+      tour => tour.performer_id,
+      id => tours.count_by(it => it.performer, id) <= max_tours,
+    )
+    kept_tour_quota = tx.keeps_rule("a performer's tours stay within her quota", tours_in_quota)
+    proved require kept_tour_quota
+
+    // There can't be more cancellations than bookings, so those need no limit.
+    lines_in_quota = history.all_changes(before.history, (key, _, row) => {
+      line = row else return true
+      history.count_by(it => it.performer, line.owner) <= max_history_lines
+        or after.shows_of(key.0).size < before.shows_of(key.0).size
+    })
+
+    kept_line_quota = tx.keeps_rule("only a cancellation adds to a full history", lines_in_quota)
+    proved require kept_line_quota
+
+    halls_in_quota = shows.all_changes(before.shows, (id, _, _) => {
+      before.is_performer(tx.user_id, id)
+        or show_rules.all_missing(after.shows_of(id), before.shows_of(id), (_, hall) => {
+          before.history.count_by(it => it.hall, (id, hall)) < max_lines_by_hall
+        })
+    })
+
+    kept_hall_quota =
+      tx.keeps_rule("volunteers only book within their hall's quota", halls_in_quota)
+    proved require kept_hall_quota
 
     // No mutation can break the invariants below.
     if not tx.skips_proof {

@@ -13,11 +13,16 @@ fn tour_by(performer_id: Str) -> Tour {
   }
 }
 
-fn sample_state(shows: [(Night, Place)]) -> State {
+fn sample_state(shows: [(Night, Place)], lines: Int) -> State {
   var sample = State {}
   sample.tours.insert("spring", tour_by("mara"))
   sample.shows.insert("spring", shows_of(shows))
   add_volunteer(edit sample, "ann", ash)
+  for i in 0..lines { add_line(edit sample, "{i}") }
+  sample
+}
+
+fn add_line(edit db: State, id: Str) {
   event = Event {
     at: Moment.epoch(),
     user_id: "ann",
@@ -26,8 +31,7 @@ fn sample_state(shows: [(Night, Place)]) -> State {
     what: :booked(10),
   }
 
-  sample.history.insert(("spring", "first"), Private("mara", event))
-  sample
+  db.history.insert(("spring", id), Private("mara", event))
 }
 
 fn add_volunteer(edit db: State, user_id: Str, hall: Place) {
@@ -40,9 +44,10 @@ fn broken_rule(
   role: Int = 0,
   today: Night = 0,
   shows: [(Night, Place)] = [(10, ash), (11, birch)],
+  lines: Int = 1,
   make_edit: fn(edit State),
 ) -> Text? {
-  before = sample_state(shows)
+  before = sample_state(shows, lines)
   var after = copy before, tx = saved_state.fake_tx(user_id, Moment.epoch() + 24h * today, role)
   make_edit(edit after)
   saved_state.run_rules(before, after, edit tx)
@@ -189,5 +194,36 @@ test "a hall has one night at most" {
 }
 
 test "the history is never rewritten" {
-  expect broken_rule("mara", db => db.history.remove(("spring", "first"))) is not none
+  expect broken_rule("mara", db => db.history.remove(("spring", "0"))) is not none
+}
+
+fn add_samples(edit db: State, count: Int) {
+  for i in 0..count {
+    db.tours.put("{i}", Tour { ..tour_by("mara"), title: sample_title })
+  }
+}
+
+test "a performer's tours stay within her quota" {
+  expect broken_rule("mara", db => add_samples(edit db, 199)) is none
+  expect broken_rule("mara", db => add_samples(edit db, 200))
+    == "a performer's tours stay within her quota"
+}
+
+test "only a cancellation adds to a full history" {
+  expect broken_rule("mara", lines: 9_999, db => add_line(edit db, "new")) is none
+  expect broken_rule("mara", lines: 10_000, db => add_line(edit db, "new"))
+    == "only a cancellation adds to a full history"
+  expect broken_rule("mara", lines: 10_000, db => {
+    set_shows(edit db, [(11, birch)])
+    add_line(edit db, "new")
+  }) is none
+}
+
+test "volunteers only book within their hall's quota" {
+  moved = [(9, ash), (11, birch)]
+  expect broken_rule("ann", lines: 49, db => set_shows(edit db, moved)) is none
+  expect broken_rule("ann", lines: 50, db => set_shows(edit db, moved))
+    == "volunteers only book within their hall's quota"
+  expect broken_rule("mara", lines: 50, db => set_shows(edit db, moved)) is none
+  expect broken_rule("ann", lines: 50, db => set_shows(edit db, [(11, birch)])) is none
 }
