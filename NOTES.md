@@ -7,6 +7,7 @@ The brief leaves these open. Each says what the app does today.
 - **What if a cancellation leaves a journey that doesn't fit?** A hall can't be made to hold a show, so the cancellation stands, and her date book flags the journey. The same goes for a driving time that she corrects upward.
 - **Can a hall have two nights?** No. It has one night on each tour, which it can move.
 - **Can two of her tours overlap?** No, since a booking is only checked against its own tour. She has to be home for a night between them. The alternative is one route through all of her tours. A sample tour doesn't count until she renames it. Tours that overlapped before this rule are left as they are, and aren't checked against each other.
+- **How much may one account store?** Up to 200 tours and 10,000 lines of history, for good, and it can make 10,000 changes a day. Each booking, move or cancellation is a line. Once a hall has 50, only the performer can book or move its night. A cancellation is never held back by the history. Since anyone can join, many accounts could still fill the server. The alternatives are joining by invitation, and a way to delete old tours.
 - **Where is she between shows, once the tour has begun?** The app can't know. When a booking, a move or a cancellation gives her a new journey, it takes her to be at her last stop, setting off the next day. The journey keeps those days from then on, in the date book and on the route.
 
 ## Rules that always hold

@@ -5,7 +5,7 @@ A solo performer's date book, where village halls choose only the nights that fi
 The performer enters her dates, her limits and the driving times, and sends each hall its link. A volunteer sees the nights that their hall could have, and why it can't have the rest, and reserves one. When a hall cancels, her date book rechecks the journey and shows who could fill the night. She also gets a route to print, and a history. [NOTES.md](NOTES.md) has the rules.
 
     stet run --watch    # serves it at http://127.0.0.1:8081, and needs Node 22.15 or later
-    stet test           # runs the tests, and with --scripts opens the built app in Chromium too
+    stet test           # runs the tests, and with --scripts tries the built app too
     stet prove          # proves the claims
     stet accept         # records the stored types after they change
 
@@ -15,7 +15,7 @@ It needs no settings. Create an account with the code that `stet run` prints, an
 The rules are stated in src/promises.stet, apart from the code that they judge. Each proof takes the performer's date for today as given, and relies on Stet's store and sign-in to work as they say.
 
 Of booking, moving and cancelling, in src/booking.stet and src/shows.stet:
-- A hall's volunteer or the performer is given a night just when it fits, unless the hall's booking has changed since they looked. It fits if it's free, after today, within the tour and not a night off, the hall's show hasn't been played, it doesn't make too many shows in a row, and she can make each new journey.
+- A hall's volunteer or the performer is given a night just when it fits, unless the hall's booking has changed since they looked, or the history has reached a quota in NOTES.md. It fits if it's free, after today, within the tour and not a night off, the hall's show hasn't been played, it doesn't make too many shows in a row, and she can make each new journey.
 - The new journeys are those to the show, on from it, and across the night that a move leaves. None of them counts today or an earlier day for driving.
 - No other hall gains or loses a night, and a refusal changes nothing.
 - They can always cancel up to the day of the show, and that frees just the one night.
@@ -28,6 +28,7 @@ Of every mutation, in src/state.stet. The store also checks these on every save,
 - Nothing is booked for today or earlier, and no show before today is moved or cancelled.
 - Only its performer changes a tour's set-up or its links, and nobody is made a volunteer by someone else.
 - A performer's tours never come to overlap, apart from a sample. The store and the code share the test for that, which has its own proof.
+- No account goes over its quota of tours, and only a cancellation goes over a quota of history.
 - A tour keeps its time zone and is never deleted, and the history is never rewritten.
 
 Of the functions that work out what people are shown, in src/choices.stet, src/vacancies.stet and src/itinerary.stet:
@@ -56,6 +57,7 @@ These are played twice with a different secret, to see that no call answers an o
 The rest is tested by hand-made scenes. That includes:
 - Working out today's date, on either side of her midnight in several time zones.
 - That the right link lets a volunteer join, and that a replaced one doesn't.
+- The largest tour and a full history, on the built server, in test/limits.py.
 - Halls booking at once, lost replies, restarts, and all that the page shows.
 
 ## Reading the code

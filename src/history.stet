@@ -1,4 +1,5 @@
 // The record of who booked, moved and cancelled, which only the performer reads.
+import calls
 import server/backend { Tx, User }
 import server/private_rows { Private }
 import ../share/wording
@@ -15,6 +16,18 @@ pub data Lines { lines: List<Line>, next: Text? }
 
 const page_size = 50
 
+// A booking or a move has to pass this. A cancellation doesn't.
+pub fn check_has_room(db: State, user: User, tour_id: Text, tour: Tour, hall: Place) {
+  if db.history.count_by(it => it.performer, tour.performer_id) >= state.max_history_lines {
+    fail calls.invalid("The performer's account is full, so no more nights can be booked.")
+  }
+
+  if not db.is_performer(user.id, tour_id)
+      and db.history.count_by(it => it.hall, (tour_id, hall)) >= state.max_lines_by_hall {
+    fail calls.invalid("This hall's night has changed too often. Ask the performer to book it.")
+  }
+}
+
 pub fn record(edit db: State, edit tx: Tx, tour_id: Str, tour: Tour, hall: Place, what: Happening) {
   event = Event { at: tx.now, user_id: tx.user_id, hall, hall_name: tour.name_of(hall), what }
   db.history.insert((tour_id, tx.new_id()), Private(tour.performer_id, event))
@@ -23,7 +36,8 @@ pub fn record(edit db: State, edit tx: Tx, tour_id: Str, tour: Tour, hall: Place
 // This is empty for anyone but the performer.
 pub fn changes(db: State, user: User, tour_id: Str, tour: Tour) -> Changes {
   var latest = Map<Night, Moment>()
-  for stored in db.history.all().under(tour_id).values() {
+  for row in db.history.all().under(tour_id) {
+    stored = row.value()
     event = access.own(user, stored) else continue
     match event.what {
       :booked(night) | :cancelled(night, _) => latest[night] = event.at

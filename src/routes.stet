@@ -18,7 +18,7 @@ import ./tours
 import ./vacancies
 import ./volunteers
 
-// To keep one user from filling the server, add `calls_per_tenant` (`stet doc OVERLOAD`).
+// Each account's quota of rows is in state.stet. To limit its calls too, add `calls_per_tenant`.
 pub fn config() -> http.Config {
   http.Config {
     logged_params: ["id"],  // The log shows each mutation's id, so it mustn't be a secret.

@@ -37,6 +37,8 @@ export mutation load(user: User, edit db: State, edit tx: Tx, time_zone: ZoneNam
 
   tour_id = tours.create(user, edit db, edit tx, time_zone, details)
   for village in Village.all {
+    invariant db.tours.row(tour_id)?.title == sample_title
+
     _ = halls.add(user, edit db, edit tx, tour_id, village.title)
   }
 

@@ -25,11 +25,16 @@ export mutation reserve(
   spec was = (old db).shows_of(tour_id)
   spec wanted = date.day_number()
 
-  // Whoever speaks for the hall, and has an up-to-date screen, is given any night that fits.
+  // Whoever speaks for the hall, and has an up-to-date screen, is given any night that fits while
+  // the history has room.
   claim if tour_spoken_for(old db, user.id, tour_id, hall) is some(tour)
       and promises.holds(was, hall, held?.day_number())
       and promises.are_within_dates(tour.terms, was) {
-    succeeds == promises.may_have(tour.terms, was, hall, wanted, tour.today(old tx.now))
+    succeeds
+      == (promises.may_have(tour.terms, was, hall, wanted, tour.today(old tx.now))
+        and (old db).history.count_by(it => it.performer, tour.performer_id) < 10_000
+        and (user.id == tour.performer_id
+          or (old db).history.count_by(it => it.hall, (tour_id, hall)) < 50))
   }
 
   claim if succeeds { promises.is_booking(was, db.shows_of(tour_id), hall, wanted) }
@@ -37,6 +42,7 @@ export mutation reserve(
   tour = access.tour_for_hall(db, user, tour_id, hall)
   var shows = db.shows_of(tour_id)
   check_holds(shows, hall, held?.day_number())
+  history.check_has_room(db, user, tour_id, tour, hall)
   night = date.day_number()
   booking.reserve(tour.terms, edit shows, hall, night, tour.today(tx.now)) catch obstacle {
     fail calls.invalid(reasons.explain(tour, obstacle))

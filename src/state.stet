@@ -149,6 +149,8 @@ pub const store_options: saved_state.Options = saved_state.Options {
     // the rest, so say that in your README.
     top_role: Role.admin.rank(),
   },
+  // Each mutation's reply is kept on the disk for a day, and may have a tour's notes in it.
+  max_idempotency_keys_per_caller: 10_000,
 }
 
 pub State is saved_state.Stored {

@@ -79,6 +79,10 @@ export mutation create(
     terms: terms_from(details),
   }
 
+  if db.tours.count_by(it => it.performer, user.id) >= state.max_tours {
+    fail calls.invalid("An account can have up to {state.max_tours} tours.")
+  }
+
   check_start(tour, tx.now)
   id = tx.new_id()
   check_is_apart(db, user, id, tour)

@@ -84,7 +84,8 @@ fn vacancy(
 // The nights that have been cancelled, and not booked since.
 fn unfilled_cancellations(db: State, user: User, tour_id: Text) -> Map<Night, Cancellation> {
   var found = Map<Night, Cancellation>()
-  for stored in db.history.all().under(tour_id).values() {
+  for row in db.history.all().under(tour_id) {
+    stored = row.value()
     event = access.own(user, stored) else continue
     match event.what {
       :cancelled(night, reason) => found[night] = Cancellation {

@@ -1,0 +1,120 @@
+#!/usr/bin/env python3
+# Takes the built server to its limits, with a real limit on its memory, which a scene doesn't have.
+import datetime
+import http.client
+import json
+import os
+import re
+import subprocess
+import time
+import uuid
+
+PORT = int(os.environ["PORT"])
+FIRST_DAY = datetime.date.today() + datetime.timedelta(10)
+LONGEST = "\N{PERFORMING ARTS}" * 2000
+
+
+def wait_for(pattern, start=0):
+    for _ in range(600):
+        with open("log") as log:
+            if found := re.search(pattern, log.read()[start:]):
+                return found
+        time.sleep(0.05)
+    raise SystemExit(f"The server never logged {pattern}")
+
+
+class Server:
+    def __init__(self, memory):
+        settings = {"STET_MEMORY": memory, "DATA": f"data-{memory}", "SMTP": "log"}
+        with open("log", "w") as log:
+            self.process = subprocess.Popen(
+                [os.environ["PROGRAM"]], env=os.environ | settings, stdout=log, stderr=log
+            )
+
+    def __enter__(self):
+        wait_for(r"ready \d+")
+
+    def __exit__(self, *_):
+        self.process.terminate()
+        self.process.wait()
+
+
+class Person:
+    def __init__(self, name):
+        self.connection = http.client.HTTPConnection("127.0.0.1", PORT, timeout=60)
+        self.headers = {"content-type": "application/json", "origin": f"http://127.0.0.1:{PORT}"}
+        # The page sends a key with each mutation, but a script doesn't have to.
+        self.sends_keys = True
+        account = dict(name=name, email=f"{name}@example.com", password="a-password")
+        with open("log") as log:
+            start = len(log.read())
+        self.send("account/join", **account, code=None)
+        code = wait_for(r"Your code to join.*\n.* (\S+)\n", start)[1]
+        self.send("account/join", **account, code=code)
+
+    def post(self, call, **arguments):
+        key = {"idempotency-key": uuid.uuid4().hex} if self.sends_keys else {}
+        body = json.dumps(arguments, ensure_ascii=False).encode()
+        self.connection.request("POST", f"/_calls/{call}", body, self.headers | key)
+        reply = self.connection.getresponse()
+        if cookies := reply.headers.get_all("set-cookie"):
+            self.headers["cookie"] = "; ".join(cookie.split(";")[0] for cookie in cookies)
+        return reply.status, json.loads(reply.read())
+
+    def send(self, call, **arguments):
+        status, result = self.post(call, **arguments)
+        assert status == 200, (call, status, result)
+        return result
+
+
+def day(number):
+    return str(FIRST_DAY + datetime.timedelta(number))
+
+
+def details(leaves, returns):
+    limits = dict(daily_minutes=120, shows_in_a_row=3)
+    return dict(title="Tour", leaves=day(leaves), returns=day(returns), notes=LONGEST, **limits)
+
+
+def plan(performer, halls):
+    tour = performer.send("tours/create", time_zone="UTC", details=details(0, 366))
+    for hall in range(halls):
+        performer.send("halls/add", tour_id=tour, name=f"Hall {hall:02}")
+    for place in range(halls + 1):
+        was = performer.send("drives/signposts", tour_id=tour)[place]["drives"]
+        change = dict(was=was, now=[drive | {"minutes": 60} for drive in was])
+        performer.send("drives/save", tour_id=tour, place=place, change=change)
+    return tour
+
+
+def the_busiest_tour_fits_and_a_full_history_can_be_read():
+    mara = Person("mara")
+    tour = plan(mara, 60)
+
+    # In one day, every hall books, moves ten times and cancels, and then does it all again.
+    for hall in range(1, 61):
+        for _ in range(2):
+            held = None
+            for move in range(11):
+                night = day(5 * hall + move % 2)
+                mara.send("shows/reserve", tour_id=tour, hall=hall, date=night, held=held)
+                held = night
+            mara.send("shows/cancel", tour_id=tour, hall=hall, date=held, reason=LONGEST)
+
+    mara.send("shows/reserve", tour_id=tour, hall=2, date=day(9), held=None)
+    mara.sends_keys = False
+    show = dict(tour_id=tour, hall=1, date=day(1))
+    for _ in range((10_000 - 60 * 24) // 2):
+        mara.send("shows/reserve", **show, held=None)
+        mara.send("shows/cancel", **show, reason=LONGEST)
+
+    status, refusal = mara.post("shows/reserve", **show, held=None)
+    assert status == 400 and "account is full" in refusal["message"], (status, refusal)
+    mara.send("shows/cancel", tour_id=tour, hall=2, date=day(9), reason="")
+    assert len(mara.send("date_book/calendar", tour_id=tour)["entries"]) == 366
+    assert len(mara.send("vacancies/list", tour_id=tour)) == 62
+    assert mara.send("itinerary/stages", tour_id=tour) == []
+
+
+with Server("256M"):
+    the_busiest_tour_fits_and_a_full_history_can_be_read()
