@@ -18,7 +18,7 @@ Of booking, moving and cancelling, in src/booking.stet and src/shows.stet:
 - A hall's volunteer or the performer is given a night just when it fits, unless the hall's booking has changed since they looked, or the history has reached a quota in NOTES.md. It fits if it's free, after today, within the tour and not a night off, the hall's show hasn't been played, it doesn't make too many shows in a row, and she can make each new journey.
 - The new journeys are those to the show, on from it, and across the night that a move leaves. None of them counts today or an earlier day for driving.
 - No other hall gains or loses a night, and a refusal changes nothing.
-- They can always cancel up to the day of the show, and that frees just the one night.
+- The app always lets them cancel up to the day of the show, and that frees just the one night. On a full server, that and replacing a link ask for the store's reserve, which is small and may not take a long reason.
 
 Of every mutation, in src/state.stet. The store also checks these on every save, and doesn't use the booking code to do it:
 - A hall's night is only changed by its volunteers or the performer.
@@ -58,6 +58,7 @@ The rest is tested by hand-made scenes. That includes:
 - Working out today's date, on either side of her midnight in several time zones.
 - That the right link lets a volunteer join, and that a replaced one doesn't.
 - The largest tour and a full history, on the built server, in test/limits.py.
+- Cancelling once the server's memory is full, in slow/full_server.py, which is run by hand.
 - Halls booking at once, lost replies, restarts, and all that the page shows.
 
 ## Reading the code

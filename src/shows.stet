@@ -3,6 +3,7 @@
 import calls
 import time { Date }
 import server/backend { Tx, User }
+import server/saved_state
 import ./access
 import ./booking
 import ./history
@@ -83,12 +84,15 @@ export mutation cancel(
     }
   }
 
+  claim if succeeds { saved_state.Tx.allow_when_full called }
+
   tour = access.tour_for_hall(db, user, tour_id, hall)
   var shows = db.shows_of(tour_id)
   night = date.day_number()
   if shows.get(night) != hall { fail calls.invalid(changed_meanwhile) }
   if night < tour.today(tx.now) { fail calls.invalid("That show has already taken place.") }
 
+  tx.allow_when_full()
   _ = shows.swap_remove(night)
   db.shows.put(tour_id, shows)
   history.record(edit db, edit tx, tour_id, tour, hall, :cancelled(night, reason))

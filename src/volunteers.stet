@@ -1,6 +1,7 @@
 // How volunteers come to book for a hall. The performer sends them its link, and they join by it.
 import server/backend { Tx, User }
 import server/private_rows { Private }
+import server/saved_state
 import ./access
 import ./account
 import ./state { State, Volunteer }
@@ -59,7 +60,11 @@ export mutation join(
 
 // The old link stops working, and those who have joined stay.
 export mutation replace_link(user: User, edit db: State, edit tx: Tx, tour_id: Text, hall: Place) {
+  // She has to be able to shut someone out, even on a full server.
+  claim if succeeds { saved_state.Tx.allow_when_full called }
+
   _ = access.own_tour_with(db, user, tour_id, hall)
+  tx.allow_when_full()
   db.link_codes.put((tour_id, hall), Private(user.id, tx.new_id()))
 }
 

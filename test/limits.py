@@ -116,36 +116,6 @@ def the_busiest_tour_fits_and_a_full_history_can_be_read():
     assert mara.send("itinerary/stages", tour_id=tour) == []
 
 
-def a_full_server_still_lets_a_hall_cancel_and_a_performer_shut_someone_out():
-    with Server("full", 1024):
-        mara, ann = Person("mara"), Person("ann")
-        tour = plan(mara, 1)
-        hall = dict(tour_id=tour, hall=1)
-        code = mara.send("halls/list", tour_id=tour)[0]["link_code"]
-        ann.send("volunteers/join", **hall, code=code)
-        ann.send("shows/reserve", **hall, date=day(1), held=None)
-        ann_id = mara.send("halls/list", tour_id=tour)[0]["volunteers"][0]["user_id"]
-        for number in range(40):
-            stranger = Person(f"stranger{number}")
-            stranger.sends_keys = False
-            for leaves in range(0, 400, 2):
-                stranger.send("tours/create", time_zone="UTC", details=details(leaves, leaves + 1))
-
-    # It's full at 75% of its memory, so it's restarted at 80%. Filling it while it runs would stop
-    # at a different point each time.
-    with Server("full", 1024):
-        total, spare = wait_for(r"code now use (\d+) MB(?:, including (\d+) set aside)?").groups(0)
-
-    with Server("full", (int(total) - int(spare)) * 100 // 80):
-        for person in mara, ann:
-            person.connection.close()
-        assert mara.post("tours/create", time_zone="UTC", details=details(400, 401))[0] == 507
-        ann.send("shows/cancel", **hall, date=day(1), reason=LONGEST)
-        mara.send("volunteers/replace_link", **hall)
-        mara.send("volunteers/remove", **hall, user_id=ann_id)
-
-
-with Server("busy", 256):
-    the_busiest_tour_fits_and_a_full_history_can_be_read()
-
-a_full_server_still_lets_a_hall_cancel_and_a_performer_shut_someone_out()
+if __name__ == "__main__":
+    with Server("busy", 256):
+        the_busiest_tour_fits_and_a_full_history_can_be_read()

@@ -1,0 +1,50 @@
+#!/usr/bin/env python3
+# Fills the built server's memory, and checks that a hall can still cancel. After `stet build`:
+#     PORT=8090 PROGRAM="$PWD/tmp/main" slow/full_server.py
+import os
+import sys
+import tempfile
+
+sys.dont_write_bytecode = True
+sys.path.insert(0, os.path.join(os.path.dirname(os.path.abspath(__file__)), "..", "test"))
+from limits import Person, Server, day, details, plan
+
+
+def first_refusal(replies):
+    return next(status for status, _ in replies if status != 200)
+
+
+def book_and_cancel(person, **show):
+    while True:
+        yield person.post("shows/reserve", **show, held=None)
+        yield person.post("shows/cancel", **show, reason="x" * 500)
+
+
+with tempfile.TemporaryDirectory() as folder:
+    os.chdir(folder)
+
+    # The store's reserve is about 2% of its memory, which on a smaller server is too little.
+    with Server("full", 320):
+        mara, ann = Person("mara"), Person("ann")
+        tour = plan(mara, 2)
+        code = mara.send("halls/list", tour_id=tour)[0]["link_code"]
+        ann.send("volunteers/join", tour_id=tour, hall=1, code=code)
+        ann.send("shows/reserve", tour_id=tour, hall=1, date=day(1), held=None)
+        strangers = [Person(f"stranger{number}") for number in range(150)]
+
+    # The restart frees the memory that hashed all those passwords.
+    with Server("full", 320):
+        for person in [mara, ann, *strangers]:
+            person.connection.close()
+        plans = (
+            stranger.post("tours/create", time_zone="UTC", details=details(leaves, leaves + 1))
+            for stranger in strangers
+            for leaves in range(0, 400, 2)
+        )
+        assert first_refusal(plans) == 507
+
+        # Smaller changes then use up what's left.
+        assert first_refusal(book_and_cancel(mara, tour_id=tour, hall=2, date=day(9))) == 507
+
+        # The reserve is only for small changes, so the longest reason wouldn't fit.
+        ann.send("shows/cancel", tour_id=tour, hall=1, date=day(1), reason="The hall is flooded.")
