@@ -86,16 +86,18 @@ test "the recheck only counts the days after the cancellation, however long ago 
   })
 }
 
-test "a show that's cancelled on its day leaves no notice, but its journey is flagged"
+test "a show that's cancelled on its day leaves a notice, and its journey is flagged"
     with test_tabs {
   play(() => {
     tour = plan_valley()
     tour.book([(ash, 8), (birch, 13), (cove, 14)])
     wait(24h * 12)
-    tour.mara.send(tour.cancel(birch, 13))
+    tour.mara.send(tour.cancel(birch, 13, reason: "No power."))
     tab = tour.mara.open_tab("/tours/{tour.id}/dates")
     expect tab.has_text(css(".problem"), "Ash to Cove takes 4h 1m, and the limit for 1 day is 2h.")
-    expect tab.texts(css(".night.trouble b")) == ["14"] and tab.count(css(".vacancy")) == 0
+    expect tab.texts(css(".night.trouble b")) == ["14"]
+    expect tab.is_visible("The show at Birch was cancelled.") and tab.is_visible("“No power.”")
+    expect tab.is_visible("The new journey is too long") and tab.count(css(".candidates")) == 0
 
     // The days that she can't drive on are still nights with no show.
     tab.click("Route")
