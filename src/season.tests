@@ -154,6 +154,9 @@ fn Season.cancel(edit self, hall: Place) {
   expect is_cancelled == (night >= @model.today)
   if not is_cancelled { return }
 
+  // Whatever the rule for notices says, no cancellation goes unannounced.
+  expect vacancies.list(mara(), @db, @now, id).any(notice => notice.date == date_of(night))
+
   var left = copy @model.booked
   _ = left.swap_remove(night)
   @model.set_shows(left)
@@ -216,7 +219,7 @@ fn Season.check_route(self) {
 
 fn Season.check_vacancies(self) {
   nights = @model.terms.nights().filter(night => {
-    @model.cancelled.has(night) and night > @model.today and not @model.terms.nights_off.has(night)
+    @model.cancelled.has(night) and night >= @model.today and not @model.terms.nights_off.has(night)
   })
 
   listed = vacancies.list(mara(), @db, @now, @id)
