@@ -34,7 +34,7 @@ The brief leaves these open. Each says what the app does today.
 - "Today" is by the time zone that the performer was in when she planned the tour. A zone that the server doesn't know counts as UTC.
 - New dates or limits are refused if they'd leave out a booked show, or spoil a journey that fits. That includes one that has been driven, and one that's only flagged because she learned of it late. A tour can't be set to start in the past.
 - A hall can't move if that would leave too long a drive between its neighbours, but it can always cancel, up to the day of its show.
-- The halls that could fill a cancelled night are the others that have no night. The notice stays until the night is booked, is taken off, or has come.
+- The halls that could fill a cancelled night are the others that have no night. The notice stays until the night is booked, is taken off, or has passed.
 - A hall can only be removed while it has no night. Removing a volunteer replaces the hall's link.
 - A tour lasts up to 366 nights, and has up to 60 halls. It can't be deleted.
 - Bookings and cancellations show on everyone's screens at once, but no email is sent about them.

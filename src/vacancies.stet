@@ -28,7 +28,7 @@ export query list(user: User, db: State, now: Now, tour_id: Text) -> List<Vacanc
   changes = history.changes(db, user, tour_id, tour)
   tour.terms.nights().filter_map(night => {
     cancellation = try cancelled.get(night)
-    if night <= today or tour.terms.nights_off.has(night) { return none }
+    if night < today or tour.terms.nights_off.has(night) { return none }
 
     some(vacancy(tour, shows, changes, cancellation, night, today))
   })

@@ -59,7 +59,7 @@ test "a cancellation can join two halls that have no driving time" with test_tab
   })
 }
 
-test "a cancelled night stops being offered once it's taken off or has come" {
+test "a cancelled night stops being offered once it's taken off or has passed" {
   play(() => {
     tour = plan_valley()
     tour.book([(ash, 9), (birch, 12)])
@@ -69,6 +69,8 @@ test "a cancelled night stops being offered once it's taken off or has come" {
     tour.mara.send(Server.date_book.set_night_off(tour.id, march(12), true))
     expect tour.mara.send(listing).map(it => it.date) == [march(9)]
     wait(24h * 8)
+    expect tour.mara.send(listing).map(it => it.date) == [march(9)]
+    wait(24h)
     expect tour.mara.send(listing).is_empty()
   })
 }
