@@ -66,3 +66,15 @@ test "a tour that starts on a Thursday starts in the fourth column" with test_ta
     expect tab.texts(css(".night b")) == ["11", "12", "13", "14", "15", "16", "17"]
   })
 }
+
+test "a drive that she has already made isn't marked to be checked" with test_tabs {
+  play(() => {
+    tour = plan_valley()
+    tour.book([(ash, 9), (birch, 10)])
+    scenarios.wait(24h * 10)
+    tour.set_drive(ash, birch, 130)
+    tab = tour.mara.open_tab("/tours/{tour.id}/dates")
+    expect tab.texts(css(".night .label"))[1..3] == ["Ash", "Birch"]
+    expect tab.count(css(".problem")) == 0
+  })
+}
