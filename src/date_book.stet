@@ -12,7 +12,8 @@ import ./route { Changes, Shows }
 import ./state { State, Tour }
 import ./terms { Night, Place, date_of }
 
-pub data Show { hall: Place, name: Text, legs: Legs, may_cancel: Bool }
+// It's flagged if the route flags the journey to it.
+pub data Show { hall: Place, name: Text, legs: Legs, may_cancel: Bool, is_flagged: Bool }
 
 pub type Use = show(Show) | night_off | passed | free(takers: Int)
 
@@ -57,6 +58,7 @@ fn use_of(
       name: tour.name_of(hall),
       legs: Legs(tour, visit),
       may_cancel: night >= today,
+      is_flagged: not visit.arrival.fits(tour.terms),
     })
   }
 

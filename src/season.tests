@@ -239,6 +239,7 @@ fn Season.check_vacancies(self) {
 
 fn Season.check_calendars(self, hall: Place) {
   book = date_book.calendar(mara(), @db, @now, @id)
+  stages = itinerary.stages(mara(), @db, @now, @id)
   offered = choices.for_hall(mara(), @db, @now, @id, hall)
   expect offered.may_cancel == (@model.held(hall) is some(held) and held >= @model.today)
   for i, night in @model.terms.nights() {
@@ -246,6 +247,7 @@ fn Season.check_calendars(self, hall: Place) {
     if @model.trips.find_where(trip => trip.to.night == night) is some(at) {
       expect book.entries[i].use is :show(show)
         and show.may_cancel == (night >= @model.today)
+        and show.is_flagged == (stages[at].problem is not none)
         and @model.is_shown_as(@model.trips[at], show.legs.arrival)
         and @model.is_shown_as(@model.trips[at + 1], show.legs.onward)
     } else if @model.terms.nights_off.has(night) {

@@ -51,8 +51,8 @@ view DateBookScreen(tour_id: Text) at "/tours/{tour_id}/dates" in Shell {
 
 fn look_of(entry: Entry) -> (Tone, Text) {
   match entry.use {
-    :show(show) if show.legs.arrival.fits => (:booked, show.name)
-    :show(show) => (:trouble, "{show.name} (check the drive)")
+    :show(show) if show.is_flagged => (:trouble, "{show.name} (check the drive)")
+    :show(show) => (:booked, show.name)
     :night_off => (:night_off, "Night off")
     :passed => (:closed, "No show")
     :free(0) => (:closed, "Free day")
