@@ -58,7 +58,7 @@ fn use_of(
       name: tour.name_of(hall),
       legs: Legs(tour, visit),
       may_cancel: night >= today,
-      is_flagged: not visit.arrival.fits(tour.terms),
+      is_flagged: visit.arrival.is_problem(tour.terms, today),
     })
   }
 

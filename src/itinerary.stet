@@ -47,7 +47,7 @@ fn stage(tour: Tour, whole: Journey, changes: Changes, today: Night) -> Stage {
   }
 
   journey = whole.as_learned(changes)
-  is_problem = journey.to.night >= today and not journey.fits(tour.terms)
+  is_problem = journey.is_problem(tour.terms, today)
   Stage {
     arrives: date_of(journey.to.night),
     from: journey.from.place,

@@ -127,6 +127,11 @@ pub fn Journey.fits(self, tour: Terms) -> Bool {
   @minutes(tour) is some(minutes) and minutes <= @allowance(tour)
 }
 
+// Once she has arrived, there's nothing to be done about a journey that didn't fit.
+pub fn Journey.is_problem(self, tour: Terms, today: Night) -> Bool {
+  @to.night >= today and not @fits(tour)
+}
+
 // Returns the length of the run that this night's show is in, if that's over her limit.
 pub fn overlong_run(tour: Terms, shows: Shows, night: Night) -> Int? {
   claim if shows.has(night) { (result is none) == promises.is_rested(tour, shows, night) }
