@@ -37,3 +37,18 @@ test "a form that's out of date doesn't undo a time, and a drive needs two real 
       and e.code == "changed_elsewhere"
   })
 }
+
+test "she's asked before she goes on to another place with times unsaved" with test_tabs {
+  play(() => {
+    tour = plan_valley()
+    tab = tour.mara.open_tab("/tours/{tour.id}/drives?place={cove}")
+    tab.type("Minutes to Dale", "75")
+    tab.click(css("nav a", text: "Ash"))
+    expect tab.browser_messages() == ["Leave without saving?"]
+    expect tab.is_visible("From Cove") and tab.value("Minutes to Dale") == "75"
+
+    tab.click("Save driving times")
+    tab.click(css("nav a", text: "Ash"))
+    expect tab.is_visible("From Ash") and tab.browser_messages().size == 1
+  })
+}

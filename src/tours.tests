@@ -177,3 +177,17 @@ test "an account has up to 200 tours" {
     _ = joined("nia").send(Server.sample.load("UTC"))
   })
 }
+
+test "she's asked before she leaves a new limit unsaved" with test_tabs {
+  play(() => {
+    tour = plan_valley()
+    tab = tour.mara.open_tab("/tours/{tour.id}/settings")
+    tab.type("Most shows in a row", "1")
+    tab.click("Route")
+    expect tab.browser_messages() == ["Leave without saving?"]
+
+    tab.click("Save changes")
+    tab.click("Route")
+    expect tab.address().ends_with("/route") and tab.browser_messages().size == 1
+  })
+}
