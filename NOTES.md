@@ -38,3 +38,4 @@ The brief leaves these open. Each says what the app does today.
 - A hall can only be removed while it has no night. Removing a volunteer replaces the hall's link.
 - A tour lasts up to 366 nights, and has up to 60 halls. It can't be deleted.
 - Bookings and cancellations show on everyone's screens at once, but no email is sent about them.
+- The page asks before she leaves driving times, dates or limits unsaved.

@@ -5,7 +5,7 @@ import widgets/toasts
 import ../../share/wording
 import ../../src/drives { Signpost }
 import ../../src/tours
-import ./layout { Shell }
+import ./layout { AskBeforeLeaving, Shell }
 import ./tour_header { TourHeader }
 
 view DrivesScreen(tour_id: Text, place: Int = 0) at "/tours/{tour_id}/drives" in Shell {
@@ -45,7 +45,9 @@ view PlaceLink(tour_id: Str, signpost: Signpost, is_open: Bool) {
 view DrivesForm(tour_id: Text, signpost: Signpost, places: [Signpost]) {
   var draft = Draft.of(signpost.drives)
 
+  <AskBeforeLeaving form_id="drives"/>
   <form
+    id="drives"
     class="card"
     edits={edit @draft}
     key={signpost.place}

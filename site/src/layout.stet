@@ -1,6 +1,8 @@
 // What the screens share.
 import avatar { Avatar }
+import form_state
 import icons { Icon }
+import router
 import widgets/dialog
 import widgets/toasts
 import ../../src/account
@@ -42,3 +44,12 @@ pub view Shell(children: view()) in Layout {
 // An input and its label. If what's typed is refused, Stet puts the reason after the label, inside
 // the div.
 pub view Field(label: Str, ...input) {<div><label>{label} <input .../></label></div>}
+
+// For a form that edits what's saved, whose changes aren't put back once its screen is left.
+pub view AskBeforeLeaving(form_id: Str) {
+  task asking {
+    run while form_state.is_dirty(form_id)
+
+    await router.ask_before_leaving("Leave without saving?")
+  }
+}

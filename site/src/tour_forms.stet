@@ -5,7 +5,7 @@ import router
 import widgets/toasts
 import ../../share/wording
 import ../../src/tours { Details }
-import ./layout { Field, Shell }
+import ./layout { AskBeforeLeaving, Field, Shell }
 import ./tour_header { TourHeader }
 
 pub fn time_zone() -> Text { locale.zone_name() else "UTC" }
@@ -34,7 +34,9 @@ view SettingsScreen(tour_id: Text) at "/tours/{tour_id}/settings" in Shell {
   var draft = Draft.of(@tour)
 
   <TourHeader tour_id={tour_id} tour={@tour}/>
+  <AskBeforeLeaving form_id="settings"/>
   <form
+    id="settings"
     class="card tour-form"
     edits={edit @draft}
     key={tour_id}
