@@ -29,7 +29,7 @@ Of every mutation, in src/state.stet. The store also checks these on every save,
 - Only its performer changes a tour's set-up or its links, and nobody is made a volunteer by someone else.
 - A performer's tours never come to overlap, apart from a sample. The store and the code share the test for that, which has its own proof.
 - No account goes over its quota of tours, and only a cancellation goes over a quota of history.
-- A tour keeps its time zone and is never deleted, and the history is never rewritten.
+- A tour keeps its time zone and is never deleted, and the history is never rewritten. Each change to its shows adds a line there.
 
 Of the functions that work out what people are shown, in src/choices.stet, src/vacancies.stet and src/itinerary.stet:
 - A night is open to a hall just when it fits.

@@ -204,6 +204,14 @@ pub State is saved_state.Stored {
     kept_history = tx.keeps_rule("the history is never rewritten", history_is_fixed)
     proved require kept_history
 
+    // The notices, and the day on which she learned of each journey, are read from the history.
+    is_recorded = shows.all_changes(
+      before.shows,
+      (id, _, _) => history.count_under(id) > before.history.count_under(id),
+    )
+    kept_record = tx.keeps_rule("each change to a tour's shows is in its history", is_recorded)
+    proved require kept_record
+
     only_own_nights = shows.all_changes(before.shows, (id, _, _) => {
       (was, now) = (before.shows_of(id), after.shows_of(id))
       show_rules.all_missing(was, now, (_, hall) => before.speaks_for(tx.user_id, id, hall))

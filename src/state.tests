@@ -107,7 +107,10 @@ test "volunteers add themselves, and only they or the performer remove them" {
   expect broken_rule("bo", db => db.volunteers.remove(("spring", 1, "ann"))) is not none
 }
 
-fn set_shows(edit db: State, shows: [(Night, Place)]) { db.shows.put("spring", shows_of(shows)) }
+fn set_shows(edit db: State, shows: [(Night, Place)]) {
+  db.shows.put("spring", shows_of(shows))
+  add_line(edit db, "new")
+}
 
 fn add_show(edit db: State, night: Night, hall: Place) {
   set_shows(edit db, [(10, ash), (11, birch), (night, hall)])
@@ -197,6 +200,11 @@ test "the history is never rewritten" {
   expect broken_rule("mara", db => db.history.remove(("spring", "0"))) is not none
 }
 
+test "each change to a tour's shows is in its history" {
+  expect broken_rule("mara", db => db.shows.put("spring", shows_of([(11, birch)])))
+    == "each change to a tour's shows is in its history"
+}
+
 fn add_samples(edit db: State, count: Int) {
   for i in 0..count {
     db.tours.put("{i}", Tour { ..tour_by("mara"), title: sample_title })
@@ -213,10 +221,7 @@ test "only a cancellation adds to a full history" {
   expect broken_rule("mara", lines: 9_999, db => add_line(edit db, "new")) is none
   expect broken_rule("mara", lines: 10_000, db => add_line(edit db, "new"))
     == "only a cancellation adds to a full history"
-  expect broken_rule("mara", lines: 10_000, db => {
-    set_shows(edit db, [(11, birch)])
-    add_line(edit db, "new")
-  }) is none
+  expect broken_rule("mara", lines: 10_000, db => set_shows(edit db, [(11, birch)])) is none
 }
 
 test "volunteers only book within their hall's quota" {
