@@ -31,6 +31,9 @@ Of every mutation, in src/state.stet. The store also checks these on every save,
 - No account goes over its quota of tours, and only a cancellation goes over a quota of history.
 - A tour keeps its time zone and is never deleted, and the history is never rewritten. Each change to its shows adds a line there.
 
+Of saving new dates or limits, in src/tours.stet:
+- They never spoil a journey that fits by the days after she learned of it.
+
 Of the functions that work out what people are shown, in src/choices.stet, src/vacancies.stet and src/itinerary.stet:
 - A night is open to a hall just when it fits.
 - After a cancellation, the journey that's rechecked is the one across that night. It's said to fit just when she can drive it on the days after she learned of it.
@@ -48,7 +51,7 @@ The store checks on every save, without a proof, that only staff set someone els
 These are compared with a slow model on random seasons, in src/season.tests:
 - That the queries give those proved functions the right tour, shows and date.
 - Reading from the history which nights were cancelled, and on which day she learned of each journey.
-- That new dates or limits are accepted when they spoil nothing, and refused if a journey only fits by days before she learned of it.
+- That new dates or limits are accepted when they spoil nothing.
 - The performer's calendar, with its count of the halls that fit each night.
 
 These are played twice with a different secret, to see that no call answers an outsider differently. That leaves out how long a call takes, resetting a password and, for the whole tour, signing in:

@@ -157,6 +157,26 @@ pub spec fn spoils_no_journey(was: Terms, now: Terms, shows: Shows) -> Bool {
   }
 }
 
+// She had time for the journey between these stops by `was`, counting only the days after she
+// learned of it, and she hasn't by `now`.
+pub spec fn loses_time(was: Terms, now: Terms, changes: Changes, from: Stop, to: Stop) -> Bool {
+  set_off = if from.place == home { Stop { night: was.leaves - 1, place: home } } else { from }
+  arrived = if to.place == home { Stop { night: was.returns, place: home } } else { to }
+  set_off.night < arrived.night
+    and has_time(was, changes, set_off, arrived)
+    and not has_time(now, changes, from, to)
+}
+
+pub spec fn leaves_time(was: Terms, now: Terms, shows: Shows, changes: Changes) -> Bool {
+  every from: Stop {
+    every to: Stop {
+      if not shows.is_empty() and is_journey(now, shows, from, to) {
+        not loses_time(was, now, changes, from, to)
+      }
+    }
+  }
+}
+
 // The tour may have her perform or drive on this day.
 pub spec fn is_away(tour: Tour, day: Night) -> Bool {
   tour.title != sample_title and tour.terms.leaves <= day <= tour.terms.returns

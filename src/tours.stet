@@ -101,6 +101,18 @@ export mutation update(
   tour_id: Text,
   change: Edit<Details>,
 ) -> Details {
+  // The store's rule counts all of a journey's days, and this only those after she learned of it.
+  claim if succeeds {
+    (old db).tours.row(tour_id) is some(was)
+      and db.tours.row(tour_id) is some(now)
+      and promises.leaves_time(
+        was.terms,
+        now.terms,
+        db.shows_of(tour_id),
+        history.changes(old db, user, tour_id, was),
+      )
+  }
+
   saved = access.own_tour(db, user, tour_id)
   details = change.over(details_of(saved))
   wanted = Terms {
@@ -161,11 +173,18 @@ fn check_keeps_shows(tour: Tour, shows: Shows) {
 fn check_keeps_journeys(saved: Tour, tour: Tour, shows: Shows, changes: Changes) {
   proved require promises.are_within_dates(tour.terms, shows)
   claim if succeeds { promises.spoils_no_journey(saved.terms, tour.terms, shows) }
+  claim if succeeds {
+    promises.leaves_time(saved.terms, tour.terms, shows, changes)
+  }
 
   journeys = route.journeys(tour.terms, shows)
   for done, journey in journeys {
     invariant every passed in journeys[..done] {
       not promises.is_spoiled(saved.terms, tour.terms, shows, passed.from.night, passed.to.night)
+    }
+
+    invariant every passed in journeys[..done] {
+      not promises.loses_time(saved.terms, tour.terms, changes, passed.from, passed.to)
     }
 
     was = journey.on_dates_of(saved.terms)
