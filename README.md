@@ -54,7 +54,7 @@ These are compared with a slow model on random seasons, in src/season.tests:
 - That new dates or limits are accepted when they spoil nothing.
 - The performer's calendar, with its count of the halls that fit each night.
 
-These are played twice with a different secret, to see that no call answers an outsider differently. That leaves out how long a call takes, resetting a password and, for the whole tour, signing in:
+These are played twice with a different secret, to see that no call answers an outsider differently. That leaves out how long a call takes and, for the whole tour, signing in:
 - A cancellation's reason, a hall's link, a volunteer's email address, and a whole tour against a stranger, an admin and a visitor.
 
 The rest is tested by hand-made scenes. That includes:

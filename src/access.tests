@@ -1,12 +1,12 @@
 import calls { Edit }
 import server/access_test { Customer }
-import server/scenarios { TestClient, anonymous }
+import server/scenarios { TestClient, anonymous, checkpoint }
 import server/two_worlds
-import ./account { joined, signed_in }
+import ./account { joined, mailed_code, signed_in }
 import ./main { play }
 import ./people { invited }
 import ./route { ash, birch, dale }
-import ./scenery { plan_valley, plan_valley_as }
+import ./scenery { Valley, plan_halls, plan_valley, plan_valley_as }
 import ./tours { Details, march, spring }
 import ./halls
 import ./volunteers
@@ -15,6 +15,7 @@ import ./drives
 import ./itinerary
 import ./vacancies
 import ./history
+import ./reset
 import ./shows
 import ./choices
 
@@ -54,19 +55,20 @@ test "only staff can tell what a member's email address is" with scenarios {
 test "no other hall can tell why a hall cancelled" with scenarios {
   set_time_limit(5m)
   two_worlds.run(play, worlds => {
-    tour = plan_valley()
+    (tour, rex) = (plan_valley(), joined("rex"))
     (ann, bo) = (tour.volunteer("ann", ash), tour.volunteer("bo", birch))
     ann.send(tour.reserve(ash, 10))
     _ = worlds.secretly_either(
       owner: tour.mara,
-      outsiders: [bo],
+      outsiders: [bo, rex],
       () => ann.post_call(tour.cancel(ash, 10, reason: "damp")),
       () => ann.post_call(tour.cancel(ash, 10, reason: "debt")),
     )
 
     bo.send(tour.reserve(birch, 10))
     bo.send(tour.cancel(birch, 10))
-    pry(bo, tour.id, tour.listed(ash).link_code)
+    for outsider in [copy bo, copy rex] { pry(outsider, tour.id, tour.listed(ash).link_code) }
+    reset_password(rex)
   })
 }
 
@@ -74,6 +76,7 @@ test "no other hall can tell why a hall cancelled" with scenarios {
 fn pry(outsider: TestClient, id: Str, code: Str) {
   _ = outsider.post_call(Server.tours.update(id, Edit.of(spring(), spring())))
   _ = outsider.post_call(Server.date_book.candidates(id, march(10)))
+  _ = outsider.post_call(Server.date_book.set_night_off(id, march(12), true))
   for hall in [ash, birch] {
     _ = outsider.post_call(Server.choices.for_hall(id, hall))
     _ = outsider.post_call(Server.volunteers.invitation(id, hall, code))
@@ -82,18 +85,25 @@ fn pry(outsider: TestClient, id: Str, code: Str) {
   }
 }
 
+// This signs Rex out, so he's an outsider of his own, and the others can go on prying.
+fn reset_password(rex: TestClient) {
+  since = checkpoint()
+  rex.send(Server.reset.send_link("rex@example.com"))
+  rex.send(Server.reset.set_password(mailed_code("rex", since), "another-password"))
+}
+
 // Outsiders are given every code that the scene shows to anyone, and a link is meant to work for
 // whoever has it. So the two worlds have different links, and the scene only shows an old one.
 test "no volunteer can tell what a hall's link is" with scenarios {
   set_time_limit(5m)
   two_worlds.run(play, worlds => {
-    tour = plan_valley()
+    (tour, rex) = (plan_valley(), joined("rex"))
     (ann, bo) = (tour.volunteer("ann", ash), tour.volunteer("bo", birch))
     (old_code, replacing) =
       (tour.listed(birch).link_code, Server.volunteers.replace_link(tour.id, birch))
     _ = worlds.secretly_either(
       owner: tour.mara,
-      outsiders: [ann, bo],
+      outsiders: [ann, bo, rex],
       () => tour.mara.post_call(replacing),
       () => {
         tour.mara.send(replacing)
@@ -101,25 +111,27 @@ test "no volunteer can tell what a hall's link is" with scenarios {
       },
     )
 
-    for outsider in [copy ann, copy bo] { pry(outsider, tour.id, old_code) }
+    for outsider in [copy ann, copy bo, copy rex] { pry(outsider, tour.id, old_code) }
+    reset_password(rex)
   })
 }
 
 test "no volunteer can tell which address another has joined with" with scenarios {
   set_time_limit(5m)
   two_worlds.run(play, worlds => {
-    tour = plan_valley()
+    (tour, rex) = (plan_valley(), joined("rex"))
     (ann, bo) = (tour.volunteer("ann", ash), tour.volunteer("bo", birch))
     (cy, di, code) = (joined("cy"), joined("di"), tour.listed(birch).link_code)
     joining = Server.volunteers.join(tour.id, birch, code)
     _ = worlds.secretly_either(
       owner: tour.mara,
-      outsiders: [ann, bo],
+      outsiders: [ann, bo, rex],
       () => cy.post_call(joining),
       () => di.post_call(joining),
     )
 
-    for outsider in [copy ann, copy bo] { pry(outsider, tour.id, code) }
+    for outsider in [copy ann, copy bo, copy rex] { pry(outsider, tour.id, code) }
+    reset_password(rex)
   })
 }
 
@@ -131,10 +143,11 @@ test "neither a stranger nor the site's staff can tell that a tour exists" with 
     play,
     worlds => {
       (mara, ann, mal, admin) = (joined("mara"), joined("ann"), joined("mal"), signed_in("admin"))
+      rex = joined("rex")
 
       // Outsiders are given what the owner can read, so that's a volunteer, who can't see the
       // links.
-      listed = worlds.secretly(owner: ann, outsiders: [mal, admin, anonymous()], () => {
+      listed = worlds.secretly(owner: ann, outsiders: [mal, admin, rex, anonymous()], () => {
         tour = plan_valley_as(mara)
         ann.send(Server.volunteers.join(tour.id, ash, tour.listed(ash).link_code))
         tour.book([(ash, 9), (birch, 10)])
@@ -145,9 +158,11 @@ test "neither a stranger nor the site's staff can tell that a tour exists" with 
         mara.post_call(Server.tours.mine())
       })
 
-      for outsider in [copy mal, copy admin, anonymous()] {
+      for outsider in [copy mal, copy admin, copy rex, anonymous()] {
         pry(outsider, listed.text_at("0.id"), "")
       }
+
+      reset_password(rex)
     },
     except: ["POST /_calls/account/sign_in"],
   )
@@ -187,22 +202,32 @@ const only_for_admins = """
 // This is called for each of two users, on one server. If the test can't make an export work, it
 // prints a line to add here, and a release waits for that.
 fn set_up_users(name: Str) -> Customer {
-  (user, signed_out, admin) = (busy_performer(name), joined("old-{name}"), signed_in("admin"))
+  (tour, signed_out, admin) = (plan_halls(joined(name)), joined("old-{name}"), signed_in("admin"))
   expect signed_out.post("/_calls/sign_out", "").status() == 204
   ((clerk, _), (leaver, leaver_id)) =
     (invited("clerk-{name}", :staff), invited("left-{name}", :staff))
+  (helper, helper_id) = invited("helper-{name}")
+  for person in [copy leaver, copy helper] {
+    person.send(Server.volunteers.join(tour.id, dale, tour.listed(dale).link_code))
+    _ = person.send(Server.choices.for_hall(tour.id, dale))
+  }
+
+  keep_busy(tour, name)
   Customer {
-    people: [user],
+    people: [copy tour.mara],
     staff: [copy admin, copy clerk],  // They may see every user's data.
     staff_only: ["/_calls/people/*"],
     refused: [(signed_out, "/_calls/account/my_name"), (clerk, only_for_admins)],
-    leavers: [(leaver, admin.new_call(Server.people.set_disabled(leaver_id, true)))],
+    leavers: [
+      (leaver, admin.new_call(Server.people.set_disabled(leaver_id, true))),
+      (helper, tour.mara.new_call(Server.volunteers.remove(tour.id, dale, helper_id))),
+    ],
   }
 }
 
 // Makes each call that only works with what an earlier one returned.
-fn busy_performer(name: Str) -> TestClient {
-  tour = plan_valley(performer: name)
+fn keep_busy(tour: Valley, name: Str) {
+  tour.enter_drives()
   _ = tour.mara.send(Server.halls.rename(tour.id, ash, Edit.of("Ash", "Ash of {name}")))
   tour.mara.send(Server.volunteers.join(tour.id, ash, tour.listed(ash).link_code))
   tour.mara.send(tour.reserve(ash, 9))
@@ -213,5 +238,4 @@ fn busy_performer(name: Str) -> TestClient {
   renamed = Details { ..spring(), title: "Spring with {name}" }
   _ = tour.mara.send(Server.tours.update(tour.id, Edit.of(spring(), renamed)))
   tour.mara.send(Server.halls.remove(tour.id, birch))
-  tour.mara
 }

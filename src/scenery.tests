@@ -16,12 +16,19 @@ pub fn plan_valley(performer: Str = "mara", time_zone: Str = "Europe/London") ->
 }
 
 pub fn plan_valley_as(mara: TestClient, time_zone: Str = "Europe/London") -> Valley {
+  tour = plan_halls(mara, time_zone: time_zone)
+  tour.enter_drives()
+  tour
+}
+
+pub fn plan_halls(mara: TestClient, time_zone: Str = "Europe/London") -> Valley {
   id = mara.send(Server.tours.create(time_zone, spring()))
   for name in ["Ash", "Birch", "Cove", "Dale"] { _ = mara.send(Server.halls.add(id, name)) }
+  Valley { mara, id }
+}
 
-  tour = Valley { mara, id }
-  for road, minutes in route.valley().drives { tour.set_drive(road.0, road.1, minutes) }
-  tour
+pub fn Valley.enter_drives(self) {
+  for road, minutes in route.valley().drives { @set_drive(road.0, road.1, minutes) }
 }
 
 pub fn Valley.set_drive(self, from: Int, to: Int, minutes: Int) {
