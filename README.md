@@ -40,7 +40,7 @@ Of the functions that work out what people are shown, in src/choices.stet, src/v
 - The halls that could fill the night are just the others that have no night, and that it fits.
 - The route has every journey, and each of those is flagged just when it's still to come and she hasn't time for it.
 
-Of who sees what, mostly in src/privacy.stet. It lists the queries and mutations by hand, so a new one isn't covered until it's added:
+Of who sees what, mostly in src/privacy.stet. It lists the queries and mutations by hand, and test/privacy_list.py fails if one with a `tour_id` is missing:
 - The performer's calls refuse everyone else, the site's staff included. A hall's calls refuse all but her and its volunteers, and a wrong link neither shows a tour nor joins a hall. No such refusal says whether the tour exists.
 - A volunteer's calendar, and what a link shows, don't depend on any link, other volunteer, email address or line of the history.
 - People's lists of their own tours and halls have nobody else's.
