@@ -60,7 +60,7 @@ These are played twice with a different secret, to see that no call answers an o
 The rest is tested by hand-made scenes. That includes:
 - Working out today's date, on either side of her midnight in several time zones.
 - That the right link lets a volunteer join, and that a replaced one doesn't.
-- The largest tour and a full history, on the built server, in test/limits.py.
+- The largest tour, a full history and 16 bookings at once, on the built server, in test/limits.py.
 - Cancelling once the server's memory is full, in slow/full_server.py, which is run by hand.
 - Halls booking at once, lost replies, restarts, and all that the page shows.
 

@@ -1,5 +1,7 @@
 #!/usr/bin/env python3
-# Takes the built server to its limits, with a real limit on its memory, which a scene doesn't have.
+# Takes the built server to its limits, with real memory and threads, which a scene doesn't have.
+import concurrent.futures
+import copy
 import datetime
 import http.client
 import json
@@ -116,6 +118,29 @@ def the_busiest_tour_fits_and_a_full_history_can_be_read():
     assert mara.send("itinerary/stages", tour_id=tour) == []
 
 
+def halls_that_book_at_once_are_checked_against_each_other():
+    nia = Person("nia")
+    tour = plan(nia, 16)
+    tabs = [copy.copy(nia) for _ in range(16)]
+    for tab in tabs:
+        tab.connection = http.client.HTTPConnection("127.0.0.1", PORT, timeout=60)
+
+    # Four halls want each of four nights in a row, and she allows three.
+    def reserve(i):
+        show = dict(tour_id=tour, hall=i + 1, date=day(i % 4))
+        return show, tabs[i].post("shows/reserve", **show, held=None)[0]
+
+    with concurrent.futures.ThreadPoolExecutor(16) as pool:
+        for _ in range(200):
+            replies = list(pool.map(reserve, range(16)))
+            assert sorted(status for _, status in replies) == [200] * 3 + [400] * 13, replies
+            given = [show for show, status in replies if status == 200]
+            assert len({show["date"] for show in given}) == 3, given
+            for show in given:
+                nia.send("shows/cancel", **show, reason="")
+
+
 if __name__ == "__main__":
     with Server("busy", 256):
         the_busiest_tour_fits_and_a_full_history_can_be_read()
+        halls_that_book_at_once_are_checked_against_each_other()
