@@ -27,8 +27,8 @@ Of every mutation, in src/state.stet. The store also checks these on every save,
 - Every show is at one of the tour's halls, within its dates and not on a night off. A hall has one night at most, and there are never too many shows in a row.
 - Nothing is booked for today or earlier, and no show before today is moved or cancelled.
 - Only its performer changes a tour's set-up or its links, and nobody is made a volunteer by someone else.
-- A performer's tours never come to overlap, apart from a sample. The store and the code share the test for that, which has its own proof.
-- No account goes over its quota of tours, and only a cancellation goes over a quota of history.
+- A performer's tours never come to overlap, apart from a sample. Telling which ones overlapped already, and so are let off, is only tested.
+- No account goes over its quota of tours, and only a cancellation adds to a full history. Volunteers can't book or move for a hall that has used its share of that.
 - A tour keeps its time zone and is never deleted, and the history is never rewritten. Each change to its shows adds a line there.
 
 Of saving new dates or limits, in src/tours.stet:
@@ -74,7 +74,7 @@ Stet's pages are experimental, and `stet doc KNOWN.pages` lists their known bugs
 
 For a hosting service, run `stet release --verify --target x86_64-linux-gnu` and then `stet deploy docker`, which adds a Dockerfile and out/backup. Ship everything in out/, and give it these settings. `stet doc DEPLOY BACKUPS` has the rest.
 - HOST=0.0.0.0 serves other machines, and PORT is 8080 by default. HOSTS lists the names that people call it by, separated by commas, such as notes.example.com or a router's nas.lan or nas.fritz.box. The server refuses any other, apart from an address or a local name such as localhost.
-- STET_BEHIND_PROXY=https says that a proxy in front of it handles TLS. With no proxy, as on a local network, set it to `none`. Passwords and cookies then travel unencrypted.
+- STET_BEHIND_PROXY=https says that a proxy in front of it handles TLS. With no proxy, as on a local network, set it to `none`. Passwords and cookies then travel unencrypted. A hall's link is a path under /join/, so keep those out of a proxy's log.
 - DATA is the folder that it saves in, which has to be on a disk that lasts. After the first start, set DATA_THERE=1, so that it won't start empty if that disk is missing. Back it up with `out/backup --from FOLDER --to NEW_FOLDER`, and never with cp.
 - ADMIN_EMAIL and ADMIN_PASSWORD add an admin. Use an address that's yours, since its mail can reset the password. If no admin can sign in, a new address adds another.
 - SMTP is the mail relay's HOST:PORT, and SMTP_LOGIN is user:password@HOST if it needs a login. MAIL_FROM is the sender's address, and SITE_URL is where a mail's links lead.
