@@ -40,14 +40,20 @@ export query list(user: User, db: State, tour_id: Text) -> List<ListedHall> {
 
 export mutation add(user: User, edit db: State, edit tx: Tx, tour_id: Text, name: Title) -> Place {
   var tour = access.own_tour(db, user, tour_id)
+  number = add_to(edit tour, name)
+  db.tours.put(tour_id, tour)
+  db.link_codes.put((tour_id, number), Private(user.id, tx.new_id()))
+  number
+}
+
+// The caller saves the tour, and gives the hall a link.
+pub fn add_to(edit tour: Tour, name: Title) -> Place {
   if tour.halls.size >= max_halls { fail calls.invalid("A tour can have up to 60 halls.") }
 
   number = tour.last_hall + 1
   check_name_is_free(tour, number, name)
   tour.last_hall = number
   tour.halls[number] = Hall { name }
-  db.tours.put(tour_id, tour)
-  db.link_codes.put((tour_id, number), Private(user.id, tx.new_id()))
   number
 }
 

@@ -1,6 +1,7 @@
 // A made-up tour, for a performer who wants to look around before she enters her own.
 import time
 import server/backend { Tx, User }
+import server/private_rows { Private }
 import ./access
 import ./halls
 import ./state { State, Title, sample_title }
@@ -36,13 +37,12 @@ export mutation load(user: User, edit db: State, edit tx: Tx, time_zone: ZoneNam
   }
 
   tour_id = tours.create(user, edit db, edit tx, time_zone, details)
+  var tour = access.own_tour(db, user, tour_id)
   for village in Village.all {
-    invariant db.tours.row(tour_id)?.title == sample_title
-
-    _ = halls.add(user, edit db, edit tx, tour_id, village.title)
+    hall = halls.add_to(edit tour, village.title)
+    db.link_codes.put((tour_id, hall), Private(user.id, tx.new_id()))
   }
 
-  var tour = access.own_tour(db, user, tour_id)
   add_drives(edit tour.terms)
   db.tours.put(tour_id, tour)
   tour_id

@@ -156,6 +156,10 @@ fn check_is_apart(db: State, user: User, tour_id: Str, tour: Tour) {
 }
 
 fn check_keeps_shows(tour: Tour, shows: Shows) {
+  claim if succeeds {
+    promises.are_within_dates(tour.terms, shows) and promises.keep_run_limit(tour.terms, shows)
+  }
+
   for night, hall in shows {
     if not tour.terms.leaves <= night < tour.terms.returns {
       day = wording.day(date_of(night))
