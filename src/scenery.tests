@@ -15,6 +15,13 @@ pub fn plan_valley(performer: Str = "mara", time_zone: Str = "Europe/London") ->
   plan_valley_as(joined(performer), time_zone: time_zone)
 }
 
+// The same, with the one driving time that the valley leaves out.
+pub fn plan_whole_valley(time_zone: Str = "Europe/London") -> Valley {
+  tour = plan_valley(time_zone: time_zone)
+  tour.set_drive(route.cove, route.dale, 250)
+  tour
+}
+
 pub fn plan_valley_as(mara: TestClient, time_zone: Str = "Europe/London") -> Valley {
   tour = plan_halls(mara, time_zone: time_zone)
   tour.enter_drives()
