@@ -1,6 +1,6 @@
 // Plays random seasons through the real mutations, queries and store rules, beside a slow model.
-// The model has no history. It notes the day on which each journey first appears, and works out her
-// date from a fixed offset.
+// The model has no history. It notes the day on which each journey first appears, and each way that
+// the book has stood on each day, and works out her date from a fixed offset.
 import calls { Edit }
 import random { Rng }
 import server/backend { Tx, User }
@@ -26,7 +26,9 @@ data Trip { from: Stop, to: Stop, learned: Night }
 data Model {
   terms: Terms,
   today: Night,
+  halls: List<Place> = all_halls,
   booked: Shows = Map(),
+  books: List<(Night, Shows)> = [],
   trips: List<Trip> = [],
   cancelled: Map<Night, Place> = Map(),
 }
@@ -42,7 +44,41 @@ fn Model.set_shows(edit self, wanted: Shows) {
     Trip { from, to, learned: known?.learned else @today }
   })
 
+  @books.push((@today, wanted))
   @booked = wanted
+}
+
+// Her last stop whose night has passed, unless she has yet to leave home.
+fn Model.last_stop(self) -> Stop? {
+  walked_journeys(@terms, @booked).map(((from, _)) => from).last_where(stop => stop.night < @today)
+}
+
+// Each place that has been her next stop since the night of this one.
+fn Model.next_stops(self, last: Stop) -> List<Place> {
+  @books.filter(((day, _)) => day > last.night).map(((_, book)) => {
+    next = book.keys().filter(night => night > last.night).min() else return home
+    book.get(next) else panic("it's in the book")
+  })
+}
+
+// Whether this would send her somewhere new that she can't reach from wherever she has got to.
+fn Model.would_strand(self, wanted: Shows) -> Bool {
+  last = @last_stop() else return false
+  (from, to) = walked_journeys(@terms, wanted).first_where(((start, _)) => start == last)
+    else panic("she goes on from her last stop")
+  if walked_journeys(@terms, @booked).has((from, to)) { return false }
+
+  @next_stops(last).any(place => {
+    (place == home or @halls.has(place))
+      and place != to.place
+      and not can_be_driven(@terms, Stop { night: @today, place }, to, @today)
+  })
+}
+
+// The shows as they'd be, or none if the hall can't have the night.
+fn Model.with_booking(self, hall: Place, night: Night) -> Shows? {
+  wanted = try modelled_booking(@terms, @booked, hall, night, @today)
+  if @would_strand(wanted) { none } else { wanted }
 }
 
 fn Model.held(self, hall: Place) -> Night? {
@@ -50,11 +86,11 @@ fn Model.held(self, hall: Place) -> Night? {
 }
 
 fn Model.may_have(self, hall: Place, night: Night) -> Bool {
-  modelled_booking(@terms, @booked, hall, night, @today) is not none
+  @with_booking(hall, night) is not none
 }
 
 fn Model.takers(self, night: Night) -> List<Place> {
-  all_halls.filter(hall => @held(hall) is none and @may_have(hall, night))
+  @halls.filter(hall => @held(hall) is none and @may_have(hall, night))
 }
 
 // Returns none if these dates and limits are to be refused.
@@ -99,15 +135,25 @@ fn Season.accepts<E>(edit self, mutation: fn(edit State, edit Tx) fails E) -> Bo
 
 fn Season.pass(edit self, time: Duration) {
   @now += time
-  @model.today = (@now + @offset).ms() / 86_400_000
+  today = (@now + @offset).ms() / 86_400_000
+  if today != @model.today { @model.books.push((today, @model.booked)) }
+  @model.today = today
 }
 
 fn Season.set_drive(edit self, from: Place, to: Place, minutes: terms.Minutes?) {
-  (id, saved) = (copy @id, copy drives.signposts(mara(), @db, @id)[from].drives)
+  signpost = drives.signposts(mara(), @db, @id).first_where(it => it.place == from)
+  (id, saved) = (copy @id, signpost?.drives else panic("it's on the tour"))
   change =
     Edit.of(saved, saved.map(drive => if drive.to == to { Drive { to, minutes } } else { drive }))
   expect @accepts((db, _) => { _ = drives.save(mara(), edit db, id, from, change) })
   @model.terms.set_drive(from, to, minutes)
+}
+
+fn Season.remove_hall(edit self, hall: Place) {
+  id = copy @id
+  is_removed = @accepts((db, _) => halls.remove(mara(), edit db, id, hall))
+  expect is_removed == (@model.held(hall) is none)
+  if is_removed { @model.halls.retain(other => other != hall) }
 }
 
 fn random_minutes(edit rng: Rng) -> terms.Minutes? {
@@ -139,7 +185,7 @@ fn plan_season(edit rng: Rng) -> Season {
 
 fn Season.reserve(edit self, hall: Place, night: Night) {
   (id, held) = (copy @id, @model.held(hall).map(date_of))
-  wanted = modelled_booking(@model.terms, @model.booked, hall, night, @model.today)
+  wanted = @model.with_booking(hall, night)
   is_given =
     @accepts((db, tx) => shows.reserve(mara(), edit db, edit tx, id, hall, date_of(night), held))
   expect is_given == (wanted is not none)
@@ -265,7 +311,12 @@ test "every change, notice, route and calendar of a season agrees with a slow mo
   var season = plan_season(edit rng)
   for _ in 0..80 {
     season.pass(1s + 1h * rng.below(8))
-    (hall, night) = (1 + rng.below(6), march(7 + rng.below(13)).day_number())
+    if season.model.halls.size > 4 and rng.below(40) == 0 {
+      season.remove_hall(season.model.halls[rng.below(season.model.halls.size)])
+    }
+
+    hall = season.model.halls[rng.below(season.model.halls.size)]
+    night = march(7 + rng.below(13)).day_number()
     match rng.below(16) {
       0..=2 => season.cancel(hall)
       3 => season.toggle_night_off(night)
