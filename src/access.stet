@@ -4,8 +4,8 @@ import calls
 import sha256
 import server/backend { User }
 import server/private_rows { Private }
-import ./state { State, Tour }
-import ./terms { Place }
+import ./state { Event, State, Tour }
+import ./terms { Night, Place }
 
 // The tours that the user performs, by id.
 pub fn own_tours(db: State, user: User) -> Map<Text, Tour> {
@@ -61,4 +61,18 @@ pub fn own<T>(user: User, stored: Private<T>) -> read T? {
   claim if result is not none { stored.owner == user.id }
 
   stored.read(private_rows.read_as(user.id))
+}
+
+// When a hall gave up one night, took another, or both.
+pub data Shift { at: Moment, hall: Place, from: Night?, to: Night? }
+
+// The part of a line of the history that volunteers could have watched on their calendars. It
+// leaves out who made the change, and why.
+pub fn shift_in(stored: Private<Event>) -> Shift {
+  event = stored.read(private_rows.read_as(stored.owner)) else panic("its owner can read it")
+  match event.what {
+    :booked(night) => Shift { at: event.at, hall: event.hall, from: none, to: night }
+    :moved(from, to) => Shift { at: event.at, hall: event.hall, from, to }
+    :cancelled(night, _) => Shift { at: event.at, hall: event.hall, from: night, to: none }
+  }
 }

@@ -18,8 +18,9 @@ import ./privacy
 import ./routes
 import ./state { database }
 
-// A private row is only opened for its performer, or to say whether a link's code is right.
-claim never uses private_rows.read_as except [access.own, access.opens_link]
+// A private row is only opened for its performer, to say whether a link's code is right, or to say
+// when a hall's night changed.
+claim never uses private_rows.read_as except [access.own, access.opens_link, access.shift_in]
 
 fn main() {
   system.private_file_modes()  // so that this machine's other users can't read what it saves

@@ -87,6 +87,39 @@ pub spec fn new_journeys_fit(tour: Terms, was: Shows, now: Shows, today: Night) 
   }
 }
 
+// She goes straight from her last stop, whose night has passed, to her next. From one of the places
+// where she may be, she can't get there if she sets off tomorrow.
+pub spec fn may_be_late(
+  tour: Terms,
+  shows: Shows,
+  first: Night,
+  last: Night,
+  today: Night,
+  maybe_at: [Place],
+) -> Bool {
+  first < today <= last
+    and is_free_between(shows, first, last)
+    and place_on(tour, shows, first) is not none
+    and place_on(tour, shows, last) is some(to)
+    and any place in maybe_at { not can_drive(tour, place, to, last - today) }
+}
+
+// If she has a new next stop, she can get there from wherever she may be.
+pub spec fn next_stop_fits(
+  tour: Terms,
+  was: Shows,
+  now: Shows,
+  today: Night,
+  maybe_at: [Place],
+) -> Bool {
+  every first: Night {
+    every last: Night {
+      had_journey(tour, was, now, first, last)
+        or not may_be_late(tour, now, first, last, today, maybe_at)
+    }
+  }
+}
+
 pub spec fn is_run(shows: Shows, first: Night, last: Night) -> Bool {
   every night: Night {
     if first <= night <= last { shows.has(night) }

@@ -52,6 +52,48 @@ pub fn new_journeys_fit(tour: Terms, was: Shows, now: Shows, today: Night) -> Bo
   fits or not is_new
 }
 
+pub fn next_stop_fits(
+  tour: Terms,
+  was: Shows,
+  now: Shows,
+  today: Night,
+  maybe_at: [Place],
+) -> Bool {
+  claim result == promises.next_stop_fits(tour, was, now, today, maybe_at)
+
+  if not tour.leaves <= today <= tour.returns { return true }
+
+  var first = today - 1, last = today
+  while first >= tour.leaves and not now.has(first) {
+    invariant tour.leaves - 1 <= first < today and promises.is_free_between(now, first, today)
+
+    first -= 1
+  }
+
+  while last < tour.returns and not now.has(last) {
+    invariant today <= last <= tour.returns and promises.is_free_between(now, first, last)
+
+    last += 1
+  }
+
+  to = if last == tour.returns { home } else { now.get(last) else panic("it has a show") }
+  is_new = differ_within(was, now, max(first, tour.leaves), min(last, tour.returns - 1))
+  fits = maybe_at.all(place => can_drive(tour, place, to, last - today))
+  prove is_new != promises.had_journey(tour, was, now, first, last)
+  prove fits != promises.may_be_late(tour, now, first, last, today, maybe_at)
+  fits or not is_new
+}
+
+fn differ_within(was: Shows, now: Shows, first: Night, last: Night) -> Bool {
+  claim result == (any night: Night { first <= night <= last and was.get(night) != now.get(night) })
+
+  for night in first..=last {
+    if was.get(night) != now.get(night) { return true }
+  }
+
+  false
+}
+
 pub fn has_same_limits(was: Terms, now: Terms) -> Bool {
   (was.leaves, was.returns, was.daily_minutes) == (now.leaves, now.returns, now.daily_minutes)
 }

@@ -12,6 +12,7 @@ import ./roles { Role }
 import ./route { Shows }
 import ./show_rules
 import ./terms { Night, Place, Terms, home }
+import ./whereabouts
 
 // A form shows the message that follows each `where`.
 pub type UserName = Text
@@ -238,6 +239,18 @@ pub State is saved_state.Stored {
 
     kept_journeys = tx.keeps_rule("each journey that a booking or a move makes fits", journeys_fit)
     proved require kept_journeys
+
+    next_stops_fit = shows.all_changes(before.shows, (id, _, _) => {
+      tour = tours.get(id) else return false
+      (was, now, today) = (before.shows_of(id), after.shows_of(id), tour.today(tx.now))
+      if show_rules.only_cancels(was, now) { return true }
+      maybe_at = whereabouts.places(before, id, tour, today)
+      show_rules.next_stop_fits(tour.terms, was, now, today, maybe_at)
+    })
+
+    kept_next_stops =
+      tx.keeps_rule("she can reach a new next stop from wherever she may be", next_stops_fit)
+    proved require kept_next_stops
 
     // A corrected driving time may spoil one, since refusing it wouldn't shorten the road.
     limits_fit = tours.all_changes(before.tours, (id, old_tour, new_tour) => {

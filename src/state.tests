@@ -151,6 +151,17 @@ test "a move can't leave too long a journey, though a cancellation can" {
   expect broken_rule("mara", today: 12, shows: booked, db => set_shows(edit db, cancelled)) is none
 }
 
+test "she can reach a new next stop from wherever she may be" {
+  rule = "she can reach a new next stop from wherever she may be"
+  (played, early, late) = ([(9, birch)], [(9, birch), (14, cove)], [(9, birch), (15, cove)])
+  expect broken_rule("mara", today: 9, shows: played, db => set_shows(edit db, early)) is none
+  expect broken_rule("mara", today: 12, shows: played, db => set_shows(edit db, early)) == rule
+  expect broken_rule("mara", today: 12, shows: played, db => set_shows(edit db, late)) is none
+
+  // She's on her way to Cove, which is a long way from home, but Cove can still cancel.
+  expect broken_rule("mara", today: 14, shows: early, db => set_shows(edit db, played)) is none
+}
+
 test "a journey that already doesn't fit doesn't stop a booking elsewhere" {
   broken = [(9, ash), (10, cove)]
   booked = [(9, ash), (10, cove), (13, birch)]
