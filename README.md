@@ -4,6 +4,8 @@ A solo performer's date book, where village halls choose only the nights that fi
 
 The performer enters her dates, her limits and the driving times, and sends each hall its link. A volunteer sees the nights that their hall could have, and why it can't have the rest, and reserves one. When a hall cancels, her date book rechecks the journey and shows who could fill the night. She also gets a route to print, and a history. [NOTES.md](NOTES.md) has the rules.
 
+The app can't know where she is between shows, so it allows for her last stop and each place that she may have set off for. That can refuse a night that she could make, and it knows of no other places, such as a detour of her own.
+
     stet run --watch    # serves it at http://127.0.0.1:8081, and needs Node 22.15 or later
     stet test           # runs the tests, and with --scripts tries the built app too
     stet prove          # proves the claims
@@ -17,12 +19,13 @@ The rules are stated in src/promises.stet, apart from the code that they judge. 
 Of booking, moving and cancelling, in src/booking.stet and src/shows.stet:
 - A hall's volunteer or the performer is given a night just when it fits, unless the hall's booking has changed since they looked, or the history has reached a quota in NOTES.md. It fits if it's free, after today, within the tour and not a night off, the hall's show hasn't been played, it doesn't make too many shows in a row, and she can make each new journey.
 - The new journeys are those to the show, on from it, and across the night that a move leaves. None of them counts today or an earlier day for driving.
+- A new journey from her last stop also has to fit from each of the places where she may be, setting off tomorrow. Finding those places is only tested.
 - No other hall gains or loses a night, and a refusal changes nothing.
 - The app always lets them cancel up to the day of the show, and that frees just the one night. On a full server, that and replacing a link ask for the store's reserve, which is small and may not take a long reason.
 
 Of every mutation, in src/state.stet. The store also checks these on every save, and doesn't use the booking code to do it:
 - A hall's night is only changed by its volunteers or the performer.
-- Every journey that a booking or a move makes fits, by the days after today.
+- Every journey that a booking or a move makes fits, by the days after today. A new next stop also fits from each place where she may be. The store and the booking code share the search for those places.
 - New dates or limits never spoil a journey that fits, counting all of its days.
 - Every show is at one of the tour's halls, within its dates and not on a night off. A hall has one night at most, and there are never too many shows in a row.
 - Nothing is booked for today or earlier, and no show before today is moved or cancelled.
@@ -42,7 +45,7 @@ Of the functions that work out what people are shown, in src/choices.stet, src/v
 
 Of who sees what, mostly in src/privacy.stet. It lists the queries and mutations by hand, and test/privacy_list.py fails if one with a `tour_id` is missing:
 - The performer's calls refuse everyone else, the site's staff included. A hall's calls refuse all but her and its volunteers, and a wrong link neither shows a tour nor joins a hall. No such refusal says whether the tour exists.
-- A volunteer's calendar, and what a link shows, don't depend on any link, other volunteer, email address or line of the history.
+- What a link shows doesn't depend on any link, other volunteer, email address or line of the history. Nor does a volunteer's calendar, apart from the places where she may be. What's read from a line to find those doesn't depend on who made the change, or why.
 - People's lists of their own tours and halls have nobody else's.
 
 ## What's only checked or tested
@@ -50,7 +53,7 @@ The store checks on every save, without a proof, that only staff set someone els
 
 These are compared with a slow model on random seasons, in src/season.tests:
 - That the queries give those proved functions the right tour, shows and date.
-- Reading from the history which nights were cancelled, and on which day she learned of each journey.
+- Reading from the history which nights were cancelled, on which day she learned of each journey, and where she may be.
 - That new dates or limits are accepted when they spoil nothing.
 - The performer's calendar, with its count of the halls that fit each night.
 
@@ -65,7 +68,7 @@ The rest is tested by hand-made scenes. That includes:
 - Halls booking at once, lost replies, restarts, and all that the page shows.
 
 ## Reading the code
-In src/, start with terms, route, promises and booking, which are plain functions, and then state and access. Most of the other files there export what the screens in site/src/ call.
+In src/, start with terms, route, promises and booking, which are plain functions, and then state, access and whereabouts. Most of the other files there export what the screens in site/src/ call.
 
 The page uses Stet's look, data_table, dialog, toasts, icons, avatar and relative_time. It leaves out tabs, since each of a tour's sections is a screen with its own address, and tooltips, since the reason that a night is closed has to be readable on a phone. The calendar and the driving times aren't data tables, since one is a grid of buttons and the other is a form.
 

@@ -72,6 +72,30 @@ test "no other hall can tell why a hall cancelled" with scenarios {
   })
 }
 
+// Now the other halls' calendars are worked out from the line that has the reason.
+test "nor can they once she may be at the hall that cancelled" with scenarios {
+  set_time_limit(5m)
+  two_worlds.run(play, worlds => {
+    (tour, rex) = (plan_valley(), joined("rex"))
+    (ann, bo) = (tour.volunteer("ann", ash), tour.volunteer("bo", birch))
+    tour.set_drive(ash, birch, 300)
+    ann.send(tour.reserve(ash, 10))
+    scenarios.wait(24h * 7)
+    _ = worlds.secretly_either(
+      owner: tour.mara,
+      outsiders: [bo, rex],
+      () => ann.post_call(tour.cancel(ash, 10, reason: "damp")),
+      () => ann.post_call(tour.cancel(ash, 10, reason: "debt")),
+    )
+
+    expect bo.post_call(tour.reserve(birch, 10)).contains("The performer may be at Ash.")
+    bo.send(tour.reserve(birch, 12))
+    bo.send(tour.cancel(birch, 12))
+    for outsider in [copy bo, copy rex] { pry(outsider, tour.id, tour.listed(ash).link_code) }
+    reset_password(rex)
+  })
+}
+
 // Sends the calls that two_worlds can't find arguments for, or has too many combinations of.
 fn pry(outsider: TestClient, id: Str, code: Str) {
   _ = outsider.post_call(Server.tours.update(id, Edit.of(spring(), spring())))

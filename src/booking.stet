@@ -12,7 +12,8 @@ pub type Obstacle =
   | too_many_in_a_row(shows: Int)
   | cannot_arrive(Journey)
   | cannot_go_on(Journey)
-  | cannot_bypass(Journey)  // across the night that a move would leave empty
+  | cannot_bypass(Journey)     // across the night that a move would leave empty
+  | may_be_elsewhere(Journey)  // to her next stop, from a place that she may have set off for
 
 // The journeys to a show and on from it.
 pub data Visit { arrival: Journey, onward: Journey }
@@ -42,10 +43,17 @@ pub fn with_show(shows: Shows, hall: Place, night: Night) -> Shows {
 }
 
 // Returns why the hall can't have the night, or none if it can. A hall that already has a night
-// would give that one up.
-pub fn obstacle(tour: Terms, shows: Shows, hall: Place, night: Night, today: Night) -> Obstacle? {
-  claim if result is none { may_have(tour, shows, hall, night, today) }
-  claim if are_within_dates(tour, shows) and may_have(tour, shows, hall, night, today) {
+// would give that one up. `maybe_at` is where she may be, other than at her last stop.
+pub fn obstacle(
+  tour: Terms,
+  shows: Shows,
+  hall: Place,
+  night: Night,
+  today: Night,
+  maybe_at: [Place],
+) -> Obstacle? {
+  claim if result is none { may_have(tour, shows, hall, night, today, maybe_at) }
+  claim if are_within_dates(tour, shows) and may_have(tour, shows, hall, night, today, maybe_at) {
     result is none
   }
 
@@ -58,7 +66,8 @@ pub fn obstacle(tour: Terms, shows: Shows, hall: Place, night: Night, today: Nig
   proposed = with_show(shows, hall, night)
   if route.overlong_run(tour, proposed, night) is some(run) { return :too_many_in_a_row(run) }
 
-  journey_obstacle(tour, shows, proposed, hall, night, today)
+  if journey_obstacle(tour, shows, proposed, hall, night, today) is some(found) { return found }
+  next_stop_obstacle(tour, shows, proposed, today, maybe_at)
 }
 
 // A booking makes new journeys to its show and on from it, and across any night that it gives up.
@@ -109,11 +118,49 @@ fn journey_obstacle(
   none
 }
 
+// If she'd have a new next stop, she has to be able to get there from wherever she may be.
+fn next_stop_obstacle(
+  tour: Terms,
+  shows: Shows,
+  proposed: Shows,
+  today: Night,
+  maybe_at: [Place],
+) -> Obstacle? {
+  proved require today < tour.returns
+  proved require every night: Night {
+    if night < today { proposed.get(night) == shows.get(night) }
+  }
+
+  claim (result is none) == promises.next_stop_fits(tour, shows, proposed, today, maybe_at)
+
+  if today < tour.leaves { return none }
+  next = route.stop_after(tour, proposed, today - 1)
+  if next == route.stop_after(tour, shows, today - 1) { return none }
+
+  spec last = route.stop_before(tour, proposed, today).night
+  prove not had_journey(tour, shows, proposed, last, next.night)
+  for place in maybe_at {
+    journey = Journey { from: Stop { night: today, place }, to: next }
+    prove journey.fits(tour)
+      or promises.may_be_late(tour, proposed, last, next.night, today, maybe_at)
+    if not journey.fits(tour) { return :may_be_elsewhere(journey) }
+  }
+
+  none
+}
+
 // Gives the hall the night, in place of any that it had.
-pub fn reserve(tour: Terms, edit shows: Shows, hall: Place, night: Night, today: Night) {
+pub fn reserve(
+  tour: Terms,
+  edit shows: Shows,
+  hall: Place,
+  night: Night,
+  today: Night,
+  maybe_at: [Place],
+) {
   // A night is given just when it fits.
   claim if are_within_dates(tour, old shows) {
-    succeeds == may_have(tour, old shows, hall, night, today)
+    succeeds == may_have(tour, old shows, hall, night, today, maybe_at)
   }
 
   claim if fails { shows == old shows } else { shows.get(night) == hall }
@@ -153,6 +200,9 @@ pub fn reserve(tour: Terms, edit shows: Shows, hall: Place, night: Night, today:
   // Nor does it ever ask her to drive on a day that has already gone by.
   claim promises.new_journeys_fit(tour, old shows, shows, today)
 
-  if obstacle(tour, shows, hall, night, today) is some(found) { fail found }
+  // Or send her to a new next stop that she can't reach from a place where she may be.
+  claim promises.next_stop_fits(tour, old shows, shows, today, maybe_at)
+
+  if obstacle(tour, shows, hall, night, today, maybe_at) is some(found) { fail found }
   shows = with_show(shows, hall, night)
 }

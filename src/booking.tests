@@ -5,7 +5,7 @@ import ./terms { home }
 fn open_nights(shows: Shows, hall: Place, today: Night = 1) -> List<Night> {
   List
     .filled_by(25, night => night)
-    .filter(night => obstacle(valley(), shows, hall, night, today) is none)
+    .filter(night => obstacle(valley(), shows, hall, night, today, maybe_at: []) is none)
 }
 
 test "in an empty book, a far hall leaves time for the drives from home and back" {
@@ -16,13 +16,13 @@ test "in an empty book, a far hall leaves time for the drives from home and back
 test "a show has to be reachable from the one before, and leave the next reachable" {
   shows = shows_of([(12, ash)])
   expect open_nights(shows, cove) == [15]
-  expect obstacle(valley(), shows, cove, 14, 1) is some(:cannot_arrive(_))
-  expect obstacle(valley(), shows, cove, 10, 1) is some(:cannot_go_on(_))
+  expect obstacle(valley(), shows, cove, 14, 1, maybe_at: []) is some(:cannot_arrive(_))
+  expect obstacle(valley(), shows, cove, 10, 1, maybe_at: []) is some(:cannot_go_on(_))
 }
 
 test "a show can't lengthen a run past the limit, from either end or the middle" {
   expect open_nights(shows_of([(10, ash), (11, birch)]), dale) == [8, 13, 14, 15, 16, 17]
-  expect obstacle(valley(), shows_of([(10, ash), (12, birch)]), dale, 11, 1)
+  expect obstacle(valley(), shows_of([(10, ash), (12, birch)]), dale, 11, 1, maybe_at: [])
     == :too_many_in_a_row(3)
 }
 
@@ -33,24 +33,25 @@ test "days that have gone by don't count as travel days" {
 
 test "a hall's own night doesn't stand in the way of its move" {
   var shows = shows_of([(10, ash), (11, birch)])
-  reserve(valley(), edit shows, ash, 12, 1)
+  reserve(valley(), edit shows, ash, 12, 1, maybe_at: [])
   expect shows == shows_of([(11, birch), (12, ash)])
 }
 
 test "a hall can't move away if the halls on either side are too far apart" {
   shows = shows_of([(9, ash), (10, birch), (11, cove)])
-  expect obstacle(valley(), shows, birch, 14, 1) is some(:cannot_bypass(_))
+  expect obstacle(valley(), shows, birch, 14, 1, maybe_at: []) is some(:cannot_bypass(_))
 }
 
 test "days that have gone by don't count for the journey that a move leaves" {
   shows = shows_of([(8, ash), (13, birch), (14, cove)])
-  expect obstacle(valley(), shows, birch, 16, today: 11) is none
-  expect obstacle(valley(), shows, birch, 16, today: 12) is some(:cannot_bypass(journey))
+  expect obstacle(valley(), shows, birch, 16, today: 11, maybe_at: []) is none
+  expect obstacle(valley(), shows, birch, 16, today: 12, maybe_at: [])
+      is some(:cannot_bypass(journey))
     and (journey.from.place, journey.to.place, journey.days()) == (ash, cove, 2)
 }
 
 test "a show that has been played can't be moved" {
-  expect obstacle(valley(), shows_of([(9, ash)]), ash, 14, 10) == :already_played
+  expect obstacle(valley(), shows_of([(9, ash)]), ash, 14, 10, maybe_at: []) == :already_played
 }
 
 // A slow model, which lives through the tour a day at a time.
@@ -91,7 +92,7 @@ test "a night is given just when the whole tour could still be driven" (seed: u3
       copy shows
     }
 
-    reserve(tour, edit shows, hall, night, 1) catch _ {}
+    reserve(tour, edit shows, hall, night, 1, maybe_at: []) catch _ {}
     expect shows == expected
   }
 }
@@ -166,7 +167,7 @@ test "the same goes for a tour under way, with nights off and cancellations" (se
       3 => tour.set_drive(hall, rng.below(hall), 30 + 30 * rng.below(8))
       else => {
         expected = modelled_booking(tour, shows, hall, night, today) else copy shows
-        reserve(tour, edit shows, hall, night, today) catch _ {}
+        reserve(tour, edit shows, hall, night, today, maybe_at: []) catch _ {}
         expect shows == expected
       }
     }

@@ -11,6 +11,7 @@ import ./route { Shows }
 import ./state { State, Tour }
 import ./terms { Night, Place, date_of }
 import ./tours { Details }
+import ./whereabouts
 
 pub type Availability = open(Legs) | ours | taken(hall: Text) | closed(label: Text, reason: Text)
 
@@ -47,6 +48,7 @@ export query my_halls(user: User, db: State) -> List<OwnHall> {
 export query for_hall(user: User, db: State, now: Now, tour_id: Text, hall: Place) -> HallChoices {
   tour = access.tour_for_hall(db, user, tour_id, hall)
   (shows, today) = (db.shows_of(tour_id), tour.today(now))
+  maybe_at = whereabouts.places(db, tour_id, tour, today)
   held = route.night_of(shows, hall)
   HallChoices {
     performer: account.name_of(db, tour.performer_id),
@@ -56,7 +58,7 @@ export query for_hall(user: User, db: State, now: Now, tour_id: Text, hall: Plac
     may_cancel: held is some(booked) and booked >= today,
     nights: tour.terms.nights().map(night => Choice {
       date: date_of(night),
-      availability: availability(tour, shows, hall, night, today),
+      availability: availability(tour, shows, hall, night, today, maybe_at),
     }),
   }
 }
@@ -67,13 +69,14 @@ pub fn availability(
   hall: Place,
   night: Night,
   today: Night,
+  maybe_at: [Place],
 ) -> Availability {
   // A night is shown as open just when it fits.
   claim if promises.are_within_dates(tour.terms, shows) {
-    (result is :open(_)) == promises.may_have(tour.terms, shows, hall, night, today)
+    (result is :open(_)) == promises.may_have(tour.terms, shows, hall, night, today, maybe_at)
   }
 
-  match booking.obstacle(tour.terms, shows, hall, night, today) {
+  match booking.obstacle(tour.terms, shows, hall, night, today, maybe_at) {
     some(:taken(holder)) => if holder == hall { :ours } else { :taken(tour.name_of(holder)) }
     some(obstacle) => :closed(reasons.label(tour, obstacle), reasons.explain(tour, obstacle))
     none => {

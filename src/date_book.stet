@@ -11,6 +11,7 @@ import ./promises
 import ./route { Changes, Shows }
 import ./state { State, Tour }
 import ./terms { Night, Place, date_of }
+import ./whereabouts
 
 // It's flagged if the route flags the journey to it.
 pub data Show { hall: Place, name: Text, legs: Legs, may_cancel: Bool, is_flagged: Bool }
@@ -29,9 +30,10 @@ export query calendar(user: User, db: State, now: Now, tour_id: Text) -> DateBoo
   (shows, today) = (db.shows_of(tour_id), tour.today(now))
   waiting = waiting_halls(tour, shows)
   changes = history.changes(db, user, tour_id, tour)
+  maybe_at = whereabouts.places(db, tour_id, tour, today)
   entries = tour.terms.nights().map(night => Entry {
     date: date_of(night),
-    use: use_of(tour, shows, changes, waiting, night, today),
+    use: use_of(tour, shows, changes, waiting, night, today, maybe_at),
   })
 
   DateBook { hall_count: tour.halls.size, entries }
@@ -44,6 +46,7 @@ fn use_of(
   waiting: [Place],
   night: Night,
   today: Night,
+  maybe_at: [Place],
 ) -> Use {
   if shows.get(night) is some(hall) {
     // A booked show's journeys don't lose days as time passes.
@@ -64,7 +67,9 @@ fn use_of(
 
   if tour.terms.nights_off.has(night) { return :night_off }
   if night <= today { return :passed }
-  :free(waiting.count(hall => booking.obstacle(tour.terms, shows, hall, night, today) is none))
+  :free(
+    waiting.count(hall => booking.obstacle(tour.terms, shows, hall, night, today, maybe_at) is none)
+  )
 }
 
 fn waiting_halls(tour: Tour, shows: Shows) -> List<Place> {
@@ -83,10 +88,18 @@ export query candidates(
   date: Date,
 ) -> List<Candidate> {
   tour = access.own_tour(db, user, tour_id)
-  candidates_for(tour, db.shows_of(tour_id), date.day_number(), tour.today(now))
+  today = tour.today(now)
+  maybe_at = whereabouts.places(db, tour_id, tour, today)
+  candidates_for(tour, db.shows_of(tour_id), date.day_number(), today, maybe_at)
 }
 
-pub fn candidates_for(tour: Tour, shows: Shows, night: Night, today: Night) -> List<Candidate> {
+pub fn candidates_for(
+  tour: Tour,
+  shows: Shows,
+  night: Night,
+  today: Night,
+  maybe_at: [Place],
+) -> List<Candidate> {
   // These are just the halls that have no night, and each is offered this one just when it fits.
   claim every hall: Place {
     if tour.halls.has(hall) and promises.holds(shows, hall, none) {
@@ -99,14 +112,14 @@ pub fn candidates_for(tour: Tour, shows: Shows, night: Night, today: Night) -> L
       and promises.holds(shows, candidate.hall, none)
       and if promises.are_within_dates(tour.terms, shows) {
         (candidate.availability is :open(_))
-          == promises.may_have(tour.terms, shows, candidate.hall, night, today)
+          == promises.may_have(tour.terms, shows, candidate.hall, night, today, maybe_at)
       }
   }
 
   waiting_halls(tour, shows).map(hall => Candidate {
     hall,
     name: tour.name_of(hall),
-    availability: choices.availability(tour, shows, hall, night, today),
+    availability: choices.availability(tour, shows, hall, night, today, maybe_at),
   })
 }
 

@@ -6,6 +6,7 @@ import error { Error }
 import time { Date }
 import server/backend { Now, Tx, User }
 import server/private_rows { Private }
+import ./access
 import ./choices
 import ./date_book
 import ./drives { Drive }
@@ -13,11 +14,12 @@ import ./halls
 import ./history
 import ./itinerary
 import ./shows
-import ./state { Notes, State, Title }
+import ./state { Event, Notes, State, Title }
 import ./terms { Place }
 import ./tours { Details }
 import ./vacancies
 import ./volunteers
+import ./whereabouts
 
 // These three list every export that takes a tour's id. Add a case for each new one.
 pub type PerformerCall =
@@ -152,7 +154,8 @@ spec fn look_alike(one: State, other: State) -> Bool {
     and identical(one.shows, other.shows)
 }
 
-// A volunteer's calendar doesn't depend on any of that.
+// A volunteer's calendar doesn't depend on any of that, except for where the history says that the
+// performer may be.
 pub fn calendar_keeps_secrets(
   user: User,
   one: State,
@@ -163,6 +166,11 @@ pub fn calendar_keeps_secrets(
 ) -> ProofOnly<Bool> fails nothing {
   proved require look_alike(one, other)
   proved require is_volunteer(one, user, id, hall) and is_volunteer(other, user, id, hall)
+  proved require if one.tours.row(id) is some(tour) {
+    today = tour.today(now)
+    identical(whereabouts.places(one, id, tour, today), whereabouts.places(other, id, tour, today))
+  }
+
   claim result
 
   here = outcome(() => choices.for_hall(user, one, now, id, hall))
@@ -170,7 +178,16 @@ pub fn calendar_keeps_secrets(
   proof_only(identical(here, there))
 }
 
-// Nor does what a link shows.
+// That's worked out from these shifts, which don't depend on who made a change, or why.
+pub fn shift_keeps_secrets(owner: Text, event: Event, user_id: Text, reason: Notes) -> Bool {
+  claim result
+
+  what = if event.what is :cancelled(night, _) { :cancelled(night, reason) } else { event.what }
+  other = Event { ..event, user_id, what }
+  access.shift_in(Private(owner, event)) == access.shift_in(Private(owner, other))
+}
+
+// What a link shows doesn't depend on any link, volunteer, email address or line of history.
 pub fn invitation_keeps_secrets(
   user: User,
   one: State,

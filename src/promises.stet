@@ -158,7 +158,14 @@ pub spec fn holds(shows: Shows, hall: Place, held: Night?) -> Bool {
 }
 
 // All that the rules ask of a booking or a move. `with_show` is proved to be `is_booking`.
-pub spec fn may_have(tour: Terms, shows: Shows, hall: Place, night: Night, today: Night) -> Bool {
+pub spec fn may_have(
+  tour: Terms,
+  shows: Shows,
+  hall: Place,
+  night: Night,
+  today: Night,
+  maybe_at: [Place],
+) -> Bool {
   proposed = booking.with_show(shows, hall, night)
   tour.leaves <= night < tour.returns
     and today < night
@@ -167,6 +174,7 @@ pub spec fn may_have(tour: Terms, shows: Shows, hall: Place, night: Night, today
     and every other, holder in shows { holder != hall or today <= other }
     and is_rested(tour, proposed, night)
     and new_journeys_fit(tour, shows, proposed, today)
+    and next_stop_fits(tour, shows, proposed, today, maybe_at)
 }
 
 // She can't make the journey between these nights, though she could by the dates and limits in

@@ -3,6 +3,7 @@ import ../share/wording
 import ./booking { Obstacle }
 import ./route { Journey }
 import ./state { Tour }
+import ./terms { Place, home }
 
 // A word or two, for a square on the calendar.
 pub fn label(tour: Tour, obstacle: Obstacle) -> Text {
@@ -12,11 +13,13 @@ pub fn label(tour: Tour, obstacle: Obstacle) -> Text {
     :night_off => "Night off"
     :taken(hall) => tour.name_of(hall)
     :too_many_in_a_row(_) => "Rest night"
-    :cannot_arrive(journey) | :cannot_go_on(journey) => if journey.minutes(tour.terms) is none {
-      "No drive time"
-    } else {
-      "Too far"
-    }
+    :cannot_arrive(journey)
+      | :cannot_go_on(journey)
+      | :may_be_elsewhere(journey) => if journey.minutes(tour.terms) is none {
+        "No drive time"
+      } else {
+        "Too far"
+      }
     :cannot_bypass(_) => "Leaves a gap"
   }
 }
@@ -32,6 +35,7 @@ pub fn explain(tour: Tour, obstacle: Obstacle) -> Text {
       "That would make {shows} shows in a row, and the limit is {tour.terms.shows_in_a_row}."
     :cannot_arrive(journey) | :cannot_go_on(journey) => shortfall(tour, journey)
     :cannot_bypass(journey) => "Moving would leave a gap in the route. {shortfall(tour, journey)}"
+    :may_be_elsewhere(journey) => "The performer may be at {in_a_sentence(tour, journey.from.place)}. {shortfall(tour, journey)}"
   }
 }
 
@@ -42,4 +46,8 @@ pub fn shortfall(tour: Tour, journey: Journey) -> Text {
   allowed = wording.duration(journey.allowance(tour.terms))
   days = journey.days().with_noun("day", "days")
   "{way} takes {wording.duration(minutes)}, and the limit for {days} is {allowed}."
+}
+
+fn in_a_sentence(tour: Tour, place: Place) -> Text {
+  if place == home { "home" } else { tour.name_of(place) }
 }

@@ -30,7 +30,7 @@ pub fn stop_before(tour: Terms, shows: Shows, night: Night) -> Stop {
 }
 
 pub fn stop_after(tour: Terms, shows: Shows, night: Night) -> Stop {
-  claim if tour.leaves <= night < tour.returns {
+  claim if tour.leaves - 1 <= night < tour.returns {
     result.night > night
       and promises.place_on(tour, shows, result.night) == result.place
       and promises.is_free_between(shows, night, result.night)

@@ -12,6 +12,7 @@ import ./reasons
 import ./route { Shows }
 import ./state { Happening, Notes, State, Tour }
 import ./terms { Night, Place }
+import ./whereabouts
 
 // `held` is the night that the person saw the hall as having, which this gives up.
 export mutation reserve(
@@ -31,8 +32,16 @@ export mutation reserve(
   claim if tour_spoken_for(old db, user.id, tour_id, hall) is some(tour)
       and promises.holds(was, hall, held?.day_number())
       and promises.are_within_dates(tour.terms, was) {
+    day = tour.today(old tx.now)
     succeeds
-      == (promises.may_have(tour.terms, was, hall, wanted, tour.today(old tx.now))
+      == (promises.may_have(
+        tour.terms,
+        was,
+        hall,
+        wanted,
+        day,
+        whereabouts.places(old db, tour_id, tour, day),
+      )
         and (old db).history.count_by(it => it.performer, tour.performer_id) < 10_000
         and (user.id == tour.performer_id
           or (old db).history.count_by(it => it.hall, (tour_id, hall)) < 50))
@@ -44,8 +53,9 @@ export mutation reserve(
   var shows = db.shows_of(tour_id)
   check_holds(shows, hall, held?.day_number())
   history.check_has_room(db, user, tour_id, tour, hall)
-  night = date.day_number()
-  booking.reserve(tour.terms, edit shows, hall, night, tour.today(tx.now)) catch obstacle {
+  (night, today) = (date.day_number(), tour.today(tx.now))
+  maybe_at = whereabouts.places(db, tour_id, tour, today)
+  booking.reserve(tour.terms, edit shows, hall, night, today, maybe_at) catch obstacle {
     fail calls.invalid(reasons.explain(tour, obstacle))
   }
 

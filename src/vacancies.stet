@@ -10,6 +10,7 @@ import ./promises
 import ./route { Changes, Shows, Stop }
 import ./state { State, Tour }
 import ./terms { Night, Place, date_of }
+import ./whereabouts
 
 pub data Vacancy {
   key date: Date,
@@ -26,11 +27,12 @@ export query list(user: User, db: State, now: Now, tour_id: Text) -> List<Vacanc
   (shows, today) = (db.shows_of(tour_id), tour.today(now))
   cancelled = unfilled_cancellations(db, user, tour_id)
   changes = history.changes(db, user, tour_id, tour)
+  maybe_at = whereabouts.places(db, tour_id, tour, today)
   tour.terms.nights().filter_map(night => {
     cancellation = try cancelled.get(night)
     if night < today or tour.terms.nights_off.has(night) { return none }
 
-    some(vacancy(tour, shows, changes, cancellation, night, today))
+    some(vacancy(tour, shows, changes, cancellation, night, today, maybe_at))
   })
 }
 
@@ -41,6 +43,7 @@ fn vacancy(
   cancellation: Cancellation,
   night: Night,
   today: Night,
+  maybe_at: [Place],
 ) -> Vacancy {
   // The journey that's rechecked is the one across the night, and it's said to fit just when it
   // does.
@@ -66,12 +69,12 @@ fn vacancy(
   claim if promises.are_within_dates(tour.terms, shows) {
     every other in result.others {
       (other.availability is :open(_))
-        == promises.may_have(tour.terms, shows, other.hall, night, today)
+        == promises.may_have(tour.terms, shows, other.hall, night, today, maybe_at)
     }
   }
 
   journey = route.journey_across(tour.terms, shows, night).as_learned(changes)
-  candidates = date_book.candidates_for(tour, shows, night, today)
+  candidates = date_book.candidates_for(tour, shows, night, today, maybe_at)
   Vacancy {
     date: date_of(night),
     hall_name: cancellation.hall_name,
