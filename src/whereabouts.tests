@@ -84,7 +84,8 @@ test "after her last show, she may have driven home" {
   })
 }
 
-test "a cancelled night is only offered to halls near both places, until she has played again" {
+test "a cancelled night is only offered to halls near both places, until she has played again"
+    with test_tabs {
   play(() => {
     tour = plan_whole_valley()
     tour.book([(ash, 8), (cove, 12)])
@@ -97,7 +98,10 @@ test "a cancelled night is only offered to halls near both places, until she has
         .filter(it => it.hall != cove)
       == others
 
-    tour.mara.send(tour.reserve(birch, 12))
+    tab = tour.mara.open_tab("/tours/{tour.id}/dates")
+    expect tab.texts(css(".candidates b")) == ["Birch"] and tab.is_visible("Couldn't fill it: Dale")
+    tab.click("Book Birch for Fri 12 Mar")
+    tab.close()
     wait(24h * 2)
     tour.mara.send(tour.reserve(dale, 14))
   })

@@ -6,6 +6,7 @@ import ./night_dialog { Candidates }
 
 pub view VacancyCard(tour_id: Text, vacancy: Vacancy) {
   live fillers = vacancy.others.filter(other => other.availability is :open(_))
+  live the_rest = vacancy.others.filter(other => other.availability is not :open(_))
 
   <div class="card stack vacancy">
     <hgroup>
@@ -28,6 +29,9 @@ pub view VacancyCard(tour_id: Text, vacancy: Vacancy) {
     } else {
       <h3>"Could fill the night"</h3>
       <Candidates tour_id={tour_id} date={vacancy.date} candidates={@fillers}/>
+      if not @the_rest.is_empty() {
+        <p class="muted">"Couldn't fill it: {@the_rest.map(other => other.name).join(", ")}"</p>
+      }
     }
   </div>
 }
