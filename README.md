@@ -37,11 +37,12 @@ Of every mutation, in src/state.stet. The store also checks these on every save,
 Of saving new dates or limits, in src/tours.stet:
 - They never spoil a journey that fits by the days after she learned of it.
 
-Of the functions that work out what people are shown, in src/choices.stet, src/vacancies.stet and src/itinerary.stet:
+Of the functions that work out what people are shown, in src/choices.stet, src/vacancies.stet, src/itinerary.stet and src/legs.stet:
 - A night is open to a hall just when it fits.
 - After a cancellation, the journey that's rechecked is the one across that night. It's said to fit just when she can drive it on the days after she learned of it.
 - The halls that could fill the night are just the others that have no night, and that it fits.
 - The route has every journey, and each of those is flagged just when it's still to come and she hasn't time for it.
+- A booked journey has a note that it changed late just when it has fewer days than lie between its stops. The note's place and day are only tested.
 
 Of who sees what, mostly in src/privacy.stet. It lists the queries and mutations by hand, and test/privacy_list.py fails if one with a `tour_id` is missing:
 - The performer's calls refuse everyone else, the site's staff included. A hall's calls refuse all but her and its volunteers, and a wrong link neither shows a tour nor joins a hall. No such refusal says whether the tour exists.

@@ -3,7 +3,7 @@ import calls
 import time { Date }
 import server/backend { Now, User }
 import ./access
-import ./booking { Visit }
+import ./booking
 import ./choices { Availability }
 import ./history
 import ./legs { Legs }
@@ -51,17 +51,15 @@ fn use_of(
   if shows.get(night) is some(hall) {
     // A booked show's journeys don't lose days as time passes.
     whole = booking.visit(tour.terms, shows, hall, night, today: tour.terms.leaves - 1)
-    visit = Visit {
-      arrival: whole.arrival.as_learned(changes),
-      onward: whole.onward.as_learned(changes),
-    }
-
     return :show(Show {
       hall,
       name: tour.name_of(hall),
-      legs: Legs(tour, visit),
+      legs: Legs {
+        arrival: legs.booked(tour, whole.arrival, changes),
+        onward: legs.booked(tour, whole.onward, changes),
+      },
       may_cancel: night >= today,
-      is_flagged: visit.arrival.is_problem(tour.terms, today),
+      is_flagged: whole.arrival.as_learned(changes).is_problem(tour.terms, today),
     })
   }
 

@@ -51,7 +51,7 @@ fn stage(tour: Tour, whole: Journey, changes: Changes, today: Night) -> Stage {
   Stage {
     arrives: date_of(journey.to.night),
     from: journey.from.place,
-    leg: Leg(tour, journey),
+    leg: legs.booked(tour, whole, changes),
     is_homeward: journey.to.place == home,
     problem: if is_problem { reasons.shortfall(tour, journey) } else { none },
   }

@@ -1,9 +1,18 @@
 // A journey, as the page shows it.
 import ./booking { Visit }
-import ./route { Journey }
+import ./reasons
+import ./route { Changes, Journey }
 import ./state { Tour }
 
-pub data Leg { from: Text, to: Text, minutes: Int?, days: Int, allowance: Int, fits: Bool }
+pub data Leg {
+  from: Text,
+  to: Text,
+  minutes: Int?,
+  days: Int,
+  allowance: Int,
+  fits: Bool,
+  late_change: Text? = none,  // why it has fewer days than lie between its stops
+}
 
 // The legs to a show and on from it.
 pub data Legs { arrival: Leg, onward: Leg }
@@ -16,6 +25,17 @@ pub fn Leg.new(tour: Tour, journey: Journey) -> Leg {
     days: journey.days(),
     allowance: journey.allowance(tour.terms),
     fits: journey.fits(tour.terms),
+  }
+}
+
+// A journey that's in the book, by the days after she learned of it.
+pub fn booked(tour: Tour, whole: Journey, changes: Changes) -> Leg {
+  claim (result.late_change is some(_)) == (result.days < whole.to.night - whole.from.night)
+
+  journey = whole.as_learned(changes)
+  Leg {
+    ..Leg(tour, journey),
+    late_change: if journey == whole { none } else { reasons.late_change(tour, journey) },
   }
 }
 

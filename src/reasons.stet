@@ -3,7 +3,7 @@ import ../share/wording
 import ./booking { Obstacle }
 import ./route { Journey }
 import ./state { Tour }
-import ./terms { Place, home }
+import ./terms { Place, date_of, home }
 
 // A word or two, for a square on the calendar.
 pub fn label(tour: Tour, obstacle: Obstacle) -> Text {
@@ -46,6 +46,13 @@ pub fn shortfall(tour: Tour, journey: Journey) -> Text {
   allowed = wording.duration(journey.allowance(tour.terms))
   days = journey.days().with_noun("day", "days")
   "{way} takes {wording.duration(minutes)}, and the limit for {days} is {allowed}."
+}
+
+// Tells the performer why a journey that she learned of late has so few days.
+pub fn late_change(tour: Tour, journey: Journey) -> Text {
+  place = in_a_sentence(tour, journey.from.place)
+  day = wording.full_day(date_of(journey.from.night + 1))
+  "This journey changed late, so you're taken to set off from {place} on {day}."
 }
 
 fn in_a_sentence(tour: Tour, place: Place) -> Text {

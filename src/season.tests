@@ -5,6 +5,7 @@ import calls { Edit }
 import random { Rng }
 import server/backend { Tx, User }
 import server/saved_state
+import ../share/wording
 import ./booking { can_be_driven, modelled_booking, walked_journeys }
 import ./choices
 import ./date_book
@@ -249,9 +250,17 @@ fn name_of(place: Place) -> Text {
   if place == home { "Home" } else { "Hall {place}" }
 }
 
+fn Trip.late_change(self) -> Text? {
+  if @days() == @to.night - @from.night { return none }
+  place = if @from.place == home { "home" } else { name_of(@from.place) }
+  day = wording.full_day(date_of(@to.night - @days() + 1))
+  "This journey changed late, so you're taken to set off from {place} on {day}."
+}
+
 fn Model.is_shown_as(self, trip: Trip, leg: legs.Leg) -> Bool {
-  (leg.from, leg.to, leg.days, leg.fits)
-    == (name_of(trip.from.place), name_of(trip.to.place), trip.days(), trip.fits(@terms))
+  leg.late_change == trip.late_change()
+    and (leg.from, leg.to, leg.days, leg.fits)
+      == (name_of(trip.from.place), name_of(trip.to.place), trip.days(), trip.fits(@terms))
 }
 
 fn Season.check_route(self) {

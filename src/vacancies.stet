@@ -73,13 +73,13 @@ fn vacancy(
     }
   }
 
-  journey = route.journey_across(tour.terms, shows, night).as_learned(changes)
+  journey = route.journey_across(tour.terms, shows, night)
   candidates = date_book.candidates_for(tour, shows, night, today, maybe_at)
   Vacancy {
     date: date_of(night),
     hall_name: cancellation.hall_name,
     reason: cancellation.reason,
-    new_journey: if shows.is_empty() { none } else { Leg(tour, journey) },
+    new_journey: if shows.is_empty() { none } else { legs.booked(tour, journey, changes) },
     others: candidates.filter(candidate => candidate.hall != cancellation.hall),
   }
 }

@@ -2,7 +2,7 @@ import test_tabs { css }
 import server/scenarios { becomes_true, wait }
 import ./main { play }
 import ./route { ash, birch, cove, dale }
-import ./scenery { plan_valley }
+import ./scenery { plan_valley, plan_whole_valley }
 import ./tours { march }
 
 with scenarios
@@ -104,5 +104,29 @@ test "a show that's cancelled on its day leaves a notice, and its journey is fla
     // The days that she can't drive on are still nights with no show.
     tab.click("Route")
     expect tab.texts(css(".stats dd"))[2] == "8"
+  })
+}
+
+test "the flag, the notice, the show and the route say why a journey has lost days" with test_tabs {
+  play(() => {
+    tour = plan_whole_valley()
+    bo = tour.volunteer("bo", birch)
+    tour.book([(ash, 8), (birch, 13), (cove, 14)])
+    wait(24h * 12)
+    bo.send(tour.cancel(birch, 13, reason: "Flooded"))
+
+    why = "This journey changed late, so you're taken to set off from Ash on Sunday 14 March 2027."
+    (days, tab) = ("1 day to drive it, so up to 2h", tour.mara.open_tab("/tours/{tour.id}/dates"))
+    expect tab.has_text(css(".problem"), "and the limit for 1 day is 2h. {why}")
+    expect tab.texts(css(".vacancy .leg small")) == [days, why]
+
+    tab.click("Sun 14 Mar: Cove (check the drive)")
+    homeward = "4 days to drive it, so up to 8h"
+    expect tab.texts(css("dialog .leg small")) == [days, why, homeward]
+    tab.click("Close")
+
+    tab.click("Route")
+    expect tab.has_text(css(".problem"), why)
+    expect tab.texts(css(".leg small")) == [days, days, why, homeward]
   })
 }

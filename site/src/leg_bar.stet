@@ -11,6 +11,7 @@ pub view LegBar(leg: Leg) {
     <b>{driving_time(leg)}</b>
     <div class="track"><div class="used" style.width="{@used}%"></div></div>
     <small class="muted">"{@days} to drive it, so up to {wording.duration(leg.allowance)}"</small>
+    if leg.late_change is some(why) { <small class="muted">{why}</small> }
   </div>
 }
 

@@ -57,6 +57,7 @@ pub view Problems(tour_id: Str, stages: [Stage]) {
       <p>
         <b>"Check the drive for {wording.day(stage.arrives)}."</b>
         " {problem} "
+        if stage.leg.late_change is some(why) { "{why} " }
         <a href="/tours/{tour_id}/drives?place={stage.from}">"See the driving times"</a>
       </p>
     </div>
