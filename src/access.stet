@@ -76,3 +76,7 @@ pub fn shift_in(stored: Private<Event>) -> Shift {
     :cancelled(night, _) => Shift { at: event.at, hall: event.hall, from: night, to: none }
   }
 }
+
+pub fn is_by_performer(stored: Private<Event>) -> Bool {
+  stored.read(private_rows.read_as(stored.owner))?.user_id == stored.owner
+}

@@ -30,7 +30,7 @@ pub fn Leg.new(tour: Tour, journey: Journey) -> Leg {
 
 // A journey that's in the book, by the days after she learned of it.
 pub fn booked(tour: Tour, whole: Journey, changes: Changes) -> Leg {
-  claim (result.late_change is some(_)) == (result.days < whole.to.night - whole.from.night)
+  claim (result.late_change is not none) == (result.days < whole.to.night - whole.from.night)
 
   journey = whole.as_learned(changes)
   Leg {

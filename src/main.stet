@@ -13,14 +13,22 @@ import server/http
 import server/private_rows
 import server/saved_state
 import ./access
+import ./letters
+import ./outbox
 import ./people
 import ./privacy
 import ./routes
 import ./state { database }
 
-// A private row is only opened for its performer, to say whether a link's code is right, or to say
-// when a hall's night changed.
-claim never uses private_rows.read_as except [access.own, access.opens_link, access.shift_in]
+// A private row is only opened for its performer or her mail, to say whether a link's code is
+// right, or to say when a hall's night changed and whether she changed it.
+claim never uses private_rows.read_as except [
+  access.own,
+  access.opens_link,
+  access.shift_in,
+  access.is_by_performer,
+  letters.write,
+]
 
 fn main() {
   system.private_file_modes()  // so that this machine's other users can't read what it saves
@@ -32,6 +40,7 @@ fn main() {
     // After a deploy, a returning visitor then downloads only what has changed in the scripts.
     earlier_pages.remember(edit page, database.upload_folder().path)
     people.add_first_admin()
+    outbox.open()
 
     // Up to four cores serve requests. They share what's provided above, and each has its own
     // copy of anything that's created inside this call (stet doc SERVICE.cores).

@@ -9,6 +9,8 @@ import ./drives
 import ./halls
 import ./history
 import ./itinerary
+import ./letters
+import ./outbox
 import ./people
 import ./reset
 import ./sample
@@ -44,6 +46,8 @@ pub fn add(edit router: backend.Router) {
   backend.add_sign_out(edit router, database)
   router.background(() => account_mail.send_codes(database))
   router.background(() => account_mail.send_links(database))
+  router.background(() => outbox.follow_history())
+  router.background(() => letters.send_all())
 }
 
 // Says who sent each request.

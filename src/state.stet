@@ -120,6 +120,9 @@ pub type State {
   pub link_codes: store.Table<(Text, Place), Private<Text>> = store.Table(),
   pub volunteers: store.Table<VolunteerKey, Private<Volunteer>, store.InMemory, VolunteerIndexes> =
     store.Table(),
+
+  // No line of the history with this id or an earlier one still needs its letter queued.
+  pub queued_through: Text = "",
 }
 
 pub State is store.Tables
@@ -163,7 +166,7 @@ pub State is saved_state.Stored {
   // nothing is saved. To add a rule, copy one of these, and test it in state.tests.
   fn rules(before: State, after: State, edit tx: saved_state.Tx) {
     // A new table won't compile until it's listed here. Give it a rule, or write `name: _`.
-    State { names, tours, shows, history, link_codes, volunteers } = after
+    State { names, tours, shows, history, link_codes, volunteers, queued_through: _ } = after
 
     only_own_name = names.all_changes(before.names, (member_id, _, _) => member_id == tx.user_id)
     tx.guard_rule(

@@ -1,0 +1,68 @@
+// The email that tells the performer of someone else's booking, move or cancellation.
+import error
+import smtp
+import server/jobs { Job, Queue }
+import server/mail
+import server/members { Members }
+import server/private_rows
+import ./account
+import ./history
+import ./mail_settings { Mailer }
+import ./outbox { Letter, Letters }
+import ./state { database, Event, State, Tour }
+
+// Runs until the server stops. `account_mail.send_links` logs what's wrong with the settings.
+pub fn send_all() {
+  (mailer, site_url) = (mail_settings.mailer(), mail_settings.site_url()) catch _ { return }
+  options = jobs.Options { give_up: :not_ever, max_concurrent_per_owner: 1 }
+  Letters {}.run_calls(database, :one_peer, job => send(mailer, site_url, job), options: options)
+}
+
+// If this fails, it's called again later.
+fn send(mailer: Mailer, site_url: Href, job: Job<Letter>) {
+  message = write(database.state(), database.members(), mailer.sender, site_url, job.value)
+  with mail.Transport = mailer.relay {
+    jobs.require_sent(mail.try_send(job.idempotency_key, message))
+  }
+}
+
+// A line break in the subject is sent as a space.
+fn write(
+  db: State,
+  accounts: Members,
+  sender: smtp.Address,
+  site_url: Href,
+  letter: Letter,
+) -> smtp.Mail {
+  // It goes to the account that owns the line of history, and to nobody else.
+  claim if succeeds {
+    db.history.row((letter.tour_id, letter.line_id)) is some(line)
+      and accounts.get(line.owner) is some(owner)
+      and result.to is [only]
+      and smtp.Address.parse_international(owner.name) == only.address
+      and result.cc.is_empty()
+      and result.bcc.is_empty()
+      and result.headers.is_empty()
+  }
+
+  tour = db.tours.get(letter.tour_id) else panic("a tour is never deleted")
+  stored = db.history.get((letter.tour_id, letter.line_id)) else panic("nor is its history")
+  event = stored.read(private_rows.read_as(stored.owner)) else panic("its owner can read it")
+  performer = accounts.get(stored.owner) else panic("only an invitation can be withdrawn")
+  address = smtp.Address.parse_international(performer.name)
+    else fail jobs.give_up(error.other("the performer's address can't be mailed"))
+
+  date_book: Href = "{site_url}/tours/{letter.tour_id}/dates"
+  smtp.Mail {
+    sender: smtp.Mailbox { name: "", address: sender },
+    to: [smtp.Mailbox { name: "", address }],
+    subject: "{tour.title}: {history.summary(event)}",
+    text: "{news(db, tour, event)}\n\nYour date book: {date_book}\n",
+  }
+}
+
+// This has the time, since letters that have waited can arrive in any order.
+fn news(db: State, tour: Tour, event: Event) -> Text {
+  when = tour.zone().format("%H:%M on %a %-d %b", event.at)
+  "{history.summary(event)}.\n{account.name_of(db, event.user_id)} made this change at {when}."
+}

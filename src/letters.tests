@@ -1,0 +1,122 @@
+import tasks
+import test_tabs
+import server/scenarios {
+  Checkpoint, OutgoingCall, becomes_true, checkpoint, kill, set_peer, start, wait,
+}
+import ./main { play }
+import ./route { ash, birch, cove, dale }
+import ./scenery { plan_valley, plan_whole_valley }
+
+with scenarios
+
+// All that has been mailed since then, once there has been time for any retry. It all has to be to
+// the performer.
+fn delivered(since: Checkpoint) -> List<OutgoingCall> {
+  wait(15m)
+  sent = since.outgoing_calls("MAIL mara@example.com")
+  expect since.outgoing_calls("MAIL") == sent
+  sent
+}
+
+fn subjects(sent: [OutgoingCall]) -> List<Text> { sent.map(it => it.header("subject")) }
+
+test "she's told once of each change that someone else makes, and of no other" with test_tabs {
+  play(() => {
+    tour = plan_whole_valley()
+    ann = tour.volunteer("ann", ash)
+    (since, tab) = (checkpoint(), ann.open_tab("/book/{tour.id}/{ash}"))
+    tab.click("Tue 9 Mar: Open")
+    tab.set_network(:lost_reply(1))
+    tab.click("Reserve this night")
+    expect becomes_true(45s, () => tab.is_visible("Tue 9 Mar is booked."))
+    tab.close()
+    expect ann.send(tour.reserve(ash, 18, held: 9)) fails _
+    ann.send(tour.reserve(ash, 10, held: 9))
+    tour.book([(dale, 12)])
+    tour.mara.send(tour.reserve(dale, 13, held: 12))
+    tour.mara.send(tour.cancel(ash, 10))
+
+    sent = delivered(since)
+    expect subjects(sent) == [
+      "Spring: Ash is booked for Tue 9 Mar",
+      "Spring: Ash has moved from Tue 9 Mar to Wed 10 Mar",
+    ]
+    expect sent[0].body.lines() == [
+      "Ash is booked for Tue 9 Mar.",
+      "ann made this change at 09:00 on Mon 1 Mar.",
+      "",
+      "Your date book: https://app.example/tours/{tour.id}/dates",
+    ]
+
+    restarted = checkpoint()
+    kill()
+    start([])
+    expect delivered(restarted).is_empty()
+  })
+}
+
+test "a letter waits for as long as the relay is down" {
+  play(() => {
+    tour = plan_valley()
+    (ann, since) = (tour.volunteer("ann", ash), checkpoint())
+    set_peer("smtp", :down)
+    ann.send(tour.reserve(ash, 9))
+    ann.send(tour.cancel(ash, 9))
+    wait(24h * 5, jumps: 200)
+    set_peer("smtp", :ok)
+    expect subjects(delivered(since)).sorted()
+      == ["Spring: Ash is booked for Tue 9 Mar", "Spring: Ash on Tue 9 Mar is cancelled"]
+  })
+}
+
+// Nothing can tell whether such a relay has passed the mail on, so it has to be sent again.
+test "a relay that never confirms holds nothing up, and its copies can be told from new mail" {
+  play(() => {
+    tour = plan_valley()
+    (ann, since) = (tour.volunteer("ann", ash), checkpoint())
+    set_peer("smtp", :stall)
+    ann.send(tour.reserve(ash, 9))
+    wait(2s)
+    began = scenarios.now()
+    ann.send(tour.cancel(ash, 9))
+    expect scenarios.now() - began < 1_000
+
+    wait(1h)
+    set_peer("smtp", :ok)
+    sent = delivered(since)
+    expect Set.of(subjects(sent)).size == 2
+    expect Set.of(sent.map(it => it.header("message-id"))).size == 2
+  })
+}
+
+test "changes that are made at once, on two tours, each reach their own performer" {
+  play(() => {
+    (tour, other) = (plan_valley(), plan_valley("nia"))
+    people = [tour.volunteer("ann", ash), other.volunteer("bo", birch), tour.volunteer("di", dale)]
+    requests = [tour.reserve(ash, 9), other.reserve(birch, 10), tour.reserve(dale, 12)]
+    since = checkpoint()
+    simulate(only: [], () => {
+      expect tasks.map_index(3, i => people[i].post_call(requests[i]).status()) == [200, 200, 200]
+      wait(5s)
+    })
+
+    expect subjects(since.outgoing_calls("MAIL mara@example.com")).sorted()
+      == ["Spring: Ash is booked for Tue 9 Mar", "Spring: Dale is booked for Fri 12 Mar"]
+    expect subjects(since.outgoing_calls("MAIL nia@example.com"))
+      == ["Spring: Birch is booked for Wed 10 Mar"]
+    expect since.outgoing_calls("MAIL").size == 3
+  })
+}
+
+test "a change that was saved just before a crash is still mailed" {
+  play(() => {
+    tour = plan_valley()
+    (ann, since) = (tour.volunteer("ann", ash), checkpoint())
+    tour.book([(birch, 12)])
+    ann.send(tour.reserve(ash, 9))
+    scenarios.power_loss()
+    expect since.outgoing_calls("MAIL").is_empty()
+    start([])
+    expect subjects(delivered(since)) == ["Spring: Ash is booked for Tue 9 Mar"]
+  })
+}

@@ -1,0 +1,77 @@
+// Finds the changes that the performer has to be told of, and queues a letter for each.
+//
+// A booking or a cancellation saves nothing for its letter. A full server only takes very small
+// changes, and with a job beside it, a cancellation with a reason of 300 bytes was refused. So the
+// history is the outbox, and this follows it.
+import json { Json }
+import tasks
+import server/jobs { Queue }
+import server/rules
+import ./access
+import ./state { database, State }
+
+// It only names its line of the history, so a reason is never copied out of its private row.
+pub data Letter { tour_id: Text, line_id: Text }
+
+pub Letter is Json { is_saved = true }
+
+pub data Letters {}
+
+pub Letters is Queue {
+  name = "letters"
+  Value = Letter
+}
+
+// On a full server, letters stop using the store's reserve once this many are waiting, which leaves
+// it for cancellations. The rest wait in the history.
+const max_in_reserve = 100
+
+// Call this before serving. What happened before the first release that sent letters isn't news.
+pub fn open() {
+  if not database.state().queued_through.is_empty() { return }
+  database.change(rules.no_caller(), (db, tx) => {
+    tx.allow_when_full()
+    db.queued_through = tx.new_id()
+  })
+}
+
+// Runs until the server stops.
+pub fn follow_history() {
+  var seen = copy database.state().queued_through
+  loop {
+    (count, lines) = lines_after(database.state(), seen)
+    for (tour_id, line_id, is_news) in lines {
+      if is_news { queue(tour_id, line_id) }
+      seen = line_id
+    }
+
+    // Each look goes through every tour, so a busy server's changes are taken a second at a time.
+    if tasks.sleep(1s) is not :woke { return }
+    more = database.watch(db => db.history.size() != count)
+    if not more.key.wait_until(() => more.is_due()) { return }
+  }
+}
+
+// Returns the size of the history, and its later lines, oldest first.
+fn lines_after(db: State, seen: Text) -> (Int, List<(Text, Text, Bool)>) {
+  var found = List<(Text, Text, Bool)>()
+  for booked in db.shows.all() {
+    tour_id = booked.key()
+    for row in db.history.all().under(tour_id).after((tour_id, seen)) {
+      found.push((tour_id, row.key().1, not access.is_by_performer(row.value())))
+    }
+  }
+
+  (db.history.size(), found.sorted_by(line => line.1[..]))
+}
+
+fn queue(tour_id: Text, line_id: Text) {
+  may_use_reserve = database.jobs().count(Letters {}) < max_in_reserve
+  database.change(rules.no_caller(), (db, tx) => {
+    if line_id <= db.queued_through { return }
+    if may_use_reserve { tx.allow_when_full() }
+    line = db.history.get((tour_id, line_id)) else panic("the history is never rewritten")
+    Letters {}.add(edit tx, line.owner, Letter { tour_id, line_id })
+    db.queued_through = line_id
+  })
+}
