@@ -4,8 +4,9 @@ import calls
 import sha256
 import server/backend { User }
 import server/private_rows { Private }
+import ./route { Shift }
 import ./state { Event, State, Tour }
-import ./terms { Night, Place }
+import ./terms { Place }
 
 // The tours that the user performs, by id.
 pub fn own_tours(db: State, user: User) -> Map<Text, Tour> {
@@ -62,9 +63,6 @@ pub fn own<T>(user: User, stored: Private<T>) -> read T? {
 
   stored.read(private_rows.read_as(user.id))
 }
-
-// When a hall gave up one night, took another, or both.
-pub data Shift { at: Moment, hall: Place, from: Night?, to: Night? }
 
 // The part of a line of the history that volunteers could have watched on their calendars. It
 // leaves out who made the change, and why.

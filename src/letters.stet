@@ -5,11 +5,16 @@ import server/jobs { Job, Queue }
 import server/mail
 import server/members { Members }
 import server/private_rows
+import ../share/wording
 import ./account
 import ./history
+import ./legs
 import ./mail_settings { Mailer }
 import ./outbox { Letter, Letters }
+import ./reasons
+import ./route { Journey }
 import ./state { database, Event, State, Tour }
+import ./terms { Night, date_of }
 
 // Runs until the server stops. `account_mail.send_links` logs what's wrong with the settings.
 pub fn send_all() {
@@ -57,12 +62,38 @@ fn write(
     sender: smtp.Mailbox { name: "", address: sender },
     to: [smtp.Mailbox { name: "", address }],
     subject: "{tour.title}: {history.summary(event)}",
-    text: "{news(db, tour, event)}\n\nYour date book: {date_book}\n",
+    text: "{news(db, tour, event, letter.left)}\n\nYour date book: {date_book}\n{reason(event)}",
   }
 }
 
 // This has the time, since letters that have waited can arrive in any order.
-fn news(db: State, tour: Tour, event: Event) -> Text {
-  when = tour.zone().format("%H:%M on %a %-d %b", event.at)
-  "{history.summary(event)}.\n{account.name_of(db, event.user_id)} made this change at {when}."
+fn news(db: State, tour: Tour, event: Event, left: Journey?) -> Text {
+  (person, when) =
+    (account.name_of(db, event.user_id), tour.zone().format("%H:%M on %a %-d %b", event.at))
+  headline = "{history.summary(event)}.\n{person} made this change at {when}."
+  journey = left else return headline
+  "{headline}\n\n{recheck(tour, journey, tour.today(event.at))}"
+}
+
+// What the date book's notice says of a journey that she learned of on `day`.
+fn recheck(tour: Tour, journey: Journey, day: Night) -> Text {
+  leg = legs.booked(tour, journey, Map.of([journey.to.night], night => (night, day)))
+  verdict = if leg.fits { "fits" } else { "doesn't fit" }
+  arrives = wording.day(date_of(journey.to.night))
+  var text = "That leaves {leg.from} to {leg.to}, arriving on {arrives}, which {verdict}."
+  if not leg.fits {
+    text.add("\n{reasons.shortfall(tour, journey.learned_on(day))}")
+  }
+
+  if leg.late_change is some(why) { text.add("\n{why}") }
+  text
+}
+
+// This goes last, so that nothing in it can pass for the app's own words.
+fn reason(event: Event) -> Text {
+  if event.what is :cancelled(_, given) and not given.is_blank() {
+    "\nThe reason that they gave:\n{given}\n"
+  } else {
+    ""
+  }
 }

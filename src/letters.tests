@@ -55,6 +55,80 @@ test "she's told once of each change that someone else makes, and of no other" w
   })
 }
 
+test "a cancellation's letter has who, why and the journey that's left, and is hers alone" {
+  play(() => {
+    tour = plan_whole_valley()
+    (bo, _) = (tour.volunteer("bo", birch), tour.volunteer("cy", cove))
+    tour.book([(ash, 8), (birch, 13), (cove, 14)])
+    wait(24h * 12)
+    since = checkpoint()
+    bo.send(tour.cancel(birch, 13, reason: "Flooded"))
+
+    sent = delivered(since)
+    expect subjects(sent) == ["Spring: Birch on Sat 13 Mar is cancelled"]
+    expect sent[0].body.lines() == [
+      "Birch on Sat 13 Mar is cancelled.",
+      "bo made this change at 09:00 on Sat 13 Mar.",
+      "",
+      "That leaves Ash to Cove, arriving on Sun 14 Mar, which doesn't fit.",
+      "Ash to Cove takes 4h 1m, and the limit for 1 day is 2h.",
+      "This journey changed late, so you're taken to set off from Ash on Sunday 14 March 2027.",
+      "",
+      "Your date book: https://app.example/tours/{tour.id}/dates",
+      "",
+      "The reason that they gave:",
+      "Flooded",
+    ]
+    expect since.places_reached("Flooded") == [:mail("mara@example.com")]
+  })
+}
+
+test "the journey is the one that the cancellation left, whatever has happened since" {
+  play(() => {
+    tour = plan_whole_valley(time_zone: "Asia/Kathmandu")
+    (bo, since) = (tour.volunteer("bo", birch), checkpoint())
+    set_peer("smtp", :down)
+    tour.book([(ash, 8), (birch, 13), (cove, 14)])
+    bo.send(tour.cancel(birch, 13))
+    tour.book([(dale, 10)])
+    tour.mara.send(tour.reserve(ash, 9, held: 8))
+    tour.mara.send(tour.cancel(cove, 14))
+    wait(24h * 12)
+    set_peer("smtp", :ok)
+    expect delivered(since).map(it => it.body.lines()) == [
+      [
+        "Birch on Sat 13 Mar is cancelled.",
+        "bo made this change at 14:45 on Mon 1 Mar.",
+        "",
+        "That leaves Ash to Cove, arriving on Sun 14 Mar, which fits.",
+        "",
+        "Your date book: https://app.example/tours/{tour.id}/dates",
+      ],
+    ]
+  })
+}
+
+test "a letter outlasts a restart, and its reason can't add a recipient" {
+  play(() => {
+    tour = plan_whole_valley()
+    (ann, since) = (tour.volunteer("ann", ash), checkpoint())
+    tour.book([(ash, 9)])
+    set_peer("smtp", :down)
+    ann.send(tour.cancel(ash, 9, reason: "No heating.\nBcc: other@example.com"))
+    expect tour.listed(ash).night is none
+    wait(1m)
+    kill()
+    start([])
+    set_peer("smtp", :ok)
+
+    sent = delivered(since)
+    expect sent.size == 1
+      and since.places_reached("other@example.com") == [:mail("mara@example.com")]
+    expect sent[0].body.ends_with("\nNo heating.\nBcc: other@example.com\n")
+    expect not sent[0].body.contains("That leaves")
+  })
+}
+
 test "a letter waits for as long as the relay is down" {
   play(() => {
     tour = plan_valley()

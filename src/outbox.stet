@@ -8,10 +8,12 @@ import tasks
 import server/jobs { Queue }
 import server/rules
 import ./access
+import ./route { Journey, Shift }
 import ./state { database, State }
 
-// It only names its line of the history, so a reason is never copied out of its private row.
-pub data Letter { tour_id: Text, line_id: Text }
+// It only names its line of the history, so a reason is never copied out of its private row. `left`
+// is the journey that a cancellation left, unless that was the last show.
+pub data Letter { tour_id: Text, line_id: Text, left: Journey? }
 
 pub Letter is Json { is_saved = true }
 
@@ -71,7 +73,20 @@ fn queue(tour_id: Text, line_id: Text) {
     if line_id <= db.queued_through { return }
     if may_use_reserve { tx.allow_when_full() }
     line = db.history.get((tour_id, line_id)) else panic("the history is never rewritten")
-    Letters {}.add(edit tx, line.owner, Letter { tour_id, line_id })
+    left = journey_left(db, tour_id, line_id, access.shift_in(line))
+    Letters {}.add(edit tx, line.owner, Letter { tour_id, line_id, left })
     db.queued_through = line_id
   })
+}
+
+// The book may have changed again by now, so this undoes the later lines.
+fn journey_left(db: State, tour_id: Text, line_id: Text, shift: Shift) -> Journey? {
+  (some(night), none) = (shift.from, shift.to) else return none
+  var shows = db.shows_of(tour_id)
+  for row in db.history.all().under(tour_id).after((tour_id, line_id)).reversed() {
+    access.shift_in(row.value()).undo(edit shows)
+  }
+
+  tour = db.tours.get(tour_id) else panic("a tour is never deleted")
+  if shows.is_empty() { none } else { route.journey_across(tour.terms, shows, night) }
 }

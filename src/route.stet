@@ -1,4 +1,5 @@
 // The performer's way from home, through her shows, and home again.
+import json { Json }
 import ./promises
 import ./terms { Night, Place, Terms, home }
 
@@ -8,11 +9,22 @@ pub type Shows = Map<Night, Place>
 // The day on which each night was last booked or given up.
 pub type Changes = Map<Night, Night>
 
+// When a hall gave up one night, took another, or both.
+pub data Shift { at: Moment, hall: Place, from: Night?, to: Night? }
+
+pub fn Shift.undo(self, edit shows: Shows) {
+  if @to is some(night) { _ = shows.swap_remove(night) }
+  if @from is some(night) { shows[night] = @hall }
+}
+
 // Where she is on a night. Home is her stop on the night before she leaves, and on the night that
 // she's back.
 pub data Stop { night: Night, place: Place }
 
 pub data Journey { from: Stop, to: Stop }
+
+pub Stop is Json { is_saved = true }
+pub Journey is Json { is_saved = true }
 
 pub fn stop_before(tour: Terms, shows: Shows, night: Night) -> Stop {
   claim if tour.leaves <= night <= tour.returns {

@@ -16,8 +16,7 @@ pub fn places(db: State, tour_id: Str, tour: Tour, today: Night) -> List<Place> 
   for row in db.history.all().under(tour_id).reversed() {
     shift = access.shift_in(row.value())
     if zone.to_local(shift.at).date.day_number() <= last { break }
-    if shift.to is some(night) { _ = shows.swap_remove(night) }
-    if shift.from is some(night) { shows[night] = shift.hall }
+    shift.undo(edit shows)
     next = place_after(shows, last)
     if not found.has(next) { found.push(next) }
   }
