@@ -58,11 +58,12 @@ fn write(
     else fail jobs.give_up(error.other("the performer's address can't be mailed"))
 
   date_book: Href = "{site_url}/tours/{letter.tour_id}/dates"
+  (above, below) = (without_codes(news(db, tour, event, letter.left)), without_codes(reason(event)))
   smtp.Mail {
     sender: smtp.Mailbox { name: "", address: sender },
     to: [smtp.Mailbox { name: "", address }],
-    subject: "{tour.title}: {history.summary(event)}",
-    text: "{news(db, tour, event, letter.left)}\n\nYour date book: {date_book}\n{reason(event)}",
+    subject: without_codes("{tour.title}: {history.summary(event)}"),
+    text: "{above}\n\nYour date book: {date_book}\n{below}",
   }
 }
 
@@ -96,4 +97,21 @@ fn reason(event: Event) -> Text {
   } else {
     ""
   }
+}
+
+const hex_digits = ascii_set("0123456789abcdef")
+
+// Someone may paste a hall's link into a name or a reason. Its code is 32 hex digits, which may run
+// into a few more, as after "%2f". A much longer run, or one with no numeral, is something else.
+fn without_codes(text: Str) -> Text {
+  var kept = List<u8>(), at = 0
+  while at < text.size {
+    end = max(at + 1, text.bytes.skip(at, hex_digits))
+    run = text.bytes[at..end]
+    is_code = 32 <= run.size < 64 and run.any(byte => byte.is_digit())
+    if is_code { kept.extend("[code removed]") } else { kept.extend(run) }
+    at = end
+  }
+
+  kept.utf8() else panic("only ASCII was replaced")
 }

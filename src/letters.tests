@@ -1,11 +1,16 @@
+import calls { Edit }
 import tasks
 import test_tabs
 import server/scenarios {
   Checkpoint, OutgoingCall, becomes_true, checkpoint, kill, set_peer, start, wait,
 }
+import ./account { joined }
+import ./halls
 import ./main { play }
 import ./route { ash, birch, cove, dale }
-import ./scenery { plan_valley, plan_whole_valley }
+import ./scenery { Valley, plan_valley, plan_whole_valley }
+import ./tours { Details, spring }
+import ./volunteers
 
 with scenarios
 
@@ -127,6 +132,76 @@ test "a letter outlasts a restart, and its reason can't add a recipient" {
     expect sent[0].body.ends_with("\nNo heating.\nBcc: other@example.com\n")
     expect not sent[0].body.contains("That leaves")
   })
+}
+
+// The fake relay puts the envelope first.
+fn header_names(sent: OutgoingCall) -> List<Text> {
+  lines = sent.text.cut_text("\r\n\r\n").0.lines()
+  lines.filter(line => not line.starts_with(" ")).map(line => Text(line.cut(':').0))
+}
+
+// Gives the tour, Ash and a new volunteer this name. They book Ash, and cancel with this reason.
+fn letters_with(tour: Valley, name: Str, reason: Str) -> List<OutgoingCall> {
+  renamed = Details { ..spring(), title: name }
+  _ = tour.mara.send(Server.tours.update(tour.id, Edit.of(spring(), renamed)))
+  code = copy tour.listed(ash).link_code
+  _ = tour.mara.send(Server.halls.rename(tour.id, ash, Edit.of("Ash", name)))
+  ann = joined("ann", shown_as: name)
+  ann.send(Server.volunteers.join(tour.id, ash, code))
+  since = checkpoint()
+  ann.send(tour.reserve(ash, 9))
+  tour.book([(birch, 12)])
+  ann.send(tour.cancel(ash, 9, reason: reason))
+  delivered(since)
+}
+
+fn check_is_plain(sent: [OutgoingCall]) {
+  envelope = "MAIL mara@example.com from app@example.com"
+  expect sent.size == 2
+  for letter in sent {
+    expect header_names(letter).filter(name => not name.starts_with("Content-"))
+      == [envelope, "Date", "From", "To", "Subject", "Message-ID", "MIME-Version"]
+    expect letter.header("to") == "mara@example.com"
+  }
+}
+
+test "no name or reason adds a header or a recipient, or stops the letter" {
+  odd = each(
+    "x\r\nBcc: other@example.com\r\n\r\ny",
+    "x\r\n.\r\nRCPT TO:<other@example.com>",
+    "x\n.\n\r.\ry",
+    "\u{0}\u{1b}\u{7f}\u{85}\u{2028}\tx",
+    "=?utf-8?q?x=0D=0ABcc:_other@example.com?=",
+    "🎭".repeat(80),
+  )
+  play(() => {
+    reason = odd.repeat(2_000 / odd.char_count())
+    check_is_plain(letters_with(plan_valley(), odd, reason))
+  })
+}
+
+test "nor does any other text" (name: state.Title, reason: state.Notes) {
+  play(() => check_is_plain(letters_with(plan_valley(), name, reason)))
+}
+
+test "a hall's link is left out, even if it's pasted into a name or a reason" {
+  play(() => {
+    tour = plan_valley()
+    code = copy tour.listed(ash).link_code
+    link = "https://app.example/join/{tour.id}/{ash}/{code}"
+    since = checkpoint()
+    sent = letters_with(tour, "/1/{code}", "Ask Bo: {link}, or {link.replace("/", "%2f")}a")
+    expect sent.size == 2 and since.places_reached(code).is_empty()
+    expect sent[0].header("subject").starts_with("/1/[code removed]: /1/[code removed] ")
+    expect sent.any(it => it.body.contains("Ask Bo: https://app.example/join/[code removed]/1/"))
+  })
+}
+
+test "text with no code in it is kept as it is" (text: Text) {
+  if text.size < 32 { expect without_codes(text) == text }
+  for long in ["a".repeat(40), "1234567890".repeat(200), "Café 01632 960 123 🎭".repeat(9)] {
+    expect without_codes(long) == long
+  }
 }
 
 test "a letter waits for as long as the relay is down" {
