@@ -1,5 +1,6 @@
 #!/usr/bin/env python3
-# Fills the built server's memory, and checks that a hall can still cancel. After `stet build`:
+# Fills the built server's memory, and checks that a hall can still cancel, and that the performer
+# is emailed. After `stet build`:
 #     PORT=8090 PROGRAM="$PWD/tmp/main" slow/full_server.py
 import os
 import sys
@@ -7,7 +8,7 @@ import tempfile
 
 sys.dont_write_bytecode = True
 sys.path.insert(0, os.path.join(os.path.dirname(os.path.abspath(__file__)), "..", "test"))
-from limits import Person, Server, day, details, plan
+from limits import Person, Server, day, details, plan, wait_for
 
 
 def first_refusal(replies):
@@ -46,5 +47,9 @@ with tempfile.TemporaryDirectory() as folder:
         # Smaller changes then use up what's left.
         assert first_refusal(book_and_cancel(mara, tour_id=tour, hall=2, date=day(9))) == 507
 
-        # The reserve is only for small changes, so the longest reason wouldn't fit.
-        ann.send("shows/cancel", tour_id=tour, hall=1, date=day(1), reason="The hall is flooded.")
+        # The reserve is only for small changes, so the longest reason wouldn't fit. This one
+        # only does because the cancellation saves nothing for its email.
+        reason = "The hall is flooded.".ljust(1_000, "!")
+        ann.send("shows/cancel", tour_id=tour, hall=1, date=day(1), reason=reason)
+        wait_for(r"Tour: Hall 00 on .* is cancelled")
+        wait_for("The hall is flooded")

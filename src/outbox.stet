@@ -41,30 +41,33 @@ pub fn open() {
 pub fn follow_history() {
   var seen = copy database.state().queued_through
   loop {
-    (count, lines) = lines_after(database.state(), seen)
-    for (tour_id, line_id, is_news) in lines {
-      if is_news { queue(tour_id, line_id) }
-      seen = line_id
-    }
+    found = look_after(database.state(), seen)
+    for (tour_id, line_id) in found.news { queue(tour_id, line_id) }
+    seen = found.newest
 
     // Each look goes through every tour, so a busy server's changes are taken a second at a time.
     if tasks.sleep(1s) is not :woke { return }
-    more = database.watch(db => db.history.size() != count)
+    more = database.watch(db => db.history.size() != found.history_size)
     if not more.key.wait_until(() => more.is_due()) { return }
   }
 }
 
-// Returns the size of the history, and its later lines, oldest first.
-fn lines_after(db: State, seen: Text) -> (Int, List<(Text, Text, Bool)>) {
-  var found = List<(Text, Text, Bool)>()
+// `news` has the keys of the lines that aren't the performer's own, oldest first.
+data Look { news: List<(Text, Text)>, newest: Text, history_size: Int }
+
+// A line's id sorts after all earlier ones, whichever tour they're in.
+fn look_after(db: State, seen: Text) -> Look {
+  var news = List<(Text, Text)>(), newest = copy seen
   for booked in db.shows.all() {
     tour_id = booked.key()
     for row in db.history.all().under(tour_id).after((tour_id, seen)) {
-      found.push((tour_id, row.key().1, not access.is_by_performer(row.value())))
+      line_id = row.key().1
+      if line_id > newest { newest = line_id }
+      if not access.is_by_performer(row.value()) { news.push((tour_id, line_id)) }
     }
   }
 
-  (db.history.size(), found.sorted_by(line => line.1[..]))
+  Look { news: news.sorted_by(key => key.1[..]), newest, history_size: db.history.size() }
 }
 
 fn queue(tour_id: Text, line_id: Text) {

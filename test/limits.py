@@ -16,13 +16,17 @@ FIRST_DAY = datetime.date.today() + datetime.timedelta(10)
 LONGEST = "\N{PERFORMING ARTS}" * 2000
 
 
-def wait_for(pattern, start=0):
+def wait_until(find, what):
     for _ in range(600):
         with open("log") as log:
-            if found := re.search(pattern, log.read()[start:]):
+            if found := find(log.read()):
                 return found
         time.sleep(0.05)
-    raise SystemExit(f"The server never logged {pattern}")
+    raise SystemExit(f"The server never logged {what}")
+
+
+def wait_for(pattern, start=0):
+    return wait_until(lambda log: re.search(pattern, log[start:]), pattern)
 
 
 class Server:
@@ -78,8 +82,8 @@ def details(leaves, returns):
     return dict(title="Tour", leaves=day(leaves), returns=day(returns), notes=LONGEST, **limits)
 
 
-def plan(performer, halls):
-    tour = performer.send("tours/create", time_zone="UTC", details=details(0, 366))
+def plan(performer, halls, leaves=0, time_zone="UTC"):
+    tour = performer.send("tours/create", time_zone=time_zone, details=details(leaves, leaves + 366))
     for hall in range(halls):
         performer.send("halls/add", tour_id=tour, name=f"Hall {hall:02}")
     for place in range(halls + 1):
@@ -118,6 +122,32 @@ def the_busiest_tour_fits_and_a_full_history_can_be_read():
     assert mara.send("itinerary/stages", tour_id=tour) == []
 
 
+def a_tour_under_way_is_checked_and_mailed_through_a_long_history():
+    ola, ann = Person("ola"), Person("ann")
+    # The test may run across midnight, so she leaves today in a zone where that's far off.
+    now = datetime.datetime.now(datetime.timezone.utc)
+    zone, hours = ("Etc/GMT+12", -12) if 18 <= now.hour or now.hour < 6 else ("UTC", 0)
+    today = ((now + datetime.timedelta(hours=hours)).date() - FIRST_DAY).days
+    tour = plan(ola, 60, leaves=today, time_zone=zone)
+
+    # Every hall uses its whole share of the history, and each is her next stop in turn.
+    for hall in ola.send("halls/list", tour_id=tour):
+        show = dict(tour_id=tour, hall=hall["number"])
+        ann.send("volunteers/join", **show, code=hall["link_code"])
+        for _ in range(25):
+            ann.send("shows/reserve", **show, date=day(today + 1), held=None)
+            ann.send("shows/cancel", **show, date=day(today + 1), reason="")
+
+    was = ola.send("drives/signposts", tour_id=tour)[1]["drives"]
+    far = [drive | {"minutes": 121} if drive["to"] == 2 else drive for drive in was]
+    ola.send("drives/save", tour_id=tour, place=1, change=dict(was=was, now=far))
+    status, refusal = ola.post("shows/reserve", tour_id=tour, hall=2, date=day(today + 1), held=None)
+    assert status == 400 and "may be at Hall 00" in refusal["message"], (status, refusal)
+    entries = ola.send("date_book/calendar", tour_id=tour)["entries"]
+    assert [entry["use"] for entry in entries[1:3]] == [{"free": 58}, {"free": 60}], entries[:3]
+    wait_until(lambda log: log.count("ann made this change") == 60 * 50, "all of her emails")
+
+
 def halls_that_book_at_once_are_checked_against_each_other():
     nia = Person("nia")
     tour = plan(nia, 16)
@@ -143,4 +173,5 @@ def halls_that_book_at_once_are_checked_against_each_other():
 if __name__ == "__main__":
     with Server("busy", 256):
         the_busiest_tour_fits_and_a_full_history_can_be_read()
+        a_tour_under_way_is_checked_and_mailed_through_a_long_history()
         halls_that_book_at_once_are_checked_against_each_other()
