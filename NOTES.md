@@ -58,5 +58,6 @@ None.
 - The subject names the tour, the hall, what happened and the night, or both nights for a move. The text says who did it, and links to the date book. For a cancellation it gives any reason, and the journey that this left, with whether it fits, unless no shows are left.
 - The journey is judged by the driving times and limits as they are when the email is sent.
 - A line break in a name is a space in the subject. Anything in a name or a reason that looks like the code in a hall's link is left out of the email, but not the date book.
-- While the relay is down or refuses an email, it waits and is retried without end, also across a restart. Emails that have waited may arrive in any order, so each gives the time of its change. A crash, or a relay that doesn't confirm, can cause a duplicate.
+- While the relay is down or refuses an email, it waits and is retried without end, also across a restart. Emails may arrive out of order, so each gives the time of its change. A crash, or a relay that doesn't confirm, can cause a duplicate.
+- A full server still sends her emails, unless 100 are already waiting. Later ones then wait until those have gone, or there's room.
 - She's emailed even if her account is disabled. Nothing is sent about changes from before the app sent these emails.

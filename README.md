@@ -2,7 +2,7 @@
 
 A solo performer's date book, where village halls choose only the nights that fit the drive between the shows already booked.
 
-The performer enters her dates, her limits and the driving times, and sends each hall its link. A volunteer sees the nights that their hall could have, and why it can't have the rest, and reserves one. When a hall cancels, her date book rechecks the journey and shows who could fill the night. She also gets a route to print, and a history. [NOTES.md](NOTES.md) has the rules.
+The performer enters her dates, her limits and the driving times, and sends each hall its link. A volunteer sees the nights that their hall could have, and why it can't have the rest, and reserves one. When a hall cancels, her date book rechecks the journey and shows who could fill the night. She also gets a route to print, a history, and an email for each booking, move or cancellation that someone else makes. [NOTES.md](NOTES.md) has the rules.
 
 The app can't know where she is between shows, so it allows for her last stop and each place that she may have set off for. That can refuse a night that she could make, and it knows of no other places, such as a detour of her own.
 
@@ -48,6 +48,7 @@ Of who sees what, mostly in src/privacy.stet. It lists the queries and mutations
 - The performer's calls refuse everyone else, the site's staff included. A hall's calls refuse all but her and its volunteers, and a wrong link neither shows a tour nor joins a hall. No such refusal says whether the tour exists.
 - What a link shows doesn't depend on any link, other volunteer, email address or line of the history. Nor does a volunteer's calendar, apart from the places where she may be. What's read from a line to find those doesn't depend on who made the change, or why.
 - People's lists of their own tours and halls have nobody else's.
+- The email about a line of the history is addressed to the account that owns the line, and has no other recipient or extra header, in src/letters.stet. That this account is the performer's, and all else about mail, is only tested.
 
 ## What's only checked or tested
 The store checks on every save, without a proof, that only staff set someone else's name.
@@ -56,20 +57,22 @@ These are compared with a slow model on random seasons, in src/season.tests:
 - That the queries give those proved functions the right tour, shows and date.
 - Reading from the history which nights were cancelled, on which day she learned of each journey, and where she may be.
 - That new dates or limits are accepted when they spoil nothing.
+- The note on a journey that changed late.
 - The performer's calendar, with its count of the halls that fit each night.
 
 These are played twice with a different secret, to see that no call answers an outsider differently. That leaves out how long a call takes and, for the whole tour, signing in:
-- A cancellation's reason, a hall's link, a volunteer's email address, and a whole tour against a stranger, an admin and a visitor.
+- A cancellation's reason, before the tour and during it, a hall's link, a volunteer's email address, and a whole tour against a stranger, an admin and a visitor.
 
 The rest is tested by hand-made scenes. That includes:
 - Working out today's date, on either side of her midnight in several time zones.
 - That the right link lets a volunteer join, and that a replaced one doesn't.
-- The largest tour, a full history and 16 bookings at once, on the built server, in test/limits.py.
-- Cancelling once the server's memory is full, in slow/full_server.py, which is run by hand.
+- Which changes she's emailed about and what each email says, with a relay that's down or never confirms, a crash, and odd or random names and reasons.
+- The largest tour, a full history, 3,000 emails and 16 bookings at once, on the built server, in test/limits.py.
+- Cancelling once the server's memory is full, and its email, in slow/full_server.py, which is run by hand.
 - Halls booking at once, lost replies, restarts, and all that the page shows.
 
 ## Reading the code
-In src/, start with terms, route, promises and booking, which are plain functions, and then state, access and whereabouts. Most of the other files there export what the screens in site/src/ call.
+In src/, start with terms, route, promises and booking, which are plain functions, and then state, access and whereabouts. Her emails are queued in outbox and written in letters. Most of the other files there export what the screens in site/src/ call.
 
 The page uses Stet's look, data_table, dialog, toasts, icons, avatar and relative_time. It leaves out tabs, since each of a tour's sections is a screen with its own address, and tooltips, since the reason that a night is closed has to be readable on a phone. The calendar and the driving times aren't data tables, since one is a grid of buttons and the other is a form.
 
@@ -81,4 +84,4 @@ For a hosting service, run `stet release --verify --target x86_64-linux-gnu` and
 - STET_BEHIND_PROXY=https says that a proxy in front of it handles TLS. With no proxy, as on a local network, set it to `none`. Passwords and cookies then travel unencrypted. A hall's link is a path under /join/, so keep those out of a proxy's log.
 - DATA is the folder that it saves in, which has to be on a disk that lasts. After the first start, set DATA_THERE=1, so that it won't start empty if that disk is missing. Back it up with `out/backup --from FOLDER --to NEW_FOLDER`, and never with cp.
 - ADMIN_EMAIL and ADMIN_PASSWORD add an admin. Use an address that's yours, since its mail can reset the password. If no admin can sign in, a new address adds another.
-- SMTP is the mail relay's HOST:PORT, and SMTP_LOGIN is user:password@HOST if it needs a login. MAIL_FROM is the sender's address, and SITE_URL is where a mail's links lead.
+- SMTP is the mail relay's HOST:PORT, and SMTP_LOGIN is user:password@HOST if it needs a login. MAIL_FROM is the sender's address, and SITE_URL is where a mail's links lead. With none of those, or with SMTP=log, mail is printed in the log instead, including the reasons for cancellations, so only do that on your own machine.

@@ -19,6 +19,9 @@ import ./terms { Night, date_of }
 // Runs until the server stops. `account_mail.send_links` logs what's wrong with the settings.
 pub fn send_all() {
   (mailer, site_url) = (mail_settings.mailer(), mail_settings.site_url()) catch _ { return }
+
+  // A relay's refusal may only mean a full mailbox. One letter at a time mostly keeps hers in
+  // order.
   options = jobs.Options { give_up: :not_ever, max_concurrent_per_owner: 1 }
   Letters {}.run_calls(database, :one_peer, job => send(mailer, site_url, job), options: options)
 }
@@ -67,7 +70,7 @@ fn write(
   }
 }
 
-// This has the time, since letters that have waited can arrive in any order.
+// This has the time, since letters can arrive out of order.
 fn news(db: State, tour: Tour, event: Event, left: Journey?) -> Text {
   (person, when) =
     (account.name_of(db, event.user_id), tour.zone().format("%H:%M on %a %-d %b", event.at))

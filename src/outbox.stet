@@ -1,7 +1,7 @@
 // Finds the changes that the performer has to be told of, and queues a letter for each.
 //
 // A booking or a cancellation saves nothing for its letter. A full server only takes very small
-// changes, and with a job beside it, a cancellation with a reason of 300 bytes was refused. So the
+// changes, and a job or even an index key beside it would leave less room for a reason. So the
 // history is the outbox, and this follows it.
 import json { Json }
 import tasks
