@@ -75,12 +75,17 @@ fn vacancy(
 
   journey = route.journey_across(tour.terms, shows, night)
   candidates = date_book.candidates_for(tour, shows, night, today, maybe_at)
+  others = candidates.filter(candidate => candidate.hall != cancellation.hall)
+  prove every other in others {
+    any candidate in candidates { identical(candidate, other) }
+  }
+
   Vacancy {
     date: date_of(night),
     hall_name: cancellation.hall_name,
     reason: cancellation.reason,
     new_journey: if shows.is_empty() { none } else { legs.booked(tour, journey, changes) },
-    others: candidates.filter(candidate => candidate.hall != cancellation.hall),
+    others,
   }
 }
 
