@@ -1,13 +1,13 @@
 # Notes
 
 ## Open questions
-None.
+- Is booking another night "ending a hold", which the quotas never hold back? It's taken to be a booking, so they apply. The hold can still be confirmed or released.
 
 ## Rules that always hold
 
 ### Who may see and do what
-- Anyone can make an account and plan a tour, and is then that tour's **performer**. Only she can change its dates, limits, halls and driving times. She can book, move or cancel for any of its halls.
-- A **volunteer** joins a hall by the link that the performer sends them. They see who has which night, and can reserve, move or cancel for their own hall alone. No hall can move or cancel another's night.
+- Anyone can make an account and plan a tour, and is then that tour's **performer**. Only she can change its dates, limits, halls and driving times. She can book, move, cancel or hold for any of its halls.
+- A **volunteer** joins a hall by the link that the performer sends them. They see who has which night, and can reserve, move, cancel or hold for their own hall alone. No hall can move or cancel another's night, or confirm, release or change another's hold.
 - Only the performer sees the halls' links, the volunteers' email addresses and the tour's history, which has the reasons for cancellations. A volunteer can be told of a place where she may be, which is worked out from the history. The site's staff see every account's address, but not which halls it books for.
 - A cancellation's reason reaches nobody but the performer.
 - Nobody else, the site's staff included, sees anything of a tour without a hall's link.
@@ -23,8 +23,16 @@ None.
 - A booking or a move never leaves her with a new journey that doesn't fit. A move that's refused keeps the old night.
 - Nothing is booked for today or earlier, and a show whose night has passed is never moved or cancelled.
 
+### Holds
+- While a hold lasts, its hall can confirm it, whatever is booked, moved, held, confirmed or released meanwhile. Only a cancellation or a corrected driving time can put it at risk.
+- Nobody else can have a held night, even if she asks. A hall has one hold at most, and never both a hold and a night.
+- A hold, a booking or a move has to fit however the other holds turn out. So held nights count toward shows in a row, but no journey relies on one as a stop. Confirming is checked against the booked shows alone.
+- A hold's last day is before she leaves home. It lapses at her midnight after that day, even if the server is down or full.
+- A hold isn't a show. The route, its flags and where she may be ignore it.
+
 ### Mail
-- Mail never delays or prevents a booking or a cancellation, even on a full server.
+- Mail never delays or prevents a booking, a cancellation or a change to a hold, even on a full server.
+- A volunteer's email has nobody else's address. Someone who's no longer a volunteer gets nothing more, even if it was waiting.
 - No name or reason can add a header or a recipient, or stop an email. No email has a hall's link in it.
 
 ## Other rules
@@ -39,25 +47,38 @@ None.
 - Wherever the route, a flag, a notice or a booked show counts fewer days than lie between the stops, it says that the journey changed late, and the place and day from which she's taken to set off.
 - A cancellation stands even if it leaves a journey that doesn't fit, and her date book flags the journey. The same goes for a driving time that she corrects upward.
 
+### Holding a night
+- A hall with no night and no hold can hold any night that's open to it, until the tour begins. The last day is from today to the day before she leaves.
+- A volunteer's hold has its last day 14 days from today, or the day before she leaves if that's sooner. She's offered the same in her date book, but may choose another, and only she can change it later. Saving the same day again isn't a change.
+- Either of them can confirm a hold or release it, even on a full server. Booking the held night is confirming it.
+- Booking another night ends the hall's hold, and isn't checked against it. That's one line of the history and one email, which name both nights.
+- A lapse is dated at her midnight, even if the server only notes it later.
+- A hold is at risk while a journey that she might have to or from its night doesn't fit. She and that hall are told of one such journey. The hold still counts.
+- A night that's closed only by holds names those in the run that it would make too long, or at the ends of one journey that wouldn't fit.
+- She can't take a held night off, or remove its hall. New dates or limits are refused if she'd leave on or before a hold's last day, or if they'd be refused with any of the holds confirmed.
+- Every calendar shows a held night's hall and last day. Her date book lists the holds, soonest to lapse first, and then by night.
+
 ### Tours and halls
 - Her tours can't overlap, and she has to be home for a night between them. A sample tour doesn't count until she renames it. Tours that overlapped before this rule are left as they are, and aren't checked against each other.
 - A limit covers the whole tour, so a drive that she has made, or a run that she has played, keeps her from lowering it. A higher limit counts for days gone by too, which can clear a flag.
 - "Today" is by the time zone that the performer was in when she planned the tour. A zone that the server doesn't know counts as UTC.
 - New dates or limits are refused if they'd leave out a booked show, or spoil a journey that fits. That includes one that has been driven, and one that's only flagged because she learned of it late. A tour can't be set to start in the past.
 - A hall can't move if that would leave too long a drive between its neighbours, but it can always cancel, up to the day of its show.
-- The halls that could fill a cancelled night are the others that have no night. The notice also names those that couldn't, if any could. It stays until the night is booked, is taken off, or has passed.
-- A hall can only be removed while it has no night. Removing a volunteer replaces the hall's link.
+- The halls that could fill a cancelled night are the others that have no night and no hold. The notice also names those that couldn't, if any could. It stays until the night is booked, is taken off, or has passed, and says who holds the night meanwhile.
+- A hall can only be removed while it has no night and no hold. Removing a volunteer replaces the hall's link.
 - A hall's link has its code in the address's path, which this server doesn't log, but a proxy may.
-- An account can store up to 200 tours and 10,000 lines of history, for good, and make 10,000 changes a day. Each booking, move or cancellation is a line. Once a hall has 50, only the performer can book or move its night. A cancellation is never held back by the history.
+- An account can store up to 200 tours and 10,000 lines of history, for good, and make 10,000 changes a day. Each booking, move or cancellation is a line, and so is each hold that's made, changed, released or lapses. Once a hall has 50, only the performer can book, move or hold a night for it. The history never holds back a cancellation, or confirming, releasing or lapsing a hold.
 - A tour lasts up to 366 nights, and has up to 60 halls. It can't be deleted.
-- Bookings and cancellations show on everyone's screens at once.
+- Bookings, cancellations and holds show on everyone's screens at once.
 - The page asks before she leaves driving times, dates or limits unsaved.
 
-### Her emails
-- She gets one email, at her account's address, for each booking, move or cancellation that someone else makes on her tour. Her own changes, refused ones and a request that's repeated after a lost reply send nothing.
-- The subject names the tour, the hall, what happened and the night, or both nights for a move. The text says who did it, and links to the date book. For a cancellation it gives any reason, and the journey that this left, with whether it fits, unless no shows are left.
+### Emails
+- She gets one email, at her account's address, for each line of her tour's history, and a hall's volunteers each get one for each line about their hall. Nobody is emailed about their own change. Refused changes and a request that's repeated after a lost reply send nothing.
+- If she volunteers for one of her own halls, she only gets the performer's email.
+- A volunteer is only emailed about changes since they joined. If they're removed and join again, what was waiting isn't sent.
+- The subject names the tour, the hall, what happened and the night, or both nights for a move. The text says who did it and any last day. Hers links to the date book, and a volunteer's to their hall's calendar. For a cancellation, hers alone gives any reason, and the journey that this left, with whether it fits, unless no shows are left.
 - The journey is judged by the driving times and limits as they are when the email is sent.
-- A line break in a name is a space in the subject. Anything in a name or a reason that looks like the code in a hall's link is left out of the email, but not the date book.
+- A line break in a name is a space in the subject. Anything in a name or a reason that looks like the code in a hall's link is left out of the email, but not the date book. A volunteer's email also leaves out anything in a name that looks like an email address.
 - While the relay is down or refuses an email, it waits and is retried without end, also across a restart. Emails may arrive out of order, so each gives the time of its change. A crash, or a relay that doesn't confirm, can cause a duplicate.
-- A full server still sends her emails, unless 100 are already waiting. Later ones then wait until those have gone, or there's room.
-- She's emailed even if her account is disabled. Nothing is sent about changes from before the app sent these emails.
+- A full server still sends emails, unless 100 are already waiting. Later ones then wait until those have gone, or there's room.
+- People are emailed even if their account is disabled. Nobody is sent anything about changes from before the app sent them these emails.
