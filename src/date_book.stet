@@ -72,7 +72,7 @@ fn use_of(
 
 fn waiting_halls(tour: Tour, shows: Shows) -> List<Place> {
   claim every hall: Place {
-    result.has(hall) == (tour.halls.has(hall) and promises.holds(shows, hall, none))
+    result.has(hall) == (tour.halls.has(hall) and promises.has_only(shows, hall, none))
   }
 
   tour.hall_numbers().filter(hall => route.night_of(shows, hall) is none)
@@ -100,14 +100,14 @@ pub fn candidates_for(
 ) -> List<Candidate> {
   // These are just the halls that have no night, and each is offered this one just when it fits.
   claim every hall: Place {
-    if tour.halls.has(hall) and promises.holds(shows, hall, none) {
+    if tour.halls.has(hall) and promises.has_only(shows, hall, none) {
       any candidate in result { candidate.hall == hall }
     }
   }
 
   claim every candidate in result {
     tour.halls.has(candidate.hall)
-      and promises.holds(shows, candidate.hall, none)
+      and promises.has_only(shows, candidate.hall, none)
       and if promises.are_within_dates(tour.terms, shows) {
         (candidate.availability is :open(_))
           == promises.may_have(tour.terms, shows, candidate.hall, night, today, maybe_at)

@@ -152,9 +152,9 @@ pub spec fn are_within_dates(tour: Terms, shows: Shows) -> Bool {
 }
 
 // The hall has this night and no other, or has none if this is none.
-pub spec fn holds(shows: Shows, hall: Place, held: Night?) -> Bool {
-  (if held is some(night) { shows.get(night) == hall })
-    and every night, holder in shows { holder != hall or held == night }
+pub spec fn has_only(shows: Shows, hall: Place, booked: Night?) -> Bool {
+  (if booked is some(night) { shows.get(night) == hall })
+    and every night, holder in shows { holder != hall or booked == night }
 }
 
 // All that the rules ask of a booking or a move. `with_show` is proved to be `is_booking`.

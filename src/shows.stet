@@ -30,7 +30,7 @@ export mutation reserve(
   // Whoever speaks for the hall, and has an up-to-date screen, is given any night that fits while
   // the history has room.
   claim if tour_spoken_for(old db, user.id, tour_id, hall) is some(tour)
-      and promises.holds(was, hall, held?.day_number())
+      and promises.has_only(was, hall, held?.day_number())
       and promises.are_within_dates(tour.terms, was) {
     day = tour.today(old tx.now)
     succeeds
@@ -51,7 +51,7 @@ export mutation reserve(
 
   tour = access.tour_for_hall(db, user, tour_id, hall)
   var shows = db.shows_of(tour_id)
-  check_holds(shows, hall, held?.day_number())
+  check_night(shows, hall, held?.day_number())
   history.check_has_room(db, user, tour_id, tour, hall)
   (night, today) = (date.day_number(), tour.today(tx.now))
   maybe_at = whereabouts.places(db, tour_id, tour, today)
@@ -120,8 +120,8 @@ const changed_meanwhile =
   "Someone else has just changed this hall's booking. Have another look, and try again."
 
 // Without this, a volunteer whose screen is out of date would move a night that they hadn't seen.
-fn check_holds(shows: Shows, hall: Place, held: Night?) {
-  claim if promises.holds(shows, hall, held) { succeeds }
+fn check_night(shows: Shows, hall: Place, held: Night?) {
+  claim if promises.has_only(shows, hall, held) { succeeds }
 
   if route.night_of(shows, hall) != held { fail calls.invalid(changed_meanwhile) }
 }

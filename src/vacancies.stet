@@ -63,7 +63,7 @@ fn vacancy(
   // Those who could fill it are just the other halls that have no night, and may have this one.
   claim every hall: Place {
     (any other in result.others { other.hall == hall })
-      == (hall != cancellation.hall and tour.halls.has(hall) and promises.holds(shows, hall, none))
+      == (hall != cancellation.hall and tour.halls.has(hall) and promises.has_only(shows, hall, none))
   }
 
   claim if promises.are_within_dates(tour.terms, shows) {
