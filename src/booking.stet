@@ -1,5 +1,6 @@
 // Deciding whether a hall can have a night.
 import ./promises { are_within_dates, had_journey, is_late, is_overworked, is_stranded, may_have }
+import ./prospects { Hold, Holds }
 import ./route { Journey, Shows, Stop }
 import ./terms { Night, Place, Terms }
 
@@ -14,6 +15,9 @@ pub type Obstacle =
   | cannot_go_on(Journey)
   | cannot_bypass(Journey)     // across the night that a move would leave empty
   | may_be_elsewhere(Journey)  // to her next stop, from a place that she may have set off for
+  | held(Hold)
+  | run_with_holds(holds: List<Stop>, shows: Int)
+  | journey_with_holds(holds: List<Stop>, journey: Journey)
 
 // The journeys to a show and on from it.
 pub data Visit { arrival: Journey, onward: Journey }
@@ -43,8 +47,66 @@ pub fn with_show(shows: Shows, hall: Place, night: Night) -> Shows {
 }
 
 // Returns why the hall can't have the night, or none if it can. A hall that already has a night
-// would give that one up. `maybe_at` is where she may be, other than at her last stop.
+// would give that one up, and so would one that holds another. `maybe_at` is where she may be,
+// other than at her last stop.
 pub fn obstacle(
+  tour: Terms,
+  shows: Shows,
+  holds: Holds,
+  hall: Place,
+  night: Night,
+  today: Night,
+  maybe_at: [Place],
+) -> Obstacle? {
+  spec fits = may_have(tour, shows, holds, hall, night, today, maybe_at)
+  claim if result is none { fits }
+  claim if are_within_dates(tour, shows) and fits { result is none }
+
+  if holds.get(night) is some(hold) and hold.hall != hall { return :held(hold) }
+  if show_obstacle(tour, shows, hall, night, today, maybe_at) is some(found) { return found }
+
+  // Confirming a hold is checked against the booked shows alone.
+  if holds.is_empty() or holds.has(night) { return none }
+  proposed = with_show(shows, hall, night)
+  hold_obstacle(tour, shows, proposed, prospects.without(holds, hall), hall, night)
+}
+
+// The night has to fit however the other halls' holds turn out.
+fn hold_obstacle(
+  tour: Terms,
+  shows: Shows,
+  proposed: Shows,
+  others: Holds,
+  hall: Place,
+  night: Night,
+) -> Obstacle? {
+  proved require promises.is_booking(shows, proposed, hall, night)
+  proved require tour.leaves <= night < tour.returns and not others.has(night)
+  proved require not shows.has(night)
+  claim if result is none { promises.fits_holds(tour, shows, proposed, others, night) }
+  claim if are_within_dates(tour, shows)
+      and promises.fits_holds(tour, shows, proposed, others, night) {
+    result is none
+  }
+
+  if route.overlong_run(tour, prospects.all_confirmed(proposed, others), night) is some(run) {
+    return :run_with_holds(prospects.held_in_run(proposed, others, night), run)
+  }
+
+  if prospects.misfit_at(tour, proposed, others, Stop { night, place: hall }) is some(journey) {
+    return :journey_with_holds(prospects.held_ends(others, journey), journey)
+  }
+
+  for left, holder in shows {
+    if holder == hall and prospects.misfit_across(tour, proposed, others, left) is some(bypass) {
+      return :journey_with_holds(prospects.held_ends(others, bypass), bypass)
+    }
+  }
+
+  none
+}
+
+fn show_obstacle(
   tour: Terms,
   shows: Shows,
   hall: Place,
@@ -52,10 +114,9 @@ pub fn obstacle(
   today: Night,
   maybe_at: [Place],
 ) -> Obstacle? {
-  claim if result is none { may_have(tour, shows, hall, night, today, maybe_at) }
-  claim if are_within_dates(tour, shows) and may_have(tour, shows, hall, night, today, maybe_at) {
-    result is none
-  }
+  spec fits = promises.fits_shows(tour, shows, hall, night, today, maybe_at)
+  claim if result is none { fits }
+  claim if are_within_dates(tour, shows) and fits { result is none }
 
   if not tour.leaves <= night < tour.returns { return :outside_tour }
   if shows.get(night) is some(holder) { return :taken(holder) }
@@ -153,6 +214,7 @@ fn next_stop_obstacle(
 pub fn reserve(
   tour: Terms,
   edit shows: Shows,
+  holds: Holds,
   hall: Place,
   night: Night,
   today: Night,
@@ -160,7 +222,7 @@ pub fn reserve(
 ) {
   // A night is given just when it fits.
   claim if are_within_dates(tour, old shows) {
-    succeeds == may_have(tour, old shows, hall, night, today, maybe_at)
+    succeeds == may_have(tour, old shows, holds, hall, night, today, maybe_at)
   }
 
   claim if fails { shows == old shows } else { shows.get(night) == hall }
@@ -203,6 +265,6 @@ pub fn reserve(
   // Or send her to a new next stop that she can't reach from a place where she may be.
   claim promises.next_stop_fits(tour, old shows, shows, today, maybe_at)
 
-  if obstacle(tour, shows, hall, night, today, maybe_at) is some(found) { fail found }
+  if obstacle(tour, shows, holds, hall, night, today, maybe_at) is some(found) { fail found }
   shows = with_show(shows, hall, night)
 }

@@ -5,7 +5,7 @@ import ./terms { home }
 fn open_nights(shows: Shows, hall: Place, today: Night = 1) -> List<Night> {
   List
     .filled_by(25, night => night)
-    .filter(night => obstacle(valley(), shows, hall, night, today, maybe_at: []) is none)
+    .filter(night => obstacle(valley(), shows, Map(), hall, night, today, maybe_at: []) is none)
 }
 
 test "in an empty book, a far hall leaves time for the drives from home and back" {
@@ -16,13 +16,13 @@ test "in an empty book, a far hall leaves time for the drives from home and back
 test "a show has to be reachable from the one before, and leave the next reachable" {
   shows = shows_of([(12, ash)])
   expect open_nights(shows, cove) == [15]
-  expect obstacle(valley(), shows, cove, 14, 1, maybe_at: []) is some(:cannot_arrive(_))
-  expect obstacle(valley(), shows, cove, 10, 1, maybe_at: []) is some(:cannot_go_on(_))
+  expect obstacle(valley(), shows, Map(), cove, 14, 1, maybe_at: []) is some(:cannot_arrive(_))
+  expect obstacle(valley(), shows, Map(), cove, 10, 1, maybe_at: []) is some(:cannot_go_on(_))
 }
 
 test "a show can't lengthen a run past the limit, from either end or the middle" {
   expect open_nights(shows_of([(10, ash), (11, birch)]), dale) == [8, 13, 14, 15, 16, 17]
-  expect obstacle(valley(), shows_of([(10, ash), (12, birch)]), dale, 11, 1, maybe_at: [])
+  expect obstacle(valley(), shows_of([(10, ash), (12, birch)]), Map(), dale, 11, 1, maybe_at: [])
     == :too_many_in_a_row(3)
 }
 
@@ -33,25 +33,26 @@ test "days that have gone by don't count as travel days" {
 
 test "a hall's own night doesn't stand in the way of its move" {
   var shows = shows_of([(10, ash), (11, birch)])
-  reserve(valley(), edit shows, ash, 12, 1, maybe_at: [])
+  reserve(valley(), edit shows, Map(), ash, 12, 1, maybe_at: [])
   expect shows == shows_of([(11, birch), (12, ash)])
 }
 
 test "a hall can't move away if the halls on either side are too far apart" {
   shows = shows_of([(9, ash), (10, birch), (11, cove)])
-  expect obstacle(valley(), shows, birch, 14, 1, maybe_at: []) is some(:cannot_bypass(_))
+  expect obstacle(valley(), shows, Map(), birch, 14, 1, maybe_at: []) is some(:cannot_bypass(_))
 }
 
 test "days that have gone by don't count for the journey that a move leaves" {
   shows = shows_of([(8, ash), (13, birch), (14, cove)])
-  expect obstacle(valley(), shows, birch, 16, today: 11, maybe_at: []) is none
-  expect obstacle(valley(), shows, birch, 16, today: 12, maybe_at: [])
+  expect obstacle(valley(), shows, Map(), birch, 16, today: 11, maybe_at: []) is none
+  expect obstacle(valley(), shows, Map(), birch, 16, today: 12, maybe_at: [])
       is some(:cannot_bypass(journey))
     and (journey.from.place, journey.to.place, journey.days()) == (ash, cove, 2)
 }
 
 test "a show that has been played can't be moved" {
-  expect obstacle(valley(), shows_of([(9, ash)]), ash, 14, 10, maybe_at: []) == :already_played
+  expect obstacle(valley(), shows_of([(9, ash)]), Map(), ash, 14, 10, maybe_at: [])
+    == :already_played
 }
 
 // A slow model, which lives through the tour a day at a time.
@@ -92,7 +93,7 @@ test "a night is given just when the whole tour could still be driven" (seed: u3
       copy shows
     }
 
-    reserve(tour, edit shows, hall, night, 1, maybe_at: []) catch _ {}
+    reserve(tour, edit shows, Map(), hall, night, 1, maybe_at: []) catch _ {}
     expect shows == expected
   }
 }
@@ -167,9 +168,84 @@ test "the same goes for a tour under way, with nights off and cancellations" (se
       3 => tour.set_drive(hall, rng.below(hall), 30 + 30 * rng.below(8))
       else => {
         expected = modelled_booking(tour, shows, hall, night, today) else copy shows
-        reserve(tour, edit shows, hall, night, today, maybe_at: []) catch _ {}
+        reserve(tour, edit shows, Map(), hall, night, today, maybe_at: []) catch _ {}
         expect shows == expected
       }
+    }
+  }
+}
+
+// The shows as they'd be for each way that the holds could turn out.
+pub fn outcomes(shows: Shows, holds: Holds) -> List<Shows> {
+  var found: List<Shows> = [shows]
+  for night, hold in holds {
+    for i in 0..found.size {
+      var confirmed = copy found[i]
+      confirmed[night] = hold.hall
+      found.push(confirmed)
+    }
+  }
+
+  found
+}
+
+// The model tries the night with each outcome of the other halls' holds in turn.
+pub fn fits_any_outcome(
+  tour: Terms,
+  shows: Shows,
+  holds: Holds,
+  hall: Place,
+  night: Night,
+  today: Night,
+) -> Bool {
+  is_confirming = holds.get(night)?.hall == hall
+  var others = copy holds
+  others.retain((_, hold) => hold.hall != hall and not is_confirming)
+  outcomes(shows, others).all(it => modelled_booking(tour, it, hall, night, today) is not none)
+}
+
+fn holds_of(pairs: [(Night, Place)]) -> Holds {
+  Map.of(pairs, ((night, hall)) => (night, Hold { hall, last_day: 7 }))
+}
+
+test "a move can't leave a gap on either side of a hold, or between two" {
+  (booked, held) = each(
+    ([(9, ash), (10, birch)].list(), [(11, cove)].list()),
+    ([(10, birch), (11, cove)].list(), [(9, ash)].list()),
+    ([(10, birch)].list(), [(9, ash), (11, cove)].list()),
+  )
+  expect obstacle(valley(), shows_of(booked), holds_of(held), birch, 14, 1, maybe_at: [])
+      is some(:journey_with_holds(named, journey))
+    and named.map(stop => (stop.night, stop.place)) == held
+    and (journey.from.place, journey.to.place) == (ash, cove)
+}
+
+test "a night is given just when it fits however the other holds turn out" (seed: u32) {
+  var rng = random.new(seed), shows = Map<Night, Place>(), holds = Map<Night, Hold>()
+  var tour = Terms { leaves: 8, returns: 22, daily_minutes: 60, shows_in_a_row: 1 + rng.below(3) }
+  for from in 0..8 {
+    for to in 0..from {
+      if rng.below(20) > 0 { tour.set_drive(from, to, 30 + 30 * rng.below(6)) }
+    }
+  }
+
+  for _ in 0..120 {
+    (hall, night) = (1 + rng.below(7), 7 + rng.below(16))
+    fits = obstacle(tour, shows, holds, hall, night, 1, maybe_at: []) is none
+    expect fits == fits_any_outcome(tour, shows, holds, hall, night, 1)
+
+    match rng.below(12) {
+      0 | 1 => shows.retain((_, other) => other != hall)
+      2 => tour.set_drive(hall, rng.below(hall), 30 + 30 * rng.below(6))
+      choice if fits => {
+        holds.retain((_, hold) => hold.hall != hall)
+        if choice < 10 and route.night_of(shows, hall) is none {
+          holds[night] = Hold { hall, last_day: 7 }
+        } else {
+          shows = with_show(shows, hall, night)
+        }
+      }
+      else => {}
     }
   }
 }

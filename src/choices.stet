@@ -6,6 +6,7 @@ import ./account
 import ./booking
 import ./legs { Legs }
 import ./promises
+import ./prospects { Holds }
 import ./reasons
 import ./route { Shows }
 import ./state { State, Tour }
@@ -48,6 +49,7 @@ export query my_halls(user: User, db: State) -> List<OwnHall> {
 export query for_hall(user: User, db: State, now: Now, tour_id: Text, hall: Place) -> HallChoices {
   tour = access.tour_for_hall(db, user, tour_id, hall)
   (shows, today) = (db.shows_of(tour_id), tour.today(now))
+  holds = db.holds_of(tour_id, today)
   maybe_at = whereabouts.places(db, tour_id, tour, today)
   held = route.night_of(shows, hall)
   HallChoices {
@@ -58,7 +60,7 @@ export query for_hall(user: User, db: State, now: Now, tour_id: Text, hall: Plac
     may_cancel: held is some(booked) and booked >= today,
     nights: tour.terms.nights().map(night => Choice {
       date: date_of(night),
-      availability: availability(tour, shows, hall, night, today, maybe_at),
+      availability: availability(tour, shows, holds, hall, night, today, maybe_at),
     }),
   }
 }
@@ -66,6 +68,7 @@ export query for_hall(user: User, db: State, now: Now, tour_id: Text, hall: Plac
 pub fn availability(
   tour: Tour,
   shows: Shows,
+  holds: Holds,
   hall: Place,
   night: Night,
   today: Night,
@@ -73,10 +76,11 @@ pub fn availability(
 ) -> Availability {
   // A night is shown as open just when it fits.
   claim if promises.are_within_dates(tour.terms, shows) {
-    (result is :open(_)) == promises.may_have(tour.terms, shows, hall, night, today, maybe_at)
+    (result is :open(_))
+      == promises.may_have(tour.terms, shows, holds, hall, night, today, maybe_at)
   }
 
-  match booking.obstacle(tour.terms, shows, hall, night, today, maybe_at) {
+  match booking.obstacle(tour.terms, shows, holds, hall, night, today, maybe_at) {
     some(:taken(holder)) => if holder == hall { :ours } else { :taken(tour.name_of(holder)) }
     some(obstacle) => :closed(reasons.label(tour, obstacle), reasons.explain(tour, obstacle))
     none => {

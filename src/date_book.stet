@@ -8,6 +8,7 @@ import ./choices { Availability }
 import ./history
 import ./legs { Legs }
 import ./promises
+import ./prospects { Holds }
 import ./route { Changes, Shows }
 import ./state { State, Tour }
 import ./terms { Night, Place, date_of }
@@ -30,10 +31,11 @@ export query calendar(user: User, db: State, now: Now, tour_id: Text) -> DateBoo
   (shows, today) = (db.shows_of(tour_id), tour.today(now))
   waiting = waiting_halls(tour, shows)
   changes = history.changes(db, user, tour_id, tour)
+  holds = db.holds_of(tour_id, today)
   maybe_at = whereabouts.places(db, tour_id, tour, today)
   entries = tour.terms.nights().map(night => Entry {
     date: date_of(night),
-    use: use_of(tour, shows, changes, waiting, night, today, maybe_at),
+    use: use_of(tour, shows, holds, changes, waiting, night, today, maybe_at),
   })
 
   DateBook { hall_count: tour.halls.size, entries }
@@ -42,6 +44,7 @@ export query calendar(user: User, db: State, now: Now, tour_id: Text) -> DateBoo
 fn use_of(
   tour: Tour,
   shows: Shows,
+  holds: Holds,
   changes: Changes,
   waiting: [Place],
   night: Night,
@@ -66,7 +69,9 @@ fn use_of(
   if tour.terms.nights_off.has(night) { return :night_off }
   if night <= today { return :passed }
   :free(
-    waiting.count(hall => booking.obstacle(tour.terms, shows, hall, night, today, maybe_at) is none)
+    waiting.count(
+      hall => booking.obstacle(tour.terms, shows, holds, hall, night, today, maybe_at) is none
+    )
   )
 }
 
@@ -87,13 +92,15 @@ export query candidates(
 ) -> List<Candidate> {
   tour = access.own_tour(db, user, tour_id)
   today = tour.today(now)
+  holds = db.holds_of(tour_id, today)
   maybe_at = whereabouts.places(db, tour_id, tour, today)
-  candidates_for(tour, db.shows_of(tour_id), date.day_number(), today, maybe_at)
+  candidates_for(tour, db.shows_of(tour_id), holds, date.day_number(), today, maybe_at)
 }
 
 pub fn candidates_for(
   tour: Tour,
   shows: Shows,
+  holds: Holds,
   night: Night,
   today: Night,
   maybe_at: [Place],
@@ -110,14 +117,14 @@ pub fn candidates_for(
       and promises.has_only(shows, candidate.hall, none)
       and if promises.are_within_dates(tour.terms, shows) {
         (candidate.availability is :open(_))
-          == promises.may_have(tour.terms, shows, candidate.hall, night, today, maybe_at)
+          == promises.may_have(tour.terms, shows, holds, candidate.hall, night, today, maybe_at)
       }
   }
 
   waiting_halls(tour, shows).map(hall => Candidate {
     hall,
     name: tour.name_of(hall),
-    availability: choices.availability(tour, shows, hall, night, today, maybe_at),
+    availability: choices.availability(tour, shows, holds, hall, night, today, maybe_at),
   })
 }
 

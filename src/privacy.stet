@@ -152,6 +152,7 @@ spec fn look_alike(one: State, other: State) -> Bool {
   identical(one.names, other.names)
     and identical(one.tours, other.tours)
     and identical(one.shows, other.shows)
+    and identical(one.holds, other.holds)
 }
 
 // A volunteer's calendar doesn't depend on any of that, except for where the history says that the

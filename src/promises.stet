@@ -1,6 +1,7 @@
 // The rules, as the claims use them. They're stated over every night, and don't use the searches or
 // sums in route.stet or show_rules.stet, so a slip there can't change both.
 import ./booking
+import ./prospects { Holds }
 import ./route { Changes, Shows, Stop }
 import ./state { Tour, sample_title }
 import ./terms { Night, Place, Terms, home }
@@ -157,8 +158,8 @@ pub spec fn has_only(shows: Shows, hall: Place, booked: Night?) -> Bool {
     and every night, holder in shows { holder != hall or booked == night }
 }
 
-// All that the rules ask of a booking or a move. `with_show` is proved to be `is_booking`.
-pub spec fn may_have(
+// All that the booked shows ask of a booking or a move. `with_show` is proved to be `is_booking`.
+pub spec fn fits_shows(
   tour: Terms,
   shows: Shows,
   hall: Place,
@@ -175,6 +176,82 @@ pub spec fn may_have(
     and is_rested(tour, proposed, night)
     and new_journeys_fit(tour, shows, proposed, today)
     and next_stop_fits(tour, shows, proposed, today, maybe_at)
+}
+
+// Where she is on this night, if any hold on it is confirmed.
+pub spec fn may_stop_at(tour: Terms, shows: Shows, holds: Holds, night: Night) -> Place? {
+  if place_on(tour, shows, night) is some(place) { return place }
+  if tour.leaves <= night < tour.returns { holds.get(night)?.hall } else { none }
+}
+
+// One of these nights is held, and she may come to go straight from one to the other.
+pub spec fn may_go(shows: Shows, holds: Holds, first: Night, last: Night) -> Bool {
+  first < last and is_free_between(shows, first, last) and (holds.has(first) or holds.has(last))
+}
+
+// If she does, she can't do it in time.
+pub spec fn may_be_stranded(
+  tour: Terms,
+  shows: Shows,
+  holds: Holds,
+  first: Night,
+  last: Night,
+) -> Bool {
+  may_go(shows, holds, first, last)
+    and may_stop_at(tour, shows, holds, first) is some(from)
+    and may_stop_at(tour, shows, holds, last) is some(to)
+    and not can_drive(tour, from, to, last - first)
+}
+
+// No hold can leave her stranded on the way to this night, or on from it.
+pub spec fn is_in_reach(tour: Terms, shows: Shows, holds: Holds, night: Night) -> Bool {
+  every other: Night {
+    not may_be_stranded(tour, shows, holds, other, night)
+      and not may_be_stranded(tour, shows, holds, night, other)
+  }
+}
+
+// This is `is_overworked`, with every hold confirmed.
+pub spec fn may_be_overworked(tour: Terms, shows: Shows, holds: Holds, first: Night) -> Bool {
+  every night: Night {
+    if first <= night <= first + tour.shows_in_a_row { shows.has(night) or holds.has(night) }
+  }
+}
+
+pub spec fn stays_rested(tour: Terms, shows: Shows, holds: Holds, night: Night) -> Bool {
+  every first: Night {
+    if first <= night <= first + tour.shows_in_a_row {
+      not may_be_overworked(tour, shows, holds, first)
+    }
+  }
+}
+
+// All that other halls' holds ask of taking this night, which turns `was` into `now`.
+pub spec fn fits_holds(tour: Terms, was: Shows, now: Shows, others: Holds, night: Night) -> Bool {
+  not others.has(night)
+    and stays_rested(tour, now, others, night)
+    and is_in_reach(tour, now, others, night)
+    and every first: Night {
+      every last: Night {
+        is_free_between(was, first, last) or not may_be_stranded(tour, now, others, first, last)
+      }
+    }
+}
+
+// All that the rules ask of a hold, a booking or a move. Booking a night that the hall holds is
+// confirming it.
+pub spec fn may_have(
+  tour: Terms,
+  shows: Shows,
+  holds: Holds,
+  hall: Place,
+  night: Night,
+  today: Night,
+  maybe_at: [Place],
+) -> Bool {
+  (proposed, others) = (booking.with_show(shows, hall, night), prospects.without(holds, hall))
+  fits_shows(tour, shows, hall, night, today, maybe_at)
+    and (holds.get(night)?.hall == hall or fits_holds(tour, shows, proposed, others, night))
 }
 
 // She can't make the journey between these nights, though she could by the dates and limits in

@@ -37,6 +37,7 @@ export mutation reserve(
       == (promises.may_have(
         tour.terms,
         was,
+        (old db).holds_of(tour_id, day),
         hall,
         wanted,
         day,
@@ -55,7 +56,8 @@ export mutation reserve(
   history.check_has_room(db, user, tour_id, tour, hall)
   (night, today) = (date.day_number(), tour.today(tx.now))
   maybe_at = whereabouts.places(db, tour_id, tour, today)
-  booking.reserve(tour.terms, edit shows, hall, night, today, maybe_at) catch obstacle {
+  holds = db.holds_of(tour_id, today)
+  booking.reserve(tour.terms, edit shows, holds, hall, night, today, maybe_at) catch obstacle {
     fail calls.invalid(reasons.explain(tour, obstacle))
   }
 

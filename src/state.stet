@@ -8,6 +8,7 @@ import server/private_rows { Private }
 import server/saved_state
 import server/store
 import ./promises
+import ./prospects { Hold, Holds }
 import ./roles { Role }
 import ./route { Shows }
 import ./show_rules
@@ -81,6 +82,8 @@ pub VolunteerIndexes is store.Indexes<VolunteerKey, Private<Volunteer>> {
   fn add_keys(edit self, key: VolunteerKey, _row: Private<Volunteer>) { @user.add(key.2) }
 }
 
+pub data SavedHold { night: Night, last_day: Night }
+
 pub type Happening =
   | booked(Night)
   | moved(from: Night, to: Night)
@@ -112,6 +115,10 @@ pub type State {
   pub tours: store.Table<Text, Tour, store.InMemory, TourIndexes> = store.Table(),  // by id
   pub shows: store.Table<Text, Shows> = store.Table(),  // by the tour's id
 
+  // By the tour's id and the hall's number. Each has its own row, so that ending one is a change
+  // that's small enough for a full server.
+  pub holds: store.Table<(Text, Place), SavedHold> = store.Table(),
+
   // By the tour's id and then the event's, so oldest first.
   pub history: store.Table<(Text, Text), Private<Event>, store.InMemory, HistoryIndexes> =
     store.Table(),
@@ -128,6 +135,22 @@ pub type State {
 pub State is store.Tables
 
 pub fn State.shows_of(self, tour_id: Str) -> Shows { @shows.get(tour_id) else Map() }
+
+// A hold is over once its last day is, whether or not its lapse has been noted.
+pub fn State.holds_of(self, tour_id: Str, today: Night) -> Holds {
+  var found = Map<Night, Hold>()
+  for row in @holds.all().under(tour_id) {
+    SavedHold { night, last_day } = row.value()
+    if today <= last_day { found[night] = Hold { hall: row.key().1, last_day } }
+  }
+
+  found
+}
+
+pub fn State.hold_of(self, tour_id: Str, hall: Place, today: Night) -> SavedHold? {
+  hold = try @holds.get((tour_id, hall))
+  if today <= hold.last_day { hold } else { none }
+}
 
 pub fn State.is_performer(self, user_id: Str, tour_id: Str) -> Bool {
   @tours.get(tour_id)?.performer_id == user_id
@@ -166,7 +189,8 @@ pub State is saved_state.Stored {
   // nothing is saved. To add a rule, copy one of these, and test it in state.tests.
   fn rules(before: State, after: State, edit tx: saved_state.Tx) {
     // A new table won't compile until it's listed here. Give it a rule, or write `name: _`.
-    State { names, tours, shows, history, link_codes, volunteers, queued_through: _ } = after
+    State { names, tours, shows, holds: _, history, link_codes, volunteers, queued_through: _ } =
+      after
 
     only_own_name = names.all_changes(before.names, (member_id, _, _) => member_id == tx.user_id)
     tx.guard_rule(

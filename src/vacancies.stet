@@ -7,6 +7,7 @@ import ./date_book { Candidate }
 import ./history
 import ./legs { Leg }
 import ./promises
+import ./prospects { Holds }
 import ./route { Changes, Shows, Stop }
 import ./state { State, Tour }
 import ./terms { Night, Place, date_of }
@@ -27,18 +28,20 @@ export query list(user: User, db: State, now: Now, tour_id: Text) -> List<Vacanc
   (shows, today) = (db.shows_of(tour_id), tour.today(now))
   cancelled = unfilled_cancellations(db, user, tour_id)
   changes = history.changes(db, user, tour_id, tour)
+  holds = db.holds_of(tour_id, today)
   maybe_at = whereabouts.places(db, tour_id, tour, today)
   tour.terms.nights().filter_map(night => {
     cancellation = try cancelled.get(night)
     if night < today or tour.terms.nights_off.has(night) { return none }
 
-    some(vacancy(tour, shows, changes, cancellation, night, today, maybe_at))
+    some(vacancy(tour, shows, holds, changes, cancellation, night, today, maybe_at))
   })
 }
 
 fn vacancy(
   tour: Tour,
   shows: Shows,
+  holds: Holds,
   changes: Changes,
   cancellation: Cancellation,
   night: Night,
@@ -63,18 +66,20 @@ fn vacancy(
   // Those who could fill it are just the other halls that have no night, and may have this one.
   claim every hall: Place {
     (any other in result.others { other.hall == hall })
-      == (hall != cancellation.hall and tour.halls.has(hall) and promises.has_only(shows, hall, none))
+      == (hall != cancellation.hall
+        and tour.halls.has(hall)
+        and promises.has_only(shows, hall, none))
   }
 
   claim if promises.are_within_dates(tour.terms, shows) {
     every other in result.others {
       (other.availability is :open(_))
-        == promises.may_have(tour.terms, shows, other.hall, night, today, maybe_at)
+        == promises.may_have(tour.terms, shows, holds, other.hall, night, today, maybe_at)
     }
   }
 
   journey = route.journey_across(tour.terms, shows, night)
-  candidates = date_book.candidates_for(tour, shows, night, today, maybe_at)
+  candidates = date_book.candidates_for(tour, shows, holds, night, today, maybe_at)
   others = candidates.filter(candidate => candidate.hall != cancellation.hall)
   prove every other in others {
     any candidate in candidates { identical(candidate, other) }

@@ -1,0 +1,129 @@
+// The nights that are held, and the journeys that she may have, as each is confirmed or not.
+import ./promises { is_free_between, may_be_stranded, may_stop_at }
+import ./route { Journey, Shows, Stop }
+import ./terms { Night, Place, Terms }
+
+pub data Hold { hall: Place, last_day: Night }
+
+// A tour's holds that haven't lapsed, by night. There are none once it has begun, so no journey
+// here has lost any days.
+pub type Holds = Map<Night, Hold>
+
+pub fn without(holds: Holds, hall: Place) -> Holds {
+  claim every night: Night {
+    result.get(night) == if holds.get(night)?.hall == hall { none } else { holds.get(night) }
+  }
+
+  var others = copy holds
+  others.retain((_, hold) => hold.hall != hall)
+  others
+}
+
+// The shows as they'd be if every hold were confirmed.
+pub fn all_confirmed(shows: Shows, holds: Holds) -> Shows {
+  claim every night: Night { result.has(night) == (shows.has(night) or holds.has(night)) }
+
+  var all = copy shows
+  for night, hold in holds { all[night] = hold.hall }
+  all
+}
+
+// Each stop that may be her last before this night: the booked one, and any hold since.
+fn stops_before(tour: Terms, shows: Shows, holds: Holds, night: Night) -> List<Stop> {
+  claim if tour.leaves <= night < tour.returns {
+    every stop: Stop {
+      result.has(stop)
+        == (stop.night < night
+          and is_free_between(shows, stop.night, night)
+          and may_stop_at(tour, shows, holds, stop.night) == stop.place)
+    }
+  }
+
+  booked = route.stop_before(tour, shows, night)
+  [booked] + held_between(holds, booked.night, night)
+}
+
+fn stops_after(tour: Terms, shows: Shows, holds: Holds, night: Night) -> List<Stop> {
+  claim if tour.leaves <= night < tour.returns {
+    every stop: Stop {
+      result.has(stop)
+        == (stop.night > night
+          and is_free_between(shows, night, stop.night)
+          and may_stop_at(tour, shows, holds, stop.night) == stop.place)
+    }
+  }
+
+  booked = route.stop_after(tour, shows, night)
+  [booked] + held_between(holds, night, booked.night)
+}
+
+fn held_between(holds: Holds, first: Night, last: Night) -> List<Stop> {
+  claim every stop: Stop {
+    result.has(stop) == (first < stop.night < last and holds.get(stop.night)?.hall == stop.place)
+  }
+
+  var found = List<Stop>()
+  for night, hold in holds {
+    if first < night < last { found.push(Stop { night, place: hold.hall }) }
+  }
+
+  found
+}
+
+// A journey between these stops that a hold is at one end of, and that doesn't fit.
+fn misfit(tour: Terms, holds: Holds, starts: [Stop], ends: [Stop]) -> Journey? {
+  claim (result is none) == every from in starts {
+    every to in ends {
+      not (holds.has(from.night) or holds.has(to.night))
+        or promises.can_drive(tour, from.place, to.place, to.night - from.night)
+    }
+  }
+
+  for from in starts {
+    for to in ends {
+      journey = Journey { from, to }
+      if (holds.has(from.night) or holds.has(to.night)) and not journey.fits(tour) {
+        return journey
+      }
+    }
+  }
+
+  none
+}
+
+// A journey to or from this stop that she may have because of a hold, and couldn't make.
+pub fn misfit_at(tour: Terms, shows: Shows, holds: Holds, stop: Stop) -> Journey? {
+  claim if tour.leaves <= stop.night < tour.returns
+      and may_stop_at(tour, shows, holds, stop.night) == stop.place {
+    (result is none) == promises.is_in_reach(tour, shows, holds, stop.night)
+  }
+
+  misfit(tour, holds, stops_before(tour, shows, holds, stop.night), [stop])
+    else misfit(tour, holds, [stop], stops_after(tour, shows, holds, stop.night))
+}
+
+// The same, for the journeys across a night with no show.
+pub fn misfit_across(tour: Terms, shows: Shows, holds: Holds, night: Night) -> Journey? {
+  claim if tour.leaves <= night < tour.returns and not shows.has(night) {
+    (result is none) == every first: Night {
+      every last: Night {
+        if first < night < last { not may_be_stranded(tour, shows, holds, first, last) }
+      }
+    }
+  }
+
+  starts = stops_before(tour, shows, holds, night)
+  misfit(tour, holds, starts, stops_after(tour, shows, holds, night))
+}
+
+// The holds in the run that this night is in, if all of them are confirmed.
+pub fn held_in_run(shows: Shows, holds: Holds, night: Night) -> List<Stop> {
+  var before = night, after = night
+  while shows.has(before) or holds.has(before) { before -= 1 }
+  while shows.has(after) or holds.has(after) { after += 1 }
+  held_between(holds, before, after).sorted_by(stop => stop.night)
+}
+
+pub fn held_ends(holds: Holds, journey: Journey) -> List<Stop> {
+  [journey.from, journey.to].filter(stop => holds.has(stop.night))
+}
