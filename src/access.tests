@@ -9,6 +9,7 @@ import ./route { ash, birch, dale }
 import ./scenery { Valley, plan_halls, plan_valley, plan_valley_as }
 import ./tours { Details, march, spring }
 import ./halls
+import ./holds
 import ./volunteers
 import ./date_book
 import ./drives
@@ -106,6 +107,9 @@ fn pry(outsider: TestClient, id: Str, code: Str) {
     _ = outsider.post_call(Server.volunteers.invitation(id, hall, code))
     _ = outsider.post_call(Server.shows.reserve(id, hall, march(10), none))
     _ = outsider.post_call(Server.shows.cancel(id, hall, march(10), ""))
+    _ = outsider.post_call(Server.holds.make(id, hall, march(15), none))
+    _ = outsider.post_call(Server.holds.confirm(id, hall, march(14)))
+    _ = outsider.post_call(Server.holds.release(id, hall, march(15)))
   }
 }
 
@@ -256,6 +260,12 @@ fn keep_busy(tour: Valley, name: Str) {
   tour.mara.send(Server.volunteers.join(tour.id, ash, tour.listed(ash).link_code))
   tour.mara.send(tour.reserve(ash, 9))
   tour.mara.send(tour.cancel(ash, 9))
+  _ = tour.mara.send(tour.hold(ash, 9))
+  tour.mara.send(tour.confirm(ash, 9))
+  tour.mara.send(tour.cancel(ash, 9))
+  _ = tour.mara.send(tour.hold(dale, 16))
+  tour.mara.send(tour.release(dale, 16))
+  _ = tour.mara.send(tour.hold(dale, 17))
   tour.mara.send(tour.reserve(ash, 10))
   tour.mara.send(tour.reserve(ash, 11, held: 10))
   tour.mara.send(Server.date_book.set_night_off(tour.id, march(14), true))

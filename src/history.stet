@@ -1,4 +1,4 @@
-// The record of who booked, moved and cancelled, which only the performer reads.
+// The record of who booked, moved, cancelled and held, which only the performer reads.
 import calls
 import server/backend { Tx, User }
 import server/private_rows { Private }
@@ -16,10 +16,11 @@ pub data Lines { lines: List<Line>, next: Text? }
 
 const page_size = 50
 
-// A booking or a move has to pass this. A cancellation doesn't.
+// A booking, a move and a new or changed hold have to pass this. A cancellation doesn't, and nor
+// does confirming or releasing a hold.
 pub fn check_has_room(db: State, user: User, tour_id: Text, tour: Tour, hall: Place) {
   if db.history.count_by(it => it.performer, tour.performer_id) >= state.max_history_lines {
-    fail calls.invalid("The performer's account is full, so no more nights can be booked.")
+    fail calls.invalid("The performer's account is full, so no more nights can be booked or held.")
   }
 
   if not db.is_performer(user.id, tour_id)
@@ -40,8 +41,9 @@ pub fn changes(db: State, user: User, tour_id: Str, tour: Tour) -> Changes {
     stored = row.value()
     event = access.own(user, stored) else continue
     match event.what {
-      :booked(night) | :cancelled(night, _) => latest[night] = event.at
+      :booked(night) | :booked_instead(night, _) | :cancelled(night, _) => latest[night] = event.at
       :moved(from, to) => (latest[from], latest[to]) = (event.at, event.at)
+      :hold(_, _, _) => {}
     }
   }
 
@@ -56,6 +58,14 @@ pub fn summary(event: Event) -> Text {
     :booked(night) => "{event.hall_name} is booked for {day(night)}"
     :moved(from, to) => "{event.hall_name} has moved from {day(from)} to {day(to)}"
     :cancelled(night, _) => "{event.hall_name} on {day(night)} is cancelled"
+    :booked_instead(night, held) =>
+      "{event.hall_name} is booked for {day(night)}, which ends its hold on {day(held)}"
+    :hold(step, night, last_day) => match step {
+      :made => "{event.hall_name} holds {day(night)} until {day(last_day)}"
+      :changed => "{event.hall_name}'s hold on {day(night)} now lasts until {day(last_day)}"
+      :released => "{event.hall_name}'s hold on {day(night)} is released"
+      :lapsed => "{event.hall_name}'s hold on {day(night)} has lapsed"
+    }
   }
 }
 

@@ -83,11 +83,11 @@ fn queue(tour_id: Text, line_id: Text) {
 }
 
 // The book may have changed again by now, so this undoes the later lines.
-fn journey_left(db: State, tour_id: Text, line_id: Text, shift: Shift) -> Journey? {
-  (some(night), none) = (shift.from, shift.to) else return none
+fn journey_left(db: State, tour_id: Text, line_id: Text, shift: Shift?) -> Journey? {
+  (some(night), none) = (shift?.from, shift?.to) else return none
   var shows = db.shows_of(tour_id)
   for row in db.history.all().under(tour_id).after((tour_id, line_id)).reversed() {
-    access.shift_in(row.value()).undo(edit shows)
+    if access.shift_in(row.value()) is some(later) { later.undo(edit shows) }
   }
 
   tour = db.tours.get(tour_id) else panic("a tour is never deleted")

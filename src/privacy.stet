@@ -12,6 +12,7 @@ import ./date_book
 import ./drives { Drive }
 import ./halls
 import ./history
+import ./holds
 import ./itinerary
 import ./shows
 import ./state { Event, Notes, State, Title }
@@ -40,7 +41,13 @@ pub type PerformerCall =
   | vacancies
   | history(before: Text?)
 
-pub type HallCall = choices | reserve(Date, held: Date?) | cancel(Date, reason: Notes)
+pub type HallCall =
+  | choices
+  | reserve(Date, held: Date?)
+  | cancel(Date, reason: Notes)
+  | hold(Date, last_day: Date?)
+  | confirm(Date)
+  | release(Date)
 
 pub type LinkCall = invitation | join
 
@@ -122,6 +129,9 @@ pub fn refuses_other_halls(
     :choices => _ = choices.for_hall(user, db, tx.now, id, hall)
     :reserve(date, held) => shows.reserve(user, edit db, edit tx, id, hall, date, held)
     :cancel(date, reason) => shows.cancel(user, edit db, edit tx, id, hall, date, reason)
+    :hold(date, last_day) => _ = holds.make(user, edit db, edit tx, id, hall, date, last_day)
+    :confirm(date) => holds.confirm(user, edit db, edit tx, id, hall, date)
+    :release(date) => holds.release(user, edit db, edit tx, id, hall, date)
   })
 
   is_not_found(answer, "That isn't one of your halls.")

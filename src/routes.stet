@@ -8,6 +8,7 @@ import ./date_book
 import ./drives
 import ./halls
 import ./history
+import ./holds
 import ./itinerary
 import ./letters
 import ./outbox
@@ -35,6 +36,7 @@ pub fn add(edit router: backend.Router) {
   drives.add_routes(edit router)
   halls.add_routes(edit router)
   history.add_routes(edit router)
+  holds.add_routes(edit router)
   itinerary.add_routes(edit router)
   people.add_routes(edit router)
   reset.add_routes(edit router)

@@ -1,12 +1,14 @@
 // The tour that most scenes start from. It has the dates, limits and drives of route.tests' valley.
 import calls { Edit, ExportCall }
+import time { Date }
 import server/scenarios { TestClient }
 import ./account { joined }
 import ./drives { Drive }
 import ./halls
+import ./holds
 import ./route
 import ./shows
-import ./tours { march, spring }
+import ./tours { Details, march, spring }
 import ./volunteers
 
 pub data Valley { mara: TestClient, id: Text }
@@ -66,4 +68,26 @@ pub fn Valley.book(self, bookings: [(Int, Int)]) {
 
 pub fn Valley.cancel(self, hall: Int, day: Int, reason: Str = "") -> ExportCall<()> {
   Server.shows.cancel(@id, hall, march(day), reason)
+}
+
+pub fn Valley.hold(self, hall: Int, day: Int, until: Int? = none) -> ExportCall<Date> {
+  Server.holds.make(@id, hall, march(day), until.map(march))
+}
+
+pub fn Valley.confirm(self, hall: Int, day: Int) -> ExportCall<()> {
+  Server.holds.confirm(@id, hall, march(day))
+}
+
+pub fn Valley.release(self, hall: Int, day: Int) -> ExportCall<()> {
+  Server.holds.release(@id, hall, march(day))
+}
+
+// The performer saves new dates or limits.
+pub fn Valley.change(self, wanted: fn(Details) -> Details) {
+  saved = @mara.send(Server.tours.one(@id))
+  _ = @mara.send(Server.tours.update(@id, Edit.of(saved, wanted(saved))))
+}
+
+pub fn Valley.allow_in_a_row(self, shows_in_a_row: Int) {
+  @change(it => Details { ..it, shows_in_a_row })
 }

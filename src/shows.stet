@@ -14,7 +14,8 @@ import ./state { Happening, Notes, State, Tour }
 import ./terms { Night, Place }
 import ./whereabouts
 
-// `held` is the night that the person saw the hall as having, which this gives up.
+// `held` is the booked night that the person saw the hall as having, which this gives up. It also
+// ends any hold that the hall has, and booking that hold's night is how it's confirmed.
 export mutation reserve(
   user: User,
   edit db: State,
@@ -28,7 +29,7 @@ export mutation reserve(
   spec wanted = date.day_number()
 
   // Whoever speaks for the hall, and has an up-to-date screen, is given any night that fits while
-  // the history has room.
+  // the history has room. Confirming a hold needs no room.
   claim if tour_spoken_for(old db, user.id, tour_id, hall) is some(tour)
       and promises.has_only(was, hall, held?.day_number())
       and promises.are_within_dates(tour.terms, was) {
@@ -43,9 +44,8 @@ export mutation reserve(
         day,
         whereabouts.places(old db, tour_id, tour, day),
       )
-        and (old db).history.count_by(it => it.performer, tour.performer_id) < 10_000
-        and (user.id == tour.performer_id
-          or (old db).history.count_by(it => it.hall, (tour_id, hall)) < 50))
+        and ((old db).hold_of(tour_id, hall, day)?.night == wanted
+          or has_room(old db, user.id, tour_id, tour, hall)))
   }
 
   claim if succeeds { promises.is_booking(was, db.shows_of(tour_id), hall, wanted) }
@@ -53,8 +53,14 @@ export mutation reserve(
   tour = access.tour_for_hall(db, user, tour_id, hall)
   var shows = db.shows_of(tour_id)
   check_night(shows, hall, held?.day_number())
-  history.check_has_room(db, user, tour_id, tour, hall)
   (night, today) = (date.day_number(), tour.today(tx.now))
+  on_hold = db.hold_of(tour_id, hall, today)?.night
+  if on_hold == night {
+    tx.allow_when_full()
+  } else {
+    history.check_has_room(db, user, tour_id, tour, hall)
+  }
+
   maybe_at = whereabouts.places(db, tour_id, tour, today)
   holds = db.holds_of(tour_id, today)
   booking.reserve(tour.terms, edit shows, holds, hall, night, today, maybe_at) catch obstacle {
@@ -62,8 +68,11 @@ export mutation reserve(
   }
 
   db.shows.put(tour_id, shows)
+  if on_hold is not none { db.holds.remove((tour_id, hall)) }
   what: Happening = if held is some(left) {
     :moved(left.day_number(), night)
+  } else if on_hold is some(other) and other != night {
+    :booked_instead(night, other)
   } else {
     :booked(night)
   }
@@ -116,6 +125,11 @@ spec fn tour_spoken_for(db: State, user_id: Str, tour_id: Str, hall: Place) -> T
   is_theirs =
     tour.performer_id == user_id or db.volunteers.row((tour_id, hall, user_id)) is not none
   if is_theirs and tour.halls.has(hall) { tour } else { none }
+}
+
+spec fn has_room(db: State, user_id: Str, tour_id: Text, tour: Tour, hall: Place) -> Bool {
+  db.history.count_by(it => it.performer, tour.performer_id) < 10_000
+    and (user_id == tour.performer_id or db.history.count_by(it => it.hall, (tour_id, hall)) < 50)
 }
 
 const changed_meanwhile =

@@ -84,10 +84,15 @@ pub VolunteerIndexes is store.Indexes<VolunteerKey, Private<Volunteer>> {
 
 pub data SavedHold { night: Night, last_day: Night }
 
+pub type HoldStep = made | changed | released | lapsed
+
+// Confirming a hold is `booked`.
 pub type Happening =
   | booked(Night)
   | moved(from: Night, to: Night)
   | cancelled(night: Night, reason: Notes)
+  | hold(step: HoldStep, night: Night, last_day: Night)
+  | booked_instead(night: Night, of_held: Night)
 
 // This keeps the hall's name, so that it still makes sense if the hall is removed.
 pub data Event { at: Moment, user_id: Text, hall: Place, hall_name: Text, what: Happening }
@@ -189,8 +194,7 @@ pub State is saved_state.Stored {
   // nothing is saved. To add a rule, copy one of these, and test it in state.tests.
   fn rules(before: State, after: State, edit tx: saved_state.Tx) {
     // A new table won't compile until it's listed here. Give it a rule, or write `name: _`.
-    State { names, tours, shows, holds: _, history, link_codes, volunteers, queued_through: _ } =
-      after
+    State { names, tours, shows, holds, history, link_codes, volunteers, queued_through: _ } = after
 
     only_own_name = names.all_changes(before.names, (member_id, _, _) => member_id == tx.user_id)
     tx.guard_rule(
@@ -314,20 +318,23 @@ pub State is saved_state.Stored {
     kept_tour_quota = tx.keeps_rule("a performer's tours stay within her quota", tours_in_quota)
     proved require kept_tour_quota
 
-    // There can't be more cancellations than bookings, so those need no limit.
+    // Each booking is only cancelled once, and each hold only ends once, so those need no limit.
     lines_in_quota = history.all_changes(before.history, (key, _, row) => {
       line = row else return true
       history.count_by(it => it.performer, line.owner) <= max_history_lines
         or after.shows_of(key.0).size < before.shows_of(key.0).size
+        or holds.count_under(key.0) < before.holds.count_under(key.0)
     })
 
-    kept_line_quota = tx.keeps_rule("only a cancellation adds to a full history", lines_in_quota)
+    kept_line_quota =
+      tx.keeps_rule("only a cancellation or a hold's end adds to a full history", lines_in_quota)
     proved require kept_line_quota
 
     halls_in_quota = shows.all_changes(before.shows, (id, _, _) => {
       before.is_performer(tx.user_id, id)
-        or show_rules.all_missing(after.shows_of(id), before.shows_of(id), (_, hall) => {
+        or show_rules.all_missing(after.shows_of(id), before.shows_of(id), (night, hall) => {
           before.history.count_by(it => it.hall, (id, hall)) < max_lines_by_hall
+            or before.holds.get((id, hall))?.night == night
         })
     })
 

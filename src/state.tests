@@ -228,10 +228,10 @@ test "a performer's tours stay within her quota" {
     == "a performer's tours stay within her quota"
 }
 
-test "only a cancellation adds to a full history" {
+test "only a cancellation or a hold's end adds to a full history" {
   expect broken_rule("mara", lines: 9_999, db => add_line(edit db, "new")) is none
   expect broken_rule("mara", lines: 10_000, db => add_line(edit db, "new"))
-    == "only a cancellation adds to a full history"
+    == "only a cancellation or a hold's end adds to a full history"
   expect broken_rule("mara", lines: 10_000, db => set_shows(edit db, [(11, birch)])) is none
 }
 

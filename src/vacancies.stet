@@ -106,7 +106,8 @@ fn unfilled_cancellations(db: State, user: User, tour_id: Text) -> Map<Night, Ca
         hall_name: event.hall_name,
         reason,
       }
-      :booked(night) | :moved(_, night) => _ = found.swap_remove(night)
+      :booked(night) | :booked_instead(night, _) | :moved(_, night) => _ = found.swap_remove(night)
+      :hold(_, _, _) => {}
     }
   }
 

@@ -14,7 +14,7 @@ pub fn places(db: State, tour_id: Str, tour: Tour, today: Night) -> List<Place> 
   (last, zone) = (route.stop_before(tour.terms, shows, today).night, tour.zone())
   var found: List<Place> = [place_after(shows, last)]
   for row in db.history.all().under(tour_id).reversed() {
-    shift = access.shift_in(row.value())
+    shift = access.shift_in(row.value()) else continue
     if zone.to_local(shift.at).date.day_number() <= last { break }
     shift.undo(edit shows)
     next = place_after(shows, last)

@@ -1,0 +1,153 @@
+import tasks
+import server/scenarios { TestClient, anonymous }
+import ./account { joined, signed_in }
+import ./choices
+import ./main { play }
+import ./route { ash, birch, cove, dale }
+import ./scenery { Valley, plan_whole_valley }
+import ./tours { march }
+
+with scenarios
+
+fn open_to(tour: Valley, hall: Place) -> List<Int> {
+  nights = tour.mara.send(Server.choices.for_hall(tour.id, hall)).nights
+  nights.filter(night => night.availability is :open(_)).map(night => Int(night.date.day))
+}
+
+// Oldest first.
+fn lines_of(tour: Valley) -> List<Text> {
+  tour.mara.send(Server.history.recent(tour.id, none)).lines.map(line => line.summary).reversed()
+}
+
+test "no journey relies on a hold as a stop, until it's confirmed" {
+  play(() => {
+    tour = plan_whole_valley()
+    tour.allow_in_a_row(3)
+    (bo, cy) = (tour.volunteer("bo", birch), tour.volunteer("cy", cove))
+    tour.book([(ash, 8)])
+    _ = bo.send(tour.hold(birch, 9))
+    expect open_to(tour, cove) == [11, 12, 13, 14, 15]
+    too_far = "Ash to Cove takes 4h 1m, and the limit for 2 days is 4h."
+    expect cy.send(tour.hold(cove, 10)) fails e and e.message == too_far
+    expect cy.send(tour.reserve(cove, 10)) fails e and e.message == too_far
+
+    bo.send(tour.confirm(birch, 9))
+    expect open_to(tour, cove) == [10, 11, 12, 13, 14, 15]
+  })
+}
+
+test "holds count toward shows in a row, and booking another night ends one" {
+  play(() => {
+    tour = plan_whole_valley()
+    (ann, di) = (tour.volunteer("ann", ash), tour.volunteer("di", dale))
+    _ = (ann.send(tour.hold(ash, 9)), di.send(tour.hold(dale, 10)))
+    expect open_to(tour, birch) == [12, 13, 14, 15, 16, 17]
+    expect tour.mara.send(tour.reserve(birch, 8)) fails e
+      and e.message
+        == "That night is closed by Ash's hold on Tue 9 Mar and Dale's hold on Wed 10 Mar. "
+          + "That would make 3 shows in a row, and the limit is 2."
+    expect ann.send(tour.hold(ash, 14)) fails e and e.message == "Ash already holds a night."
+
+    ann.send(tour.reserve(ash, 11))
+    expect open_to(tour, birch) == [8, 13, 14, 15, 16, 17]
+    expect ann.send(tour.hold(ash, 14)) fails e and e.message == "Ash already has a night."
+    expect ann.send(tour.confirm(ash, 9)) fails e and e.message.contains("no longer holds")
+    expect lines_of(tour) == [
+      "Ash holds Tue 9 Mar until Sun 7 Mar",
+      "Dale holds Wed 10 Mar until Sun 7 Mar",
+      "Ash is booked for Thu 11 Mar, which ends its hold on Tue 9 Mar",
+    ]
+  })
+}
+
+test "nobody else can confirm or release a hall's hold, or have its night" {
+  play(() => {
+    tour = plan_whole_valley()
+    (bo, cy) = (tour.volunteer("bo", birch), tour.volunteer("cy", cove))
+    _ = cy.send(tour.hold(cove, 10))
+    for outsider in [copy bo, joined("mal"), signed_in("admin")] {
+      for request in [tour.confirm(cove, 10), tour.release(cove, 10)] {
+        expect outsider.send(request) fails e and e.message == "That isn't one of your halls."
+      }
+
+      expect outsider.send(tour.hold(dale, 15)) fails e and e.kind is :not_found
+    }
+
+    for request in [tour.confirm(birch, 10), tour.release(birch, 10)] {
+      expect bo.send(request) fails e and e.message.contains("no longer holds")
+    }
+
+    taken = "Cove holds that night until Sun 7 Mar."
+    expect tour.mara.send(tour.reserve(birch, 10)) fails e and e.message == taken
+    expect tour.mara.send(tour.hold(birch, 10)) fails e and e.message == taken
+    expect cy.send(tour.release(cove, 11)) fails e and e.message.contains("no longer holds")
+
+    cy.send(tour.release(cove, 10))
+    expect cy.send(tour.confirm(cove, 10)) fails e and e.message.contains("no longer holds")
+    bo.send(tour.reserve(birch, 10))
+  })
+}
+
+test "a volunteer's hold lasts 14 days at most, and only she can choose its last day" {
+  play(() => {
+    tour = plan_whole_valley()
+    tour.change(it => tours.Details {
+      ..it,
+      leaves: date_of(march(31).day_number() + 5),
+      returns: date_of(march(31).day_number() + 15),
+    })
+
+    (ann, date) = (tour.volunteer("ann", ash), date_of(march(31).day_number() + 6))
+    expect ann.send(Server.holds.make(tour.id, ash, date, march(20))) fails e
+      and e.kind is :not_found
+    expect ann.send(Server.holds.make(tour.id, ash, date, none)) == march(15)
+    ann.send(Server.holds.release(tour.id, ash, date))
+    expect tour.mara.send(Server.holds.make(tour.id, ash, date, march(31))) == march(31)
+  })
+}
+
+test "of a booking and a hold that rule each other out, just one is saved" {
+  play(() => {
+    tour = plan_whole_valley()
+    (ann, cy) = (tour.volunteer("ann", ash), tour.volunteer("cy", cove))
+    simulate(only: [], () => {
+      replies = tasks.map_index(2, i => if i == 0 {
+        ann.post_call(tour.reserve(ash, 11))
+      } else {
+        cy.post_call(tour.hold(cove, 12))
+      })
+
+      expect replies.count(reply => reply.status() == 200) == 1
+      expect replies.count(reply => reply.contains("Ash to Cove takes 4h 1m")) == 1
+    })
+  })
+}
+
+// Leaves Dale with this many lines of history, and no night.
+fn use_up_lines(tour: Valley, lines: Int) {
+  tour.book([(dale, 12)])
+  for i in 0..lines - 2 {
+    tour.mara.send(tour.reserve(dale, 13 - i % 2, held: 12 + i % 2))
+  }
+
+  tour.mara.send(tour.cancel(dale, 12 + lines % 2))
+}
+
+test "a hall's quota holds back a new hold, but not confirming or releasing one" {
+  is_confirmed = each(true, false)
+  play(() => {
+    tour = plan_whole_valley()
+    use_up_lines(tour, 49)
+    di = tour.volunteer("di", dale)
+    _ = di.send(tour.hold(dale, 9))
+    expect di.send(tour.reserve(dale, 10)) fails e and e.message.contains("too often")
+    if is_confirmed {
+      di.send(tour.confirm(dale, 9))
+      expect di.send(tour.reserve(dale, 10, held: 9)) fails e and e.message.contains("too often")
+    } else {
+      di.send(tour.release(dale, 9))
+      expect di.send(tour.hold(dale, 10)) fails e and e.message.contains("too often")
+      _ = tour.mara.send(tour.hold(dale, 10))
+    }
+  })
+}
