@@ -102,12 +102,14 @@ fn pry(outsider: TestClient, id: Str, code: Str) {
   _ = outsider.post_call(Server.tours.update(id, Edit.of(spring(), spring())))
   _ = outsider.post_call(Server.date_book.candidates(id, march(10)))
   _ = outsider.post_call(Server.date_book.set_night_off(id, march(12), true))
+  earlier = Edit.of(march(7), march(6))
   for hall in [ash, birch] {
     _ = outsider.post_call(Server.choices.for_hall(id, hall))
     _ = outsider.post_call(Server.volunteers.invitation(id, hall, code))
     _ = outsider.post_call(Server.shows.reserve(id, hall, march(10), none))
     _ = outsider.post_call(Server.shows.cancel(id, hall, march(10), ""))
     _ = outsider.post_call(Server.holds.make(id, hall, march(15), none))
+    _ = outsider.post_call(Server.holds.set_last_day(id, hall, march(15), earlier))
     _ = outsider.post_call(Server.holds.confirm(id, hall, march(14)))
     _ = outsider.post_call(Server.holds.release(id, hall, march(15)))
   }
@@ -213,6 +215,7 @@ test "a volunteer can't use any of the performer's calls" with scenarios {
       ann.post_call(Server.volunteers.remove(id, ash, tour.listed(ash).volunteers[0].user_id)),
       ann.post_call(Server.date_book.calendar(id)),
       ann.post_call(Server.date_book.candidates(id, march(10))),
+      ann.post_call(tour.set_last_day(ash, 10, from: 7, to: 6)),
       ann.post_call(Server.itinerary.stages(id)),
       ann.post_call(Server.vacancies.list(id)),
       ann.post_call(Server.history.recent(id, none)),
@@ -264,6 +267,7 @@ fn keep_busy(tour: Valley, name: Str) {
   tour.mara.send(tour.confirm(ash, 9))
   tour.mara.send(tour.cancel(ash, 9))
   _ = tour.mara.send(tour.hold(dale, 16))
+  _ = tour.mara.send(tour.set_last_day(dale, 16, from: 7, to: 6))
   tour.mara.send(tour.release(dale, 16))
   _ = tour.mara.send(tour.hold(dale, 17))
   tour.mara.send(tour.reserve(ash, 10))

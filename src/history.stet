@@ -6,9 +6,10 @@ import ../share/wording
 import ./access
 import ./account
 import ./route { Changes }
-import ./state { Event, Happening, State, Tour }
+import ./state { Event, Happening, SavedHold, State, Tour }
 import ./terms { Night, Place, date_of }
 
+// `person` is empty for a lapse.
 pub data Line { key id: Text, at: Moment, person: Text, summary: Text, reason: Text }
 
 // `next` is what to pass as `before` for the following page, if there is one.
@@ -31,6 +32,19 @@ pub fn check_has_room(db: State, user: User, tour_id: Text, tour: Tour, hall: Pl
 
 pub fn record(edit db: State, edit tx: Tx, tour_id: Str, tour: Tour, hall: Place, what: Happening) {
   event = Event { at: tx.now, user_id: tx.user_id, hall, hall_name: tour.name_of(hall), what }
+  db.history.insert((tour_id, tx.new_id()), Private(tour.performer_id, event))
+}
+
+pub fn record_lapse(
+  edit db: State,
+  edit tx: Tx,
+  tour_id: Str,
+  tour: Tour,
+  hall: Place,
+  hold: SavedHold,
+) {
+  what = Happening.hold(:lapsed, hold.night, hold.last_day)
+  event = Event { at: hold.lapses_at, user_id: "", hall, hall_name: tour.name_of(hall), what }
   db.history.insert((tour_id, tx.new_id()), Private(tour.performer_id, event))
 }
 

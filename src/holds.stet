@@ -1,7 +1,8 @@
-// Holding a night for a hall, until it's confirmed or released.
-import calls
+// Holding a night for a hall, until it's confirmed, is released or lapses.
+import calls { Edit }
 import time { Date }
 import server/backend { Tx, User }
+import server/jobs
 import ../share/wording
 import ./access
 import ./booking
@@ -9,7 +10,7 @@ import ./history
 import ./reasons
 import ./route
 import ./shows
-import ./state { SavedHold, State, Tour }
+import ./state { database, SavedHold, State, Tour }
 import ./terms { Night, Place, Terms, date_of }
 
 // What a volunteer's hold is given, and she's offered. It's none once the tour has begun.
@@ -36,7 +37,7 @@ export mutation make(
   until = if last_day is some(chosen) { Int(chosen.day_number()) } else { usual }
   check_last_day(tour.terms, until, today)
 
-  (booked, holds) = (db.shows_of(tour_id), db.holds_of(tour_id, today))
+  (booked, others) = (db.shows_of(tour_id), db.holds_of(tour_id, today))
   if route.night_of(booked, hall) is not none {
     fail calls.invalid("{tour.name_of(hall)} already has a night.")
   }
@@ -45,14 +46,42 @@ export mutation make(
     fail calls.invalid("{tour.name_of(hall)} already holds a night.")
   }
 
-  if booking.obstacle(tour.terms, booked, holds, hall, night, today, maybe_at: []) is some(found) {
+  if booking.obstacle(tour.terms, booked, others, hall, night, today, maybe_at: []) is some(found) {
     fail calls.invalid(reasons.explain(tour, found))
   }
 
+  note_lapse(edit db, edit tx, tour_id, tour, hall)
   history.check_has_room(db, user, tour_id, tour, hall)
-  db.holds.put((tour_id, hall), SavedHold { night, last_day: until })
+  db.holds.put((tour_id, hall), new_hold(tour, night, until))
   history.record(edit db, edit tx, tour_id, tour, hall, :hold(:made, night, until))
   date_of(until)
+}
+
+export mutation set_last_day(
+  user: User,
+  edit db: State,
+  edit tx: Tx,
+  tour_id: Text,
+  hall: Place,
+  date: Date,
+  change: Edit<Date>,
+) -> Date {
+  tour = access.own_tour(db, user, tour_id)
+  today = tour.today(tx.now)
+  hold = seen_hold(db, tour_id, hall, date, today)
+  chosen = change.over(date_of(hold.last_day))
+  until = chosen.day_number()
+  if until == hold.last_day { return chosen }
+
+  check_last_day(tour.terms, until, today)
+  history.check_has_room(db, user, tour_id, tour, hall)
+  db.holds.put((tour_id, hall), new_hold(tour, hold.night, until))
+  history.record(edit db, edit tx, tour_id, tour, hall, :hold(:changed, hold.night, until))
+  chosen
+}
+
+fn new_hold(tour: Tour, night: Night, last_day: Night) -> SavedHold {
+  SavedHold { night, last_day, lapses_at: tour.zone().start_of_day(date_of(last_day + 1)) }
 }
 
 fn check_last_day(tour: Terms, last_day: Night, today: Night) {
@@ -97,4 +126,24 @@ fn seen_hold(db: State, tour_id: Str, hall: Place, date: Date, today: Night) -> 
   }
 
   fail calls.invalid("This hall no longer holds that night. Have another look.")
+}
+
+// Runs until the server stops. A hold ends at midnight without it, and this only notes that.
+pub fn note_lapses() {
+  jobs.when_due(database, db => db.holds.times(it => it.lapses), when_due)
+}
+
+fn when_due(edit db: State, edit tx: Tx, key: (Text, Place)) {
+  tour = db.tours.get(key.0) else panic("a tour is never deleted")
+  tx.allow_when_full()
+  note_lapse(edit db, edit tx, key.0, tour, key.1)
+}
+
+// A change that replaces or removes a hall's row calls this first, in case `note_lapses` is behind.
+pub fn note_lapse(edit db: State, edit tx: Tx, tour_id: Text, tour: Tour, hall: Place) {
+  hold = db.holds.get((tour_id, hall)) else return
+  if tour.today(tx.now) <= hold.last_day { return }
+
+  db.holds.remove((tour_id, hall))
+  history.record_lapse(edit db, edit tx, tour_id, tour, hall, hold)
 }

@@ -1,11 +1,13 @@
 import tasks
-import server/scenarios { TestClient, anonymous }
+import server/scenarios { kill, start, wait }
 import ./account { joined, signed_in }
 import ./choices
 import ./main { play }
+import ./midnight { set_clock }
 import ./route { ash, birch, cove, dale }
 import ./scenery { Valley, plan_whole_valley }
 import ./tours { march }
+import ./itinerary
 
 with scenarios
 
@@ -149,5 +151,99 @@ test "a hall's quota holds back a new hold, but not confirming or releasing one"
       expect di.send(tour.hold(dale, 10)) fails e and e.message.contains("too often")
       _ = tour.mara.send(tour.hold(dale, 10))
     }
+  })
+}
+
+test "a hold outlasts a restart, and can be confirmed in its last minute" {
+  play(() => {
+    tour = plan_whole_valley()
+    (ann, cy) = (tour.volunteer("ann", ash), tour.volunteer("cy", cove))
+    expect cy.send(tour.hold(cove, 12)) == march(7)
+    expect tour.mara.send(Server.itinerary.stages(tour.id)).is_empty()
+    expect open_to(tour, ash) == [8, 9, 15, 16, 17]
+    expect ann.send(tour.reserve(ash, 11)) fails e
+      and e.message.starts_with("That night is closed by Cove's hold on Fri 12 Mar.")
+    ann.send(tour.reserve(ash, 9))
+
+    kill()
+    start([])
+    set_clock("2027-03-08T00:00:00Z", -1m)
+    cy.send(tour.confirm(cove, 12))
+    wait(1h)
+    expect tour.mara.send(Server.itinerary.stages(tour.id)).map(stage => stage.leg.to)
+      == ["Ash", "Cove", "Home"]
+    expect lines_of(tour).last() == "Cove is booked for Fri 12 Mar"
+  })
+}
+
+test "a hold lapses while the server is down, and none is made once the tour has begun" {
+  play(() => {
+    tour = plan_whole_valley()
+    cy = tour.volunteer("cy", cove)
+    expect tour.mara.send(tour.hold(cove, 12, until: 8)) fails e
+      and e.message == "Choose a last day from today to Sun 7 Mar, before you leave home."
+    _ = tour.mara.send(tour.hold(cove, 12, until: 3))
+    wait(24h * 2)
+    expect tour.mara.send(tour.reserve(ash, 12)) fails e
+      and e.message == "Cove holds that night until Wed 3 Mar."
+
+    kill()
+    wait(24h)
+    start([])
+    expect open_to(tour, ash) == [8, 9, 10, 11, 12, 13, 14, 15, 16, 17]
+    wait(15m)
+    lines = tour.mara.send(Server.history.recent(tour.id, none)).lines
+    expect lines.size == 2
+    expect (lines[0].summary, lines[0].person, "{lines[0].at}")
+      == ("Cove's hold on Fri 12 Mar has lapsed", "", "2027-03-04T00:00:00.000Z")
+
+    wait(24h * 4)
+    for person in [copy cy, copy tour.mara] {
+      expect person.send(tour.hold(cove, 12)) fails e
+        and e.message == "A night can't be held once the tour has begun."
+    }
+
+    cy.send(tour.reserve(cove, 12))
+  })
+}
+
+test "a hold lapses at her midnight, and not at anyone else's" {
+  (zone, midnight) = each(
+    ("Pacific/Auckland", "2027-03-03T11:00:00Z"),
+    ("America/Los_Angeles", "2027-03-04T08:00:00Z"),
+  )
+  play(() => {
+    tour = plan_whole_valley(time_zone: zone)
+    _ = tour.mara.send(tour.hold(cove, 12, until: 3))
+    set_clock(midnight, -5s)
+    wait(4s)
+    expect not open_to(tour, ash).has(12) and lines_of(tour).size == 1
+    wait(1s)
+    expect tour.mara.send(tour.confirm(cove, 12)) fails e and e.message.contains("no longer holds")
+    wait(1m)
+    expect open_to(tour, ash).has(12) and lines_of(tour).size == 2
+  })
+}
+
+test "she can change a hold's last day, within the same bounds, and a volunteer can't" {
+  play(() => {
+    tour = plan_whole_valley()
+    cy = tour.volunteer("cy", cove)
+    _ = tour.mara.send(tour.hold(cove, 10, until: 2))
+    wait(24h)
+    expect cy.send(tour.set_last_day(cove, 10, from: 2, to: 6)) fails e and e.kind is :not_found
+    for day in [1, 8] {
+      expect tour.mara.send(tour.set_last_day(cove, 10, from: 2, to: day)) fails e
+        and e.message.starts_with("Choose a last day")
+    }
+
+    _ = tour.mara.send(tour.set_last_day(cove, 10, from: 2, to: 2))
+    _ = tour.mara.send(tour.set_last_day(cove, 10, from: 2, to: 5))
+    wait(24h * 3)
+    expect lines_of(tour)[1..] == ["Cove's hold on Wed 10 Mar now lasts until Fri 5 Mar"]
+    wait(24h)
+    expect lines_of(tour)[2..] == ["Cove's hold on Wed 10 Mar has lapsed"]
+    expect tour.mara.send(tour.set_last_day(cove, 10, from: 5, to: 7)) fails e
+      and e.message.contains("no longer holds")
   })
 }

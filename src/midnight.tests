@@ -16,7 +16,7 @@ const midnights: List<(Text, Text)> = [
   ("Not/A_Zone", "2027-03-15T00:00:00Z"),
 ]
 
-fn set_clock(midnight: Str, by: Duration) {
+pub fn set_clock(midnight: Str, by: Duration) {
   wanted = (time.parse(midnight) else panic("that isn't a time")) + by
   move_clock(Duration.from_ms(wanted.ms() - checkpoint().at))
 }

@@ -37,6 +37,7 @@ pub type PerformerCall =
   | calendar
   | candidates(Date)
   | set_night_off(Date, is_off: Bool)
+  | set_last_day(Place, Date, Edit<Date>)
   | stages
   | vacancies
   | history(before: Text?)
@@ -106,6 +107,8 @@ pub fn refuses_all_but_the_performer(
     :calendar => _ = date_book.calendar(user, db, tx.now, id)
     :candidates(date) => _ = date_book.candidates(user, db, tx.now, id, date)
     :set_night_off(date, is_off) => date_book.set_night_off(user, edit db, id, date, is_off)
+    :set_last_day(hall, date, to) =>
+      _ = holds.set_last_day(user, edit db, edit tx, id, hall, date, to)
     :stages => _ = itinerary.stages(user, db, tx.now, id)
     :vacancies => _ = vacancies.list(user, db, tx.now, id)
     :history(before) => _ = history.recent(user, db, id, before)

@@ -48,6 +48,7 @@ pub fn add(edit router: backend.Router) {
   backend.add_sign_out(edit router, database)
   router.background(() => account_mail.send_codes(database))
   router.background(() => account_mail.send_links(database))
+  router.background(() => holds.note_lapses())
   router.background(() => outbox.follow_history())
   router.background(() => letters.send_all())
 }

@@ -74,6 +74,10 @@ pub fn Valley.hold(self, hall: Int, day: Int, until: Int? = none) -> ExportCall<
   Server.holds.make(@id, hall, march(day), until.map(march))
 }
 
+pub fn Valley.set_last_day(self, hall: Int, day: Int, from: Int, to: Int) -> ExportCall<Date> {
+  Server.holds.set_last_day(@id, hall, march(day), Edit.of(march(from), march(to)))
+}
+
 pub fn Valley.confirm(self, hall: Int, day: Int) -> ExportCall<()> {
   Server.holds.confirm(@id, hall, march(day))
 }

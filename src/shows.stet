@@ -7,6 +7,7 @@ import server/saved_state
 import ./access
 import ./booking
 import ./history
+import ./holds
 import ./promises
 import ./reasons
 import ./route { Shows }
@@ -62,12 +63,13 @@ export mutation reserve(
   }
 
   maybe_at = whereabouts.places(db, tour_id, tour, today)
-  holds = db.holds_of(tour_id, today)
-  booking.reserve(tour.terms, edit shows, holds, hall, night, today, maybe_at) catch obstacle {
+  standing = db.holds_of(tour_id, today)
+  booking.reserve(tour.terms, edit shows, standing, hall, night, today, maybe_at) catch obstacle {
     fail calls.invalid(reasons.explain(tour, obstacle))
   }
 
   db.shows.put(tour_id, shows)
+  holds.note_lapse(edit db, edit tx, tour_id, tour, hall)
   if on_hold is not none { db.holds.remove((tour_id, hall)) }
   what: Happening = if held is some(left) {
     :moved(left.day_number(), night)

@@ -82,7 +82,14 @@ pub VolunteerIndexes is store.Indexes<VolunteerKey, Private<Volunteer>> {
   fn add_keys(edit self, key: VolunteerKey, _row: Private<Volunteer>) { @user.add(key.2) }
 }
 
-pub data SavedHold { night: Night, last_day: Night }
+// `lapses_at` is her midnight after the last day. The row stays until its lapse has been noted.
+pub data SavedHold { night: Night, last_day: Night, lapses_at: Moment }
+
+pub data HoldIndexes { lapses: store.Due }
+
+pub HoldIndexes is store.Indexes<(Text, Place), SavedHold> {
+  fn add_keys(edit self, _key: (Text, Place), hold: SavedHold) { @lapses.add(hold.lapses_at) }
+}
 
 pub type HoldStep = made | changed | released | lapsed
 
@@ -94,7 +101,8 @@ pub type Happening =
   | hold(step: HoldStep, night: Night, last_day: Night)
   | booked_instead(night: Night, of_held: Night)
 
-// This keeps the hall's name, so that it still makes sense if the hall is removed.
+// This keeps the hall's name, so that it still makes sense if the hall is removed. Nobody makes
+// a hold lapse, so that has an empty `user_id`.
 pub data Event { at: Moment, user_id: Text, hall: Place, hall_name: Text, what: Happening }
 
 pub data HistoryIndexes { performer: store.Index<Text>, hall: store.Index<(Text, Place)> }
@@ -122,7 +130,7 @@ pub type State {
 
   // By the tour's id and the hall's number. Each has its own row, so that ending one is a change
   // that's small enough for a full server.
-  pub holds: store.Table<(Text, Place), SavedHold> = store.Table(),
+  pub holds: store.Table<(Text, Place), SavedHold, store.InMemory, HoldIndexes> = store.Table(),
 
   // By the tour's id and then the event's, so oldest first.
   pub history: store.Table<(Text, Text), Private<Event>, store.InMemory, HistoryIndexes> =
@@ -145,7 +153,7 @@ pub fn State.shows_of(self, tour_id: Str) -> Shows { @shows.get(tour_id) else Ma
 pub fn State.holds_of(self, tour_id: Str, today: Night) -> Holds {
   var found = Map<Night, Hold>()
   for row in @holds.all().under(tour_id) {
-    SavedHold { night, last_day } = row.value()
+    SavedHold { night, last_day, .. } = row.value()
     if today <= last_day { found[night] = Hold { hall: row.key().1, last_day } }
   }
 

@@ -1,4 +1,4 @@
-// Who booked, moved and cancelled on a tour.
+// Who booked, moved, cancelled and held on a tour.
 import widgets/relative_time { RelativeTime }
 import ../../src/history
 import ../../src/tours
@@ -11,7 +11,7 @@ view HistoryScreen(tour_id: Text, before: Text? = none) at "/tours/{tour_id}/his
 
   <TourHeader tour_id={tour_id} tour={@tour}/>
   if @page.lines.is_empty() {
-    <p class="empty">"Each booking, move and cancellation will be listed here."</p>
+    <p class="empty">"Each booking, move, cancellation and hold will be listed here."</p>
   }
   <ul class="list">
     for line in @page.lines {
@@ -19,7 +19,10 @@ view HistoryScreen(tour_id: Text, before: Text? = none) at "/tours/{tour_id}/his
         <div>
           <b>{line.summary}</b>
           if not line.reason.is_blank() { <p class="notes">"“{line.reason}”"</p> }
-          <small>"{line.person}, " <RelativeTime at={line.at} is_past={true}/></small>
+          <small>
+            if not line.person.is_empty() { "{line.person}, " }
+            <RelativeTime at={line.at} is_past={true}/>
+          </small>
         </div>
       </li>
     }
