@@ -1,7 +1,7 @@
 // The performer's calendar: who has each night, and who could have the rest.
 import calls
 import time { Date }
-import server/backend { Now, User }
+import server/backend { Now, Tx, User }
 import ./access
 import ./booking
 import ./choices { Availability }
@@ -129,7 +129,14 @@ pub fn candidates_for(
 }
 
 // A night off can't be booked, but its day still counts for driving.
-export mutation set_night_off(user: User, edit db: State, tour_id: Text, date: Date, is_off: Bool) {
+export mutation set_night_off(
+  user: User,
+  edit db: State,
+  edit tx: Tx,
+  tour_id: Text,
+  date: Date,
+  is_off: Bool,
+) {
   var tour = access.own_tour(db, user, tour_id)
   night = date.day_number()
   if not tour.terms.leaves <= night < tour.terms.returns {
@@ -138,6 +145,10 @@ export mutation set_night_off(user: User, edit db: State, tour_id: Text, date: D
 
   if db.shows_of(tour_id).get(night) is some(hall) {
     fail calls.invalid("{tour.name_of(hall)} has that night.")
+  }
+
+  if db.holds_of(tour_id, tour.today(tx.now)).get(night) is some(hold) {
+    fail calls.invalid("{tour.name_of(hold.hall)} holds that night.")
   }
 
   if is_off {

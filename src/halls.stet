@@ -7,6 +7,7 @@ import server/backend { Tx, User }
 import server/private_rows { Private }
 import ./access
 import ./drives
+import ./holds
 import ./route
 import ./state { Hall, State, Title, Tour }
 import ./terms { Place, date_of }
@@ -72,12 +73,17 @@ export mutation rename(
   name
 }
 
-export mutation remove(user: User, edit db: State, tour_id: Text, hall: Place) {
+export mutation remove(user: User, edit db: State, edit tx: Tx, tour_id: Text, hall: Place) {
   var tour = access.own_tour_with(db, user, tour_id, hall)
   if route.night_of(db.shows_of(tour_id), hall) is not none {
     fail calls.invalid("{tour.name_of(hall)} can't be removed while it has a night.")
   }
 
+  if db.holds_of(tour_id, tour.today(tx.now)).any((_, hold) => hold.hall == hall) {
+    fail calls.invalid("{tour.name_of(hall)} can't be removed while it holds a night.")
+  }
+
+  holds.note_lapse(edit db, edit tx, tour_id, tour, hall)
   for key in db.volunteers.all().under((tour_id, hall)).keys() {
     db.volunteers.remove((tour_id, hall, key.2))
   }

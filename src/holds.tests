@@ -6,8 +6,10 @@ import ./main { play }
 import ./midnight { set_clock }
 import ./route { ash, birch, cove, dale }
 import ./scenery { Valley, plan_whole_valley }
-import ./tours { march }
+import ./tours { Details, march }
 import ./itinerary
+import ./date_book
+import ./halls
 
 with scenarios
 
@@ -93,7 +95,7 @@ test "nobody else can confirm or release a hall's hold, or have its night" {
 test "a volunteer's hold lasts 14 days at most, and only she can choose its last day" {
   play(() => {
     tour = plan_whole_valley()
-    tour.change(it => tours.Details {
+    tour.change(it => Details {
       ..it,
       leaves: date_of(march(31).day_number() + 5),
       returns: date_of(march(31).day_number() + 15),
@@ -245,5 +247,49 @@ test "she can change a hold's last day, within the same bounds, and a volunteer 
     expect lines_of(tour)[2..] == ["Cove's hold on Wed 10 Mar has lapsed"]
     expect tour.mara.send(tour.set_last_day(cove, 10, from: 5, to: 7)) fails e
       and e.message.contains("no longer holds")
+  })
+}
+
+fn refusal_of(tour: Valley, wanted: fn(Details) -> Details) -> Text {
+  tour.change(wanted) catch e { return e.message }
+  ""
+}
+
+test "she can't set up the tour so that a hold couldn't be confirmed" {
+  play(() => {
+    tour = plan_whole_valley()
+    cy = tour.volunteer("cy", cove)
+    _ = cy.send(tour.hold(cove, 10))
+    night_off = Server.date_book.set_night_off(tour.id, march(10), true)
+    expect tour.mara.send(night_off) fails e and e.message == "Cove holds that night."
+    expect tour.mara.send(Server.halls.remove(tour.id, cove)) fails e
+      and e.message == "Cove can't be removed while it holds a night."
+
+    spoiled = "Cove's hold on Wed 10 Mar would no longer fit."
+    expect refusal_of(tour, it => Details { ..it, leaves: march(7) })
+      == "Cove's hold on Wed 10 Mar lasts until Sun 7 Mar, so choose a later day."
+    expect refusal_of(tour, it => Details { ..it, leaves: march(9) })
+      == "{spoiled} Home to Cove takes 5h, and the limit for 2 days is 4h."
+    expect refusal_of(tour, it => Details { ..it, returns: march(12) })
+      == "{spoiled} Cove to Home takes 5h, and the limit for 2 days is 4h."
+    expect refusal_of(tour, it => Details { ..it, daily_minutes: 90 })
+      == "{spoiled} Home to Cove takes 5h, and the limit for 3 days is 4h 30m."
+    expect refusal_of(tour, it => Details { ..it, returns: march(10) })
+      == "Those dates would leave out Cove's hold on Wed 10 Mar."
+
+    cy.send(tour.release(cove, 10))
+    tour.mara.send(night_off)
+    tour.mara.send(Server.halls.remove(tour.id, cove))
+  })
+}
+
+test "a lower limit is refused if it would spoil a journey or a run between two holds" {
+  play(() => {
+    tour = plan_whole_valley()
+    _ = (tour.mara.send(tour.hold(ash, 11)), tour.mara.send(tour.hold(birch, 12)))
+    expect refusal_of(tour, it => Details { ..it, daily_minutes: 90 })
+      .ends_with("Ash to Birch takes 2h, and the limit for 1 day is 1h 30m.")
+    expect refusal_of(tour, it => Details { ..it, shows_in_a_row: 1 })
+      == "With Ash's hold on Thu 11 Mar, you'd have 2 shows in a row."
   })
 }

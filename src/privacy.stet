@@ -99,14 +99,15 @@ pub fn refuses_all_but_the_performer(
     :list_halls => _ = halls.list(user, db, id)
     :add_hall(name) => _ = halls.add(user, edit db, edit tx, id, name)
     :rename_hall(hall, change) => _ = halls.rename(user, edit db, id, hall, change)
-    :remove_hall(hall) => halls.remove(user, edit db, id, hall)
+    :remove_hall(hall) => halls.remove(user, edit db, edit tx, id, hall)
     :signposts => _ = drives.signposts(user, db, id)
     :save_drives(place, change) => _ = drives.save(user, edit db, id, place, change)
     :replace_link(hall) => volunteers.replace_link(user, edit db, edit tx, id, hall)
     :remove_volunteer(hall, who) => volunteers.remove(user, edit db, edit tx, id, hall, who)
     :calendar => _ = date_book.calendar(user, db, tx.now, id)
     :candidates(date) => _ = date_book.candidates(user, db, tx.now, id, date)
-    :set_night_off(date, is_off) => date_book.set_night_off(user, edit db, id, date, is_off)
+    :set_night_off(date, is_off) =>
+      date_book.set_night_off(user, edit db, edit tx, id, date, is_off)
     :set_last_day(hall, date, to) =>
       _ = holds.set_last_day(user, edit db, edit tx, id, hall, date, to)
     :stages => _ = itinerary.stages(user, db, tx.now, id)

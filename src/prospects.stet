@@ -70,6 +70,12 @@ fn held_between(holds: Holds, first: Night, last: Night) -> List<Stop> {
   found
 }
 
+// Each journey that she may have to this stop, or on from it.
+pub fn journeys_at(tour: Terms, shows: Shows, holds: Holds, stop: Stop) -> List<Journey> {
+  stops_before(tour, shows, holds, stop.night).map(from => Journey { from, to: stop })
+    + stops_after(tour, shows, holds, stop.night).map(to => Journey { from: stop, to })
+}
+
 // A journey between these stops that a hold is at one end of, and that doesn't fit.
 fn misfit(tour: Terms, holds: Holds, starts: [Stop], ends: [Stop]) -> Journey? {
   claim (result is none) == every from in starts {

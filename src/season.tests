@@ -152,7 +152,7 @@ fn Season.set_drive(edit self, from: Place, to: Place, minutes: terms.Minutes?) 
 
 fn Season.remove_hall(edit self, hall: Place) {
   id = copy @id
-  is_removed = @accepts((db, _) => halls.remove(mara(), edit db, id, hall))
+  is_removed = @accepts((db, tx) => halls.remove(mara(), edit db, edit tx, id, hall))
   expect is_removed == (@model.held(hall) is none)
   if is_removed { @model.halls.retain(other => other != hall) }
 }
@@ -212,7 +212,9 @@ fn Season.cancel(edit self, hall: Place) {
 
 fn Season.toggle_night_off(edit self, night: Night) {
   (id, is_off) = (copy @id, not @model.terms.nights_off.has(night))
-  is_set = @accepts((db, _) => date_book.set_night_off(mara(), edit db, id, date_of(night), is_off))
+  is_set = @accepts(
+    (db, tx) => date_book.set_night_off(mara(), edit db, edit tx, id, date_of(night), is_off)
+  )
   expect is_set == (@model.terms.nights().has(night) and not @model.booked.has(night))
   if not is_set { return }
   _ = if is_off {

@@ -6,8 +6,9 @@ import ../share/wording
 import ./access
 import ./history
 import ./promises
+import ./prospects { Holds }
 import ./reasons
-import ./route { Changes, Journey, Shows }
+import ./route { Changes, Journey, Shows, Stop }
 import ./state { Notes, State, Title, Tour }
 import ./terms { DailyMinutes, RunLimit, Terms, date_of }
 
@@ -128,6 +129,7 @@ export mutation update(
   shows = db.shows_of(tour_id)
   check_keeps_shows(tour, shows)
   check_keeps_journeys(saved, tour, shows, history.changes(db, user, tour_id, saved))
+  check_keeps_holds(saved, tour, shows, db.holds_of(tour_id, saved.today(tx.now)))
   db.tours.put(tour_id, tour)
   details
 }
@@ -202,5 +204,32 @@ fn check_still_fits(saved: Tour, was: Journey, tour: Tour, journey: Journey) {
 
   if was.fits(saved.terms) and not journey.fits(tour.terms) {
     fail calls.invalid("A booked journey would no longer fit. {reasons.shortfall(tour, journey)}")
+  }
+}
+
+// What would be refused with any of the holds confirmed is refused now.
+fn check_keeps_holds(saved: Tour, tour: Tour, shows: Shows, holds: Holds) {
+  confirmed = prospects.all_confirmed(shows, holds)
+  for night, hold in holds {
+    stop = Stop { night, place: hold.hall }
+    name = reasons.hold_on(tour, stop)
+    if tour.terms.leaves <= hold.last_day {
+      day = wording.day(date_of(hold.last_day))
+      fail calls.invalid("{name} lasts until {day}, so choose a later day.", field: "leaves")
+    }
+
+    if not tour.terms.leaves <= night < tour.terms.returns {
+      fail calls.invalid("Those dates would leave out {name}.")
+    }
+
+    if route.overlong_run(tour.terms, confirmed, night) is some(run) {
+      fail calls.invalid("With {name}, you'd have {run} shows in a row.", field: "shows_in_a_row")
+    }
+
+    for journey in prospects.journeys_at(tour.terms, shows, holds, stop) {
+      if journey.on_dates_of(saved.terms).fits(saved.terms) and not journey.fits(tour.terms) {
+        fail calls.invalid("{name} would no longer fit. {reasons.shortfall(tour, journey)}")
+      }
+    }
   }
 }
