@@ -2,6 +2,7 @@
 
 ## Open questions
 - Is booking another night "ending a hold", which the quotas never hold back? It's taken to be a booking, so they apply. The hold can still be confirmed or released.
+- The ticket's case 5 sets 100 minutes a day, but the limit went in half hours. It now goes in tens of minutes. Should it take any number?
 
 ## Rules that always hold
 
@@ -60,6 +61,7 @@
 
 ### Tours and halls
 - Her tours can't overlap, and she has to be home for a night between them. A sample tour doesn't count until she renames it. Tours that overlapped before this rule are left as they are, and aren't checked against each other.
+- Her daily driving is from half an hour to 12 hours, in tens of minutes.
 - A limit covers the whole tour, so a drive that she has made, or a run that she has played, keeps her from lowering it. A higher limit counts for days gone by too, which can clear a flag.
 - "Today" is by the time zone that the performer was in when she planned the tour. A zone that the server doesn't know counts as UTC.
 - New dates or limits are refused if they'd leave out a booked show, or spoil a journey that fits. That includes one that has been driven, and one that's only flagged because she learned of it late. A tour can't be set to start in the past.

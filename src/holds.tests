@@ -276,6 +276,7 @@ test "she can't set up the tour so that a hold couldn't be confirmed" {
       == "{spoiled} Home to Cove takes 5h, and the limit for 3 days is 4h 30m."
     expect refusal_of(tour, it => Details { ..it, returns: march(10) })
       == "Those dates would leave out Cove's hold on Wed 10 Mar."
+    expect refusal_of(tour, it => Details { ..it, daily_minutes: 100 }) == ""
 
     cy.send(tour.release(cove, 10))
     tour.mara.send(night_off)

@@ -191,3 +191,13 @@ test "she's asked before she leaves a new limit unsaved" with test_tabs {
     expect tab.address().ends_with("/route") and tab.browser_messages().size == 1
   })
 }
+
+test "she can set her daily driving to 100 minutes" with test_tabs {
+  play(() => {
+    tour = plan_valley()
+    tab = tour.mara.open_tab("/tours/{tour.id}/settings")
+    tab.type("Most driving in a day", "1h 40m")
+    tab.click("Save changes")
+    expect tour.mara.send(Server.tours.one(tour.id)).daily_minutes == 100
+  })
+}

@@ -64,8 +64,8 @@ view TourFields(edit details: Draft<Details>) {
       <label>
         "Most driving in a day"
         <select value={edit @details.daily_minutes}>
-          for halves in 1..=24 {
-            <option value="{halves * 30}">{wording.duration(halves * 30)}</option>
+          for tens in 3..=72 {
+            <option value="{tens * 10}">{wording.duration(tens * 10)}</option>
           }
         </select>
       </label>
