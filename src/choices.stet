@@ -4,6 +4,8 @@ import server/backend { Now, User }
 import ./access
 import ./account
 import ./booking
+import ./held_nights { CheckedHold, HeldNight }
+import ./holds { usual_last_day }
 import ./legs { Legs }
 import ./promises
 import ./prospects { Holds }
@@ -14,7 +16,12 @@ import ./terms { Night, Place, date_of }
 import ./tours { Details }
 import ./whereabouts
 
-pub type Availability = open(Legs) | ours | taken(hall: Text) | closed(label: Text, reason: Text)
+pub type Availability =
+  | open(Legs)
+  | ours
+  | taken(hall: Text)
+  | held(HeldNight)
+  | closed(label: Text, reason: Text)
 
 pub data Choice { key date: Date, availability: Availability }
 
@@ -22,15 +29,24 @@ pub data HallChoices {
   performer: Text,
   hall: Text,
   tour: Details,
-  held: Date?,
+  held: Date?,  // its booked night
   may_cancel: Bool,
+  hold: CheckedHold?,
+  hold_until: Date?,  // the last day that a new hold would have, if it can make one
   nights: List<Choice>,
 }
 
-pub data OwnHall { tour_id: Text, number: Place, name: Text, tour: Details, held: Date? }
+pub data OwnHall {
+  tour_id: Text,
+  number: Place,
+  name: Text,
+  tour: Details,
+  held: Date?,  // its booked night
+  on_hold: Date?,
+}
 
 // The hall on the latest tour comes first.
-export query my_halls(user: User, db: State) -> List<OwnHall> {
+export query my_halls(user: User, db: State, now: Now) -> List<OwnHall> {
   claim if succeeds {
     every hall in result {
       db.volunteers.row((hall.tour_id, hall.number, user.id)) is not none
@@ -40,7 +56,15 @@ export query my_halls(user: User, db: State) -> List<OwnHall> {
   found = access.own_halls(db, user).map(((tour_id, number)) => {
     tour = access.tour_for_hall(db, user, tour_id, number)
     held = route.night_of(db.shows_of(tour_id), number).map(date_of)
-    OwnHall { tour_id, number, name: tour.name_of(number), tour: tours.details_of(tour), held }
+    on_hold = db.hold_of(tour_id, number, tour.today(now)).map(hold => date_of(hold.night))
+    OwnHall {
+      tour_id,
+      number,
+      name: tour.name_of(number),
+      tour: tours.details_of(tour),
+      held,
+      on_hold,
+    }
   })
 
   found.sorted_by(hall => hall.tour.leaves).reversed()
@@ -52,12 +76,16 @@ export query for_hall(user: User, db: State, now: Now, tour_id: Text, hall: Plac
   holds = db.holds_of(tour_id, today)
   maybe_at = whereabouts.places(db, tour_id, tour, today)
   held = route.night_of(shows, hall)
+  on_hold = db.hold_of(tour_id, hall, today)?.night
+  may_hold = held is none and on_hold is none
   HallChoices {
     performer: account.name_of(db, tour.performer_id),
     hall: tour.name_of(hall),
     tour: tours.details_of(tour),
     held: held.map(date_of),
     may_cancel: held is some(booked) and booked >= today,
+    hold: if on_hold is some(night) { held_nights.check(tour, shows, holds, night) } else { none },
+    hold_until: if may_hold { usual_last_day(tour.terms, today).map(date_of) } else { none },
     nights: tour.terms.nights().map(night => Choice {
       date: date_of(night),
       availability: availability(tour, shows, holds, hall, night, today, maybe_at),
@@ -74,12 +102,14 @@ pub fn availability(
   today: Night,
   maybe_at: [Place],
 ) -> Availability {
-  // A night is shown as open just when it fits.
+  // A night is shown as open just when it fits, unless it's the hall's own hold.
   claim if promises.are_within_dates(tour.terms, shows) {
     (result is :open(_))
-      == promises.may_have(tour.terms, shows, holds, hall, night, today, maybe_at)
+      == (not holds.has(night)
+        and promises.may_have(tour.terms, shows, holds, hall, night, today, maybe_at))
   }
 
+  if holds.get(night) is some(hold) { return :held(HeldNight(tour, night, hold)) }
   match booking.obstacle(tour.terms, shows, holds, hall, night, today, maybe_at) {
     some(:taken(holder)) => if holder == hall { :ours } else { :taken(tour.name_of(holder)) }
     some(obstacle) => :closed(reasons.label(tour, obstacle), reasons.explain(tour, obstacle))

@@ -91,3 +91,53 @@ test "once its show has been played, a hall is offered nothing" with test_tabs {
     expect tab.count(css(".night.open")) == 0 and not tab.is_visible("Give up this night")
   })
 }
+
+test "a volunteer holds a night, which the other halls see, and confirms it" with test_tabs {
+  play(() => {
+    tour = plan_valley()
+    (cy, ann) = (open_hall(tour, "cy", cove), open_hall(tour, "ann", ash))
+    cy.click("Fri 12 Mar: Open")
+    cy.click("Hold until Sun 7 Mar")
+    expect cy.texts(css(".standing h2")) == ["Friday 12 March 2027"]
+    expect cy.is_visible("Confirm it by the end of Sun 7 Mar, or the hold lapses.")
+    cy.click("Sat 13 Mar: Open")
+    expect cy.is_visible("Reserving this night ends your hold on Fri 12 Mar.")
+    expect not cy.is_visible("Hold until Sun 7 Mar")
+    cy.click("Close")
+
+    expect becomes_true(10s, () => ann.texts(css(".night.held b")) == ["12"])
+    expect ann.texts(css(".night.open b")) == ["8", "9", "15", "16", "17"]
+    ann.click("Fri 12 Mar: Cove holds until Sun 7 Mar")
+    expect not ann.is_visible("Confirm Cove for Fri 12 Mar")
+    ann.click("Close")
+    ann.click("Thu 11 Mar: Closed by Cove's hold")
+    expect ann.is_visible(
+      "That night is closed by Cove's hold on Fri 12 Mar. "
+        + "Ash to Cove takes 4h 1m, and the limit for 1 day is 2h."
+    )
+
+    cy.visit("/")
+    expect cy.texts(css(".ticket .badge")) == ["Holding Friday 12 March 2027"]
+    cy.back()
+    cy.click("Confirm Cove for Fri 12 Mar")
+    expect cy.texts(css(".night.booked b")) == ["12"] and cy.count(css(".night.held")) == 0
+    expect becomes_true(10s, () => ann.is_visible("Fri 12 Mar: Cove"))
+  })
+}
+
+test "a volunteer releases a hold, and is offered none once the tour has begun" with test_tabs {
+  play(() => {
+    tour = plan_valley()
+    _ = tour.mara.send(tour.hold(ash, 12))
+    tab = open_hall(tour, "ann", ash)
+    tab.click("Release Ash's hold")
+    tab.click("Release it")
+    expect tab.is_visible("10 nights fit the drive")
+    tab.close()
+
+    wait(24h * 7)
+    late = open_hall(tour, "abe", ash)
+    late.click("Fri 12 Mar: Open")
+    expect late.texts(css("dialog footer button")) == ["Close", "Reserve this night"]
+  })
+}

@@ -12,7 +12,8 @@ pub const home: Place = 0
 pub type Minutes = Int where 1 <= it <= 6_000, "Enter the minutes, from 1 to 6,000."
 
 pub type DailyMinutes = Int
-  where 30 <= it <= 720 and it % 10 == 0, "Choose from half an hour to 12 hours, in tens of minutes."
+  where 30 <= it <= 720 and it % 10 == 0,
+    "Choose from half an hour to 12 hours, in tens of minutes."
 
 pub type RunLimit = Int where 1 <= it <= 30, "Choose from 1 to 30 shows."
 

@@ -11,6 +11,7 @@
 .booked, .trouble { border-color: transparent; background: light-dark(var(--curtain), #7d2440); color: var(--on-curtain); font-weight: 600 }
 .trouble { box-shadow: inset 0 -6px var(--footlights) }
 .taken { background: color-mix(in srgb, var(--primary) 9%, var(--background)); color: var(--primary-text) }
+.held { border: 2px dashed var(--footlights); background: color-mix(in srgb, var(--footlights) 18%, var(--background)) }
 .closed, .night_off { color: var(--muted-foreground) }
 .night_off { background: repeating-linear-gradient(135deg, var(--muted) 0 6px, transparent 6px 12px) }
 

@@ -2,7 +2,7 @@
 import time { Date }
 import ../../share/wording
 
-pub type Tone = open | booked | taken | closed | night_off | trouble
+pub type Tone = open | booked | held | taken | closed | night_off | trouble
 
 const weekdays: List<Text> = ["Mon", "Tue", "Wed", "Thu", "Fri", "Sat", "Sun"]
 

@@ -1,9 +1,12 @@
 // Where a volunteer chooses a night for their hall.
 import time { Date }
 import widgets/dialog
+import widgets/toasts
 import ../../share/wording
 import ../../src/choices { Choice, HallChoices }
+import ../../src/holds
 import ./calendar { Calendar, NightTile, Tone }
+import ./hold_actions { HoldButtons, HoldRisk, held_label }
 import ./layout { Shell }
 import ./leg_bar { LegBar }
 import ./show_actions { CancelForm, ReserveButton }
@@ -41,7 +44,7 @@ view ChoicesScreen(tour_id: Text, hall: Int) at "/book/{tour_id}/{hall}" in Shel
       tour_id={tour_id}
       hall={hall}
       choice={choice}
-      held={@found.held}
+      found={@found}
       on.close={@opened = none}
     />
   }
@@ -52,11 +55,12 @@ fn look_of(choice: Choice) -> (Tone, Text) {
     :open(_) => (:open, "Open")
     :ours => (:booked, "Your night")
     :taken(hall) => (:taken, hall)
+    :held(held) => (:held, held_label(held))
     :closed(label, _) => (:closed, label)
   }
 }
 
-// The hall's night if it has one, and how many it can choose from.
+// The hall's night or hold if it has one, and how many it can choose from.
 view Standing(tour_id: Text, hall: Int, found: HallChoices) {
   live open = found.nights.count(choice => choice.availability is :open(_))
   var cancelling: Date? = none
@@ -71,9 +75,18 @@ view Standing(tour_id: Text, hall: Int, found: HallChoices) {
       if found.may_cancel {
         <button on.click={@cancelling = date}>"Give up this night"</button>
       }
+    } else if found.hold is some(hold) {
+      <p class="status warning">"Held for you"</p>
+      <h2>{wording.full_day(hold.held.date)}</h2>
+      <p>"Confirm it by the end of {wording.day(hold.held.last_day)}, or the hold lapses."</p>
+      <HoldRisk hold={hold}/>
+      <HoldButtons tour_id={tour_id} held={hold.held}/>
     } else if @open > 0 {
       <h2>"{@open.with_noun("night fits", "nights fit")} the drive"</h2>
       <p>"Choose one that's open. It's yours as soon as you reserve it."</p>
+      if found.hold_until is some(last_day) {
+        <p>"If you need to ask first, you can hold it until {wording.day(last_day)}."</p>
+      }
     } else {
       <h2>"No night fits just now"</h2>
       <p>"Pick any night to see why. One may open up if another hall moves or cancels."</p>
@@ -90,7 +103,7 @@ view Standing(tour_id: Text, hall: Int, found: HallChoices) {
   }
 }
 
-view ChoiceDialog(tour_id: Text, hall: Int, choice: Choice, held: Date?, on.close) {
+view ChoiceDialog(tour_id: Text, hall: Int, choice: Choice, found: HallChoices, on.close) {
   <dialog.Dialog aria-label={wording.full_day(choice.date)} on.close={on.close()}>
     <div class="stack">
       <h2>{wording.full_day(choice.date)}</h2>
@@ -99,23 +112,41 @@ view ChoiceDialog(tour_id: Text, hall: Int, choice: Choice, held: Date?, on.clos
           <p class="status success">"Both drives fit"</p>
           <LegBar leg={legs.arrival}/>
           <LegBar leg={legs.onward}/>
+          if found.hold is some(hold) {
+            <p>"Reserving this night ends your hold on {wording.day(hold.held.date)}."</p>
+          }
         }
         :ours => <p>"This is your night. No other hall can move it."</p>
         :taken(name) => <p>"{name} has this night."</p>
+        :held(held) => <p>"{held.name} holds this night until {wording.day(held.last_day)}."</p>
         :closed(_, reason) => <p>{reason}</p>
       }
       <footer class="row">
         <button class="end" on.click={on.close()}>"Close"</button>
+        if choice.availability is :held(held) and held.hall == hall {
+          <HoldButtons tour_id={tour_id} held={held}/>
+        }
         if choice.availability is :open(_) {
+          if found.hold_until is some(last_day) {
+            <button
+              on.click={
+                until = await Server.holds.make(tour_id, hall, choice.date, none)
+                toasts.show("{wording.day(choice.date)} is held until {wording.day(until)}.")
+                await on.close()
+              }
+            >
+              "Hold until {wording.day(last_day)}"
+            </button>
+          }
           <ReserveButton
             class="primary"
             tour_id={tour_id}
             hall={hall}
             date={choice.date}
-            held={held}
+            held={found.held}
             on.done={on.close()}
           >
-            if held is some(date) {
+            if found.held is some(date) {
               "Move here from {wording.day(date)}"
             } else {
               "Reserve this night"

@@ -58,6 +58,8 @@ view HallTicket(hall: OwnHall) {
     <p class="muted">{hall.tour.title}</p>
     if hall.held is some(date) {
       <span class="badge success">{wording.full_day(date)}</span>
+    } else if hall.on_hold is some(date) {
+      <span class="badge">"Holding {wording.full_day(date)}"</span>
     } else {
       <span class="badge warning">"No night yet"</span>
     }
