@@ -138,6 +138,6 @@ test "a volunteer releases a hold, and is offered none once the tour has begun" 
     wait(24h * 7)
     late = open_hall(tour, "abe", ash)
     late.click("Fri 12 Mar: Open")
-    expect late.texts(css("dialog footer button")) == ["Close", "Reserve this night"]
+    expect late.texts(css("dialog .row button")) == ["Close", "Reserve this night"]
   })
 }

@@ -5,7 +5,9 @@ import server/backend { Now, Tx, User }
 import ./access
 import ./booking
 import ./choices { Availability }
+import ./held_nights { CheckedHold }
 import ./history
+import ./holds { usual_last_day }
 import ./legs { Legs }
 import ./promises
 import ./prospects { Holds }
@@ -17,21 +19,22 @@ import ./whereabouts
 // It's flagged if the route flags the journey to it.
 pub data Show { hall: Place, name: Text, legs: Legs, may_cancel: Bool, is_flagged: Bool }
 
-pub type Use = show(Show) | night_off | passed | free(takers: Int)
+pub type Use = show(Show) | held(CheckedHold) | night_off | passed | free(takers: Int)
 
 pub data Entry { key date: Date, use: Use }
 
 pub data DateBook { hall_count: Int, entries: List<Entry> }
 
-// A hall that has no night, and whether it could have the one that was asked about.
-pub data Candidate { key hall: Place, name: Text, availability: Availability }
+// A hall that has no night or hold, and whether it could have the one that was asked about.
+// `hold_until` is the last day that she's offered, unless the tour has begun.
+pub data Candidate { key hall: Place, name: Text, availability: Availability, hold_until: Date? }
 
 export query calendar(user: User, db: State, now: Now, tour_id: Text) -> DateBook {
   tour = access.own_tour(db, user, tour_id)
   (shows, today) = (db.shows_of(tour_id), tour.today(now))
-  waiting = waiting_halls(tour, shows)
   changes = history.changes(db, user, tour_id, tour)
   holds = db.holds_of(tour_id, today)
+  waiting = waiting_halls(tour, shows, holds)
   maybe_at = whereabouts.places(db, tour_id, tour, today)
   entries = tour.terms.nights().map(night => Entry {
     date: date_of(night),
@@ -66,6 +69,7 @@ fn use_of(
     })
   }
 
+  if held_nights.check(tour, shows, holds, night) is some(hold) { return :held(hold) }
   if tour.terms.nights_off.has(night) { return :night_off }
   if night <= today { return :passed }
   :free(
@@ -75,12 +79,14 @@ fn use_of(
   )
 }
 
-fn waiting_halls(tour: Tour, shows: Shows) -> List<Place> {
+fn waiting_halls(tour: Tour, shows: Shows, holds: Holds) -> List<Place> {
   claim every hall: Place {
-    result.has(hall) == (tour.halls.has(hall) and promises.has_only(shows, hall, none))
+    result.has(hall) == (tour.halls.has(hall) and promises.is_waiting(shows, holds, hall))
   }
 
-  tour.hall_numbers().filter(hall => route.night_of(shows, hall) is none)
+  tour.hall_numbers().filter(hall => {
+    route.night_of(shows, hall) is none and holds.all((_, hold) => hold.hall != hall)
+  })
 }
 
 export query candidates(
@@ -105,26 +111,28 @@ pub fn candidates_for(
   today: Night,
   maybe_at: [Place],
 ) -> List<Candidate> {
-  // These are just the halls that have no night, and each is offered this one just when it fits.
+  // These are just the halls that have no night or hold, and each is offered this one just when it
+  // fits.
   claim every hall: Place {
-    if tour.halls.has(hall) and promises.has_only(shows, hall, none) {
+    if tour.halls.has(hall) and promises.is_waiting(shows, holds, hall) {
       any candidate in result { candidate.hall == hall }
     }
   }
 
   claim every candidate in result {
     tour.halls.has(candidate.hall)
-      and promises.has_only(shows, candidate.hall, none)
+      and promises.is_waiting(shows, holds, candidate.hall)
       and if promises.are_within_dates(tour.terms, shows) {
         (candidate.availability is :open(_))
           == promises.may_have(tour.terms, shows, holds, candidate.hall, night, today, maybe_at)
       }
   }
 
-  waiting_halls(tour, shows).map(hall => Candidate {
+  waiting_halls(tour, shows, holds).map(hall => Candidate {
     hall,
     name: tour.name_of(hall),
     availability: choices.availability(tour, shows, holds, hall, night, today, maybe_at),
+    hold_until: usual_last_day(tour.terms, today).map(date_of),
   })
 }
 

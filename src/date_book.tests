@@ -2,8 +2,8 @@ import test_tabs { css }
 import server/scenarios
 import ./account { joined }
 import ./main { play }
-import ./route { ash, birch, dale }
-import ./scenery { plan_valley }
+import ./route { ash, birch, cove, dale }
+import ./scenery { plan_valley, plan_whole_valley }
 import ./tours { march }
 
 with scenarios
@@ -76,5 +76,49 @@ test "a drive that she has already made isn't marked to be checked" with test_ta
     tab = tour.mara.open_tab("/tours/{tour.id}/dates")
     expect tab.texts(css(".night .label"))[1..3] == ["Ash", "Birch"]
     expect tab.count(css(".problem")) == 0
+  })
+}
+
+test "she holds nights, and her date book lists them, soonest to lapse first" with test_tabs {
+  play(() => {
+    tour = plan_whole_valley()
+    _ = tour.volunteer("ann", ash).send(tour.hold(ash, 9))
+    tab = tour.mara.open_tab("/tours/{tour.id}/dates")
+    tab.click("Sun 14 Mar: 3 halls fit")
+    expect tab.texts(css(".candidates b")) == ["Birch", "Cove", "Dale"]
+    tab.click("Hold Sun 14 Mar for Cove")
+    expect tab.value("Last day of the hold") == "2027-03-07"
+    tab.type("Last day of the hold", "2027-03-08")
+    tab.click("Hold the night")
+    expect tab.is_visible("Choose a last day from today to Sun 7 Mar, before you leave home.")
+    tab.type("Last day of the hold", "2027-03-03")
+    tab.click("Hold the night")
+    tab.click("Close")
+    expect tab.texts(css(".hold h3")) == ["Cove, Sun 14 Mar", "Ash, Tue 9 Mar"]
+    expect tab.texts(css(".night.held .label"))
+      == ["Ash holds until Sun 7 Mar", "Cove holds until Wed 3 Mar"]
+    expect tab.texts(css(".stats dd")) == ["0", "2", "2", "8"]
+
+    tab.click("Change the last day of Ash's hold")
+    tab.type("Last day of the hold", "2027-03-02")
+    tab.click("Save the last day")
+    tab.click("Close")
+    expect tab.texts(css(".hold h3")) == ["Ash, Tue 9 Mar", "Cove, Sun 14 Mar"]
+
+    tab.click("Confirm Ash for Tue 9 Mar")
+    tab.click("Release Cove's hold")
+    tab.click("Release it")
+    expect tab.count(css(".holds")) == 0 and tab.texts(css(".night.booked b")) == ["9"]
+  })
+}
+
+test "a hall with a hold isn't listed as having no night, or offered for removal" with test_tabs {
+  play(() => {
+    tour = plan_valley()
+    _ = tour.mara.send(tour.hold(cove, 12))
+    tab = tour.mara.open_tab("/tours/{tour.id}/halls")
+    expect tab.is_visible("Holds Fri 12 Mar") and tab.count(css("span", text: "No night yet")) == 3
+    tab.click("Manage Cove")
+    expect not tab.is_visible("Remove this hall")
   })
 }

@@ -3,7 +3,7 @@ import calls { Edit }
 import fields
 import time { Date }
 import unicode
-import server/backend { Tx, User }
+import server/backend { Now, Tx, User }
 import server/private_rows { Private }
 import ./access
 import ./drives
@@ -20,6 +20,7 @@ pub data ListedHall {
   key number: Place,
   name: Title,
   night: Date?,
+  on_hold: Date?,
   missing_times: Int,
   link_code: Text,
   volunteers: List<Contact>,
@@ -27,12 +28,14 @@ pub data ListedHall {
 
 pub ListedHall is fields.Fields
 
-export query list(user: User, db: State, tour_id: Text) -> List<ListedHall> {
+export query list(user: User, db: State, now: Now, tour_id: Text) -> List<ListedHall> {
   tour = access.own_tour(db, user, tour_id)
+  today = tour.today(now)
   tour.hall_numbers().map(number => ListedHall {
     number,
     name: tour.name_of(number),
     night: route.night_of(db.shows_of(tour_id), number).map(date_of),
+    on_hold: db.hold_of(tour_id, number, today).map(hold => date_of(hold.night)),
     missing_times: drives.drives_from(tour, number).count(drive => drive.minutes is none),
     link_code: volunteers.link_code(db, user, tour_id, number),
     volunteers: volunteers.contacts(db, user, tour_id, number),

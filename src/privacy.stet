@@ -96,7 +96,7 @@ pub fn refuses_all_but_the_performer(
   answer = outcome(() => match call {
     :details => _ = tours.one(user, db, id)
     :update(change) => _ = tours.update(user, edit db, edit tx, id, change)
-    :list_halls => _ = halls.list(user, db, id)
+    :list_halls => _ = halls.list(user, db, tx.now, id)
     :add_hall(name) => _ = halls.add(user, edit db, edit tx, id, name)
     :rename_hall(hall, change) => _ = halls.rename(user, edit db, id, hall, change)
     :remove_hall(hall) => halls.remove(user, edit db, edit tx, id, hall)

@@ -158,6 +158,11 @@ pub spec fn has_only(shows: Shows, hall: Place, booked: Night?) -> Bool {
     and every night, holder in shows { holder != hall or booked == night }
 }
 
+// The hall has no night, and no hold.
+pub spec fn is_waiting(shows: Shows, holds: Holds, hall: Place) -> Bool {
+  has_only(shows, hall, none) and every _, hold in holds { hold.hall != hall }
+}
+
 // All that the booked shows ask of a booking or a move. `with_show` is proved to be `is_booking`.
 pub spec fn fits_shows(
   tour: Terms,

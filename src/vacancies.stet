@@ -4,6 +4,7 @@ import time { Date }
 import server/backend { Now, User }
 import ./access
 import ./date_book { Candidate }
+import ./held_nights { HeldNight }
 import ./history
 import ./legs { Leg }
 import ./promises
@@ -19,6 +20,7 @@ pub data Vacancy {
   reason: Text,
   new_journey: Leg?,  // This is none if the tour has no shows left.
   others: List<Candidate>,
+  hold: HeldNight?,
 }
 
 data Cancellation { hall: Place, hall_name: Text, reason: Text }
@@ -63,12 +65,13 @@ fn vacancy(
     }
   }
 
-  // Those who could fill it are just the other halls that have no night, and may have this one.
+  // Those who could fill it are just the other halls that have no night or hold, and may have this
+  // one.
   claim every hall: Place {
     (any other in result.others { other.hall == hall })
       == (hall != cancellation.hall
         and tour.halls.has(hall)
-        and promises.has_only(shows, hall, none))
+        and promises.is_waiting(shows, holds, hall))
   }
 
   claim if promises.are_within_dates(tour.terms, shows) {
@@ -91,6 +94,7 @@ fn vacancy(
     reason: cancellation.reason,
     new_journey: if shows.is_empty() { none } else { legs.booked(tour, journey, changes) },
     others,
+    hold: holds.get(night).map(hold => HeldNight(tour, night, hold)),
   }
 }
 

@@ -4,6 +4,7 @@ import ./main { play }
 import ./route { ash, birch, cove, dale }
 import ./scenery { plan_valley, plan_whole_valley }
 import ./tours { march }
+import ./choices
 
 with scenarios
 
@@ -128,5 +129,51 @@ test "the flag, the notice, the show and the route say why a journey has lost da
     tab.click("Route")
     expect tab.has_text(css(".problem"), why)
     expect tab.texts(css(".leg small")) == [days, days, why, homeward]
+  })
+}
+
+test "a cancellation puts a hold at risk, until the night is booked again" with test_tabs {
+  play(() => {
+    tour = plan_whole_valley()
+    tour.allow_in_a_row(3)
+    (bo, cy) = (tour.volunteer("bo", birch), tour.volunteer("cy", cove))
+    tour.book([(ash, 8), (birch, 9)])
+    _ = cy.send(tour.hold(cove, 10))
+    bo.send(tour.cancel(birch, 9))
+
+    (hers, coves) =
+      (tour.mara.open_tab("/tours/{tour.id}/dates"), cy.open_tab("/book/{tour.id}/{cove}"))
+    too_far = "Ash to Cove takes 4h 1m, and the limit for 2 days is 4h."
+    expect hers.texts(css(".risk")) == ["This hold is at risk. {too_far}"]
+    expect coves.texts(css(".risk")) == ["This hold is at risk. {too_far}"]
+    expect not bo.post_call(Server.choices.for_hall(tour.id, birch)).contains("risk")
+    expect cy.send(tour.confirm(cove, 10)) fails e and e.message == too_far
+    expect tour.listed(cove).on_hold == march(10)
+    expect hers.count(css(".problem")) == 0 and hers.count(css(".candidates")) == 0
+    expect hers.is_visible("No other hall that's waiting for a night could fill this one.")
+
+    bo.send(tour.reserve(birch, 9))
+    expect becomes_true(15s, () => hers.count(css(".risk")) + coves.count(css(".risk")) == 0)
+    coves.click("Confirm Cove for Wed 10 Mar")
+    expect tour.listed(cove).night == march(10)
+  })
+}
+
+test "she holds a cancelled night from its notice, which stays and says so" with test_tabs {
+  play(() => {
+    tour = plan_valley()
+    tour.book([(ash, 9), (birch, 10)])
+    tour.mara.send(tour.cancel(birch, 10))
+    tab = tour.mara.open_tab("/tours/{tour.id}/dates")
+    tab.click("Hold Wed 10 Mar for Dale")
+    tab.click("Hold the night")
+    expect tab.texts(css(".vacancy h2")) == ["Wed 10 Mar is held"]
+    expect tab.has_text(css(".vacancy"), "Dale holds this night until Sun 7 Mar.")
+    expect tab.texts(css(".leg > span")) == ["Ash → Home"]
+
+    tab.click("Release Dale's hold")
+    tab.click("Release it")
+    expect tab.texts(css(".vacancy h2")) == ["Wed 10 Mar is free again"]
+    expect tab.texts(css(".candidates b")) == ["Dale"]
   })
 }

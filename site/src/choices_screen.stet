@@ -115,6 +115,21 @@ view ChoiceDialog(tour_id: Text, hall: Int, choice: Choice, found: HallChoices, 
           if found.hold is some(hold) {
             <p>"Reserving this night ends your hold on {wording.day(hold.held.date)}."</p>
           }
+          if found.hold_until is some(last_day) {
+            <div class="row">
+              "Need to ask first?"
+              <button
+                class="small"
+                on.click={
+                  until = await Server.holds.make(tour_id, hall, choice.date, none)
+                  toasts.show("{wording.day(choice.date)} is held until {wording.day(until)}.")
+                  await on.close()
+                }
+              >
+                "Hold until {wording.day(last_day)}"
+              </button>
+            </div>
+          }
         }
         :ours => <p>"This is your night. No other hall can move it."</p>
         :taken(name) => <p>"{name} has this night."</p>
@@ -127,17 +142,6 @@ view ChoiceDialog(tour_id: Text, hall: Int, choice: Choice, found: HallChoices, 
           <HoldButtons tour_id={tour_id} held={held}/>
         }
         if choice.availability is :open(_) {
-          if found.hold_until is some(last_day) {
-            <button
-              on.click={
-                until = await Server.holds.make(tour_id, hall, choice.date, none)
-                toasts.show("{wording.day(choice.date)} is held until {wording.day(until)}.")
-                await on.close()
-              }
-            >
-              "Hold until {wording.day(last_day)}"
-            </button>
-          }
           <ReserveButton
             class="primary"
             tour_id={tour_id}

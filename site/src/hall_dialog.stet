@@ -14,7 +14,7 @@ pub view HallDialog(tour_id: Text, hall: ListedHall, on.close) {
       <RenameForm tour_id={tour_id} hall={hall}/>
       <h3>"Volunteers"</h3>
       <p class="muted">
-        "Anyone who has this link can join, and then book or cancel for this hall."
+        "Anyone who has this link can join, and then book, hold or cancel for this hall."
       </p>
       <input aria-label="Link for volunteers" readonly value={link_to(tour_id, hall)}/>
       <div class="row">
@@ -32,7 +32,9 @@ pub view HallDialog(tour_id: Text, hall: ListedHall, on.close) {
         }
       </ul>
       <footer class="row">
-        if hall.night is none { <RemoveHallButton tour_id={tour_id} hall={hall}/> }
+        if hall.night is none and hall.on_hold is none {
+          <RemoveHallButton tour_id={tour_id} hall={hall}/>
+        }
         <button class="end" on.click={on.close()}>"Done"</button>
       </footer>
     </div>

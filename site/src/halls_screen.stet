@@ -43,6 +43,8 @@ view HallsScreen(tour_id: Text) at "/tours/{tour_id}/halls" in Shell {
         "name" => <b class="hall-name">{hall.name}</b>
         "night" => if hall.night is some(date) {
           <span class="badge primary">{wording.day(date)}</span>
+        } else if hall.on_hold is some(date) {
+          <span class="badge warning">"Holds {wording.day(date)}"</span>
         } else {
           <span class="muted">"No night yet"</span>
         }

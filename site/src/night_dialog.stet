@@ -3,6 +3,8 @@ import time { Date }
 import widgets/dialog
 import ../../share/wording
 import ../../src/date_book { Candidate, Entry, Show }
+import ./hold_actions { HoldButtons, HoldRisk }
+import ./hold_forms { LastDayForm, NewHoldForm }
 import ./leg_bar { LegBar, driving_time }
 import ./show_actions { CancelForm, ReserveButton }
 
@@ -28,6 +30,7 @@ pub view NightDialog(tour_id: Text, entry: Entry, on.close) {
             :show(show) if show.may_cancel => <button on.click={@cancelling = show}>
               "Cancel this show"
             </button>
+            :held(hold) => <HoldButtons tour_id={tour_id} held={hold.held}/>
             :night_off => <button on.click={await set_off(false)}>"Offer this night again"</button>
             :free(_) => <button on.click={await set_off(true)}>"Take this night off"</button>
             else => {}
@@ -45,6 +48,11 @@ view NightDetails(tour_id: Text, entry: Entry) {
       <p class="status primary">"Show at {show.name}"</p>
       <LegBar leg={show.legs.arrival}/>
       <LegBar leg={show.legs.onward}/>
+    }
+    :held(hold) => {
+      <p class="status warning">"Held for {hold.held.name}"</p>
+      <HoldRisk hold={hold}/>
+      <LastDayForm tour_id={tour_id} held={hold.held}/>
     }
     :night_off => <p>"No hall can book this night. The day still counts for driving."</p>
     :passed => <p>"It's too late to book this night."</p>
@@ -66,6 +74,9 @@ view FreeNight(tour_id: Text, date: Date) {
 }
 
 pub view Candidates(tour_id: Text, date: Date, candidates: [Candidate]) {
+  // The hall that she's choosing a hold's last day for.
+  var holding: Int? = none
+
   <ul class="list candidates">
     for candidate in candidates {
       <li>
@@ -77,6 +88,15 @@ pub view Candidates(tour_id: Text, date: Date, candidates: [Candidate]) {
                 "{driving_time(legs.arrival)} from {legs.arrival.from}, " "then {driving_time(legs.onward)} to {legs.onward.to}"
               </small>
             </div>
+            if candidate.hold_until is not none {
+              <button
+                class="small ghost"
+                aria-label="Hold {wording.day(date)} for {candidate.name}"
+                on.click={@holding = candidate.hall}
+              >
+                "Hold"
+              </button>
+            }
             <ReserveButton
               class="small"
               aria-label="Book {candidate.name} for {wording.day(date)}"
@@ -93,6 +113,19 @@ pub view Candidates(tour_id: Text, date: Date, candidates: [Candidate]) {
           else => {}
         }
       </li>
+      if @holding == candidate.hall
+          and candidate.availability is :open(_)
+          and candidate.hold_until is some(offered) {
+        <li>
+          <NewHoldForm
+            tour_id={tour_id}
+            hall={candidate.hall}
+            date={date}
+            offered={offered}
+            on.cancel={@holding = none}
+          />
+        </li>
+      }
     }
   </ul>
 }

@@ -10,7 +10,9 @@ pub view VacancyCard(tour_id: Text, vacancy: Vacancy) {
 
   <div class="card stack vacancy">
     <hgroup>
-      <h2>"{wording.day(vacancy.date)} is free again"</h2>
+      <h2>
+        "{wording.day(vacancy.date)} is {if vacancy.hold is none { "free again" } else { "held" }}"
+      </h2>
       <p>"The show at {vacancy.hall_name} was cancelled."</p>
     </hgroup>
     if not vacancy.reason.is_blank() { <p class="notes">"“{vacancy.reason}”"</p> }
@@ -24,7 +26,9 @@ pub view VacancyCard(tour_id: Text, vacancy: Vacancy) {
       }
       <LegBar leg={leg}/>
     }
-    if @fillers.is_empty() {
+    if vacancy.hold is some(held) {
+      <p>"{held.name} holds this night until {wording.day(held.last_day)}."</p>
+    } else if @fillers.is_empty() {
       <p class="muted">"No other hall that's waiting for a night could fill this one."</p>
     } else {
       <h3>"Could fill the night"</h3>

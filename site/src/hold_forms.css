@@ -1,0 +1,2 @@
+.hold { --gap: 0.5rem; padding-top: 0.75rem; border-top: 1px solid var(--border) }
+.new-hold { width: 100% }
