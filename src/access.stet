@@ -5,7 +5,7 @@ import sha256
 import server/backend { User }
 import server/private_rows { Private }
 import ./route { Shift }
-import ./state { Event, State, Tour }
+import ./state { Event, State, Tour, VolunteerKey }
 import ./terms { Place }
 
 // The tours that the user performs, by id.
@@ -81,6 +81,15 @@ pub fn shift_in(stored: Private<Event>) -> Shift? {
   }
 }
 
-pub fn is_by_performer(stored: Private<Event>) -> Bool {
-  stored.read(private_rows.read_as(stored.owner))?.user_id == stored.owner
+// A line of the history, as its hall's volunteers are told of it.
+pub fn without_reason(stored: Private<Event>) -> Event {
+  event = stored.read(private_rows.read_as(stored.owner)) else panic("its owner can read it")
+  what = if event.what is :cancelled(night, _) { :cancelled(night, "") } else { event.what }
+  Event { ..event, what }
+}
+
+// Whether they're a volunteer, and have been since before this line of the history.
+pub fn has_volunteered_since(db: State, key: VolunteerKey, line_id: Str) -> Bool {
+  stored = db.volunteers.get(key) else return false
+  stored.read(private_rows.read_as(stored.owner)) is some(volunteer) and volunteer.since < line_id
 }

@@ -1,4 +1,4 @@
-// The email that tells the performer of someone else's booking, move or cancellation.
+// The emails that tell the performer and a hall's volunteers of a line of the history.
 import error
 import smtp
 import server/jobs { Job, Queue }
@@ -6,6 +6,7 @@ import server/mail
 import server/members { Members }
 import server/private_rows
 import ../share/wording
+import ./access
 import ./account
 import ./history
 import ./legs
@@ -13,22 +14,28 @@ import ./mail_settings { Mailer }
 import ./outbox { Letter, Letters }
 import ./reasons
 import ./route { Journey }
-import ./state { database, Event, State, Tour }
+import ./state { database, Event, HoldStep, State, Tour }
 import ./terms { Night, date_of }
 
 // Runs until the server stops. `account_mail.send_links` logs what's wrong with the settings.
 pub fn send_all() {
   (mailer, site_url) = (mail_settings.mailer(), mail_settings.site_url()) catch _ { return }
 
-  // A relay's refusal may only mean a full mailbox. One letter at a time mostly keeps hers in
-  // order.
+  // A relay's refusal may only mean a full mailbox. One letter at a time mostly keeps each
+  // person's in order.
   options = jobs.Options { give_up: :not_ever, max_concurrent_per_owner: 1 }
   Letters {}.run_calls(database, :one_peer, job => send(mailer, site_url, job), options: options)
 }
 
 // If this fails, it's called again later.
 fn send(mailer: Mailer, site_url: Href, job: Job<Letter>) {
-  message = write(database.state(), database.members(), mailer.sender, site_url, job.value)
+  (db, accounts) = (database.state(), database.members())
+  message = if job.value.volunteer_id is some(id) {
+    write_to_volunteer(db, accounts, mailer.sender, site_url, job.value, id) else return
+  } else {
+    write(db, accounts, mailer.sender, site_url, job.value)
+  }
+
   with mail.Transport = mailer.relay {
     jobs.require_sent(mail.try_send(job.idempotency_key, message))
   }
@@ -45,38 +52,93 @@ fn write(
   // It goes to the account that owns the line of history, and to nobody else.
   claim if succeeds {
     db.history.row((letter.tour_id, letter.line_id)) is some(line)
-      and accounts.get(line.owner) is some(owner)
-      and result.to is [only]
-      and smtp.Address.parse_international(owner.name) == only.address
-      and result.cc.is_empty()
-      and result.bcc.is_empty()
-      and result.headers.is_empty()
+      and is_only_for(accounts, line.owner, result)
   }
 
   tour = db.tours.get(letter.tour_id) else panic("a tour is never deleted")
   stored = db.history.get((letter.tour_id, letter.line_id)) else panic("nor is its history")
   event = stored.read(private_rows.read_as(stored.owner)) else panic("its owner can read it")
-  performer = accounts.get(stored.owner) else panic("only an invitation can be withdrawn")
-  address = smtp.Address.parse_international(performer.name)
-    else fail jobs.give_up(error.other("the performer's address can't be mailed"))
-
   date_book: Href = "{site_url}/tours/{letter.tour_id}/dates"
   (above, below) = (without_codes(news(db, tour, event, letter.left)), without_codes(reason(event)))
   smtp.Mail {
     sender: smtp.Mailbox { name: "", address: sender },
-    to: [smtp.Mailbox { name: "", address }],
+    to: [mailbox_of(accounts, stored.owner)],
     subject: without_codes("{tour.title}: {history.summary(event)}"),
     text: "{above}\n\nYour date book: {date_book}\n{below}",
   }
+}
+
+// This can't open a private row, so it has no way to a reason. It returns none if they're no longer
+// a volunteer.
+fn write_to_volunteer(
+  db: State,
+  accounts: Members,
+  sender: smtp.Address,
+  site_url: Href,
+  letter: Letter,
+  user_id: Text,
+) -> smtp.Mail? {
+  // It goes to one of the volunteers of the line's hall, and to nobody else.
+  claim if succeeds and result is some(message) {
+    db.history.row((letter.tour_id, letter.line_id)) is some(line)
+      and db.volunteers.row((letter.tour_id, access.without_reason(line).hall, user_id)) is not none
+      and is_only_for(accounts, user_id, message)
+  }
+
+  tour = db.tours.get(letter.tour_id) else panic("a tour is never deleted")
+  stored = db.history.get((letter.tour_id, letter.line_id)) else panic("nor is its history")
+  event = access.without_reason(stored)
+  if not access.has_volunteered_since(db, (letter.tour_id, event.hall, user_id), letter.line_id) {
+    return none
+  }
+
+  calendar: Href = "{site_url}/book/{letter.tour_id}/{event.hall}"
+  above = without_addresses(without_codes(news(db, tour, event, left: none)))
+  smtp.Mail {
+    sender: smtp.Mailbox { name: "", address: sender },
+    to: [mailbox_of(accounts, user_id)],
+    subject: without_addresses(without_codes("{tour.title}: {history.summary(event)}")),
+    text: "{above}\n\nYour hall's calendar: {calendar}\n",
+  }
+}
+
+spec fn is_only_for(accounts: Members, user_id: Str, message: smtp.Mail) -> Bool {
+  accounts.get(user_id) is some(person)
+    and message.to is [only]
+    and smtp.Address.parse_international(person.name) == only.address
+    and message.cc.is_empty()
+    and message.bcc.is_empty()
+    and message.headers.is_empty()
+}
+
+fn mailbox_of(accounts: Members, user_id: Str) -> smtp.Mailbox {
+  person = accounts.get(user_id) else panic("only an invitation can be withdrawn")
+  address = smtp.Address.parse_international(person.name)
+    else fail jobs.give_up(error.other("their address can't be mailed"))
+  smtp.Mailbox { name: "", address }
 }
 
 // This has the time, since letters can arrive out of order.
 fn news(db: State, tour: Tour, event: Event, left: Journey?) -> Text {
   (person, when) =
     (account.name_of(db, event.user_id), tour.zone().format("%H:%M on %a %-d %b", event.at))
-  headline = "{history.summary(event)}.\n{person} made this change at {when}."
+  by = "{person} made this change at {when}."
+  details = match event.what {
+    :hold(step, _, last_day) => hold_details(step, by, wording.day(date_of(last_day)))
+    else => by
+  }
+
+  headline = "{history.summary(event)}.\n{details}"
   journey = left else return headline
   "{headline}\n\n{recheck(tour, journey, tour.today(event.at))}"
+}
+
+fn hold_details(step: HoldStep, by: Str, last_day: Str) -> Text {
+  match step {
+    :made | :changed => "{by}\nIts last day is {last_day}. It lapses unless it's confirmed by then."
+    :released => "{by}\nIts last day was {last_day}."
+    :lapsed => "Nobody had confirmed it by midnight after its last day, {last_day}."
+  }
 }
 
 // What the date book's notice says of a journey that she learned of on `day`.
@@ -117,4 +179,21 @@ fn without_codes(text: Str) -> Text {
   }
 
   kept.utf8() else panic("only ASCII was replaced")
+}
+
+// Some people give their address as their name. A name such as "Arts@Ash" has no dot, and is kept.
+fn without_addresses(text: Str) -> Text {
+  lines = text.split('\n').list().map(line => {
+    line.split(' ')
+      .list()
+      .map(word => if is_address(word) { "[address removed]" } else { Text(word) })
+      .join(" ")
+  })
+
+  lines.join("\n")
+}
+
+fn is_address(word: Str) -> Bool {
+  (_, some(host)) = word.cut('@') else return false
+  host.cut('.').1 is some(rest) and not rest.is_empty()
 }

@@ -15,11 +15,12 @@ import ./volunteers
 with scenarios
 
 // All that has been mailed since then, once there has been time for any retry. It all has to be to
-// the performer.
-fn delivered(since: Checkpoint) -> List<OutgoingCall> {
+// the performer, apart from one for each name in `others`.
+fn delivered(since: Checkpoint, others: [Str] = []) -> List<OutgoingCall> {
   wait(15m)
   sent = since.outgoing_calls("MAIL mara@example.com")
-  expect since.outgoing_calls("MAIL") == sent
+  rest = since.outgoing_calls("MAIL").filter(it => not sent.has(it))
+  expect rest.map(it => it.header("to")).sorted() == others.map(name => "{name}@example.com")
   sent
 }
 
@@ -41,7 +42,7 @@ test "she's told once of each change that someone else makes, and of no other" w
     tour.mara.send(tour.reserve(dale, 13, held: 12))
     tour.mara.send(tour.cancel(ash, 10))
 
-    sent = delivered(since)
+    sent = delivered(since, others: ["ann"])
     expect subjects(sent) == [
       "Spring: Ash is booked for Tue 9 Mar",
       "Spring: Ash has moved from Tue 9 Mar to Wed 10 Mar",
@@ -100,7 +101,7 @@ test "the journey is the one that the cancellation left, whatever has happened s
     tour.mara.send(tour.cancel(cove, 14))
     wait(24h * 12)
     set_peer("smtp", :ok)
-    expect delivered(since).map(it => it.body.lines()) == [
+    expect delivered(since, others: ["bo"]).map(it => it.body.lines()) == [
       [
         "Birch on Sat 13 Mar is cancelled.",
         "bo made this change at 14:45 on Mon 1 Mar.",
@@ -126,7 +127,7 @@ test "a letter outlasts a restart, and its reason can't add a recipient" {
     start([])
     set_peer("smtp", :ok)
 
-    sent = delivered(since)
+    sent = delivered(since, others: ["ann"])
     expect sent.size == 1
       and since.places_reached("other@example.com") == [:mail("mara@example.com")]
     expect sent[0].body.ends_with("\nNo heating.\nBcc: other@example.com\n")

@@ -21,12 +21,14 @@ import ./routes
 import ./state { database }
 
 // A private row is only opened for its performer or her mail, to say whether a link's code is
-// right, or to say when a hall's night changed and whether she changed it.
+// right, to give a line of the history without its reason, or to say since when someone has
+// volunteered.
 claim never uses private_rows.read_as except [
   access.own,
   access.opens_link,
   access.shift_in,
-  access.is_by_performer,
+  access.without_reason,
+  access.has_volunteered_since,
   letters.write,
 ]
 

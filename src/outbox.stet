@@ -1,4 +1,5 @@
-// Finds the changes that the performer has to be told of, and queues a letter for each.
+// Finds the changes that the performer and the volunteers have to be told of, and queues their
+// letters.
 //
 // A booking or a cancellation saves nothing for its letter. A full server only takes very small
 // changes, and a job or even an index key beside it would leave less room for a reason. So the
@@ -12,8 +13,9 @@ import ./route { Journey, Shift }
 import ./state { database, State }
 
 // It only names its line of the history, so a reason is never copied out of its private row. `left`
-// is the journey that a cancellation left, unless that was the last show.
-pub data Letter { tour_id: Text, line_id: Text, left: Journey? }
+// is the journey that a cancellation left, unless that was the last show. With no `volunteer_id`,
+// it's for the performer.
+pub data Letter { tour_id: Text, line_id: Text, left: Journey?, volunteer_id: Text? = none }
 
 pub Letter is Json { is_saved = true }
 
@@ -28,21 +30,28 @@ pub Letters is Queue {
 // it for cancellations. The rest wait in the history.
 const max_in_reserve = 100
 
-// Call this before serving. What happened before the first release that sent letters isn't news.
+// Call this before serving. What happened before the first release that sent someone letters isn't
+// news to them.
 pub fn open() {
-  if not database.state().queued_through.is_empty() { return }
+  if not database.state().told_through.0.is_empty() { return }
   database.change(rules.no_caller(), (db, tx) => {
     tx.allow_when_full()
-    db.queued_through = tx.new_id()
+    if db.queued_through.is_empty() { db.queued_through = tx.new_id() }
+    db.told_through = (tx.new_id(), "")
   })
 }
 
 // Runs until the server stops.
 pub fn follow_history() {
-  var seen = copy database.state().queued_through
+  var seen: Text = min(database.state().queued_through, database.state().told_through.0)
   loop {
-    found = look_after(database.state(), seen)
-    for (tour_id, line_id) in found.news { queue(tour_id, line_id) }
+    found = look_from(database.state(), seen)
+    for (tour_id, line_id) in found.news {
+      for volunteer_id in yet_to_tell(database.state(), tour_id, line_id) {
+        queue(tour_id, line_id, volunteer_id)
+      }
+    }
+
     seen = found.newest
 
     // Each look goes through every tour, so a busy server's changes are taken a second at a time.
@@ -52,32 +61,63 @@ pub fn follow_history() {
   }
 }
 
-// `news` has the keys of the lines that aren't the performer's own, oldest first.
+// `news` has the keys of the lines that someone has yet to be told of, oldest first.
 data Look { news: List<(Text, Text)>, newest: Text, history_size: Int }
 
-// A line's id sorts after all earlier ones, whichever tour they're in.
-fn look_after(db: State, seen: Text) -> Look {
+// A line's id sorts after all earlier ones, whichever tour they're in. This includes `seen` itself,
+// since a crash may have left some of its letters unqueued.
+fn look_from(db: State, seen: Text) -> Look {
   var news = List<(Text, Text)>(), newest = copy seen
-  for booked in db.shows.all() {
-    tour_id = booked.key()
-    for row in db.history.all().under(tour_id).after((tour_id, seen)) {
+  for tour in db.tours.all() {
+    tour_id = tour.key()
+    for row in db.history.all().under(tour_id).from((tour_id, seen)) {
       line_id = row.key().1
       if line_id > newest { newest = line_id }
-      if not access.is_by_performer(row.value()) { news.push((tour_id, line_id)) }
+      if not yet_to_tell(db, tour_id, line_id).is_empty() { news.push((tour_id, line_id)) }
     }
   }
 
   Look { news: news.sorted_by(key => key.1[..]), newest, history_size: db.history.size() }
 }
 
-fn queue(tour_id: Text, line_id: Text) {
+// The `volunteer_id` of each letter about this line that hasn't been queued, in order.
+fn yet_to_tell(db: State, tour_id: Text, line_id: Text) -> List<Text?> {
+  line = db.history.get((tour_id, line_id)) else panic("the history is never rewritten")
+  event = access.without_reason(line)
+  var found = List<Text?>()
+  if event.user_id != line.owner { found.push(none) }
+  for key in db.volunteers.all().under((tour_id, event.hall)).keys() {
+    // If she volunteers for one of her own halls, the performer's letter is enough.
+    if key.2 != event.user_id
+        and key.2 != line.owner
+        and access.has_volunteered_since(db, key, line_id) {
+      found.push(key.2)
+    }
+  }
+
+  found.filter(volunteer_id => not is_queued(db, line_id, volunteer_id))
+}
+
+fn is_queued(db: State, line_id: Text, volunteer_id: Text?) -> Bool {
+  id = volunteer_id else return line_id <= db.queued_through
+  (line_id, id) <= db.told_through
+}
+
+// Each letter is a change of its own, so that a full server takes it however many there are.
+fn queue(tour_id: Text, line_id: Text, volunteer_id: Text?) {
   may_use_reserve = database.jobs().count(Letters {}) < max_in_reserve
   database.change(rules.no_caller(), (db, tx) => {
-    if line_id <= db.queued_through { return }
+    if is_queued(db, line_id, volunteer_id) { return }
     if may_use_reserve { tx.allow_when_full() }
+    if volunteer_id is some(id) {
+      Letters {}.add(edit tx, id, Letter { tour_id, line_id, left: none, volunteer_id })
+      db.told_through = (line_id, id)
+      return
+    }
+
     line = db.history.get((tour_id, line_id)) else panic("the history is never rewritten")
     left = journey_left(db, tour_id, line_id, access.shift_in(line))
-    Letters {}.add(edit tx, line.owner, Letter { tour_id, line_id, left })
+    Letters {}.add(edit tx, line.owner, Letter { tour_id, line_id, left, volunteer_id })
     db.queued_through = line_id
   })
 }

@@ -16,7 +16,7 @@ import ./holds
 import ./itinerary
 import ./shows
 import ./state { Event, Notes, State, Title }
-import ./terms { Place }
+import ./terms { Night, Place }
 import ./tours { Details }
 import ./vacancies
 import ./volunteers
@@ -200,6 +200,21 @@ pub fn shift_keeps_secrets(owner: Text, event: Event, user_id: Text, reason: Not
   what = if event.what is :cancelled(night, _) { :cancelled(night, reason) } else { event.what }
   other = Event { ..event, user_id, what }
   access.shift_in(Private(owner, event)) == access.shift_in(Private(owner, other))
+}
+
+// Nor does the line that a volunteer's email is written from depend on why a show was cancelled.
+pub fn news_keeps_secrets(
+  owner: Text,
+  event: Event,
+  night: Night,
+  one: Notes,
+  other: Notes,
+) -> Bool {
+  claim result
+
+  here = Private(owner, Event { ..event, what: :cancelled(night, one) })
+  there = Private(owner, Event { ..event, what: :cancelled(night, other) })
+  access.without_reason(here) == access.without_reason(there)
 }
 
 // What a link shows doesn't depend on any link, volunteer, email address or line of history.

@@ -74,7 +74,8 @@ pub fn Tour.overlaps(self, other: Tour) -> Bool {
 // The tour's id, the hall's number and the volunteer's user id.
 pub type VolunteerKey = (Text, Place, Text)
 
-pub data Volunteer { email: Text }
+// `since` is an id from when they joined, so it sorts before those of later lines of the history.
+pub data Volunteer { email: Text, since: Text = "" }
 
 pub data VolunteerIndexes { user: store.Index<Text> }
 
@@ -141,8 +142,11 @@ pub type State {
   pub volunteers: store.Table<VolunteerKey, Private<Volunteer>, store.InMemory, VolunteerIndexes> =
     store.Table(),
 
-  // No line of the history with this id or an earlier one still needs its letter queued.
+  // No line of the history with this id or an earlier one still needs her letter queued.
   pub queued_through: Text = "",
+
+  // The same for volunteers' letters, by the line's id and then the volunteer's.
+  pub told_through: (Text, Text) = ("", ""),
 }
 
 pub State is store.Tables
@@ -202,7 +206,17 @@ pub State is saved_state.Stored {
   // nothing is saved. To add a rule, copy one of these, and test it in state.tests.
   fn rules(before: State, after: State, edit tx: saved_state.Tx) {
     // A new table won't compile until it's listed here. Give it a rule, or write `name: _`.
-    State { names, tours, shows, holds, history, link_codes, volunteers, queued_through: _ } = after
+    State {
+      names,
+      tours,
+      shows,
+      holds,
+      history,
+      link_codes,
+      volunteers,
+      queued_through: _,
+      told_through: _,
+    } = after
 
     only_own_name = names.all_changes(before.names, (member_id, _, _) => member_id == tx.user_id)
     tx.guard_rule(

@@ -55,7 +55,9 @@ export mutation join(
 ) {
   tour = access.tour_by_link(db, tour_id, hall, code)
   email = tx.members.get(user.id)?.name else ""
-  db.volunteers.put((tour_id, hall, user.id), Private(tour.performer_id, Volunteer { email }))
+  if db.volunteers.has((tour_id, hall, user.id)) { return }
+  volunteer = Volunteer { email, since: tx.new_id() }
+  db.volunteers.put((tour_id, hall, user.id), Private(tour.performer_id, volunteer))
 }
 
 // The old link stops working, and those who have joined stay.
