@@ -6,12 +6,15 @@ import random { Rng }
 import server/backend { Tx, User }
 import server/saved_state
 import ../share/wording
-import ./booking { can_be_driven, modelled_booking, walked_journeys }
+import ./booking { can_be_driven, fits_any_outcome, modelled_booking, outcomes, walked_journeys }
 import ./choices
 import ./date_book
 import ./drives { Drive }
 import ./halls
+import ./holds
+import ./history
 import ./itinerary
+import ./prospects { Hold, Holds }
 import ./route { Shows, Stop }
 import ./shows
 import ./state { State }
@@ -19,6 +22,7 @@ import ./terms { Night, Place, Terms, date_of, home }
 import ./tours { Details, march, spring }
 import ./vacancies
 import ./legs
+import ./access
 
 const all_halls: List<Place> = [1, 2, 3, 4, 5, 6]
 
@@ -32,6 +36,9 @@ data Model {
   books: List<(Night, Shows)> = [],
   trips: List<Trip> = [],
   cancelled: Map<Night, Place> = Map(),
+  holds: Holds = Map(),
+  shaken: Set<Night> = Set(),  // holds that have been through a cancellation or a new driving time
+  lapses: Int = 0,
 }
 
 fn Trip.fits(self, terms: Terms) -> Bool { can_be_driven(terms, @from, @to, @learned) }
@@ -79,6 +86,7 @@ fn Model.would_strand(self, wanted: Shows) -> Bool {
 // The shows as they'd be, or none if the hall can't have the night.
 fn Model.with_booking(self, hall: Place, night: Night) -> Shows? {
   wanted = try modelled_booking(@terms, @booked, hall, night, @today)
+  if not fits_any_outcome(@terms, @booked, @holds, hall, night, @today) { return none }
   if @would_strand(wanted) { none } else { wanted }
 }
 
@@ -86,12 +94,24 @@ fn Model.held(self, hall: Place) -> Night? {
   @terms.nights().first_where(night => @booked.get(night) == hall)
 }
 
+fn Model.on_hold(self, hall: Place) -> Night? {
+  @terms.nights().first_where(night => @holds.get(night)?.hall == hall)
+}
+
+fn Model.is_waiting(self, hall: Place) -> Bool { @held(hall) is none and @on_hold(hall) is none }
+
+fn Model.is_at_risk(self, night: Night) -> Bool {
+  outcomes(@booked, @holds).any(book => walked_journeys(@terms, book).any(((from, to)) => {
+    (from.night == night or to.night == night) and not can_be_driven(@terms, from, to, @today)
+  }))
+}
+
 fn Model.may_have(self, hall: Place, night: Night) -> Bool {
   @with_booking(hall, night) is not none
 }
 
 fn Model.takers(self, night: Night) -> List<Place> {
-  @halls.filter(hall => @held(hall) is none and @may_have(hall, night))
+  @halls.filter(hall => @is_waiting(hall) and @may_have(hall, night))
 }
 
 // Returns none if these dates and limits are to be refused.
@@ -120,13 +140,26 @@ fn Model.with_terms(self, terms: Terms) -> Model? {
   Model { ..self, terms, trips }
 }
 
+// They're also refused if they would be with any of the holds confirmed.
+fn Model.holds_allow(self, terms: Terms) -> Bool {
+  @holds.all((_, hold) => hold.last_day < terms.leaves) and outcomes(@booked, @holds).all(book => {
+    var confirmed = copy self
+    confirmed.set_shows(book)
+    confirmed.with_terms(terms) is not none
+  })
+}
+
 type Season { model: Model, db: State = State {}, id: Text = "", now: Moment, offset: Duration }
 
 fn mara() -> User { backend.fake_user("mara") }
 
 // Returns false if the mutation refuses. Whatever it accepts has to pass the store's rules.
-fn Season.accepts<E>(edit self, mutation: fn(edit State, edit Tx) fails E) -> Bool {
-  var after = copy @db, tx = saved_state.fake_tx("mara", @now)
+fn Season.accepts<E>(
+  edit self,
+  by: Str = "mara",
+  mutation: fn(edit State, edit Tx) fails E,
+) -> Bool {
+  var after = copy @db, tx = saved_state.fake_tx(by, @now)
   mutation(edit after, edit tx) catch _ { return false }
   saved_state.run_rules(@db, after, edit tx)
   expect tx.broken_rule is none
@@ -139,6 +172,8 @@ fn Season.pass(edit self, time: Duration) {
   today = (@now + @offset).ms() / 86_400_000
   if today != @model.today { @model.books.push((today, @model.booked)) }
   @model.today = today
+  @model.lapses += @model.holds.count((_, hold) => hold.last_day < today)
+  @model.holds.retain((_, hold) => hold.last_day >= today)
 }
 
 fn Season.set_drive(edit self, from: Place, to: Place, minutes: terms.Minutes?) {
@@ -148,12 +183,13 @@ fn Season.set_drive(edit self, from: Place, to: Place, minutes: terms.Minutes?) 
     Edit.of(saved, saved.map(drive => if drive.to == to { Drive { to, minutes } } else { drive }))
   expect @accepts((db, _) => { _ = drives.save(mara(), edit db, id, from, change) })
   @model.terms.set_drive(from, to, minutes)
+  @model.shaken = Set.of(@model.holds.keys())
 }
 
 fn Season.remove_hall(edit self, hall: Place) {
   id = copy @id
   is_removed = @accepts((db, tx) => halls.remove(mara(), edit db, edit tx, id, hall))
-  expect is_removed == (@model.held(hall) is none)
+  expect is_removed == @model.is_waiting(hall)
   if is_removed { @model.halls.retain(other => other != hall) }
 }
 
@@ -161,7 +197,7 @@ fn random_minutes(edit rng: Rng) -> terms.Minutes? {
   if rng.below(12) == 0 { none } else { 60 + 60 * rng.below(6) }
 }
 
-fn plan_season(edit rng: Rng) -> Season {
+fn plan_season(edit rng: Rng, first_day: Int = 6) -> Season {
   (zone, offset) =
     [("UTC", 0h), ("Pacific/Honolulu", -10h), ("Pacific/Kiritimati", 14h)][rng.below(3)]
   (leaves, returns) = (march(8).day_number(), march(18).day_number())
@@ -170,7 +206,7 @@ fn plan_season(edit rng: Rng) -> Season {
     today: 0,
   }
 
-  var season = Season { model, now: march(6).start_of_day(), offset }
+  var season = Season { model, now: march(first_day).start_of_day(), offset }
   var tx = saved_state.fake_tx("mara", season.now)
   season.id = tours.create(mara(), edit season.db, edit tx, zone, spring())
   for hall in all_halls {
@@ -190,8 +226,71 @@ fn Season.reserve(edit self, hall: Place, night: Night) {
   is_given =
     @accepts((db, tx) => shows.reserve(mara(), edit db, edit tx, id, hall, date_of(night), held))
   expect is_given == (wanted is not none)
-  @model.set_shows(wanted else return)
-  _ = @model.cancelled.swap_remove(night)
+  @model.book(hall, night, wanted else return)
+}
+
+fn Model.book(edit self, hall: Place, night: Night, wanted: Shows) {
+  @set_shows(wanted)
+  _ = @cancelled.swap_remove(night)
+  @holds.retain((_, hold) => hold.hall != hall)
+}
+
+fn Season.hold(edit self, hall: Place, night: Night, chosen: Night?) {
+  (id, date, last_date) = (copy @id, date_of(night), chosen.map(date_of))
+  last_day = chosen else min(@model.today + 14, @model.terms.leaves - 1)
+  is_held = @accepts((db, tx) => {
+    _ = holds.make(mara(), edit db, edit tx, id, hall, date, last_date)
+  })
+
+  expect is_held
+    == (@model.takers(night).has(hall) and @model.today <= last_day < @model.terms.leaves)
+  if not is_held { return }
+  @model.holds[night] = Hold { hall, last_day }
+  _ = @model.shaken.swap_remove(night)
+}
+
+fn Season.set_last_day(edit self, night: Night, last_day: Night) {
+  (id, hold) = (copy @id, copy @model.holds.get(night) else return)
+  change = Edit.of(date_of(hold.last_day), date_of(last_day))
+  is_set = @accepts((db, tx) => {
+    _ = holds.set_last_day(mara(), edit db, edit tx, id, hold.hall, date_of(night), change)
+  })
+
+  expect is_set == (@model.today <= last_day < @model.terms.leaves)
+  if is_set { @model.holds[night] = Hold { ..hold, last_day } }
+}
+
+fn Season.confirm(edit self, hall: Place, night: Night) -> ignorable Bool {
+  id = copy @id
+  wanted = if @model.on_hold(hall) == night { @model.with_booking(hall, night) } else { none }
+  is_given = @accepts((db, tx) => holds.confirm(mara(), edit db, edit tx, id, hall, date_of(night)))
+  expect is_given == (wanted is not none)
+  if wanted is some(book) { @model.book(hall, night, book) }
+  is_given
+}
+
+fn Season.release(edit self, hall: Place, night: Night) {
+  id = copy @id
+  is_released =
+    @accepts((db, tx) => holds.release(mara(), edit db, edit tx, id, hall, date_of(night)))
+  expect is_released == (@model.on_hold(hall) == night)
+  if is_released { _ = @model.holds.swap_remove(night) }
+}
+
+// The server does this at midnight. Here it's often days late, as on a server with no room left.
+fn Season.note_lapse(edit self, hall: Place) {
+  (id, tour) = (copy @id, @db.tours.get(@id) else panic("it was planned"))
+  expect @accepts(by: "", (db, tx) => holds.note_lapse(edit db, edit tx, id, tour, hall))
+}
+
+// Whatever the rules for booking say, only a cancellation or a driving time can spoil a hold.
+fn Season.check_holds_can_be_confirmed(self) {
+  for night, hold in @model.holds {
+    if not @model.shaken.has(night) { expect not @model.is_at_risk(night) }
+    var tried = copy self
+    tried.pass(1ms)  // A fake change's ids go by its time.
+    if not @model.is_at_risk(night) { expect tried.confirm(hold.hall, night) }
+  }
 }
 
 fn Season.cancel(edit self, hall: Place) {
@@ -208,6 +307,7 @@ fn Season.cancel(edit self, hall: Place) {
   _ = left.swap_remove(night)
   @model.set_shows(left)
   @model.cancelled[night] = hall
+  @model.shaken = Set.of(@model.holds.keys())
 }
 
 fn Season.toggle_night_off(edit self, night: Night) {
@@ -215,7 +315,10 @@ fn Season.toggle_night_off(edit self, night: Night) {
   is_set = @accepts(
     (db, tx) => date_book.set_night_off(mara(), edit db, edit tx, id, date_of(night), is_off)
   )
-  expect is_set == (@model.terms.nights().has(night) and not @model.booked.has(night))
+  expect is_set
+    == (@model.terms.nights().has(night)
+      and not @model.booked.has(night)
+      and not @model.holds.has(night))
   if not is_set { return }
   _ = if is_off {
     @model.terms.nights_off.add(night)
@@ -242,7 +345,7 @@ fn Season.change_terms(edit self, edit rng: Rng) {
     shows_in_a_row: terms.shows_in_a_row,
   })
 
-  wanted = @model.with_terms(terms)
+  wanted = if @model.holds_allow(terms) { @model.with_terms(terms) } else { none }
   expect @accepts((db, tx) => { _ = tours.update(mara(), edit db, edit tx, id, change) })
     == (wanted is not none)
   @model = wanted else return
@@ -286,6 +389,7 @@ fn Season.check_vacancies(self) {
     fillers =
       listed[i].others.filter(other => other.availability is :open(_)).map(other => other.hall)
     expect listed[i].hall_name == name_of(canceller)
+    expect listed[i].hold?.hall == @model.holds.get(night)?.hall
     expect fillers == @model.takers(night).filter(hall => hall != canceller)
     match @model.trips.first_where(trip => trip.from.night < night < trip.to.night) {
       some(trip) => expect listed[i].new_journey is some(leg) and @model.is_shown_as(trip, leg)
@@ -298,8 +402,19 @@ fn Season.check_calendars(self, hall: Place) {
   book = date_book.calendar(mara(), @db, @now, @id)
   stages = itinerary.stages(mara(), @db, @now, @id)
   offered = choices.for_hall(mara(), @db, @now, @id, hall)
+  expect offered.hold?.held.date == @model.on_hold(hall).map(date_of)
   expect offered.may_cancel == (@model.held(hall) is some(held) and held >= @model.today)
   for i, night in @model.terms.nights() {
+    if @model.holds.get(night) is some(hold) {
+      expect offered.nights[i].availability is :held(shown)
+        and (shown.hall, shown.last_day) == (hold.hall, date_of(hold.last_day))
+        and book.entries[i].use is :held(checked)
+        and checked.held == shown
+        and (checked.risk is not none) == @model.is_at_risk(night)
+        and (offered.hold == checked) == (hold.hall == hall)
+      continue
+    }
+
     expect (offered.nights[i].availability is :open(_)) == @model.may_have(hall, night)
     if @model.trips.find_where(trip => trip.to.night == night) is some(at) {
       expect book.entries[i].use is :show(show)
@@ -341,4 +456,53 @@ test "every change, notice, route and calendar of a season agrees with a slow mo
     season.check_vacancies()
     season.check_calendars(hall)
   }
+}
+
+test "so does a season with holds, each of which can be confirmed while it lasts" (seed: u32) {
+  set_time_limit(120s)
+  var rng = random.new(seed)
+  var season = plan_season(edit rng, first_day: 2)
+  for _ in 0..80 {
+    season.pass(1s + 1h * rng.below(5))
+    if season.model.halls.size > 4 and rng.below(30) == 0 {
+      season.remove_hall(season.model.halls[rng.below(season.model.halls.size)])
+      season.pass(1s)
+    }
+
+    hall = season.model.halls[rng.below(season.model.halls.size)]
+    night = march(7 + rng.below(13)).day_number()
+    (on_hold, last_day) =
+      (season.model.on_hold(hall) else night, season.model.today + rng.below(5) - 1)
+    match rng.below(32) {
+      0..=3 => season.cancel(hall)
+      4 => season.toggle_night_off(night)
+      5 => season.set_drive(hall, rng.below(hall), random_minutes(edit rng))
+      6..=8 => season.change_terms(edit rng)
+      9..=11 => season.confirm(hall, on_hold)
+      12 => season.release(hall, on_hold)
+      13 => season.set_last_day(on_hold, last_day)
+      14 => season.note_lapse(hall)
+      15..=20 => season.hold(hall, night, last_day)
+      21..=25 => season.hold(hall, night, none)
+      else => season.reserve(hall, night)
+    }
+
+    expect season.db.shows_of(season.id) == season.model.booked
+    expect season.db.holds_of(season.id, season.model.today) == season.model.holds
+    season.check_route()
+    season.check_vacancies()
+    season.check_calendars(hall)
+    season.check_holds_can_be_confirmed()
+  }
+
+  // However late they're noted, each lapse is one line, which has its hall's name.
+  for hall in all_halls {
+    season.pass(1ms)
+    season.note_lapse(hall)
+  }
+
+  events = season.db.history.all().values().map(access.without_reason)
+  lapses = events.filter(event => event.what is :hold(:lapsed, _, _))
+  expect lapses.size == season.model.lapses
+  expect lapses.all(event => event.hall_name == name_of(event.hall))
 }
