@@ -280,6 +280,33 @@ pub spec fn spoils_no_journey(was: Terms, now: Terms, shows: Shows) -> Bool {
   }
 }
 
+// This is `is_spoiled`, for a journey that she may have because of a hold.
+pub spec fn may_be_spoiled(
+  was: Terms,
+  now: Terms,
+  shows: Shows,
+  holds: Holds,
+  first: Night,
+  last: Night,
+) -> Bool {
+  may_be_stranded(now, shows, holds, first, last)
+    and may_stop_at(now, shows, holds, first) is some(from)
+    and may_stop_at(now, shows, holds, last) is some(to)
+    and can_drive(
+      was,
+      from,
+      to,
+      (if to == home { was.returns } else { last })
+        - (if from == home { was.leaves - 1 } else { first }),
+    )
+}
+
+pub spec fn spoils_no_hold(was: Terms, now: Terms, shows: Shows, holds: Holds) -> Bool {
+  every first: Night {
+    every last: Night { not may_be_spoiled(was, now, shows, holds, first, last) }
+  }
+}
+
 // She had time for the journey between these stops by `was`, counting only the days after she
 // learned of it, and she hasn't by `now`.
 pub spec fn loses_time(was: Terms, now: Terms, changes: Changes, from: Stop, to: Stop) -> Bool {

@@ -12,7 +12,6 @@ import ./date_book
 import ./drives { Drive }
 import ./halls
 import ./holds
-import ./history
 import ./itinerary
 import ./prospects { Hold, Holds }
 import ./route { Shows, Stop }

@@ -13,7 +13,7 @@ pub fn all_missing(these: Shows, those: Shows, passes: fn(Night, Place) -> Bool)
 
 pub fn only_cancels(was: Shows, now: Shows) -> Bool { all_missing(now, was, (_, _) => false) }
 
-fn can_drive(tour: Terms, from: Place, to: Place, days: Int) -> Bool {
+pub fn can_drive(tour: Terms, from: Place, to: Place, days: Int) -> Bool {
   from == to or (tour.drive(from, to) is some(minutes) and minutes <= days * tour.daily_minutes)
 }
 

@@ -7,6 +7,7 @@ import server/members
 import server/private_rows { Private }
 import server/saved_state
 import server/store
+import ./hold_rules
 import ./promises
 import ./prospects { Hold, Holds }
 import ./roles { Role }
@@ -315,6 +316,95 @@ pub State is saved_state.Stored {
     kept_limits = tx.keeps_rule("new dates or limits never spoil a journey that fits", limits_fit)
     proved require kept_limits
 
+    // A hold that has lapsed is nobody's, so anyone may clear its row away.
+    only_own_holds = holds.all_changes(before.holds, (key, _, row) => {
+      tour = tours.get(key.0) else return false
+      match (before.hold_of(key.0, key.1, tour.today(tx.now)), row) {
+        (none, none) => true
+        (some(was), some(now)) => before.is_performer(tx.user_id, key.0) and now.night == was.night
+        else => before.speaks_for(tx.user_id, key.0, key.1)
+      }
+    })
+
+    kept_own_holds = tx.keeps_rule(
+      "no hall makes or ends another's hold, and only the performer changes one",
+      only_own_holds,
+    )
+    proved require kept_own_holds
+
+    holds_are_recorded = holds.all_changes(before.holds, (key, _, _) => {
+      history.count_under(key.0) > before.history.count_under(key.0)
+    })
+
+    kept_hold_record = tx.keeps_rule("each change to a hold is in the history", holds_are_recorded)
+    proved require kept_hold_record
+
+    last_days_are_in_time = holds.all_changes(before.holds, (key, _, row) => {
+      hold = row else return true
+      tour = tours.get(key.0) else return false
+      tour.today(tx.now) <= hold.last_day < tour.terms.leaves
+    })
+
+    kept_last_days = tx.keeps_rule(
+      "a hold's last day is from today until before she leaves",
+      last_days_are_in_time,
+    )
+    proved require kept_last_days
+
+    new_holds_fit = holds.all_changes(before.holds, (key, _, row) => {
+      hold = row else return true
+      tour = tours.get(key.0) else return false
+      (id, hall, today) = (key.0, key.1, tour.today(tx.now))
+      before.hold_of(id, hall, today) is not none
+        or hold_rules.may_hold(
+          tour,
+          after.shows_of(id),
+          before.holds_of(id, today),
+          hall,
+          hold.night,
+          today,
+        )
+    })
+
+    kept_new_holds = tx.keeps_rule("a new hold fits however the others turn out", new_holds_fit)
+    proved require kept_new_holds
+
+    holds_are_heeded = shows.all_changes(before.shows, (id, _, _) => {
+      tour = tours.get(id) else return false
+      (was, now, today) = (before.shows_of(id), after.shows_of(id), tour.today(tx.now))
+      standing = before.holds_of(id, today)
+      show_rules.all_missing(now, was, (night, hall) => {
+        after.hold_of(id, hall, today) is none
+          and (standing.is_empty()
+            or standing.get(night)?.hall == hall
+            or hold_rules.fits_holds(
+              tour.terms,
+              was,
+              now,
+              prospects.without(standing, hall),
+              night,
+            ))
+      })
+    })
+
+    kept_heeded = tx.keeps_rule(
+      "a booking ends its hall's hold, and either confirms that or fits however the others turn out",
+      holds_are_heeded,
+    )
+    proved require kept_heeded
+
+    set_up_keeps_holds = tours.all_changes(before.tours, (id, old_tour, new_tour) => {
+      (some(was), some(now)) = (old_tour, new_tour) else return true
+      (booked, standing) = (before.shows_of(id), before.holds_of(id, was.today(tx.now)))
+      hold_rules.keeps_room(was, now, booked, standing)
+        and (show_rules.has_same_limits(was.terms, now.terms)
+          or hold_rules.spoils_no_journey(was.terms, now.terms, booked, standing))
+    })
+
+    kept_set_up =
+      tx.keeps_rule("of a tour's set-up, only a driving time can spoil a hold", set_up_keeps_holds)
+    proved require kept_set_up
+
     // A booking is only checked against its own tour's shows, which is enough if tours are apart.
     tours_are_apart = tours.all_changes(before.tours, (id, old_tour, new_tour) => {
       tour = new_tour else return true
@@ -356,13 +446,24 @@ pub State is saved_state.Stored {
       before.is_performer(tx.user_id, id)
         or show_rules.all_missing(after.shows_of(id), before.shows_of(id), (night, hall) => {
           before.history.count_by(it => it.hall, (id, hall)) < max_lines_by_hall
-            or before.holds.get((id, hall))?.night == night
+            or (tours.get(id) is some(tour)
+              and before.hold_of(id, hall, tour.today(tx.now))?.night == night)
         })
     })
 
     kept_hall_quota =
       tx.keeps_rule("volunteers only book within their hall's quota", halls_in_quota)
     proved require kept_hall_quota
+
+    holds_in_quota = holds.all_changes(before.holds, (key, _, row) => {
+      row is none
+        or before.is_performer(tx.user_id, key.0)
+        or before.history.count_by(it => it.hall, key) < max_lines_by_hall
+    })
+
+    kept_hold_quota =
+      tx.keeps_rule("volunteers only hold within their hall's quota", holds_in_quota)
+    proved require kept_hold_quota
 
     // No mutation can break the invariants below.
     if not tx.skips_proof {

@@ -34,6 +34,10 @@ fn add_line(edit db: State, id: Str) {
   db.history.insert(("spring", id), Private("mara", event))
 }
 
+fn hold_on(night: Night, until: Night) -> SavedHold {
+  SavedHold { night, last_day: until, lapses_at: Moment.epoch() + 24h * (until + 1) }
+}
+
 fn add_volunteer(edit db: State, user_id: Str, hall: Place) {
   db.volunteers.put(("spring", hall, user_id), Private("mara", Volunteer { email: "" }))
 }
@@ -44,10 +48,13 @@ fn broken_rule(
   role: Int = 0,
   today: Night = 0,
   shows: [(Night, Place)] = [(10, ash), (11, birch)],
+  holds: [(Night, Place)] = [],
   lines: Int = 1,
   make_edit: fn(edit State),
 ) -> Text? {
-  before = sample_state(shows, lines)
+  var before = sample_state(shows, lines)
+  for (night, hall) in holds { before.holds.put(("spring", hall), hold_on(night, until: 7)) }
+
   var after = copy before, tx = saved_state.fake_tx(user_id, Moment.epoch() + 24h * today, role)
   make_edit(edit after)
   saved_state.run_rules(before, after, edit tx)
@@ -242,4 +249,121 @@ test "volunteers only book within their hall's quota" {
     == "volunteers only book within their hall's quota"
   expect broken_rule("mara", lines: 50, db => set_shows(edit db, moved)) is none
   expect broken_rule("ann", lines: 50, db => set_shows(edit db, [(11, birch)])) is none
+}
+
+fn set_hold(edit db: State, night: Night, hall: Place, until: Night = 7) {
+  db.holds.put(("spring", hall), hold_on(night, until))
+  add_line(edit db, "held")
+}
+
+fn end_hold(edit db: State, hall: Place) {
+  db.holds.remove(("spring", hall))
+  add_line(edit db, "ended")
+}
+
+test "no hall makes or ends another's hold, and only the performer changes one" {
+  rule = "no hall makes or ends another's hold, and only the performer changes one"
+  holds = [(9, ash), (14, dale)]
+  expect broken_rule("ann", shows: [], db => set_hold(edit db, 9, ash)) is none
+  expect broken_rule("ann", shows: [], db => set_hold(edit db, 9, dale)) == rule
+  expect broken_rule("ann", shows: [], holds: holds, db => end_hold(edit db, ash)) is none
+  expect broken_rule("ann", today: 7, shows: [], holds: holds, db => end_hold(edit db, dale))
+    == rule
+  expect broken_rule("", today: 8, shows: [], holds: holds, db => end_hold(edit db, dale)) is none
+  expect broken_rule("ann", shows: [], holds: holds, db => set_hold(edit db, 9, ash, until: 6))
+    == rule
+  expect broken_rule("mara", shows: [], holds: holds, db => set_hold(edit db, 9, ash, until: 6))
+    is none
+  expect broken_rule("mara", shows: [], holds: holds, db => set_hold(edit db, 10, ash)) == rule
+}
+
+test "each change to a hold is in the history" {
+  expect broken_rule("mara", holds: [(14, dale)], db => db.holds.remove(("spring", dale)))
+    == "each change to a hold is in the history"
+}
+
+test "a hold's last day is from today until before she leaves" {
+  (until, is_allowed) = each((2, false), (3, true), (7, true), (8, false))
+  expect broken_rule("mara", today: 3, db => set_hold(edit db, 14, dale, until: until))
+    == if is_allowed {
+      none
+    } else {
+      some(Text("a hold's last day is from today until before she leaves"))
+    }
+}
+
+test "a new hold fits however the others turn out" {
+  rule = "a new hold fits however the others turn out"
+  expect broken_rule("mara", db => set_hold(edit db, 15, cove)) is none
+  (night, hall) = each((16, cove), (12, dale), (11, dale), (14, ash), (18, dale), (14, 9))
+  expect broken_rule("mara", db => set_hold(edit db, night, hall)) == rule
+
+  holds = [(9, ash), (10, birch)]
+  expect broken_rule("mara", shows: [], holds: holds, db => set_hold(edit db, 12, cove)) is none
+  for (wanted, by) in [(10, dale), (11, dale), (8, dale)] {
+    expect broken_rule("mara", shows: [], holds: holds, db => set_hold(edit db, wanted, by)) == rule
+  }
+
+  expect broken_rule("mara", shows: [], holds: [(9, ash)], db => set_hold(edit db, 11, cove))
+    == rule
+}
+
+test "a booking ends its hall's hold, and either confirms that or fits however the others turn out" {
+  rule =
+    "a booking ends its hall's hold, and either confirms that or fits however the others turn out"
+  for booked in [(12, dale), (11, ash), (12, cove)] {
+    expect broken_rule("mara", shows: [], holds: [(12, cove)], db => set_shows(edit db, [booked]))
+      == rule
+  }
+
+  // Moving Birch away would leave Ash next to Cove.
+  (was, moved) = ([(8, ash), (9, birch)], [(8, ash), (14, birch)])
+  expect broken_rule("mara", shows: was, holds: [(10, cove)], db => set_shows(edit db, moved))
+    == rule
+
+  // These two holds are at risk from each other, but either can be confirmed.
+  confirmed = broken_rule("mara", shows: [], holds: [(11, ash), (12, cove)], db => {
+    end_hold(edit db, cove)
+    set_shows(edit db, [(12, cove)])
+  })
+
+  expect confirmed is none
+}
+
+test "of a tour's set-up, only a driving time can spoil a hold" {
+  rule = "of a tour's set-up, only a driving time can spoil a hold"
+  holds = [(10, cove), (11, birch)]
+  spoiling = each(
+    Terms { ..valley(), leaves: 7 },
+    Terms { ..valley(), leaves: 9 },
+    Terms { ..valley(), returns: 11 },
+    Terms { ..valley(), daily_minutes: 90 },
+    Terms { ..valley(), shows_in_a_row: 1 },
+    Terms { ..valley(), nights_off: Set.of([10]) },
+  )
+  expect broken_rule("mara", shows: [], holds: holds, db => set_terms(edit db, spoiling)) == rule
+
+  emptied = Tour { ..tour_by("mara"), halls: Map() }
+  expect broken_rule("mara", shows: [], holds: holds, db => db.tours.put("spring", emptied)) == rule
+
+  var longer = valley()
+  longer.set_drive(cove, birch, 900)
+  expect broken_rule("mara", shows: [], holds: holds, db => set_terms(edit db, longer)) is none
+}
+
+test "the quotas hold back a new hold, but not the end of one" {
+  expect broken_rule("ann", shows: [], lines: 49, db => set_hold(edit db, 9, ash)) is none
+  expect broken_rule("ann", shows: [], lines: 50, db => set_hold(edit db, 9, ash))
+    == "volunteers only hold within their hall's quota"
+  expect broken_rule("mara", shows: [], lines: 10_000, db => set_hold(edit db, 9, ash))
+    == "only a cancellation or a hold's end adds to a full history"
+
+  night = each(9, 10)
+  ended = broken_rule("ann", shows: [], holds: [(9, ash)], lines: 10_000, db => {
+    end_hold(edit db, ash)
+    set_shows(edit db, [(night, ash)])
+  })
+
+  expect ended
+    == if night == 9 { none } else { some(Text("volunteers only book within their hall's quota")) }
 }
