@@ -1,6 +1,6 @@
 #!/usr/bin/env python3
-# Fills the built server's memory, and checks that a hall can still cancel, and that the performer
-# is emailed. After `stet build`:
+# Fills the built server's memory, and checks that a hall can still cancel, confirm or release, and
+# that people are emailed. After `stet build`:
 #     PORT=8090 PROGRAM="$PWD/tmp/main" slow/full_server.py
 import os
 import sys
@@ -27,10 +27,14 @@ with tempfile.TemporaryDirectory() as folder:
     # The store's reserve is about 2% of its memory, which on a smaller server is too little.
     with Server("full", 320):
         mara, ann = Person("mara"), Person("ann")
-        tour = plan(mara, 2)
+        tour = plan(mara, 4)
         code = mara.send("halls/list", tour_id=tour)[0]["link_code"]
         ann.send("volunteers/join", tour_id=tour, hall=1, code=code)
         ann.send("shows/reserve", tour_id=tour, hall=1, date=day(1), held=None)
+        holds = [dict(tour_id=tour, hall=hall, date=day(20 * hall)) for hall in (3, 4)]
+        for hall, hold in zip(mara.send("halls/list", tour_id=tour)[2:], holds):
+            ann.send("volunteers/join", tour_id=tour, hall=hall["number"], code=hall["link_code"])
+            mara.send("holds/make", **hold, last_day=None)
         strangers = [Person(f"stranger{number}") for number in range(150)]
 
     # The restart frees the memory that hashed all those passwords.
@@ -53,3 +57,8 @@ with tempfile.TemporaryDirectory() as folder:
         ann.send("shows/cancel", tour_id=tour, hall=1, date=day(1), reason=reason)
         wait_for(r"Tour: Hall 00 on .* is cancelled")
         wait_for("The hall is flooded")
+
+        mara.send("holds/confirm", **holds[0])
+        mara.send("holds/release", **holds[1])
+        wait_for(r"Tour: Hall 02 is booked for")
+        wait_for(r"Tour: Hall 03's hold on .* is released")

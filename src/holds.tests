@@ -227,6 +227,19 @@ test "a hold lapses at her midnight, and not at anyone else's" {
   })
 }
 
+test "a hold lapses while the disk is full, and that's noted once" {
+  play(() => {
+    tour = plan_whole_valley()
+    _ = tour.mara.send(tour.hold(cove, 12, until: 1))
+    scenarios.set_disk_fault(:full)
+    wait(16h)
+    expect open_to(tour, ash).has(12)
+    scenarios.set_disk_fault(:ok)
+    wait(15m)
+    expect lines_of(tour)[1..] == ["Cove's hold on Fri 12 Mar has lapsed"]
+  })
+}
+
 test "she can change a hold's last day, within the same bounds, and a volunteer can't" {
   play(() => {
     tour = plan_whole_valley()

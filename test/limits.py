@@ -108,17 +108,26 @@ def the_busiest_tour_fits_and_a_full_history_can_be_read():
             mara.send("shows/cancel", tour_id=tour, hall=hall, date=held, reason=LONGEST)
 
     mara.send("shows/reserve", tour_id=tour, hall=2, date=day(9), held=None)
+    holds = [dict(tour_id=tour, hall=hall, date=day(360 + hall)) for hall in (3, 4)]
+    last_day = [mara.send("holds/make", **hold, last_day=None) for hold in holds][0]
     mara.sends_keys = False
     show = dict(tour_id=tour, hall=1, date=day(1))
-    for _ in range((10_000 - 60 * 24) // 2):
+    for _ in range((10_000 - 60 * 24 - 2) // 2):
         mara.send("shows/reserve", **show, held=None)
         mara.send("shows/cancel", **show, reason=LONGEST)
 
-    status, refusal = mara.post("shows/reserve", **show, held=None)
-    assert status == 400 and "account is full" in refusal["message"], (status, refusal)
+    for status, refusal in [
+        mara.post("shows/reserve", **show, held=None),
+        mara.post("holds/make", **show, last_day=None),
+        mara.post("holds/set_last_day", **holds[0], change=dict(was=last_day, now=day(-2))),
+    ]:
+        assert status == 400 and "account is full" in refusal["message"], (status, refusal)
+    mara.send("holds/release", **holds[0])
+    mara.send("holds/confirm", **holds[1])
+    mara.send("shows/cancel", **holds[1], reason="")
     mara.send("shows/cancel", tour_id=tour, hall=2, date=day(9), reason="")
     assert len(mara.send("date_book/calendar", tour_id=tour)["entries"]) == 366
-    assert len(mara.send("vacancies/list", tour_id=tour)) == 62
+    assert len(mara.send("vacancies/list", tour_id=tour)) == 63
     assert mara.send("itinerary/stages", tour_id=tour) == []
 
 
@@ -148,6 +157,27 @@ def a_tour_under_way_is_checked_and_mailed_through_a_long_history():
     wait_until(lambda log: log.count("ann made this change") == 60 * 50, "all of her emails")
 
 
+def a_whole_tour_is_held_and_confirmed_and_its_volunteers_are_told():
+    pia, bo = Person("pia"), Person("bo")
+    tour = plan(pia, 60)
+    holds = [dict(tour_id=tour, hall=hall, date=day(6 * hall)) for hall in range(1, 61)]
+    for hall, hold in zip(pia.send("halls/list", tour_id=tour), holds):
+        bo.send("volunteers/join", tour_id=tour, hall=hall["number"], code=hall["link_code"])
+        pia.send("holds/make", **hold, last_day=None)
+        assert len(pia.send("date_book/calendar", tour_id=tour)["entries"]) == 366
+
+    # Moving the one show would leave a journey from any hold before it to any after.
+    pia.send("holds/confirm", **holds[30])
+    nights = bo.send("choices/for_hall", tour_id=tour, hall=31)["nights"]
+    assert sum("open" in night["availability"] for night in nights) == 366 - 60
+    was = details(0, 366)
+    pia.send("tours/update", tour_id=tour, change=dict(was=was, now=was | {"daily_minutes": 30}))
+    for hold in holds[:30] + holds[31:]:
+        pia.send("holds/confirm", **hold)
+    assert len(pia.send("itinerary/stages", tour_id=tour)) == 61
+    wait_until(lambda log: log.count("pia made this change") == 120, "all of the volunteer's emails")
+
+
 def halls_that_book_at_once_are_checked_against_each_other():
     nia = Person("nia")
     tour = plan(nia, 16)
@@ -156,17 +186,21 @@ def halls_that_book_at_once_are_checked_against_each_other():
         tab.connection = http.client.HTTPConnection("127.0.0.1", PORT, timeout=60)
 
     # Four halls want each of four nights in a row, and she allows three.
-    def reserve(i):
+    def reserve(i, holders):
         show = dict(tour_id=tour, hall=i + 1, date=day(i % 4))
+        if i in holders:
+            return show, tabs[i].post("holds/make", **show, last_day=None)[0]
         return show, tabs[i].post("shows/reserve", **show, held=None)[0]
 
     with concurrent.futures.ThreadPoolExecutor(16) as pool:
-        for _ in range(200):
-            replies = list(pool.map(reserve, range(16)))
+        for holders in [[]] * 200 + [range(0, 16, 3)] * 100:
+            replies = list(pool.map(reserve, range(16), [holders] * 16))
             assert sorted(status for _, status in replies) == [200] * 3 + [400] * 13, replies
             given = [show for show, status in replies if status == 200]
             assert len({show["date"] for show in given}) == 3, given
             for show in given:
+                if show["hall"] - 1 in holders:
+                    nia.send("holds/confirm", **show)
                 nia.send("shows/cancel", **show, reason="")
 
 
@@ -174,4 +208,5 @@ if __name__ == "__main__":
     with Server("busy", 256):
         the_busiest_tour_fits_and_a_full_history_can_be_read()
         a_tour_under_way_is_checked_and_mailed_through_a_long_history()
+        a_whole_tour_is_held_and_confirmed_and_its_volunteers_are_told()
         halls_that_book_at_once_are_checked_against_each_other()
