@@ -98,6 +98,12 @@ fn hold_obstacle(
   }
 
   for left, holder in shows {
+    invariant every other, other_holder in shows {
+      if other_holder == hall and not _rest.has(other) and tour.leaves <= other < tour.returns {
+        promises.may_cross(tour, proposed, others, other)
+      }
+    }
+
     if holder == hall and prospects.misfit_across(tour, proposed, others, left) is some(bypass) {
       return :journey_with_holds(prospects.held_ends(others, bypass), bypass)
     }

@@ -17,9 +17,18 @@ pub data Lines { lines: List<Line>, next: Text? }
 
 const page_size = 50
 
+pub spec fn has_room(db: State, user_id: Str, tour_id: Text, tour: Tour, hall: Place) -> Bool {
+  db.history.count_by(it => it.performer, tour.performer_id) < 10_000
+    and (user_id == tour.performer_id or db.history.count_by(it => it.hall, (tour_id, hall)) < 50)
+}
+
 // A booking, a move and a new or changed hold have to pass this. A cancellation doesn't, and nor
 // does confirming or releasing a hold.
 pub fn check_has_room(db: State, user: User, tour_id: Text, tour: Tour, hall: Place) {
+  claim if db.tours.row(tour_id)?.performer_id == tour.performer_id {
+    succeeds == has_room(db, user.id, tour_id, tour, hall)
+  }
+
   if db.history.count_by(it => it.performer, tour.performer_id) >= state.max_history_lines {
     fail calls.invalid("The performer's account is full, so no more nights can be booked or held.")
   }

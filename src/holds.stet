@@ -3,15 +3,20 @@ import calls { Edit }
 import time { Date }
 import server/backend { Tx, User }
 import server/jobs
+import server/saved_state
 import ../share/wording
 import ./access
 import ./booking
-import ./history
+import ./history { has_room }
+import ./hold_rules
+import ./promises
+import ./prospects { Holds }
 import ./reasons
-import ./route
-import ./shows
+import ./route { Shows }
+import ./shows { tour_spoken_for }
 import ./state { database, SavedHold, State, Tour }
 import ./terms { Night, Place, Terms, date_of }
+import ./whereabouts
 
 // What a volunteer's hold is given, and she's offered. It's none once the tour has begun.
 pub fn usual_last_day(tour: Terms, today: Night) -> Night? {
@@ -28,6 +33,41 @@ export mutation make(
   date: Date,
   last_day: Date?,
 ) -> Date {
+  spec wanted = date.day_number()
+
+  // Before the tour, a hall that's waiting for a night can hold any that fits, while the history
+  // has room.
+  claim if tour_spoken_for(old db, user.id, tour_id, hall) is some(tour)
+      and (old db).holds.row((tour_id, hall)) is none
+      and promises.are_within_dates(tour.terms, (old db).shows_of(tour_id)) {
+    (day, was) = (tour.today(old tx.now), (old db).shows_of(tour_id))
+    succeeds
+      == (day < tour.terms.leaves
+        and (if last_day is some(chosen) {
+          user.id == tour.performer_id and day <= chosen.day_number() < tour.terms.leaves
+        })
+        and promises.has_only(was, hall, none)
+        and promises.may_have(
+          tour.terms,
+          was,
+          (old db).holds_of(tour_id, day),
+          hall,
+          wanted,
+          day,
+          [],
+        )
+        and has_room(old db, user.id, tour_id, tour, hall))
+  }
+
+  // It never replaces a hold, and it has the last day that she chose, or else the usual one.
+  claim if succeeds and db.tours.row(tour_id) is some(tour) {
+    day = tour.today(old tx.now)
+    (old db).hold_of(tour_id, hall, day) is none
+      and db.holds.row((tour_id, hall)) is some(hold)
+      and hold.night == wanted
+      and hold.last_day == (last_day?.day_number() else min(day + 14, tour.terms.leaves - 1))
+  }
+
   tour = access.tour_for_hall(db, user, tour_id, hall)
   if last_day is not none { _ = access.own_tour(db, user, tour_id) }
 
@@ -37,24 +77,45 @@ export mutation make(
   until = if last_day is some(chosen) { Int(chosen.day_number()) } else { usual }
   check_last_day(tour.terms, until, today)
 
-  (booked, others) = (db.shows_of(tour_id), db.holds_of(tour_id, today))
-  if route.night_of(booked, hall) is not none {
-    fail calls.invalid("{tour.name_of(hall)} already has a night.")
-  }
-
   if db.hold_of(tour_id, hall, today) is not none {
     fail calls.invalid("{tour.name_of(hall)} already holds a night.")
   }
 
-  if booking.obstacle(tour.terms, booked, others, hall, night, today, maybe_at: []) is some(found) {
-    fail calls.invalid(reasons.explain(tour, found))
-  }
-
+  check_is_open(tour, db.shows_of(tour_id), db.holds_of(tour_id, today), hall, night, today)
   note_lapse(edit db, edit tx, tour_id, tour, hall)
   history.check_has_room(db, user, tour_id, tour, hall)
   db.holds.put((tour_id, hall), new_hold(tour, night, until))
   history.record(edit db, edit tx, tour_id, tour, hall, :hold(:made, night, until))
   date_of(until)
+}
+
+// She's still at home, so there's nowhere else that she may be.
+fn check_is_open(
+  tour: Tour,
+  booked: Shows,
+  others: Holds,
+  hall: Place,
+  night: Night,
+  today: Night,
+) {
+  proved require tour.halls.has(hall) and every _, hold in others { hold.hall != hall }
+  claim if succeeds {
+    hold_rules.may_hold(tour, booked, others, hall, night, today)
+  }
+
+  claim if promises.are_within_dates(tour.terms, booked) {
+    succeeds
+      == (promises.has_only(booked, hall, none)
+        and promises.may_have(tour.terms, booked, others, hall, night, today, []))
+  }
+
+  if route.night_of(booked, hall) is not none {
+    fail calls.invalid("{tour.name_of(hall)} already has a night.")
+  }
+
+  if booking.obstacle(tour.terms, booked, others, hall, night, today, maybe_at: []) is some(found) {
+    fail calls.invalid(reasons.explain(tour, found))
+  }
 }
 
 export mutation set_last_day(
@@ -99,6 +160,21 @@ export mutation confirm(
   hall: Place,
   date: Date,
 ) {
+  spec was = (old db).shows_of(tour_id)
+  spec wanted = date.day_number()
+
+  // It's checked against the booked shows alone, however full the history is.
+  claim if tour_spoken_for(old db, user.id, tour_id, hall) is some(tour)
+      and (old db).holds_of(tour_id, tour.today(old tx.now)).get(wanted)?.hall == hall
+      and promises.has_only(was, hall, none)
+      and promises.are_within_dates(tour.terms, was) {
+    day = tour.today(old tx.now)
+    maybe_at = whereabouts.places(old db, tour_id, tour, day)
+    succeeds == promises.fits_shows(tour.terms, was, hall, wanted, day, maybe_at)
+  }
+
+  claim if succeeds { saved_state.Tx.allow_when_full called }
+
   tour = access.tour_for_hall(db, user, tour_id, hall)
   _ = seen_hold(db, tour_id, hall, date, tour.today(tx.now))
   shows.reserve(user, edit db, edit tx, tour_id, hall, date, held: none)
@@ -112,6 +188,19 @@ export mutation release(
   hall: Place,
   date: Date,
 ) {
+  // They can always release it while it lasts.
+  claim if tour_spoken_for(old db, user.id, tour_id, hall) is some(tour) {
+    succeeds
+      == ((old db).hold_of(tour_id, hall, tour.today(old tx.now))?.night == date.day_number())
+  }
+
+  claim if succeeds {
+    db.holds.row((tour_id, hall)) is none
+      and db.holds.differs_only_at((old db).holds, (tour_id, hall))
+  }
+
+  claim if succeeds { saved_state.Tx.allow_when_full called }
+
   tour = access.tour_for_hall(db, user, tour_id, hall)
   hold = seen_hold(db, tour_id, hall, date, tour.today(tx.now))
   tx.allow_when_full()

@@ -216,6 +216,15 @@ pub spec fn is_in_reach(tour: Terms, shows: Shows, holds: Holds, night: Night) -
   }
 }
 
+// Nor on any journey across it.
+pub spec fn may_cross(tour: Terms, shows: Shows, holds: Holds, night: Night) -> Bool {
+  every first: Night {
+    every last: Night {
+      if first < night < last { not may_be_stranded(tour, shows, holds, first, last) }
+    }
+  }
+}
+
 // This is `is_overworked`, with every hold confirmed.
 pub spec fn may_be_overworked(tour: Terms, shows: Shows, holds: Holds, first: Night) -> Bool {
   every night: Night {
@@ -254,6 +263,8 @@ pub spec fn may_have(
   today: Night,
   maybe_at: [Place],
 ) -> Bool {
+  opaque
+
   (proposed, others) = (booking.with_show(shows, hall, night), prospects.without(holds, hall))
   fits_shows(tour, shows, hall, night, today, maybe_at)
     and (holds.get(night)?.hall == hall or fits_holds(tour, shows, proposed, others, night))

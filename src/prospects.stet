@@ -31,11 +31,18 @@ pub fn all_confirmed(shows: Shows, holds: Holds) -> Shows {
 // Each stop that may be her last before this night: the booked one, and any hold since.
 fn stops_before(tour: Terms, shows: Shows, holds: Holds, night: Night) -> List<Stop> {
   claim if tour.leaves <= night < tour.returns {
-    every stop: Stop {
-      result.has(stop)
-        == (stop.night < night
-          and is_free_between(shows, stop.night, night)
-          and may_stop_at(tour, shows, holds, stop.night) == stop.place)
+    every stop in result {
+      stop.night < night
+        and is_free_between(shows, stop.night, night)
+        and may_stop_at(tour, shows, holds, stop.night) == stop.place
+    }
+  }
+
+  claim every first: Night {
+    if first < night < tour.returns
+        and is_free_between(shows, first, night)
+        and may_stop_at(tour, shows, holds, first) is some(place) {
+      result.has(Stop { night: first, place })
     }
   }
 
@@ -45,11 +52,18 @@ fn stops_before(tour: Terms, shows: Shows, holds: Holds, night: Night) -> List<S
 
 fn stops_after(tour: Terms, shows: Shows, holds: Holds, night: Night) -> List<Stop> {
   claim if tour.leaves <= night < tour.returns {
-    every stop: Stop {
-      result.has(stop)
-        == (stop.night > night
-          and is_free_between(shows, night, stop.night)
-          and may_stop_at(tour, shows, holds, stop.night) == stop.place)
+    every stop in result {
+      stop.night > night
+        and is_free_between(shows, night, stop.night)
+        and may_stop_at(tour, shows, holds, stop.night) == stop.place
+    }
+  }
+
+  claim every last: Night {
+    if tour.leaves <= night < last
+        and is_free_between(shows, night, last)
+        and may_stop_at(tour, shows, holds, last) is some(place) {
+      result.has(Stop { night: last, place })
     }
   }
 
@@ -64,6 +78,13 @@ fn held_between(holds: Holds, first: Night, last: Night) -> List<Stop> {
 
   var found = List<Stop>()
   for night, hold in holds {
+    invariant every stop: Stop {
+      found.has(stop)
+        == (first < stop.night < last
+          and holds.get(stop.night)?.hall == stop.place
+          and not _rest.has(stop.night))
+    }
+
     if first < night < last { found.push(Stop { night, place: hold.hall }) }
   }
 
@@ -72,6 +93,27 @@ fn held_between(holds: Holds, first: Night, last: Night) -> List<Stop> {
 
 // Each journey that she may have to this stop, or on from it.
 pub fn journeys_at(tour: Terms, shows: Shows, holds: Holds, stop: Stop) -> List<Journey> {
+  claim if tour.leaves <= stop.night < tour.returns
+      and may_stop_at(tour, shows, holds, stop.night) == stop.place {
+    every journey in result {
+      may_stop_at(tour, shows, holds, journey.from.night) == journey.from.place
+        and may_stop_at(tour, shows, holds, journey.to.night) == journey.to.place
+    }
+  }
+
+  claim every other: Night {
+    if tour.leaves <= stop.night < tour.returns
+        and may_stop_at(tour, shows, holds, other) is some(place) {
+      there = Stop { night: other, place }
+      (if promises.may_go(shows, holds, other, stop.night) {
+        result.has(Journey { from: there, to: stop })
+      })
+        and (if promises.may_go(shows, holds, stop.night, other) {
+          result.has(Journey { from: stop, to: there })
+        })
+    }
+  }
+
   stops_before(tour, shows, holds, stop.night).map(from => Journey { from, to: stop })
     + stops_after(tour, shows, holds, stop.night).map(to => Journey { from: stop, to })
 }
@@ -80,8 +122,7 @@ pub fn journeys_at(tour: Terms, shows: Shows, holds: Holds, stop: Stop) -> List<
 fn misfit(tour: Terms, holds: Holds, starts: [Stop], ends: [Stop]) -> Journey? {
   claim (result is none) == every from in starts {
     every to in ends {
-      not (holds.has(from.night) or holds.has(to.night))
-        or promises.can_drive(tour, from.place, to.place, to.night - from.night)
+      not (holds.has(from.night) or holds.has(to.night)) or Journey { from, to }.fits(tour)
     }
   }
 
@@ -111,11 +152,7 @@ pub fn misfit_at(tour: Terms, shows: Shows, holds: Holds, stop: Stop) -> Journey
 // The same, for the journeys across a night with no show.
 pub fn misfit_across(tour: Terms, shows: Shows, holds: Holds, night: Night) -> Journey? {
   claim if tour.leaves <= night < tour.returns and not shows.has(night) {
-    (result is none) == every first: Night {
-      every last: Night {
-        if first < night < last { not may_be_stranded(tour, shows, holds, first, last) }
-      }
-    }
+    (result is none) == promises.may_cross(tour, shows, holds, night)
   }
 
   starts = stops_before(tour, shows, holds, night)

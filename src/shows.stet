@@ -46,10 +46,15 @@ export mutation reserve(
         whereabouts.places(old db, tour_id, tour, day),
       )
         and ((old db).hold_of(tour_id, hall, day)?.night == wanted
-          or has_room(old db, user.id, tour_id, tour, hall)))
+          or history.has_room(old db, user.id, tour_id, tour, hall)))
   }
 
+  claim if succeeds and (old db).is_valid() { db.is_valid() }
   claim if succeeds { promises.is_booking(was, db.shows_of(tour_id), hall, wanted) }
+  claim if succeeds {
+    db.holds.row((tour_id, hall)) is none
+      and db.holds.differs_only_at((old db).holds, (tour_id, hall))
+  }
 
   tour = access.tour_for_hall(db, user, tour_id, hall)
   var shows = db.shows_of(tour_id)
@@ -122,16 +127,11 @@ export mutation cancel(
 }
 
 // The tour, if it has this hall and the user is its performer or one of the hall's volunteers.
-spec fn tour_spoken_for(db: State, user_id: Str, tour_id: Str, hall: Place) -> Tour? {
+pub spec fn tour_spoken_for(db: State, user_id: Str, tour_id: Str, hall: Place) -> Tour? {
   tour = try db.tours.row(tour_id)
   is_theirs =
     tour.performer_id == user_id or db.volunteers.row((tour_id, hall, user_id)) is not none
   if is_theirs and tour.halls.has(hall) { tour } else { none }
-}
-
-spec fn has_room(db: State, user_id: Str, tour_id: Text, tour: Tour, hall: Place) -> Bool {
-  db.history.count_by(it => it.performer, tour.performer_id) < 10_000
-    and (user_id == tour.performer_id or db.history.count_by(it => it.hall, (tour_id, hall)) < 50)
 }
 
 const changed_meanwhile =

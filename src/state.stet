@@ -156,10 +156,25 @@ pub fn State.shows_of(self, tour_id: Str) -> Shows { @shows.get(tour_id) else Ma
 
 // A hold is over once its last day is, whether or not its lapse has been noted.
 pub fn State.holds_of(self, tour_id: Str, today: Night) -> Holds {
+  claim every night, hold in result {
+    @hold_of(tour_id, hold.hall, today) is some(saved)
+      and (saved.night, saved.last_day) == (night, hold.last_day)
+  }
+
+  claim every hall: Place {
+    if @hold_of(tour_id, hall, today) is some(saved) { result.has(saved.night) }
+  }
+
   var found = Map<Night, Hold>()
-  for row in @holds.all().under(tour_id) {
-    SavedHold { night, last_day, .. } = row.value()
-    if today <= last_day { found[night] = Hold { hall: row.key().1, last_day } }
+  rows = @holds.all().under(tour_id).to_map()
+  for key, hold in rows {
+    invariant every other, saved in rows {
+      _rest.has(other) or saved.last_day < today or found.has(saved.night)
+    }
+
+    if today <= hold.last_day {
+      found[hold.night] = Hold { hall: key.1, last_day: hold.last_day }
+    }
   }
 
   found

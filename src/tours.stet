@@ -10,7 +10,7 @@ import ./prospects { Holds }
 import ./reasons
 import ./route { Changes, Journey, Shows, Stop }
 import ./state { Notes, State, Title, Tour }
-import ./terms { DailyMinutes, RunLimit, Terms, date_of }
+import ./terms { DailyMinutes, Night, RunLimit, Terms, date_of }
 
 pub type ZoneName = Text where it.size <= 64
 
@@ -209,8 +209,21 @@ fn check_still_fits(saved: Tour, was: Journey, tour: Tour, journey: Journey) {
 
 // What would be refused with any of the holds confirmed is refused now.
 fn check_keeps_holds(saved: Tour, tour: Tour, shows: Shows, holds: Holds) {
+  claim if succeeds {
+    promises.spoils_no_hold(saved.terms, tour.terms, shows, holds)
+  }
+
+  claim if succeeds {
+    every night, hold in holds {
+      hold.last_day < tour.terms.leaves
+        and tour.terms.leaves <= night < tour.terms.returns
+        and promises.stays_rested(tour.terms, shows, holds, night)
+    }
+  }
+
   confirmed = prospects.all_confirmed(shows, holds)
   for night, hold in holds {
+    if shows.has(night) { panic("a held night is never booked") }
     stop = Stop { night, place: hold.hall }
     name = reasons.hold_on(tour, stop)
     if tour.terms.leaves <= hold.last_day {
@@ -226,10 +239,31 @@ fn check_keeps_holds(saved: Tour, tour: Tour, shows: Shows, holds: Holds) {
       fail calls.invalid("With {name}, you'd have {run} shows in a row.", field: "shows_in_a_row")
     }
 
-    for journey in prospects.journeys_at(tour.terms, shows, holds, stop) {
-      if journey.on_dates_of(saved.terms).fits(saved.terms) and not journey.fits(tour.terms) {
-        fail calls.invalid("{name} would no longer fit. {reasons.shortfall(tour, journey)}")
-      }
+    check_keeps_reach(saved, tour, shows, holds, stop)
+  }
+}
+
+fn check_keeps_reach(saved: Tour, tour: Tour, shows: Shows, holds: Holds, stop: Stop) {
+  proved require tour.terms.leaves <= stop.night < tour.terms.returns
+  proved require promises.may_stop_at(tour.terms, shows, holds, stop.night) == stop.place
+  claim if succeeds {
+    every other: Night {
+      not promises.may_be_spoiled(saved.terms, tour.terms, shows, holds, other, stop.night)
+        and not promises.may_be_spoiled(saved.terms, tour.terms, shows, holds, stop.night, other)
+    }
+  }
+
+  journeys = prospects.journeys_at(tour.terms, shows, holds, stop)
+  for done, journey in journeys {
+    invariant every passed in journeys[..done] {
+      not promises.may_be_spoiled(
+        saved.terms, tour.terms, shows, holds, passed.from.night, passed.to.night,
+      )
+    }
+
+    if journey.on_dates_of(saved.terms).fits(saved.terms) and not journey.fits(tour.terms) {
+      why = reasons.shortfall(tour, journey)
+      fail calls.invalid("{reasons.hold_on(tour, stop)} would no longer fit. {why}")
     }
   }
 }
