@@ -1,4 +1,5 @@
 // Who is told of what. letters.tests has the rest of what hers say.
+import server/private_rows { Private }
 import server/scenarios { Checkpoint, OutgoingCall, checkpoint, kill, set_peer, start, wait }
 import ./account { joined }
 import ./main { play }
@@ -161,4 +162,24 @@ test "a volunteer's letter has no address or link that someone gave as a name" {
       == ["Arts@Ash [address removed] [code removed]: Ash is booked for Tue 9 Mar"]
     expect since.places_reached("abe@example.com") == [:mail("mara@example.com")]
   })
+}
+
+test "a change from before volunteers were emailed is only news to the performer" {
+  var db = State { queued_through: "1", told_through: ("3", "") }
+  db.volunteers.put(("spring", ash, "ann"), Private("mara", state.Volunteer { email: "" }))
+  for id in ["1", "2", "4"] {
+    event = state.Event {
+      at: Moment.epoch(),
+      user_id: "abe",
+      hall: ash,
+      hall_name: "Ash",
+      what: :booked(9),
+    }
+
+    db.history.insert(("spring", id), Private("mara", event))
+  }
+
+  expect yet_to_tell(db, "spring", "1").is_empty()
+  expect yet_to_tell(db, "spring", "2") == [none]
+  expect yet_to_tell(db, "spring", "4") == [none, some(Text("ann"))]
 }
