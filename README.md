@@ -2,7 +2,9 @@
 
 A solo performer's date book, where village halls choose only the nights that fit the drive between the shows already booked.
 
-The performer enters her dates, her limits and the driving times, and sends each hall its link. A volunteer sees the nights that their hall could have, and why it can't have the rest, and reserves one. When a hall cancels, her date book rechecks the journey and shows who could fill the night. She also gets a route to print, a history, and an email for each booking, move or cancellation that someone else makes. [NOTES.md](NOTES.md) has the rules.
+The performer enters her dates, her limits and the driving times, and sends each hall its link. A volunteer sees the nights that their hall could have, and why it can't have the rest, and reserves one. When a hall cancels, her date book rechecks the journey and shows who could fill the night. She also gets a route to print, a history, and an email for each change that someone else makes. A hall's volunteers are emailed about its own night. [NOTES.md](NOTES.md) has the rules.
+
+A night can be held for a hall while it asks its committee, by a volunteer or by the performer, who can propose a whole route that way. Everything else has to fit whether the hold is confirmed or not, and it lapses after its last day. That day is before she leaves home, so **no night can be held once the tour has begun.**
 
 The app can't know where she is between shows, so it allows for her last stop and each place that she may have set off for. That can refuse a night that she could make, and it knows of no other places, such as a detour of her own.
 
@@ -17,30 +19,40 @@ It needs no settings. Create an account with the code that `stet run` prints, an
 The rules are stated in src/promises.stet, apart from the code that they judge. Each proof takes the performer's date for today as given, and relies on Stet's store and sign-in to work as they say.
 
 Of booking, moving and cancelling, in src/booking.stet and src/shows.stet:
-- A hall's volunteer or the performer is given a night just when it fits, unless the hall's booking has changed since they looked, or the history has reached a quota in NOTES.md. It fits if it's free, after today, within the tour and not a night off, the hall's show hasn't been played, it doesn't make too many shows in a row, and she can make each new journey.
+- A hall's volunteer or the performer is given a night just when it fits, unless the hall's booking has changed since they looked, or the history has reached a quota in NOTES.md. It fits if it's free, after today, within the tour and not a night off, the hall's show hasn't been played, it doesn't make too many shows in a row, and she can make each new journey. It also has to fit the holds, as below.
 - The new journeys are those to the show, on from it, and across the night that a move leaves. None of them counts today or an earlier day for driving.
 - A new journey from her last stop also has to fit from each of the places where she may be, setting off tomorrow. Finding those places is only tested.
 - No other hall gains or loses a night, and a refusal changes nothing.
 - The app always lets them cancel up to the day of the show, and that frees just the one night. On a full server, that and replacing a link ask for the store's reserve, which is small and may not take a long reason.
 
-Of every mutation, in src/state.stet. The store also checks these on every save, and doesn't use the booking code to do it:
+Of holds, in src/holds.stet, src/booking.stet and src/hold_proofs.stet:
+- A hold, a booking or a move isn't given another hall's held night. It makes no run too long with every other hold confirmed, and no journey that doesn't fit, whichever of them are.
+- Before the tour, a hall with no night and no hold is given a hold just when the night fits, the history has room, and any last day is the performer's choice and within its bounds. Otherwise the last day is the usual one. Holding again before an old hold's lapse has been noted is only tested.
+- Confirming is checked against the booked shows alone, and releasing always works while the hold lasts. Neither needs room in the history, and both ask for a full server's reserve.
+- A hold that isn't at risk can be confirmed. A new one isn't at risk, and stays that way through another hall's hold, booking, move, confirmation, release or lapse, and through new dates or limits. That's proved of the rules for each step. That the saved holds follow those steps through a whole season is only tested.
+
+Of every mutation, in src/state.stet. The store also checks these on every save, and doesn't use the booking code's searches to do it:
 - A hall's night is only changed by its volunteers or the performer.
+- So is its hold, until that has lapsed, and only she changes one. A last day that's saved is from today to the day before she leaves.
+- A new hold, a booking or a move fits however the other holds turn out, unless it confirms a hold. A booking ends its hall's hold.
+- She can't take a held night off or remove its hall. New dates or limits never leave a hold out, have her leave by its last day, or spoil a run or a journey that it may be in.
 - Every journey that a booking or a move makes fits, by the days after today. A new next stop also fits from each place where she may be. The store and the booking code share the search for those places.
 - New dates or limits never spoil a journey that fits, counting all of its days.
 - Every show is at one of the tour's halls, within its dates and not on a night off. A hall has one night at most, and there are never too many shows in a row.
 - Nothing is booked for today or earlier, and no show before today is moved or cancelled.
 - Only its performer changes a tour's set-up or its links, and nobody is made a volunteer by someone else.
 - A performer's tours never come to overlap, apart from a sample. Telling which ones overlapped already, and so are let off, is only tested.
-- No account goes over its quota of tours, and only a cancellation adds to a full history. Volunteers can't book or move for a hall that has used its share of that.
-- A tour keeps its time zone and is never deleted, and the history is never rewritten. Each change to its shows adds a line there.
+- No account goes over its quota of tours, and only a cancellation or a hold's end adds to a full history. Volunteers can't book, move or hold for a hall that has used its share of that, apart from confirming.
+- A tour keeps its time zone and is never deleted, and the history is never rewritten. Each change to its shows or holds adds a line there.
 
 Of saving new dates or limits, in src/tours.stet:
 - They never spoil a journey that fits by the days after she learned of it.
 
-Of the functions that work out what people are shown, in src/choices.stet, src/vacancies.stet, src/itinerary.stet and src/legs.stet:
-- A night is open to a hall just when it fits.
+Of the functions that work out what people are shown, in src/choices.stet, src/held_nights.stet, src/vacancies.stet, src/itinerary.stet and src/legs.stet:
+- A night is open to a hall just when it fits, and isn't the one that it holds.
+- A hold is said to be at risk just when a journey that she may have to or from it doesn't fit. Which journey is named is only tested.
 - After a cancellation, the journey that's rechecked is the one across that night. It's said to fit just when she can drive it on the days after she learned of it.
-- The halls that could fill the night are just the others that have no night, and that it fits.
+- The halls that could fill the night are just the others that have no night or hold, and that it fits.
 - The route has every journey, and each of those is flagged just when it's still to come and she hasn't time for it.
 - A booked journey has a note that it changed late just when it has fewer days than lie between its stops. The note's place and day are only tested.
 
@@ -48,15 +60,16 @@ Of who sees what, mostly in src/privacy.stet. It lists the queries and mutations
 - The performer's calls refuse everyone else, the site's staff included. A hall's calls refuse all but her and its volunteers, and a wrong link neither shows a tour nor joins a hall. No such refusal says whether the tour exists.
 - What a link shows doesn't depend on any link, other volunteer, email address or line of the history. Nor does a volunteer's calendar, apart from the places where she may be. What's read from a line to find those doesn't depend on who made the change, or why.
 - People's lists of their own tours and halls have nobody else's.
-- The email about a line of the history is addressed to the account that owns the line, and has no other recipient or extra header, in src/letters.stet. That this account is the performer's, and all else about mail, is only tested.
+- Her email about a line of the history is addressed to the account that owns the line, and a volunteer's to someone who volunteers for the line's hall as it's written. Neither has another recipient or an extra header, in src/letters.stet. The line that a volunteer's is written from doesn't depend on a cancellation's reason. That the owner is the performer, and all else about mail, is only tested.
 
 ## What's only checked or tested
 The store checks on every save, without a proof, that only staff set someone else's name.
 
 These are compared with a slow model on random seasons, in src/season.tests:
-- That the queries give those proved functions the right tour, shows and date.
+- That the queries give those proved functions the right tour, shows, holds and date.
 - Reading from the history which nights were cancelled, on which day she learned of each journey, and where she may be.
 - That new dates or limits are accepted when they spoil nothing.
+- That each hold can be confirmed while it lasts, unless a cancellation or a driving time has put it at risk, and that each lapse is noted once, however late. The model tries every way that the holds could turn out.
 - The note on a journey that changed late.
 - The performer's calendar, with its count of the halls that fit each night.
 
@@ -64,15 +77,15 @@ These are played twice with a different secret, to see that no call answers an o
 - A cancellation's reason, before the tour and during it, a hall's link, a volunteer's email address, and a whole tour against a stranger, an admin and a visitor.
 
 The rest is tested by hand-made scenes. That includes:
-- Working out today's date, on either side of her midnight in several time zones.
+- Working out today's date, and when a hold lapses, on either side of her midnight in several time zones.
 - That the right link lets a volunteer join, and that a replaced one doesn't.
-- Which changes she's emailed about and what each email says, with a relay that's down or never confirms, a crash, and odd or random names and reasons.
-- The largest tour, a full history, 3,000 emails and 16 bookings at once, on the built server, in test/limits.py.
-- Cancelling once the server's memory is full, and its email, in slow/full_server.py, which is run by hand.
+- Who is emailed about which changes and what each email says, with a relay that's down or never confirms, a crash, and odd or random names and reasons.
+- The largest tour, a full history, 60 holds, 3,000 emails and 16 bookings or holds at once, on the built server, in test/limits.py.
+- Cancelling, confirming and releasing once the server's memory is full, and their emails, in slow/full_server.py, which is run by hand.
 - Halls booking at once, lost replies, restarts, and all that the page shows.
 
 ## Reading the code
-In src/, start with terms, route, promises and booking, which are plain functions, and then state, access and whereabouts. Her emails are queued in outbox and written in letters. Most of the other files there export what the screens in site/src/ call.
+In src/, start with terms, route, promises, prospects and booking, which are plain functions, and then state, access and whereabouts. Emails are queued in outbox and written in letters. Most of the other files there export what the screens in site/src/ call.
 
 The page uses Stet's look, data_table, dialog, toasts, icons, avatar and relative_time. It leaves out tabs, since each of a tour's sections is a screen with its own address, and tooltips, since the reason that a night is closed has to be readable on a phone. The calendar and the driving times aren't data tables, since one is a grid of buttons and the other is a form.
 
