@@ -13,6 +13,6 @@ exports = [
 ]
 assert "shows.reserve" in exports, exports
 
-cases = re.findall(r"^ +:.* => (?:_ = )?([\w.]+)\(", (source / "privacy.stet").read_text(), re.MULTILINE)
+cases = re.findall(r"^ +:.* =>\s+(?:_ = )?([\w.]+)\(", (source / "privacy.stet").read_text(), re.MULTILINE)
 if missing := [export for export in exports if export not in cases]:
     raise SystemExit(f"Add a case to src/privacy.stet for {', '.join(missing)}.")
