@@ -1,16 +1,15 @@
 # Notes
 
 ## Open questions
-- Is booking another night "ending a hold", which the quotas never hold back? It's taken to be a booking, so they apply. The hold can still be confirmed or released.
-- The ticket's case 5 sets 100 minutes a day, but the limit went in half hours. It now goes in tens of minutes. Should it take any number?
+- Should an ask's email give the cancellation's reason? The ticket wants "all that her notice says about the cancelled show", which includes it. But a reason reaches nobody but the performer, and the form promises that the other halls won't see it. So it's left out, and the email only says which hall's show was cancelled.
 
 ## Rules that always hold
 
 ### Who may see and do what
 - Anyone can make an account and plan a tour, and is then that tour's **performer**. Only she can change its dates, limits, halls and driving times. She can book, move, cancel or hold for any of its halls.
 - A **volunteer** joins a hall by the link that the performer sends them. They see who has which night, and can reserve, move, cancel or hold for their own hall alone. No hall can move or cancel another's night, or confirm, release or change another's hold.
-- Only the performer sees the halls' links, the volunteers' email addresses and the tour's history, which has the reasons for cancellations. A volunteer can be told of a place where she may be, which is worked out from the history, and is emailed who made each change for their own hall. The site's staff see every account's address, but not which halls it books for.
-- A cancellation's reason reaches nobody but the performer.
+- Only the performer sees the halls' links, the volunteers' email addresses and the tour's history, which has the reasons for cancellations. A volunteer can be told of a place where she may be, which is worked out from the history, and is emailed who made each change for their own hall. If she asks their hall to fill a night, they're told which hall cancelled it. The site's staff see every account's address, but not which halls it books for.
+- A cancellation's reason reaches nobody but the performer, not even a hall that she asks to fill the night.
 - Nobody else, the site's staff included, sees anything of a tour without a hall's link.
 
 ### Bookings
@@ -30,6 +29,10 @@
 - A hold, a booking or a move has to fit however the other holds turn out. So held nights count toward shows in a row, but no journey relies on one as a stop. Confirming is checked against the booked shows alone.
 - A hold's last day is before she leaves home. It lapses at her midnight after that day, even if the server is down or full.
 - A hold isn't a show. The route, its flags and where she may be ignore it.
+
+### Asks
+- Only the performer can ask a hall to fill a cancelled night, and only that hall's volunteers are emailed.
+- Asking changes no hall's night or hold, nor the nights that any hall can have.
 
 ### Mail
 - Mail never delays or prevents a booking, a cancellation or a change to a hold, even on a full server.
@@ -52,12 +55,18 @@
 - A hall with no night and no hold can hold any night that's open to it, until the tour begins. The last day is from today to the day before she leaves.
 - A volunteer's hold has its last day 14 days from today, or the day before she leaves if that's sooner. She's offered the same in her date book, but may choose another, and only she can change it later. Saving the same day again isn't a change.
 - Either of them can confirm a hold or release it, even on a full server. Booking the held night is confirming it.
-- Booking another night ends the hall's hold, and isn't checked against it. That's one line of the history and one email, which name both nights.
+- Booking another night ends the hall's hold, and isn't checked against it. That's one line of the history and one email, which name both nights. It's a booking for the quotas, so they can hold it back.
 - A lapse is dated at her midnight, even if the server only notes it later.
 - A hold is at risk while a journey that she might have to or from its night doesn't fit. She and that hall are told of one such journey. The hold still counts.
 - A night that's closed only by holds names those in the run that it would make too long, or at the ends of one journey that wouldn't fit.
 - She can't take a held night off, or remove its hall. New dates or limits are refused if she'd leave on or before a hold's last day, or if they'd be refused with any of the holds confirmed.
 - Every calendar shows a held night's hall and last day. Her date book lists the holds, soonest to lapse first, and then by night.
+
+### Asking a hall to fill a night
+- She can ask each hall that the notice says could fill the night, before the tour or during it, once for each cancellation. If the night is booked and cancelled again, she can ask again.
+- It's refused if by then the night has no notice, or the hall couldn't fill it, has been asked, or has no volunteer but her. The notice says either of the last two in place of the button. If both are so, it says that the hall has been asked.
+- The email says who asked and when, which hall's show was cancelled, and that the night isn't held. It has none of her journeys, and no list of halls. It names the hall that cancelled as the notice does, by its name at the time.
+- One that's waiting is still sent if the night has gone. Someone who joins after the ask isn't sent it.
 
 ### Tours and halls
 - Her tours can't overlap, and she has to be home for a night between them. A sample tour doesn't count until she renames it. Tours that overlapped before this rule are left as they are, and aren't checked against each other.
@@ -69,7 +78,7 @@
 - The halls that could fill a cancelled night are the others that have no night and no hold. The notice also names those that couldn't, if any could. It stays until the night is booked, is taken off, or has passed, and says who holds the night meanwhile.
 - A hall can only be removed while it has no night and no hold. Removing a volunteer replaces the hall's link.
 - A hall's link has its code in the address's path, which this server doesn't log, but a proxy may.
-- An account can store up to 200 tours and 10,000 lines of history, for good, and make 10,000 changes a day. Each booking, move or cancellation is a line, and so is each hold that's made, changed, released or lapses. Once a hall has 50, only the performer can book, move or hold a night for it. The history never holds back a cancellation, or confirming, releasing or lapsing a hold.
+- An account can store up to 200 tours and 10,000 lines of history, for good, and make 10,000 changes a day. Each booking, move, cancellation or ask is a line, and so is each hold that's made, changed, released or lapses. So an ask can take her last line, like any other. Once a hall has 50, not counting asks, only the performer can book, move or hold a night for it. The history never holds back a cancellation, or confirming, releasing or lapsing a hold.
 - A tour lasts up to 366 nights, and has up to 60 halls. It can't be deleted.
 - Bookings, cancellations and holds show on everyone's screens at once.
 - The page asks before she leaves driving times, dates or limits unsaved.
