@@ -65,7 +65,7 @@ pub fn own<T>(user: User, stored: Private<T>) -> read T? {
 }
 
 // The part of a line of the history that volunteers could have watched on their calendars. It
-// leaves out who made the change, and why. It's none for a hold, which isn't a show.
+// leaves out who made the change, and why. It's none for a hold or an ask, which move no show.
 pub fn shift_in(stored: Private<Event>) -> Shift? {
   event = stored.read(private_rows.read_as(stored.owner)) else panic("its owner can read it")
   match event.what {
@@ -77,7 +77,7 @@ pub fn shift_in(stored: Private<Event>) -> Shift? {
     }
     :moved(from, to) => Shift { at: event.at, hall: event.hall, from, to }
     :cancelled(night, _) => Shift { at: event.at, hall: event.hall, from: night, to: none }
-    :hold(_, _, _) => none
+    :hold(_, _, _) | :asked(_, _) => none
   }
 }
 

@@ -8,6 +8,7 @@ import ./people { invited }
 import ./route { ash, birch, dale }
 import ./scenery { Valley, plan_halls, plan_valley, plan_valley_as }
 import ./tours { Details, march, spring }
+import ./asks
 import ./halls
 import ./holds
 import ./volunteers
@@ -112,6 +113,7 @@ fn pry(outsider: TestClient, id: Str, code: Str) {
     _ = outsider.post_call(Server.holds.set_last_day(id, hall, march(15), earlier))
     _ = outsider.post_call(Server.holds.confirm(id, hall, march(14)))
     _ = outsider.post_call(Server.holds.release(id, hall, march(15)))
+    _ = outsider.post_call(Server.asks.ask(id, hall, march(10)))
   }
 }
 
@@ -218,6 +220,7 @@ test "a volunteer can't use any of the performer's calls" with scenarios {
       ann.post_call(tour.set_last_day(ash, 10, from: 7, to: 6)),
       ann.post_call(Server.itinerary.stages(id)),
       ann.post_call(Server.vacancies.list(id)),
+      ann.post_call(tour.ask(ash, 10)),
       ann.post_call(Server.history.recent(id, none)),
     ]
     expect replies.all(reply => reply.contains("That isn't one of your tours."))
@@ -266,6 +269,7 @@ fn keep_busy(tour: Valley, name: Str) {
   _ = tour.mara.send(tour.hold(ash, 9))
   tour.mara.send(tour.confirm(ash, 9))
   tour.mara.send(tour.cancel(ash, 9))
+  tour.mara.send(tour.ask(dale, 9))
   _ = tour.mara.send(tour.hold(dale, 16))
   _ = tour.mara.send(tour.set_last_day(dale, 16, from: 7, to: 6))
   tour.mara.send(tour.release(dale, 16))

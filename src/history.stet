@@ -1,4 +1,4 @@
-// The record of who booked, moved, cancelled and held, which only the performer reads.
+// The record of who booked, moved, cancelled, held and asked, which only the performer reads.
 import calls
 import server/backend { Tx, User }
 import server/private_rows { Private }
@@ -22,6 +22,10 @@ pub spec fn has_room(db: State, user_id: Str, tour_id: Text, tour: Tour, hall: P
     and (user_id == tour.performer_id or db.history.count_by(it => it.hall, (tour_id, hall)) < 50)
 }
 
+pub fn is_full(db: State, tour: Tour) -> Bool {
+  db.history.count_by(it => it.performer, tour.performer_id) >= state.max_history_lines
+}
+
 // A booking, a move and a new or changed hold have to pass this. A cancellation doesn't, and nor
 // does confirming or releasing a hold.
 pub fn check_has_room(db: State, user: User, tour_id: Text, tour: Tour, hall: Place) {
@@ -29,7 +33,7 @@ pub fn check_has_room(db: State, user: User, tour_id: Text, tour: Tour, hall: Pl
     succeeds == has_room(db, user.id, tour_id, tour, hall)
   }
 
-  if db.history.count_by(it => it.performer, tour.performer_id) >= state.max_history_lines {
+  if is_full(db, tour) {
     fail calls.invalid("The performer's account is full, so no more nights can be booked or held.")
   }
 
@@ -66,7 +70,7 @@ pub fn changes(db: State, user: User, tour_id: Str, tour: Tour) -> Changes {
     match event.what {
       :booked(night) | :booked_instead(night, _) | :cancelled(night, _) => latest[night] = event.at
       :moved(from, to) => (latest[from], latest[to]) = (event.at, event.at)
-      :hold(_, _, _) => {}
+      :hold(_, _, _) | :asked(_, _) => {}
     }
   }
 
@@ -89,6 +93,7 @@ pub fn summary(event: Event) -> Text {
       :released => "{event.hall_name}'s hold on {day(night)} is released"
       :lapsed => "{event.hall_name}'s hold on {day(night)} has lapsed"
     }
+    :asked(night, _) => "{event.hall_name} is asked to fill {day(night)}"
   }
 }
 

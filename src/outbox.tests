@@ -4,7 +4,7 @@ import server/scenarios { Checkpoint, OutgoingCall, checkpoint, kill, set_peer, 
 import ./account { joined }
 import ./main { play }
 import ./route { ash, birch, cove }
-import ./scenery { Valley, plan_whole_valley }
+import ./scenery { plan_whole_valley }
 import ./volunteers
 import ./tours
 
@@ -16,11 +16,6 @@ fn mail_to(since: Checkpoint, name: Str) -> List<OutgoingCall> {
 
 fn subjects_to(since: Checkpoint, name: Str) -> List<Text> {
   mail_to(since, name).map(it => it.header("subject"))
-}
-
-fn remove(tour: Valley, hall: Int, name: Str) {
-  person = tour.listed(hall).volunteers.first_where(it => it.name == name)?.user_id
-  tour.mara.send(Server.volunteers.remove(tour.id, hall, person else panic("they've joined")))
 }
 
 test "a hall's volunteers are told of others' changes, until they're removed" {
@@ -59,7 +54,7 @@ test "a hall's volunteers are told of others' changes, until they're removed" {
     set_peer("smtp", :down)
     tour.book([(ash, 12)])
     wait(1m)
-    remove(tour, ash, "abe")
+    tour.remove_volunteer(ash, "abe")
     set_peer("smtp", :ok)
     wait(15m)
     expect subjects_to(later, "ann") == ["Spring: Ash is booked for Fri 12 Mar"]
@@ -113,7 +108,7 @@ test "only changes since someone joined are mailed, even if they were removed an
     set_peer("smtp", :down, optional: true)
     tour.book([(ash, 9)])
     wait(each(0s, 1m))
-    remove(tour, ash, "abe")
+    tour.remove_volunteer(ash, "abe")
     for person in [copy ann, copy abe, copy al, copy tour.mara] {
       person.send(Server.volunteers.join(tour.id, ash, tour.listed(ash).link_code))
     }

@@ -7,6 +7,7 @@ import time { Date }
 import server/backend { Now, Tx, User }
 import server/private_rows { Private }
 import ./access
+import ./asks
 import ./choices
 import ./date_book
 import ./drives { Drive }
@@ -40,6 +41,7 @@ pub type PerformerCall =
   | set_last_day(Place, Date, Edit<Date>)
   | stages
   | vacancies
+  | ask(Place, Date)
   | history(before: Text?)
 
 pub type HallCall =
@@ -112,6 +114,7 @@ pub fn refuses_all_but_the_performer(
       _ = holds.set_last_day(user, edit db, edit tx, id, hall, date, to)
     :stages => _ = itinerary.stages(user, db, tx.now, id)
     :vacancies => _ = vacancies.list(user, db, tx.now, id)
+    :ask(hall, date) => asks.ask(user, edit db, edit tx, id, hall, date)
     :history(before) => _ = history.recent(user, db, id, before)
   })
 

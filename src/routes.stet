@@ -3,6 +3,7 @@ import server/backend
 import server/http
 import ./account
 import ./account_mail
+import ./asks
 import ./choices
 import ./date_book
 import ./drives
@@ -31,6 +32,7 @@ pub fn config() -> http.Config {
 // A file's add_routes serves its queries and mutations.
 pub fn add(edit router: backend.Router) {
   account.add_routes(edit router)
+  asks.add_routes(edit router)
   choices.add_routes(edit router)
   date_book.add_routes(edit router)
   drives.add_routes(edit router)

@@ -3,6 +3,7 @@ import calls { Edit, ExportCall }
 import time { Date }
 import server/scenarios { TestClient }
 import ./account { joined }
+import ./asks
 import ./drives { Drive }
 import ./halls
 import ./holds
@@ -57,6 +58,11 @@ pub fn Valley.volunteer(self, name: Str, hall: Int) -> TestClient {
   person
 }
 
+pub fn Valley.remove_volunteer(self, hall: Int, name: Str) {
+  person = @listed(hall).volunteers.first_where(it => it.name == name)?.user_id
+  @mara.send(Server.volunteers.remove(@id, hall, person else panic("they've joined")))
+}
+
 pub fn Valley.reserve(self, hall: Int, day: Int, held: Int? = none) -> ExportCall<()> {
   Server.shows.reserve(@id, hall, march(day), held.map(march))
 }
@@ -84,6 +90,10 @@ pub fn Valley.confirm(self, hall: Int, day: Int) -> ExportCall<()> {
 
 pub fn Valley.release(self, hall: Int, day: Int) -> ExportCall<()> {
   Server.holds.release(@id, hall, march(day))
+}
+
+pub fn Valley.ask(self, hall: Int, day: Int) -> ExportCall<()> {
+  Server.asks.ask(@id, hall, march(day))
 }
 
 // The performer saves new dates or limits.

@@ -23,7 +23,8 @@ pub data Vacancy {
   hold: HeldNight?,
 }
 
-data Cancellation { hall: Place, hall_name: Text, reason: Text }
+// `id` is that of its line of the history.
+pub data Cancellation { id: Text, hall: Place, hall_name: Text, reason: Text }
 
 export query list(user: User, db: State, now: Now, tour_id: Text) -> List<Vacancy> {
   tour = access.own_tour(db, user, tour_id)
@@ -99,19 +100,20 @@ fn vacancy(
 }
 
 // The nights that have been cancelled, and not booked since.
-fn unfilled_cancellations(db: State, user: User, tour_id: Text) -> Map<Night, Cancellation> {
+pub fn unfilled_cancellations(db: State, user: User, tour_id: Text) -> Map<Night, Cancellation> {
   var found = Map<Night, Cancellation>()
   for row in db.history.all().under(tour_id) {
     stored = row.value()
     event = access.own(user, stored) else continue
     match event.what {
       :cancelled(night, reason) => found[night] = Cancellation {
+        id: row.key().1,
         hall: event.hall,
         hall_name: event.hall_name,
         reason,
       }
       :booked(night) | :booked_instead(night, _) | :moved(_, night) => _ = found.swap_remove(night)
-      :hold(_, _, _) => {}
+      :hold(_, _, _) | :asked(_, _) => {}
     }
   }
 

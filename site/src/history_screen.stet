@@ -1,4 +1,4 @@
-// Who booked, moved, cancelled and held on a tour.
+// Who booked, moved, cancelled, held and asked on a tour.
 import widgets/relative_time { RelativeTime }
 import ../../src/history
 import ../../src/tours
@@ -11,7 +11,7 @@ view HistoryScreen(tour_id: Text, before: Text? = none) at "/tours/{tour_id}/his
 
   <TourHeader tour_id={tour_id} tour={@tour}/>
   if @page.lines.is_empty() {
-    <p class="empty">"Each booking, move, cancellation and hold will be listed here."</p>
+    <p class="empty">"Each booking, move, cancellation, hold and ask will be listed here."</p>
   }
   <ul class="list">
     for line in @page.lines {

@@ -1,0 +1,148 @@
+import tasks
+import server/scenarios { Checkpoint, TestClient, checkpoint, kill, start, wait }
+import ./main { play }
+import ./route { ash, birch, cove, dale }
+import ./scenery { Valley, plan_whole_valley }
+import ./tours { march }
+import ./volunteers
+
+with scenarios
+
+data Team { tour: Valley, bo: TestClient, cy: TestClient, dee: TestClient }
+
+// Ash has the 9th, and Birch has this night. Dale has two volunteers, and each other hall one.
+fn booked(night: Int = 12) -> Team {
+  tour = plan_whole_valley()
+  (_, bo, cy) =
+    (tour.volunteer("ann", ash), tour.volunteer("bo", birch), tour.volunteer("cy", cove))
+  (dee, _) = (tour.volunteer("dee", dale), tour.volunteer("don", dale))
+  tour.book([(ash, 9)])
+  bo.send(tour.reserve(birch, night))
+  Team { tour, bo, cy, dee }
+}
+
+// The same, once Birch has cancelled and the mail about that has gone.
+fn cancelled(night: Int = 12, reason: Str = "") -> Team {
+  team = booked(night: night)
+  team.bo.send(team.tour.cancel(birch, night, reason: reason))
+  wait(1m)
+  team
+}
+
+// Newest first.
+fn lines(tour: Valley) -> List<Text> {
+  tour.mara.send(Server.history.recent(tour.id, none)).lines.map(line => line.summary)
+}
+
+// Who has been emailed since then, once there has been time for any retry.
+fn recipients(since: Checkpoint) -> List<Text> {
+  wait(15m)
+  since.outgoing_calls("MAIL").map(it => Text(it.header("to").cut('@').0)).sorted()
+}
+
+fn refusal(tour: Valley, hall: Int, day: Int) -> Text {
+  tour.mara.send(tour.ask(hall, day)) catch e { return e.message }
+  "It wasn't refused."
+}
+
+test "of two asks at once only one counts, and it outlasts a restart" {
+  play(() => {
+    tour = cancelled().tour
+    (before, since) = (lines(tour), checkpoint())
+    simulate(only: [], () => {
+      statuses = tasks.map_index(2, _ => tour.mara.post_call(tour.ask(dale, 12)).status())
+      expect statuses.sorted() == [200, 400]
+      wait(5s)
+    })
+
+    kill()
+    start([])
+    expect refusal(tour, dale, 12) == "Dale has already been asked."
+    expect lines(tour) == ["Dale is asked to fill Fri 12 Mar"] + before
+    expect recipients(since) == ["dee", "don"]
+  })
+}
+
+test "only she can ask, and only a hall that could fill a cancelled night" {
+  play(() => {
+    Team { tour, bo, dee, .. } = cancelled(night: 11)
+    (before, since) = (lines(tour), checkpoint())
+    for (hall, name) in [(cove, "Cove"), (ash, "Ash"), (birch, "Birch")] {
+      expect refusal(tour, hall, 11) == "{name} couldn't fill that night. Have another look."
+    }
+
+    expect refusal(tour, dale, 13) == "That night isn't waiting to be filled. Have another look."
+    expect refusal(tour, 9, 11) == "That hall is no longer on the tour."
+    for person in [copy dee, copy bo] {
+      expect person.send(tour.ask(dale, 11)) fails e
+        and e.message == "That isn't one of your tours."
+    }
+
+    expect lines(tour) == before and recipients(since).is_empty()
+    tour.mara.send(tour.ask(dale, 11))
+  })
+}
+
+test "nobody can be asked while the night is held or taken off" {
+  play(() => {
+    Team { tour, cy, .. } = cancelled()
+    _ = cy.send(tour.hold(cove, 12))
+    for hall in [cove, dale] { expect refusal(tour, hall, 12).contains("couldn't fill") }
+    cy.send(tour.release(cove, 12))
+    tour.mara.send(tour.ask(dale, 12))
+
+    tour.mara.send(Server.date_book.set_night_off(tour.id, march(12), true))
+    expect refusal(tour, cove, 12).contains("couldn't fill")
+    tour.mara.send(Server.date_book.set_night_off(tour.id, march(12), false))
+    expect refusal(tour, dale, 12) == "Dale has already been asked."
+    tour.mara.send(tour.ask(cove, 12))
+  })
+}
+
+test "a hall with no volunteer but her can't be asked" {
+  play(() => {
+    tour = cancelled().tour
+    tour.remove_volunteer(cove, "cy")
+    expect refusal(tour, cove, 12) == "Cove has no volunteer to email."
+    tour.mara.send(Server.volunteers.join(tour.id, cove, tour.listed(cove).link_code))
+    expect refusal(tour, cove, 12) == "Cove has no volunteer to email."
+
+    _ = tour.volunteer("cat", cove)
+    since = checkpoint()
+    tour.mara.send(tour.ask(cove, 12))
+    expect recipients(since) == ["cat"]
+  })
+}
+
+test "an ask doesn't count toward its hall's 50 lines, which don't hold it back either" {
+  play(() => {
+    Team { tour, dee, .. } = cancelled()
+    dee.send(tour.reserve(dale, 15))
+    for i in 0..47 { dee.send(tour.reserve(dale, 16 - i % 2, held: 15 + i % 2)) }
+    dee.send(tour.cancel(dale, 16))
+    tour.mara.send(tour.ask(dale, 12))
+    dee.send(tour.reserve(dale, 12))
+    expect dee.send(tour.reserve(dale, 13, held: 12)) fails e and e.message.contains("too often")
+
+    dee.send(tour.cancel(dale, 12))
+    tour.book([(birch, 12)])
+    tour.mara.send(tour.cancel(birch, 12))
+    tour.mara.send(tour.ask(dale, 12))
+  })
+}
+
+test "during the tour, she can ask the halls that she could still reach" {
+  day = each(10, 12)
+  play(() => {
+    Team { tour, bo, .. } = booked()
+    wait(24h * 9)
+    bo.send(tour.cancel(birch, 12))
+    wait(24h * (day - 10))
+    expect refusal(tour, cove, 12).contains("couldn't fill")
+    if day == 10 {
+      tour.mara.send(tour.ask(dale, 12))
+    } else {
+      expect refusal(tour, dale, 12).contains("couldn't fill")
+    }
+  })
+}
