@@ -1,9 +1,11 @@
+import calls { Edit }
 import tasks
-import server/scenarios { Checkpoint, TestClient, checkpoint, kill, start, wait }
+import server/scenarios { Checkpoint, TestClient, checkpoint, kill, set_peer, start, wait }
 import ./main { play }
 import ./route { ash, birch, cove, dale }
 import ./scenery { Valley, plan_whole_valley }
 import ./tours { march }
+import ./halls
 import ./volunteers
 
 with scenarios
@@ -144,5 +146,76 @@ test "during the tour, she can ask the halls that she could still reach" {
     } else {
       expect refusal(tour, dale, 12).contains("couldn't fill")
     }
+  })
+}
+
+test "each of the hall's volunteers is told how the night came free, but never why" {
+  reason = each("", "The treasurer has left.")
+  play(() => {
+    tour = cancelled(reason: reason).tour
+    since = checkpoint()
+    tour.mara.send(tour.ask(dale, 12))
+    expect recipients(since) == ["dee", "don"]
+    for sent in since.outgoing_calls("MAIL") {
+      expect sent.header("subject") == "Spring: Dale is asked to fill Fri 12 Mar"
+      expect sent.body.lines() == [
+        "Dale is asked to fill Fri 12 Mar.",
+        "mara asked at 09:01 on Mon 1 Mar.",
+        "",
+        "The show at Birch was cancelled.",
+        "The night isn't held for you, so another hall may take it first.",
+        "",
+        "Your hall's calendar: https://app.example/book/{tour.id}/{dale}",
+      ]
+    }
+
+    expect since.places_reached("treasurer").is_empty()
+  })
+}
+
+test "an ask that's waiting is sent though the night has gone, but not to someone who has" {
+  play(() => {
+    Team { tour, cy, .. } = cancelled()
+    since = checkpoint()
+    set_peer("smtp", :down)
+    tour.mara.send(tour.ask(dale, 12))
+    wait(1m)
+    tour.remove_volunteer(dale, "don")
+    cy.send(tour.reserve(cove, 12))
+    set_peer("smtp", :ok)
+    expect recipients(since) == ["dee", "mara"]
+    expect since.outgoing_calls("MAIL mara@example.com")[0].body.starts_with("Cove is booked")
+  })
+}
+
+test "each ask's email names the hall of its own cancellation, however late it's sent" {
+  play(() => {
+    Team { tour, cy, .. } = cancelled()
+    since = checkpoint()
+    set_peer("smtp", :down)
+    tour.mara.send(tour.ask(dale, 12))
+    cy.send(tour.reserve(cove, 12))
+    cy.send(tour.cancel(cove, 12))
+    tour.mara.send(tour.ask(dale, 12))
+    tour.mara.send(Server.halls.remove(tour.id, birch))
+    wait(1m)
+    set_peer("smtp", :ok)
+    wait(15m)
+    expect since.outgoing_calls("MAIL dee@example.com").map(it => it.body.lines()[3]).sorted()
+      == ["The show at Birch was cancelled.", "The show at Cove was cancelled."]
+  })
+}
+
+test "an ask's email has no address or link that was in the cancelled hall's name" {
+  play(() => {
+    Team { tour, bo, .. } = booked()
+    name = "bo@example.com {tour.listed(birch).link_code}"
+    _ = tour.mara.send(Server.halls.rename(tour.id, birch, Edit.of("Birch", name)))
+    bo.send(tour.cancel(birch, 12))
+    since = checkpoint()
+    tour.mara.send(tour.ask(dale, 12))
+    wait(1m)
+    expect since.outgoing_calls("MAIL dee@example.com").map(it => it.body.lines()[3])
+      == ["The show at [address removed] [code removed] was cancelled."]
   })
 }

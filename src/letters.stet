@@ -93,7 +93,8 @@ fn write_to_volunteer(
   }
 
   calendar: Href = "{site_url}/book/{letter.tour_id}/{event.hall}"
-  above = without_addresses(without_codes(news(db, tour, event, left: none)))
+  told = news(db, tour, event, left: none) + vacancy(db, letter.tour_id, event)
+  above = without_addresses(without_codes(told))
   smtp.Mail {
     sender: smtp.Mailbox { name: "", address: sender },
     to: [mailbox_of(accounts, user_id)],
@@ -125,12 +126,21 @@ fn news(db: State, tour: Tour, event: Event, left: Journey?) -> Text {
   by = "{person} made this change at {when}."
   details = match event.what {
     :hold(step, _, last_day) => hold_details(step, by, wording.day(date_of(last_day)))
+    :asked(_, _) => "{person} asked at {when}."
     else => by
   }
 
   headline = "{history.summary(event)}.\n{details}"
   journey = left else return headline
   "{headline}\n\n{recheck(tour, journey, tour.today(event.at))}"
+}
+
+// How the night came free, if this is an ask. Her notice has the reason too, but that's hers alone.
+fn vacancy(db: State, tour_id: Text, event: Event) -> Text {
+  :asked(_, cancellation_id) = event.what else return ""
+  stored = db.history.get((tour_id, cancellation_id)) else panic("the history is never rewritten")
+  cause = "The show at {access.without_reason(stored).hall_name} was cancelled."
+  "\n\n{cause}\nThe night isn't held for you, so another hall may take it first."
 }
 
 fn hold_details(step: HoldStep, by: Str, last_day: Str) -> Text {
