@@ -32,6 +32,10 @@
   .with-aside > aside { order: 1 }
 }
 
+/* A notice is too narrow for three buttons beside a hall's name. */
+.vacancy .candidates > li { flex-wrap: wrap }
+.vacancy .candidates > li > div:first-child { flex-basis: 100% }
+
 .tour-form { max-width: 40rem }
 .pair { display: grid; grid-template-columns: 1fr 1fr; gap: 0.4rem 1rem }
 .pair > small { grid-column: 1 / -1 }

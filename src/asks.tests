@@ -1,6 +1,9 @@
 import calls { Edit }
 import tasks
-import server/scenarios { Checkpoint, TestClient, checkpoint, kill, set_peer, start, wait }
+import test_tabs { BrowserTab, css }
+import server/scenarios {
+  Checkpoint, TestClient, becomes_true, checkpoint, kill, set_peer, start, wait,
+}
 import ./main { play }
 import ./route { ash, birch, cove, dale }
 import ./scenery { Valley, plan_whole_valley }
@@ -47,7 +50,57 @@ fn refusal(tour: Valley, hall: Int, day: Int) -> Text {
   "It wasn't refused."
 }
 
-test "of two asks at once only one counts, and it outlasts a restart" {
+fn date_book_of(tour: Valley) -> BrowserTab { tour.mara.open_tab("/tours/{tour.id}/dates") }
+
+// The halls that the notice lists, the ones that have a button, and what it says of the rest.
+fn notice(tab: BrowserTab) -> (List<Text>, List<Text>, List<Text>) {
+  listed = tab.texts(css(".vacancy .candidates b"))
+  offered = listed.filter(name => tab.is_visible("Ask {name} to fill Fri 12 Mar"))
+  (listed, offered, tab.texts(css(".ask-note")))
+}
+
+test "she asks a hall from the notice, which says so until the night is booked" with test_tabs {
+  play(() => {
+    Team { tour, dee, .. } = cancelled()
+    (tab, before, since) = (date_book_of(tour), lines(tour), checkpoint())
+    expect notice(tab) == (["Cove", "Dale"], ["Cove", "Dale"], [])
+    tab.set_network(each(:ok, :lost_reply(1)))
+    tab.click("Ask Dale to fill Fri 12 Mar")
+    expect becomes_true(45s, () => tab.is_visible("Dale's volunteers will be emailed."))
+    expect notice(tab) == (["Cove", "Dale"], ["Cove"], ["Dale has been asked."])
+    expect lines(tour) == ["Dale is asked to fill Fri 12 Mar"] + before
+    expect recipients(since) == ["dee", "don"]
+
+    // A night's own dialog isn't the notice.
+    tab.click("Fri 12 Mar: 3 halls fit")
+    expect tab.count(css("dialog button", text: "Book")) == 3
+    expect tab.count(css("dialog button", text: "Ask")) == 0
+    tab.click("Close")
+
+    dee.send(tour.reserve(dale, 12))
+    expect becomes_true(15s, () => tab.count(css(".vacancy")) == 0)
+  })
+}
+
+test "a hall can be asked again once the night is booked and cancelled again" with test_tabs {
+  play(() => {
+    Team { tour, cy, .. } = cancelled()
+    since = checkpoint()
+    tour.mara.send(tour.ask(dale, 12))
+    cy.send(tour.reserve(cove, 12))
+    expect refusal(tour, birch, 12) == "That night isn't waiting to be filled. Have another look."
+    cy.send(tour.cancel(cove, 12))
+
+    tab = date_book_of(tour)
+    expect notice(tab) == (["Birch", "Dale"], ["Birch", "Dale"], [])
+    tab.click("Ask Dale to fill Fri 12 Mar")
+    wait(1m)
+    expect since.outgoing_calls("MAIL dee@example.com").map(it => it.body.lines()[3])
+      == ["The show at Birch was cancelled.", "The show at Cove was cancelled."]
+  })
+}
+
+test "of two asks at once only one counts, and it outlasts a restart" with test_tabs {
   play(() => {
     tour = cancelled().tour
     (before, since) = (lines(tour), checkpoint())
@@ -59,6 +112,7 @@ test "of two asks at once only one counts, and it outlasts a restart" {
 
     kill()
     start([])
+    expect notice(date_book_of(tour)) == (["Cove", "Dale"], ["Cove"], ["Dale has been asked."])
     expect refusal(tour, dale, 12) == "Dale has already been asked."
     expect lines(tour) == ["Dale is asked to fill Fri 12 Mar"] + before
     expect recipients(since) == ["dee", "don"]
@@ -101,18 +155,24 @@ test "nobody can be asked while the night is held or taken off" {
   })
 }
 
-test "a hall with no volunteer but her can't be asked" {
+test "a hall with no volunteer but her can't be asked, and the notice says so" with test_tabs {
   play(() => {
     tour = cancelled().tour
     tour.remove_volunteer(cove, "cy")
+    without_cove: (List<Text>, List<Text>, List<Text>) =
+      (["Cove", "Dale"], ["Dale"], ["Cove has no volunteer to ask."])
+    expect notice(date_book_of(tour)) == without_cove
     expect refusal(tour, cove, 12) == "Cove has no volunteer to email."
     tour.mara.send(Server.volunteers.join(tour.id, cove, tour.listed(cove).link_code))
+    expect notice(date_book_of(tour)) == without_cove
     expect refusal(tour, cove, 12) == "Cove has no volunteer to email."
 
     _ = tour.volunteer("cat", cove)
     since = checkpoint()
     tour.mara.send(tour.ask(cove, 12))
     expect recipients(since) == ["cat"]
+    tour.remove_volunteer(cove, "cat")
+    expect notice(date_book_of(tour)).2 == ["Cove has been asked."]
   })
 }
 
@@ -133,7 +193,7 @@ test "an ask doesn't count toward its hall's 50 lines, which don't hold it back 
   })
 }
 
-test "during the tour, she can ask the halls that she could still reach" {
+test "during the tour, she can ask the halls that she could still reach" with test_tabs {
   day = each(10, 12)
   play(() => {
     Team { tour, bo, .. } = booked()
@@ -141,9 +201,13 @@ test "during the tour, she can ask the halls that she could still reach" {
     bo.send(tour.cancel(birch, 12))
     wait(24h * (day - 10))
     expect refusal(tour, cove, 12).contains("couldn't fill")
+    tab = date_book_of(tour)
     if day == 10 {
-      tour.mara.send(tour.ask(dale, 12))
+      expect notice(tab) == (["Dale"], ["Dale"], [])
+      tab.click("Ask Dale to fill Fri 12 Mar")
+      expect notice(tab) == (["Dale"], [], ["Dale has been asked."])
     } else {
+      expect tab.is_visible("Fri 12 Mar is free again") and notice(tab) == ([], [], [])
       expect refusal(tour, dale, 12).contains("couldn't fill")
     }
   })

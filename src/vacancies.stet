@@ -3,6 +3,7 @@
 import time { Date }
 import server/backend { Now, User }
 import ./access
+import ./asks { AskStatus }
 import ./date_book { Candidate }
 import ./held_nights { HeldNight }
 import ./history
@@ -21,6 +22,7 @@ pub data Vacancy {
   new_journey: Leg?,  // This is none if the tour has no shows left.
   others: List<Candidate>,
   hold: HeldNight?,
+  asks: Map<Place, AskStatus> = Map(),  // for each of the others that could fill the night
 }
 
 // `id` is that of its line of the history.
@@ -37,7 +39,12 @@ export query list(user: User, db: State, now: Now, tour_id: Text) -> List<Vacanc
     cancellation = try cancelled.get(night)
     if night < today or tour.terms.nights_off.has(night) { return none }
 
-    some(vacancy(tour, shows, holds, changes, cancellation, night, today, maybe_at))
+    var notice = vacancy(tour, shows, holds, changes, cancellation, night, today, maybe_at)
+    fillers =
+      notice.others.filter_map(it => if it.availability is :open(_) { some(it.hall) } else { none })
+    notice.asks =
+      Map.of(fillers, hall => (hall, asks.status(db, tour_id, tour, cancellation.id, hall)))
+    some(notice)
   })
 }
 

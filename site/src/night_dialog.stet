@@ -73,7 +73,8 @@ view FreeNight(tour_id: Text, date: Date) {
   }
 }
 
-pub view Candidates(tour_id: Text, date: Date, candidates: [Candidate]) {
+// `more` is drawn at the end of each open hall's row.
+pub view Candidates(tour_id: Text, date: Date, candidates: [Candidate], more: view(Candidate)) {
   // The hall that she's choosing a hold's last day for.
   var holding: Int? = none
 
@@ -108,6 +109,7 @@ pub view Candidates(tour_id: Text, date: Date, candidates: [Candidate]) {
             >
               "Book"
             </ReserveButton>
+            more(candidate)
           }
           :closed(_, reason) => <div class="muted">{candidate.name}<small>{reason}</small></div>
           else => {}

@@ -1,5 +1,8 @@
 // A night that a cancellation has left empty, and what the performer can do about it.
+import widgets/toasts
 import ../../share/wording
+import ../../src/asks
+import ../../src/date_book { Candidate }
 import ../../src/vacancies { Vacancy }
 import ./leg_bar { LegBar }
 import ./night_dialog { Candidates }
@@ -32,10 +35,30 @@ pub view VacancyCard(tour_id: Text, vacancy: Vacancy) {
       <p class="muted">"No other hall that's waiting for a night could fill this one."</p>
     } else {
       <h3>"Could fill the night"</h3>
-      <Candidates tour_id={tour_id} date={vacancy.date} candidates={@fillers}/>
+      <Candidates tour_id={tour_id} date={vacancy.date} candidates={@fillers}>
+        view more(hall) { <Ask tour_id={tour_id} vacancy={vacancy} candidate={hall}/> }
+      </Candidates>
       if not @the_rest.is_empty() {
         <p class="muted">"Couldn't fill it: {@the_rest.map(other => other.name).join(", ")}"</p>
       }
     }
   </div>
+}
+
+view Ask(tour_id: Text, vacancy: Vacancy, candidate: Candidate) {
+  status = vacancy.asks.get(candidate.hall) else return
+  match status {
+    :offered => <button
+      class="small"
+      aria-label="Ask {candidate.name} to fill {wording.day(vacancy.date)}"
+      on.click={
+        await Server.asks.ask(tour_id, candidate.hall, vacancy.date)
+        toasts.show("{candidate.name}'s volunteers will be emailed.", kind: :success)
+      }
+    >
+      "Ask"
+    </button>
+    :asked => <small class="muted ask-note">"{candidate.name} has been asked."</small>
+    :no_volunteer => <small class="muted ask-note">"{candidate.name} has no volunteer to ask."</small>
+  }
 }
