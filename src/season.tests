@@ -6,6 +6,7 @@ import random { Rng }
 import server/backend { Tx, User }
 import server/saved_state
 import ../share/wording
+import ./asks { AskStatus }
 import ./booking { can_be_driven, fits_any_outcome, modelled_booking, outcomes, walked_journeys }
 import ./choices
 import ./date_book
@@ -20,6 +21,7 @@ import ./state { State }
 import ./terms { Night, Place, Terms, date_of, home }
 import ./tours { Details, march, spring }
 import ./vacancies
+import ./volunteers
 import ./legs
 import ./access
 
@@ -35,6 +37,7 @@ data Model {
   books: List<(Night, Shows)> = [],
   trips: List<Trip> = [],
   cancelled: Map<Night, Place> = Map(),
+  asked: Set<(Night, Place)> = Set(),  // since the night was last cancelled
   holds: Holds = Map(),
   shaken: Set<Night> = Set(),  // holds that have been through a cancellation or a new driving time
   lapses: Int = 0,
@@ -111,6 +114,21 @@ fn Model.may_have(self, hall: Place, night: Night) -> Bool {
 
 fn Model.takers(self, night: Night) -> List<Place> {
   @halls.filter(hall => @is_waiting(hall) and @may_have(hall, night))
+}
+
+// Returns none unless the night was cancelled, and the hall could fill it.
+fn Model.ask_status(self, hall: Place, night: Night) -> AskStatus? {
+  canceller = try @cancelled.get(night)
+  if hall == canceller or not @takers(night).has(hall) { return none }
+  if @asked.has((night, hall)) { return :asked }
+  if volunteers_of(hall).has("ann") { :offered } else { :no_volunteer }
+}
+
+table volunteers_of(hall: Place) -> List<Text> {
+  1    => []
+  2    => ["mara"]
+  3    => ["mara", "ann"]
+  else => ["ann"]
 }
 
 // Returns none if these dates and limits are to be refused.
@@ -210,6 +228,10 @@ fn plan_season(edit rng: Rng, first_day: Int = 6) -> Season {
   season.id = tours.create(mara(), edit season.db, edit tx, zone, spring())
   for hall in all_halls {
     _ = halls.add(mara(), edit season.db, edit tx, season.id, "Hall {hall}")
+    code = volunteers.link_code(season.db, mara(), season.id, hall)
+    for name in volunteers_of(hall) {
+      volunteers.join(backend.fake_user(name), edit season.db, edit tx, season.id, hall, code)
+    }
   }
 
   for hall in all_halls {
@@ -306,7 +328,26 @@ fn Season.cancel(edit self, hall: Place) {
   _ = left.swap_remove(night)
   @model.set_shows(left)
   @model.cancelled[night] = hall
+  for other in all_halls { _ = @model.asked.swap_remove((night, other)) }
   @model.shaken = Set.of(@model.holds.keys())
+}
+
+// She mostly picks a night that has been cancelled.
+fn Season.ask(edit self, edit rng: Rng, hall: Place, other_night: Night) {
+  nights = @model.cancelled.keys() + [other_night]
+  (id, night) = (copy @id, nights[rng.below(nights.size)])
+  @pass(1ms)
+  before = copy @db
+  is_asked = @accepts((db, tx) => asks.ask(mara(), edit db, edit tx, id, hall, date_of(night)))
+  expect is_asked == (@model.ask_status(hall, night) == :offered)
+  if not is_asked { return }
+  _ = @model.asked.add((night, hall))
+
+  // Whatever the rules for asking say, no hall's calendar changes.
+  for other in @model.halls {
+    expect choices.for_hall(mara(), @db, @now, id, other)
+      == choices.for_hall(mara(), before, @now, id, other)
+  }
 }
 
 fn Season.toggle_night_off(edit self, night: Night) {
@@ -390,6 +431,10 @@ fn Season.check_vacancies(self) {
     expect listed[i].hall_name == name_of(canceller)
     expect listed[i].hold?.hall == @model.holds.get(night)?.hall
     expect fillers == @model.takers(night).filter(hall => hall != canceller)
+    for hall in all_halls {
+      expect listed[i].asks.get(hall) == @model.ask_status(hall, night)
+    }
+
     match @model.trips.first_where(trip => trip.from.night < night < trip.to.night) {
       some(trip) => expect listed[i].new_journey is some(leg) and @model.is_shown_as(trip, leg)
       none => expect listed[i].new_journey is none
@@ -450,6 +495,7 @@ test "every change, notice, route and calendar of a season agrees with a slow mo
       else => season.reserve(hall, night)
     }
 
+    season.ask(edit rng, hall, night)
     expect season.db.shows_of(season.id) == season.model.booked
     season.check_route()
     season.check_vacancies()
@@ -486,6 +532,7 @@ test "so does a season with holds, each of which can be confirmed while it lasts
       else => season.reserve(hall, night)
     }
 
+    season.ask(edit rng, hall, night)
     expect season.db.shows_of(season.id) == season.model.booked
     expect season.db.holds_of(season.id, season.model.today) == season.model.holds
     season.check_route()
