@@ -7,6 +7,7 @@ import server/members
 import server/private_rows { Private }
 import server/saved_state
 import server/store
+import ./access
 import ./hold_rules
 import ./promises
 import ./prospects { Hold, Holds }
@@ -111,7 +112,7 @@ pub data Event { at: Moment, user_id: Text, hall: Place, hall_name: Text, what: 
 pub data HistoryIndexes {
   performer: store.Index<Text>,
   hall: store.Index<(Text, Place)>,  // the lines that count toward a hall's quota
-  ask: store.Index<(Text, Place)>,  // by the cancellation's id and the hall that was asked
+  ask: store.Index<(Text, Place)>,   // by the cancellation's id and the hall that was asked
 }
 
 pub HistoryIndexes is store.Indexes<(Text, Text), Private<Event>> {
@@ -429,6 +430,27 @@ pub State is saved_state.Stored {
     kept_set_up =
       tx.keeps_rule("of a tour's set-up, only a driving time can spoil a hold", set_up_keeps_holds)
     proved require kept_set_up
+
+    only_her_asks = history.all_changes(before.history, (key, _, row) => {
+      event = access.without_reason(row else return true)
+      :asked(_, cancellation_id) = event.what else return true
+      before.is_performer(tx.user_id, key.0)
+        and history.count_by(it => it.ask, (cancellation_id, event.hall)) <= 1
+    })
+
+    kept_her_asks =
+      tx.keeps_rule("only the performer asks a hall, and once for each cancellation", only_her_asks)
+    proved require kept_her_asks
+
+    asks_change_nothing = history.all_changes(before.history, (_, _, row) => {
+      access.without_reason(row else return true).what is not :asked(_, _)
+        or (tours.all_changes(before.tours, (_, _, _) => false)
+          and shows.all_changes(before.shows, (_, _, _) => false)
+          and holds.all_changes(before.holds, (_, _, _) => false))
+    })
+
+    kept_unchanged = tx.keeps_rule("an ask changes no night, hold or set-up", asks_change_nothing)
+    proved require kept_unchanged
 
     // A booking is only checked against its own tour's shows, which is enough if tours are apart.
     tours_are_apart = tours.all_changes(before.tours, (id, old_tour, new_tour) => {

@@ -22,14 +22,8 @@ fn sample_state(shows: [(Night, Place)], lines: Int) -> State {
   sample
 }
 
-fn add_line(edit db: State, id: Str) {
-  event = Event {
-    at: Moment.epoch(),
-    user_id: "ann",
-    hall: ash,
-    hall_name: "Ash",
-    what: :booked(10),
-  }
+fn add_line(edit db: State, id: Str, hall: Place = ash, what: Happening = :booked(10)) {
+  event = Event { at: Moment.epoch(), user_id: "ann", hall, hall_name: "Hall", what }
 
   db.history.insert(("spring", id), Private("mara", event))
 }
@@ -366,4 +360,33 @@ test "the quotas hold back a new hold, but not the end of one" {
 
   expect ended
     == if night == 9 { none } else { some(Text("volunteers only book within their hall's quota")) }
+}
+
+fn add_asks(edit db: State, asks: [(Str, Place)]) {
+  for i, (cancellation_id, hall) in asks {
+    add_line(edit db, "ask {i}", hall: hall, what: :asked(14, cancellation_id))
+  }
+}
+
+test "only the performer asks a hall, and once for each cancellation" {
+  rule = "only the performer asks a hall, and once for each cancellation"
+  expect broken_rule("mara", db => add_asks(edit db, [("0", ash), ("0", dale), ("1", ash)])) is none
+  expect broken_rule("mara", db => add_asks(edit db, [("0", ash), ("0", ash)])) == rule
+  expect broken_rule("ann", db => add_asks(edit db, [("0", ash)])) == rule
+  expect broken_rule("mara", lines: 10_000, db => add_asks(edit db, [("0", ash)]))
+    == "only a cancellation or a hold's end adds to a full history"
+}
+
+test "an ask changes no night, hold or set-up" {
+  change = each(0..3)
+  broken = broken_rule("mara", db => {
+    add_asks(edit db, [("0", dale)])
+    match change {
+      0 => add_show(edit db, 14, dale)
+      1 => set_hold(edit db, 14, dale)
+      else => set_terms(edit db, Terms { ..valley(), nights_off: Set.of([14]) })
+    }
+  })
+
+  expect broken == "an ask changes no night, hold or set-up"
 }
