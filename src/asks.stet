@@ -16,15 +16,18 @@ pub type AskStatus = offered | asked | no_volunteer
 // For a hall that could fill the night.
 pub fn status(
   db: State,
-  tour_id: Text,
-  tour: Tour,
   cancellation_id: Text,
   hall: Place,
+  with_volunteers: Set<Place>,
 ) -> AskStatus {
   if db.history.count_by(it => it.ask, (cancellation_id, hall)) > 0 { return :asked }
+  if with_volunteers.has(hall) { :offered } else { :no_volunteer }
+}
 
-  volunteers = db.volunteers.all().under((tour_id, hall)).keys()
-  if volunteers.any(key => key.2 != tour.performer_id) { :offered } else { :no_volunteer }
+// She isn't emailed about her own asks, so she doesn't count.
+pub fn halls_with_volunteers(db: State, tour_id: Text, tour: Tour) -> Set<Place> {
+  keys = db.volunteers.all().under(tour_id).keys()
+  Set.of(keys.filter(key => key.2 != tour.performer_id).map(key => key.1))
 }
 
 export mutation ask(
@@ -45,7 +48,7 @@ export mutation ask(
     fail calls.invalid("{name} couldn't fill that night. Have another look.")
   }
 
-  match status(db, tour_id, tour, cancellation.id, hall) {
+  match status(db, cancellation.id, hall, halls_with_volunteers(db, tour_id, tour)) {
     :asked => fail calls.invalid("{name} has already been asked.")
     :no_volunteer => fail calls.invalid("{name} has no volunteer to email.")
     :offered => {}

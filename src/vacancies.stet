@@ -35,6 +35,7 @@ export query list(user: User, db: State, now: Now, tour_id: Text) -> List<Vacanc
   changes = history.changes(db, user, tour_id, tour)
   holds = db.holds_of(tour_id, today)
   maybe_at = whereabouts.places(db, tour_id, tour, today)
+  with_volunteers = asks.halls_with_volunteers(db, tour_id, tour)
   tour.terms.nights().filter_map(night => {
     cancellation = try cancelled.get(night)
     if night < today or tour.terms.nights_off.has(night) { return none }
@@ -43,7 +44,7 @@ export query list(user: User, db: State, now: Now, tour_id: Text) -> List<Vacanc
     fillers =
       notice.others.filter_map(it => if it.availability is :open(_) { some(it.hall) } else { none })
     notice.asks =
-      Map.of(fillers, hall => (hall, asks.status(db, tour_id, tour, cancellation.id, hall)))
+      Map.of(fillers, hall => (hall, asks.status(db, cancellation.id, hall, with_volunteers)))
     some(notice)
   })
 }
