@@ -178,12 +178,50 @@ def a_whole_tour_is_held_and_confirmed_and_its_volunteers_are_told():
     wait_until(lambda log: log.count("pia made this change") == 120, "all of the volunteer's emails")
 
 
+def every_night_is_cancelled_and_halls_are_asked_until_the_history_is_full():
+    rae, cy = Person("rae"), Person("cy")
+    tour = plan(rae, 60)
+    rae.sends_keys = False
+    for night in range(366):
+        show = dict(tour_id=tour, hall=60, date=day(night))
+        rae.send("shows/reserve", **show, held=None)
+        rae.send("shows/cancel", **show, reason=LONGEST)
+    for hall in rae.send("halls/list", tour_id=tour):
+        cy.send("volunteers/join", tour_id=tour, hall=hall["number"], code=hall["link_code"])
+
+    tabs = tabs_of(rae, 16)
+    asks = [dict(tour_id=tour, hall=hall, date=day(night)) for night in range(366) for hall in range(1, 60)]
+    with concurrent.futures.ThreadPoolExecutor(16) as pool:
+        for ask in asks[:59]:
+            statuses = pool.map(lambda tab: tab.post("asks/ask", **ask)[0], tabs)
+            assert sorted(statuses) == [200] + [400] * 15, ask
+
+    # Hall 1 can still book after 52 asks. Its moves then leave room for just one more ask.
+    count = 59 * 52
+    for ask in asks[59:count - 1]:
+        rae.send("asks/ask", **ask)
+    cy.send("shows/reserve", tour_id=tour, hall=1, date=day(300), held=None)
+    for move in range(10_000 - 2 * 366 - count - 1):
+        rae.send("shows/reserve", tour_id=tour, hall=1, date=day(301 - move % 2), held=day(300 + move % 2))
+    rae.send("asks/ask", **asks[count - 1])
+
+    status, refusal = rae.post("asks/ask", **asks[count + 1])
+    assert status == 400 and "account is full" in refusal["message"], (status, refusal)
+    assert json.dumps(rae.send("vacancies/list", tour_id=tour)).count('"asked"') == 58 * 52
+    wait_until(lambda log: log.count("rae asked at") == count, "all of the asks' emails")
+
+
+def tabs_of(person, count):
+    tabs = [copy.copy(person) for _ in range(count)]
+    for tab in tabs:
+        tab.connection = http.client.HTTPConnection("127.0.0.1", PORT, timeout=60)
+    return tabs
+
+
 def halls_that_book_at_once_are_checked_against_each_other():
     nia = Person("nia")
     tour = plan(nia, 16)
-    tabs = [copy.copy(nia) for _ in range(16)]
-    for tab in tabs:
-        tab.connection = http.client.HTTPConnection("127.0.0.1", PORT, timeout=60)
+    tabs = tabs_of(nia, 16)
 
     # Four halls want each of four nights in a row, and she allows three.
     def reserve(i, holders):
@@ -209,4 +247,5 @@ if __name__ == "__main__":
         the_busiest_tour_fits_and_a_full_history_can_be_read()
         a_tour_under_way_is_checked_and_mailed_through_a_long_history()
         a_whole_tour_is_held_and_confirmed_and_its_volunteers_are_told()
+        every_night_is_cancelled_and_halls_are_asked_until_the_history_is_full()
         halls_that_book_at_once_are_checked_against_each_other()
