@@ -88,6 +88,12 @@ pub fn without_reason(stored: Private<Event>) -> Event {
   Event { ..event, what }
 }
 
+// The cancellation's id and the hall that was asked, if this line of the history is an ask.
+pub fn ask_in(stored: Private<Event>) -> (Text, Place)? {
+  event = without_reason(stored)
+  if event.what is :asked(_, cancellation_id) { (cancellation_id, event.hall) } else { none }
+}
+
 // Whether they're a volunteer, and have been since before this line of the history.
 pub fn has_volunteered_since(db: State, key: VolunteerKey, line_id: Str) -> Bool {
   stored = db.volunteers.get(key) else return false

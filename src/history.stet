@@ -44,6 +44,19 @@ pub fn check_has_room(db: State, user: User, tour_id: Text, tour: Tour, hall: Pl
 }
 
 pub fn record(edit db: State, edit tx: Tx, tour_id: Str, tour: Tour, hall: Place, what: Happening) {
+  // An ask doesn't count toward its hall's quota.
+  claim if what is :asked(_, _) {
+    db.history.count_by(it => it.hall, (Text(tour_id), hall))
+      == (old db).history.count_by(it => it.hall, (Text(tour_id), hall))
+  }
+
+  // The store's rules for asks need to know that no other line is one.
+  claim every key: (Text, Text) {
+    if db.history.row(key) is some(line) and access.ask_in(line) is not none {
+      what is :asked(_, _) or identical((old db).history.row(key), db.history.row(key))
+    }
+  }
+
   event = Event { at: tx.now, user_id: tx.user_id, hall, hall_name: tour.name_of(hall), what }
   db.history.insert((tour_id, tx.new_id()), Private(tour.performer_id, event))
 }
@@ -56,6 +69,12 @@ pub fn record_lapse(
   hall: Place,
   hold: SavedHold,
 ) {
+  claim every key: (Text, Text) {
+    if db.history.row(key) is some(line) and access.ask_in(line) is not none {
+      identical((old db).history.row(key), db.history.row(key))
+    }
+  }
+
   what = Happening.hold(:lapsed, hold.night, hold.last_day)
   event = Event { at: hold.lapses_at, user_id: "", hall, hall_name: tour.name_of(hall), what }
   db.history.insert((tour_id, tx.new_id()), Private(tour.performer_id, event))

@@ -432,10 +432,8 @@ pub State is saved_state.Stored {
     proved require kept_set_up
 
     only_her_asks = history.all_changes(before.history, (key, _, row) => {
-      event = access.without_reason(row else return true)
-      :asked(_, cancellation_id) = event.what else return true
-      before.is_performer(tx.user_id, key.0)
-        and history.count_by(it => it.ask, (cancellation_id, event.hall)) <= 1
+      ask = access.ask_in(row else return true) else return true
+      before.is_performer(tx.user_id, key.0) and history.count_by(it => it.ask, ask) <= 1
     })
 
     kept_her_asks =
@@ -443,7 +441,7 @@ pub State is saved_state.Stored {
     proved require kept_her_asks
 
     asks_change_nothing = history.all_changes(before.history, (_, _, row) => {
-      access.without_reason(row else return true).what is not :asked(_, _)
+      access.ask_in(row else return true) is none
         or (tours.all_changes(before.tours, (_, _, _) => false)
           and shows.all_changes(before.shows, (_, _, _) => false)
           and holds.all_changes(before.holds, (_, _, _) => false))

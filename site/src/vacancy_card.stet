@@ -36,7 +36,9 @@ pub view VacancyCard(tour_id: Text, vacancy: Vacancy) {
     } else {
       <h3>"Could fill the night"</h3>
       <Candidates tour_id={tour_id} date={vacancy.date} candidates={@fillers}>
-        view more(hall) { <Ask tour_id={tour_id} vacancy={vacancy} candidate={hall}/> }
+        view more(hall) {
+          <Ask tour_id={tour_id} vacancy={vacancy} candidate={hall}/>
+        }
       </Candidates>
       if not @the_rest.is_empty() {
         <p class="muted">"Couldn't fill it: {@the_rest.map(other => other.name).join(", ")}"</p>
@@ -47,6 +49,7 @@ pub view VacancyCard(tour_id: Text, vacancy: Vacancy) {
 
 view Ask(tour_id: Text, vacancy: Vacancy, candidate: Candidate) {
   status = vacancy.asks.get(candidate.hall) else return
+
   match status {
     :offered => <button
       class="small"
@@ -59,6 +62,8 @@ view Ask(tour_id: Text, vacancy: Vacancy, candidate: Candidate) {
       "Ask"
     </button>
     :asked => <small class="muted ask-note">"{candidate.name} has been asked."</small>
-    :no_volunteer => <small class="muted ask-note">"{candidate.name} has no volunteer to ask."</small>
+    :no_volunteer => <small class="muted ask-note">
+      "{candidate.name} has no volunteer to ask."
+    </small>
   }
 }
