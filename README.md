@@ -2,7 +2,7 @@
 
 A solo performer's date book, where village halls choose only the nights that fit the drive between the shows already booked.
 
-The performer enters her dates, her limits and the driving times, and sends each hall its link. A volunteer sees the nights that their hall could have, and why it can't have the rest, and reserves one. When a hall cancels, her date book rechecks the journey and shows who could fill the night. She also gets a route to print, a history, and an email for each change that someone else makes. A hall's volunteers are emailed about its own night. [NOTES.md](NOTES.md) has the rules.
+The performer enters her dates, her limits and the driving times, and sends each hall its link. A volunteer sees the nights that their hall could have, and why it can't have the rest, and reserves one. When a hall cancels, her date book rechecks the journey and shows who could fill the night, and she can ask any of them with a button, which emails their volunteers. She also gets a route to print, a history, and an email for each change that someone else makes. A hall's volunteers are emailed about its own night. [NOTES.md](NOTES.md) has the rules.
 
 A night can be held for a hall while it asks its committee, by a volunteer or by the performer, who can propose a whole route that way. Everything else has to fit whether the hold is confirmed or not, and it lapses after its last day. That day is before she leaves home, so **no night can be held once the tour has begun.**
 
@@ -31,6 +31,10 @@ Of holds, in src/holds.stet, src/booking.stet and src/hold_proofs.stet:
 - Confirming is checked against the booked shows alone, and releasing always works while the hold lasts. Neither needs room in the history, and both ask for a full server's reserve.
 - A hold that isn't at risk can be confirmed. A new one isn't at risk, and stays that way through another hall's hold, booking, move, confirmation, release or lapse, and through new dates or limits. That's proved of the rules for each step. That the saved holds follow those steps through a whole season is only tested.
 
+Of asking a hall to fill a night, in src/asks.stet:
+- She can ask a hall just when it could fill a cancelled night, isn't the one that cancelled, hasn't been asked about that cancellation and has a volunteer other than her, and her history has room. Finding the night's cancellation is only tested.
+- Asking changes nothing but the history. Any line that it adds is an ask about that hall and night, and doesn't count toward the hall's 50. That every hall's calendar then stays the same is only tested.
+
 Of every mutation, in src/state.stet. The store also checks these on every save, and doesn't use the booking code's searches to do it:
 - A hall's night is only changed by its volunteers or the performer.
 - So is its hold, until that has lapsed, and only she changes one. A last day that's saved is from today to the day before she leaves.
@@ -40,6 +44,7 @@ Of every mutation, in src/state.stet. The store also checks these on every save,
 - New dates or limits never spoil a journey that fits, counting all of its days.
 - Every show is at one of the tour's halls, within its dates and not on a night off. A hall has one night at most, and there are never too many shows in a row.
 - Nothing is booked for today or earlier, and no show before today is moved or cancelled.
+- Only the performer asks a hall, and once for each cancellation. A change that has an ask leaves every night, hold and set-up as it was.
 - Only its performer changes a tour's set-up or its links, and nobody is made a volunteer by someone else.
 - A performer's tours never come to overlap, apart from a sample. Telling which ones overlapped already, and so are let off, is only tested.
 - No account goes over its quota of tours, and only a cancellation or a hold's end adds to a full history. Volunteers can't book, move or hold for a hall that has used its share of that, apart from confirming.
@@ -60,7 +65,7 @@ Of who sees what, mostly in src/privacy.stet. It lists the queries and mutations
 - The performer's calls refuse everyone else, the site's staff included. A hall's calls refuse all but her and its volunteers, and a wrong link neither shows a tour nor joins a hall. No such refusal says whether the tour exists.
 - What a link shows doesn't depend on any link, other volunteer, email address or line of the history. Nor does a volunteer's calendar, apart from the places where she may be. What's read from a line to find those doesn't depend on who made the change, or why.
 - People's lists of their own tours and halls have nobody else's.
-- Her email about a line of the history is addressed to the account that owns the line, and a volunteer's to someone who volunteers for the line's hall as it's written. Neither has another recipient or an extra header, in src/letters.stet. The line that a volunteer's is written from doesn't depend on a cancellation's reason. That the owner is the performer, and all else about mail, is only tested.
+- Her email about a line of the history is addressed to the account that owns the line, and a volunteer's to someone who volunteers for the line's hall as it's written. Neither has another recipient or an extra header, in src/letters.stet. The lines that a volunteer's is written from, including the cancellation that an ask is about, don't depend on a cancellation's reason. That the owner is the performer, and all else about mail, is only tested.
 
 ## What's only checked or tested
 The store checks on every save, without a proof, that only staff set someone else's name.
@@ -70,6 +75,7 @@ These are compared with a slow model on random seasons, in src/season.tests:
 - Reading from the history which nights were cancelled, on which day she learned of each journey, and where she may be.
 - That new dates or limits are accepted when they spoil nothing.
 - That each hold can be confirmed while it lasts, unless a cancellation or a driving time has put it at risk, and that each lapse is noted once, however late. The model tries every way that the holds could turn out.
+- Which halls the notice offers to ask, and that an ask changes no hall's calendar.
 - The note on a journey that changed late.
 - The performer's calendar, with its count of the halls that fit each night.
 
@@ -80,7 +86,7 @@ The rest is tested by hand-made scenes. That includes:
 - Working out today's date, and when a hold lapses, on either side of her midnight in several time zones.
 - That the right link lets a volunteer join, and that a replaced one doesn't.
 - Who is emailed about which changes and what each email says, with a relay that's down or never confirms, a crash, and odd or random names and reasons.
-- The largest tour, a full history, 60 holds, 3,000 emails and 16 bookings or holds at once, on the built server, in test/limits.py.
+- The largest tour, a full history, 60 holds, 3,000 emails, a notice for every night and 16 bookings, holds or asks at once, on the built server, in test/limits.py.
 - Cancelling, confirming and releasing once the server's memory is full, and their emails, in slow/full_server.py, which is run by hand.
 - Halls booking at once, lost replies, restarts, and all that the page shows.
 
