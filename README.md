@@ -16,56 +16,63 @@ The app can't know where she is between shows, so it allows for her last stop an
 It needs no settings. Create an account with the code that `stet run` prints, and press "Try a sample tour". An admin (below) only looks after accounts. Admins can demote or disable each other.
 
 ## What's proved
-The rules are stated in src/promises.stet, apart from the code that they judge. Each proof takes the performer's date for today as given, and relies on Stet's store and sign-in to work as they say.
+The rules are stated in src/promises.stet, apart from the code that they judge. All of the proofs rely on Stet's store, sign-in and mail to work as they say, and share these gaps:
+- **They start from what's saved.** Saving the driving times as she typed them is only tested, and so are working out today's date and all that the page draws.
+- **What a line of the history says is only tested,** and so is reading it back. That's how the app finds the cancelled nights, the day on which she learned of each journey, and the places where she may be.
+- **A call can be refused before it gets to these rules.** That happens after an account's 10,000 changes in a day, or on a full server. Cancelling, confirming, releasing and replacing a link can use a small reserve there, which may not take a long reason.
 
 Of booking, moving and cancelling, in src/booking.stet and src/shows.stet:
-- A hall's volunteer or the performer is given a night just when it fits, unless the hall's booking has changed since they looked, or the history has reached a quota in NOTES.md. It fits if it's free, after today, within the tour and not a night off, the hall's show hasn't been played, it doesn't make too many shows in a row, and she can make each new journey. It also has to fit the holds, as below.
+- A hall's volunteer or the performer is given a night just when it fits, unless the hall's booking has changed since they looked, or the history has reached a quota in NOTES.md.
+- A night fits if it's free, after today, within the tour and not a night off, the hall's show hasn't been played, it doesn't make too many shows in a row, and she can make each new journey. It also has to fit the holds, as below.
 - The new journeys are those to the show, on from it, and across the night that a move leaves. None of them counts today or an earlier day for driving.
-- A new journey from her last stop also has to fit from each of the places where she may be, setting off tomorrow. Finding those places is only tested.
+- A new journey from her last stop also has to fit from each of the places where she may be, setting off tomorrow.
 - No other hall gains or loses a night, and a refusal changes nothing.
-- The app always lets them cancel up to the day of the show, and that frees just the one night. On a full server, that and replacing a link ask for the store's reserve, which is small and may not take a long reason.
+- They can cancel up to the day of the show, whatever journey that leaves, and it frees just the one night.
 
 Of holds, in src/holds.stet, src/booking.stet and src/hold_proofs.stet:
-- A hold, a booking or a move isn't given another hall's held night. It makes no run too long with every other hold confirmed, and no journey that doesn't fit, whichever of them are.
-- Before the tour, a hall with no night and no hold is given a hold just when the night fits, the history has room, and any last day is the performer's choice and within its bounds. Otherwise the last day is the usual one. Holding again before an old hold's lapse has been noted is only tested.
-- Confirming is checked against the booked shows alone, and releasing always works while the hold lasts. Neither needs room in the history, and both ask for a full server's reserve.
-- A hold that isn't at risk can be confirmed. A new one isn't at risk, and stays that way through another hall's hold, booking, move, confirmation, release or lapse, and through new dates or limits. That's proved of the rules for each step. That the saved holds follow those steps through a whole season is only tested.
+- Nobody else can hold, book or move to a held night.
+- Whichever holds are later confirmed, a new hold, booking or move gives her no journey that doesn't fit, and no run that's too long. Confirming is the exception, and is checked against the booked shows alone.
+- Before the tour, a hall with no night and no hold is given a hold just when the night fits and the history has room. Only the performer can choose its last day, within the bounds below, and otherwise it gets the usual one. Holding again before an old hold's lapse has been noted is only tested.
+- A hold can be released for as long as it lasts. Neither that nor confirming needs room in the history.
+- A hold that isn't at risk can be confirmed. A new one isn't at risk, and isn't put at risk by new dates or limits, or by another hall's hold, booking, move, confirmation, release or lapse. That's proved of each step's rule, and only tested of the saved holds through a whole season.
 
 Of asking a hall to fill a night, in src/asks.stet:
-- She can ask a hall just when it could fill a cancelled night, isn't the one that cancelled, hasn't been asked about that cancellation and has a volunteer other than her, and her history has room. Finding the night's cancellation is only tested.
+- She can ask a hall just when it could fill a cancelled night, isn't the one that cancelled and has a volunteer other than her, and her history has room and no ask of that hall about that cancellation.
+- That each ask is then recorded is only tested. Its emails depend on that, and so does refusing a second ask.
 - Asking changes nothing but the history. Any line that it adds is an ask about that hall and night, and doesn't count toward the hall's 50. That every hall's calendar then stays the same is only tested.
 
-Of every mutation, in src/state.stet. The store also checks these on every save, and doesn't use the booking code's searches to do it:
+Of every change, in src/state.stet. The store also checks these on every save, with searches of its own, apart from the one for where she may be:
 - A hall's night is only changed by its volunteers or the performer.
-- So is its hold, until that has lapsed, and only she changes one. A last day that's saved is from today to the day before she leaves.
+- Only they make, confirm or release its hold, and only she changes the last day. That day is from today to the day before she leaves.
 - A new hold, a booking or a move fits however the other holds turn out, unless it confirms a hold. A booking ends its hall's hold.
 - She can't take a held night off or remove its hall. New dates or limits never leave a hold out, have her leave by its last day, or spoil a run or a journey that it may be in.
-- Every journey that a booking or a move makes fits, by the days after today. A new next stop also fits from each place where she may be. The store and the booking code share the search for those places.
-- New dates or limits never spoil a journey that fits, counting all of its days.
+- Every journey that a booking or a move makes fits, by the days after today. A new next stop also fits from each place where she may be.
+- New dates or limits never spoil a journey that fits, counting all of its days. That they spoil none by the days after she learned of it is proved too, in src/tours.stet, but the store doesn't check it.
 - Every show is at one of the tour's halls, within its dates and not on a night off. A hall has one night at most, and there are never too many shows in a row.
 - Nothing is booked for today or earlier, and no show before today is moved or cancelled.
-- Only the performer asks a hall, and once for each cancellation. A change that has an ask leaves every night, hold and set-up as it was.
+- Only the performer asks a hall, and the history never has two asks of one hall about one cancellation. An ask leaves every night, hold and set-up as it was.
 - Only its performer changes a tour's set-up or its links, and nobody is made a volunteer by someone else.
-- A performer's tours never come to overlap, apart from a sample. Telling which ones overlapped already, and so are let off, is only tested.
-- No account goes over its quota of tours, and only a cancellation or a hold's end adds to a full history. Volunteers can't book, move or hold for a hall that has used its share of that, apart from confirming.
+- A performer's tours never come to overlap, apart from a sample that she hasn't renamed. Tours that overlapped before this rule are let off, and telling which those are is only tested.
+- No account goes over its quota of tours, and only a cancellation or a hold's end adds to a full history. Once a hall has 50 lines, its volunteers can confirm a hold, but can't book, move or hold.
 - A tour keeps its time zone and is never deleted, and the history is never rewritten. Each change to its shows or holds adds a line there.
 
-Of saving new dates or limits, in src/tours.stet:
-- They never spoil a journey that fits by the days after she learned of it.
-
-Of the functions that work out what people are shown, in src/choices.stet, src/held_nights.stet, src/vacancies.stet, src/itinerary.stet and src/legs.stet:
-- A night is open to a hall just when it fits, and isn't the one that it holds.
+Of what people are shown, in src/choices.stet, src/held_nights.stet, src/vacancies.stet, src/itinerary.stet and src/legs.stet. The minutes and the wording beside these answers are only tested:
+- A night is shown as open to a hall just when it fits and nobody holds it. That leaves out the quotas, so reserving it can still be refused.
 - A hold is said to be at risk just when a journey that she may have to or from it doesn't fit. Which journey is named is only tested.
-- After a cancellation, the journey that's rechecked is the one across that night. It's said to fit just when she can drive it on the days after she learned of it.
+- After a cancellation, the journey across that night is rechecked. It's said to fit just when she can drive it on the days after she learned of it.
+- The route has every journey, and flags just those that are still to come and that she hasn't time for.
+- The recheck, the flags and the check of new dates or limits all take her to set off from her last stop. **So a journey can be said to fit when she has already driven somewhere else, and can't make it from there.**
 - The halls that could fill the night are just the others that have no night or hold, and that it fits.
-- The route has every journey, and each of those is flagged just when it's still to come and she hasn't time for it.
 - A booked journey has a note that it changed late just when it has fewer days than lie between its stops. The note's place and day are only tested.
 
 Of who sees what, mostly in src/privacy.stet. It lists the queries and mutations by hand, and test/privacy_list.py fails if one with a `tour_id` is missing:
 - The performer's calls refuse everyone else, the site's staff included. A hall's calls refuse all but her and its volunteers, and a wrong link neither shows a tour nor joins a hall. No such refusal says whether the tour exists.
-- What a link shows doesn't depend on any link, other volunteer, email address or line of the history. Nor does a volunteer's calendar, apart from the places where she may be. What's read from a line to find those doesn't depend on who made the change, or why.
+- A link's page and a volunteer's calendar give away no other link, no other volunteer, no account's email address and nothing from the history, except that the calendar uses the places where she may be. What's read to find those leaves out who made each change, and why.
 - People's lists of their own tours and halls have nobody else's.
-- Her email about a line of the history is addressed to the account that owns the line, and a volunteer's to someone who volunteers for the line's hall as it's written. Neither has another recipient or an extra header, in src/letters.stet. The lines that a volunteer's is written from, including the cancellation that an ask is about, don't depend on a cancellation's reason. That the owner is the performer, and all else about mail, is only tested.
+
+Of emails, in src/letters.stet and src/privacy.stet:
+- Hers is addressed to the account that owns the line of the history, and a volunteer's to someone who volunteers for that line's hall when it's written. Neither has another recipient or an extra header.
+- Volunteers' emails use a copy of each line that has no reason in it. **That a cancellation's reason doesn't get into their email some other way is only tested.** So is all else about mail, including that a line's owner is the performer.
 
 ## What's only checked or tested
 The store checks on every save, without a proof, that only staff set someone else's name.
@@ -84,6 +91,7 @@ These are played twice with a different secret, to see that no call answers an o
 
 The rest is tested by hand-made scenes. That includes:
 - Working out today's date, and when a hold lapses, on either side of her midnight in several time zones.
+- Saving the driving times, also from a form that's out of date.
 - That the right link lets a volunteer join, and that a replaced one doesn't.
 - Who is emailed about which changes and what each email says, with a relay that's down or never confirms, a crash, and odd or random names and reasons.
 - The largest tour, a full history, 60 holds, 3,000 emails, a notice for every night and 16 bookings, holds or asks at once, on the built server, in test/limits.py.
