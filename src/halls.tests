@@ -1,9 +1,10 @@
 import test_tabs { css }
-import server/scenarios
+import server/scenarios { checkpoint, kill, set_peer, start, wait }
 import ./account { joined }
 import ./main { play }
-import ./route { ash, cove }
-import ./scenery { plan_valley }
+import ./outbox { subjects_to }
+import ./route { ash, birch, cove, dale }
+import ./scenery { plan_valley, plan_whole_valley }
 import ./tours { spring }
 import ./choices
 
@@ -46,6 +47,66 @@ test "a hall is removed with its volunteers and its link, unless it has a night"
     expect tab.texts(css(".hall-name")) == ["Ash", "Birch", "Dale"]
     expect cy.send(Server.choices.my_halls()).is_empty()
     expect cy.send(Server.volunteers.join(tour.id, cove, code)) fails e and e.kind is :not_found
+  })
+}
+
+test "a hall can't be removed until its volunteer has been emailed the cancellation"
+    with test_tabs {
+  play(() => {
+    tour = plan_whole_valley()
+    _ = tour.volunteer("bea", birch)
+    tour.book([(birch, 12)])
+    wait(1m)
+    since = checkpoint()
+    set_peer("smtp", :down)
+    tour.mara.send(tour.cancel(birch, 12))
+
+    refusal = "An email about Birch has yet to be sent to one of its volunteers. "
+      + "You can wait until it has gone, or tell them yourself and remove them first."
+    expect tour.mara.send(Server.halls.remove(tour.id, birch)) fails e and e.message == refusal
+    wait(1m)
+    kill()
+    start([])
+    tab = tour.mara.open_tab("/tours/{tour.id}/halls")
+    tab.click("Manage Birch")
+    tab.click("Remove this hall")
+    tab.click("Remove it")
+    expect tab.is_visible(refusal)
+    tab.close()
+
+    set_peer("smtp", :ok)
+    wait(15m)
+    expect subjects_to(since, "bea") == ["Spring: Birch on Fri 12 Mar is cancelled"]
+    tour.mara.send(Server.halls.remove(tour.id, birch))
+  })
+}
+
+test "only an email to one of a hall's present volunteers holds up its removal" {
+  play(() => {
+    tour = plan_whole_valley()
+    (bea, _, _) =
+      (tour.volunteer("bea", birch), tour.volunteer("dee", dale), tour.volunteer("don", dale))
+    tour.book([(birch, 12), (dale, 15)])
+    wait(1m)
+    since = checkpoint()
+    set_peer("smtp", :down)
+    bea.send(tour.cancel(birch, 12))
+    tour.mara.send(Server.halls.remove(tour.id, birch))
+
+    tour.mara.send(tour.cancel(dale, 15))
+    wait(each(0s, 1m))  // With no wait, the letters haven't been queued yet.
+    for name in ["don", "dee"] {
+      expect tour.mara.send(Server.halls.remove(tour.id, dale)) fails e
+        and e.message.starts_with("An email about Dale")
+      tour.remove_volunteer(dale, name)
+    }
+
+    tour.mara.send(Server.halls.remove(tour.id, dale))
+    wait(1m)
+    set_peer("smtp", :ok)
+    wait(15m)
+    expect subjects_to(since, "mara") == ["Spring: Birch on Fri 12 Mar is cancelled"]
+    expect since.outgoing_calls("MAIL").size == 1
   })
 }
 

@@ -10,11 +10,11 @@ import ./tours
 
 with scenarios
 
-fn mail_to(since: Checkpoint, name: Str) -> List<OutgoingCall> {
+pub fn mail_to(since: Checkpoint, name: Str) -> List<OutgoingCall> {
   since.outgoing_calls("MAIL {name}@example.com")
 }
 
-fn subjects_to(since: Checkpoint, name: Str) -> List<Text> {
+pub fn subjects_to(since: Checkpoint, name: Str) -> List<Text> {
   mail_to(since, name).map(it => it.header("subject"))
 }
 

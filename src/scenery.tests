@@ -48,7 +48,8 @@ pub fn Valley.set_drive(self, from: Int, to: Int, minutes: Int) {
 }
 
 pub fn Valley.listed(self, hall: Int) -> halls.ListedHall {
-  copy @mara.send(Server.halls.list(@id))[hall - 1]
+  listed = @mara.send(Server.halls.list(@id))
+  listed.first_where(it => it.number == hall) else panic("it's on the tour")
 }
 
 // Someone makes an account, and joins the hall by its link.
