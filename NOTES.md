@@ -1,7 +1,7 @@
 # Notes
 
 ## Open questions
-- Should an ask's email give the cancellation's reason? The ticket wants "all that her notice says about the cancelled show", which includes it. But a reason reaches nobody but the performer, and the form promises that the other halls won't see it. So it's left out, and the email only says which hall's show was cancelled.
+None.
 
 ## Rules that always hold
 
@@ -37,6 +37,7 @@
 ### Mail
 - Mail never delays or prevents a booking, a cancellation or a change to a hold, even on a full server.
 - A volunteer's email has nobody else's address. Someone who's no longer a volunteer gets nothing more, even if it was waiting.
+- Removing a hall never loses an email that's waiting for one of its volunteers.
 - No name or reason can add a header or a recipient, or stop an email. No email has a hall's link in it.
 
 ## Other rules
@@ -76,7 +77,7 @@
 - New dates or limits are refused if they'd leave out a booked show, or spoil a journey that fits. That includes one that has been driven, and one that's only flagged because she learned of it late. A tour can't be set to start in the past.
 - A hall can't move if that would leave too long a drive between its neighbours, but it can always cancel, up to the day of its show.
 - The halls that could fill a cancelled night are the others that have no night and no hold. The notice also names those that couldn't, if any could. It stays until the night is booked, is taken off, or has passed, and says who holds the night meanwhile.
-- A hall can only be removed while it has no night and no hold. Removing a volunteer replaces the hall's link.
+- A hall can only be removed while it has no night and no hold, and no email about it has yet to reach the relay for one of its volunteers. She can wait, or tell them herself and remove them first. Removing a volunteer replaces the hall's link.
 - A hall's link has its code in the address's path, which this server doesn't log, but a proxy may.
 - An account can store up to 200 tours and 10,000 lines of history, for good, and make 10,000 changes a day. Each booking, move, cancellation or ask is a line, and so is each hold that's made, changed, released or lapses. So an ask can take her last line, like any other. Once a hall has 50, not counting asks, only the performer can book, move or hold a night for it. The history never holds back a cancellation, or confirming, releasing or lapsing a hold.
 - A tour lasts up to 366 nights, and has up to 60 halls. It can't be deleted.

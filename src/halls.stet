@@ -8,6 +8,7 @@ import server/private_rows { Private }
 import ./access
 import ./drives
 import ./holds
+import ./outbox
 import ./route
 import ./state { Hall, State, Title, Tour }
 import ./terms { Place, date_of }
@@ -86,7 +87,15 @@ export mutation remove(user: User, edit db: State, edit tx: Tx, tour_id: Text, h
     fail calls.invalid("{tour.name_of(hall)} can't be removed while it holds a night.")
   }
 
+  // A lapse is news too, so it's noted first.
   holds.note_lapse(edit db, edit tx, tour_id, tour, hall)
+  if outbox.has_waiting(db, tx, tour_id, hall) {
+    fail calls.invalid(
+      "An email about {tour.name_of(hall)} has yet to be sent to one of its volunteers. "
+        + "You can wait until it has gone, or tell them yourself and remove them first."
+    )
+  }
+
   for key in db.volunteers.all().under((tour_id, hall)).keys() {
     db.volunteers.remove((tour_id, hall, key.2))
   }

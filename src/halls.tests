@@ -1,11 +1,13 @@
 import test_tabs { css }
+import server/backend
+import server/saved_state
 import server/scenarios { checkpoint, kill, set_peer, start, wait }
 import ./account { joined }
 import ./main { play }
 import ./outbox { subjects_to }
 import ./route { ash, birch, cove, dale }
-import ./scenery { plan_valley, plan_whole_valley }
-import ./tours { spring }
+import ./scenery { plan_valley, plan_valley_as, plan_whole_valley }
+import ./tours { march, spring }
 import ./choices
 
 with scenarios
@@ -108,6 +110,60 @@ test "only an email to one of a hall's present volunteers holds up its removal" 
     expect subjects_to(since, "mara") == ["Spring: Birch on Fri 12 Mar is cancelled"]
     expect since.outgoing_calls("MAIL").size == 1
   })
+}
+
+test "emails about other halls and tours don't hold it up, and aren't lost by it" {
+  play(() => {
+    tour = plan_whole_valley()
+    bea = tour.volunteer("bea", birch)
+    own = plan_valley_as(bea)
+    other = plan_valley("nia")
+    bea.send(Server.volunteers.join(tour.id, ash, tour.listed(ash).link_code))
+    bea.send(Server.volunteers.join(other.id, birch, other.listed(birch).link_code))
+    (cal, since) = (own.volunteer("cal", birch), checkpoint())
+    set_peer("smtp", :down)
+    tour.book([(ash, 9)])
+    other.book([(birch, 10)])
+    cal.send(own.reserve(birch, 11))
+    wait(1m)
+    tour.mara.send(Server.halls.remove(tour.id, birch))
+    set_peer("smtp", :ok)
+    wait(15m)
+    expect subjects_to(since, "bea").sorted() == [
+      "Spring: Ash is booked for Tue 9 Mar",
+      "Spring: Birch is booked for Thu 11 Mar",
+      "Spring: Birch is booked for Wed 10 Mar",
+    ]
+  })
+}
+
+test "an email that the relay hasn't confirmed holds it up" {
+  play(() => {
+    tour = plan_whole_valley()
+    _ = tour.volunteer("bea", birch)
+    tour.book([(birch, 12)])
+    wait(1m)
+    set_peer("smtp", :stall)
+    tour.mara.send(tour.cancel(birch, 12))
+    wait(5s)
+    expect tour.mara.send(Server.halls.remove(tour.id, birch)) fails e
+      and e.message.starts_with("An email about Birch")
+    set_peer("smtp", :ok)
+  })
+}
+
+test "a lapse that hasn't been noted yet holds it up too" {
+  var db = State {}, tx = saved_state.fake_tx("mara", march(1).start_of_day())
+  (mara, bea) = (backend.fake_user("mara"), backend.fake_user("bea"))
+  id = tours.create(mara, edit db, edit tx, "UTC", spring())
+  hall = add(mara, edit db, edit tx, id, "Birch")
+  volunteers.join(bea, edit db, edit tx, id, hall, volunteers.link_code(db, mara, id, hall))
+  (night, last_day) = (march(10).day_number(), march(3).day_number())
+  db.holds.put((id, hall), state.SavedHold { night, last_day, lapses_at: march(4).start_of_day() })
+
+  tx = saved_state.fake_tx("mara", march(4).start_of_day())
+  expect remove(mara, edit db, edit tx, id, hall) fails calls.CallError(e)
+    and e.message.starts_with("An email about Birch")
 }
 
 test "a tour has up to 60 halls" {

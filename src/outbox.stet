@@ -8,9 +8,11 @@ import json { Json }
 import tasks
 import server/jobs { Queue }
 import server/rules
+import server/saved_state { Tx }
 import ./access
 import ./route { Journey, Shift }
-import ./state { database, State }
+import ./state { database, State, VolunteerKey }
+import ./terms { Place }
 
 // It only names its line of the history, so a reason is never copied out of its private row. `left`
 // is the journey that a cancellation left, unless that was the last show. With no `volunteer_id`,
@@ -132,4 +134,40 @@ fn journey_left(db: State, tour_id: Text, line_id: Text, shift: Shift?) -> Journ
 
   tour = db.tours.get(tour_id) else panic("a tour is never deleted")
   if shows.is_empty() { none } else { route.journey_across(tour.terms, shows, night) }
+}
+
+// Whether one of the hall's volunteers is owed an email about it that the relay hasn't taken.
+pub fn has_waiting(db: State, tx: Tx, tour_id: Text, hall: Place) -> Bool {
+  for row in db.history.all().under(tour_id).from((tour_id, db.told_through.0)) {
+    if access.without_reason(row.value()).hall == hall
+        and yet_to_tell(db, tour_id, row.key().1).any(volunteer_id => volunteer_id is not none) {
+      return true
+    }
+  }
+
+  for key in db.volunteers.all().under((tour_id, hall)).keys() {
+    if has_queued(db, tx, key) { return true }
+  }
+
+  false
+}
+
+// A queue only shows each person's first letter, so this takes theirs from a copy of it.
+fn has_queued(db: State, tx: Tx, volunteer: VolunteerKey) -> Bool {
+  (tour_id, hall, user_id) = volunteer
+  var dry_run = copy tx
+  while Letters {}.first_for(dry_run, user_id) is some(job) {
+    letter = job.value
+    if letter.volunteer_id == user_id
+        and db.history.get((tour_id, letter.line_id)) is some(line)
+        and access.without_reason(line).hall == hall
+        and access.has_volunteered_since(db, volunteer, letter.line_id) {
+      return true
+    }
+
+    // allow(lost-edit): the real queue has to keep the letter.
+    Letters {}.cancel(edit dry_run, job)
+  }
+
+  false
 }

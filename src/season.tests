@@ -41,6 +41,7 @@ data Model {
   holds: Holds = Map(),
   shaken: Set<Night> = Set(),  // holds that have been through a cancellation or a new driving time
   lapses: Int = 0,
+  with_news: Set<Place> = Set(),  // halls that have a line of the history
 }
 
 fn Trip.fits(self, terms: Terms) -> Bool { can_be_driven(terms, @from, @to, @learned) }
@@ -203,8 +204,14 @@ fn Season.set_drive(edit self, from: Place, to: Place, minutes: terms.Minutes?) 
   @model.shaken = Set.of(@model.holds.keys())
 }
 
+// No email is sent in a season, so she has to remove Ann first if Ann is owed any.
 fn Season.remove_hall(edit self, hall: Place) {
   id = copy @id
+  if @model.is_waiting(hall) and @model.with_news.has(hall) and volunteers_of(hall).has("ann") {
+    expect not @accepts((db, tx) => halls.remove(mara(), edit db, edit tx, id, hall))
+    expect @accepts((db, tx) => volunteers.remove(mara(), edit db, edit tx, id, hall, "ann"))
+  }
+
   is_removed = @accepts((db, tx) => halls.remove(mara(), edit db, edit tx, id, hall))
   expect is_removed == @model.is_waiting(hall)
   if is_removed { @model.halls.retain(other => other != hall) }
@@ -252,6 +259,7 @@ fn Season.reserve(edit self, hall: Place, night: Night) {
 
 fn Model.book(edit self, hall: Place, night: Night, wanted: Shows) {
   @set_shows(wanted)
+  _ = @with_news.add(hall)
   _ = @cancelled.swap_remove(night)
   @holds.retain((_, hold) => hold.hall != hall)
 }
@@ -268,6 +276,7 @@ fn Season.hold(edit self, hall: Place, night: Night, chosen: Night?) {
   if not is_held { return }
   @model.holds[night] = Hold { hall, last_day }
   _ = @model.shaken.swap_remove(night)
+  _ = @model.with_news.add(hall)
 }
 
 fn Season.set_last_day(edit self, night: Night, last_day: Night) {
@@ -342,6 +351,7 @@ fn Season.ask(edit self, edit rng: Rng, hall: Place, other_night: Night) {
   expect is_asked == (@model.ask_status(hall, night) == :offered)
   if not is_asked { return }
   _ = @model.asked.add((night, hall))
+  _ = @model.with_news.add(hall)
 
   // Whatever the rules for asking say, no hall's calendar changes.
   for other in @model.halls {
