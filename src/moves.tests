@@ -1,6 +1,9 @@
 // The performer moves a show from her date book.
+import random
 import test_tabs { BrowserTab, css }
 import server/scenarios { becomes_true, checkpoint, wait }
+import ../share/wording
+import ./choices
 import ./history
 import ./main { play }
 import ./outbox { subjects_to }
@@ -93,4 +96,51 @@ test "a show that's cancelled meanwhile isn't booked again by mistake" with test
     expect becomes_true(15s, () => tab.is_visible("Ash has no show to move."))
     expect open_days(tab).is_empty() and not tab.is_visible("Reserve this night")
   })
+}
+
+test "whatever a hall's calendar allows for its show, her date book offers" (seed: u32)
+    with test_tabs {
+  set_time_limit(120s)
+  play(() => {
+    var rng = random.new(seed)
+    tour = plan_whole_valley()
+    for _ in 0..6 {
+      (hall, day) = (ash + rng.below(4), 8 + rng.below(10))
+      _ = if rng.below(4) == 0 {
+        tour.mara.post_call(tour.hold(hall, day))
+      } else {
+        tour.mara.post_call(tour.reserve(hall, day))
+      }
+    }
+
+    scenarios.move_clock(24h * rng.below(15))
+    for hall in ash..=dale {
+      allowed = tour.mara.send(Server.choices.for_hall(tour.id, hall))
+      night = allowed.held else continue
+      tab = tour.mara.open_tab("/tours/{tour.id}/dates")
+      tab.click("{wording.day(night)}: {allowed.hall}")
+      expect tab.is_visible("Cancel this show") == allowed.may_cancel
+      expect tab.is_visible("Move this show") == allowed.may_cancel
+      if allowed.may_cancel { move_at_random(edit rng, tour, tab, hall, allowed) }
+      tab.close()
+    }
+  })
+}
+
+fn move_at_random(
+  edit rng: random.Rng,
+  tour: Valley,
+  tab: BrowserTab,
+  hall: Int,
+  allowed: choices.HallChoices,
+) {
+  tab.click("Move this show")
+  open = allowed.nights.filter(it => it.availability is :open(_)).map(it => it.date)
+  expect open_days(tab) == open.map(date => "{date.day}")
+  if open.is_empty() { return }
+
+  wanted = open[rng.below(open.size)]
+  tab.click("{wording.day(wanted)}: Open")
+  tab.click(css("dialog .primary"))
+  expect tour.listed(hall).night == wanted
 }
