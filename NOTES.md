@@ -76,6 +76,7 @@ None.
 - "Today" is by the time zone that the performer was in when she planned the tour. A zone that the server doesn't know counts as UTC.
 - New dates or limits are refused if they'd leave out a booked show, or spoil a journey that fits. That includes one that has been driven, and one that's only flagged because she learned of it late. A tour can't be set to start in the past.
 - A hall can't move if that would leave too long a drive between its neighbours, but it can always cancel, up to the day of its show.
+- She can move a show from her date book for as long as she can cancel it. She's shown the hall's own choices, and it's an ordinary move.
 - The halls that could fill a cancelled night are the others that have no night and no hold. The notice also names those that couldn't, if any could. It stays until the night is booked, is taken off, or has passed, and says who holds the night meanwhile.
 - A hall can only be removed while it has no night and no hold, and no email about it has yet to reach the relay for one of its volunteers. She can wait, or tell them herself and remove them first. Removing a volunteer replaces the hall's link.
 - A hall's link has its code in the address's path, which this server doesn't log, but a proxy may.

@@ -66,6 +66,7 @@ test "if another hall takes the night first, she's refused and the show stays" w
     dee.send(tour.reserve(dale, 8))
     tab.set_network(:ok)
     expect becomes_true(30s, () => tab.screen().contains("Dale has that night."))
+    wait(10s)  // The page has sent it twice, and this lets the first arrive too.
     expect tour.listed(ash).night == march(10)
   })
 }

@@ -11,6 +11,7 @@ import ./halls_screen
 import ./history_screen
 import ./home_screen
 import ./invitation_screen
+import ./move_screen
 import ./people_screen
 import ./reset_screens
 import ./route_screen

@@ -46,11 +46,12 @@ view ChoicesScreen(tour_id: Text, hall: Int) at "/book/{tour_id}/{hall}" in Shel
       choice={choice}
       found={@found}
       on.close={@opened = none}
+      on.reserve={@opened = none}
     />
   }
 }
 
-fn look_of(choice: Choice) -> (Tone, Text) {
+pub fn look_of(choice: Choice) -> (Tone, Text) {
   match choice.availability {
     :open(_) => (:open, "Open")
     :ours => (:booked, "Your night")
@@ -103,7 +104,14 @@ view Standing(tour_id: Text, hall: Int, found: HallChoices) {
   }
 }
 
-view ChoiceDialog(tour_id: Text, hall: Int, choice: Choice, found: HallChoices, on.close) {
+pub view ChoiceDialog(
+  tour_id: Text,
+  hall: Int,
+  choice: Choice,
+  found: HallChoices,
+  on.close,
+  on.reserve,
+) {
   <dialog.Dialog aria-label={wording.full_day(choice.date)} on.close={on.close()}>
     <div class="stack">
       <h2>{wording.full_day(choice.date)}</h2>
@@ -148,7 +156,7 @@ view ChoiceDialog(tour_id: Text, hall: Int, choice: Choice, found: HallChoices, 
             hall={hall}
             date={choice.date}
             held={found.held}
-            on.done={on.close()}
+            on.done={on.reserve()}
           >
             if found.held is some(date) {
               "Move here from {wording.day(date)}"

@@ -27,9 +27,10 @@ pub view NightDialog(tour_id: Text, entry: Entry, on.close) {
         <NightDetails tour_id={tour_id} entry={entry}/>
         <footer class="row">
           match entry.use {
-            :show(show) if show.may_cancel => <button on.click={@cancelling = show}>
-              "Cancel this show"
-            </button>
+            :show(show) if show.may_cancel => {
+              <a class="button" href="/tours/{tour_id}/move/{show.hall}">"Move this show"</a>
+              <button on.click={@cancelling = show}>"Cancel this show"</button>
+            }
             :held(hold) => <HoldButtons tour_id={tour_id} held={hold.held}/>
             :night_off => <button on.click={await set_off(false)}>"Offer this night again"</button>
             :free(_) => <button on.click={await set_off(true)}>"Take this night off"</button>
