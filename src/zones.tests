@@ -1,0 +1,153 @@
+// Choosing a tour's time zone, and changing it.
+import test_tabs { BrowserTab, css }
+import server/scenarios { checkpoint, kill, start, wait }
+import ./account { join_by_form, joined }
+import ./history
+import ./main { play }
+import ./midnight { set_clock }
+import ./outbox { subjects_to }
+import ./route { ash, birch }
+import ./scenery { Valley, plan_whole_valley }
+import ./tours { march }
+
+with scenarios
+
+const london = "Europe/London"
+const auckland = "Pacific/Auckland"
+const has_begun = "The time zone can't be changed once the tour has begun, in either zone."
+
+fn settings(tour: Valley) -> BrowserTab { tour.mara.open_tab("/tours/{tour.id}/settings") }
+
+fn shown_zone(tour: Valley) -> Text {
+  tab = settings(tour)
+  zone = tab.value("Time zone")
+  tab.close()
+  zone
+}
+
+// Returns the screen as it is after she has pressed Save.
+fn choose_zone(tour: Valley, zone: Str) -> Text {
+  tab = settings(tour)
+  tab.type("Time zone", zone)
+  tab.click(css("[role=option]", text: zone))
+  tab.click("Save changes")
+  screen = tab.screen()
+  tab.close()
+  screen
+}
+
+fn fill_in_tour(tab: BrowserTab) {
+  tab.type("Name of the show or tour", "Spring")
+  tab.type("Leave home on", "2027-03-08")
+  tab.type("Back home on", "2027-03-18")
+}
+
+test "a new tour is offered her browser's zone" with test_tabs {
+  play(() => {
+    tab = test_tabs.open_blank_tab()
+    tab.set_time_zone(auckland)
+    tab.visit("/")
+    join_by_form(tab, "mara")
+    tab.click("Plan a tour")
+    expect tab.value("Time zone") == auckland
+    fill_in_tour(tab)
+    tab.click("Start the date book")
+    tab.click("Dates and limits")
+    expect tab.value("Time zone") == auckland
+  })
+}
+
+test "she can search for another, and has to choose one that's listed" with test_tabs {
+  play(() => {
+    tab = joined("mara").open_tab("/new-tour")
+    fill_in_tour(tab)
+    tab.type("Time zone", "Atlantis")
+    tab.click("Start the date book")
+    expect tab.address() == "/new-tour"
+
+    tab.type("Time zone", "new york")
+    expect tab.texts(css("[role=option]")) == ["America/New_York"]
+    tab.click(css("[role=option]"))
+    tab.click("Start the date book")
+    tab.click("Dates and limits")
+    expect tab.value("Time zone") == "America/New_York"
+  })
+}
+
+test "once her tour is in London's zone, a hall can cancel at noon on the day" with test_tabs {
+  play(() => {
+    tour = plan_whole_valley(time_zone: auckland)
+    ann = tour.volunteer("ann", ash)
+    tour.book([(ash, 9)])
+    wait(1m)
+    since = checkpoint()
+    expect shown_zone(tour) == auckland
+    expect choose_zone(tour, london).contains("Your changes are saved.")
+    kill()
+    start([])
+    wait(15m)
+    expect since.outgoing_calls("MAIL").is_empty()
+    expect tour.mara.send(Server.history.recent(tour.id, none)).lines.size == 1
+
+    set_clock("2027-03-09T12:00:00Z", 0s)
+    ann.send(tour.cancel(ash, 9))
+  })
+}
+
+test "it can't be changed once the tour has begun by either zone" with test_tabs {
+  (from, to) = each((auckland, london), (london, auckland))
+  play(() => {
+    tour = plan_whole_valley(time_zone: from)
+    set_clock("2027-03-07T12:00:00Z", 0s)
+    expect choose_zone(tour, to).contains(has_begun)
+    expect shown_zone(tour) == from
+  })
+}
+
+test "the rest of the form saves during the tour, even if its zone isn't known" with test_tabs {
+  (saved, shown) = each((london, london), ("Not/A_Zone", "UTC"))
+  play(() => {
+    tour = plan_whole_valley(time_zone: saved)
+    set_clock("2027-03-10T12:00:00Z", 0s)
+    tab = settings(tour)
+    expect tab.value("Time zone") == shown
+    tab.type("Most shows in a row", "3")
+    tab.click("Save changes")
+    expect tab.is_visible("Your changes are saved.")
+  })
+}
+
+test "nor can it be changed to one where a hold's last day is over" with test_tabs {
+  play(() => {
+    tour = plan_whole_valley()
+    _ = tour.mara.send(tour.hold(birch, 10, until: 3))
+    set_clock("2027-03-03T12:00:00Z", 0s)
+    expect choose_zone(tour, auckland).contains(
+      "Birch's hold on Wed 10 Mar lasts until Wed 3 Mar, which is already over in that time zone."
+    )
+    expect shown_zone(tour) == london and tour.listed(birch).on_hold == march(10)
+  })
+}
+
+test "a hold lapses at the new zone's midnight, and stays lapsed" with test_tabs {
+  play(() => {
+    tour = plan_whole_valley()
+    _ = tour.volunteer("bea", birch)
+    _ = tour.mara.send(tour.hold(birch, 10, until: 3))
+    wait(1m)
+    since = checkpoint()
+    _ = choose_zone(tour, auckland)
+    set_clock("2027-03-03T11:00:00Z", -1m)
+    wait(55s)
+    expect tour.listed(birch).on_hold == march(10) and since.outgoing_calls("MAIL").is_empty()
+
+    wait(1m)
+    lapsed = "Spring: Birch's hold on Wed 10 Mar has lapsed"
+    expect subjects_to(since, "mara") == [lapsed] and subjects_to(since, "bea") == [lapsed]
+    wait(1h)
+    _ = choose_zone(tour, london)
+    expect shown_zone(tour) == london and tour.listed(birch).on_hold is none
+    wait(24h)
+    expect since.outgoing_calls("MAIL").size == 2
+  })
+}
