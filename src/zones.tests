@@ -1,12 +1,13 @@
 // Choosing a tour's time zone, and changing it.
 import test_tabs { BrowserTab, css }
+import tzdata
 import server/scenarios { checkpoint, kill, start, wait }
 import ./account { join_by_form, joined }
 import ./history
 import ./main { play }
 import ./midnight { set_clock }
 import ./outbox { subjects_to }
-import ./route { ash, birch }
+import ./route { ash, birch, dale }
 import ./scenery { Valley, plan_whole_valley }
 import ./tours { march }
 
@@ -149,5 +150,34 @@ test "a hold lapses at the new zone's midnight, and stays lapsed" with test_tabs
     expect shown_zone(tour) == london and tour.listed(birch).on_hold is none
     wait(24h)
     expect since.outgoing_calls("MAIL").size == 2
+  })
+}
+
+test "wherever she planned it, a tour's days end at the midnight of the zone that she chooses" (
+  planned: u16,
+  chosen: u16,
+) with test_tabs {
+  set_time_limit(120s)
+  names = tzdata.names()
+  (from, to) = (names[Int(planned) % names.size], names[(Int(chosen) + 1) % names.size])
+  zone = tzdata.load(to) else panic("it's listed")
+  play(() => {
+    tour = plan_whole_valley(time_zone: from)
+    tour.book([(ash, 9), (dale, 10)])
+    _ = tour.mara.send(tour.hold(birch, 14, until: 3))
+    _ = choose_zone(tour, to)
+
+    set_clock("{zone.start_of_day(march(4))}", -1s)
+    expect tour.listed(birch).on_hold == march(14)
+    wait(2s)
+    expect tour.listed(birch).on_hold is none
+    expect tour.mara.send(Server.history.recent(tour.id, none)).lines[0].at
+      == zone.start_of_day(march(4))
+
+    set_clock("{zone.start_of_day(march(10))}", -1s)
+    tour.mara.send(tour.cancel(ash, 9))
+    set_clock("{zone.start_of_day(march(11))}", 0s)
+    expect tour.mara.send(tour.cancel(dale, 10)) fails e
+      and e.message == "That show has already taken place."
   })
 }
