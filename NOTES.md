@@ -28,6 +28,7 @@ None.
 - Nobody else can have a held night, even if she asks. A hall has one hold at most, and never both a hold and a night.
 - A hold, a booking or a move has to fit however the other holds turn out. So held nights count toward shows in a row, but no journey relies on one as a stop. Confirming is checked against the booked shows alone.
 - A hold's last day is before she leaves home. It lapses at her midnight after that day, even if the server is down or full.
+- Changing the time zone never ends a standing hold at once, or brings back one that has lapsed.
 - A hold isn't a show. The route, its flags and where she may be ignore it.
 
 ### Asks
@@ -73,7 +74,9 @@ None.
 - Her tours can't overlap, and she has to be home for a night between them. A sample tour doesn't count until she renames it. Tours that overlapped before this rule are left as they are, and aren't checked against each other.
 - Her daily driving is from half an hour to 12 hours, in tens of minutes.
 - A limit covers the whole tour, so a drive that she has made, or a run that she has played, keeps her from lowering it. A higher limit counts for days gone by too, which can clear a flag.
-- "Today" is by the time zone that the performer was in when she planned the tour. A zone that the server doesn't know counts as UTC.
+- "Today" and "her midnight" are by the tour's time zone, which she chooses from those that the server knows. A new tour is offered her browser's, or UTC if that's unknown. A saved zone that the server doesn't know counts as UTC, and is shown as that.
+- A new zone is refused once the tour has begun by either zone, or if a standing hold's last day is already over in the new one. If she changes the day that she leaves in the same save, the earlier of the two counts.
+- In a new zone, holds keep their last days and lapse at its midnight. The change adds no line of history and sends no email, though a lapse that had yet to be noted is noted then.
 - New dates or limits are refused if they'd leave out a booked show, or spoil a journey that fits. That includes one that has been driven, and one that's only flagged because she learned of it late. A tour can't be set to start in the past.
 - A hall can't move if that would leave too long a drive between its neighbours, but it can always cancel, up to the day of its show.
 - She can move a show from her date book for as long as she can cancel it. She's shown the hall's own choices, and it's an ordinary move.

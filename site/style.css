@@ -37,6 +37,7 @@
 .vacancy .candidates > li > div:first-child { flex-basis: 100% }
 
 .tour-form { max-width: 40rem }
+.tour-form [role=combobox] { width: 100% }
 .pair { display: grid; grid-template-columns: 1fr 1fr; gap: 0.4rem 1rem }
 .pair > small { grid-column: 1 / -1 }
 .notes { white-space: pre-line; overflow-wrap: anywhere }

@@ -42,7 +42,7 @@ with tempfile.TemporaryDirectory() as folder:
         for person in [mara, ann, *strangers]:
             person.connection.close()
         plans = (
-            stranger.post("tours/create", time_zone="UTC", details=details(leaves, leaves + 1))
+            stranger.post("tours/create", details=details(leaves, leaves + 1))
             for stranger in strangers
             for leaves in range(0, 400, 2)
         )

@@ -56,10 +56,7 @@ test "a night off can't be booked until she offers it again" with test_tabs {
 test "a tour that starts on a Thursday starts in the fourth column" with test_tabs {
   play(() => {
     mara = joined("mara")
-    id = mara.send(Server.tours.create("UTC", tours.Details {
-      ..tours.spring(),
-      leaves: march(11),
-    }))
+    id = mara.send(Server.tours.create(tours.Details { ..tours.spring(), leaves: march(11) }))
 
     tab = mara.open_tab("/tours/{id}/dates")
     expect tab.count(css(".calendar > .blank")) == 3

@@ -15,7 +15,7 @@ with scenarios
 test "a performer adds halls and renames one, but no two share a name" with test_tabs {
   play(() => {
     mara = joined("mara")
-    tour_id = mara.send(Server.tours.create("UTC", spring()))
+    tour_id = mara.send(Server.tours.create(spring()))
     tab = mara.open_tab("/tours/{tour_id}/halls")
     for name in ["Birch", "Ash", "ASH"] {
       tab.type("Name of a hall", name)
@@ -155,7 +155,7 @@ test "an email that the relay hasn't confirmed holds it up" {
 test "a lapse that hasn't been noted yet holds it up too" {
   var db = State {}, tx = saved_state.fake_tx("mara", march(1).start_of_day())
   (mara, bea) = (backend.fake_user("mara"), backend.fake_user("bea"))
-  id = tours.create(mara, edit db, edit tx, "UTC", spring())
+  id = tours.create(mara, edit db, edit tx, tours.Details { ..spring(), time_zone: "UTC" })
   hall = add(mara, edit db, edit tx, id, "Birch")
   volunteers.join(bea, edit db, edit tx, id, hall, volunteers.link_code(db, mara, id, hall))
   (night, last_day) = (march(10).day_number(), march(3).day_number())

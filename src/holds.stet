@@ -142,7 +142,7 @@ export mutation set_last_day(
 }
 
 fn new_hold(tour: Tour, night: Night, last_day: Night) -> SavedHold {
-  SavedHold { night, last_day, lapses_at: tour.zone().start_of_day(date_of(last_day + 1)) }
+  SavedHold { night, last_day, lapses_at: tour.midnight_after(last_day) }
 }
 
 fn check_last_day(tour: Terms, last_day: Night, today: Night) {
@@ -215,6 +215,16 @@ fn seen_hold(db: State, tour_id: Str, hall: Place, date: Date, today: Night) -> 
   }
 
   fail calls.invalid("This hall no longer holds that night. Have another look.")
+}
+
+// Has each hold lapse at the new zone's midnight. A lapse in the old zone is noted first, since
+// that hold's last day may not be over in the new one.
+pub fn follow_zone(edit db: State, edit tx: Tx, tour_id: Text, was: Tour, now: Tour) {
+  for key in db.holds.all().under(tour_id).keys() {
+    note_lapse(edit db, edit tx, tour_id, was, key.1)
+    hold = db.holds.get(key) else continue
+    db.holds.put(key, SavedHold { ..hold, lapses_at: now.midnight_after(hold.last_day) })
+  }
 }
 
 // Runs until the server stops. A hold ends at midnight without it, and this only notes that.

@@ -32,11 +32,12 @@ export mutation load(user: User, edit db: State, edit tx: Tx, time_zone: ZoneNam
     title: sample_title,
     leaves: date_of(leaves),
     returns: date_of(leaves + 21),
+    time_zone,
     daily_minutes: 120,
     notes,
   }
 
-  tour_id = tours.create(user, edit db, edit tx, time_zone, details)
+  tour_id = tours.create(user, edit db, edit tx, details)
   var tour = access.own_tour(db, user, tour_id)
   for village in Village.all {
     hall = halls.add_to(edit tour, village.title)

@@ -32,7 +32,7 @@ pub fn plan_valley_as(mara: TestClient, time_zone: Str = "Europe/London") -> Val
 }
 
 pub fn plan_halls(mara: TestClient, time_zone: Str = "Europe/London") -> Valley {
-  id = mara.send(Server.tours.create(time_zone, spring()))
+  id = mara.send(Server.tours.create(Details { ..spring(), time_zone }))
   for name in ["Ash", "Birch", "Cove", "Dale"] { _ = mara.send(Server.halls.add(id, name)) }
   Valley { mara, id }
 }

@@ -1,6 +1,6 @@
 // Plays random seasons through the real mutations, queries and store rules, beside a slow model.
 // The model has no history. It notes the day on which each journey first appears, and each way that
-// the book has stood on each day, and works out her date from a fixed offset.
+// the book has stood at each step, and works out her date from a fixed offset.
 import calls { Edit }
 import random { Rng }
 import server/backend { Tx, User }
@@ -27,14 +27,22 @@ import ./access
 
 const all_halls: List<Place> = [1, 2, 3, 4, 5, 6]
 
-data Trip { from: Stop, to: Stop, learned: Night }
+const zones: List<(Text, Duration)> = [
+  ("UTC", 0h),
+  ("Pacific/Honolulu", -10h),
+  ("Pacific/Kiritimati", 14h),
+]
+
+data Trip { from: Stop, to: Stop, learned: Night, learned_at: Moment }
 
 data Model {
   terms: Terms,
+  now: Moment,
+  offset: Duration,
   today: Night,
   halls: List<Place> = all_halls,
   booked: Shows = Map(),
-  books: List<(Night, Shows)> = [],
+  books: List<(Moment, Shows)> = [],
   trips: List<Trip> = [],
   cancelled: Map<Night, Place> = Map(),
   asked: Set<(Night, Place)> = Set(),  // since the night was last cancelled
@@ -48,14 +56,16 @@ fn Trip.fits(self, terms: Terms) -> Bool { can_be_driven(terms, @from, @to, @lea
 
 fn Trip.days(self) -> Int { max(0, @to.night - max(@from.night, @learned)) }
 
+fn Model.day_of(self, at: Moment) -> Night { (at + @offset).ms() / 86_400_000 }
+
 fn Model.set_shows(edit self, wanted: Shows) {
   journeys = if wanted.is_empty() { [] } else { walked_journeys(@terms, wanted) }
   @trips = journeys.map(((from, to)) => {
     known = @trips.first_where(trip => (trip.from, trip.to) == (from, to))
-    Trip { from, to, learned: known?.learned else @today }
+    known else Trip { from, to, learned: @today, learned_at: @now }
   })
 
-  @books.push((@today, wanted))
+  @books.push((@now, wanted))
   @booked = wanted
 }
 
@@ -66,7 +76,7 @@ fn Model.last_stop(self) -> Stop? {
 
 // Each place that has been her next stop since the night of this one.
 fn Model.next_stops(self, last: Stop) -> List<Place> {
-  @books.filter(((day, _)) => day > last.night).map(((_, book)) => {
+  @books.filter(((at, _)) => @day_of(at) > last.night).map(((_, book)) => {
     next = book.keys().filter(night => night > last.night).min() else return home
     book.get(next) else panic("it's in the book")
   })
@@ -146,7 +156,7 @@ fn Model.with_terms(self, terms: Terms) -> Model? {
   var trips = List<Trip>()
   for i, was in @trips {
     (from, to) = walked_journeys(terms, @booked)[i]
-    now = Trip { from, to, learned: was.learned }
+    now = Trip { ..was, from, to }
     if was.fits(@terms) and not now.fits(terms) { return none }
     if can_be_driven(@terms, was.from, was.to, 0) and not can_be_driven(terms, from, to, 0) {
       return none
@@ -167,7 +177,7 @@ fn Model.holds_allow(self, terms: Terms) -> Bool {
   })
 }
 
-type Season { model: Model, db: State = State {}, id: Text = "", now: Moment, offset: Duration }
+type Season { model: Model, db: State = State {}, id: Text = "", now: Moment }
 
 fn mara() -> User { backend.fake_user("mara") }
 
@@ -187,9 +197,9 @@ fn Season.accepts<E>(
 
 fn Season.pass(edit self, time: Duration) {
   @now += time
-  today = (@now + @offset).ms() / 86_400_000
-  if today != @model.today { @model.books.push((today, @model.booked)) }
-  @model.today = today
+  today = @model.day_of(@now)
+  @model.books.push((@now, @model.booked))
+  (@model.now, @model.today) = (@now, today)
   @model.lapses += @model.holds.count((_, hold) => hold.last_day < today)
   @model.holds.retain((_, hold) => hold.last_day >= today)
 }
@@ -222,17 +232,18 @@ fn random_minutes(edit rng: Rng) -> terms.Minutes? {
 }
 
 fn plan_season(edit rng: Rng, first_day: Int = 6) -> Season {
-  (zone, offset) =
-    [("UTC", 0h), ("Pacific/Honolulu", -10h), ("Pacific/Kiritimati", 14h)][rng.below(3)]
+  (time_zone, offset) = zones[rng.below(zones.size)]
   (leaves, returns) = (march(8).day_number(), march(18).day_number())
   model = Model {
     terms: Terms { leaves, returns, daily_minutes: 120, shows_in_a_row: 2 },
+    now: march(first_day).start_of_day(),
+    offset,
     today: 0,
   }
 
-  var season = Season { model, now: march(first_day).start_of_day(), offset }
+  var season = Season { model, now: model.now }
   var tx = saved_state.fake_tx("mara", season.now)
-  season.id = tours.create(mara(), edit season.db, edit tx, zone, spring())
+  season.id = tours.create(mara(), edit season.db, edit tx, Details { ..spring(), time_zone })
   for hall in all_halls {
     _ = halls.add(mara(), edit season.db, edit tx, season.id, "Hall {hall}")
     code = volunteers.link_code(season.db, mara(), season.id, hall)
@@ -401,6 +412,23 @@ fn Season.change_terms(edit self, edit rng: Rng) {
   @model = wanted else return
 }
 
+fn Season.change_zone(edit self, edit rng: Rng) {
+  (time_zone, offset) = zones[rng.below(zones.size)]
+  (id, saved) = (copy @id, tours.one(mara(), @db, @id))
+  var wanted = Model { ..@model, offset }
+  wanted.today = wanted.day_of(@now)
+  wanted.trips = @model.trips.map(trip => Trip { ..trip, learned: wanted.day_of(trip.learned_at) })
+  is_allowed = offset == @model.offset
+    or (@model.today < @model.terms.leaves
+      and wanted.today < @model.terms.leaves
+      and @model.holds.all((_, hold) => wanted.today <= hold.last_day))
+
+  change = Edit.of(saved, Details { ..saved, time_zone })
+  expect @accepts((db, tx) => { _ = tours.update(mara(), edit db, edit tx, id, change) })
+    == is_allowed
+  if is_allowed { @model = wanted }
+}
+
 fn name_of(place: Place) -> Text {
   if place == home { "Home" } else { "Hall {place}" }
 }
@@ -497,11 +525,12 @@ test "every change, notice, route and calendar of a season agrees with a slow mo
 
     hall = season.model.halls[rng.below(season.model.halls.size)]
     night = march(7 + rng.below(13)).day_number()
-    match rng.below(16) {
+    match rng.below(17) {
       0..=2 => season.cancel(hall)
       3 => season.toggle_night_off(night)
       4 => season.set_drive(hall, rng.below(hall), random_minutes(edit rng))
       5 | 6 => season.change_terms(edit rng)
+      7 => season.change_zone(edit rng)
       else => season.reserve(hall, night)
     }
 
@@ -528,7 +557,7 @@ test "so does a season with holds, each of which can be confirmed while it lasts
     night = march(7 + rng.below(13)).day_number()
     (on_hold, last_day) =
       (season.model.on_hold(hall) else night, season.model.today + rng.below(5) - 1)
-    match rng.below(32) {
+    match rng.below(35) {
       0..=3 => season.cancel(hall)
       4 => season.toggle_night_off(night)
       5 => season.set_drive(hall, rng.below(hall), random_minutes(edit rng))
@@ -539,6 +568,7 @@ test "so does a season with holds, each of which can be confirmed while it lasts
       14 => season.note_lapse(hall)
       15..=20 => season.hold(hall, night, last_day)
       21..=25 => season.hold(hall, night, none)
+      26..=28 => season.change_zone(edit rng)
       else => season.reserve(hall, night)
     }
 

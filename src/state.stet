@@ -14,7 +14,7 @@ import ./prospects { Hold, Holds }
 import ./roles { Role }
 import ./route { Shows }
 import ./show_rules
-import ./terms { Night, Place, Terms, home }
+import ./terms { Night, Place, Terms, date_of, home }
 import ./whereabouts
 
 // A form shows the message that follows each `where`.
@@ -57,6 +57,8 @@ pub fn Tour.hall_numbers(self) -> List<Place> {
 pub fn Tour.zone(self) -> Zone { tzdata.load(@time_zone) else Zone.new_utc() }
 
 pub fn Tour.today(self, now: Moment) -> Night { @zone().to_local(now).date.day_number() }
+
+pub fn Tour.midnight_after(self, day: Night) -> Moment { @zone().start_of_day(date_of(day + 1)) }
 
 // A tour is made up for as long as it has this name, which its halls are shown too.
 pub const sample_title = "The Lighthouse Keeper (sample)"
@@ -258,11 +260,32 @@ pub State is saved_state.Stored {
 
     // Another zone could bring back a night that has passed.
     zones_stay = tours.all_changes(before.tours, (_, old_tour, new_tour) => {
-      old_tour is none or new_tour?.time_zone == old_tour?.time_zone
+      was = old_tour else return true
+      now = new_tour else return false
+      now.time_zone == was.time_zone
+        or (was.today(tx.now) < was.terms.leaves and now.today(tx.now) < was.terms.leaves)
     })
 
-    kept_zones = tx.keeps_rule("a tour is never deleted, and keeps its time zone", zones_stay)
+    kept_zones = tx.keeps_rule(
+      "a tour is never deleted, and keeps its time zone once it has begun",
+      zones_stay,
+    )
     proved require kept_zones
+
+    holds_follow_zone = tours.all_changes(before.tours, (id, old_tour, new_tour) => {
+      (some(was), some(now)) = (old_tour, new_tour) else return true
+      now.time_zone == was.time_zone or before.holds.all().under(id).to_map().all((key, hold) => {
+        kept = after.hold_of(id, key.1, now.today(tx.now))
+        if hold.last_day < was.today(tx.now) { return kept is none }
+        kept == SavedHold { ..hold, lapses_at: now.midnight_after(hold.last_day) }
+      })
+    })
+
+    kept_following = tx.keeps_rule(
+      "a new time zone moves each hold's lapse, and neither ends one nor brings one back",
+      holds_follow_zone,
+    )
+    proved require kept_following
 
     only_own_links = link_codes.all_changes(before.link_codes, (key, _, _) => {
       after.is_performer(tx.user_id, key.0)
@@ -358,8 +381,11 @@ pub State is saved_state.Stored {
     )
     proved require kept_own_holds
 
-    holds_are_recorded = holds.all_changes(before.holds, (key, _, _) => {
+    // A new time zone only changes the moment at which a hold lapses.
+    holds_are_recorded = holds.all_changes(before.holds, (key, was, now) => {
       history.count_under(key.0) > before.history.count_under(key.0)
+        or (tours.get(key.0)?.time_zone != before.tours.get(key.0)?.time_zone
+          and (was?.night, was?.last_day) == (now?.night, now?.last_day))
     })
 
     kept_hold_record = tx.keeps_rule("each change to a hold is in the history", holds_are_recorded)

@@ -41,15 +41,20 @@ fn broken_rule(
   user_id: Str,
   role: Int = 0,
   today: Night = 0,
+  hour: Int = 0,
   shows: [(Night, Place)] = [(10, ash), (11, birch)],
   holds: [(Night, Place)] = [],
+  last_day: Night = 7,
   lines: Int = 1,
   make_edit: fn(edit State),
 ) -> Text? {
   var before = sample_state(shows, lines)
-  for (night, hall) in holds { before.holds.put(("spring", hall), hold_on(night, until: 7)) }
+  for (night, hall) in holds {
+    before.holds.put(("spring", hall), hold_on(night, until: last_day))
+  }
 
-  var after = copy before, tx = saved_state.fake_tx(user_id, Moment.epoch() + 24h * today, role)
+  now = Moment.epoch() + 24h * today + 1h * hour
+  var after = copy before, tx = saved_state.fake_tx(user_id, now, role)
   make_edit(edit after)
   saved_state.run_rules(before, after, edit tx)
   tx.broken_rule.map(rule => "{rule}")
@@ -69,13 +74,42 @@ test "only its performer sets up a tour" {
   expect broken_rule("bo", Role.admin.rank(), db => db.tours.remove("spring")) == rule
 }
 
-test "a tour is never deleted, and keeps its time zone" {
-  rule = "a tour is never deleted, and keeps its time zone"
+test "a tour is never deleted, and keeps its time zone once it has begun" {
+  rule = "a tour is never deleted, and keeps its time zone once it has begun"
   elsewhere = Tour { ..tour_by("mara"), time_zone: "Pacific/Honolulu" }
   autumn = Tour { ..elsewhere, terms: Terms { ..valley(), leaves: 200, returns: 210 } }
   expect broken_rule("mara", db => db.tours.put("autumn", autumn)) is none
-  expect broken_rule("mara", db => db.tours.put("spring", elsewhere)) == rule
+  expect broken_rule("mara", today: 7, db => db.tours.put("spring", elsewhere)) is none
+  expect broken_rule("mara", today: 8, db => db.tours.put("spring", elsewhere)) == rule
+  expect broken_rule("mara", today: 7, hour: 12, db => set_zone(edit db, "Pacific/Auckland"))
+    == rule
   expect broken_rule("mara", shows: [], db => db.tours.remove("spring")) == rule
+}
+
+fn set_zone(edit db: State, time_zone: Text, moves_lapses: Bool = true) {
+  tour = Tour { ..tour_by("mara"), time_zone }
+  db.tours.put("spring", tour)
+  for key, hold in db.holds.all().to_map() {
+    if moves_lapses {
+      db.holds.put(key, SavedHold { ..hold, lapses_at: tour.midnight_after(hold.last_day) })
+    }
+  }
+}
+
+test "a new time zone moves each hold's lapse, and neither ends one nor brings one back" {
+  rule = "a new time zone moves each hold's lapse, and neither ends one nor brings one back"
+  (today, hour, time_zone, moves_lapses, is_allowed) = each(
+    (3, 0, "Pacific/Auckland", true, true),
+    (3, 0, "Pacific/Auckland", false, false),
+    (3, 12, "Pacific/Auckland", true, false),
+    (3, 23, "Pacific/Honolulu", true, true),
+    (4, 0, "Pacific/Honolulu", true, false),
+  )
+  broken = broken_rule("mara", today: today, hour: hour, holds: [(14, dale)], last_day: 3, db => {
+    set_zone(edit db, time_zone, moves_lapses: moves_lapses)
+  })
+
+  expect broken == if is_allowed { none } else { some(Text(rule)) }
 }
 
 test "a performer's tours never come to overlap, even on a day of driving" {
@@ -273,6 +307,9 @@ test "no hall makes or ends another's hold, and only the performer changes one" 
 
 test "each change to a hold is in the history" {
   expect broken_rule("mara", holds: [(14, dale)], db => db.holds.remove(("spring", dale)))
+    == "each change to a hold is in the history"
+  postponed = SavedHold { ..hold_on(14, until: 7), lapses_at: Moment.epoch() + 24h * 9 }
+  expect broken_rule("mara", holds: [(14, dale)], db => db.holds.put(("spring", dale), postponed))
     == "each change to a hold is in the history"
 }
 

@@ -1,10 +1,12 @@
-// Planning a tour: its name, its dates and the performer's limits.
+// Planning a tour: its name, its dates, its time zone and the performer's limits.
 import calls { Edit }
 import time { Date }
+import tzdata
 import server/backend { Tx, User }
 import ../share/wording
 import ./access
 import ./history
+import ./holds
 import ./promises
 import ./prospects { Holds }
 import ./reasons
@@ -18,6 +20,7 @@ pub data Details {
   title: Title,
   leaves: Date,
   returns: Date,
+  time_zone: ZoneName?,  // This is only none if the form's field is blank.
   daily_minutes: DailyMinutes = 180,
   shows_in_a_row: RunLimit = 3,
   notes: Notes = "",
@@ -30,6 +33,7 @@ pub fn details_of(tour: Tour) -> Details {
     title: tour.title,
     leaves: date_of(tour.terms.leaves),
     returns: date_of(tour.terms.returns),
+    time_zone: if tzdata.load(tour.time_zone) is none { "UTC" } else { tour.time_zone },
     daily_minutes: tour.terms.daily_minutes,
     shows_in_a_row: tour.terms.shows_in_a_row,
     notes: tour.notes,
@@ -65,18 +69,14 @@ export query mine(user: User, db: State) -> List<ListedTour> {
   listed.sorted_by(tour => tour.details.leaves).reversed()
 }
 
-export mutation create(
-  user: User,
-  edit db: State,
-  edit tx: Tx,
-  time_zone: ZoneName,
-  details: Details,
-) -> Text {
+export query zone_names(_user: User) -> List<Text> { tzdata.names() }
+
+export mutation create(user: User, edit db: State, edit tx: Tx, details: Details) -> Text {
   tour = Tour {
     performer_id: user.id,
     title: details.title,
     notes: details.notes,
-    time_zone,
+    time_zone: details.time_zone else "UTC",
     terms: terms_from(details),
   }
 
@@ -122,16 +122,44 @@ export mutation update(
     drives: saved.terms.drives,
   }
 
-  tour = Tour { ..saved, title: details.title, notes: details.notes, terms: wanted }
+  time_zone = chosen_zone(saved, details)
+  tour = Tour { ..saved, title: details.title, notes: details.notes, time_zone, terms: wanted }
+  standing = db.holds_of(tour_id, saved.today(tx.now))
+  if time_zone != saved.time_zone { check_new_zone(saved, tour, standing, tx.now) }
   if wanted.leaves != saved.terms.leaves { check_start(tour, tx.now) }
   check_is_apart(db, user, tour_id, tour)
 
   shows = db.shows_of(tour_id)
   check_keeps_shows(tour, shows)
   check_keeps_journeys(saved, tour, shows, history.changes(db, user, tour_id, saved))
-  check_keeps_holds(saved, tour, shows, db.holds_of(tour_id, saved.today(tx.now)))
+  check_keeps_holds(saved, tour, shows, standing)
   db.tours.put(tour_id, tour)
+  if time_zone != saved.time_zone { holds.follow_zone(edit db, edit tx, tour_id, saved, tour) }
   details
+}
+
+// A saved zone that isn't known is shown as UTC, so getting that back isn't a change.
+fn chosen_zone(saved: Tour, details: Details) -> Text {
+  if details.time_zone == details_of(saved).time_zone { return saved.time_zone }
+  if details.time_zone is some(name) and tzdata.load(name) is not none { return name }
+  fail calls.invalid("Choose a time zone from the list.", field: "time_zone")
+}
+
+fn check_new_zone(saved: Tour, tour: Tour, standing: Holds, now: Moment) {
+  today = tour.today(now)
+  if max(saved.today(now), today) >= min(saved.terms.leaves, tour.terms.leaves) {
+    why = "The time zone can't be changed once the tour has begun, in either zone."
+    fail calls.invalid(why, field: "time_zone")
+  }
+
+  for night, hold in standing {
+    if hold.last_day < today {
+      name = reasons.hold_on(tour, Stop { night, place: hold.hall })
+      day = wording.day(date_of(hold.last_day))
+      why = "{name} lasts until {day}, which is already over in that time zone."
+      fail calls.invalid(why, field: "time_zone")
+    }
+  }
 }
 
 fn check_start(tour: Tour, now: Moment) {

@@ -19,6 +19,7 @@ pub fn spring() -> Details {
     title: "Spring",
     leaves: march(8),
     returns: march(18),
+    time_zone: "Europe/London",
     daily_minutes: 120,
     shows_in_a_row: 2,
   }
@@ -47,14 +48,14 @@ test "a tour can't start in the past, by the performer's own clock, or last over
   play(() => {
     mara = joined("mara")
     from_sunday = Details { ..spring(), leaves: Date { year: 2027, month: 2, day: 28 } }
-    expect mara.send(Server.tours.create("Europe/London", from_sunday)) fails e
+    expect mara.send(Server.tours.create(from_sunday)) fails e
       and e.message == "That day has already passed."
 
     // It's still Sunday in Hawaii.
-    _ = mara.send(Server.tours.create("Pacific/Honolulu", from_sunday))
+    _ = mara.send(Server.tours.create(Details { ..from_sunday, time_zone: "Pacific/Honolulu" }))
 
     endless = Details { ..spring(), returns: Date { year: 9999, month: 12, day: 31 } }
-    expect mara.send(Server.tours.create("UTC", endless)) fails e
+    expect mara.send(Server.tours.create(endless)) fails e
       and e.message == "A tour can last up to a year."
   })
 }
@@ -113,7 +114,7 @@ test "two halls can't get the same night by way of two of her tours" {
   play(() => {
     tour = plan_valley()
     tour.book([(ash, 10)])
-    expect tour.mara.send(Server.tours.create("Europe/London", Details {
+    expect tour.mara.send(Server.tours.create(Details {
       ..spring(),
       title: "Ghost stories",
     })) fails e
@@ -127,13 +128,13 @@ test "nor can a tour be stretched over another, though a sample is never in the 
     mara = joined("mara")
     sample_id = mara.send(Server.sample.load("UTC"))
     sample = mara.send(Server.tours.one(sample_id))
-    _ = mara.send(Server.tours.create("UTC", Details { ..sample, title: "Summer" }))
+    _ = mara.send(Server.tours.create(Details { ..sample, title: "Summer" }))
     adopted = Edit.of(sample, Details { ..sample, title: "The Lighthouse Keeper" })
     expect mara.send(Server.tours.update(sample_id, adopted)) fails e
       and e.message.starts_with("Those dates overlap with Summer")
 
     // The sample, and so Summer, starts on the 29th.
-    id = mara.send(Server.tours.create("UTC", spring()))
+    id = mara.send(Server.tours.create(spring()))
     (too_long, longest) =
       (Details { ..spring(), returns: march(29) }, Details { ..spring(), returns: march(28) })
     expect mara.send(Server.tours.update(id, Edit.of(spring(), too_long))) fails e
@@ -141,14 +142,14 @@ test "nor can a tour be stretched over another, though a sample is never in the 
     _ = mara.send(Server.tours.update(id, Edit.of(spring(), longest)))
 
     // Nobody else's tours count.
-    _ = joined("nia").send(Server.tours.create("UTC", spring()))
+    _ = joined("nia").send(Server.tours.create(spring()))
   })
 }
 
 test "tours that overlap from before that was refused can still be changed" {
   var db = State {}, tx = saved_state.fake_tx("mara", march(1).start_of_day())
   mara = backend.fake_user("mara")
-  id = create(mara, edit db, edit tx, "UTC", spring())
+  id = create(mara, edit db, edit tx, spring())
   db.tours.insert("twin", access.own_tour(db, mara, id))
   before = copy db
   _ = update(mara, edit db, edit tx, id, Edit.of(spring(), Details {
@@ -165,7 +166,7 @@ test "an account has up to 200 tours" {
     mara = joined("mara")
     for i in 0..200 {
       leaves = march(8).day_number() + 2 * i
-      _ = mara.send(Server.tours.create("UTC", Details {
+      _ = mara.send(Server.tours.create(Details {
         ..spring(),
         leaves: date_of(leaves),
         returns: date_of(leaves + 1),

@@ -9,7 +9,7 @@ import ./midnight { set_clock }
 import ./outbox { subjects_to }
 import ./route { ash, birch, dale }
 import ./scenery { Valley, plan_whole_valley }
-import ./tours { march }
+import ./tours { Details, march }
 
 with scenarios
 
@@ -43,18 +43,20 @@ fn fill_in_tour(tab: BrowserTab) {
   tab.type("Back home on", "2027-03-18")
 }
 
-test "a new tour is offered her browser's zone" with test_tabs {
+test "a new tour is offered her browser's zone, or UTC if the server doesn't know it"
+    with test_tabs {
+  (browser, offered) = each((auckland, auckland), ("+05:00", "UTC"))
   play(() => {
     tab = test_tabs.open_blank_tab()
-    tab.set_time_zone(auckland)
+    tab.set_time_zone(browser)
     tab.visit("/")
     join_by_form(tab, "mara")
     tab.click("Plan a tour")
-    expect tab.value("Time zone") == auckland
+    expect tab.value("Time zone") == offered
     fill_in_tour(tab)
     tab.click("Start the date book")
     tab.click("Dates and limits")
-    expect tab.value("Time zone") == auckland
+    expect tab.value("Time zone") == offered
   })
 }
 
@@ -72,6 +74,24 @@ test "she can search for another, and has to choose one that's listed" with test
     tab.click("Start the date book")
     tab.click("Dates and limits")
     expect tab.value("Time zone") == "America/New_York"
+  })
+}
+
+test "the server refuses a change to a zone that it doesn't know, or to none" {
+  time_zone: Text? = each(some(Text("Not/A_Zone")), none)
+  play(() => {
+    expect plan_whole_valley().change(it => Details { ..it, time_zone }) fails e
+      and e.message == "Choose a time zone from the list."
+  })
+}
+
+test "new dates in the same save don't get round the tour's having begun" {
+  (today, leaves) = each(("2027-03-09T12:00:00Z", 12), ("2027-03-05T12:00:00Z", 6))
+  play(() => {
+    tour = plan_whole_valley()
+    set_clock(today, 0s)
+    expect tour.change(it => Details { ..it, leaves: march(leaves), time_zone: auckland }) fails e
+      and e.message == has_begun
   })
 }
 

@@ -77,13 +77,13 @@ def day(number):
     return str(FIRST_DAY + datetime.timedelta(number))
 
 
-def details(leaves, returns):
-    limits = dict(daily_minutes=120, shows_in_a_row=3)
+def details(leaves, returns, time_zone="UTC"):
+    limits = dict(time_zone=time_zone, daily_minutes=120, shows_in_a_row=3)
     return dict(title="Tour", leaves=day(leaves), returns=day(returns), notes=LONGEST, **limits)
 
 
 def plan(performer, halls, leaves=0, time_zone="UTC"):
-    tour = performer.send("tours/create", time_zone=time_zone, details=details(leaves, leaves + 366))
+    tour = performer.send("tours/create", details=details(leaves, leaves + 366, time_zone))
     for hall in range(halls):
         performer.send("halls/add", tour_id=tour, name=f"Hall {hall:02}")
     for place in range(halls + 1):
@@ -171,7 +171,7 @@ def a_whole_tour_is_held_and_confirmed_and_its_volunteers_are_told():
     nights = bo.send("choices/for_hall", tour_id=tour, hall=31)["nights"]
     assert sum("open" in night["availability"] for night in nights) == 366 - 60
     was = details(0, 366)
-    pia.send("tours/update", tour_id=tour, change=dict(was=was, now=was | {"daily_minutes": 30}))
+    pia.send("tours/update", tour_id=tour, change=dict(was=was, now=was | {"daily_minutes": 30, "time_zone": "Asia/Tokyo"}))
     for hold in holds[:30] + holds[31:]:
         pia.send("holds/confirm", **hold)
     assert len(pia.send("itinerary/stages", tour_id=tour)) == 61

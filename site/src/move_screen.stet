@@ -53,5 +53,9 @@ view MoveScreen(tour_id: Text, hall: Int) at "/tours/{tour_id}/move/{hall}" in S
 
 // The hall's own night has its name, since it isn't "your night" to her.
 fn as_she_sees_it(choice: Choice, hall: Text) -> Choice {
-  if choice.availability is :ours { Choice { ..choice, availability: :taken(hall) } } else { choice }
+  if choice.availability is :ours {
+    Choice { ..choice, availability: :taken(hall) }
+  } else {
+    choice
+  }
 }
