@@ -59,7 +59,7 @@ None.
 - Either of them can confirm a hold or release it, even on a full server. Booking the held night is confirming it.
 - Booking another night ends the hall's hold, and isn't checked against it. That's one line of the history and one email, which name both nights. It's a booking for the quotas, so they can hold it back.
 - A lapse is dated at her midnight, even if the server only notes it later.
-- A hold is at risk while a journey that she might have to or from its night doesn't fit. She and that hall are told of one such journey. The hold still counts.
+- A hold is at risk while a journey that she might have to or from its night doesn't fit. She and that hall are told of one such journey, and it's marked in a volunteer's list of halls, whatever the cause. The hold still counts.
 - A night that's closed only by holds names those in the run that it would make too long, or at the ends of one journey that wouldn't fit.
 - She can't take a held night off, or remove its hall. New dates or limits are refused if she'd leave on or before a hold's last day, or if they'd be refused with any of the holds confirmed.
 - Every calendar shows a held night's hall and last day. Her date book lists the holds, soonest to lapse first, and then by night.
@@ -91,6 +91,8 @@ None.
 ### Emails
 - She gets one email, at her account's address, for each line of her tour's history, and a hall's volunteers each get one for each line about their hall. Nobody is emailed about their own change. Refused changes and a request that's repeated after a lost reply send nothing.
 - If she volunteers for one of her own halls, she only gets the performer's email.
+- When a cancellation puts a hold at risk that wasn't, her email about it names the hold and one journey that doesn't fit. That hall's volunteers each get a warning with the same, and the time, but not who cancelled or why. It's one for each hold, follows the rules for their other emails, and adds no line of history. So whoever cancelled isn't warned, even if they also volunteer for that hall.
+- A warning names a journey that doesn't fit when it's sent, and isn't sent if the hold has ended or is safe by then. So it never holds up a hall's removal.
 - A volunteer is only emailed about changes since they joined. If they're removed and join again, what was waiting isn't sent.
 - The subject names the tour, the hall, what happened and the night, or both nights for a move. The text says who did it and any last day. Hers links to the date book, and a volunteer's to their hall's calendar. For a cancellation, hers alone gives any reason, and the journey that this left, with whether it fits, unless no shows are left.
 - The journey is judged by the driving times and limits as they are when the email is sent.

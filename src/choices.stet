@@ -43,6 +43,7 @@ pub data OwnHall {
   tour: Details,
   held: Date?,  // its booked night
   on_hold: Date?,
+  is_at_risk: Bool,
 }
 
 // The hall on the latest tour comes first.
@@ -55,15 +56,17 @@ export query my_halls(user: User, db: State, now: Now) -> List<OwnHall> {
 
   found = access.own_halls(db, user).map(((tour_id, number)) => {
     tour = access.tour_for_hall(db, user, tour_id, number)
-    held = route.night_of(db.shows_of(tour_id), number).map(date_of)
-    on_hold = db.hold_of(tour_id, number, tour.today(now)).map(hold => date_of(hold.night))
+    (shows, today) = (db.shows_of(tour_id), tour.today(now))
+    on_hold = db.hold_of(tour_id, number, today)?.night
     OwnHall {
       tour_id,
       number,
       name: tour.name_of(number),
       tour: tours.details_of(tour),
-      held,
-      on_hold,
+      held: route.night_of(shows, number).map(date_of),
+      on_hold: on_hold.map(date_of),
+      is_at_risk: on_hold is some(night)
+        and held_nights.check(tour, shows, db.holds_of(tour_id, today), night)?.risk is not none,
     }
   })
 

@@ -5,6 +5,7 @@ import server/private_rows { Private }
 import ../share/wording
 import ./access
 import ./account
+import ./night_set { NightSet }
 import ./route { Changes }
 import ./state { Event, Happening, SavedHold, State, Tour }
 import ./terms { Night, Place, date_of }
@@ -43,7 +44,15 @@ pub fn check_has_room(db: State, user: User, tour_id: Text, tour: Tour, hall: Pl
   }
 }
 
-pub fn record(edit db: State, edit tx: Tx, tour_id: Str, tour: Tour, hall: Place, what: Happening) {
+pub fn record(
+  edit db: State,
+  edit tx: Tx,
+  tour_id: Str,
+  tour: Tour,
+  hall: Place,
+  what: Happening,
+  at_risk: NightSet = NightSet {},
+) {
   // An ask doesn't count toward its hall's quota.
   claim if what is :asked(_, _) {
     db.history.count_by(it => it.hall, (Text(tour_id), hall))
@@ -57,7 +66,8 @@ pub fn record(edit db: State, edit tx: Tx, tour_id: Str, tour: Tour, hall: Place
     }
   }
 
-  event = Event { at: tx.now, user_id: tx.user_id, hall, hall_name: tour.name_of(hall), what }
+  hall_name = tour.name_of(hall)
+  event = Event { at: tx.now, user_id: tx.user_id, hall, hall_name, what, at_risk }
   db.history.insert((tour_id, tx.new_id()), Private(tour.performer_id, event))
 }
 

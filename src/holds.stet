@@ -84,7 +84,7 @@ export mutation make(
   check_is_open(tour, db.shows_of(tour_id), db.holds_of(tour_id, today), hall, night, today)
   note_lapse(edit db, edit tx, tour_id, tour, hall)
   history.check_has_room(db, user, tour_id, tour, hall)
-  db.holds.put((tour_id, hall), new_hold(tour, night, until))
+  db.holds.put((tour_id, hall), new_hold(tour, night, until, since: tx.new_id()))
   history.record(edit db, edit tx, tour_id, tour, hall, :hold(:made, night, until))
   date_of(until)
 }
@@ -136,13 +136,13 @@ export mutation set_last_day(
 
   check_last_day(tour.terms, until, today)
   history.check_has_room(db, user, tour_id, tour, hall)
-  db.holds.put((tour_id, hall), new_hold(tour, hold.night, until))
+  db.holds.put((tour_id, hall), new_hold(tour, hold.night, until, since: hold.since))
   history.record(edit db, edit tx, tour_id, tour, hall, :hold(:changed, hold.night, until))
   chosen
 }
 
-fn new_hold(tour: Tour, night: Night, last_day: Night) -> SavedHold {
-  SavedHold { night, last_day, lapses_at: tour.midnight_after(last_day) }
+fn new_hold(tour: Tour, night: Night, last_day: Night, since: Text) -> SavedHold {
+  SavedHold { night, last_day, lapses_at: tour.midnight_after(last_day), since }
 }
 
 fn check_last_day(tour: Terms, last_day: Night, today: Night) {

@@ -15,7 +15,8 @@ import ./outbox { Letter, Letters }
 import ./reasons
 import ./route { Journey }
 import ./state { database, Event, HoldStep, State, Tour }
-import ./terms { Night, date_of }
+import ./terms { Night, Place, date_of }
+import ./warnings
 
 // Runs until the server stops. `account_mail.send_links` logs what's wrong with the settings.
 pub fn send_all() {
@@ -30,10 +31,12 @@ pub fn send_all() {
 // If this fails, it's called again later.
 fn send(mailer: Mailer, site_url: Href, job: Job<Letter>) {
   (db, accounts) = (database.state(), database.members())
-  message = if job.value.volunteer_id is some(id) {
-    write_to_volunteer(db, accounts, mailer.sender, site_url, job.value, id) else return
-  } else {
-    write(db, accounts, mailer.sender, site_url, job.value)
+  (letter, sender, now) = (job.value, mailer.sender, Clock.now())
+  message = match (letter.volunteer_id, letter.warned_hall) {
+    (none, _) => write(db, accounts, sender, site_url, letter, now)
+    (some(id), none) => write_to_volunteer(db, accounts, sender, site_url, letter, id) else return
+    (some(id), some(hall)) =>
+      write_warning(db, accounts, sender, site_url, letter, id, hall, now) else return
   }
 
   with mail.Transport = mailer.relay {
@@ -48,6 +51,7 @@ fn write(
   sender: smtp.Address,
   site_url: Href,
   letter: Letter,
+  now: Moment,
 ) -> smtp.Mail {
   // It goes to the account that owns the line of history, and to nobody else.
   claim if succeeds {
@@ -59,7 +63,9 @@ fn write(
   stored = db.history.get((letter.tour_id, letter.line_id)) else panic("nor is its history")
   event = stored.read(private_rows.read_as(stored.owner)) else panic("its owner can read it")
   date_book: Href = "{site_url}/tours/{letter.tour_id}/dates"
-  (above, below) = (without_codes(news(db, tour, event, letter.left)), without_codes(reason(event)))
+  risks = warnings.about(db, letter.tour_id, tour, letter.line_id, event, now)
+  told = [news(db, tour, event, letter.left)] + risks.map(risk => "{risk.summary}.\n{risk.why}")
+  (above, below) = (without_codes(told.join("\n\n")), without_codes(reason(event)))
   smtp.Mail {
     sender: smtp.Mailbox { name: "", address: sender },
     to: [mailbox_of(accounts, stored.owner)],
@@ -94,12 +100,55 @@ fn write_to_volunteer(
 
   calendar: Href = "{site_url}/book/{letter.tour_id}/{event.hall}"
   told = news(db, tour, event, left: none) + vacancy(db, letter.tour_id, event)
-  above = without_addresses(without_codes(told))
+  subject = "{tour.title}: {history.summary(event)}"
+  volunteer_mail(sender, mailbox_of(accounts, user_id), subject, told, calendar)
+}
+
+// Nor can this. It doesn't say who cancelled, and it also returns none if the hall's hold has ended
+// or is safe again.
+fn write_warning(
+  db: State,
+  accounts: Members,
+  sender: smtp.Address,
+  site_url: Href,
+  letter: Letter,
+  user_id: Text,
+  hall: Place,
+  now: Moment,
+) -> smtp.Mail? {
+  // It goes to one of the volunteers of the hold's hall, and to nobody else.
+  claim if succeeds and result is some(message) {
+    db.volunteers.row((letter.tour_id, hall, user_id)) is not none
+      and is_only_for(accounts, user_id, message)
+  }
+
+  tour = db.tours.get(letter.tour_id) else panic("a tour is never deleted")
+  stored = db.history.get((letter.tour_id, letter.line_id)) else panic("nor is its history")
+  event = access.without_reason(stored)
+  if not access.has_volunteered_since(db, (letter.tour_id, hall, user_id), letter.line_id) {
+    return none
+  }
+
+  risks = warnings.about(db, letter.tour_id, tour, letter.line_id, event, now)
+  risk = try risks.first_where(it => it.hall == hall)
+  calendar: Href = "{site_url}/book/{letter.tour_id}/{hall}"
+  told = "{risk.summary}.\n{risk.why}\nAnother hall's show was cancelled at {time_of(tour, event)}."
+  subject = "{tour.title}: {risk.summary}"
+  volunteer_mail(sender, mailbox_of(accounts, user_id), subject, told, calendar)
+}
+
+fn volunteer_mail(
+  sender: smtp.Address,
+  to: smtp.Mailbox,
+  subject: Str,
+  told: Str,
+  calendar: Href,
+) -> smtp.Mail {
   smtp.Mail {
     sender: smtp.Mailbox { name: "", address: sender },
-    to: [mailbox_of(accounts, user_id)],
-    subject: without_addresses(without_codes("{tour.title}: {history.summary(event)}")),
-    text: "{above}\n\nYour hall's calendar: {calendar}\n",
+    to: [to],
+    subject: without_addresses(without_codes(subject)),
+    text: "{without_addresses(without_codes(told))}\n\nYour hall's calendar: {calendar}\n",
   }
 }
 
@@ -119,10 +168,11 @@ fn mailbox_of(accounts: Members, user_id: Str) -> smtp.Mailbox {
   smtp.Mailbox { name: "", address }
 }
 
-// This has the time, since letters can arrive out of order.
+// Each letter has the time, since they can arrive out of order.
+fn time_of(tour: Tour, event: Event) -> Text { tour.zone().format("%H:%M on %a %-d %b", event.at) }
+
 fn news(db: State, tour: Tour, event: Event, left: Journey?) -> Text {
-  (person, when) =
-    (account.name_of(db, event.user_id), tour.zone().format("%H:%M on %a %-d %b", event.at))
+  (person, when) = (account.name_of(db, event.user_id), time_of(tour, event))
   by = "{person} made this change at {when}."
   details = match event.what {
     :hold(step, _, last_day) => hold_details(step, by, wording.day(date_of(last_day)))

@@ -1,23 +1,31 @@
 // Finds the changes that the performer and the volunteers have to be told of, and queues their
 // letters.
 //
-// A booking or a cancellation saves nothing for its letter. A full server only takes very small
-// changes, and a job or even an index key beside it would leave less room for a reason. So the
-// history is the outbox, and this follows it.
+// A booking or a cancellation saves only its line of the history. A full server only takes very
+// small changes, and a job or even an index key beside it would leave less room for a reason. So
+// the history is the outbox, and this follows it.
 import json { Json }
 import tasks
 import server/jobs { Queue }
+import server/private_rows { Private }
 import server/rules
 import server/saved_state { Tx }
 import ./access
 import ./route { Journey, Shift }
-import ./state { database, State, VolunteerKey }
+import ./state { database, Event, State, VolunteerKey }
 import ./terms { Place }
+import ./warnings
 
 // It only names its line of the history, so a reason is never copied out of its private row. `left`
 // is the journey that a cancellation left, unless that was the last show. With no `volunteer_id`,
 // it's for the performer.
-pub data Letter { tour_id: Text, line_id: Text, left: Journey?, volunteer_id: Text? = none }
+pub data Letter {
+  tour_id: Text,
+  line_id: Text,
+  left: Journey?,
+  volunteer_id: Text? = none,
+  warned_hall: Place? = none,  // for a warning that the line put this hall's hold at risk
+}
 
 pub Letter is Json { is_saved = true }
 
@@ -52,6 +60,10 @@ pub fn follow_history() {
       for volunteer_id in yet_to_tell(database.state(), tour_id, line_id) {
         queue(tour_id, line_id, volunteer_id)
       }
+
+      for (hall, volunteer_id) in yet_to_warn(database.state(), tour_id, line_id) {
+        queue_warning(tour_id, line_id, hall, volunteer_id)
+      }
     }
 
     seen = found.newest
@@ -75,7 +87,10 @@ fn look_from(db: State, seen: Text) -> Look {
     for row in db.history.all().under(tour_id).from((tour_id, seen)) {
       line_id = row.key().1
       if line_id > newest { newest = line_id }
-      if not yet_to_tell(db, tour_id, line_id).is_empty() { news.push((tour_id, line_id)) }
+      if not yet_to_tell(db, tour_id, line_id).is_empty()
+          or not yet_to_warn(db, tour_id, line_id).is_empty() {
+        news.push((tour_id, line_id))
+      }
     }
   }
 
@@ -88,16 +103,38 @@ fn yet_to_tell(db: State, tour_id: Text, line_id: Text) -> List<Text?> {
   event = access.without_reason(line)
   var found = List<Text?>()
   if event.user_id != line.owner { found.push(none) }
-  for key in db.volunteers.all().under((tour_id, event.hall)).keys() {
-    // If she volunteers for one of her own halls, the performer's letter is enough.
-    if key.2 != event.user_id
-        and key.2 != line.owner
-        and access.has_volunteered_since(db, key, line_id) {
-      found.push(key.2)
+  for id in readers(db, tour_id, line_id, line, event.hall) { found.push(id) }
+  found.filter(volunteer_id => not is_queued(db, line_id, volunteer_id))
+}
+
+// The hall and the volunteer of each warning about this line that hasn't been queued, in order.
+fn yet_to_warn(db: State, tour_id: Text, line_id: Text) -> List<(Place, Text)> {
+  line = db.history.get((tour_id, line_id)) else panic("the history is never rewritten")
+  var found = List<(Place, Text)>()
+  for hold in warnings.holds_in(db, tour_id, line_id, access.without_reason(line)) {
+    for id in readers(db, tour_id, line_id, line, hold.place) {
+      if (line_id, hold.place, id) > db.warned_through { found.push((hold.place, id)) }
     }
   }
 
-  found.filter(volunteer_id => not is_queued(db, line_id, volunteer_id))
+  found
+}
+
+// Those of a hall's volunteers who may be emailed about this line. If she volunteers for one of her
+// own halls, the performer's letter is enough.
+fn readers(
+  db: State,
+  tour_id: Text,
+  line_id: Text,
+  line: Private<Event>,
+  hall: Place,
+) -> List<Text> {
+  by = access.without_reason(line).user_id
+  keys = db.volunteers.all().under((tour_id, hall)).keys().filter(key => {
+    key.2 != by and key.2 != line.owner and access.has_volunteered_since(db, key, line_id)
+  })
+
+  keys.map(key => key.2)
 }
 
 fn is_queued(db: State, line_id: Text, volunteer_id: Text?) -> Bool {
@@ -124,6 +161,17 @@ fn queue(tour_id: Text, line_id: Text, volunteer_id: Text?) {
   })
 }
 
+fn queue_warning(tour_id: Text, line_id: Text, hall: Place, volunteer_id: Text) {
+  may_use_reserve = database.jobs().count(Letters {}) < max_in_reserve
+  database.change(rules.no_caller(), (db, tx) => {
+    if (line_id, hall, volunteer_id) <= db.warned_through { return }
+    if may_use_reserve { tx.allow_when_full() }
+    warning = Letter { tour_id, line_id, left: none, volunteer_id, warned_hall: hall }
+    Letters {}.add(edit tx, volunteer_id, warning)
+    db.warned_through = (line_id, hall, volunteer_id)
+  })
+}
+
 // The book may have changed again by now, so this undoes the later lines.
 fn journey_left(db: State, tour_id: Text, line_id: Text, shift: Shift?) -> Journey? {
   (some(night), none) = (shift?.from, shift?.to) else return none
@@ -137,6 +185,7 @@ fn journey_left(db: State, tour_id: Text, line_id: Text, shift: Shift?) -> Journ
 }
 
 // Whether one of the hall's volunteers is owed an email about it that the relay hasn't taken.
+// This is for a hall with no hold, so a warning doesn't count, and won't be sent.
 pub fn has_waiting(db: State, tx: Tx, tour_id: Text, hall: Place) -> Bool {
   for row in db.history.all().under(tour_id).from((tour_id, db.told_through.0)) {
     if access.without_reason(row.value()).hall == hall
@@ -159,6 +208,7 @@ fn has_queued(db: State, tx: Tx, volunteer: VolunteerKey) -> Bool {
   while Letters {}.first_for(dry_run, user_id) is some(job) {
     letter = job.value
     if letter.volunteer_id == user_id
+        and letter.warned_hall is none
         and db.history.get((tour_id, letter.line_id)) is some(line)
         and access.without_reason(line).hall == hall
         and access.has_volunteered_since(db, volunteer, letter.line_id) {

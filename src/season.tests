@@ -22,6 +22,7 @@ import ./terms { Night, Place, Terms, date_of, home }
 import ./tours { Details, march, spring }
 import ./vacancies
 import ./volunteers
+import ./warnings
 import ./legs
 import ./access
 
@@ -344,12 +345,25 @@ fn Season.cancel(edit self, hall: Place) {
   // Whatever the rule for notices says, no cancellation goes unannounced.
   expect vacancies.list(mara(), @db, @now, id).any(notice => notice.date == date_of(night))
 
+  safe = @model.holds.keys().filter(held => not @model.is_at_risk(held))
   var left = copy @model.booked
   _ = left.swap_remove(night)
   @model.set_shows(left)
+  expect @warned_halls()
+    == safe
+      .filter(held => @model.is_at_risk(held))
+      .filter_map(held => @model.holds.get(held)?.hall)
+      .sorted()
   @model.cancelled[night] = hall
   for other in all_halls { _ = @model.asked.swap_remove((night, other)) }
   @model.shaken = Set.of(@model.holds.keys())
+}
+
+// The halls that are to be warned because of the newest line of the history.
+fn Season.warned_halls(self) -> List<Place> {
+  (key, line) = copy @db.history.all().to_list().last() else panic("it has a line")
+  tour = @db.tours.get(@id) else panic("it was planned")
+  warnings.about(@db, @id, tour, key.1, access.without_reason(line), @now).map(it => it.hall)
 }
 
 // She mostly picks a night that has been cancelled.
@@ -485,6 +499,10 @@ fn Season.check_calendars(self, hall: Place) {
   stages = itinerary.stages(mara(), @db, @now, @id)
   offered = choices.for_hall(mara(), @db, @now, @id, hall)
   expect offered.hold?.held.date == @model.on_hold(hall).map(date_of)
+  for own in choices.my_halls(backend.fake_user("ann"), @db, @now) {
+    expect own.is_at_risk == (@model.on_hold(own.number) is some(held) and @model.is_at_risk(held))
+  }
+
   expect offered.may_cancel == (@model.held(hall) is some(held) and held >= @model.today)
   for i, night in @model.terms.nights() {
     if @model.holds.get(night) is some(hold) {

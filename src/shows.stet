@@ -13,6 +13,7 @@ import ./reasons
 import ./route { Shows }
 import ./state { Happening, Notes, State, Tour }
 import ./terms { Night, Place }
+import ./warnings
 import ./whereabouts
 
 // `held` is the booked night that the person saw the hall as having, which this gives up. It also
@@ -116,14 +117,16 @@ export mutation cancel(
 
   tour = access.tour_for_hall(db, user, tour_id, hall)
   var shows = db.shows_of(tour_id)
-  night = date.day_number()
+  (night, today) = (date.day_number(), tour.today(tx.now))
   if shows.get(night) != hall { fail calls.invalid(changed_meanwhile) }
-  if night < tour.today(tx.now) { fail calls.invalid("That show has already taken place.") }
+  if night < today { fail calls.invalid("That show has already taken place.") }
 
   tx.allow_when_full()
   _ = shows.swap_remove(night)
+  standing = db.holds_of(tour_id, today)
+  at_risk = warnings.put_at_risk(tour.terms, db.shows_of(tour_id), shows, standing)
   db.shows.put(tour_id, shows)
-  history.record(edit db, edit tx, tour_id, tour, hall, :cancelled(night, reason))
+  history.record(edit db, edit tx, tour_id, tour, hall, :cancelled(night, reason), at_risk: at_risk)
 }
 
 // The tour, if it has this hall and the user is its performer or one of the hall's volunteers.

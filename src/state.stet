@@ -9,6 +9,7 @@ import server/saved_state
 import server/store
 import ./access
 import ./hold_rules
+import ./night_set { NightSet }
 import ./promises
 import ./prospects { Hold, Holds }
 import ./roles { Role }
@@ -88,7 +89,8 @@ pub VolunteerIndexes is store.Indexes<VolunteerKey, Private<Volunteer>> {
 }
 
 // `lapses_at` is her midnight after the last day. The row stays until its lapse has been noted.
-pub data SavedHold { night: Night, last_day: Night, lapses_at: Moment }
+// `since` is an id from when it was made, as a volunteer's is from when they joined.
+pub data SavedHold { night: Night, last_day: Night, lapses_at: Moment, since: Text = "" }
 
 pub data HoldIndexes { lapses: store.Due }
 
@@ -109,7 +111,14 @@ pub type Happening =
 
 // This keeps the hall's name, so that it still makes sense if the hall is removed. Nobody makes
 // a hold lapse, so that has an empty `user_id`.
-pub data Event { at: Moment, user_id: Text, hall: Place, hall_name: Text, what: Happening }
+pub data Event {
+  at: Moment,
+  user_id: Text,
+  hall: Place,
+  hall_name: Text,
+  what: Happening,
+  at_risk: NightSet = NightSet {},  // the holds that a cancellation put at risk
+}
 
 pub data HistoryIndexes {
   performer: store.Index<Text>,
@@ -161,6 +170,10 @@ pub type State {
 
   // The same for volunteers' letters, by the line's id and then the volunteer's.
   pub told_through: (Text, Text) = ("", ""),
+
+  // The same for their warnings, by the line's id, the hall whose hold it is and the volunteer's
+  // id.
+  pub warned_through: (Text, Place, Text) = ("", home, ""),
 }
 
 pub State is store.Tables
@@ -245,6 +258,7 @@ pub State is saved_state.Stored {
       volunteers,
       queued_through: _,
       told_through: _,
+      warned_through: _,
     } = after
 
     only_own_name = names.all_changes(before.names, (member_id, _, _) => member_id == tx.user_id)

@@ -60,6 +60,7 @@ view HallTicket(hall: OwnHall) {
       <span class="badge success">{wording.full_day(date)}</span>
     } else if hall.on_hold is some(date) {
       <span class="badge">"Holding {wording.full_day(date)}"</span>
+      if hall.is_at_risk { <span class="badge danger">"At risk"</span> }
     } else {
       <span class="badge warning">"No night yet"</span>
     }
