@@ -1,9 +1,13 @@
-import test_tabs { open_tab }
-import server/scenarios
+import test_tabs { css, open_tab }
+import server/scenarios { checkpoint, set_peer, wait }
 import ./account { join_by_form, joined }
+import ./choices
+import ./history
 import ./main { play }
-import ./route { ash, birch }
-import ./scenery { plan_valley }
+import ./outbox { subjects_to }
+import ./route { ash, birch, dale }
+import ./scenery { plan_valley, plan_whole_valley }
+import ./tours { march }
 
 with scenarios
 
@@ -45,5 +49,55 @@ test "a volunteer who is removed can't come back by the old link" {
     expect tour.listed(ash).volunteers.is_empty()
     expect ann.send(Server.volunteers.join(tour.id, ash, listed.link_code)) fails _
     expect ann.send(tour.reserve(ash, 10)) fails e and e.kind is :not_found
+  })
+}
+
+test "a volunteer who leaves is treated as removed, but the link stays the same" with test_tabs {
+  play(() => {
+    tour = plan_whole_valley()
+    (dee, don) = (tour.volunteer("dee", dale), tour.volunteer("don", dale))
+    tour.book([(dale, 12)])
+    wait(1m)
+    (since, listed) = (checkpoint(), tour.listed(dale))
+    set_peer("smtp", :down)
+    tour.mara.send(tour.reserve(dale, 13, held: 12))
+    wait(1m)
+
+    tab = dee.open_tab("/book/{tour.id}/{dale}")
+    tab.click("Leave this hall")
+    tab.click("Cancel")
+    expect tour.listed(dale).volunteers.size == 2
+    tab.click("Leave this hall")
+    tab.click("Leave")
+    expect tab.address() == "/" and tab.count(css(".ticket")) == 0
+    tab.close()
+    expect dee.send(Server.choices.for_hall(tour.id, dale)) fails e and e.kind is :not_found
+    expect tour.listed(dale).volunteers.map(it => it.name) == ["don"]
+    expect tour.listed(dale).night == march(13)
+    expect tour.mara.send(Server.history.recent(tour.id, none)).lines.size == 2
+
+    dee.send(Server.volunteers.join(tour.id, dale, listed.link_code))
+    set_peer("smtp", :ok)
+    wait(15m)
+    expect subjects_to(since, "don") == ["Spring: Dale has moved from Fri 12 Mar to Sat 13 Mar"]
+    expect since.outgoing_calls("MAIL").size == 1
+    expect don.send(Server.volunteers.remove(tour.id, dale, listed.volunteers[0].user_id)) fails e
+      and e.message == "That isn't one of your tours."
+    expect tour.listed(dale).volunteers.size == 2
+  })
+}
+
+test "the performer can only leave a hall that she has joined, and keeps its hold" with test_tabs {
+  play(() => {
+    tour = plan_valley()
+    _ = tour.mara.send(tour.hold(ash, 9))
+    tab = tour.mara.open_tab("/book/{tour.id}/{ash}")
+    expect not tab.is_visible("Leave this hall")
+    tour.mara.send(Server.volunteers.join(tour.id, ash, tour.listed(ash).link_code))
+    tab.reload()
+    tab.click("Leave this hall")
+    tab.click("Leave")
+    expect tab.texts(css(".ticket h3")) == ["Spring"]
+    expect tour.listed(ash).volunteers.is_empty() and tour.listed(ash).on_hold == march(9)
   })
 }
