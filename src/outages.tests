@@ -1,6 +1,7 @@
 // Makes random changes while the relay is down, beside a list of the emails that each volunteer is
 // owed. When the relay is back, just those have to arrive.
 import random { Rng }
+import test_tabs
 import server/scenarios { Checkpoint, TestClient, checkpoint, kill, set_peer, start, wait }
 import ../share/wording
 import ./account { joined }
@@ -40,10 +41,24 @@ fn Outage.join(edit self, hall: Place, name: Text) {
   _ = @volunteers.add((hall, name))
 }
 
-fn Outage.remove_volunteer(edit self, hall: Place, name: Text) {
+fn Outage.remove_volunteer(edit self, hall: Place, name: Text, by_themselves: Bool) {
   if not @volunteers.swap_remove((hall, name)) { return }
-  @tour.remove_volunteer(hall, name)
+  if by_themselves { @leave(hall, name) } else { @tour.remove_volunteer(hall, name) }
   if name != "mara" { @owed.retain(it => (it.hall, it.name) != (hall, name)) }
+}
+
+// All that changes in her list of halls is that they've gone from this one.
+fn Outage.leave(self, hall: Place, name: Text) {
+  var wanted = @tour.mara.send(Server.halls.list(@tour.id))
+  for edit listed in wanted {
+    if listed.number == hall { listed.volunteers.retain(it => it.name != name) }
+  }
+
+  tab = @person(name).open_tab("/book/{@tour.id}/{hall}")
+  tab.click("Leave this hall")
+  tab.click("Leave")
+  tab.close()
+  expect @tour.mara.send(Server.halls.list(@tour.id)) == wanted
 }
 
 // This takes nothing off the list, so an email that it loses is missed.
@@ -122,7 +137,7 @@ fn Outage.step(edit self, edit rng: Rng) {
   (hall, name) = (@halls[rng.below(@halls.size)], names[rng.below(names.size)])
   match rng.below(16) {
     0..=1 => @join(hall, name)
-    2 => @remove_volunteer(hall, name)
+    2 => @remove_volunteer(hall, name, by_themselves: rng.below(2) == 0)
     3..=4 => if @halls.size > 2 { @remove_hall(hall) }
     5 => {
       correct_drive(edit rng, @tour, hall)
@@ -155,7 +170,8 @@ fn Outage.check_arrived(self, name: Str, arrived: [Text]) {
   }
 }
 
-test "after an outage, each volunteer gets just the emails that they're owed" (seed: u32) {
+test "after an outage, each volunteer gets just the emails that they're owed" (seed: u32)
+    with test_tabs {
   set_time_limit(120s)
   play(() => {
     var rng = random.new(seed)
