@@ -8,6 +8,7 @@ None.
 ### Who may see and do what
 - Anyone can make an account and plan a tour, and is then that tour's **performer**. Only she can change its dates, limits, halls and driving times. She can book, move, cancel or hold for any of its halls.
 - A **volunteer** joins a hall by the link that the performer sends them. They see who has which night, and can reserve, move, cancel or hold for their own hall alone. No hall can move or cancel another's night, or confirm, release or change another's hold.
+- A volunteer can remove nobody but themselves.
 - Only the performer sees the halls' links, the volunteers' email addresses and the tour's history, which has the reasons for cancellations. A volunteer can be told of a place where she may be, which is worked out from the history, and is emailed who made each change for their own hall. If she asks their hall to fill a night, they're told which hall cancelled it. The site's staff see every account's address, but not which halls it books for.
 - A cancellation's reason reaches nobody but the performer, not even a hall that she asks to fill the night.
 - Nobody else, the site's staff included, sees anything of a tour without a hall's link.
@@ -82,6 +83,7 @@ None.
 - She can move a show from her date book for as long as she can cancel it. She's shown the hall's own choices, and it's an ordinary move.
 - The halls that could fill a cancelled night are the others that have no night and no hold. The notice also names those that couldn't, if any could. It stays until the night is booked, is taken off, or has passed, and says who holds the night meanwhile.
 - A hall can only be removed while it has no night and no hold, and no email about it has yet to reach the relay for one of its volunteers. She can wait, or tell them herself and remove them first. Removing a volunteer replaces the hall's link.
+- A volunteer can leave a hall from its calendar, even on a full server, and is asked first. They're then treated as if removed, except that the link stays the same. The hall keeps its night or hold, and there's no line of history and no email.
 - A hall's link has its code in the address's path, which this server doesn't log, but a proxy may.
 - An account can store up to 200 tours and 10,000 lines of history, for good, and make 10,000 changes a day. Each booking, move, cancellation or ask is a line, and so is each hold that's made, changed, released or lapses. So an ask can take her last line, like any other. Once a hall has 50, not counting asks, only the performer can book, move or hold a night for it. The history never holds back a cancellation, or confirming, releasing or lapsing a hold.
 - A tour lasts up to 366 nights, and has up to 60 halls. It can't be deleted.
@@ -93,7 +95,7 @@ None.
 - If she volunteers for one of her own halls, she only gets the performer's email.
 - When a cancellation puts a hold at risk that wasn't, her email about it names the hold and one journey that doesn't fit. That hall's volunteers each get a warning with the same, and the time, but not who cancelled or why. It's one for each hold, follows the rules for their other emails, and adds no line of history. So whoever cancelled isn't warned, even if they also volunteer for that hall.
 - A warning names a journey that doesn't fit when it's sent, and isn't sent if the hold has ended or is safe by then. So it never holds up a hall's removal.
-- A volunteer is only emailed about changes since they joined. If they're removed and join again, what was waiting isn't sent.
+- A volunteer is only emailed about changes since they joined. If they leave or are removed, and join again, what was waiting isn't sent.
 - The subject names the tour, the hall, what happened and the night, or both nights for a move. The text says who did it and any last day. Hers links to the date book, and a volunteer's to their hall's calendar. For a cancellation, hers alone gives any reason, and the journey that this left, with whether it fits, unless no shows are left.
 - The journey is judged by the driving times and limits as they are when the email is sent.
 - A line break in a name is a space in the subject. Anything in a name or a reason that looks like the code in a hall's link is left out of the email, but not the date book. A volunteer's email also leaves out anything in a name that looks like an email address.

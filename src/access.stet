@@ -55,6 +55,16 @@ pub fn own_halls(db: State, user: User) -> List<(Text, Place)> {
   db.volunteers.all_with_key(it => it.user, user.id).keys().map(key => (key.0, key.1))
 }
 
+pub fn is_volunteer(db: State, user: User, tour_id: Str, hall: Place) -> Bool {
+  db.volunteers.has((tour_id, hall, user.id))
+}
+
+pub fn check_is_volunteer(db: State, user: User, tour_id: Str, hall: Place) {
+  if not is_volunteer(db, user, tour_id, hall) {
+    fail calls.not_found("That isn't one of your halls.")
+  }
+}
+
 // Returns none if the row is someone else's.
 pub fn own<T>(user: User, stored: Private<T>) -> read T? {
   from stored

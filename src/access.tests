@@ -29,6 +29,7 @@ test "each route keeps users apart" with scenarios {
   access_test.run(play, set_up_users, [
     :shared("/_calls/account/join"),
     :shared("/_calls/reset/*"),
+    :shared("/_calls/tours/zone_names"),
 
     // A hall's link is meant to work for whoever has it.
     :shared_input("POST /_calls/volunteers/invitation", "tour_id"),

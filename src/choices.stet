@@ -31,6 +31,7 @@ pub data HallChoices {
   tour: Details,
   held: Date?,  // its booked night
   may_cancel: Bool,
+  may_leave: Bool,  // The performer can see this without having joined.
   hold: CheckedHold?,
   hold_until: Date?,  // the last day that a new hold would have, if it can make one
   nights: List<Choice>,
@@ -87,6 +88,7 @@ export query for_hall(user: User, db: State, now: Now, tour_id: Text, hall: Plac
     tour: tours.details_of(tour),
     held: held.map(date_of),
     may_cancel: held is some(booked) and booked >= today,
+    may_leave: access.is_volunteer(db, user, tour_id, hall),
     hold: if on_hold is some(night) { held_nights.check(tour, shows, holds, night) } else { none },
     hold_until: if may_hold { usual_last_day(tour.terms, today).map(date_of) } else { none },
     nights: tour.terms.nights().map(night => Choice {

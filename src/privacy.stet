@@ -51,6 +51,7 @@ pub type HallCall =
   | hold(Date, last_day: Date?)
   | confirm(Date)
   | release(Date)
+  | leave
 
 pub type LinkCall = invitation | join
 
@@ -139,6 +140,7 @@ pub fn refuses_other_halls(
     :hold(date, last_day) => _ = holds.make(user, edit db, edit tx, id, hall, date, last_day)
     :confirm(date) => holds.confirm(user, edit db, edit tx, id, hall, date)
     :release(date) => holds.release(user, edit db, edit tx, id, hall, date)
+    :leave => volunteers.leave(user, edit db, edit tx, id, hall)
   })
 
   is_not_found(answer, "That isn't one of your halls.")

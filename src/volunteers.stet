@@ -82,3 +82,17 @@ export mutation remove(
   replace_link(user, edit db, edit tx, tour_id, hall)
   db.volunteers.remove((tour_id, hall, user_id))
 }
+
+// Unlike being removed, this leaves the hall's link as it is.
+export mutation leave(user: User, edit db: State, edit tx: Tx, tour_id: Text, hall: Place) {
+  // A volunteer can always leave, even on a full server, and that changes nothing else.
+  claim succeeds == ((old db).volunteers.row((tour_id, hall, user.id)) is not none)
+  claim if succeeds { db.volunteers.row((tour_id, hall, user.id)) is none }
+  claim if succeeds { saved_state.Tx.allow_when_full called }
+  claim db.volunteers.differs_only_at((old db).volunteers, (tour_id, hall, user.id))
+  claim identical(db, State { ..old db, volunteers: db.volunteers })
+
+  access.check_is_volunteer(db, user, tour_id, hall)
+  tx.allow_when_full()
+  db.volunteers.remove((tour_id, hall, user.id))
+}

@@ -93,6 +93,7 @@ test "the performer can only leave a hall that she has joined, and keeps its hol
     _ = tour.mara.send(tour.hold(ash, 9))
     tab = tour.mara.open_tab("/book/{tour.id}/{ash}")
     expect not tab.is_visible("Leave this hall")
+    expect tour.mara.send(Server.volunteers.leave(tour.id, ash)) fails e and e.kind is :not_found
     tour.mara.send(Server.volunteers.join(tour.id, ash, tour.listed(ash).link_code))
     tab.reload()
     tab.click("Leave this hall")

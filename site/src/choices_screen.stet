@@ -1,10 +1,12 @@
 // Where a volunteer chooses a night for their hall.
+import router
 import time { Date }
 import widgets/dialog
 import widgets/toasts
 import ../../share/wording
 import ../../src/choices { Choice, HallChoices }
 import ../../src/holds
+import ../../src/volunteers
 import ./calendar { Calendar, NightTile, Tone }
 import ./hold_actions { HoldButtons, HoldRisk, held_label }
 import ./layout { Shell }
@@ -31,6 +33,7 @@ view ChoicesScreen(tour_id: Text, hall: Int) at "/book/{tour_id}/{hall}" in Shel
           <h2>"From {@found.performer}"</h2><p class="notes">{@found.tour.notes}</p>
         </div>
       }
+      if @found.may_leave { <LeaveButton tour_id={tour_id} hall={hall} name={@found.hall}/> }
     </aside>
     <Calendar first={@found.tour.leaves}>
       for choice in @found.nights {
@@ -102,6 +105,22 @@ view Standing(tour_id: Text, hall: Int, found: HallChoices) {
       </div>
     </dialog.Dialog>
   }
+}
+
+view LeaveButton(tour_id: Text, hall: Int, name: Text) {
+  <button
+    class="ghost"
+    on.click={
+      detail = "You'll get no more emails about it, and will need its link to join again. "
+        + "The hall keeps any night that it has booked or holds."
+      if await dialog.confirm("Leave {name}?", detail, accept: "Leave", is_destructive: true) {
+        await Server.volunteers.leave(tour_id, hall)
+        router.replace("/")
+      }
+    }
+  >
+    "Leave this hall"
+  </button>
 }
 
 pub view ChoiceDialog(
