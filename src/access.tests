@@ -52,6 +52,8 @@ test "only staff can tell what a member's email address is" with scenarios {
       () => admin.post_call(Server.people.invite("Ann", "ann@example.com", :member)),
       () => admin.post_call(Server.people.invite("Ann", "amy@example.com", :member)),
     )
+
+    for outsider in [copy bo, anonymous()] { pry(outsider, "", "") }
   })
 }
 

@@ -30,8 +30,8 @@ def wait_for(pattern, start=0):
 
 
 class Server:
-    def __init__(self, data, megabytes):
-        settings = {"DATA": data, "STET_MEMORY": f"{megabytes}M", "SMTP": "log"}
+    def __init__(self, data, megabytes, **mail):
+        settings = {"DATA": data, "STET_MEMORY": f"{megabytes}M", "SMTP": "log"} | mail
         with open("log", "w") as log:
             self.process = subprocess.Popen(
                 [os.environ["PROGRAM"]], env=os.environ | settings, stdout=log, stderr=log
@@ -211,6 +211,48 @@ def every_night_is_cancelled_and_halls_are_asked_until_the_history_is_full():
     wait_until(lambda log: log.count("rae asked at") == count, "all of the asks' emails")
 
 
+def hold_beyond_one_show(performer, volunteer, leaves=0):
+    """Returns a show that 59 holds depend on, since their halls are 200 days from home."""
+    tour = plan(performer, 60, leaves)
+    was = details(leaves, leaves + 366)
+    performer.send("tours/update", tour_id=tour, change=dict(was=was, now=was | {"daily_minutes": 30}))
+    was = performer.send("drives/signposts", tour_id=tour)[0]["drives"]
+    far = [drive if drive["to"] == 1 else drive | {"minutes": 6000} for drive in was]
+    performer.send("drives/save", tour_id=tour, place=0, change=dict(was=was, now=far))
+    show = dict(tour_id=tour, hall=1, date=day(leaves + 1))
+    performer.send("shows/reserve", **show, held=None)
+    for hall in range(2, 61):
+        performer.send("holds/make", tour_id=tour, hall=hall, date=day(leaves + 2 * hall), last_day=None)
+    for hall in performer.send("halls/list", tour_id=tour):
+        volunteer.send("volunteers/join", tour_id=tour, hall=hall["number"], code=hall["link_code"])
+    return show
+
+
+def one_cancellation_puts_every_hold_at_risk():
+    sal, di = Person("sal"), Person("di")
+    sal.send("shows/cancel", **hold_beyond_one_show(sal, di), reason=LONGEST)
+    assert sum(hall["is_at_risk"] for hall in di.send("choices/my_halls")) == 59
+    wait_until(lambda log: log.count("Another hall's show was cancelled") == 59, "every warning")
+
+
+def a_long_backlog_only_holds_up_the_halls_that_it_is_about(tia, eve):
+    tour = plan(tia, 60)
+    tia.sends_keys = False
+    for hall in tia.send("halls/list", tour_id=tour)[:3]:
+        eve.send("volunteers/join", tour_id=tour, hall=hall["number"], code=hall["link_code"])
+    for hall in [1] * 4_999 + [2]:
+        show = dict(tour_id=tour, hall=hall, date=day(1))
+        tia.send("shows/reserve", **show, held=None)
+        tia.send("shows/cancel", **show, reason="")
+
+    for hall in (1, 2):
+        status, refusal = tia.post("halls/remove", tour_id=tour, hall=hall)
+        assert status == 400 and "yet to be sent" in refusal["message"], (status, refusal)
+    tia.send("halls/remove", tour_id=tour, hall=3)
+    eve.send("volunteers/leave", tour_id=tour, hall=2)
+    tia.send("halls/remove", tour_id=tour, hall=2)
+
+
 def tabs_of(person, count):
     tabs = [copy.copy(person) for _ in range(count)]
     for tab in tabs:
@@ -249,3 +291,11 @@ if __name__ == "__main__":
         a_whole_tour_is_held_and_confirmed_and_its_volunteers_are_told()
         every_night_is_cancelled_and_halls_are_asked_until_the_history_is_full()
         halls_that_book_at_once_are_checked_against_each_other()
+        one_cancellation_puts_every_hold_at_risk()
+        people = [Person("tia"), Person("eve")]
+
+    # Nothing listens on this relay's port.
+    with Server("busy", 256, SMTP="127.0.0.1:1", MAIL_FROM="app@example.com", SITE_URL="https://app.example"):
+        for person in people:
+            person.connection.close()
+        a_long_backlog_only_holds_up_the_halls_that_it_is_about(*people)

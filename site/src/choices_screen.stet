@@ -109,7 +109,7 @@ view Standing(tour_id: Text, hall: Int, found: HallChoices) {
 
 view LeaveButton(tour_id: Text, hall: Int, name: Text) {
   <button
-    class="ghost"
+    class="small"
     on.click={
       detail = "You'll get no more emails about it, and will need its link to join again. "
         + "The hall keeps any night that it has booked or holds."
