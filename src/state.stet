@@ -499,9 +499,7 @@ pub State is saved_state.Stored {
         return true
       }
 
-      tours.all_with_key(it => it.performer, tour.performer_id).to_map().all((other_id, other) => {
-        other_id == id or not tour.overlaps(other) or before.tours_overlap(id, other_id)
-      })
+      stays_apart(before, after, id, tour)
     })
 
     kept_apart = tx.keeps_rule("a performer's tours never come to overlap", tours_are_apart)
@@ -578,6 +576,22 @@ pub State is saved_state.Stored {
       proved require if before.is_valid() { after.is_valid() }
     }
   }
+}
+
+// Whether the tour overlaps none of its performer's others, unless it already did.
+pub fn stays_apart(before: State, after: State, id: Text, tour: Tour) -> Bool {
+  claim result == every other_id: Text {
+    if after.tours.row(other_id) is some(other) and other.performer_id == tour.performer_id {
+      other_id == id or not tour.overlaps(other) or before.tours_overlap(id, other_id)
+    }
+  }
+
+  after.tours
+    .all_with_key(it => it.performer, tour.performer_id)
+    .to_map()
+    .all((other_id, other) => {
+      other_id == id or not tour.overlaps(other) or before.tours_overlap(id, other_id)
+    })
 }
 
 fn State.has_valid_shows(self) -> Bool {

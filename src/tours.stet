@@ -6,13 +6,14 @@ import server/backend { Tx, User }
 import ../share/wording
 import ./access
 import ./history
+import ./hold_rules
 import ./holds
 import ./promises
 import ./prospects { Holds }
 import ./reasons
 import ./route { Changes, Journey, Shows, Stop }
-import ./state { Notes, State, Title, Tour }
-import ./terms { DailyMinutes, Night, RunLimit, Terms, date_of }
+import ./state { Notes, SavedHold, State, Title, Tour }
+import ./terms { DailyMinutes, Night, Place, RunLimit, Terms, date_of }
 
 pub type ZoneName = Text where it.size <= 64
 
@@ -33,11 +34,15 @@ pub fn details_of(tour: Tour) -> Details {
     title: tour.title,
     leaves: date_of(tour.terms.leaves),
     returns: date_of(tour.terms.returns),
-    time_zone: if tzdata.load(tour.time_zone) is none { "UTC" } else { tour.time_zone },
+    time_zone: shown_zone(tour),
     daily_minutes: tour.terms.daily_minutes,
     shows_in_a_row: tour.terms.shows_in_a_row,
     notes: tour.notes,
   }
+}
+
+fn shown_zone(tour: Tour) -> ZoneName {
+  if tzdata.load(tour.time_zone) is none { "UTC" } else { tour.time_zone }
 }
 
 fn terms_from(details: Details) -> Terms {
@@ -64,8 +69,11 @@ export query mine(user: User, db: State) -> List<ListedTour> {
     every tour in result { db.tours.row(tour.id)?.performer_id == user.id }
   }
 
-  listed =
-    access.own_tours(db, user).map((id, tour) => ListedTour { id, details: details_of(tour) })
+  var listed = List<ListedTour>()
+  for id, tour in access.own_tours(db, user) {
+    listed.push(ListedTour { id, details: details_of(tour) })
+  }
+
   listed.sorted_by(tour => tour.details.leaves).reversed()
 }
 
@@ -114,6 +122,39 @@ export mutation update(
       )
   }
 
+  // In a new time zone, just the same holds are standing, and each lapses at its midnight.
+  claim if succeeds
+      and (old db).tours.row(tour_id) is some(was)
+      and db.tours.row(tour_id) is some(now)
+      and now.time_zone != was.time_zone {
+    every hall: Place {
+      db.hold_of(tour_id, hall, now.today(old tx.now))
+        == (old db).hold_of(tour_id, hall, was.today(old tx.now))
+          .map(hold => SavedHold { ..hold, lapses_at: now.midnight_after(hold.last_day) })
+    }
+  }
+
+  // The rest is what the store's rules need to know.
+  claim db.tours.differs_only_at((old db).tours, tour_id)
+  claim every key: (Text, Text) {
+    if db.history.row(key) is some(line) and access.ask_in(line) is not none {
+      identical((old db).history.row(key), db.history.row(key))
+    }
+  }
+
+  claim if succeeds
+      and (old db).tours.row(tour_id) is some(was)
+      and db.tours.row(tour_id) is some(now) {
+    (booked, standing) =
+      ((old db).shows_of(tour_id), (old db).holds_of(tour_id, was.today(old tx.now)))
+    hold_rules.keeps_room(was, now, booked, standing)
+      and promises.spoils_no_hold(was.terms, now.terms, booked, standing)
+  }
+
+  claim if succeeds and db.tours.row(tour_id) is some(now) {
+    state.stays_apart(old db, db, tour_id, now)
+  }
+
   saved = access.own_tour(db, user, tour_id)
   details = change.over(details_of(saved))
   wanted = Terms {
@@ -124,41 +165,34 @@ export mutation update(
 
   time_zone = chosen_zone(saved, details)
   tour = Tour { ..saved, title: details.title, notes: details.notes, time_zone, terms: wanted }
-  standing = db.holds_of(tour_id, saved.today(tx.now))
-  if time_zone != saved.time_zone { check_new_zone(saved, tour, standing, tx.now) }
+  if time_zone != saved.time_zone { check_has_not_begun(saved, tour, tx.now) }
   if wanted.leaves != saved.terms.leaves { check_start(tour, tx.now) }
   check_is_apart(db, user, tour_id, tour)
 
   shows = db.shows_of(tour_id)
   check_keeps_shows(tour, shows)
   check_keeps_journeys(saved, tour, shows, history.changes(db, user, tour_id, saved))
-  check_keeps_holds(saved, tour, shows, standing)
+  check_keeps_holds(saved, tour, shows, db.holds_of(tour_id, saved.today(tx.now)))
   db.tours.put(tour_id, tour)
-  if time_zone != saved.time_zone { holds.follow_zone(edit db, edit tx, tour_id, saved, tour) }
+  if time_zone != saved.time_zone {
+    holds.note_tour_lapses(edit db, edit tx, tour_id, saved)
+    holds.move_lapses(edit db, tour_id, tour, tour.today(tx.now))
+  }
+
   details
 }
 
 // A saved zone that isn't known is shown as UTC, so getting that back isn't a change.
 fn chosen_zone(saved: Tour, details: Details) -> Text {
-  if details.time_zone == details_of(saved).time_zone { return saved.time_zone }
+  if details.time_zone == shown_zone(saved) { return saved.time_zone }
   if details.time_zone is some(name) and tzdata.load(name) is not none { return name }
   fail calls.invalid("Choose a time zone from the list.", field: "time_zone")
 }
 
-fn check_new_zone(saved: Tour, tour: Tour, standing: Holds, now: Moment) {
-  today = tour.today(now)
-  if max(saved.today(now), today) >= min(saved.terms.leaves, tour.terms.leaves) {
+fn check_has_not_begun(saved: Tour, tour: Tour, now: Moment) {
+  if max(saved.today(now), tour.today(now)) >= min(saved.terms.leaves, tour.terms.leaves) {
     why = "The time zone can't be changed once the tour has begun, in either zone."
     fail calls.invalid(why, field: "time_zone")
-  }
-
-  for night, hold in standing {
-    if hold.last_day < today {
-      name = reasons.hold_on(tour, Stop { night, place: hold.hall })
-      day = wording.day(date_of(hold.last_day))
-      why = "{name} lasts until {day}, which is already over in that time zone."
-      fail calls.invalid(why, field: "time_zone")
-    }
   }
 }
 

@@ -33,7 +33,9 @@ view ChoicesScreen(tour_id: Text, hall: Int) at "/book/{tour_id}/{hall}" in Shel
           <h2>"From {@found.performer}"</h2><p class="notes">{@found.tour.notes}</p>
         </div>
       }
-      if @found.may_leave { <LeaveButton tour_id={tour_id} hall={hall} name={@found.hall}/> }
+      if @found.may_leave {
+        <LeaveButton tour_id={tour_id} hall={hall} name={@found.hall}/>
+      }
     </aside>
     <Calendar first={@found.tour.leaves}>
       for choice in @found.nights {
