@@ -1,3 +1,4 @@
+import tasks
 import test_tabs { css }
 import server/backend
 import server/saved_state
@@ -149,6 +150,25 @@ test "an email that the relay hasn't confirmed holds it up" {
     expect tour.mara.send(Server.halls.remove(tour.id, birch)) fails e
       and e.message.starts_with("An email about Birch")
     set_peer("smtp", :ok)
+  })
+}
+
+test "a removal at the same time as a cancellation doesn't lose its email" {
+  play(() => {
+    tour = plan_whole_valley()
+    (dee, _) = (tour.volunteer("dee", dale), tour.volunteer("don", dale))
+    tour.book([(dale, 15)])
+    wait(1m)
+    (since, removal) = (checkpoint(), Server.halls.remove(tour.id, dale))
+    simulate(only: [], () => {
+      _ = tasks.map_index(2, i => if i == 0 {
+        dee.send(tour.cancel(dale, 15))
+      } else {
+        while tour.mara.post_call(removal).status() != 200 { wait(5ms) }
+      })
+    })
+
+    expect subjects_to(since, "don") == ["Spring: Dale on Mon 15 Mar is cancelled"]
   })
 }
 

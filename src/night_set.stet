@@ -7,6 +7,8 @@ pub data NightSet { words: List<u64> = [] }
 
 fn bit_of(night: Night) -> Int { night.floor_mod(max_nights) }
 
+pub fn NightSet.is_empty(self) -> Bool { @words.is_empty() }
+
 pub fn NightSet.has(self, night: Night) -> Bool {
   bit = bit_of(night)
   @words.get(bit / 64) is some(word) and (word >> (bit % 64)) & 1 == 1
@@ -20,7 +22,7 @@ pub fn NightSet.add(edit self, night: Night) {
   }
 
   bit = bit_of(night)
-  if @words.is_empty() { @words = List.filled(max_nights.ceil_div(64), u64(0)) }
+  if @is_empty() { @words = List.filled(max_nights.ceil_div(64), u64(0)) }
   @words[bit / 64] |= u64(1) << (bit % 64)
 }
 

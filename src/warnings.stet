@@ -37,6 +37,8 @@ pub fn put_at_risk(tour: Terms, was: Shows, now: Shows, holds: Holds) -> NightSe
 
 // Where each hold that this line put at risk is, by hall. It leaves out a later hold on that night.
 pub fn holds_in(db: State, tour_id: Str, line_id: Str, event: Event) -> List<Stop> {
+  if event.at_risk.is_empty() { return [] }
+
   var found = List<Stop>()
   for row in db.holds.all().under(tour_id) {
     hold = row.value()
