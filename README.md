@@ -2,9 +2,11 @@
 
 A solo performer's date book, where village halls choose only the nights that fit the drive between the shows already booked.
 
-The performer enters her dates, her limits and the driving times, and sends each hall its link. A volunteer sees the nights that their hall could have, and why it can't have the rest, and reserves one. When a hall cancels, her date book rechecks the journey and shows who could fill the night, and she can ask any of them with a button, which emails their volunteers. She also gets a route to print, a history, and an email for each change that someone else makes. A hall's volunteers are emailed about its own night. [NOTES.md](NOTES.md) has the rules.
+The performer enters her dates, her time zone, her limits and the driving times, and sends each hall its link. A volunteer sees the nights that their hall could have, and why it can't have the rest, and reserves one. When a hall cancels, her date book rechecks the journey and shows who could fill the night, and she can ask any of them with a button, which emails their volunteers. She can move a show from her date book, and also gets a route to print, a history, and an email for each change that someone else makes. A hall's volunteers are emailed about its own night, until they leave it or she removes them. [NOTES.md](NOTES.md) has the rules.
 
 A night can be held for a hall while it asks its committee, by a volunteer or by the performer, who can propose a whole route that way. Everything else has to fit whether the hold is confirmed or not, and it lapses after its last day. That day is before she leaves home, so **no night can be held once the tour has begun.**
+
+If a cancellation puts a hold at risk, that hall's volunteers are emailed, and her email about the cancellation says so too. **A corrected driving time sends no email,** even if it puts a hold at risk. That only shows in her date book, on the hall's calendar and in its volunteers' lists of halls.
 
 The app can't know where she is between shows, so it allows for her last stop and each place that she may have set off for. That can refuse a night that she could make, and it knows of no other places, such as a detour of her own.
 
@@ -19,7 +21,7 @@ It needs no settings. Create an account with the code that `stet run` prints, an
 The rules are stated in src/promises.stet, apart from the code that they judge. All of the proofs rely on Stet's store, sign-in and mail to work as they say, and share these gaps:
 - **They start from what's saved.** Saving the driving times as she typed them is only tested, and so are working out today's date and all that the page draws.
 - **What a line of the history says is only tested,** and so is reading it back. That's how the app finds the cancelled nights, the day on which she learned of each journey, and the places where she may be.
-- **A call can be refused before it gets to these rules.** That happens after an account's 10,000 changes in a day, or on a full server. Cancelling, confirming, releasing and replacing a link can use a small reserve there, which may not take a long reason.
+- **A call can be refused before it gets to these rules.** That happens after an account's 10,000 changes in a day, or on a full server. Cancelling, confirming, releasing, leaving a hall and replacing a link can use a small reserve there, which may not take a long reason.
 
 Of booking, moving and cancelling, in src/booking.stet and src/shows.stet:
 - A hall's volunteer or the performer is given a night just when it fits, unless the hall's booking has changed since they looked, or the history has reached a quota in NOTES.md.
@@ -29,12 +31,13 @@ Of booking, moving and cancelling, in src/booking.stet and src/shows.stet:
 - No other hall gains or loses a night, and a refusal changes nothing.
 - They can cancel up to the day of the show, whatever journey that leaves, and it frees just the one night.
 
-Of holds, in src/holds.stet, src/booking.stet and src/hold_proofs.stet:
+Of holds, in src/holds.stet, src/booking.stet, src/hold_proofs.stet and src/warnings.stet:
 - Nobody else can hold, book or move to a held night.
 - Whichever holds are later confirmed, a new hold, booking or move gives her no journey that doesn't fit, and no run that's too long. Confirming is the exception, and is checked against the booked shows alone.
 - Before the tour, a hall with no night and no hold is given a hold just when the night fits and the history has room. Only the performer can choose its last day, within the bounds below, and otherwise it gets the usual one. Holding again before an old hold's lapse has been noted is only tested.
 - A hold can be released for as long as it lasts. Neither that nor confirming needs room in the history.
 - A hold that isn't at risk can be confirmed. A new one isn't at risk, and isn't put at risk by new dates or limits, or by another hall's hold, booking, move, confirmation, release or lapse. That's proved of each step's rule, and only tested of the saved holds through a whole season.
+- The holds that a cancellation is found to put at risk are just those that weren't before it, and are after it. Saving them in its line and emailing about them are only tested.
 
 Of asking a hall to fill a night, in src/asks.stet:
 - She can ask a hall just when it could fill a cancelled night, isn't the one that cancelled and has a volunteer other than her, and her history has room and no ask of that hall about that cancellation.
@@ -51,10 +54,11 @@ Of every change, in src/state.stet. The store also checks these on every save, w
 - Every show is at one of the tour's halls, within its dates and not on a night off. A hall has one night at most, and there are never too many shows in a row.
 - Nothing is booked for today or earlier, and no show before today is moved or cancelled.
 - Only the performer asks a hall, and the history never has two asks of one hall about one cancellation. An ask leaves every night, hold and set-up as it was.
-- Only its performer changes a tour's set-up or its links, and nobody is made a volunteer by someone else.
+- Only its performer changes a tour's set-up or its links, and nobody is made a volunteer by someone else. A volunteer can remove nobody but themselves.
 - A performer's tours never come to overlap, apart from a sample that she hasn't renamed. Tours that overlapped before this rule are let off, and telling which those are is only tested.
 - No account goes over its quota of tours, and only a cancellation or a hold's end adds to a full history. Once a hall has 50 lines, its volunteers can confirm a hold, but can't book, move or hold.
-- A tour keeps its time zone and is never deleted, and the history is never rewritten. Each change to its shows or holds adds a line there.
+- A tour's time zone only changes before it has begun by both zones. Each standing hold then keeps its night and its last day and is still standing, and no lapsed hold comes back. Working out the new midnight is only tested.
+- A tour is never deleted, and the history is never rewritten. Each change to its shows or holds adds a line there, unless a new zone only moves the moment of a lapse.
 
 Of what people are shown, in src/choices.stet, src/held_nights.stet, src/vacancies.stet, src/itinerary.stet and src/legs.stet. The minutes and the wording beside these answers are only tested:
 - A night is shown as open to a hall just when it fits and nobody holds it. That leaves out the quotas, so reserving it can still be refused.
@@ -69,10 +73,11 @@ Of who sees what, mostly in src/privacy.stet. It lists the queries and mutations
 - The performer's calls refuse everyone else, the site's staff included. A hall's calls refuse all but her and its volunteers, and a wrong link neither shows a tour nor joins a hall. No such refusal says whether the tour exists.
 - A link's page and a volunteer's calendar give away no other link, no other volunteer, no account's email address and nothing from the history, except that the calendar uses the places where she may be. What's read to find those leaves out who made each change, and why.
 - People's lists of their own tours and halls have nobody else's.
+- A volunteer can always leave their hall, and that changes nothing else that's saved, in src/volunteers.stet.
 
 Of emails, in src/letters.stet and src/privacy.stet:
-- Hers is addressed to the account that owns the line of the history, and a volunteer's to someone who volunteers for that line's hall when it's written. Neither has another recipient or an extra header.
-- Volunteers' emails use a copy of each line that has no reason in it. **That a cancellation's reason doesn't get into their email some other way is only tested.** So is all else about mail, including that a line's owner is the performer.
+- Hers is addressed to the account that owns the line of the history, and a volunteer's to someone who volunteers for that line's hall when it's written. A warning goes to a volunteer of the hall that it was queued for. None has another recipient or an extra header.
+- Volunteers' emails use a copy of each line that has no reason in it. **That a cancellation's reason doesn't get into their email some other way is only tested.** So is all else about mail, including that a line's owner is the performer, and **that removing a hall never loses a waiting email.**
 
 ## What's only checked or tested
 The store checks on every save, without a proof, that only staff set someone else's name.
@@ -80,28 +85,32 @@ The store checks on every save, without a proof, that only staff set someone els
 These are compared with a slow model on random seasons, in src/season.tests:
 - That the queries give those proved functions the right tour, shows, holds and date.
 - Reading from the history which nights were cancelled, on which day she learned of each journey, and where she may be.
-- That new dates or limits are accepted when they spoil nothing.
+- That new dates, limits or time zones are accepted when they spoil nothing.
+- Which holds each cancellation warns of, and the mark in a volunteer's list of halls.
 - That each hold can be confirmed while it lasts, unless a cancellation or a driving time has put it at risk, and that each lapse is noted once, however late. The model tries every way that the holds could turn out.
 - Which halls the notice offers to ask, and that an ask changes no hall's calendar.
 - The note on a journey that changed late.
 - The performer's calendar, with its count of the halls that fit each night.
 
+Random changes, removals, departures and restarts are made while the relay is down, in src/outages.tests. Each volunteer then has to get just the emails and warnings that they're owed, and a hall's removal has to be refused just while one of its emails waits.
+
 These are played twice with a different secret, to see that no call answers an outsider differently. That leaves out how long a call takes and, for the whole tour, signing in:
 - A cancellation's reason, before the tour and during it, a hall's link, a volunteer's email address, and a whole tour against a stranger, an admin and a visitor.
 
 The rest is tested by hand-made scenes. That includes:
-- Working out today's date, and when a hold lapses, on either side of her midnight in several time zones.
+- Working out today's date, and when a hold lapses, on either side of her midnight, also after a change between random time zones.
 - Saving the driving times, also from a form that's out of date.
+- That her date book offers to move a show whenever it can be cancelled, to the nights that its hall could have, on random books.
 - That the right link lets a volunteer join, and that a replaced one doesn't.
 - Who is emailed about which changes and what each email says, with a relay that's down or never confirms, a crash, and odd or random names and reasons.
-- The largest tour, a full history, 60 holds, 3,000 emails, a notice for every night and 16 bookings, holds or asks at once, on the built server, in test/limits.py.
-- Cancelling, confirming and releasing once the server's memory is full, and their emails, in slow/full_server.py, which is run by hand.
+- The largest tour, a full history, 60 holds, 59 put at risk at once, 3,000 emails, 10,000 more waiting, a notice for every night and 16 bookings, holds or asks at once, on the built server, in test/limits.py.
+- Cancelling, confirming, releasing and leaving once the server's memory is full, and their emails, in slow/full_server.py, which is run by hand.
 - Halls booking at once, lost replies, restarts, and all that the page shows.
 
 ## Reading the code
 In src/, start with terms, route, promises, prospects and booking, which are plain functions, and then state, access and whereabouts. Emails are queued in outbox and written in letters. Most of the other files there export what the screens in site/src/ call.
 
-The page uses Stet's look, data_table, dialog, toasts, icons, avatar and relative_time. It leaves out tabs, since each of a tour's sections is a screen with its own address, and tooltips, since the reason that a night is closed has to be readable on a phone. The calendar and the driving times aren't data tables, since one is a grid of buttons and the other is a form.
+The page uses Stet's look, data_table, combobox, dialog, toasts, icons, avatar and relative_time. It leaves out tabs, since each of a tour's sections is a screen with its own address, and tooltips, since the reason that a night is closed has to be readable on a phone. The calendar and the driving times aren't data tables, since one is a grid of buttons and the other is a form.
 
 ## Putting it online
 Stet's pages are experimental, and `stet doc KNOWN.pages` lists their known bugs.
