@@ -6,10 +6,10 @@ None.
 ## Rules that always hold
 
 ### Who may see and do what
-- Anyone can make an account and plan a tour, and is then that tour's **performer**. Only she can change its dates, limits, halls and driving times. She can book, move, cancel or hold for any of its halls.
+- Anyone can make an account and plan a tour, and is then that tour's **performer**. Only she can change its dates, time zone, limits, halls and driving times. She can book, move, cancel or hold for any of its halls.
 - A **volunteer** joins a hall by the link that the performer sends them. They see who has which night, and can reserve, move, cancel or hold for their own hall alone. No hall can move or cancel another's night, or confirm, release or change another's hold.
 - A volunteer can remove nobody but themselves.
-- Only the performer sees the halls' links, the volunteers' email addresses and the tour's history, which has the reasons for cancellations. A volunteer can be told of a place where she may be, which is worked out from the history, and is emailed who made each change for their own hall. If she asks their hall to fill a night, they're told which hall cancelled it. The site's staff see every account's address, but not which halls it books for.
+- Only the performer sees the halls' links, the volunteers' email addresses and the tour's history, which has the reasons for cancellations. A volunteer can be told of a place where she may be, which is worked out from the history, and is emailed who made each change for their own hall. If she asks their hall to fill a night, they're told which hall cancelled it. If a cancellation puts their hall's hold at risk, they're told when it was made. The site's staff see every account's address, but not which halls it books for.
 - A cancellation's reason reaches nobody but the performer, not even a hall that she asks to fill the night.
 - Nobody else, the site's staff included, sees anything of a tour without a hall's link.
 
