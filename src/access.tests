@@ -3,23 +3,23 @@ import server/access_test { Customer }
 import server/scenarios { TestClient, anonymous, checkpoint }
 import server/two_worlds
 import ./account { joined, mailed_code, signed_in }
-import ./main { play }
-import ./people { invited }
-import ./route { ash, birch, dale }
-import ./scenery { Valley, plan_halls, plan_valley, plan_valley_as }
-import ./tours { Details, march, spring }
 import ./asks
-import ./halls
-import ./holds
-import ./volunteers
+import ./choices
 import ./date_book
 import ./drives
-import ./itinerary
-import ./vacancies
+import ./fixtures { ash, birch, dale, march, spring }
+import ./halls
 import ./history
+import ./holds
+import ./itinerary
+import ./main { play }
+import ./people { invited }
 import ./reset
+import ./scenery { Valley, plan_halls, plan_valley, plan_valley_as }
 import ./shows
-import ./choices
+import ./tours { Details }
+import ./vacancies
+import ./volunteers
 
 // This fails if a user can see or change what's another's, or use what's only for staff. It finds
 // each export by itself, so keep it when you replace the example. If the app is meant to share

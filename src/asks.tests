@@ -4,11 +4,10 @@ import test_tabs { BrowserTab, css }
 import server/scenarios {
   Checkpoint, TestClient, becomes_true, checkpoint, kill, set_peer, start, wait,
 }
-import ./main { play }
-import ./route { ash, birch, cove, dale }
-import ./scenery { Valley, plan_whole_valley }
-import ./tours { march }
+import ./fixtures { ash, birch, cove, dale, march }
 import ./halls
+import ./main { play }
+import ./scenery { Valley, plan_whole_valley }
 import ./volunteers
 
 with scenarios

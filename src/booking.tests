@@ -1,5 +1,5 @@
 import random
-import ./route { ash, birch, cove, dale, shows_of, valley }
+import ./fixtures { ash, birch, cove, dale, shows_of, valley }
 import ./terms { home }
 
 fn open_nights(shows: Shows, hall: Place, today: Night = 1) -> List<Night> {

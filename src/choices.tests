@@ -1,7 +1,7 @@
 import test_tabs { BrowserTab, css }
 import server/scenarios { becomes_true, wait }
+import ./fixtures { ash, birch, cove, dale }
 import ./main { play }
-import ./route { ash, birch, cove, dale }
 import ./scenery { Valley, plan_valley }
 
 with scenarios

@@ -1,10 +1,10 @@
 import test_tabs { css }
 import server/scenarios
 import ./account { joined }
+import ./fixtures { ash, birch, cove, dale, march, spring }
 import ./main { play }
-import ./route { ash, birch, cove, dale }
 import ./scenery { plan_valley, plan_whole_valley }
-import ./tours { march }
+import ./tours
 
 with scenarios
 
@@ -56,7 +56,7 @@ test "a night off can't be booked until she offers it again" with test_tabs {
 test "a tour that starts on a Thursday starts in the fourth column" with test_tabs {
   play(() => {
     mara = joined("mara")
-    id = mara.send(Server.tours.create(tours.Details { ..tours.spring(), leaves: march(11) }))
+    id = mara.send(Server.tours.create(tours.Details { ..spring(), leaves: march(11) }))
 
     tab = mara.open_tab("/tours/{id}/dates")
     expect tab.count(css(".calendar > .blank")) == 3

@@ -1,7 +1,7 @@
 import test_tabs { css }
 import server/scenarios
+import ./fixtures { ash, birch, cove, dale }
 import ./main { play }
-import ./route { ash, birch, cove, dale }
 import ./scenery { plan_valley }
 
 with scenarios

@@ -4,12 +4,12 @@ import server/backend
 import server/saved_state
 import server/scenarios { checkpoint, kill, set_peer, start, wait }
 import ./account { joined }
+import ./choices
+import ./fixtures { ash, birch, cove, dale, march, spring }
 import ./main { play }
 import ./outbox { subjects_to }
-import ./route { ash, birch, cove, dale }
 import ./scenery { plan_valley, plan_valley_as, plan_whole_valley }
-import ./tours { march, spring }
-import ./choices
+import ./tours
 
 with scenarios
 

@@ -1,7 +1,7 @@
 import test_tabs { css }
 import server/scenarios
+import ./fixtures { ash, birch }
 import ./main { play }
-import ./route { ash, birch }
 import ./scenery { plan_valley }
 
 test "the history says who did what, newest first" with scenarios, test_tabs {

@@ -2,14 +2,13 @@ import tasks
 import server/scenarios { kill, start, wait }
 import ./account { joined, signed_in }
 import ./choices
-import ./main { play }
-import ./midnight { set_clock }
-import ./route { ash, birch, cove, dale }
-import ./scenery { Valley, plan_whole_valley }
-import ./tours { Details, march }
-import ./itinerary
 import ./date_book
+import ./fixtures { ash, birch, cove, dale, march }
 import ./halls
+import ./itinerary
+import ./main { play }
+import ./scenery { Valley, plan_whole_valley, set_clock }
+import ./tours { Details }
 
 with scenarios
 
@@ -169,7 +168,7 @@ test "a hold outlasts a restart, and can be confirmed in its last minute" {
 
     kill()
     start([])
-    set_clock("2027-03-08T00:00:00Z", -1m)
+    set_clock("2027-03-08T00:00:00Z", by: -1m)
     cy.send(tour.confirm(cove, 12))
     wait(1h)
     expect tour.mara.send(Server.itinerary.stages(tour.id)).map(stage => stage.leg.to)
@@ -217,7 +216,7 @@ test "a hold lapses at her midnight, and not at anyone else's" {
   play(() => {
     tour = plan_whole_valley(time_zone: zone)
     _ = tour.mara.send(tour.hold(cove, 12, until: 3))
-    set_clock(midnight, -5s)
+    set_clock(midnight, by: -5s)
     wait(4s)
     expect not open_to(tour, ash).has(12) and lines_of(tour).size == 1
     wait(1s)

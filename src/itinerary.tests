@@ -1,7 +1,7 @@
 import test_tabs { css }
 import server/scenarios { becomes_true, wait }
+import ./fixtures { ash, birch, cove }
 import ./main { play }
-import ./route { ash, birch, cove }
 import ./scenery { plan_valley }
 
 test "the route lists each journey, and flags one that a longer time spoils"

@@ -5,11 +5,11 @@ import server/scenarios {
   Checkpoint, OutgoingCall, becomes_true, checkpoint, kill, set_peer, start, wait,
 }
 import ./account { joined }
+import ./fixtures { ash, birch, cove, dale, spring }
 import ./halls
 import ./main { play }
-import ./route { ash, birch, cove, dale }
 import ./scenery { Valley, plan_valley, plan_whole_valley }
-import ./tours { Details, spring }
+import ./tours { Details }
 import ./volunteers
 
 with scenarios

@@ -1,10 +1,9 @@
 // Booking, moving and cancelling on either side of the performer's midnight.
-import time
-import server/scenarios { checkpoint, move_clock }
+import server/scenarios
 import ./choices
+import ./fixtures { ash, birch, dale }
 import ./main { play }
-import ./route { ash, birch, dale }
-import ./scenery { plan_valley }
+import ./scenery { plan_valley, set_clock }
 
 with scenarios
 
@@ -16,17 +15,12 @@ const midnights: List<(Text, Text)> = [
   ("Not/A_Zone", "2027-03-15T00:00:00Z"),
 ]
 
-pub fn set_clock(midnight: Str, by: Duration) {
-  wanted = (time.parse(midnight) else panic("that isn't a time")) + by
-  move_clock(Duration.from_ms(wanted.ms() - checkpoint().at))
-}
-
 test "a second before her midnight, tomorrow can be booked, and tonight moved or cancelled" {
   (zone, midnight) = midnights[each(0..4)]
   play(() => {
     tour = plan_valley(time_zone: zone)
     tour.book([(ash, 14), (dale, 17)])
-    set_clock(midnight, -1s)
+    set_clock(midnight, by: -1s)
     offered = tour.mara.send(Server.choices.for_hall(tour.id, ash))
     expect offered.may_cancel and offered.nights[15 - 8].availability is :open(_)
 
@@ -46,7 +40,7 @@ test "from her midnight on, they can't" {
   play(() => {
     tour = plan_valley(time_zone: zone)
     tour.book([(ash, 14), (dale, 17)])
-    set_clock(midnight, 0s)
+    set_clock(midnight)
     offered = tour.mara.send(Server.choices.for_hall(tour.id, ash))
     expect not offered.may_cancel and offered.nights[15 - 8].availability is :closed("Too late", _)
 
@@ -69,10 +63,10 @@ test "a travel day is lost at her midnight, and not at anyone else's" {
     tour = plan_valley(time_zone: zone)
     tour.book([(dale, 8)])
     tour.set_drive(dale, birch, 200)
-    set_clock(midnight, -1s)
+    set_clock(midnight, by: -1s)
     tour.mara.send(tour.reserve(birch, 16))
     tour.mara.send(tour.cancel(birch, 16))
-    set_clock(midnight, 0s)
+    set_clock(midnight)
     expect tour.mara.send(tour.reserve(birch, 16)) fails e
       and e.message == "Dale to Birch takes 3h 20m, and the limit for 1 day is 2h."
   })

@@ -4,12 +4,11 @@ import test_tabs { BrowserTab, css }
 import server/scenarios { becomes_true, checkpoint, wait }
 import ../share/wording
 import ./choices
+import ./fixtures { ash, cove, dale, march }
 import ./history
 import ./main { play }
 import ./outbox { subjects_to }
-import ./route { ash, cove, dale }
 import ./scenery { Valley, plan_whole_valley }
-import ./tours { march }
 import ./vacancies
 
 with scenarios

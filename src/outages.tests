@@ -6,16 +6,15 @@ import server/scenarios { Checkpoint, TestClient, checkpoint, kill, set_peer, st
 import ../share/wording
 import ./account { joined }
 import ./date_book
+import ./fixtures { ash, birch, cove, dale, march }
 import ./halls
 import ./history
 import ./holds
 import ./main { play }
 import ./outbox { mail_to, subjects_to }
-import ./route { ash, birch, cove, dale }
 import ./scenery { Valley, plan_whole_valley }
 import ./shows
 import ./terms { Place, home }
-import ./tours { march }
 import ./volunteers
 
 with scenarios

@@ -2,11 +2,11 @@
 import server/private_rows { Private }
 import server/scenarios { Checkpoint, OutgoingCall, checkpoint, kill, set_peer, start, wait }
 import ./account { joined }
+import ./fixtures { ash, birch, cove }
 import ./main { play }
-import ./route { ash, birch, cove }
 import ./scenery { plan_whole_valley }
-import ./volunteers
 import ./tours
+import ./volunteers
 
 with scenarios
 

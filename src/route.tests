@@ -1,25 +1,4 @@
-pub const ash: Place = 1
-pub const birch: Place = 2
-pub const cove: Place = 3
-pub const dale: Place = 4
-
-// She leaves on the 8th and is back on the 18th, with two hours a day and two shows in a row. Cove
-// is a long way from everywhere, and nobody has said how far it is from Dale.
-pub fn valley() -> Terms {
-  var tour = Terms { leaves: 8, returns: 18, daily_minutes: 120, shows_in_a_row: 2 }
-  tour.set_drive(home, ash, 60)
-  tour.set_drive(home, birch, 120)
-  tour.set_drive(home, cove, 300)
-  tour.set_drive(home, dale, 90)
-  tour.set_drive(ash, birch, 120)
-  tour.set_drive(ash, cove, 241)
-  tour.set_drive(ash, dale, 30)
-  tour.set_drive(birch, cove, 100)
-  tour.set_drive(birch, dale, 45)
-  tour
-}
-
-pub fn shows_of(pairs: [(Night, Place)]) -> Shows { Map.of(pairs, pair => pair) }
+import ./fixtures { ash, birch, cove, dale, shows_of, valley }
 
 test "the route goes from home through the shows in date order, and home again" {
   found = journeys(valley(), shows_of([(13, cove), (8, ash), (10, birch)]))

@@ -1,15 +1,15 @@
-// The tour that most scenes start from. It has the dates, limits and drives of route.tests' valley.
+// The tour that most scenes start from. It has the dates, limits and drives of `fixtures.valley`.
 import calls { Edit, ExportCall }
 import time { Date }
-import server/scenarios { TestClient }
+import server/scenarios { TestClient, checkpoint, move_clock }
 import ./account { joined }
 import ./asks
 import ./drives { Drive }
+import ./fixtures { cove, dale, march, spring, valley }
 import ./halls
 import ./holds
-import ./route
 import ./shows
-import ./tours { Details, march, spring }
+import ./tours { Details }
 import ./volunteers
 
 pub data Valley { mara: TestClient, id: Text }
@@ -21,7 +21,7 @@ pub fn plan_valley(performer: Str = "mara", time_zone: Str = "Europe/London") ->
 // The same, with the one driving time that the valley leaves out.
 pub fn plan_whole_valley(time_zone: Str = "Europe/London") -> Valley {
   tour = plan_valley(time_zone: time_zone)
-  tour.set_drive(route.cove, route.dale, 250)
+  tour.set_drive(cove, dale, 250)
   tour
 }
 
@@ -38,7 +38,7 @@ pub fn plan_halls(mara: TestClient, time_zone: Str = "Europe/London") -> Valley 
 }
 
 pub fn Valley.enter_drives(self) {
-  for road, minutes in route.valley().drives { @set_drive(road.0, road.1, minutes) }
+  for road, minutes in valley().drives { @set_drive(road.0, road.1, minutes) }
 }
 
 pub fn Valley.set_drive(self, from: Int, to: Int, minutes: Int) {
@@ -105,4 +105,10 @@ pub fn Valley.change(self, wanted: fn(Details) -> Details) {
 
 pub fn Valley.allow_in_a_row(self, shows_in_a_row: Int) {
   @change(it => Details { ..it, shows_in_a_row })
+}
+
+// Moves the scene's clock to this time, or `by` after it.
+pub fn set_clock(at: Str, by: Duration = 0s) {
+  wanted = (time.parse(at) else panic("that isn't a time")) + by
+  move_clock(Duration.from_ms(wanted.ms() - checkpoint().at))
 }

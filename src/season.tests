@@ -6,25 +6,26 @@ import random { Rng }
 import server/backend { Tx, User }
 import server/saved_state
 import ../share/wording
+import ./access
 import ./asks { AskStatus }
 import ./booking { can_be_driven, fits_any_outcome, modelled_booking, outcomes, walked_journeys }
 import ./choices
 import ./date_book
 import ./drives { Drive }
+import ./fixtures { march, spring }
 import ./halls
 import ./holds
 import ./itinerary
+import ./legs
 import ./prospects { Hold, Holds }
 import ./route { Shows, Stop }
 import ./shows
 import ./state { State }
 import ./terms { Night, Place, Terms, date_of, home }
-import ./tours { Details, march, spring }
+import ./tours { Details }
 import ./vacancies
 import ./volunteers
 import ./warnings
-import ./legs
-import ./access
 
 const all_halls: List<Place> = [1, 2, 3, 4, 5, 6]
 

@@ -2,10 +2,10 @@ import calls { Edit }
 import tasks
 import server/scenarios { anonymous, kill, start, wait }
 import ./account { joined, signed_in }
+import ./fixtures { ash, birch, cove, dale, spring }
 import ./main { play }
-import ./route { ash, birch, cove, dale }
 import ./scenery { plan_valley }
-import ./tours { Details, spring }
+import ./tours { Details }
 
 with scenarios
 

@@ -1,6 +1,6 @@
 // These tests break each rule in `State.rules` on purpose. The mutations never do, so nothing else
 // would notice if a rule were weakened or removed.
-import ./route { ash, birch, cove, dale, shows_of, valley }
+import ./fixtures { ash, birch, cove, dale, shows_of, valley }
 
 fn tour_by(performer_id: Str) -> Tour {
   Tour {

@@ -3,27 +3,13 @@ import server/backend
 import server/saved_state
 import server/scenarios
 import ./account { join_by_form, joined }
+import ./fixtures { ash, birch, cove, march, spring }
 import ./main { play }
-import ./route { ash, birch, cove }
 import ./sample
 import ./scenery { plan_valley }
 import ./terms { home }
 
 with scenarios
-
-// A scene starts on Monday 1 March.
-pub fn march(day: Int) -> Date { Date.of(2027, 3, day) else panic("March has no such day") }
-
-pub fn spring() -> Details {
-  Details {
-    title: "Spring",
-    leaves: march(8),
-    returns: march(18),
-    time_zone: "Europe/London",
-    daily_minutes: 120,
-    shows_in_a_row: 2,
-  }
-}
 
 test "a performer joins and plans a tour" with test_tabs {
   play(() => {

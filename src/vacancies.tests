@@ -1,10 +1,9 @@
 import test_tabs { css }
 import server/scenarios { becomes_true, wait }
-import ./main { play }
-import ./route { ash, birch, cove, dale }
-import ./scenery { plan_valley, plan_whole_valley }
-import ./tours { march }
 import ./choices
+import ./fixtures { ash, birch, cove, dale, march }
+import ./main { play }
+import ./scenery { plan_valley, plan_whole_valley }
 
 with scenarios
 

@@ -2,12 +2,11 @@ import test_tabs { css, open_tab }
 import server/scenarios { checkpoint, set_peer, wait }
 import ./account { join_by_form, joined }
 import ./choices
+import ./fixtures { ash, birch, dale, march }
 import ./history
 import ./main { play }
 import ./outbox { subjects_to }
-import ./route { ash, birch, dale }
 import ./scenery { plan_valley, plan_whole_valley }
-import ./tours { march }
 
 with scenarios
 

@@ -2,11 +2,11 @@
 import calls { Edit }
 import test_tabs { css }
 import server/scenarios { TestClient, becomes_true, checkpoint, kill, set_peer, start, wait }
+import ./fixtures { ash, birch, cove, dale }
 import ./halls
 import ./history
 import ./main { play }
 import ./outbox { mail_to, subjects_to }
-import ./route { ash, birch, cove, dale }
 import ./scenery { Valley, plan_whole_valley }
 import ./volunteers
 

@@ -4,14 +4,14 @@ import test_tabs { css }
 import server/scenarios { kill, start, wait }
 import ./choices
 import ./date_book
+import ./fixtures { ash, birch, cove, dale, march, spring }
+import ./halls
 import ./itinerary
 import ./main { play }
-import ./route { ash, birch, cove, dale }
 import ./scenery { Valley, plan_valley, plan_whole_valley }
 import ./terms { Place }
-import ./tours { Details, march, spring }
+import ./tours { Details }
 import ./vacancies
-import ./halls
 
 with scenarios
 

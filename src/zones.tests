@@ -3,13 +3,12 @@ import test_tabs { BrowserTab, css }
 import tzdata
 import server/scenarios { checkpoint, kill, start, wait }
 import ./account { join_by_form, joined }
+import ./fixtures { ash, birch, dale, march }
 import ./history
 import ./main { play }
-import ./midnight { set_clock }
 import ./outbox { subjects_to }
-import ./route { ash, birch, dale }
-import ./scenery { Valley, plan_whole_valley }
-import ./tours { Details, march }
+import ./scenery { Valley, plan_whole_valley, set_clock }
+import ./tours { Details }
 
 with scenarios
 
@@ -89,7 +88,7 @@ test "new dates in the same save don't get round the tour's having begun" {
   (today, leaves) = each(("2027-03-09T12:00:00Z", 12), ("2027-03-05T12:00:00Z", 6))
   play(() => {
     tour = plan_whole_valley()
-    set_clock(today, 0s)
+    set_clock(today)
     expect tour.change(it => Details { ..it, leaves: march(leaves), time_zone: auckland }) fails e
       and e.message == has_begun
   })
@@ -110,7 +109,7 @@ test "once her tour is in London's zone, a hall can cancel at noon on the day" w
     expect since.outgoing_calls("MAIL").is_empty()
     expect tour.mara.send(Server.history.recent(tour.id, none)).lines.size == 1
 
-    set_clock("2027-03-09T12:00:00Z", 0s)
+    set_clock("2027-03-09T12:00:00Z")
     ann.send(tour.cancel(ash, 9))
   })
 }
@@ -119,7 +118,7 @@ test "it can't be changed once the tour has begun by either zone" with test_tabs
   (from, to) = each((auckland, london), (london, auckland))
   play(() => {
     tour = plan_whole_valley(time_zone: from)
-    set_clock("2027-03-07T12:00:00Z", 0s)
+    set_clock("2027-03-07T12:00:00Z")
     expect choose_zone(tour, to).contains(has_begun)
     expect shown_zone(tour) == from
   })
@@ -129,7 +128,7 @@ test "the rest of the form saves during the tour, even if its zone isn't known" 
   (saved, shown) = each((london, london), ("Not/A_Zone", "UTC"))
   play(() => {
     tour = plan_whole_valley(time_zone: saved)
-    set_clock("2027-03-10T12:00:00Z", 0s)
+    set_clock("2027-03-10T12:00:00Z")
     tab = settings(tour)
     expect tab.value("Time zone") == shown
     tab.type("Most shows in a row", "3")
@@ -142,7 +141,7 @@ test "nor can it be changed to one where a hold's last day is over" with test_ta
   play(() => {
     tour = plan_whole_valley()
     _ = tour.mara.send(tour.hold(birch, 10, until: 3))
-    set_clock("2027-03-03T12:00:00Z", 0s)
+    set_clock("2027-03-03T12:00:00Z")
     expect choose_zone(tour, auckland).contains(
       "Birch's hold on Wed 10 Mar lasts until Wed 3 Mar, which is already over in that time zone."
     )
@@ -158,7 +157,7 @@ test "a hold lapses at the new zone's midnight, and stays lapsed" with test_tabs
     wait(1m)
     since = checkpoint()
     _ = choose_zone(tour, auckland)
-    set_clock("2027-03-03T11:00:00Z", -1m)
+    set_clock("2027-03-03T11:00:00Z", by: -1m)
     wait(55s)
     expect tour.listed(birch).on_hold == march(10) and since.outgoing_calls("MAIL").is_empty()
 
@@ -187,16 +186,16 @@ test "wherever she planned it, a tour's days end at the midnight of the zone tha
     _ = tour.mara.send(tour.hold(birch, 14, until: 3))
     _ = choose_zone(tour, to)
 
-    set_clock("{zone.start_of_day(march(4))}", -1s)
+    set_clock("{zone.start_of_day(march(4))}", by: -1s)
     expect tour.listed(birch).on_hold == march(14)
     wait(2s)
     expect tour.listed(birch).on_hold is none
     expect tour.mara.send(Server.history.recent(tour.id, none)).lines[0].at
       == zone.start_of_day(march(4))
 
-    set_clock("{zone.start_of_day(march(10))}", -1s)
+    set_clock("{zone.start_of_day(march(10))}", by: -1s)
     tour.mara.send(tour.cancel(ash, 9))
-    set_clock("{zone.start_of_day(march(11))}", 0s)
+    set_clock("{zone.start_of_day(march(11))}")
     expect tour.mara.send(tour.cancel(dale, 10)) fails e
       and e.message == "That show has already taken place."
   })
