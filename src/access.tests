@@ -184,7 +184,7 @@ test "neither a stranger nor the site's staff can tell that a tour exists" with 
       // links.
       listed = worlds.secretly(owner: ann, outsiders: [mal, admin, rex, anonymous()], () => {
         tour = plan_valley_as(mara)
-        ann.send(Server.volunteers.join(tour.id, ash, tour.listed(ash).link_code))
+        tour.join(ann, ash)
         tour.book([(ash, 9), (birch, 10)])
         ann.send(tour.cancel(ash, 9, reason: "damp"))
 
@@ -245,7 +245,7 @@ fn set_up_users(name: Str) -> Customer {
     (invited("clerk-{name}", :staff), invited("left-{name}", :staff))
   (helper, helper_id) = invited("helper-{name}")
   for person in [copy leaver, copy helper] {
-    person.send(Server.volunteers.join(tour.id, dale, tour.listed(dale).link_code))
+    tour.join(person, dale)
     _ = person.send(Server.choices.for_hall(tour.id, dale))
   }
 
@@ -266,7 +266,7 @@ fn set_up_users(name: Str) -> Customer {
 fn keep_busy(tour: Valley, name: Str) {
   tour.enter_drives()
   _ = tour.mara.send(Server.halls.rename(tour.id, ash, Edit.of("Ash", "Ash of {name}")))
-  tour.mara.send(Server.volunteers.join(tour.id, ash, tour.listed(ash).link_code))
+  tour.join(tour.mara, ash)
   tour.mara.send(tour.reserve(ash, 9))
   tour.mara.send(tour.cancel(ash, 9))
   _ = tour.mara.send(tour.hold(ash, 9))

@@ -8,7 +8,6 @@ import ./fixtures { ash, birch, cove, dale, march }
 import ./halls
 import ./main { play }
 import ./scenery { Valley, plan_whole_valley }
-import ./volunteers
 
 with scenarios
 
@@ -31,11 +30,6 @@ fn cancelled(night: Int = 12, reason: Str = "") -> Team {
   team.bo.send(team.tour.cancel(birch, night, reason: reason))
   wait(1m)
   team
-}
-
-// Newest first.
-fn lines(tour: Valley) -> List<Text> {
-  tour.mara.send(Server.history.recent(tour.id, none)).lines.map(line => line.summary)
 }
 
 // Who has been emailed since then, once there has been time for any retry.
@@ -61,13 +55,13 @@ fn notice(tab: BrowserTab) -> (List<Text>, List<Text>, List<Text>) {
 test "she asks a hall from the notice, which says so until the night is booked" with test_tabs {
   play(() => {
     Team { tour, dee, .. } = cancelled()
-    (tab, before, since) = (date_book_of(tour), lines(tour), checkpoint())
+    (tab, before, since) = (date_book_of(tour), tour.summaries(), checkpoint())
     expect notice(tab) == (["Cove", "Dale"], ["Cove", "Dale"], [])
     tab.set_network(each(:ok, :lost_reply(1)))
     tab.click("Ask Dale to fill Fri 12 Mar")
     expect becomes_true(45s, () => tab.is_visible("Dale's volunteers will be emailed."))
     expect notice(tab) == (["Cove", "Dale"], ["Cove"], ["Dale has been asked."])
-    expect lines(tour) == ["Dale is asked to fill Fri 12 Mar"] + before
+    expect tour.summaries() == ["Dale is asked to fill Fri 12 Mar"] + before
     expect recipients(since) == ["dee", "don"]
 
     // A night's own dialog isn't the notice.
@@ -102,7 +96,7 @@ test "a hall can be asked again once the night is booked and cancelled again" wi
 test "of two asks at once only one counts, and it outlasts a restart" with test_tabs {
   play(() => {
     tour = cancelled().tour
-    (before, since) = (lines(tour), checkpoint())
+    (before, since) = (tour.summaries(), checkpoint())
     simulate(only: [], () => {
       statuses = tasks.map_index(2, _ => tour.mara.post_call(tour.ask(dale, 12)).status())
       expect statuses.sorted() == [200, 400]
@@ -113,7 +107,7 @@ test "of two asks at once only one counts, and it outlasts a restart" with test_
     start([])
     expect notice(date_book_of(tour)) == (["Cove", "Dale"], ["Cove"], ["Dale has been asked."])
     expect refusal(tour, dale, 12) == "Dale has already been asked."
-    expect lines(tour) == ["Dale is asked to fill Fri 12 Mar"] + before
+    expect tour.summaries() == ["Dale is asked to fill Fri 12 Mar"] + before
     expect recipients(since) == ["dee", "don"]
   })
 }
@@ -121,7 +115,7 @@ test "of two asks at once only one counts, and it outlasts a restart" with test_
 test "only she can ask, and only a hall that could fill a cancelled night" {
   play(() => {
     Team { tour, bo, dee, .. } = cancelled(night: 11)
-    (before, since) = (lines(tour), checkpoint())
+    (before, since) = (tour.summaries(), checkpoint())
     for (hall, name) in [(cove, "Cove"), (ash, "Ash"), (birch, "Birch")] {
       expect refusal(tour, hall, 11) == "{name} couldn't fill that night. Have another look."
     }
@@ -133,7 +127,7 @@ test "only she can ask, and only a hall that could fill a cancelled night" {
         and e.message == "That isn't one of your tours."
     }
 
-    expect lines(tour) == before and recipients(since).is_empty()
+    expect tour.summaries() == before and recipients(since).is_empty()
     tour.mara.send(tour.ask(dale, 11))
   })
 }
@@ -162,7 +156,7 @@ test "a hall with no volunteer but her can't be asked, and the notice says so" w
       (["Cove", "Dale"], ["Dale"], ["Cove has no volunteer to ask."])
     expect notice(date_book_of(tour)) == without_cove
     expect refusal(tour, cove, 12) == "Cove has no volunteer to email."
-    tour.mara.send(Server.volunteers.join(tour.id, cove, tour.listed(cove).link_code))
+    tour.join(tour.mara, cove)
     expect notice(date_book_of(tour)) == without_cove
     expect refusal(tour, cove, 12) == "Cove has no volunteer to email."
 

@@ -119,8 +119,8 @@ test "emails about other halls and tours don't hold it up, and aren't lost by it
     bea = tour.volunteer("bea", birch)
     own = plan_valley_as(bea)
     other = plan_valley("nia")
-    bea.send(Server.volunteers.join(tour.id, ash, tour.listed(ash).link_code))
-    bea.send(Server.volunteers.join(other.id, birch, other.listed(birch).link_code))
+    tour.join(bea, ash)
+    other.join(bea, birch)
     (cal, since) = (own.volunteer("cal", birch), checkpoint())
     set_peer("smtp", :down)
     tour.book([(ash, 9)])

@@ -1,7 +1,6 @@
 import tasks
 import server/scenarios { kill, start, wait }
 import ./account { joined, signed_in }
-import ./choices
 import ./date_book
 import ./fixtures { ash, birch, cove, dale, march }
 import ./halls
@@ -12,16 +11,6 @@ import ./tours { Details }
 
 with scenarios
 
-fn open_to(tour: Valley, hall: Place) -> List<Int> {
-  nights = tour.mara.send(Server.choices.for_hall(tour.id, hall)).nights
-  nights.filter(night => night.availability is :open(_)).map(night => Int(night.date.day))
-}
-
-// Oldest first.
-fn lines_of(tour: Valley) -> List<Text> {
-  tour.mara.send(Server.history.recent(tour.id, none)).lines.map(line => line.summary).reversed()
-}
-
 test "no journey relies on a hold as a stop, until it's confirmed" {
   play(() => {
     tour = plan_whole_valley()
@@ -29,13 +18,13 @@ test "no journey relies on a hold as a stop, until it's confirmed" {
     (bo, cy) = (tour.volunteer("bo", birch), tour.volunteer("cy", cove))
     tour.book([(ash, 8)])
     _ = bo.send(tour.hold(birch, 9))
-    expect open_to(tour, cove) == [11, 12, 13, 14, 15]
+    expect tour.open_days(cove) == [11, 12, 13, 14, 15]
     too_far = "Ash to Cove takes 4h 1m, and the limit for 2 days is 4h."
     expect cy.send(tour.hold(cove, 10)) fails e and e.message == too_far
     expect cy.send(tour.reserve(cove, 10)) fails e and e.message == too_far
 
     bo.send(tour.confirm(birch, 9))
-    expect open_to(tour, cove) == [10, 11, 12, 13, 14, 15]
+    expect tour.open_days(cove) == [10, 11, 12, 13, 14, 15]
   })
 }
 
@@ -44,7 +33,7 @@ test "holds count toward shows in a row, and booking another night ends one" {
     tour = plan_whole_valley()
     (ann, di) = (tour.volunteer("ann", ash), tour.volunteer("di", dale))
     _ = (ann.send(tour.hold(ash, 9)), di.send(tour.hold(dale, 10)))
-    expect open_to(tour, birch) == [12, 13, 14, 15, 16, 17]
+    expect tour.open_days(birch) == [12, 13, 14, 15, 16, 17]
     expect tour.mara.send(tour.reserve(birch, 8)) fails e
       and e.message
         == "That night is closed by Ash's hold on Tue 9 Mar and Dale's hold on Wed 10 Mar. "
@@ -52,13 +41,13 @@ test "holds count toward shows in a row, and booking another night ends one" {
     expect ann.send(tour.hold(ash, 14)) fails e and e.message == "Ash already holds a night."
 
     ann.send(tour.reserve(ash, 11))
-    expect open_to(tour, birch) == [8, 13, 14, 15, 16, 17]
+    expect tour.open_days(birch) == [8, 13, 14, 15, 16, 17]
     expect ann.send(tour.hold(ash, 14)) fails e and e.message == "Ash already has a night."
     expect ann.send(tour.confirm(ash, 9)) fails e and e.message.contains("no longer holds")
-    expect lines_of(tour) == [
-      "Ash holds Tue 9 Mar until Sun 7 Mar",
-      "Dale holds Wed 10 Mar until Sun 7 Mar",
+    expect tour.summaries() == [
       "Ash is booked for Thu 11 Mar, which ends its hold on Tue 9 Mar",
+      "Dale holds Wed 10 Mar until Sun 7 Mar",
+      "Ash holds Tue 9 Mar until Sun 7 Mar",
     ]
   })
 }
@@ -161,7 +150,7 @@ test "a hold outlasts a restart, and can be confirmed in its last minute" {
     (ann, cy) = (tour.volunteer("ann", ash), tour.volunteer("cy", cove))
     expect cy.send(tour.hold(cove, 12)) == march(7)
     expect tour.mara.send(Server.itinerary.stages(tour.id)).is_empty()
-    expect open_to(tour, ash) == [8, 9, 15, 16, 17]
+    expect tour.open_days(ash) == [8, 9, 15, 16, 17]
     expect ann.send(tour.reserve(ash, 11)) fails e
       and e.message.starts_with("That night is closed by Cove's hold on Fri 12 Mar.")
     ann.send(tour.reserve(ash, 9))
@@ -173,7 +162,7 @@ test "a hold outlasts a restart, and can be confirmed in its last minute" {
     wait(1h)
     expect tour.mara.send(Server.itinerary.stages(tour.id)).map(stage => stage.leg.to)
       == ["Ash", "Cove", "Home"]
-    expect lines_of(tour).last() == "Cove is booked for Fri 12 Mar"
+    expect tour.summaries().first() == "Cove is booked for Fri 12 Mar"
   })
 }
 
@@ -191,9 +180,9 @@ test "a hold lapses while the server is down, and none is made once the tour has
     kill()
     wait(24h)
     start([])
-    expect open_to(tour, ash) == [8, 9, 10, 11, 12, 13, 14, 15, 16, 17]
+    expect tour.open_days(ash) == [8, 9, 10, 11, 12, 13, 14, 15, 16, 17]
     wait(15m)
-    lines = tour.mara.send(Server.history.recent(tour.id, none)).lines
+    lines = tour.history()
     expect lines.size == 2
     expect (lines[0].summary, lines[0].person, "{lines[0].at}")
       == ("Cove's hold on Fri 12 Mar has lapsed", "", "2027-03-04T00:00:00.000Z")
@@ -218,11 +207,11 @@ test "a hold lapses at her midnight, and not at anyone else's" {
     _ = tour.mara.send(tour.hold(cove, 12, until: 3))
     set_clock(midnight, by: -5s)
     wait(4s)
-    expect not open_to(tour, ash).has(12) and lines_of(tour).size == 1
+    expect not tour.open_days(ash).has(12) and tour.summaries().size == 1
     wait(1s)
     expect tour.mara.send(tour.confirm(cove, 12)) fails e and e.message.contains("no longer holds")
     wait(1m)
-    expect open_to(tour, ash).has(12) and lines_of(tour).size == 2
+    expect tour.open_days(ash).has(12) and tour.summaries().size == 2
   })
 }
 
@@ -232,10 +221,11 @@ test "a hold lapses while the disk is full, and that's noted once" {
     _ = tour.mara.send(tour.hold(cove, 12, until: 1))
     scenarios.set_disk_fault(:full)
     wait(16h)
-    expect open_to(tour, ash).has(12)
+    expect tour.open_days(ash).has(12)
     scenarios.set_disk_fault(:ok)
     wait(15m)
-    expect lines_of(tour)[1..] == ["Cove's hold on Fri 12 Mar has lapsed"]
+    expect tour.summaries()
+      == ["Cove's hold on Fri 12 Mar has lapsed", "Cove holds Fri 12 Mar until Mon 1 Mar"]
   })
 }
 
@@ -254,9 +244,13 @@ test "she can change a hold's last day, within the same bounds, and a volunteer 
     _ = tour.mara.send(tour.set_last_day(cove, 10, from: 2, to: 2))
     _ = tour.mara.send(tour.set_last_day(cove, 10, from: 2, to: 5))
     wait(24h * 3)
-    expect lines_of(tour)[1..] == ["Cove's hold on Wed 10 Mar now lasts until Fri 5 Mar"]
+    earlier: List<Text> = [
+      "Cove's hold on Wed 10 Mar now lasts until Fri 5 Mar",
+      "Cove holds Wed 10 Mar until Tue 2 Mar",
+    ]
+    expect tour.summaries() == earlier
     wait(24h)
-    expect lines_of(tour)[2..] == ["Cove's hold on Wed 10 Mar has lapsed"]
+    expect tour.summaries() == ["Cove's hold on Wed 10 Mar has lapsed"] + earlier
     expect tour.mara.send(tour.set_last_day(cove, 10, from: 5, to: 7)) fails e
       and e.message.contains("no longer holds")
   })

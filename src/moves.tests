@@ -5,7 +5,6 @@ import server/scenarios { becomes_true, checkpoint, wait }
 import ../share/wording
 import ./choices
 import ./fixtures { ash, cove, dale, march }
-import ./history
 import ./main { play }
 import ./outbox { subjects_to }
 import ./scenery { Valley, plan_whole_valley }
@@ -20,7 +19,7 @@ fn start_moving(tour: Valley, tile: Str) -> BrowserTab {
   tab
 }
 
-fn open_days(tab: BrowserTab) -> List<Text> { tab.texts(css(".night.open b")) }
+fn open_tiles(tab: BrowserTab) -> List<Text> { tab.texts(css(".night.open b")) }
 
 test "she's shown where a show can go, and it's an ordinary move" with test_tabs {
   play(() => {
@@ -30,7 +29,7 @@ test "she's shown where a show can go, and it's an ordinary move" with test_tabs
     wait(1m)
     since = checkpoint()
     tab = start_moving(tour, "Tue 9 Mar: Ash")
-    expect open_days(tab) == ["8", "10", "16", "17"]
+    expect open_tiles(tab) == ["8", "10", "16", "17"]
     tab.click("Thu 11 Mar: Too far")
     expect tab.is_visible("Ash to Cove takes 4h 1m, and the limit for 2 days is 4h.")
     tab.click("Close")
@@ -44,7 +43,7 @@ test "she's shown where a show can go, and it's an ordinary move" with test_tabs
     tab.close()
     wait(15m)
     moved = "Ash has moved from Tue 9 Mar to Wed 10 Mar"
-    lines = tour.mara.send(Server.history.recent(tour.id, none)).lines
+    lines = tour.history()
     expect lines.size == 3 and lines[0].summary == moved
     expect subjects_to(since, "ann") == ["Spring: {moved}"]
     expect since.outgoing_calls("MAIL").size == 1
@@ -94,7 +93,7 @@ test "a show that's cancelled meanwhile isn't booked again by mistake" with test
     tab.click("Wed 10 Mar: Open")
     ann.send(tour.cancel(ash, 9))
     expect becomes_true(15s, () => tab.is_visible("Ash has no show to move."))
-    expect open_days(tab).is_empty() and not tab.is_visible("Reserve this night")
+    expect open_tiles(tab).is_empty() and not tab.is_visible("Reserve this night")
   })
 }
 
@@ -136,7 +135,7 @@ fn move_at_random(
 ) {
   tab.click("Move this show")
   open = allowed.nights.filter(it => it.availability is :open(_)).map(it => it.date)
-  expect open_days(tab) == open.map(date => "{date.day}")
+  expect open_tiles(tab) == open.map(date => "{date.day}")
   if open.is_empty() { return }
 
   wanted = open[rng.below(open.size)]

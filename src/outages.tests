@@ -8,14 +8,12 @@ import ./account { joined }
 import ./date_book
 import ./fixtures { ash, birch, cove, dale, march }
 import ./halls
-import ./history
 import ./holds
 import ./main { play }
 import ./outbox { mail_to, subjects_to }
 import ./scenery { Valley, plan_whole_valley }
 import ./shows
 import ./terms { Place, home }
-import ./volunteers
 
 with scenarios
 
@@ -36,7 +34,7 @@ data Outage {
 fn Outage.person(self, name: Str) -> TestClient { @people.get(name) else panic("they've joined") }
 
 fn Outage.join(edit self, hall: Place, name: Text) {
-  @person(name).send(Server.volunteers.join(@tour.id, hall, @tour.listed(hall).link_code))
+  @tour.join(@person(name), hall)
   _ = @volunteers.add((hall, name))
 }
 
@@ -81,7 +79,7 @@ fn Outage.change_night(edit self, edit rng: Rng, hall: Place, name: Text) {
   }
 
   if reply.status() != 200 { return }
-  line = copy @tour.mara.send(Server.history.recent(@tour.id, none)).lines[0]
+  line = copy @tour.history()[0]
   @owe(hall, by, line.summary)
   for held, warning in @new_risks() {
     if not line.summary.ends_with("is cancelled") { continue }

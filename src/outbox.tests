@@ -109,9 +109,7 @@ test "only changes since someone joined are mailed, even if they were removed an
     tour.book([(ash, 9)])
     wait(each(0s, 1m))
     tour.remove_volunteer(ash, "abe")
-    for person in [copy ann, copy abe, copy al, copy tour.mara] {
-      person.send(Server.volunteers.join(tour.id, ash, tour.listed(ash).link_code))
-    }
+    for person in [copy ann, copy abe, copy al, copy tour.mara] { tour.join(person, ash) }
 
     ann.send(tour.cancel(ash, 9))
     set_peer("smtp", :ok)

@@ -4,9 +4,11 @@ import time { Date }
 import server/scenarios { TestClient, checkpoint, move_clock }
 import ./account { joined }
 import ./asks
+import ./choices
 import ./drives { Drive }
 import ./fixtures { cove, dale, march, spring, valley }
 import ./halls
+import ./history
 import ./holds
 import ./shows
 import ./tours { Details }
@@ -52,10 +54,28 @@ pub fn Valley.listed(self, hall: Int) -> halls.ListedHall {
   listed.first_where(it => it.number == hall) else panic("it's on the tour")
 }
 
+// The days in March that the hall's calendar shows as open.
+pub fn Valley.open_days(self, hall: Int) -> List<Int> {
+  nights = @mara.send(Server.choices.for_hall(@id, hall)).nights
+  nights.filter(night => night.availability is :open(_)).map(night => Int(night.date.day))
+}
+
+// The first page of her history, which has the newest line first.
+pub fn Valley.history(self) -> List<history.Line> {
+  @mara.send(Server.history.recent(@id, none)).lines
+}
+
+// What those lines say, in the same order.
+pub fn Valley.summaries(self) -> List<Text> { @history().map(line => line.summary) }
+
+pub fn Valley.join(self, person: TestClient, hall: Int) {
+  person.send(Server.volunteers.join(@id, hall, @listed(hall).link_code))
+}
+
 // Someone makes an account, and joins the hall by its link.
 pub fn Valley.volunteer(self, name: Str, hall: Int) -> TestClient {
   person = joined(name)
-  person.send(Server.volunteers.join(@id, hall, @listed(hall).link_code))
+  @join(person, hall)
   person
 }
 

@@ -3,7 +3,6 @@ import server/scenarios { checkpoint, set_peer, wait }
 import ./account { join_by_form, joined }
 import ./choices
 import ./fixtures { ash, birch, dale, march }
-import ./history
 import ./main { play }
 import ./outbox { subjects_to }
 import ./scenery { plan_valley, plan_whole_valley }
@@ -73,7 +72,7 @@ test "a volunteer who leaves is treated as removed, but the link stays the same"
     expect dee.send(Server.choices.for_hall(tour.id, dale)) fails e and e.kind is :not_found
     expect tour.listed(dale).volunteers.map(it => it.name) == ["don"]
     expect tour.listed(dale).night == march(13)
-    expect tour.mara.send(Server.history.recent(tour.id, none)).lines.size == 2
+    expect tour.history().size == 2
 
     dee.send(Server.volunteers.join(tour.id, dale, listed.link_code))
     set_peer("smtp", :ok)
@@ -93,7 +92,7 @@ test "the performer can only leave a hall that she has joined, and keeps its hol
     tab = tour.mara.open_tab("/book/{tour.id}/{ash}")
     expect not tab.is_visible("Leave this hall")
     expect tour.mara.send(Server.volunteers.leave(tour.id, ash)) fails e and e.kind is :not_found
-    tour.mara.send(Server.volunteers.join(tour.id, ash, tour.listed(ash).link_code))
+    tour.join(tour.mara, ash)
     tab.reload()
     tab.click("Leave this hall")
     tab.click("Leave")

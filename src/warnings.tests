@@ -4,11 +4,9 @@ import test_tabs { css }
 import server/scenarios { TestClient, becomes_true, checkpoint, kill, set_peer, start, wait }
 import ./fixtures { ash, birch, cove, dale }
 import ./halls
-import ./history
 import ./main { play }
 import ./outbox { mail_to, subjects_to }
 import ./scenery { Valley, plan_whole_valley }
-import ./volunteers
 
 with scenarios
 
@@ -62,7 +60,7 @@ test "she and the hold's hall are emailed once, and the hall's list marks it" wi
     ]
     expect since.outgoing_calls("MAIL").size == 2
     expect since.places_reached("Flooded") == [:mail("mara@example.com")]
-    expect tour.mara.send(Server.history.recent(tour.id, none)).lines.size == 5
+    expect tour.history().size == 5
 
     dee.send(tour.cancel(dale, 16))
     wait(15m)
@@ -153,9 +151,7 @@ test "each hold has its own warning, which outlasts a new last day" {
     tour.set_drive(cove, dale, 60)
     (bea, cal) = hold_beyond_birch(tour)
     _ = tour.mara.send(tour.hold(dale, 12))
-    for hall in [birch, dale] {
-      cal.send(Server.volunteers.join(tour.id, hall, tour.listed(hall).link_code))
-    }
+    for hall in [birch, dale] { tour.join(cal, hall) }
 
     since = checkpoint()
     set_peer("smtp", :down)

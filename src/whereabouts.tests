@@ -2,24 +2,16 @@
 import calls { Edit }
 import test_tabs { css }
 import server/scenarios { kill, start, wait }
-import ./choices
 import ./date_book
 import ./fixtures { ash, birch, cove, dale, march, spring }
 import ./halls
 import ./itinerary
 import ./main { play }
 import ./scenery { Valley, plan_valley, plan_whole_valley }
-import ./terms { Place }
 import ./tours { Details }
 import ./vacancies
 
 with scenarios
-
-// The days in March that the hall is offered.
-fn open_days(tour: Valley, hall: Place) -> List<Int> {
-  nights = tour.mara.send(Server.choices.for_hall(tour.id, hall)).nights
-  nights.filter(night => night.availability is :open(_)).map(night => Int(night.date.day))
-}
 
 test "a hall can't have a night that's too far from one that cancelled on the day" with test_tabs {
   play(() => {
@@ -35,7 +27,7 @@ test "a hall can't have a night that's too far from one that cancelled on the da
       expect person.send(tour.reserve(dale, 15)) fails e and e.message == "{too_far} 2 days is 4h."
     }
 
-    expect open_days(tour, dale) == [16, 17]
+    expect tour.open_days(dale) == [16, 17]
     kill()
     start([])
     tab = di.open_tab("/book/{tour.id}/{dale}")
@@ -48,7 +40,7 @@ test "a hall can't have a night that's too far from one that cancelled on the da
       == [:free(1), :free(1), :free(2), :free(2)]
 
     tour.mara.send(Server.halls.remove(tour.id, cove))
-    expect open_days(tour, dale) == [14, 15, 16, 17]
+    expect tour.open_days(dale) == [14, 15, 16, 17]
   })
 }
 
@@ -66,7 +58,7 @@ test "a hall only counts if it was still her next stop when her last show's nigh
     wait(24h * 7 + 1h * hours)
     tour.mara.send(tour.cancel(cove, 13))
     wait(24h * 5 - 1h * hours)
-    expect open_days(tour, dale) == [14, 15, 16, 17].filter(day => day >= first_open)
+    expect tour.open_days(dale) == [14, 15, 16, 17].filter(day => day >= first_open)
   })
 }
 
@@ -75,9 +67,9 @@ test "after her last show, she may have driven home" {
     tour = plan_whole_valley()
     tour.book([(birch, 9)])
     wait(24h * 8)
-    expect open_days(tour, cove) == [10, 11, 12, 13, 14, 15]
+    expect tour.open_days(cove) == [10, 11, 12, 13, 14, 15]
     wait(24h * 3)
-    expect open_days(tour, cove) == [15]
+    expect tour.open_days(cove) == [15]
     expect tour.mara.send(tour.reserve(cove, 14)) fails e
       and e.message
         == "The performer may be at home. Home to Cove takes 5h, and the limit for 2 days is 4h."
@@ -140,7 +132,7 @@ test "a hall that she may be at needs a driving time, except to itself" {
     tour.mara.send(tour.cancel(cove, 11))
     expect tour.mara.send(tour.reserve(dale, 17)) fails e
       and e.message == "The performer may be at Cove. There's no driving time yet for Cove to Dale."
-    expect open_days(tour, cove) == [14, 15]
+    expect tour.open_days(cove) == [14, 15]
   })
 }
 
@@ -152,6 +144,6 @@ test "a hall still counts if she then ends the tour before the night that it had
     tour.mara.send(tour.cancel(cove, 15))
     shorter = Details { ..spring(), returns: march(15) }
     _ = tour.mara.send(Server.tours.update(tour.id, Edit.of(spring(), shorter)))
-    expect open_days(tour, dale).is_empty()
+    expect tour.open_days(dale).is_empty()
   })
 }

@@ -4,7 +4,6 @@ import tzdata
 import server/scenarios { checkpoint, kill, start, wait }
 import ./account { join_by_form, joined }
 import ./fixtures { ash, birch, dale, march }
-import ./history
 import ./main { play }
 import ./outbox { subjects_to }
 import ./scenery { Valley, plan_whole_valley, set_clock }
@@ -107,7 +106,7 @@ test "once her tour is in London's zone, a hall can cancel at noon on the day" w
     start([])
     wait(15m)
     expect since.outgoing_calls("MAIL").is_empty()
-    expect tour.mara.send(Server.history.recent(tour.id, none)).lines.size == 1
+    expect tour.history().size == 1
 
     set_clock("2027-03-09T12:00:00Z")
     ann.send(tour.cancel(ash, 9))
@@ -190,8 +189,7 @@ test "wherever she planned it, a tour's days end at the midnight of the zone tha
     expect tour.listed(birch).on_hold == march(14)
     wait(2s)
     expect tour.listed(birch).on_hold is none
-    expect tour.mara.send(Server.history.recent(tour.id, none)).lines[0].at
-      == zone.start_of_day(march(4))
+    expect tour.history()[0].at == zone.start_of_day(march(4))
 
     set_clock("{zone.start_of_day(march(10))}", by: -1s)
     tour.mara.send(tour.cancel(ash, 9))
