@@ -3,6 +3,7 @@ import test_tabs { BrowserTab, open_tab }
 import server/scenarios {
   Checkpoint, Reply, TestClient, anonymous, as_user, becomes_true, checkpoint, last_as_reply,
 }
+import ./inbox { mail_to }
 import ./main { play }
 import ./people { invited }
 
@@ -23,9 +24,8 @@ fn post_join(name: Str, code: Text?, shown_as: Str? = none) -> Reply {
 // Returns the code in the newest mail to them, which starts with that or with a link that ends in
 // it.
 pub fn mailed_code(name: Str, since: Checkpoint) -> Text {
-  to_them: Text = "MAIL {name.lower_ascii()}@example.com"
-  expect becomes_true(20s, () => not since.outgoing_calls(to_them).is_empty())
-  line = copy last_as_reply(since.outgoing_calls(to_them)).body.lines()[0]
+  expect becomes_true(20s, () => not mail_to(since, name.lower_ascii()).is_empty())
+  line = copy last_as_reply(mail_to(since, name.lower_ascii())).body.lines()[0]
   Text(line.cut('#').1 else line)
 }
 

@@ -6,6 +6,7 @@ import server/scenarios {
 }
 import ./fixtures { ash, birch, cove, dale, march }
 import ./halls
+import ./inbox { mail_to, recipients }
 import ./main { play }
 import ./scenery { Valley, plan_whole_valley }
 
@@ -32,12 +33,6 @@ fn cancelled(night: Int = 12, reason: Str = "") -> Team {
   team
 }
 
-// Who has been emailed since then, once there has been time for any retry.
-fn recipients(since: Checkpoint) -> List<Text> {
-  wait(15m)
-  since.outgoing_calls("MAIL").map(it => Text(it.header("to").cut('@').0)).sorted()
-}
-
 fn refusal(tour: Valley, hall: Int, day: Int) -> Text {
   tour.mara.send(tour.ask(hall, day)) catch e { return e.message }
   "It wasn't refused."
@@ -62,6 +57,7 @@ test "she asks a hall from the notice, which says so until the night is booked" 
     expect becomes_true(45s, () => tab.is_visible("Dale's volunteers will be emailed."))
     expect notice(tab) == (["Cove", "Dale"], ["Cove"], ["Dale has been asked."])
     expect tour.summaries() == ["Dale is asked to fill Fri 12 Mar"] + before
+    wait(15m)
     expect recipients(since) == ["dee", "don"]
 
     // A night's own dialog isn't the notice.
@@ -88,7 +84,7 @@ test "a hall can be asked again once the night is booked and cancelled again" wi
     expect notice(tab) == (["Birch", "Dale"], ["Birch", "Dale"], [])
     tab.click("Ask Dale to fill Fri 12 Mar")
     wait(1m)
-    expect since.outgoing_calls("MAIL dee@example.com").map(it => it.body.lines()[3])
+    expect mail_to(since, "dee").map(it => it.body.lines()[3])
       == ["The show at Birch was cancelled.", "The show at Cove was cancelled."]
   })
 }
@@ -108,6 +104,7 @@ test "of two asks at once only one counts, and it outlasts a restart" with test_
     expect notice(date_book_of(tour)) == (["Cove", "Dale"], ["Cove"], ["Dale has been asked."])
     expect refusal(tour, dale, 12) == "Dale has already been asked."
     expect tour.summaries() == ["Dale is asked to fill Fri 12 Mar"] + before
+    wait(15m)
     expect recipients(since) == ["dee", "don"]
   })
 }
@@ -127,6 +124,7 @@ test "only she can ask, and only a hall that could fill a cancelled night" {
         and e.message == "That isn't one of your tours."
     }
 
+    wait(15m)
     expect tour.summaries() == before and recipients(since).is_empty()
     tour.mara.send(tour.ask(dale, 11))
   })
@@ -163,6 +161,7 @@ test "a hall with no volunteer but her can't be asked, and the notice says so" w
     _ = tour.volunteer("cat", cove)
     since = checkpoint()
     tour.mara.send(tour.ask(cove, 12))
+    wait(15m)
     expect recipients(since) == ["cat"]
     tour.remove_volunteer(cove, "cat")
     expect notice(date_book_of(tour)).2 == ["Cove has been asked."]
@@ -212,6 +211,7 @@ test "each of the hall's volunteers is told how the night came free, but never w
     tour = cancelled(reason: reason).tour
     since = checkpoint()
     tour.mara.send(tour.ask(dale, 12))
+    wait(15m)
     expect recipients(since) == ["dee", "don"]
     for sent in since.outgoing_calls("MAIL") {
       expect sent.header("subject") == "Spring: Dale is asked to fill Fri 12 Mar"
@@ -240,8 +240,9 @@ test "an ask that's waiting is sent though the night has gone, but not to someon
     tour.remove_volunteer(dale, "don")
     cy.send(tour.reserve(cove, 12))
     set_peer("smtp", :ok)
+    wait(15m)
     expect recipients(since) == ["dee", "mara"]
-    expect since.outgoing_calls("MAIL mara@example.com")[0].body.starts_with("Cove is booked")
+    expect mail_to(since, "mara")[0].body.starts_with("Cove is booked")
   })
 }
 
@@ -258,7 +259,7 @@ test "each ask's email names the hall of its own cancellation, however late it's
     wait(1m)
     set_peer("smtp", :ok)
     wait(15m)
-    expect since.outgoing_calls("MAIL dee@example.com").map(it => it.body.lines()[3]).sorted()
+    expect mail_to(since, "dee").map(it => it.body.lines()[3]).sorted()
       == ["The show at Birch was cancelled.", "The show at Cove was cancelled."]
   })
 }
@@ -272,7 +273,7 @@ test "an ask's email has no address or link that was in the cancelled hall's nam
     since = checkpoint()
     tour.mara.send(tour.ask(dale, 12))
     wait(1m)
-    expect since.outgoing_calls("MAIL dee@example.com").map(it => it.body.lines()[3])
+    expect mail_to(since, "dee").map(it => it.body.lines()[3])
       == ["The show at [address removed] [code removed] was cancelled."]
   })
 }

@@ -6,8 +6,8 @@ import server/scenarios { checkpoint, kill, set_peer, start, wait }
 import ./account { joined }
 import ./choices
 import ./fixtures { ash, birch, cove, dale, march, spring }
+import ./inbox { recipients, subjects_to }
 import ./main { play }
-import ./outbox { subjects_to }
 import ./scenery { plan_valley, plan_valley_as, plan_whole_valley }
 import ./tours
 
@@ -109,7 +109,7 @@ test "only an email to one of a hall's present volunteers holds up its removal" 
     set_peer("smtp", :ok)
     wait(15m)
     expect subjects_to(since, "mara") == ["Spring: Birch on Fri 12 Mar is cancelled"]
-    expect since.outgoing_calls("MAIL").size == 1
+    expect recipients(since).size == 1
   })
 }
 

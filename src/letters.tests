@@ -7,24 +7,13 @@ import server/scenarios {
 import ./account { joined }
 import ./fixtures { ash, birch, cove, dale, spring }
 import ./halls
+import ./inbox { mail_to, recipients, subjects_to }
 import ./main { play }
 import ./scenery { Valley, plan_valley, plan_whole_valley }
 import ./tours { Details }
 import ./volunteers
 
 with scenarios
-
-// All that has been mailed since then, once there has been time for any retry. It all has to be to
-// the performer, apart from one for each name in `others`.
-fn delivered(since: Checkpoint, others: [Str] = []) -> List<OutgoingCall> {
-  wait(15m)
-  sent = since.outgoing_calls("MAIL mara@example.com")
-  rest = since.outgoing_calls("MAIL").filter(it => not sent.has(it))
-  expect rest.map(it => it.header("to")).sorted() == others.map(name => "{name}@example.com")
-  sent
-}
-
-fn subjects(sent: [OutgoingCall]) -> List<Text> { sent.map(it => it.header("subject")) }
 
 test "she's told once of each change that someone else makes, and of no other" with test_tabs {
   play(() => {
@@ -41,13 +30,14 @@ test "she's told once of each change that someone else makes, and of no other" w
     tour.book([(dale, 12)])
     tour.mara.send(tour.reserve(dale, 13, held: 12))
     tour.mara.send(tour.cancel(ash, 10))
+    wait(15m)
 
-    sent = delivered(since, others: ["ann"])
-    expect subjects(sent) == [
+    expect recipients(since) == ["ann", "mara", "mara"]
+    expect subjects_to(since, "mara") == [
       "Spring: Ash is booked for Tue 9 Mar",
       "Spring: Ash has moved from Tue 9 Mar to Wed 10 Mar",
     ]
-    expect sent[0].body.lines() == [
+    expect mail_to(since, "mara")[0].body.lines() == [
       "Ash is booked for Tue 9 Mar.",
       "ann made this change at 09:00 on Mon 1 Mar.",
       "",
@@ -57,7 +47,8 @@ test "she's told once of each change that someone else makes, and of no other" w
     restarted = checkpoint()
     kill()
     start([])
-    expect delivered(restarted).is_empty()
+    wait(15m)
+    expect recipients(restarted).is_empty()
   })
 }
 
@@ -69,10 +60,11 @@ test "a cancellation's letter has who, why and the journey that's left, and is h
     wait(24h * 12)
     since = checkpoint()
     bo.send(tour.cancel(birch, 13, reason: "Flooded"))
+    wait(15m)
 
-    sent = delivered(since)
-    expect subjects(sent) == ["Spring: Birch on Sat 13 Mar is cancelled"]
-    expect sent[0].body.lines() == [
+    expect recipients(since) == ["mara"]
+    expect subjects_to(since, "mara") == ["Spring: Birch on Sat 13 Mar is cancelled"]
+    expect mail_to(since, "mara")[0].body.lines() == [
       "Birch on Sat 13 Mar is cancelled.",
       "bo made this change at 09:00 on Sat 13 Mar.",
       "",
@@ -101,7 +93,9 @@ test "the journey is the one that the cancellation left, whatever has happened s
     tour.mara.send(tour.cancel(cove, 14))
     wait(24h * 12)
     set_peer("smtp", :ok)
-    expect delivered(since, others: ["bo"]).map(it => it.body.lines()) == [
+    wait(15m)
+    expect recipients(since) == ["bo", "mara"]
+    expect mail_to(since, "mara").map(it => it.body.lines()) == [
       [
         "Birch on Sat 13 Mar is cancelled.",
         "bo made this change at 14:45 on Mon 1 Mar.",
@@ -126,10 +120,11 @@ test "a letter outlasts a restart, and its reason can't add a recipient" {
     kill()
     start([])
     set_peer("smtp", :ok)
+    wait(15m)
 
-    sent = delivered(since, others: ["ann"])
-    expect sent.size == 1
-      and since.places_reached("other@example.com") == [:mail("mara@example.com")]
+    sent = mail_to(since, "mara")
+    expect recipients(since) == ["ann", "mara"]
+    expect since.places_reached("other@example.com") == [:mail("mara@example.com")]
     expect sent[0].body.ends_with("\nNo heating.\nBcc: other@example.com\n")
     expect not sent[0].body.contains("That leaves")
   })
@@ -153,7 +148,9 @@ fn letters_with(tour: Valley, name: Str, reason: Str) -> List<OutgoingCall> {
   ann.send(tour.reserve(ash, 9))
   tour.book([(birch, 12)])
   ann.send(tour.cancel(ash, 9, reason: reason))
-  delivered(since)
+  wait(15m)
+  expect recipients(since) == ["mara", "mara"]
+  mail_to(since, "mara")
 }
 
 fn check_is_plain(sent: [OutgoingCall]) {
@@ -214,7 +211,9 @@ test "a letter waits for as long as the relay is down" {
     ann.send(tour.cancel(ash, 9))
     wait(24h * 5, jumps: 200)
     set_peer("smtp", :ok)
-    expect subjects(delivered(since)).sorted()
+    wait(15m)
+    expect recipients(since) == ["mara", "mara"]
+    expect subjects_to(since, "mara").sorted()
       == ["Spring: Ash is booked for Tue 9 Mar", "Spring: Ash on Tue 9 Mar is cancelled"]
   })
 }
@@ -233,9 +232,10 @@ test "a relay that never confirms holds nothing up, and its copies can be told f
 
     wait(1h)
     set_peer("smtp", :ok)
-    sent = delivered(since)
-    expect Set.of(subjects(sent)).size == 2
-    expect Set.of(sent.map(it => it.header("message-id"))).size == 2
+    wait(15m)
+    expect recipients(since).all(name => name == "mara")
+    expect Set.of(subjects_to(since, "mara")).size == 2
+    expect Set.of(mail_to(since, "mara").map(it => it.header("message-id"))).size == 2
   })
 }
 
@@ -250,11 +250,10 @@ test "changes that are made at once, on two tours, each reach their own performe
       wait(5s)
     })
 
-    expect subjects(since.outgoing_calls("MAIL mara@example.com")).sorted()
+    expect subjects_to(since, "mara").sorted()
       == ["Spring: Ash is booked for Tue 9 Mar", "Spring: Dale is booked for Fri 12 Mar"]
-    expect subjects(since.outgoing_calls("MAIL nia@example.com"))
-      == ["Spring: Birch is booked for Wed 10 Mar"]
-    expect since.outgoing_calls("MAIL").size == 3
+    expect subjects_to(since, "nia") == ["Spring: Birch is booked for Wed 10 Mar"]
+    expect recipients(since).size == 3
   })
 }
 
@@ -265,8 +264,10 @@ test "a change that was saved just before a crash is still mailed" {
     tour.book([(birch, 12)])
     ann.send(tour.reserve(ash, 9))
     scenarios.power_loss()
-    expect since.outgoing_calls("MAIL").is_empty()
+    expect recipients(since).is_empty()
     start([])
-    expect subjects(delivered(since)) == ["Spring: Ash is booked for Tue 9 Mar"]
+    wait(15m)
+    expect recipients(since) == ["mara"]
+    expect subjects_to(since, "mara") == ["Spring: Ash is booked for Tue 9 Mar"]
   })
 }

@@ -5,8 +5,8 @@ import server/scenarios { becomes_true, checkpoint, wait }
 import ../share/wording
 import ./choices
 import ./fixtures { ash, cove, dale, march }
+import ./inbox { recipients, subjects_to }
 import ./main { play }
-import ./outbox { subjects_to }
 import ./scenery { Valley, plan_whole_valley }
 import ./vacancies
 
@@ -46,7 +46,7 @@ test "she's shown where a show can go, and it's an ordinary move" with test_tabs
     lines = tour.history()
     expect lines.size == 3 and lines[0].summary == moved
     expect subjects_to(since, "ann") == ["Spring: {moved}"]
-    expect since.outgoing_calls("MAIL").size == 1
+    expect recipients(since).size == 1
     expect tour.mara.send(Server.vacancies.list(tour.id)).is_empty()
     expect tour.listed(ash).volunteers.map(it => it.name) == ["ann"]
   })

@@ -9,8 +9,8 @@ import ./date_book
 import ./fixtures { ash, birch, cove, dale, march }
 import ./halls
 import ./holds
+import ./inbox { mail_to, subjects_to }
 import ./main { play }
-import ./outbox { mail_to, subjects_to }
 import ./scenery { Valley, plan_whole_valley }
 import ./shows
 import ./terms { Place, home }

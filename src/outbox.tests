@@ -3,20 +3,13 @@ import server/private_rows { Private }
 import server/scenarios { Checkpoint, OutgoingCall, checkpoint, kill, set_peer, start, wait }
 import ./account { joined }
 import ./fixtures { ash, birch, cove }
+import ./inbox { mail_to, recipients, subjects_to }
 import ./main { play }
 import ./scenery { plan_whole_valley }
 import ./tours
 import ./volunteers
 
 with scenarios
-
-pub fn mail_to(since: Checkpoint, name: Str) -> List<OutgoingCall> {
-  since.outgoing_calls("MAIL {name}@example.com")
-}
-
-pub fn subjects_to(since: Checkpoint, name: Str) -> List<Text> {
-  mail_to(since, name).map(it => it.header("subject"))
-}
 
 test "a hall's volunteers are told of others' changes, until they're removed" {
   play(() => {
@@ -36,7 +29,7 @@ test "a hall's volunteers are told of others' changes, until they're removed" {
     expect subjects_to(since, "ann") == [held, moved, cancelled]
     expect subjects_to(since, "abe") == [held, booked, moved]
     expect subjects_to(since, "mara") == [booked, cancelled]
-    expect since.outgoing_calls("MAIL").size == 8
+    expect recipients(since).size == 8
     expect since.places_reached("Flooded") == [:mail("mara@example.com")]
     for name in ["ann", "abe", "mara"] {
       address = "{name}@example.com"
@@ -58,7 +51,7 @@ test "a hall's volunteers are told of others' changes, until they're removed" {
     set_peer("smtp", :ok)
     wait(15m)
     expect subjects_to(later, "ann") == ["Spring: Ash is booked for Fri 12 Mar"]
-    expect later.outgoing_calls("MAIL").size == 1
+    expect recipients(later).size == 1
   })
 }
 

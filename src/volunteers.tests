@@ -3,8 +3,8 @@ import server/scenarios { checkpoint, set_peer, wait }
 import ./account { join_by_form, joined }
 import ./choices
 import ./fixtures { ash, birch, dale, march }
+import ./inbox { recipients, subjects_to }
 import ./main { play }
-import ./outbox { subjects_to }
 import ./scenery { plan_valley, plan_whole_valley }
 
 with scenarios
@@ -78,7 +78,7 @@ test "a volunteer who leaves is treated as removed, but the link stays the same"
     set_peer("smtp", :ok)
     wait(15m)
     expect subjects_to(since, "don") == ["Spring: Dale has moved from Fri 12 Mar to Sat 13 Mar"]
-    expect since.outgoing_calls("MAIL").size == 1
+    expect recipients(since).size == 1
     expect don.send(Server.volunteers.remove(tour.id, dale, listed.volunteers[0].user_id)) fails e
       and e.message == "That isn't one of your tours."
     expect tour.listed(dale).volunteers.size == 2

@@ -4,8 +4,8 @@ import test_tabs { css }
 import server/scenarios { TestClient, becomes_true, checkpoint, kill, set_peer, start, wait }
 import ./fixtures { ash, birch, cove, dale }
 import ./halls
+import ./inbox { mail_to, recipients, subjects_to }
 import ./main { play }
-import ./outbox { mail_to, subjects_to }
 import ./scenery { Valley, plan_whole_valley }
 
 with scenarios
@@ -58,7 +58,7 @@ test "she and the hold's hall are emailed once, and the hall's list marks it" wi
       "",
       "Your hall's calendar: https://app.example/book/{tour.id}/{cove}",
     ]
-    expect since.outgoing_calls("MAIL").size == 2
+    expect recipients(since).size == 2
     expect since.places_reached("Flooded") == [:mail("mara@example.com")]
     expect tour.history().size == 5
 
@@ -76,7 +76,7 @@ test "she and the hold's hall are emailed once, and the hall's list marks it" wi
     expect becomes_true(15s, () => tab.texts(css(".badge")) == [holding, "At risk"])
     tab.close()
     wait(15m)
-    expect later.outgoing_calls("MAIL").is_empty()
+    expect recipients(later).is_empty()
   })
 }
 
@@ -94,7 +94,7 @@ test "her own cancellation warns the hall too, through an outage and a restart" 
     set_peer("smtp", :ok)
     wait(15m)
     expect subjects_to(since, "bea") == [cancelled] and subjects_to(since, "cal") == [warning]
-    expect since.outgoing_calls("MAIL").size == 2
+    expect recipients(since).size == 2
   })
 }
 

@@ -4,8 +4,8 @@ import tzdata
 import server/scenarios { checkpoint, kill, start, wait }
 import ./account { join_by_form, joined }
 import ./fixtures { ash, birch, dale, march }
+import ./inbox { recipients, subjects_to }
 import ./main { play }
-import ./outbox { subjects_to }
 import ./scenery { Valley, plan_whole_valley, set_clock }
 import ./tours { Details }
 
@@ -105,7 +105,7 @@ test "once her tour is in London's zone, a hall can cancel at noon on the day" w
     kill()
     start([])
     wait(15m)
-    expect since.outgoing_calls("MAIL").is_empty()
+    expect recipients(since).is_empty()
     expect tour.history().size == 1
 
     set_clock("2027-03-09T12:00:00Z")
@@ -158,7 +158,7 @@ test "a hold lapses at the new zone's midnight, and stays lapsed" with test_tabs
     _ = choose_zone(tour, auckland)
     set_clock("2027-03-03T11:00:00Z", by: -1m)
     wait(55s)
-    expect tour.listed(birch).on_hold == march(10) and since.outgoing_calls("MAIL").is_empty()
+    expect tour.listed(birch).on_hold == march(10) and recipients(since).is_empty()
 
     wait(1m)
     lapsed = "Spring: Birch's hold on Wed 10 Mar has lapsed"
@@ -167,7 +167,7 @@ test "a hold lapses at the new zone's midnight, and stays lapsed" with test_tabs
     _ = choose_zone(tour, london)
     expect shown_zone(tour) == london and tour.listed(birch).on_hold is none
     wait(24h)
-    expect since.outgoing_calls("MAIL").size == 2
+    expect recipients(since).size == 2
   })
 }
 
