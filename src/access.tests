@@ -22,8 +22,7 @@ import ./vacancies
 import ./volunteers
 
 // This fails if a user can see or change what's another's, or use what's only for staff. It finds
-// each export by itself, so keep it when you replace the example. If the app is meant to share
-// something, list that here.
+// each export by itself, so this only lists what's meant to be shared.
 test "each route keeps users apart" with scenarios {
   set_time_limit(5m)
   access_test.run(play, set_up_users, [
@@ -40,8 +39,8 @@ test "each route keeps users apart" with scenarios {
 }
 
 // The test above lets a `:shared` route send anything. This one plays a scene twice, changing only
-// a secret, and fails if any route then sends an outsider something different. Copy it for each
-// thing that your app hides, such as a private title or a bid.
+// a secret, and fails if any route then sends an outsider something different. Each of the app's
+// secrets has such a test.
 test "only staff can tell what a member's email address is" with scenarios {
   set_time_limit(5m)
   two_worlds.run(play, worlds => {
@@ -77,8 +76,9 @@ test "no other hall can tell why a hall cancelled" with scenarios {
   })
 }
 
-// Now the other halls' calendars are worked out from the line that has the reason.
-test "nor can they once she may be at the hall that cancelled" with scenarios {
+// During the tour, the other halls' calendars are worked out from the line that has the reason.
+test "no other hall can tell why a hall cancelled, even once she may be at that hall"
+    with scenarios {
   set_time_limit(5m)
   two_worlds.run(play, worlds => {
     (tour, rex) = (plan_valley(), joined("rex"))
@@ -230,7 +230,7 @@ test "a volunteer can't use any of the performer's calls" with scenarios {
   })
 }
 
-// List what a lower role may use after `except`, so that a route that's added later is refused too.
+// What staff may use comes after `except`, so that a route that's added later is refused them too.
 const only_for_admins = """
   /_calls/people/* except /_calls/people/list /_calls/people/invite /_calls/people/withdraw
   /_calls/people/set_disabled

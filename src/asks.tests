@@ -230,7 +230,7 @@ test "each of the hall's volunteers is told how the night came free, but never w
   })
 }
 
-test "an ask that's waiting is sent though the night has gone, but not to someone who has" {
+test "a waiting ask is sent though the night has gone, but not to a volunteer who was removed" {
   play(() => {
     Team { tour, cy, .. } = cancelled()
     since = checkpoint()

@@ -150,7 +150,9 @@ pub fn modelled_booking(
   wanted
 }
 
-test "the same goes for a tour under way, with nights off and cancellations" (seed: u32) {
+test "on a tour under way, with nights off and cancellations, the slow model gives the same nights" (
+  seed: u32,
+) {
   var rng = random.new(seed), shows = Map<Night, Place>(), today = 5
   var tour = Terms { leaves: 8, returns: 22, daily_minutes: 60, shows_in_a_row: 1 + rng.below(3) }
   for _ in 0..rng.below(4) { _ = tour.nights_off.add(8 + rng.below(14)) }

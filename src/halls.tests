@@ -113,7 +113,7 @@ test "only an email to one of a hall's present volunteers holds up its removal" 
   })
 }
 
-test "emails about other halls and tours don't hold it up, and aren't lost by it" {
+test "emails about other halls and tours don't hold up a hall's removal, and aren't lost by it" {
   play(() => {
     tour = plan_whole_valley()
     bea = tour.volunteer("bea", birch)
@@ -138,7 +138,7 @@ test "emails about other halls and tours don't hold it up, and aren't lost by it
   })
 }
 
-test "an email that the relay hasn't confirmed holds it up" {
+test "an email that the relay hasn't confirmed holds up its hall's removal" {
   play(() => {
     tour = plan_whole_valley()
     _ = tour.volunteer("bea", birch)
@@ -172,7 +172,7 @@ test "a removal at the same time as a cancellation doesn't lose its email" {
   })
 }
 
-test "a lapse that hasn't been noted yet holds it up too" {
+test "a lapse that hasn't been noted yet holds up its hall's removal" {
   var db = State {}, tx = saved_state.fake_tx("mara", march(1).start_of_day())
   (mara, bea) = (backend.fake_user("mara"), backend.fake_user("bea"))
   id = tours.create(mara, edit db, edit tx, tours.Details { ..spring(), time_zone: "UTC" })

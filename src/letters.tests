@@ -81,7 +81,7 @@ test "a cancellation's letter has who, why and the journey that's left, and is h
   })
 }
 
-test "the journey is the one that the cancellation left, whatever has happened since" {
+test "her letter has the journey that the cancellation left, whatever has happened since" {
   play(() => {
     tour = plan_whole_valley(time_zone: "Asia/Kathmandu")
     (bo, since) = (tour.volunteer("bo", birch), checkpoint())
@@ -178,11 +178,14 @@ test "no name or reason adds a header or a recipient, or stops the letter" {
   })
 }
 
-test "nor does any other text" (name: state.Title, reason: state.Notes) {
+test "no random name or reason adds a header or a recipient, or stops the letter" (
+  name: state.Title,
+  reason: state.Notes,
+) {
   play(() => check_is_plain(letters_with(plan_valley(), name, reason)))
 }
 
-test "a hall's link is left out, even if it's pasted into a name or a reason" {
+test "a hall's link is left out of her letter, even if it's pasted into a name or a reason" {
   play(() => {
     tour = plan_valley()
     code = copy tour.listed(ash).link_code

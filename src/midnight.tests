@@ -35,7 +35,7 @@ test "a second before her midnight, tomorrow can be booked, and tonight moved or
   })
 }
 
-test "from her midnight on, they can't" {
+test "from her midnight on, today can't be booked, nor last night moved or cancelled" {
   (zone, midnight) = midnights[each(0..4)]
   play(() => {
     tour = plan_valley(time_zone: zone)

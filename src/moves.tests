@@ -52,7 +52,8 @@ test "she's shown where a show can go, and it's an ordinary move" with test_tabs
   })
 }
 
-test "if another hall takes the night first, she's refused and the show stays" with test_tabs {
+test "if another hall takes the night first, her move is refused and the show stays"
+    with test_tabs {
   play(() => {
     tour = plan_whole_valley()
     dee = tour.volunteer("dee", dale)
@@ -84,7 +85,7 @@ test "she can move a hall that has 50 lines" with test_tabs {
   })
 }
 
-test "a show that's cancelled meanwhile isn't booked again by mistake" with test_tabs {
+test "a show that's cancelled while she's moving it isn't booked again by mistake" with test_tabs {
   play(() => {
     tour = plan_whole_valley()
     ann = tour.volunteer("ann", ash)

@@ -26,7 +26,7 @@ pub fn NightSet.add(edit self, night: Night) {
   @words[bit / 64] |= u64(1) << (bit % 64)
 }
 
-test "it has just the nights that were added, wherever the tour falls" (
+test "a NightSet has just the nights that were added, wherever the tour falls" (
   first: u16,
   picks: List<u16>,
 ) {

@@ -22,7 +22,6 @@ import ./tours
 import ./vacancies
 import ./volunteers
 
-// Each account's quota of rows is in state.stet. To limit its calls too, add `calls_per_tenant`.
 pub fn config() -> http.Config {
   http.Config {
     logged_params: ["id"],  // The log shows each mutation's id, so it mustn't be a secret.

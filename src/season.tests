@@ -561,7 +561,9 @@ test "every change, notice, route and calendar of a season agrees with a slow mo
   }
 }
 
-test "so does a season with holds, each of which can be confirmed while it lasts" (seed: u32) {
+test "a season with holds agrees with a slow model, and each can be confirmed while it lasts" (
+  seed: u32,
+) {
   set_time_limit(120s)
   var rng = random.new(seed)
   var season = plan_season(edit rng, first_day: 2)

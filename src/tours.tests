@@ -109,7 +109,7 @@ test "two halls can't get the same night by way of two of her tours" {
   })
 }
 
-test "nor can a tour be stretched over another, though a sample is never in the way" {
+test "a tour can't be stretched over another, though a sample is never in the way" {
   play(() => {
     mara = joined("mara")
     sample_id = mara.send(Server.sample.load("UTC"))

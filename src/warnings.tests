@@ -24,7 +24,8 @@ fn hold_beyond_birch(tour: Valley) -> (TestClient, TestClient) {
   (bea, cal)
 }
 
-test "she and the hold's hall are emailed once, and the hall's list marks it" with test_tabs {
+test "a hold that's put at risk is emailed once to her and its hall, and marked in the hall's list"
+    with test_tabs {
   play(() => {
     tour = plan_whole_valley()
     (dee, _) = (tour.volunteer("dee", dale), tour.volunteer("don", dale))
@@ -80,7 +81,7 @@ test "she and the hold's hall are emailed once, and the hall's list marks it" wi
   })
 }
 
-test "her own cancellation warns the hall too, through an outage and a restart" {
+test "her own cancellation warns a hold's hall, through an outage and a restart" {
   play(() => {
     tour = plan_whole_valley()
     _ = hold_beyond_birch(tour)

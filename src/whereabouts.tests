@@ -44,7 +44,7 @@ test "a hall can't have a night that's too far from one that cancelled on the da
   })
 }
 
-test "a hall only counts if it was still her next stop when her last show's night had passed" {
+test "she may only be at a hall that was still her next stop when her last show's night had passed" {
   // Auckland's 8 March ends at 11:00 UTC.
   (zone, hours, first_open) = each(
     ("Europe/London", 14, 14),
@@ -113,7 +113,7 @@ test "a move has to fit from where she may be, though the route goes by her last
   })
 }
 
-test "so does the journey across the night that a move leaves" {
+test "the journey across the night that a move leaves has to fit from where she may be" {
   play(() => {
     tour = plan_whole_valley()
     tour.book([(ash, 8), (birch, 10), (dale, 13)])
@@ -136,7 +136,7 @@ test "a hall that she may be at needs a driving time, except to itself" {
   })
 }
 
-test "a hall still counts if she then ends the tour before the night that it had" {
+test "she may still be at a hall that cancelled, if she then ends the tour before its night" {
   play(() => {
     tour = plan_whole_valley()
     tour.book([(ash, 8), (cove, 15)])

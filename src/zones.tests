@@ -58,7 +58,7 @@ test "a new tour is offered her browser's zone, or UTC if the server doesn't kno
   })
 }
 
-test "she can search for another, and has to choose one that's listed" with test_tabs {
+test "she can search for a time zone, and has to choose one that's listed" with test_tabs {
   play(() => {
     tab = joined("mara").open_tab("/new-tour")
     fill_in_tour(tab)
@@ -83,7 +83,7 @@ test "the server refuses a change to a zone that it doesn't know, or to none" {
   })
 }
 
-test "new dates in the same save don't get round the tour's having begun" {
+test "saving new dates with a new zone doesn't get round the tour's having begun" {
   (today, leaves) = each(("2027-03-09T12:00:00Z", 12), ("2027-03-05T12:00:00Z", 6))
   play(() => {
     tour = plan_whole_valley()
@@ -113,7 +113,7 @@ test "once her tour is in London's zone, a hall can cancel at noon on the day" w
   })
 }
 
-test "it can't be changed once the tour has begun by either zone" with test_tabs {
+test "the zone can't be changed once the tour has begun by either zone" with test_tabs {
   (from, to) = each((auckland, london), (london, auckland))
   play(() => {
     tour = plan_whole_valley(time_zone: from)
@@ -123,7 +123,8 @@ test "it can't be changed once the tour has begun by either zone" with test_tabs
   })
 }
 
-test "the rest of the form saves during the tour, even if its zone isn't known" with test_tabs {
+test "a new limit can be saved during the tour, even if the tour's zone isn't known"
+    with test_tabs {
   (saved, shown) = each((london, london), ("Not/A_Zone", "UTC"))
   play(() => {
     tour = plan_whole_valley(time_zone: saved)
@@ -136,7 +137,7 @@ test "the rest of the form saves during the tour, even if its zone isn't known" 
   })
 }
 
-test "nor can it be changed to one where a hold's last day is over" with test_tabs {
+test "the zone can't be changed to one where a hold's last day is over" with test_tabs {
   play(() => {
     tour = plan_whole_valley()
     _ = tour.mara.send(tour.hold(birch, 10, until: 3))
