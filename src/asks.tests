@@ -268,7 +268,7 @@ test "an ask's email has no address or link that was in the cancelled hall's nam
   play(() => {
     Team { tour, bo, .. } = booked()
     name = "bo@example.com {tour.listed(birch).link_code}"
-    _ = tour.mara.send(Server.halls.rename(tour.id, birch, Edit.of("Birch", name)))
+    tour.rename(birch, name)
     bo.send(tour.cancel(birch, 12))
     since = checkpoint()
     tour.mara.send(tour.ask(dale, 12))

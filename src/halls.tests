@@ -6,7 +6,7 @@ import server/scenarios { checkpoint, kill, set_peer, start, wait }
 import ./account { joined }
 import ./choices
 import ./fixtures { ash, birch, cove, dale, march, spring }
-import ./inbox { recipients, subjects_to }
+import ./inbox { mail_to, recipients, subjects_to }
 import ./main { play }
 import ./scenery { plan_valley, plan_valley_as, plan_whole_valley }
 import ./tours
@@ -30,6 +30,55 @@ test "a performer adds halls and renames one, but no two share a name" with test
     tab.type("Hall's name", "Cove")
     tab.click("Rename")
     expect tab.texts(css(".hall-name")) == ["Birch", "Cove"]
+  })
+}
+
+test "the history, a notice and an ask keep the name that a hall had at the time" with test_tabs {
+  play(() => {
+    tour = plan_whole_valley()
+    _ = tour.volunteer("dee", dale)
+    tour.book([(ash, 9), (birch, 12)])
+    tour.mara.send(tour.cancel(birch, 12))
+    tour.rename(birch, "Beech")
+    tour.rename(ash, "ASH")
+    expect tour.rename(cove, "beech") fails e
+      and e.message == "This tour already has a hall with that name."
+
+    (since, tab) = (checkpoint(), tour.mara.open_tab("/tours/{tour.id}/dates"))
+    expect tab.is_visible("The show at Birch was cancelled.")
+    expect tab.texts(css(".leg > span")) == ["ASH → Home"]
+    expect tab.texts(css(".candidates b")) == ["Cove", "Dale"]
+    tab.click("Ask Dale to fill Fri 12 Mar")
+    wait(1m)
+    expect mail_to(since, "dee").map(it => it.body.lines()[3])
+      == ["The show at Birch was cancelled."]
+
+    tour.book([(birch, 15)])
+    expect tour.summaries() == [
+      "Beech is booked for Mon 15 Mar",
+      "Dale is asked to fill Fri 12 Mar",
+      "Birch on Fri 12 Mar is cancelled",
+      "Birch is booked for Fri 12 Mar",
+      "Ash is booked for Tue 9 Mar",
+    ]
+  })
+}
+
+test "a new hall gets nothing from a removed one that had its name" {
+  play(() => {
+    tour = plan_whole_valley()
+    (dee, old_code) = (tour.volunteer("dee", dale), tour.listed(dale).link_code)
+    tour.mara.send(Server.halls.remove(tour.id, dale))
+    new_dale = tour.mara.send(Server.halls.add(tour.id, "Dale"))
+    expect tour.listed(new_dale).missing_times == 4 and tour.listed(new_dale).volunteers.is_empty()
+    expect dee.send(Server.choices.my_halls()).is_empty()
+    for hall in [dale, new_dale] {
+      expect dee.send(Server.volunteers.join(tour.id, hall, old_code)) fails e
+        and e.message == "That link no longer works. Ask the performer for a new one."
+    }
+
+    expect tour.mara.send(tour.reserve(new_dale, 12)) fails e
+      and e.message == "There's no driving time yet for Home to Dale."
   })
 }
 

@@ -141,7 +141,7 @@ fn letters_with(tour: Valley, name: Str, reason: Str) -> List<OutgoingCall> {
   renamed = Details { ..spring(), title: name }
   _ = tour.mara.send(Server.tours.update(tour.id, Edit.of(spring(), renamed)))
   code = copy tour.listed(ash).link_code
-  _ = tour.mara.send(Server.halls.rename(tour.id, ash, Edit.of("Ash", name)))
+  tour.rename(ash, name)
   ann = joined("ann", shown_as: name)
   ann.send(Server.volunteers.join(tour.id, ash, code))
   since = checkpoint()

@@ -54,6 +54,10 @@ pub fn Valley.listed(self, hall: Int) -> halls.ListedHall {
   listed.first_where(it => it.number == hall) else panic("it's on the tour")
 }
 
+pub fn Valley.rename(self, hall: Int, name: Str) {
+  _ = @mara.send(Server.halls.rename(@id, hall, Edit.of(@listed(hall).name, name)))
+}
+
 // The days in March that the hall's calendar shows as open.
 pub fn Valley.open_days(self, hall: Int) -> List<Int> {
   nights = @mara.send(Server.choices.for_hall(@id, hall)).nights

@@ -4,9 +4,10 @@ import server/saved_state
 import server/scenarios
 import ./account { join_by_form, joined }
 import ./fixtures { ash, birch, cove, march, spring }
+import ./halls
 import ./main { play }
 import ./sample
-import ./scenery { plan_valley }
+import ./scenery { Valley, plan_valley }
 import ./terms { home }
 
 with scenarios
@@ -145,6 +146,21 @@ test "tours that overlap from before that was refused can still be changed" {
 
   saved_state.run_rules(before, db, edit tx)
   expect tx.broken_rule is none
+}
+
+test "her tours, and a volunteer's halls, are listed with the latest tour first" with test_tabs {
+  play(() => {
+    tour = plan_valley()
+    ann = tour.volunteer("ann", ash)
+    for (title, leaves, returns) in [("Late", 22, 26), ("Early", 2, 5)] {
+      details = Details { ..spring(), title, leaves: march(leaves), returns: march(returns) }
+      other = Valley { mara: tour.mara, id: tour.mara.send(Server.tours.create(details)) }
+      other.join(ann, tour.mara.send(Server.halls.add(other.id, "Ash")))
+    }
+
+    expect tour.mara.open_tab("/").texts(css(".ticket h3")) == ["Late", "Spring", "Early"]
+    expect ann.open_tab("/").texts(css(".ticket p")) == ["Late", "Spring", "Early"]
+  })
 }
 
 test "an account has up to 200 tours" {

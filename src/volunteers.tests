@@ -1,10 +1,11 @@
 import test_tabs { css, open_tab }
 import server/scenarios { checkpoint, set_peer, wait }
-import ./account { join_by_form, joined }
+import ./account { join_by_form, joined, signed_in }
 import ./choices
-import ./fixtures { ash, birch, dale, march }
+import ./fixtures { ash, birch, cove, dale, march }
 import ./inbox { recipients, subjects_to }
 import ./main { play }
+import ./people
 import ./scenery { plan_valley, plan_whole_valley }
 
 with scenarios
@@ -35,6 +36,47 @@ test "a link only opens its own hall, and only until it's replaced" {
     tour.mara.send(Server.volunteers.replace_link(tour.id, ash))
     expect ann.send(Server.volunteers.join(tour.id, ash, code)) fails e
       and e.message == "That link no longer works. Ask the performer for a new one."
+  })
+}
+
+test "replacing a link keeps the hall's volunteers, and the new one lets others join"
+    with test_tabs {
+  play(() => {
+    tour = plan_whole_valley()
+    (ann, abe) = (tour.volunteer("ann", ash), joined("abe"))
+    _ = (tour.volunteer("bea", birch), tour.volunteer("cal", cove), tour.volunteer("dee", dale))
+    (since, desk) = (checkpoint(), tour.mara.open_tab("/tours/{tour.id}/halls"))
+    desk.click("Manage Ash")
+    old_link = desk.value("Link for volunteers")
+    desk.click("Replace the link")
+    new_link = desk.value("Link for volunteers")
+    desk.close()
+    expect new_link != old_link
+
+    expect abe.send(Server.volunteers.join(tour.id, ash, code_in(old_link))) fails e
+      and e.kind is :not_found
+    abe.send(Server.volunteers.join(tour.id, ash, code_in(new_link)))
+    ann.send(tour.reserve(ash, 9))
+    wait(15m)
+    expect recipients(since) == ["abe", "mara"]
+  })
+}
+
+fn code_in(link: Str) -> Text { link.cut_last('/').1 else panic("it has a path") }
+
+test "a volunteer whose account is disabled can't book, but is still listed and emailed" {
+  play(() => {
+    tour = plan_whole_valley()
+    ann = tour.volunteer("ann", ash)
+    ann_id = copy tour.listed(ash).volunteers[0].user_id
+    signed_in("admin").send(Server.people.set_disabled(ann_id, true))
+    expect ann.send(tour.reserve(ash, 9)) fails e and e.kind is :signed_out
+    expect tour.listed(ash).volunteers.map(it => it.name) == ["ann"]
+
+    since = checkpoint()
+    tour.book([(ash, 9)])
+    wait(15m)
+    expect subjects_to(since, "ann") == ["Spring: Ash is booked for Tue 9 Mar"]
   })
 }
 

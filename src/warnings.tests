@@ -6,7 +6,7 @@ import ./fixtures { ash, birch, cove, dale }
 import ./halls
 import ./inbox { mail_to, recipients, subjects_to }
 import ./main { play }
-import ./scenery { Valley, plan_whole_valley }
+import ./scenery { Valley, plan_valley, plan_whole_valley }
 
 with scenarios
 
@@ -99,6 +99,31 @@ test "her own cancellation warns a hold's hall, through an outage and a restart"
   })
 }
 
+test "whoever cancels isn't warned, even of a hold that now has no driving time" with test_tabs {
+  play(() => {
+    tour = plan_valley()
+    tour.allow_in_a_row(3)
+    (bea, _) = (tour.volunteer("bea", birch), tour.volunteer("cal", cove))
+    tour.join(bea, cove)
+    tour.book([(dale, 8), (birch, 9)])
+    _ = tour.mara.send(tour.hold(cove, 10))
+    wait(1m)
+    since = checkpoint()
+    bea.send(tour.cancel(birch, 9))
+    wait(15m)
+
+    expect recipients(since) == ["cal", "mara"] and subjects_to(since, "cal") == [warning]
+    for name in ["cal", "mara"] {
+      expect mail_to(since, name)[0].body.contains("There's no driving time yet for Dale to Cove.")
+    }
+
+    tab = bea.open_tab("/")
+    expect tab.texts(css(".ticket h3")) == ["Cove", "Birch"]
+    expect tab.texts(css(".badge"))
+      == ["Holding Wednesday 10 March 2027", "At risk", "No night yet"]
+  })
+}
+
 test "the warning goes even if the hall that cancelled is removed at once" {
   play(() => {
     tour = plan_whole_valley()
@@ -182,7 +207,7 @@ test "a warning has no address or link that someone gave as a name" {
     tour = plan_whole_valley()
     ((bea, _), code) = (hold_beyond_birch(tour), tour.listed(birch).link_code)
     name = "Ash ann@example.com {code}"
-    _ = tour.mara.send(Server.halls.rename(tour.id, ash, Edit.of("Ash", name)))
+    tour.rename(ash, name)
     since = checkpoint()
     bea.send(tour.cancel(birch, 9))
     wait(15m)
