@@ -11,7 +11,7 @@ import ./account
 import ./history
 import ./legs
 import ./mail_settings { Mailer }
-import ./outbox { Letter, Letters }
+import ./outbox { Letter, Letters, SavedLetter }
 import ./reasons
 import ./route { Journey }
 import ./state { database, Event, HoldStep, State, Tour }
@@ -29,14 +29,13 @@ pub fn send_all() {
 }
 
 // If this fails, it's called again later.
-fn send(mailer: Mailer, site_url: Href, job: Job<Letter>) {
+fn send(mailer: Mailer, site_url: Href, job: Job<SavedLetter>) {
   (db, accounts) = (database.state(), database.members())
-  (letter, sender, now) = (job.value, mailer.sender, Clock.now())
-  message = match (letter.volunteer_id, letter.warned_hall) {
-    (none, _) => write(db, accounts, sender, site_url, letter, now)
-    (some(id), none) => write_to_volunteer(db, accounts, sender, site_url, letter, id) else return
-    (some(id), some(hall)) =>
-      write_warning(db, accounts, sender, site_url, letter, id, hall, now) else return
+  (letter, sender, now) = (job.value.letter(), mailer.sender, Clock.now())
+  message = match letter.kind {
+    :to_performer => write_to_performer(db, accounts, sender, site_url, letter, now)
+    :to_volunteer(user_id) | :warning(_, user_id) =>
+      write_to_volunteer(db, accounts, sender, site_url, letter, user_id, now) else return
   }
 
   with mail.Transport = mailer.relay {
@@ -45,7 +44,7 @@ fn send(mailer: Mailer, site_url: Href, job: Job<Letter>) {
 }
 
 // A line break in the subject is sent as a space.
-fn write(
+fn write_to_performer(
   db: State,
   accounts: Members,
   sender: smtp.Address,
@@ -60,7 +59,8 @@ fn write(
   }
 
   tour = db.tours.get(letter.tour_id) else panic("a tour is never deleted")
-  stored = db.history.get((letter.tour_id, letter.line_id)) else panic("nor is its history")
+  stored =
+    db.history.get((letter.tour_id, letter.line_id)) else panic("the history is never rewritten")
   event = stored.read(private_rows.read_as(stored.owner)) else panic("its owner can read it")
   date_book: Href = "{site_url}/tours/{letter.tour_id}/dates"
   risks = warnings.about(db, letter.tour_id, tour, letter.line_id, event, now)
@@ -74,8 +74,7 @@ fn write(
   }
 }
 
-// This can't open a private row, so it has no way to a reason. It returns none if they're no longer
-// a volunteer.
+// Returns none if they're no longer a volunteer, or if a warning is no longer needed.
 fn write_to_volunteer(
   db: State,
   accounts: Members,
@@ -83,73 +82,69 @@ fn write_to_volunteer(
   site_url: Href,
   letter: Letter,
   user_id: Text,
-) -> smtp.Mail? {
-  // It goes to one of the volunteers of the line's hall, and to nobody else.
-  claim if succeeds and result is some(message) {
-    db.history.row((letter.tour_id, letter.line_id)) is some(line)
-      and db.volunteers.row((letter.tour_id, access.without_reason(line).hall, user_id)) is not none
-      and is_only_for(accounts, user_id, message)
-  }
-
-  tour = db.tours.get(letter.tour_id) else panic("a tour is never deleted")
-  stored = db.history.get((letter.tour_id, letter.line_id)) else panic("nor is its history")
-  event = access.without_reason(stored)
-  if not access.has_volunteered_since(db, (letter.tour_id, event.hall, user_id), letter.line_id) {
-    return none
-  }
-
-  calendar: Href = "{site_url}/book/{letter.tour_id}/{event.hall}"
-  told = news(db, tour, event, left: none) + vacancy(db, letter.tour_id, event)
-  subject = "{tour.title}: {history.summary(event)}"
-  volunteer_mail(sender, mailbox_of(accounts, user_id), subject, told, calendar)
-}
-
-// Nor can this. It doesn't say who cancelled, and it also returns none if the hall's hold has ended
-// or is safe again.
-fn write_warning(
-  db: State,
-  accounts: Members,
-  sender: smtp.Address,
-  site_url: Href,
-  letter: Letter,
-  user_id: Text,
-  hall: Place,
   now: Moment,
 ) -> smtp.Mail? {
-  // It goes to one of the volunteers of the hold's hall, and to nobody else.
+  // It has no way to a reason, since it only opens private rows through these two.
+  claim never uses private_rows.read_as except [access.without_reason, access.has_volunteered_since]
+
+  // It goes to a volunteer of the line's hall, or for a warning the hold's, and to nobody else.
   claim if succeeds and result is some(message) {
-    db.volunteers.row((letter.tour_id, hall, user_id)) is not none
+    db.history.row((letter.tour_id, letter.line_id)) is some(line)
       and is_only_for(accounts, user_id, message)
+      and if letter.kind is :warning(warned, _) {
+        db.volunteers.row((letter.tour_id, warned, user_id)) is not none
+      } else {
+        db.volunteers.row((letter.tour_id, access.without_reason(line).hall, user_id)) is not none
+      }
   }
 
   tour = db.tours.get(letter.tour_id) else panic("a tour is never deleted")
-  stored = db.history.get((letter.tour_id, letter.line_id)) else panic("nor is its history")
+  stored =
+    db.history.get((letter.tour_id, letter.line_id)) else panic("the history is never rewritten")
   event = access.without_reason(stored)
+  hall = if letter.kind is :warning(warned, _) { warned } else { event.hall }
   if not access.has_volunteered_since(db, (letter.tour_id, hall, user_id), letter.line_id) {
     return none
   }
 
-  risks = warnings.about(db, letter.tour_id, tour, letter.line_id, event, now)
-  risk = try risks.first_where(it => it.hall == hall)
-  calendar: Href = "{site_url}/book/{letter.tour_id}/{hall}"
-  told = "{risk.summary}.\n{risk.why}\nAnother hall's show was cancelled at {time_of(tour, event)}."
-  subject = "{tour.title}: {risk.summary}"
-  volunteer_mail(sender, mailbox_of(accounts, user_id), subject, told, calendar)
-}
+  words = if letter.kind is :warning(_, _) {
+    try words_of_warning(db, letter, tour, event, hall, now)
+  } else {
+    words_of_change(db, letter, tour, event)
+  }
 
-fn volunteer_mail(
-  sender: smtp.Address,
-  to: smtp.Mailbox,
-  subject: Str,
-  told: Str,
-  calendar: Href,
-) -> smtp.Mail {
+  calendar: Href = "{site_url}/book/{letter.tour_id}/{hall}"
   smtp.Mail {
     sender: smtp.Mailbox { name: "", address: sender },
-    to: [to],
-    subject: without_addresses(without_codes(subject)),
-    text: "{without_addresses(without_codes(told))}\n\nYour hall's calendar: {calendar}\n",
+    to: [mailbox_of(accounts, user_id)],
+    subject: without_addresses(without_codes("{tour.title}: {words.summary}")),
+    text: "{without_addresses(without_codes(words.text))}\n\nYour hall's calendar: {calendar}\n",
   }
+}
+
+// All that differs between a volunteer's letters.
+data Words { summary: Text, text: Text }
+
+fn words_of_change(db: State, letter: Letter, tour: Tour, event: Event) -> Words {
+  Words {
+    summary: history.summary(event),
+    text: news(db, tour, event, left: none) + vacancy(db, letter.tour_id, event),
+  }
+}
+
+// It doesn't say who cancelled. Returns none if the hall's hold has ended or is safe again.
+fn words_of_warning(
+  db: State,
+  letter: Letter,
+  tour: Tour,
+  event: Event,
+  hall: Place,
+  now: Moment,
+) -> Words? {
+  risks = warnings.about(db, letter.tour_id, tour, letter.line_id, event, now)
+  risk = try risks.first_where(it => it.hall == hall)
+  cause = "Another hall's show was cancelled at {time_of(tour, event)}."
+  Words { summary: risk.summary, text: "{risk.summary}.\n{risk.why}\n{cause}" }
 }
 
 spec fn is_only_for(accounts: Members, user_id: Str, message: smtp.Mail) -> Bool {

@@ -6,7 +6,6 @@ import server/scenarios {
 }
 import ./account { joined }
 import ./fixtures { ash, birch, cove, dale, spring }
-import ./halls
 import ./inbox { mail_to, recipients, subjects_to }
 import ./main { play }
 import ./scenery { Valley, plan_valley, plan_whole_valley }

@@ -30,7 +30,7 @@ claim never uses private_rows.read_as except [
   access.shift_in,
   access.without_reason,
   access.has_volunteered_since,
-  letters.write,
+  letters.write_to_performer,
 ]
 
 fn main() {

@@ -151,7 +151,7 @@ test "a volunteer's letter has no address or link that someone gave as a name" {
 }
 
 test "a change from before volunteers were emailed is only news to the performer" {
-  var db = State { queued_through: "1", told_through: ("3", "") }
+  var db = State { performer_mark: "1", volunteer_mark: ("3", "") }
   db.volunteers.put(("spring", ash, "ann"), Private("mara", state.Volunteer { email: "" }))
   for id in ["1", "2", "4"] {
     event = state.Event {
@@ -165,7 +165,23 @@ test "a change from before volunteers were emailed is only news to the performer
     db.history.insert(("spring", id), Private("mara", event))
   }
 
-  expect yet_to_tell(db, "spring", "1").is_empty()
-  expect yet_to_tell(db, "spring", "2") == [none]
-  expect yet_to_tell(db, "spring", "4") == [none, some(Text("ann"))]
+  expect yet_to_queue(db, "spring", "1").is_empty()
+  expect yet_to_queue(db, "spring", "2") == [:to_performer]
+  expect yet_to_queue(db, "spring", "4") == [:to_performer, :to_volunteer("ann")]
+}
+
+test "each kind of letter that an earlier release left waiting is read as what it was" {
+  left = Journey {
+    from: route.Stop { night: 8, place: ash },
+    to: route.Stop { night: 16, place: cove },
+  }
+
+  (fields, kind, journey) = each<(Text, Kind, Journey?)>(
+    ("", :to_performer, none),
+    (`,"left":{"from":{"night":8,"place":1},"to":{"night":16,"place":3}}`, :to_performer, left),
+    (`,"volunteer_id":"cal"`, :to_volunteer("cal"), none),
+    (`,"volunteer_id":"cal","warned_hall":3`, :warning(cove, "cal"), none),
+  )
+  expect json.decode_saved<SavedLetter>(`{"tour_id":"spring","line_id":"1"` + fields + "}").letter()
+    == Letter { tour_id: "spring", line_id: "1", kind, left: journey }
 }

@@ -165,18 +165,18 @@ pub type State {
   pub volunteers: store.Table<VolunteerKey, Private<Volunteer>, store.InMemory, VolunteerIndexes> =
     store.Table(),
 
-  // No line of the history with this id or an earlier one still needs her letter queued.
-  pub queued_through: Text = "",
-
-  // The same for volunteers' letters, by the line's id and then the volunteer's.
-  pub told_through: (Text, Text) = ("", ""),
-
-  // The same for their warnings, by the line's id, the hall whose hold it is and the volunteer's
-  // id.
-  pub warned_through: (Text, Place, Text) = ("", home, ""),
+  // Each kind of letter is queued in order, and has a mark at the last one that was. Hers go by the
+  // line's id, and volunteers' by that and their own. Warnings have the hold's hall in between.
+  pub performer_mark: Text = "",
+  pub volunteer_mark: (Text, Text) = ("", ""),
+  pub warning_mark: (Text, Place, Text) = ("", home, ""),
 }
 
-pub State is store.Tables
+pub State is store.Tables {
+  performer_mark as "queued_through"
+  volunteer_mark as "told_through"
+  warning_mark as "warned_through"
+}
 
 pub fn State.shows_of(self, tour_id: Str) -> Shows { @shows.get(tour_id) else Map() }
 
@@ -256,9 +256,9 @@ pub State is saved_state.Stored {
       history,
       link_codes,
       volunteers,
-      queued_through: _,
-      told_through: _,
-      warned_through: _,
+      performer_mark: _,
+      volunteer_mark: _,
+      warning_mark: _,
     } = after
 
     only_own_name = names.all_changes(before.names, (member_id, _, _) => member_id == tx.user_id)
