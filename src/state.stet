@@ -1,5 +1,5 @@
 // What the server saves, and the rules that it follows. Rows are held in memory, and each change is
-// synced to a log on disk before the reply is sent.
+// synced to a log on disk before the reply is sent. Each subject has a part of its own, in state/.
 import tzdata
 import unicode
 import zone { Zone }
@@ -18,132 +18,12 @@ import ./show_rules
 import ./terms { Night, Place, Terms, date_of, home }
 import ./whereabouts
 
+part state/tours, state/zones, state/overlaps, state/volunteers
+part state/shows, state/holds, state/history, state/quotas
+
 // A form shows the message that follows each `where`.
 pub type UserName = Text
   where not it.is_blank() and it.char_count() <= 100, "Enter a name of up to 100 characters."
-
-pub type Title = Text
-  where not it.is_blank() and it.char_count() <= 80, "Enter a name of up to 80 characters."
-
-pub type Notes = Text where it.char_count() <= 2_000, "Keep this to 2,000 characters."
-
-pub data Hall { name: Title }
-
-pub data Tour {
-  performer_id: Text,
-  title: Title,
-  notes: Notes,
-  time_zone: Text,
-  terms: Terms,
-  halls: Map<Place, Hall> = Map(),
-  last_hall: Place = home,  // A removed hall's number is never used again.
-}
-
-pub data TourIndexes { performer: store.Index<Text> }
-
-pub TourIndexes is store.Indexes<Text, Tour> {
-  fn add_keys(edit self, _id: Text, tour: Tour) { @performer.add(tour.performer_id) }
-}
-
-pub fn Tour.name_of(self, place: Place) -> Text {
-  if place == home { "Home" } else { @halls.get(place)?.name else "A former hall" }
-}
-
-// The halls, in alphabetical order.
-pub fn Tour.hall_numbers(self) -> List<Place> {
-  @halls.keys().sorted_by(hall => unicode.name_key(@name_of(hall)))
-}
-
-// A zone that isn't known counts as UTC.
-pub fn Tour.zone(self) -> Zone { tzdata.load(@time_zone) else Zone.new_utc() }
-
-pub fn Tour.today(self, now: Moment) -> Night { @zone().to_local(now).date.day_number() }
-
-pub fn Tour.midnight_after(self, day: Night) -> Moment { @zone().start_of_day(date_of(day + 1)) }
-
-// A tour is made up for as long as it has this name, which its halls are shown too.
-pub const sample_title = "The Lighthouse Keeper (sample)"
-
-// Whether both tours need her on some day, for a show or for driving. A sample never does.
-pub fn Tour.overlaps(self, other: Tour) -> Bool {
-  claim result == (any day: Night { promises.is_away(self, day) and promises.is_away(other, day) })
-
-  day = max(@terms.leaves, other.terms.leaves)
-  is_shared = @title != sample_title
-    and other.title != sample_title
-    and day <= min(@terms.returns, other.terms.returns)
-  prove is_shared == (promises.is_away(self, day) and promises.is_away(other, day))
-  is_shared
-}
-
-// The tour's id, the hall's number and the volunteer's user id.
-pub type VolunteerKey = (Text, Place, Text)
-
-// `since` is an id from when they joined, so it sorts before those of later lines of the history.
-pub data Volunteer { email: Text, since: Text = "" }
-
-pub data VolunteerIndexes { user: store.Index<Text> }
-
-pub VolunteerIndexes is store.Indexes<VolunteerKey, Private<Volunteer>> {
-  fn add_keys(edit self, key: VolunteerKey, _row: Private<Volunteer>) { @user.add(key.2) }
-}
-
-// `lapses_at` is her midnight after the last day. The row stays until its lapse has been noted.
-// `since` is an id from when it was made, as a volunteer's is from when they joined.
-pub data SavedHold { night: Night, last_day: Night, lapses_at: Moment, since: Text = "" }
-
-pub data HoldIndexes { lapses: store.Due }
-
-pub HoldIndexes is store.Indexes<(Text, Place), SavedHold> {
-  fn add_keys(edit self, _key: (Text, Place), hold: SavedHold) { @lapses.add(hold.lapses_at) }
-}
-
-pub type HoldStep = made | changed | released | lapsed
-
-// Confirming a hold is `booked`. An ask has the id of its cancellation's line, and not a copy.
-pub type Happening =
-  | booked(Night)
-  | moved(from: Night, to: Night)
-  | cancelled(night: Night, reason: Notes)
-  | hold(step: HoldStep, night: Night, last_day: Night)
-  | booked_instead(night: Night, of_held: Night)
-  | asked(night: Night, cancellation_id: Text)
-
-// This keeps the hall's name, so that it still makes sense if the hall is removed. Nobody makes
-// a hold lapse, so that has an empty `user_id`.
-pub data Event {
-  at: Moment,
-  user_id: Text,
-  hall: Place,
-  hall_name: Text,
-  what: Happening,
-  at_risk: NightSet = NightSet {},  // the holds that a cancellation put at risk
-}
-
-pub data HistoryIndexes {
-  performer: store.Index<Text>,
-  hall: store.Index<(Text, Place)>,  // the lines that count toward a hall's quota
-  ask: store.Index<(Text, Place)>,   // by the cancellation's id and the hall that was asked
-}
-
-pub HistoryIndexes is store.Indexes<(Text, Text), Private<Event>> {
-  fn add_keys(edit self, key: (Text, Text), row: Private<Event>) {
-    @performer.add(row.owner)
-    event = row.read_for_index(@hall)
-    if event.what is :asked(_, cancellation_id) {
-      @ask.add((cancellation_id, event.hall))
-    } else {
-      @hall.add((key.0, event.hall))
-    }
-  }
-}
-
-// Anyone can join, and tours and their history are kept for good, so an account has a quota.
-pub const max_tours = 200
-pub const max_history_lines = 10_000
-
-// This keeps one hall's volunteers from using up the performer's quota.
-pub const max_lines_by_hall = 50
 
 // Each private row belongs to its tour's performer.
 pub type State {
@@ -176,52 +56,6 @@ pub State is store.Tables {
   performer_mark as "queued_through"
   volunteer_mark as "told_through"
   warning_mark as "warned_through"
-}
-
-pub fn State.shows_of(self, tour_id: Str) -> Shows { @shows.get(tour_id) else Map() }
-
-// A hold is over once its last day is, whether or not its lapse has been noted.
-pub fn State.holds_of(self, tour_id: Str, today: Night) -> Holds {
-  claim every night, hold in result {
-    @hold_of(tour_id, hold.hall, today) is some(saved)
-      and (saved.night, saved.last_day) == (night, hold.last_day)
-  }
-
-  claim every hall: Place {
-    if @hold_of(tour_id, hall, today) is some(saved) { result.has(saved.night) }
-  }
-
-  var found = Map<Night, Hold>()
-  rows = @holds.all().under(tour_id).to_map()
-  for key, hold in rows {
-    invariant every other, saved in rows {
-      _rest.has(other) or saved.last_day < today or found.has(saved.night)
-    }
-
-    if today <= hold.last_day {
-      found[hold.night] = Hold { hall: key.1, last_day: hold.last_day }
-    }
-  }
-
-  found
-}
-
-pub fn State.hold_of(self, tour_id: Str, hall: Place, today: Night) -> SavedHold? {
-  hold = try @holds.get((tour_id, hall))
-  if today <= hold.last_day { hold } else { none }
-}
-
-pub fn State.is_performer(self, user_id: Str, tour_id: Str) -> Bool {
-  @tours.get(tour_id)?.performer_id == user_id
-}
-
-pub fn State.speaks_for(self, user_id: Str, tour_id: Str, hall: Place) -> Bool {
-  @is_performer(user_id, tour_id) or @volunteers.has((tour_id, hall, user_id))
-}
-
-// An earlier release let tours overlap, and those that do can still be changed.
-pub fn State.tours_overlap(self, tour_id: Str, other_id: Str) -> Bool {
-  @tours.get(tour_id) is some(tour) and @tours.get(other_id) is some(other) and tour.overlaps(other)
 }
 
 pub const database = saved_state.Database<State>.new()
@@ -576,52 +410,4 @@ pub State is saved_state.Stored {
       proved require if before.is_valid() { after.is_valid() }
     }
   }
-}
-
-// Whether the tour overlaps none of its performer's others, unless it already did.
-pub fn stays_apart(before: State, after: State, id: Text, tour: Tour) -> Bool {
-  claim result == every other_id: Text {
-    if after.tours.row(other_id) is some(other) and other.performer_id == tour.performer_id {
-      other_id == id or not tour.overlaps(other) or before.tours_overlap(id, other_id)
-    }
-  }
-
-  after.tours
-    .all_with_key(it => it.performer, tour.performer_id)
-    .to_map()
-    .all((other_id, other) => {
-      other_id == id or not tour.overlaps(other) or before.tours_overlap(id, other_id)
-    })
-}
-
-fn State.has_valid_shows(self) -> Bool {
-  claim if result { @is_valid() }
-
-  @shows.all().to_map().all((id, shows) => {
-    tour = @tours.get(id) else return shows.is_empty()
-    show_rules.are_on_tour(tour, shows)
-      and show_rules.keep_run_limit(tour, shows)
-      and show_rules.have_a_hall_each(shows)
-  })
-}
-
-pub spec fn State.is_valid(self) -> Bool {
-  every id: Text {
-    if @shows.row(id) is some(shows) and not shows.is_empty() {
-      @tours.row(id) is some(tour) and promises.are_in_order(tour, shows)
-    }
-  }
-}
-
-pub proof fn new_state_is_valid() { claim State {}.is_valid() }
-
-// A rule about a tour and its shows can be broken by a change to either.
-fn changed_tours_pass(before: State, after: State, passes: fn(Tour, Shows) -> Bool) -> Bool {
-  after.tours.all_changes(before.tours, (id, _, _) => tour_passes(after, id, passes))
-    and after.shows.all_changes(before.shows, (id, _, _) => tour_passes(after, id, passes))
-}
-
-fn tour_passes(db: State, tour_id: Str, passes: fn(Tour, Shows) -> Bool) -> Bool {
-  shows = db.shows_of(tour_id)
-  if db.tours.get(tour_id) is some(tour) { passes(tour, shows) } else { shows.is_empty() }
 }
