@@ -1,4 +1,4 @@
-// The tests that `State.rules` puts each change through for the sake of holds. Like those in
+// The tests that state/holds.stet puts each change through. Like those in
 // show_rules.stet, they look only at what would be saved, and share no search with the booking
 // code.
 import ./promises

@@ -1,6 +1,6 @@
-// The tests that `State.rules` puts each change to a tour's shows through. They look only at what
-// would be saved, so they hold whichever mutation made the change. They share no search or sum with
-// route.stet or booking.stet, so one slip can't both make a bad booking and let it be saved.
+// The tests that state/shows.stet puts each change to a tour's shows through. They look only at
+// what would be saved, so they hold whichever mutation made the change. They share no search or sum
+// with route.stet or booking.stet, so one slip can't both make a bad booking and let it be saved.
 import ./promises
 import ./route { Shows }
 import ./state { Tour }

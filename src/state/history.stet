@@ -40,3 +40,52 @@ pub HistoryIndexes is store.Indexes<(Text, Text), Private<Event>> {
     }
   }
 }
+
+fn keep_history_rules(before: State, after: State, edit tx: saved_state.Tx) {
+  State { tours, shows, holds, history, .. } = after
+
+  history_is_fixed = history.all_old_rows(before.history, _ => false)
+  kept_history = tx.keeps_rule("the history is never rewritten", history_is_fixed)
+  proved require kept_history
+
+  // The notices, and the day on which she learned of each journey, are read from the history.
+  is_recorded = shows.all_changes(
+    before.shows,
+    (id, _, _) => history.count_under(id) > before.history.count_under(id),
+  )
+  kept_record = tx.keeps_rule("each change to a tour's shows is in its history", is_recorded)
+  proved require kept_record
+
+  // A new time zone only changes the moment at which a hold lapses.
+  holds_are_recorded = holds.all_changes(before.holds, (key, was, now) => {
+    history.count_under(key.0) > before.history.count_under(key.0)
+      or (tours.get(key.0)?.time_zone != before.tours.get(key.0)?.time_zone
+        and (was?.night, was?.last_day) == (now?.night, now?.last_day))
+  })
+
+  kept_hold_record = tx.keeps_rule("each change to a hold is in the history", holds_are_recorded)
+  proved require kept_hold_record
+}
+
+fn keep_ask_rules(before: State, after: State, edit tx: saved_state.Tx) {
+  State { tours, shows, holds, history, .. } = after
+
+  only_her_asks = history.all_changes(before.history, (key, _, row) => {
+    ask = access.ask_in(row else return true) else return true
+    before.is_performer(tx.user_id, key.0) and history.count_by(it => it.ask, ask) <= 1
+  })
+
+  kept_her_asks =
+    tx.keeps_rule("only the performer asks a hall, and once for each cancellation", only_her_asks)
+  proved require kept_her_asks
+
+  asks_change_nothing = history.all_changes(before.history, (_, _, row) => {
+    access.ask_in(row else return true) is none
+      or (tours.all_changes(before.tours, (_, _, _) => false)
+        and shows.all_changes(before.shows, (_, _, _) => false)
+        and holds.all_changes(before.holds, (_, _, _) => false))
+  })
+
+  kept_unchanged = tx.keeps_rule("an ask changes no night, hold or set-up", asks_change_nothing)
+  proved require kept_unchanged
+}

@@ -21,6 +21,23 @@ pub fn State.tours_overlap(self, tour_id: Str, other_id: Str) -> Bool {
   @tours.get(tour_id) is some(tour) and @tours.get(other_id) is some(other) and tour.overlaps(other)
 }
 
+fn keep_overlap_rules(before: State, after: State, edit tx: saved_state.Tx) {
+  // A booking is only checked against its own tour's shows, which is enough if tours are apart.
+  tours_are_apart = after.tours.all_changes(before.tours, (id, old_tour, new_tour) => {
+    tour = new_tour else return true
+    if old_tour is some(was)
+        and was.title == tour.title
+        and show_rules.has_same_limits(was.terms, tour.terms) {
+      return true
+    }
+
+    stays_apart(before, after, id, tour)
+  })
+
+  kept_apart = tx.keeps_rule("a performer's tours never come to overlap", tours_are_apart)
+  proved require kept_apart
+}
+
 // Whether the tour overlaps none of its performer's others, unless it already did.
 pub fn stays_apart(before: State, after: State, id: Text, tour: Tour) -> Bool {
   claim result == every other_id: Text {

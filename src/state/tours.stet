@@ -36,3 +36,10 @@ pub fn Tour.hall_numbers(self) -> List<Place> {
 pub fn State.is_performer(self, user_id: Str, tour_id: Str) -> Bool {
   @tours.get(tour_id)?.performer_id == user_id
 }
+
+fn keep_tour_rules(before: State, after: State, edit tx: saved_state.Tx) {
+  only_own_tours = after.tours.all_old_rows(before.tours, tour => tour.performer_id == tx.user_id)
+    and after.tours.all_new_values(before.tours, tour => tour.performer_id, id => id == tx.user_id)
+  kept_own_tours = tx.keeps_rule("only its performer sets up a tour", only_own_tours)
+  proved require kept_own_tours
+}
