@@ -278,7 +278,7 @@ fn keep_busy(tour: Valley, name: Str) {
   tour.mara.send(tour.release(dale, 16))
   _ = tour.mara.send(tour.hold(dale, 17))
   tour.mara.send(tour.reserve(ash, 10))
-  tour.mara.send(tour.reserve(ash, 11, held: 10))
+  tour.mara.send(tour.reserve(ash, 11, from: 10))
   tour.mara.send(Server.date_book.set_night_off(tour.id, march(14), true))
   renamed = Details { ..spring(), title: "Spring with {name}" }
   _ = tour.mara.send(Server.tours.update(tour.id, Edit.of(spring(), renamed)))

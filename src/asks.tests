@@ -172,11 +172,11 @@ test "an ask doesn't count toward its hall's 50 lines, which don't hold it back 
   play(() => {
     Team { tour, dee, .. } = cancelled()
     dee.send(tour.reserve(dale, 15))
-    for i in 0..47 { dee.send(tour.reserve(dale, 16 - i % 2, held: 15 + i % 2)) }
+    for i in 0..47 { dee.send(tour.reserve(dale, 16 - i % 2, from: 15 + i % 2)) }
     dee.send(tour.cancel(dale, 16))
     tour.mara.send(tour.ask(dale, 12))
     dee.send(tour.reserve(dale, 12))
-    expect dee.send(tour.reserve(dale, 13, held: 12)) fails e and e.message.contains("too often")
+    expect dee.send(tour.reserve(dale, 13, from: 12)) fails e and e.message.contains("too often")
 
     dee.send(tour.cancel(dale, 12))
     tour.book([(birch, 12)])

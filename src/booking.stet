@@ -97,14 +97,14 @@ fn hold_obstacle(
     return :journey_with_holds(prospects.held_ends(others, journey), journey)
   }
 
-  for left, holder in shows {
-    invariant every other, other_holder in shows {
-      if other_holder == hall and not _rest.has(other) and tour.leaves <= other < tour.returns {
+  for left, taken_by in shows {
+    invariant every other, its_hall in shows {
+      if its_hall == hall and not _rest.has(other) and tour.leaves <= other < tour.returns {
         promises.may_cross(tour, proposed, others, other)
       }
     }
 
-    if holder == hall and prospects.misfit_across(tour, proposed, others, left) is some(bypass) {
+    if taken_by == hall and prospects.misfit_across(tour, proposed, others, left) is some(bypass) {
       return :journey_with_holds(prospects.held_ends(others, bypass), bypass)
     }
   }
@@ -125,10 +125,10 @@ fn show_obstacle(
   claim if are_within_dates(tour, shows) and fits { result is none }
 
   if not tour.leaves <= night < tour.returns { return :outside_tour }
-  if shows.get(night) is some(holder) { return :taken(holder) }
+  if shows.get(night) is some(taken_by) { return :taken(taken_by) }
   if night <= today { return :too_late }
   if tour.nights_off.has(night) { return :night_off }
-  if shows.any((other, holder) => holder == hall and other < today) { return :already_played }
+  if shows.any((other, taken_by) => taken_by == hall and other < today) { return :already_played }
 
   proposed = with_show(shows, hall, night)
   if route.overlong_run(tour, proposed, night) is some(run) { return :too_many_in_a_row(run) }
@@ -148,7 +148,7 @@ fn journey_obstacle(
 ) -> Obstacle? {
   proved require promises.is_booking(shows, proposed, hall, night) and not shows.has(night)
   proved require tour.leaves <= night < tour.returns and today < night
-  proved require every other, holder in shows { holder != hall or today <= other }
+  proved require every other, taken_by in shows { taken_by != hall or today <= other }
   claim if result is none { promises.new_journeys_fit(tour, shows, proposed, today) }
   claim if are_within_dates(tour, shows)
       and promises.new_journeys_fit(tour, shows, proposed, today) {
@@ -164,14 +164,14 @@ fn journey_obstacle(
   if not arrival.fits(tour) { return :cannot_arrive(arrival) }
   if not onward.fits(tour) { return :cannot_go_on(onward) }
 
-  for left, holder in shows {
-    invariant every other, other_holder in shows {
-      if other_holder == hall and not _rest.has(other) {
+  for left, taken_by in shows {
+    invariant every other, its_hall in shows {
+      if its_hall == hall and not _rest.has(other) {
         promises.can_cross(tour, proposed, other, today)
       }
     }
 
-    if holder != hall { continue }
+    if taken_by != hall { continue }
     bypass = route.journey_across(tour, proposed, left).learned_on(today)
     spec from = route.stop_before(tour, proposed, left).night
     prove if are_within_dates(tour, shows) {
@@ -237,14 +237,14 @@ pub fn reserve(
   }
 
   // No other hall gains or loses a night, and this hall is left with just one.
-  claim every other, holder in old shows { holder == hall or shows.get(other) == holder }
-  claim every other, holder in shows { holder == hall or (old shows).get(other) == holder }
+  claim every other, taken_by in old shows { taken_by == hall or shows.get(other) == taken_by }
+  claim every other, taken_by in shows { taken_by == hall or (old shows).get(other) == taken_by }
   claim if succeeds {
-    every other, holder in shows { holder != hall or other == night }
+    every other, taken_by in shows { taken_by != hall or other == night }
   }
 
   // A show that has been played stays where it was.
-  claim every other, holder in old shows { other >= today or shows.get(other) == holder }
+  claim every other, taken_by in old shows { other >= today or shows.get(other) == taken_by }
 
   // She can get to the new show and on from it.
   claim if succeeds {

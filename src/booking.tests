@@ -136,7 +136,7 @@ pub fn modelled_booking(
   var wanted = Map<Night, Place>(), run = 0
   for day in tour.leaves..tour.returns {
     if shows.get(day) == hall and day < today { return none }
-    if shows.get(day) is some(holder) and holder != hall { wanted[day] = holder }
+    if shows.get(day) is some(taken_by) and taken_by != hall { wanted[day] = taken_by }
     if day == night { wanted[day] = hall }
     run = if wanted.has(day) { run + 1 } else { 0 }
     if run > tour.shows_in_a_row { return none }

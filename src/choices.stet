@@ -1,4 +1,5 @@
 // What a volunteer sees: their halls, and the nights that each could have.
+import json { Json }
 import time { Date }
 import server/backend { Now, User }
 import ./access
@@ -29,7 +30,7 @@ pub data HallChoices {
   performer: Text,
   hall: Text,
   tour: Details,
-  held: Date?,  // its booked night
+  booked: Date?,
   may_cancel: Bool,
   may_leave: Bool,  // The performer can see this without having joined.
   hold: CheckedHold?,
@@ -42,10 +43,14 @@ pub data OwnHall {
   number: Place,
   name: Text,
   tour: Details,
-  held: Date?,  // its booked night
+  booked: Date?,
   on_hold: Date?,
   is_at_risk: Bool,
 }
+
+// The calls named a booked night `held` before there were holds, and they keep that name for it.
+pub HallChoices is Json { booked as "held" }
+pub OwnHall is Json { booked as "held" }
 
 // The hall on the latest tour comes first.
 export query my_halls(user: User, db: State, now: Now) -> List<OwnHall> {
@@ -64,7 +69,7 @@ export query my_halls(user: User, db: State, now: Now) -> List<OwnHall> {
       number,
       name: tour.name_of(number),
       tour: tours.details_of(tour),
-      held: route.night_of(shows, number).map(date_of),
+      booked: route.night_of(shows, number).map(date_of),
       on_hold: on_hold.map(date_of),
       is_at_risk: on_hold is some(night)
         and held_nights.check(tour, shows, db.holds_of(tour_id, today), night)?.risk is not none,
@@ -79,15 +84,15 @@ export query for_hall(user: User, db: State, now: Now, tour_id: Text, hall: Plac
   (shows, today) = (db.shows_of(tour_id), tour.today(now))
   holds = db.holds_of(tour_id, today)
   maybe_at = whereabouts.places(db, tour_id, tour, today)
-  held = route.night_of(shows, hall)
+  booked = route.night_of(shows, hall)
   on_hold = db.hold_of(tour_id, hall, today)?.night
-  may_hold = held is none and on_hold is none
+  may_hold = booked is none and on_hold is none
   HallChoices {
     performer: account.name_of(db, tour.performer_id),
     hall: tour.name_of(hall),
     tour: tours.details_of(tour),
-    held: held.map(date_of),
-    may_cancel: held is some(booked) and booked >= today,
+    booked: booked.map(date_of),
+    may_cancel: booked is some(night) and night >= today,
     may_leave: access.is_volunteer(db, user, tour_id, hall),
     hold: if on_hold is some(night) { held_nights.check(tour, shows, holds, night) } else { none },
     hold_until: if may_hold { usual_last_day(tour.terms, today).map(date_of) } else { none },
@@ -116,7 +121,7 @@ pub fn availability(
 
   if holds.get(night) is some(hold) { return :held(HeldNight(tour, night, hold)) }
   match booking.obstacle(tour.terms, shows, holds, hall, night, today, maybe_at) {
-    some(:taken(holder)) => if holder == hall { :ours } else { :taken(tour.name_of(holder)) }
+    some(:taken(taken_by)) => if taken_by == hall { :ours } else { :taken(tour.name_of(taken_by)) }
     some(obstacle) => :closed(reasons.label(tour, obstacle), reasons.explain(tour, obstacle))
     none => {
       others = booking.without(shows, hall)

@@ -45,6 +45,16 @@ test "a volunteer sees the nights that fit, reserves one, moves it and gives it 
   })
 }
 
+test "the calls keep the name `held` for a hall's booked night" {
+  play(() => {
+    tour = plan_valley()
+    ann = tour.volunteer("ann", ash)
+    tour.book([(ash, 9)])
+    expect ann.post_call(Server.choices.for_hall(tour.id, ash)).text_at("held") == "2027-03-09"
+    expect ann.post_call(Server.choices.my_halls()).text_at("0.held") == "2027-03-09"
+  })
+}
+
 test "each night that's closed says why" with test_tabs {
   play(() => {
     tour = plan_valley()

@@ -9,7 +9,7 @@ test "the history says who did what, newest first" with scenarios, test_tabs {
     tour = plan_valley()
     ann = tour.volunteer("ann", ash)
     ann.send(tour.reserve(ash, 10))
-    tour.mara.send(tour.reserve(ash, 12, held: 10))
+    tour.mara.send(tour.reserve(ash, 12, from: 10))
     ann.send(tour.cancel(ash, 12, reason: "The boiler has gone."))
 
     tab = tour.mara.open_tab("/tours/{tour.id}/history")
@@ -36,7 +36,7 @@ test "a hall that keeps changing its mind is stopped, and nobody else is" with s
       and e.message == "This hall's night has changed too often. Ask the performer to book it."
     bo.send(tour.reserve(birch, 12))
     tour.mara.send(tour.reserve(ash, 10))
-    expect ann.send(tour.reserve(ash, 9, held: 10)) fails e and e.message.contains("too often")
+    expect ann.send(tour.reserve(ash, 9, from: 10)) fails e and e.message.contains("too often")
     ann.send(tour.cancel(ash, 10))
   })
 }
@@ -47,7 +47,7 @@ test "the history has 50 lines to a page, and only offers Earlier if there are m
     tour = plan_whole_valley()
     tour.book([(ash, 9)])
     for i in 0..49 {
-      tour.mara.send(tour.reserve(ash, 10 - i % 2, held: 9 + i % 2))
+      tour.mara.send(tour.reserve(ash, 10 - i % 2, from: 9 + i % 2))
     }
 
     tab = tour.mara.open_tab("/tours/{tour.id}/history")

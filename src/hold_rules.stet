@@ -87,7 +87,7 @@ pub fn may_hold(
   var confirmed = copy shows
   confirmed[night] = hall
   is_offered(tour, hall, night)
-    and shows.all((other, holder) => other != night and holder != hall)
+    and shows.all((other, taken_by) => other != night and taken_by != hall)
     and show_rules.new_journeys_fit(tour.terms, shows, confirmed, today)
     and fits_holds(tour.terms, shows, confirmed, holds, night)
 }

@@ -119,7 +119,7 @@ test "of a booking and a hold that rule each other out, just one is saved" {
 fn use_up_lines(tour: Valley, lines: Int) {
   tour.book([(dale, 12)])
   for i in 0..lines - 2 {
-    tour.mara.send(tour.reserve(dale, 13 - i % 2, held: 12 + i % 2))
+    tour.mara.send(tour.reserve(dale, 13 - i % 2, from: 12 + i % 2))
   }
 
   tour.mara.send(tour.cancel(dale, 12 + lines % 2))
@@ -135,7 +135,7 @@ test "a hall's quota holds back a new hold, but not confirming or releasing one"
     expect di.send(tour.reserve(dale, 10)) fails e and e.message.contains("too often")
     if is_confirmed {
       di.send(tour.confirm(dale, 9))
-      expect di.send(tour.reserve(dale, 10, held: 9)) fails e and e.message.contains("too often")
+      expect di.send(tour.reserve(dale, 10, from: 9)) fails e and e.message.contains("too often")
     } else {
       di.send(tour.release(dale, 9))
       expect di.send(tour.hold(dale, 10)) fails e and e.message.contains("too often")

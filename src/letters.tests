@@ -24,10 +24,10 @@ test "she's told once of each change that someone else makes, and of no other" w
     tab.click("Reserve this night")
     expect becomes_true(45s, () => tab.is_visible("Tue 9 Mar is booked."))
     tab.close()
-    expect ann.send(tour.reserve(ash, 18, held: 9)) fails _
-    ann.send(tour.reserve(ash, 10, held: 9))
+    expect ann.send(tour.reserve(ash, 18, from: 9)) fails _
+    ann.send(tour.reserve(ash, 10, from: 9))
     tour.book([(dale, 12)])
-    tour.mara.send(tour.reserve(dale, 13, held: 12))
+    tour.mara.send(tour.reserve(dale, 13, from: 12))
     tour.mara.send(tour.cancel(ash, 10))
     wait(15m)
 
@@ -88,7 +88,7 @@ test "her letter has the journey that the cancellation left, whatever has happen
     tour.book([(ash, 8), (birch, 13), (cove, 14)])
     bo.send(tour.cancel(birch, 13))
     tour.book([(dale, 10)])
-    tour.mara.send(tour.reserve(ash, 9, held: 8))
+    tour.mara.send(tour.reserve(ash, 9, from: 8))
     tour.mara.send(tour.cancel(cove, 14))
     wait(24h * 12)
     set_peer("smtp", :ok)

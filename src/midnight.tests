@@ -27,8 +27,8 @@ test "a second before her midnight, tomorrow can be booked, and tonight moved or
     tour.mara.send(
       each(
         tour.reserve(birch, 15),
-        tour.reserve(dale, 15, held: 17),
-        tour.reserve(ash, 16, held: 14),
+        tour.reserve(dale, 15, from: 17),
+        tour.reserve(ash, 16, from: 14),
         tour.cancel(ash, 14),
       )
     )
@@ -46,8 +46,8 @@ test "from her midnight on, today can't be booked, nor last night moved or cance
 
     for (request, refusal) in [
       (tour.reserve(birch, 15), "It's too late to book that night."),
-      (tour.reserve(dale, 15, held: 17), "It's too late to book that night."),
-      (tour.reserve(ash, 16, held: 14), "This hall has already had its show."),
+      (tour.reserve(dale, 15, from: 17), "It's too late to book that night."),
+      (tour.reserve(ash, 16, from: 14), "This hall has already had its show."),
       (tour.cancel(ash, 14), "That show has already taken place."),
     ] {
       expect tour.mara.send(request) fails e and e.message == refusal

@@ -75,8 +75,8 @@ test "she can move a hall that has 50 lines" with test_tabs {
     tour = plan_whole_valley()
     ann = tour.volunteer("ann", ash)
     tour.book([(ash, 9)])
-    for i in 0..49 { ann.send(tour.reserve(ash, 10 - i % 2, held: 9 + i % 2)) }
-    expect ann.send(tour.reserve(ash, 11, held: 10)) fails e and e.message.contains("too often")
+    for i in 0..49 { ann.send(tour.reserve(ash, 10 - i % 2, from: 9 + i % 2)) }
+    expect ann.send(tour.reserve(ash, 11, from: 10)) fails e and e.message.contains("too often")
 
     tab = start_moving(tour, "Wed 10 Mar: Ash")
     tab.click("Thu 11 Mar: Open")
@@ -116,7 +116,7 @@ test "whatever a hall's calendar allows for its show, her date book offers" (see
     scenarios.move_clock(24h * rng.below(15))
     for hall in ash..=dale {
       allowed = tour.mara.send(Server.choices.for_hall(tour.id, hall))
-      night = allowed.held else continue
+      night = allowed.booked else continue
       tab = tour.mara.open_tab("/tours/{tour.id}/dates")
       tab.click("{wording.day(night)}: {allowed.hall}")
       expect tab.is_visible("Cancel this show") == allowed.may_cancel

@@ -81,10 +81,12 @@ fn Outage.change_night(edit self, edit rng: Rng, hall: Place, name: Text) {
   if reply.status() != 200 { return }
   line = copy @tour.history()[0]
   @owe(hall, by, line.summary)
-  for held, warning in @new_risks() {
+  for warned, warning in @new_risks() {
     if not line.summary.ends_with("is cancelled") { continue }
-    @owe(held, by, warning)
-    if by != "mara" { @owed.push(Owed { hall: held, name: "mara", news: warning }) }
+    @owe(warned, by, warning)
+    if by != "mara" {
+      @owed.push(Owed { hall: warned, name: "mara", news: warning })
+    }
   }
 }
 

@@ -18,7 +18,7 @@ test "a hall's volunteers are told of others' changes, until they're removed" {
     (_, since) = (tour.volunteer("bo", birch), checkpoint())
     _ = tour.mara.send(tour.hold(ash, 9))
     ann.send(tour.confirm(ash, 9))
-    tour.mara.send(tour.reserve(ash, 10, held: 9))
+    tour.mara.send(tour.reserve(ash, 10, from: 9))
     abe.send(tour.cancel(ash, 10, reason: "Flooded"))
     wait(15m)
 

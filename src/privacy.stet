@@ -46,7 +46,7 @@ pub type PerformerCall =
 
 pub type HallCall =
   | choices
-  | reserve(Date, held: Date?)
+  | reserve(Date, booked: Date?)
   | cancel(Date, reason: Notes)
   | hold(Date, last_day: Date?)
   | confirm(Date)
@@ -135,7 +135,7 @@ pub fn refuses_other_halls(
 
   answer = outcome(() => match call {
     :choices => _ = choices.for_hall(user, db, tx.now, id, hall)
-    :reserve(date, held) => shows.reserve(user, edit db, edit tx, id, hall, date, held)
+    :reserve(date, booked) => shows.reserve(user, edit db, edit tx, id, hall, date, booked)
     :cancel(date, reason) => shows.cancel(user, edit db, edit tx, id, hall, date, reason)
     :hold(date, last_day) => _ = holds.make(user, edit db, edit tx, id, hall, date, last_day)
     :confirm(date) => holds.confirm(user, edit db, edit tx, id, hall, date)

@@ -155,7 +155,7 @@ pub spec fn are_within_dates(tour: Terms, shows: Shows) -> Bool {
 // The hall has this night and no other, or has none if this is none.
 pub spec fn has_only(shows: Shows, hall: Place, booked: Night?) -> Bool {
   (if booked is some(night) { shows.get(night) == hall })
-    and every night, holder in shows { holder != hall or booked == night }
+    and every night, taken_by in shows { taken_by != hall or booked == night }
 }
 
 // The hall has no night, and no hold.
@@ -177,7 +177,7 @@ pub spec fn fits_shows(
     and today < night
     and not tour.nights_off.has(night)
     and not shows.has(night)
-    and every other, holder in shows { holder != hall or today <= other }
+    and every other, taken_by in shows { taken_by != hall or today <= other }
     and is_rested(tour, proposed, night)
     and new_journeys_fit(tour, shows, proposed, today)
     and next_stop_fits(tour, shows, proposed, today, maybe_at)
@@ -355,7 +355,7 @@ pub spec fn keep_run_limit(tour: Terms, shows: Shows) -> Bool {
 
 pub spec fn have_a_hall_each(shows: Shows) -> Bool {
   every night, hall in shows {
-    every other, holder in shows { holder != hall or other == night }
+    every other, taken_by in shows { taken_by != hall or other == night }
   }
 }
 

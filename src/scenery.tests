@@ -88,8 +88,9 @@ pub fn Valley.remove_volunteer(self, hall: Int, name: Str) {
   @mara.send(Server.volunteers.remove(@id, hall, person else panic("they've joined")))
 }
 
-pub fn Valley.reserve(self, hall: Int, day: Int, held: Int? = none) -> ExportCall<()> {
-  Server.shows.reserve(@id, hall, march(day), held.map(march))
+// With `from`, it's a move from that day.
+pub fn Valley.reserve(self, hall: Int, day: Int, from: Int? = none) -> ExportCall<()> {
+  Server.shows.reserve(@id, hall, march(day), from.map(march))
 }
 
 // The performer books each hall for its day in March.

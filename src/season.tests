@@ -105,7 +105,7 @@ fn Model.with_booking(self, hall: Place, night: Night) -> Shows? {
   if @would_strand(wanted) { none } else { wanted }
 }
 
-fn Model.held(self, hall: Place) -> Night? {
+fn Model.night_of(self, hall: Place) -> Night? {
   @terms.nights().first_where(night => @booked.get(night) == hall)
 }
 
@@ -113,7 +113,9 @@ fn Model.on_hold(self, hall: Place) -> Night? {
   @terms.nights().first_where(night => @holds.get(night)?.hall == hall)
 }
 
-fn Model.is_waiting(self, hall: Place) -> Bool { @held(hall) is none and @on_hold(hall) is none }
+fn Model.is_waiting(self, hall: Place) -> Bool {
+  @night_of(hall) is none and @on_hold(hall) is none
+}
 
 fn Model.is_at_risk(self, night: Night) -> Bool {
   outcomes(@booked, @holds).any(book => walked_journeys(@terms, book).any(((from, to)) => {
@@ -262,10 +264,10 @@ fn plan_season(edit rng: Rng, first_day: Int = 6) -> Season {
 }
 
 fn Season.reserve(edit self, hall: Place, night: Night) {
-  (id, held) = (copy @id, @model.held(hall).map(date_of))
+  (id, booked) = (copy @id, @model.night_of(hall).map(date_of))
   wanted = @model.with_booking(hall, night)
   is_given =
-    @accepts((db, tx) => shows.reserve(mara(), edit db, edit tx, id, hall, date_of(night), held))
+    @accepts((db, tx) => shows.reserve(mara(), edit db, edit tx, id, hall, date_of(night), booked))
   expect is_given == (wanted is not none)
   @model.book(hall, night, wanted else return)
 }
@@ -337,7 +339,7 @@ fn Season.check_holds_can_be_confirmed(self) {
 }
 
 fn Season.cancel(edit self, hall: Place) {
-  (id, night) = (copy @id, @model.held(hall) else return)
+  (id, night) = (copy @id, @model.night_of(hall) else return)
   is_cancelled =
     @accepts((db, tx) => shows.cancel(mara(), edit db, edit tx, id, hall, date_of(night), ""))
   expect is_cancelled == (night >= @model.today)
@@ -504,7 +506,7 @@ fn Season.check_calendars(self, hall: Place) {
     expect own.is_at_risk == (@model.on_hold(own.number) is some(held) and @model.is_at_risk(held))
   }
 
-  expect offered.may_cancel == (@model.held(hall) is some(held) and held >= @model.today)
+  expect offered.may_cancel == (@model.night_of(hall) is some(booked) and booked >= @model.today)
   for i, night in @model.terms.nights() {
     if @model.holds.get(night) is some(hold) {
       expect offered.nights[i].availability is :held(shown)

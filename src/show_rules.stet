@@ -159,5 +159,5 @@ fn has_a_rest(tour: Terms, shows: Shows, first: Night) -> Bool {
 pub fn have_a_hall_each(shows: Shows) -> Bool {
   claim result == promises.have_a_hall_each(shows)
 
-  shows.all((night, hall) => shows.all((other, holder) => holder != hall or other == night))
+  shows.all((night, hall) => shows.all((other, taken_by) => taken_by != hall or other == night))
 }

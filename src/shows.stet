@@ -16,8 +16,9 @@ import ./terms { Night, Place }
 import ./warnings
 import ./whereabouts
 
-// `held` is the booked night that the person saw the hall as having, which this gives up. It also
-// ends any hold that the hall has, and booking that hold's night is how it's confirmed.
+// `held` isn't a hold, but the call's name for the booked night that the person saw the hall as
+// having, which this gives up. It also ends any hold that the hall has, and booking that hold's
+// night is how it's confirmed.
 export mutation reserve(
   user: User,
   edit db: State,
@@ -59,7 +60,8 @@ export mutation reserve(
 
   tour = access.tour_for_hall(db, user, tour_id, hall)
   var shows = db.shows_of(tour_id)
-  check_night(shows, hall, held?.day_number())
+  booked = held?.day_number()
+  check_night(shows, hall, booked)
   (night, today) = (date.day_number(), tour.today(tx.now))
   on_hold = db.hold_of(tour_id, hall, today)?.night
   if on_hold == night {
@@ -77,8 +79,8 @@ export mutation reserve(
   db.shows.put(tour_id, shows)
   holds.note_lapse(edit db, edit tx, tour_id, tour, hall)
   if on_hold is not none { db.holds.remove((tour_id, hall)) }
-  what: Happening = if held is some(left) {
-    :moved(left.day_number(), night)
+  what: Happening = if booked is some(left) {
+    :moved(left, night)
   } else if on_hold is some(other) and other != night {
     :booked_instead(night, other)
   } else {
@@ -141,8 +143,8 @@ const changed_meanwhile =
   "Someone else has just changed this hall's booking. Have another look, and try again."
 
 // Without this, a volunteer whose screen is out of date would move a night that they hadn't seen.
-fn check_night(shows: Shows, hall: Place, held: Night?) {
-  claim if promises.has_only(shows, hall, held) { succeeds }
+fn check_night(shows: Shows, hall: Place, booked: Night?) {
+  claim if promises.has_only(shows, hall, booked) { succeeds }
 
-  if route.night_of(shows, hall) != held { fail calls.invalid(changed_meanwhile) }
+  if route.night_of(shows, hall) != booked { fail calls.invalid(changed_meanwhile) }
 }

@@ -65,7 +65,7 @@ test "nobody else can book, move or cancel for a hall" {
     for outsider in [copy bo, joined("mal"), signed_in("admin")] {
       for request in [
         tour.cancel(ash, 10),
-        tour.reserve(ash, 12, held: 10),
+        tour.reserve(ash, 12, from: 10),
         tour.reserve(dale, 14),
       ] {
         expect outsider.send(request) fails e and e.message == "That isn't one of your halls."
@@ -74,7 +74,7 @@ test "nobody else can book, move or cancel for a hall" {
 
     expect anonymous().send(tour.cancel(ash, 10)) fails e and e.kind is :signed_out
     expect bo.send(tour.cancel(birch, 10)) fails e and e.message == changed_meanwhile
-    expect bo.send(tour.reserve(birch, 12, held: 10)) fails e and e.message == changed_meanwhile
+    expect bo.send(tour.reserve(birch, 12, from: 10)) fails e and e.message == changed_meanwhile
     expect bo.send(tour.reserve(birch, 10)) fails e and e.message == "Ash has that night."
   })
 }
@@ -85,7 +85,7 @@ test "a volunteer whose screen is behind doesn't undo what another has booked" {
     (ann, al) = (tour.volunteer("ann", ash), tour.volunteer("al", ash))
     ann.send(tour.reserve(ash, 10))
     expect al.send(tour.reserve(ash, 12)) fails e and e.message == changed_meanwhile
-    ann.send(tour.reserve(ash, 11, held: 10))
+    ann.send(tour.reserve(ash, 11, from: 10))
     expect al.send(tour.cancel(ash, 10)) fails e and e.message == changed_meanwhile
   })
 }
@@ -94,7 +94,7 @@ test "a move that's refused keeps the old night, and so does a restart" {
   play(() => {
     tour = plan_valley()
     tour.mara.send(tour.reserve(cove, 12))
-    expect tour.mara.send(tour.reserve(cove, 9, held: 12)) fails e
+    expect tour.mara.send(tour.reserve(cove, 9, from: 12)) fails e
       and e.message == "Home to Cove takes 5h, and the limit for 2 days is 4h."
     kill()
     start([])
@@ -109,7 +109,7 @@ test "once the tour is under way, the past can't be booked, moved or cancelled" 
     wait(24h * 8)
     expect tour.mara.send(tour.reserve(birch, 9)) fails e
       and e.message == "It's too late to book that night."
-    expect tour.mara.send(tour.reserve(ash, 12, held: 8)) fails e
+    expect tour.mara.send(tour.reserve(ash, 12, from: 8)) fails e
       and e.message == "This hall has already had its show."
     expect tour.mara.send(tour.cancel(ash, 8)) fails e
       and e.message == "That show has already taken place."
@@ -122,7 +122,7 @@ test "a move can't leave her a journey that a new booking would be refused for" 
     tour = plan_valley()
     tour.book([(ash, 8), (birch, 13), (cove, 14)])
     wait(24h * 11)
-    expect tour.mara.send(tour.reserve(birch, 16, held: 13)) fails e
+    expect tour.mara.send(tour.reserve(birch, 16, from: 13)) fails e
       and e.message.ends_with("Ash to Cove takes 4h 1m, and the limit for 2 days is 4h.")
   })
 }

@@ -100,7 +100,7 @@ test "a volunteer who leaves is treated as removed, but the link stays the same"
     wait(1m)
     (since, listed) = (checkpoint(), tour.listed(dale))
     set_peer("smtp", :down)
-    tour.mara.send(tour.reserve(dale, 13, held: 12))
+    tour.mara.send(tour.reserve(dale, 13, from: 12))
     wait(1m)
 
     tab = dee.open_tab("/book/{tour.id}/{dale}")

@@ -106,10 +106,10 @@ test "a move has to fit from where she may be, though the route goes by her last
     wait(24h * 12)
     tour.mara.send(tour.cancel(cove, 13))
     expect tour.mara.send(Server.itinerary.stages(tour.id)).all(stage => stage.problem is none)
-    expect tour.mara.send(tour.reserve(dale, 14, held: 17)) fails e
+    expect tour.mara.send(tour.reserve(dale, 14, from: 17)) fails e
       and e.message.starts_with("The performer may be at Cove.")
     expect tour.listed(dale).night == march(17)
-    tour.mara.send(tour.reserve(dale, 16, held: 17))
+    tour.mara.send(tour.reserve(dale, 16, from: 17))
   })
 }
 
@@ -119,7 +119,7 @@ test "the journey across the night that a move leaves has to fit from where she 
     tour.book([(ash, 8), (birch, 10), (dale, 13)])
     wait(24h * 9)
     tour.set_drive(birch, dale, 361)
-    expect tour.mara.send(tour.reserve(birch, 17, held: 10)) fails e
+    expect tour.mara.send(tour.reserve(birch, 17, from: 10)) fails e
       and e.message.starts_with("The performer may be at Birch. Birch to Dale takes 6h 1m")
   })
 }

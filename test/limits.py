@@ -100,12 +100,12 @@ def the_busiest_tour_fits_and_a_full_history_can_be_read():
     # In one day, every hall books, moves ten times and cancels, and then does it all again.
     for hall in range(1, 61):
         for _ in range(2):
-            held = None
+            booked = None
             for move in range(11):
                 night = day(5 * hall + move % 2)
-                mara.send("shows/reserve", tour_id=tour, hall=hall, date=night, held=held)
-                held = night
-            mara.send("shows/cancel", tour_id=tour, hall=hall, date=held, reason=LONGEST)
+                mara.send("shows/reserve", tour_id=tour, hall=hall, date=night, held=booked)
+                booked = night
+            mara.send("shows/cancel", tour_id=tour, hall=hall, date=booked, reason=LONGEST)
 
     mara.send("shows/reserve", tour_id=tour, hall=2, date=day(9), held=None)
     holds = [dict(tour_id=tour, hall=hall, date=day(360 + hall)) for hall in (3, 4)]

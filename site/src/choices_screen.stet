@@ -72,7 +72,7 @@ view Standing(tour_id: Text, hall: Int, found: HallChoices) {
   var cancelling: Date? = none
 
   <div class="card stack standing">
-    if found.held is some(date) {
+    if found.booked is some(date) {
       <p class="status success">"Your night"</p>
       <h2>{wording.full_day(date)}</h2>
       if @open > 0 {
@@ -176,10 +176,10 @@ pub view ChoiceDialog(
             tour_id={tour_id}
             hall={hall}
             date={choice.date}
-            held={found.held}
+            booked={found.booked}
             on.done={on.reserve()}
           >
-            if found.held is some(date) {
+            if found.booked is some(date) {
               "Move here from {wording.day(date)}"
             } else {
               "Reserve this night"

@@ -56,7 +56,7 @@ view HallTicket(hall: OwnHall) {
   <a class="card ticket" href="/book/{hall.tour_id}/{hall.number}">
     <h3>{hall.name}</h3>
     <p class="muted">{hall.tour.title}</p>
-    if hall.held is some(date) {
+    if hall.booked is some(date) {
       <span class="badge success">{wording.full_day(date)}</span>
     } else if hall.on_hold is some(date) {
       <span class="badge">"Holding {wording.full_day(date)}"</span>

@@ -20,7 +20,7 @@ view MoveScreen(tour_id: Text, hall: Int) at "/tours/{tour_id}/move/{hall}" in S
     <h2>"Move the show at {@found.hall}"</h2>
     <a class="button" href="/tours/{tour_id}/dates">"Back to the date book"</a>
   </header>
-  if @found.held is some(date) {
+  if @found.booked is some(date) {
     <p>
       "{@found.hall} keeps {wording.day(date)} until you choose a night that's open. "
       "Pick any other to see why it can't have that one."

@@ -105,7 +105,7 @@ pub view Candidates(tour_id: Text, date: Date, candidates: [Candidate], more: vi
               tour_id={tour_id}
               hall={candidate.hall}
               date={date}
-              held={none}
+              booked={none}
               on.done={}
             >
               "Book"

@@ -8,14 +8,14 @@ pub view ReserveButton(
   tour_id: Text,
   hall: Int,
   date: Date,
-  held: Date?,
+  booked: Date?,
   on.done,
   children: view(),
   ...button,
 ) {
   <button
     on.click={
-      await Server.shows.reserve(tour_id, hall, date, held)
+      await Server.shows.reserve(tour_id, hall, date, booked)
       toasts.show("{wording.day(date)} is booked.", kind: :success)
       await on.done()
     }
