@@ -56,16 +56,16 @@ test "a show that has been played can't be moved" {
 }
 
 // A slow model, which lives through the tour a day at a time.
-fn can_be_toured(tour: Terms, shows: Shows) -> Bool {
+fn can_be_toured(terms: Terms, shows: Shows) -> Bool {
   var place = home, driven = 0, run = 0
-  for day in tour.leaves..=tour.returns {
-    driven += tour.daily_minutes
+  for day in terms.leaves..=terms.returns {
+    driven += terms.daily_minutes
     run = if shows.has(day) { run + 1 } else { 0 }
-    if run > tour.shows_in_a_row { return false }
-    if not shows.has(day) and day != tour.returns { continue }
+    if run > terms.shows_in_a_row { return false }
+    if not shows.has(day) and day != terms.returns { continue }
 
     next = shows.get(day) else home
-    needed = tour.drive(place, next) else return false
+    needed = terms.drive(place, next) else return false
     if needed > driven { return false }
     (place, driven) = (next, 0)
   }
@@ -75,10 +75,10 @@ fn can_be_toured(tour: Terms, shows: Shows) -> Bool {
 
 test "a night is given just when the whole tour could still be driven" (seed: u32) {
   var rng = random.new(seed), shows = Map<Night, Place>()
-  var tour = Terms { leaves: 8, returns: 20, daily_minutes: 60, shows_in_a_row: 1 + rng.below(3) }
+  var terms = Terms { leaves: 8, returns: 20, daily_minutes: 60, shows_in_a_row: 1 + rng.below(3) }
   for from in 0..8 {
     for to in 0..from {
-      if rng.below(10) > 0 { tour.set_drive(from, to, 30 + 30 * rng.below(5)) }
+      if rng.below(10) > 0 { terms.set_drive(from, to, 30 + 30 * rng.below(5)) }
     }
   }
 
@@ -87,22 +87,22 @@ test "a night is given just when the whole tour could still be driven" (seed: u3
     var wanted = copy shows
     wanted.retain((_, other) => other != hall)
     wanted[night] = hall
-    expected = if not shows.has(night) and can_be_toured(tour, wanted) {
+    expected = if not shows.has(night) and can_be_toured(terms, wanted) {
       wanted
     } else {
       copy shows
     }
 
-    reserve(tour, edit shows, Map(), hall, night, 1, maybe_at: []) catch _ {}
+    reserve(terms, edit shows, Map(), hall, night, 1, maybe_at: []) catch _ {}
     expect shows == expected
   }
 }
 
 // Each journey, as the stop that it starts from and the one that it ends at.
-pub fn walked_journeys(tour: Terms, shows: Shows) -> List<(Stop, Stop)> {
-  var found = List<(Stop, Stop)>(), last = Stop { night: tour.leaves - 1, place: home }
-  for night in tour.leaves..=tour.returns {
-    if not shows.has(night) and night != tour.returns { continue }
+pub fn walked_journeys(terms: Terms, shows: Shows) -> List<(Stop, Stop)> {
+  var found = List<(Stop, Stop)>(), last = Stop { night: terms.leaves - 1, place: home }
+  for night in terms.leaves..=terms.returns {
+    if not shows.has(night) and night != terms.returns { continue }
     next = Stop { night, place: shows.get(night) else home }
     found.push((last, next))
     last = next
@@ -112,10 +112,10 @@ pub fn walked_journeys(tour: Terms, shows: Shows) -> List<(Stop, Stop)> {
 }
 
 // She only drives on the days after she has learned of the journey.
-pub fn can_be_driven(tour: Terms, from: Stop, to: Stop, learned: Night) -> Bool {
-  var to_go = Int(tour.drive(from.place, to.place) else return false)
+pub fn can_be_driven(terms: Terms, from: Stop, to: Stop, learned: Night) -> Bool {
+  var to_go = Int(terms.drive(from.place, to.place) else return false)
   for day in from.night + 1..=to.night {
-    if day > learned { to_go -= tour.daily_minutes }
+    if day > learned { to_go -= terms.daily_minutes }
   }
 
   to_go <= 0
@@ -124,27 +124,27 @@ pub fn can_be_driven(tour: Terms, from: Stop, to: Stop, learned: Night) -> Bool 
 // The model for a tour that's under way, or that already has a journey that doesn't fit. It returns
 // the shows as they'd be, or none if the hall can't have the night.
 pub fn modelled_booking(
-  tour: Terms,
+  terms: Terms,
   shows: Shows,
   hall: Place,
   night: Night,
   today: Night,
 ) -> Shows? {
-  is_offered = night >= tour.leaves and night < tour.returns and not tour.nights_off.has(night)
+  is_offered = night >= terms.leaves and night < terms.returns and not terms.nights_off.has(night)
   if not is_offered or night <= today or shows.has(night) { return none }
 
   var wanted = Map<Night, Place>(), run = 0
-  for day in tour.leaves..tour.returns {
+  for day in terms.leaves..terms.returns {
     if shows.get(day) == hall and day < today { return none }
     if shows.get(day) is some(taken_by) and taken_by != hall { wanted[day] = taken_by }
     if day == night { wanted[day] = hall }
     run = if wanted.has(day) { run + 1 } else { 0 }
-    if run > tour.shows_in_a_row { return none }
+    if run > terms.shows_in_a_row { return none }
   }
 
-  known = walked_journeys(tour, shows)
-  for (from, to) in walked_journeys(tour, wanted) {
-    if not known.has((from, to)) and not can_be_driven(tour, from, to, today) { return none }
+  known = walked_journeys(terms, shows)
+  for (from, to) in walked_journeys(terms, wanted) {
+    if not known.has((from, to)) and not can_be_driven(terms, from, to, today) { return none }
   }
 
   wanted
@@ -154,11 +154,11 @@ test "on a tour under way, with nights off and cancellations, the slow model giv
   seed: u32,
 ) {
   var rng = random.new(seed), shows = Map<Night, Place>(), today = 5
-  var tour = Terms { leaves: 8, returns: 22, daily_minutes: 60, shows_in_a_row: 1 + rng.below(3) }
-  for _ in 0..rng.below(4) { _ = tour.nights_off.add(8 + rng.below(14)) }
+  var terms = Terms { leaves: 8, returns: 22, daily_minutes: 60, shows_in_a_row: 1 + rng.below(3) }
+  for _ in 0..rng.below(4) { _ = terms.nights_off.add(8 + rng.below(14)) }
   for from in 0..8 {
     for to in 0..from {
-      if rng.below(10) > 0 { tour.set_drive(from, to, 30 + 30 * rng.below(8)) }
+      if rng.below(10) > 0 { terms.set_drive(from, to, 30 + 30 * rng.below(8)) }
     }
   }
 
@@ -167,10 +167,10 @@ test "on a tour under way, with nights off and cancellations, the slow model giv
     match rng.below(16) {
       0 => today += 1
       1 | 2 => if night >= today { _ = shows.swap_remove(night) }
-      3 => tour.set_drive(hall, rng.below(hall), 30 + 30 * rng.below(8))
+      3 => terms.set_drive(hall, rng.below(hall), 30 + 30 * rng.below(8))
       else => {
-        expected = modelled_booking(tour, shows, hall, night, today) else copy shows
-        reserve(tour, edit shows, Map(), hall, night, today, maybe_at: []) catch _ {}
+        expected = modelled_booking(terms, shows, hall, night, today) else copy shows
+        reserve(terms, edit shows, Map(), hall, night, today, maybe_at: []) catch _ {}
         expect shows == expected
       }
     }
@@ -193,7 +193,7 @@ pub fn outcomes(shows: Shows, holds: Holds) -> List<Shows> {
 
 // The model tries the night with each outcome of the other halls' holds in turn.
 pub fn fits_any_outcome(
-  tour: Terms,
+  terms: Terms,
   shows: Shows,
   holds: Holds,
   hall: Place,
@@ -203,7 +203,7 @@ pub fn fits_any_outcome(
   is_confirming = holds.get(night)?.hall == hall
   var others = copy holds
   others.retain((_, hold) => hold.hall != hall and not is_confirming)
-  outcomes(shows, others).all(it => modelled_booking(tour, it, hall, night, today) is not none)
+  outcomes(shows, others).all(it => modelled_booking(terms, it, hall, night, today) is not none)
 }
 
 fn holds_of(pairs: [(Night, Place)]) -> Holds {
@@ -224,21 +224,21 @@ test "a move can't leave a gap on either side of a hold, or between two" {
 
 test "a night is given just when it fits however the other holds turn out" (seed: u32) {
   var rng = random.new(seed), shows = Map<Night, Place>(), holds = Map<Night, Hold>()
-  var tour = Terms { leaves: 8, returns: 22, daily_minutes: 60, shows_in_a_row: 1 + rng.below(3) }
+  var terms = Terms { leaves: 8, returns: 22, daily_minutes: 60, shows_in_a_row: 1 + rng.below(3) }
   for from in 0..8 {
     for to in 0..from {
-      if rng.below(20) > 0 { tour.set_drive(from, to, 30 + 30 * rng.below(6)) }
+      if rng.below(20) > 0 { terms.set_drive(from, to, 30 + 30 * rng.below(6)) }
     }
   }
 
   for _ in 0..120 {
     (hall, night) = (1 + rng.below(7), 7 + rng.below(16))
-    fits = obstacle(tour, shows, holds, hall, night, 1, maybe_at: []) is none
-    expect fits == fits_any_outcome(tour, shows, holds, hall, night, 1)
+    fits = obstacle(terms, shows, holds, hall, night, 1, maybe_at: []) is none
+    expect fits == fits_any_outcome(terms, shows, holds, hall, night, 1)
 
     match rng.below(12) {
       0 | 1 => shows.retain((_, other) => other != hall)
-      2 => tour.set_drive(hall, rng.below(hall), 30 + 30 * rng.below(6))
+      2 => terms.set_drive(hall, rng.below(hall), 30 + 30 * rng.below(6))
       choice if fits => {
         holds.retain((_, hold) => hold.hall != hall)
         if choice < 10 and route.night_of(shows, hall) is none {

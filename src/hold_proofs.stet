@@ -14,17 +14,17 @@ spec fn are_apart(shows: Shows, holds: Holds) -> Bool {
 }
 
 // The night is held, and the hold isn't at risk.
-spec fn is_safe(tour: Terms, shows: Shows, holds: Holds, night: Night) -> Bool {
+spec fn is_safe(terms: Terms, shows: Shows, holds: Holds, night: Night) -> Bool {
   holds.has(night)
     and are_apart(shows, holds)
-    and tour.leaves <= night < tour.returns
-    and not tour.nights_off.has(night)
-    and promises.stays_rested(tour, shows, holds, night)
-    and promises.is_in_reach(tour, shows, holds, night)
+    and terms.leaves <= night < terms.returns
+    and not terms.nights_off.has(night)
+    and promises.stays_rested(terms, shows, holds, night)
+    and promises.is_in_reach(terms, shows, holds, night)
 }
 
 pub proof fn a_safe_hold_can_be_confirmed(
-  tour: Terms,
+  terms: Terms,
   shows: Shows,
   holds: Holds,
   hall: Place,
@@ -32,14 +32,14 @@ pub proof fn a_safe_hold_can_be_confirmed(
   today: Night,
   maybe_at: [Place],
 ) {
-  require is_safe(tour, shows, holds, night) and holds.get(night)?.hall == hall
-  require today < tour.leaves and booking.with_show(shows, hall, night) returns _
-  claim may_have(tour, shows, holds, hall, night, today, maybe_at)
+  require is_safe(terms, shows, holds, night) and holds.get(night)?.hall == hall
+  require today < terms.leaves and booking.with_show(shows, hall, night) returns _
+  claim may_have(terms, shows, holds, hall, night, today, maybe_at)
 }
 
 // A new hold starts out safe, and leaves the others so.
 pub proof fn holding_is_safe(
-  tour: Terms,
+  terms: Terms,
   shows: Shows,
   was: Holds,
   now: Holds,
@@ -48,15 +48,15 @@ pub proof fn holding_is_safe(
   today: Night,
 ) {
   require are_apart(shows, was) and is_waiting(shows, was, hold.hall)
-  require may_have(tour, shows, was, hold.hall, night, today, []) and today < tour.leaves
+  require may_have(terms, shows, was, hold.hall, night, today, []) and today < terms.leaves
   require every other: Night {
     now.get(other) == if other == night { hold } else { was.get(other) }
   }
 
   require booking.with_show(shows, hold.hall, night) returns _
-  claim is_safe(tour, shows, now, night)
+  claim is_safe(terms, shows, now, night)
   claim every other: Night {
-    if is_safe(tour, shows, was, other) { is_safe(tour, shows, now, other) }
+    if is_safe(terms, shows, was, other) { is_safe(terms, shows, now, other) }
   }
 
   // The night was checked as if it were booked.
@@ -67,17 +67,19 @@ pub proof fn holding_is_safe(
   }
 
   prove every first: Night {
-    if may_be_overworked(tour, shows, now, first) { may_be_overworked(tour, booked, others, first) }
+    if may_be_overworked(terms, shows, now, first) {
+      may_be_overworked(terms, booked, others, first)
+    }
   }
 
   prove every first: Night {
     every last: Night {
-      if may_be_stranded(tour, shows, now, first, last) {
+      if may_be_stranded(terms, shows, now, first, last) {
         if first == night or last == night {
-          may_be_stranded(tour, booked, others, first, last)
-            or is_late(tour, booked, first, last, today)
+          may_be_stranded(terms, booked, others, first, last)
+            or is_late(terms, booked, first, last, today)
         } else {
-          may_be_stranded(tour, shows, was, first, last)
+          may_be_stranded(terms, shows, was, first, last)
         }
       }
     }
@@ -86,7 +88,7 @@ pub proof fn holding_is_safe(
 
 // Another hall books, moves or confirms, which ends any hold of its own.
 pub proof fn booking_keeps_it_safe(
-  tour: Terms,
+  terms: Terms,
   shows: Shows,
   holds: Holds,
   held: Night,
@@ -95,21 +97,21 @@ pub proof fn booking_keeps_it_safe(
   today: Night,
   maybe_at: [Place],
 ) {
-  require is_safe(tour, shows, holds, held) and holds.get(held)?.hall != hall
-  require may_have(tour, shows, holds, hall, night, today, maybe_at)
-  claim is_safe(tour, booking.with_show(shows, hall, night), prospects.without(holds, hall), held)
+  require is_safe(terms, shows, holds, held) and holds.get(held)?.hall != hall
+  require may_have(terms, shows, holds, hall, night, today, maybe_at)
+  claim is_safe(terms, booking.with_show(shows, hall, night), prospects.without(holds, hall), held)
 }
 
 // Another hall's hold is released, or lapses.
 pub proof fn ending_another_keeps_it_safe(
-  tour: Terms,
+  terms: Terms,
   shows: Shows,
   holds: Holds,
   held: Night,
   hall: Place,
 ) {
-  require is_safe(tour, shows, holds, held) and holds.get(held)?.hall != hall
-  claim is_safe(tour, shows, prospects.without(holds, hall), held)
+  require is_safe(terms, shows, holds, held) and holds.get(held)?.hall != hall
+  claim is_safe(terms, shows, prospects.without(holds, hall), held)
 }
 
 // The store's rule for new dates or limits. No hall has home's number.
@@ -148,14 +150,14 @@ pub proof fn new_limits_keep_it_safe(
   }
 }
 
-spec fn are_on_tour(tour: Terms, shows: Shows, holds: Holds) -> Bool {
-  (every night, hall in shows { hall != home and tour.leaves <= night < tour.returns })
-    and every night, hold in holds { hold.hall != home and tour.leaves <= night < tour.returns }
+spec fn are_on_tour(terms: Terms, shows: Shows, holds: Holds) -> Bool {
+  (every night, hall in shows { hall != home and terms.leaves <= night < terms.returns })
+    and every night, hold in holds { hold.hall != home and terms.leaves <= night < terms.returns }
 }
 
 // `outcome` has the booked shows, and any of the holds. The night would be given with those booked.
 pub proof fn fits_however_holds_turn_out(
-  tour: Terms,
+  terms: Terms,
   shows: Shows,
   holds: Holds,
   outcome: Shows,
@@ -163,17 +165,17 @@ pub proof fn fits_however_holds_turn_out(
   night: Night,
   today: Night,
 ) {
-  require are_apart(shows, holds) and today < tour.leaves
+  require are_apart(shows, holds) and today < terms.leaves
   require every _, hold in holds { hold.hall != hall }
   require every other: Night {
     outcome.get(other) == shows.get(other)
       or (holds.has(other) and outcome.get(other) == holds.get(other)?.hall)
   }
 
-  require may_have(tour, shows, holds, hall, night, today, [])
+  require may_have(terms, shows, holds, hall, night, today, [])
   require booking.with_show(shows, hall, night) returns _
   require booking.with_show(outcome, hall, night) returns _
-  claim fits_shows(tour, outcome, hall, night, today, [])
+  claim fits_shows(terms, outcome, hall, night, today, [])
 
   (booked, others) = (booking.with_show(shows, hall, night), prospects.without(holds, hall))
   proposed = booking.with_show(outcome, hall, night)
@@ -184,16 +186,16 @@ pub proof fn fits_however_holds_turn_out(
   }
 
   prove every first: Night {
-    if promises.is_overworked(tour, proposed, first) {
-      may_be_overworked(tour, booked, others, first)
+    if promises.is_overworked(terms, proposed, first) {
+      may_be_overworked(terms, booked, others, first)
     }
   }
 
   prove every first: Night {
     every last: Night {
-      if is_late(tour, proposed, first, last, today) {
-        is_late(tour, booked, first, last, today)
-          or may_be_stranded(tour, booked, others, first, last)
+      if is_late(terms, proposed, first, last, today) {
+        is_late(terms, booked, first, last, today)
+          or may_be_stranded(terms, booked, others, first, last)
       }
     }
   }

@@ -8,11 +8,11 @@ import ./show_rules { can_drive }
 import ./state { Tour }
 import ./terms { Night, Place, Terms, home }
 
-fn may_stop_at(tour: Terms, shows: Shows, holds: Holds, night: Night) -> Place? {
-  claim result == promises.may_stop_at(tour, shows, holds, night)
+fn may_stop_at(terms: Terms, shows: Shows, holds: Holds, night: Night) -> Place? {
+  claim result == promises.may_stop_at(terms, shows, holds, night)
 
-  if night == tour.leaves - 1 or night == tour.returns { return home }
-  if not tour.leaves <= night < tour.returns { return none }
+  if night == terms.leaves - 1 or night == terms.returns { return home }
+  if not terms.leaves <= night < terms.returns { return none }
   shows.get(night) else holds.get(night)?.hall
 }
 
@@ -23,54 +23,54 @@ fn is_free_between(shows: Shows, first: Night, last: Night) -> Bool {
 }
 
 // Each night on which she may have a stop.
-fn stop_nights(tour: Terms, shows: Shows, holds: Holds) -> List<Night> {
+fn stop_nights(terms: Terms, shows: Shows, holds: Holds) -> List<Night> {
   claim every night: Night {
-    if promises.may_stop_at(tour, shows, holds, night) is not none { result.has(night) }
+    if promises.may_stop_at(terms, shows, holds, night) is not none { result.has(night) }
   }
 
-  [tour.leaves - 1, tour.returns] + shows.keys() + holds.keys()
+  [terms.leaves - 1, terms.returns] + shows.keys() + holds.keys()
 }
 
-fn may_be_stranded(tour: Terms, shows: Shows, holds: Holds, first: Night, last: Night) -> Bool {
-  claim result == promises.may_be_stranded(tour, shows, holds, first, last)
+fn may_be_stranded(terms: Terms, shows: Shows, holds: Holds, first: Night, last: Night) -> Bool {
+  claim result == promises.may_be_stranded(terms, shows, holds, first, last)
 
   first < last
     and (holds.has(first) or holds.has(last))
-    and may_stop_at(tour, shows, holds, first) is some(from)
-    and may_stop_at(tour, shows, holds, last) is some(to)
-    and not can_drive(tour, from, to, last - first)
+    and may_stop_at(terms, shows, holds, first) is some(from)
+    and may_stop_at(terms, shows, holds, last) is some(to)
+    and not can_drive(terms, from, to, last - first)
     and is_free_between(shows, first, last)
 }
 
-fn may_be_overworked(tour: Terms, shows: Shows, holds: Holds, first: Night) -> Bool {
-  claim result == promises.may_be_overworked(tour, shows, holds, first)
+fn may_be_overworked(terms: Terms, shows: Shows, holds: Holds, first: Night) -> Bool {
+  claim result == promises.may_be_overworked(terms, shows, holds, first)
 
-  for night in first..=first + tour.shows_in_a_row {
+  for night in first..=first + terms.shows_in_a_row {
     if not shows.has(night) and not holds.has(night) { return false }
   }
 
   true
 }
 
-fn stays_rested(tour: Terms, shows: Shows, holds: Holds, night: Night) -> Bool {
-  claim result == promises.stays_rested(tour, shows, holds, night)
+fn stays_rested(terms: Terms, shows: Shows, holds: Holds, night: Night) -> Bool {
+  claim result == promises.stays_rested(terms, shows, holds, night)
 
-  for first in night - tour.shows_in_a_row..=night {
-    if may_be_overworked(tour, shows, holds, first) { return false }
+  for first in night - terms.shows_in_a_row..=night {
+    if may_be_overworked(terms, shows, holds, first) { return false }
   }
 
   true
 }
 
 // This tries every pair of stops.
-pub fn fits_holds(tour: Terms, was: Shows, now: Shows, others: Holds, night: Night) -> Bool {
-  claim result == promises.fits_holds(tour, was, now, others, night)
+pub fn fits_holds(terms: Terms, was: Shows, now: Shows, others: Holds, night: Night) -> Bool {
+  claim result == promises.fits_holds(terms, was, now, others, night)
 
-  nights = stop_nights(tour, now, others)
+  nights = stop_nights(terms, now, others)
   not others.has(night)
-    and stays_rested(tour, now, others, night)
+    and stays_rested(terms, now, others, night)
     and nights.all(first => nights.all(last => {
-      not may_be_stranded(tour, now, others, first, last)
+      not may_be_stranded(terms, now, others, first, last)
         or (first != night and last != night and is_free_between(was, first, last))
     }))
 }

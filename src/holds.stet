@@ -19,8 +19,8 @@ import ./terms { Night, Place, Terms, date_of }
 import ./whereabouts
 
 // What a volunteer's hold is given, and she's offered. It's none once the tour has begun.
-pub fn usual_last_day(tour: Terms, today: Night) -> Night? {
-  if today < tour.leaves { min(today + 14, tour.leaves - 1) } else { none }
+pub fn usual_last_day(terms: Terms, today: Night) -> Night? {
+  if today < terms.leaves { min(today + 14, terms.leaves - 1) } else { none }
 }
 
 // Only the performer may choose a `last_day`. Returns the one that the hold was given.
@@ -145,9 +145,9 @@ fn new_hold(tour: Tour, night: Night, last_day: Night, since: Text) -> SavedHold
   SavedHold { night, last_day, lapses_at: tour.midnight_after(last_day), since }
 }
 
-fn check_last_day(tour: Terms, last_day: Night, today: Night) {
-  if not today <= last_day < tour.leaves {
-    latest = wording.day(date_of(tour.leaves - 1))
+fn check_last_day(terms: Terms, last_day: Night, today: Night) {
+  if not today <= last_day < terms.leaves {
+    latest = wording.day(date_of(terms.leaves - 1))
     fail calls.invalid("Choose a last day from today to {latest}, before you leave home.")
   }
 }

@@ -6,9 +6,9 @@ import ./route { Changes, Shows, Stop }
 import ./state { Tour, sample_title }
 import ./terms { Night, Place, Terms, home }
 
-pub spec fn place_on(tour: Terms, shows: Shows, night: Night) -> Place? {
-  if night == tour.leaves - 1 or night == tour.returns { return home }
-  if tour.leaves <= night < tour.returns { shows.get(night) } else { none }
+pub spec fn place_on(terms: Terms, shows: Shows, night: Night) -> Place? {
+  if night == terms.leaves - 1 or night == terms.returns { return home }
+  if terms.leaves <= night < terms.returns { shows.get(night) } else { none }
 }
 
 // She has no show between these nights.
@@ -19,24 +19,24 @@ pub spec fn is_free_between(shows: Shows, first: Night, last: Night) -> Bool {
 }
 
 // She goes straight from one of these stops to the other.
-pub spec fn is_journey(tour: Terms, shows: Shows, from: Stop, to: Stop) -> Bool {
+pub spec fn is_journey(terms: Terms, shows: Shows, from: Stop, to: Stop) -> Bool {
   from.night < to.night
     and is_free_between(shows, from.night, to.night)
-    and place_on(tour, shows, from.night) == from.place
-    and place_on(tour, shows, to.night) == to.place
+    and place_on(terms, shows, from.night) == from.place
+    and place_on(terms, shows, to.night) == to.place
 }
 
-pub spec fn can_drive(tour: Terms, from: Place, to: Place, days: Int) -> Bool {
-  from == to or (tour.drive(from, to) is some(minutes) and minutes <= days * tour.daily_minutes)
+pub spec fn can_drive(terms: Terms, from: Place, to: Place, days: Int) -> Bool {
+  from == to or (terms.drive(from, to) is some(minutes) and minutes <= days * terms.daily_minutes)
 }
 
 // She goes straight from one of these nights' stops to the other's, and can't do it in time.
-pub spec fn is_stranded(tour: Terms, shows: Shows, first: Night, last: Night) -> Bool {
+pub spec fn is_stranded(terms: Terms, shows: Shows, first: Night, last: Night) -> Bool {
   first < last
     and is_free_between(shows, first, last)
-    and place_on(tour, shows, first) is some(from)
-    and place_on(tour, shows, last) is some(to)
-    and not can_drive(tour, from, to, last - first)
+    and place_on(terms, shows, first) is some(from)
+    and place_on(terms, shows, last) is some(to)
+    and not can_drive(terms, from, to, last - first)
 }
 
 // A change to this night would have changed the journey. For the way home, that's any later night.
@@ -45,45 +45,45 @@ pub spec fn bears_on(from: Stop, to: Stop, night: Night) -> Bool {
 }
 
 // She can drive between these stops, even if she only sets off after each change that bears on it.
-pub spec fn has_time(tour: Terms, changes: Changes, from: Stop, to: Stop) -> Bool {
-  can_drive(tour, from.place, to.place, to.night - from.night) and every night, day in changes {
+pub spec fn has_time(terms: Terms, changes: Changes, from: Stop, to: Stop) -> Bool {
+  can_drive(terms, from.place, to.place, to.night - from.night) and every night, day in changes {
     if bears_on(from, to, night) {
-      can_drive(tour, from.place, to.place, to.night - min(day, to.night))
+      can_drive(terms, from.place, to.place, to.night - min(day, to.night))
     }
   }
 }
 
 // She had the same journey between these nights in `was`.
-pub spec fn had_journey(tour: Terms, was: Shows, now: Shows, first: Night, last: Night) -> Bool {
+pub spec fn had_journey(terms: Terms, was: Shows, now: Shows, first: Night, last: Night) -> Bool {
   is_free_between(was, first, last)
-    and place_on(tour, was, first) == place_on(tour, now, first)
-    and place_on(tour, was, last) == place_on(tour, now, last)
+    and place_on(terms, was, first) == place_on(terms, now, first)
+    and place_on(terms, was, last) == place_on(terms, now, last)
 }
 
 // She goes straight from one of these nights' stops to the other's, and can't do it if she only
 // drives on the days after `day`.
-pub spec fn is_late(tour: Terms, shows: Shows, first: Night, last: Night, day: Night) -> Bool {
+pub spec fn is_late(terms: Terms, shows: Shows, first: Night, last: Night, day: Night) -> Bool {
   first < last
     and is_free_between(shows, first, last)
-    and place_on(tour, shows, first) is some(from)
-    and place_on(tour, shows, last) is some(to)
-    and not can_drive(tour, from, to, last - max(first, day))
+    and place_on(terms, shows, first) is some(from)
+    and place_on(terms, shows, last) is some(to)
+    and not can_drive(terms, from, to, last - max(first, day))
 }
 
 // She can make the journey that she's on during this night, on the days after `day`.
-pub spec fn can_cross(tour: Terms, shows: Shows, night: Night, day: Night) -> Bool {
+pub spec fn can_cross(terms: Terms, shows: Shows, night: Night, day: Night) -> Bool {
   every first: Night {
     every last: Night {
-      if first < night < last { not is_late(tour, shows, first, last, day) }
+      if first < night < last { not is_late(terms, shows, first, last, day) }
     }
   }
 }
 
 // She can make each journey that she didn't have before, without setting off until tomorrow.
-pub spec fn new_journeys_fit(tour: Terms, was: Shows, now: Shows, today: Night) -> Bool {
+pub spec fn new_journeys_fit(terms: Terms, was: Shows, now: Shows, today: Night) -> Bool {
   every first: Night {
     every last: Night {
-      had_journey(tour, was, now, first, last) or not is_late(tour, now, first, last, today)
+      had_journey(terms, was, now, first, last) or not is_late(terms, now, first, last, today)
     }
   }
 }
@@ -91,7 +91,7 @@ pub spec fn new_journeys_fit(tour: Terms, was: Shows, now: Shows, today: Night) 
 // She goes straight from her last stop, whose night has passed, to her next. From one of the places
 // where she may be, she can't get there if she sets off tomorrow.
 pub spec fn may_be_late(
-  tour: Terms,
+  terms: Terms,
   shows: Shows,
   first: Night,
   last: Night,
@@ -100,14 +100,14 @@ pub spec fn may_be_late(
 ) -> Bool {
   first < today <= last
     and is_free_between(shows, first, last)
-    and place_on(tour, shows, first) is not none
-    and place_on(tour, shows, last) is some(to)
-    and any place in maybe_at { not can_drive(tour, place, to, last - today) }
+    and place_on(terms, shows, first) is not none
+    and place_on(terms, shows, last) is some(to)
+    and any place in maybe_at { not can_drive(terms, place, to, last - today) }
 }
 
 // If she has a new next stop, she can get there from wherever she may be.
 pub spec fn next_stop_fits(
-  tour: Terms,
+  terms: Terms,
   was: Shows,
   now: Shows,
   today: Night,
@@ -115,8 +115,8 @@ pub spec fn next_stop_fits(
 ) -> Bool {
   every first: Night {
     every last: Night {
-      had_journey(tour, was, now, first, last)
-        or not may_be_late(tour, now, first, last, today, maybe_at)
+      had_journey(terms, was, now, first, last)
+        or not may_be_late(terms, now, first, last, today, maybe_at)
     }
   }
 }
@@ -128,14 +128,14 @@ pub spec fn is_run(shows: Shows, first: Night, last: Night) -> Bool {
 }
 
 // Starting on `first`, she has one more show in a row than her limit.
-pub spec fn is_overworked(tour: Terms, shows: Shows, first: Night) -> Bool {
-  is_run(shows, first, first + tour.shows_in_a_row)
+pub spec fn is_overworked(terms: Terms, shows: Shows, first: Night) -> Bool {
+  is_run(shows, first, first + terms.shows_in_a_row)
 }
 
 // This night isn't one of too many shows in a row.
-pub spec fn is_rested(tour: Terms, shows: Shows, night: Night) -> Bool {
+pub spec fn is_rested(terms: Terms, shows: Shows, night: Night) -> Bool {
   every first: Night {
-    if first <= night <= first + tour.shows_in_a_row { not is_overworked(tour, shows, first) }
+    if first <= night <= first + terms.shows_in_a_row { not is_overworked(terms, shows, first) }
   }
 }
 
@@ -148,8 +148,8 @@ pub spec fn is_booking(was: Shows, now: Shows, hall: Place, night: Night) -> Boo
   }
 }
 
-pub spec fn are_within_dates(tour: Terms, shows: Shows) -> Bool {
-  every night, _ in shows { tour.leaves <= night < tour.returns }
+pub spec fn are_within_dates(terms: Terms, shows: Shows) -> Bool {
+  every night, _ in shows { terms.leaves <= night < terms.returns }
 }
 
 // The hall has this night and no other, or has none if this is none.
@@ -165,7 +165,7 @@ pub spec fn is_waiting(shows: Shows, holds: Holds, hall: Place) -> Bool {
 
 // All that the booked shows ask of a booking or a move. `with_show` is proved to be `is_booking`.
 pub spec fn fits_shows(
-  tour: Terms,
+  terms: Terms,
   shows: Shows,
   hall: Place,
   night: Night,
@@ -173,20 +173,20 @@ pub spec fn fits_shows(
   maybe_at: [Place],
 ) -> Bool {
   proposed = booking.with_show(shows, hall, night)
-  tour.leaves <= night < tour.returns
+  terms.leaves <= night < terms.returns
     and today < night
-    and not tour.nights_off.has(night)
+    and not terms.nights_off.has(night)
     and not shows.has(night)
     and every other, taken_by in shows { taken_by != hall or today <= other }
-    and is_rested(tour, proposed, night)
-    and new_journeys_fit(tour, shows, proposed, today)
-    and next_stop_fits(tour, shows, proposed, today, maybe_at)
+    and is_rested(terms, proposed, night)
+    and new_journeys_fit(terms, shows, proposed, today)
+    and next_stop_fits(terms, shows, proposed, today, maybe_at)
 }
 
 // Where she is on this night, if any hold on it is confirmed.
-pub spec fn may_stop_at(tour: Terms, shows: Shows, holds: Holds, night: Night) -> Place? {
-  if place_on(tour, shows, night) is some(place) { return place }
-  if tour.leaves <= night < tour.returns { holds.get(night)?.hall } else { none }
+pub spec fn may_stop_at(terms: Terms, shows: Shows, holds: Holds, night: Night) -> Place? {
+  if place_on(terms, shows, night) is some(place) { return place }
+  if terms.leaves <= night < terms.returns { holds.get(night)?.hall } else { none }
 }
 
 // One of these nights is held, and she may come to go straight from one to the other.
@@ -196,58 +196,58 @@ pub spec fn may_go(shows: Shows, holds: Holds, first: Night, last: Night) -> Boo
 
 // If she does, she can't do it in time.
 pub spec fn may_be_stranded(
-  tour: Terms,
+  terms: Terms,
   shows: Shows,
   holds: Holds,
   first: Night,
   last: Night,
 ) -> Bool {
   may_go(shows, holds, first, last)
-    and may_stop_at(tour, shows, holds, first) is some(from)
-    and may_stop_at(tour, shows, holds, last) is some(to)
-    and not can_drive(tour, from, to, last - first)
+    and may_stop_at(terms, shows, holds, first) is some(from)
+    and may_stop_at(terms, shows, holds, last) is some(to)
+    and not can_drive(terms, from, to, last - first)
 }
 
 // No hold can leave her stranded on the way to this night, or on from it.
-pub spec fn is_in_reach(tour: Terms, shows: Shows, holds: Holds, night: Night) -> Bool {
+pub spec fn is_in_reach(terms: Terms, shows: Shows, holds: Holds, night: Night) -> Bool {
   every other: Night {
-    not may_be_stranded(tour, shows, holds, other, night)
-      and not may_be_stranded(tour, shows, holds, night, other)
+    not may_be_stranded(terms, shows, holds, other, night)
+      and not may_be_stranded(terms, shows, holds, night, other)
   }
 }
 
 // Nor on any journey across it.
-pub spec fn may_cross(tour: Terms, shows: Shows, holds: Holds, night: Night) -> Bool {
+pub spec fn may_cross(terms: Terms, shows: Shows, holds: Holds, night: Night) -> Bool {
   every first: Night {
     every last: Night {
-      if first < night < last { not may_be_stranded(tour, shows, holds, first, last) }
+      if first < night < last { not may_be_stranded(terms, shows, holds, first, last) }
     }
   }
 }
 
 // This is `is_overworked`, with every hold confirmed.
-pub spec fn may_be_overworked(tour: Terms, shows: Shows, holds: Holds, first: Night) -> Bool {
+pub spec fn may_be_overworked(terms: Terms, shows: Shows, holds: Holds, first: Night) -> Bool {
   every night: Night {
-    if first <= night <= first + tour.shows_in_a_row { shows.has(night) or holds.has(night) }
+    if first <= night <= first + terms.shows_in_a_row { shows.has(night) or holds.has(night) }
   }
 }
 
-pub spec fn stays_rested(tour: Terms, shows: Shows, holds: Holds, night: Night) -> Bool {
+pub spec fn stays_rested(terms: Terms, shows: Shows, holds: Holds, night: Night) -> Bool {
   every first: Night {
-    if first <= night <= first + tour.shows_in_a_row {
-      not may_be_overworked(tour, shows, holds, first)
+    if first <= night <= first + terms.shows_in_a_row {
+      not may_be_overworked(terms, shows, holds, first)
     }
   }
 }
 
 // All that other halls' holds ask of taking this night, which turns `was` into `now`.
-pub spec fn fits_holds(tour: Terms, was: Shows, now: Shows, others: Holds, night: Night) -> Bool {
+pub spec fn fits_holds(terms: Terms, was: Shows, now: Shows, others: Holds, night: Night) -> Bool {
   not others.has(night)
-    and stays_rested(tour, now, others, night)
-    and is_in_reach(tour, now, others, night)
+    and stays_rested(terms, now, others, night)
+    and is_in_reach(terms, now, others, night)
     and every first: Night {
       every last: Night {
-        is_free_between(was, first, last) or not may_be_stranded(tour, now, others, first, last)
+        is_free_between(was, first, last) or not may_be_stranded(terms, now, others, first, last)
       }
     }
 }
@@ -255,7 +255,7 @@ pub spec fn fits_holds(tour: Terms, was: Shows, now: Shows, others: Holds, night
 // All that the rules ask of a hold, a booking or a move. Booking a night that the hall holds is
 // confirming it.
 pub spec fn may_have(
-  tour: Terms,
+  terms: Terms,
   shows: Shows,
   holds: Holds,
   hall: Place,
@@ -266,8 +266,8 @@ pub spec fn may_have(
   opaque
 
   (proposed, others) = (booking.with_show(shows, hall, night), prospects.without(holds, hall))
-  fits_shows(tour, shows, hall, night, today, maybe_at)
-    and (holds.get(night)?.hall == hall or fits_holds(tour, shows, proposed, others, night))
+  fits_shows(terms, shows, hall, night, today, maybe_at)
+    and (holds.get(night)?.hall == hall or fits_holds(terms, shows, proposed, others, night))
 }
 
 // She can't make the journey between these nights, though she could by the dates and limits in
@@ -349,8 +349,8 @@ pub spec fn are_on_tour(tour: Tour, shows: Shows) -> Bool {
   }
 }
 
-pub spec fn keep_run_limit(tour: Terms, shows: Shows) -> Bool {
-  every first: Night { not is_overworked(tour, shows, first) }
+pub spec fn keep_run_limit(terms: Terms, shows: Shows) -> Bool {
+  every first: Night { not is_overworked(terms, shows, first) }
 }
 
 pub spec fn have_a_hall_each(shows: Shows) -> Bool {

@@ -29,45 +29,45 @@ pub fn all_confirmed(shows: Shows, holds: Holds) -> Shows {
 }
 
 // Each stop that may be her last before this night: the booked one, and any hold since.
-fn stops_before(tour: Terms, shows: Shows, holds: Holds, night: Night) -> List<Stop> {
-  claim if tour.leaves <= night < tour.returns {
+fn stops_before(terms: Terms, shows: Shows, holds: Holds, night: Night) -> List<Stop> {
+  claim if terms.leaves <= night < terms.returns {
     every stop in result {
       stop.night < night
         and is_free_between(shows, stop.night, night)
-        and may_stop_at(tour, shows, holds, stop.night) == stop.place
+        and may_stop_at(terms, shows, holds, stop.night) == stop.place
     }
   }
 
   claim every first: Night {
-    if first < night < tour.returns
+    if first < night < terms.returns
         and is_free_between(shows, first, night)
-        and may_stop_at(tour, shows, holds, first) is some(place) {
+        and may_stop_at(terms, shows, holds, first) is some(place) {
       result.has(Stop { night: first, place })
     }
   }
 
-  booked = route.stop_before(tour, shows, night)
+  booked = route.stop_before(terms, shows, night)
   [booked] + held_between(holds, booked.night, night)
 }
 
-fn stops_after(tour: Terms, shows: Shows, holds: Holds, night: Night) -> List<Stop> {
-  claim if tour.leaves <= night < tour.returns {
+fn stops_after(terms: Terms, shows: Shows, holds: Holds, night: Night) -> List<Stop> {
+  claim if terms.leaves <= night < terms.returns {
     every stop in result {
       stop.night > night
         and is_free_between(shows, night, stop.night)
-        and may_stop_at(tour, shows, holds, stop.night) == stop.place
+        and may_stop_at(terms, shows, holds, stop.night) == stop.place
     }
   }
 
   claim every last: Night {
-    if tour.leaves <= night < last
+    if terms.leaves <= night < last
         and is_free_between(shows, night, last)
-        and may_stop_at(tour, shows, holds, last) is some(place) {
+        and may_stop_at(terms, shows, holds, last) is some(place) {
       result.has(Stop { night: last, place })
     }
   }
 
-  booked = route.stop_after(tour, shows, night)
+  booked = route.stop_after(terms, shows, night)
   [booked] + held_between(holds, night, booked.night)
 }
 
@@ -92,18 +92,18 @@ fn held_between(holds: Holds, first: Night, last: Night) -> List<Stop> {
 }
 
 // Each journey that she may have to this stop, or on from it.
-pub fn journeys_at(tour: Terms, shows: Shows, holds: Holds, stop: Stop) -> List<Journey> {
-  claim if tour.leaves <= stop.night < tour.returns
-      and may_stop_at(tour, shows, holds, stop.night) == stop.place {
+pub fn journeys_at(terms: Terms, shows: Shows, holds: Holds, stop: Stop) -> List<Journey> {
+  claim if terms.leaves <= stop.night < terms.returns
+      and may_stop_at(terms, shows, holds, stop.night) == stop.place {
     every journey in result {
-      may_stop_at(tour, shows, holds, journey.from.night) == journey.from.place
-        and may_stop_at(tour, shows, holds, journey.to.night) == journey.to.place
+      may_stop_at(terms, shows, holds, journey.from.night) == journey.from.place
+        and may_stop_at(terms, shows, holds, journey.to.night) == journey.to.place
     }
   }
 
   claim every other: Night {
-    if tour.leaves <= stop.night < tour.returns
-        and may_stop_at(tour, shows, holds, other) is some(place) {
+    if terms.leaves <= stop.night < terms.returns
+        and may_stop_at(terms, shows, holds, other) is some(place) {
       there = Stop { night: other, place }
       (if promises.may_go(shows, holds, other, stop.night) {
         result.has(Journey { from: there, to: stop })
@@ -114,22 +114,22 @@ pub fn journeys_at(tour: Terms, shows: Shows, holds: Holds, stop: Stop) -> List<
     }
   }
 
-  stops_before(tour, shows, holds, stop.night).map(from => Journey { from, to: stop })
-    + stops_after(tour, shows, holds, stop.night).map(to => Journey { from: stop, to })
+  stops_before(terms, shows, holds, stop.night).map(from => Journey { from, to: stop })
+    + stops_after(terms, shows, holds, stop.night).map(to => Journey { from: stop, to })
 }
 
 // A journey between these stops that a hold is at one end of, and that doesn't fit.
-fn misfit(tour: Terms, holds: Holds, starts: [Stop], ends: [Stop]) -> Journey? {
+fn misfit(terms: Terms, holds: Holds, starts: [Stop], ends: [Stop]) -> Journey? {
   claim (result is none) == every from in starts {
     every to in ends {
-      not (holds.has(from.night) or holds.has(to.night)) or Journey { from, to }.fits(tour)
+      not (holds.has(from.night) or holds.has(to.night)) or Journey { from, to }.fits(terms)
     }
   }
 
   for from in starts {
     for to in ends {
       journey = Journey { from, to }
-      if (holds.has(from.night) or holds.has(to.night)) and not journey.fits(tour) {
+      if (holds.has(from.night) or holds.has(to.night)) and not journey.fits(terms) {
         return journey
       }
     }
@@ -139,24 +139,24 @@ fn misfit(tour: Terms, holds: Holds, starts: [Stop], ends: [Stop]) -> Journey? {
 }
 
 // A journey to or from this stop that she may have because of a hold, and couldn't make.
-pub fn misfit_at(tour: Terms, shows: Shows, holds: Holds, stop: Stop) -> Journey? {
-  claim if tour.leaves <= stop.night < tour.returns
-      and may_stop_at(tour, shows, holds, stop.night) == stop.place {
-    (result is none) == promises.is_in_reach(tour, shows, holds, stop.night)
+pub fn misfit_at(terms: Terms, shows: Shows, holds: Holds, stop: Stop) -> Journey? {
+  claim if terms.leaves <= stop.night < terms.returns
+      and may_stop_at(terms, shows, holds, stop.night) == stop.place {
+    (result is none) == promises.is_in_reach(terms, shows, holds, stop.night)
   }
 
-  misfit(tour, holds, stops_before(tour, shows, holds, stop.night), [stop])
-    else misfit(tour, holds, [stop], stops_after(tour, shows, holds, stop.night))
+  misfit(terms, holds, stops_before(terms, shows, holds, stop.night), [stop])
+    else misfit(terms, holds, [stop], stops_after(terms, shows, holds, stop.night))
 }
 
 // The same, for the journeys across a night with no show.
-pub fn misfit_across(tour: Terms, shows: Shows, holds: Holds, night: Night) -> Journey? {
-  claim if tour.leaves <= night < tour.returns and not shows.has(night) {
-    (result is none) == promises.may_cross(tour, shows, holds, night)
+pub fn misfit_across(terms: Terms, shows: Shows, holds: Holds, night: Night) -> Journey? {
+  claim if terms.leaves <= night < terms.returns and not shows.has(night) {
+    (result is none) == promises.may_cross(terms, shows, holds, night)
   }
 
-  starts = stops_before(tour, shows, holds, night)
-  misfit(tour, holds, starts, stops_after(tour, shows, holds, night))
+  starts = stops_before(terms, shows, holds, night)
+  misfit(terms, holds, starts, stops_after(terms, shows, holds, night))
 }
 
 // The holds in the run that this night is in, if all of them are confirmed.

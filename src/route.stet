@@ -26,14 +26,14 @@ pub data Journey { from: Stop, to: Stop }
 pub Stop is Json { is_saved = true }
 pub Journey is Json { is_saved = true }
 
-pub fn stop_before(tour: Terms, shows: Shows, night: Night) -> Stop {
-  claim if tour.leaves <= night <= tour.returns {
+pub fn stop_before(terms: Terms, shows: Shows, night: Night) -> Stop {
+  claim if terms.leaves <= night <= terms.returns {
     result.night < night
-      and promises.place_on(tour, shows, result.night) == result.place
+      and promises.place_on(terms, shows, result.night) == result.place
       and promises.is_free_between(shows, result.night, night)
   }
 
-  var latest = Stop { night: tour.leaves - 1, place: home }
+  var latest = Stop { night: terms.leaves - 1, place: home }
   for other, hall in shows {
     if latest.night < other < night { latest = Stop { night: other, place: hall } }
   }
@@ -41,14 +41,14 @@ pub fn stop_before(tour: Terms, shows: Shows, night: Night) -> Stop {
   latest
 }
 
-pub fn stop_after(tour: Terms, shows: Shows, night: Night) -> Stop {
-  claim if tour.leaves - 1 <= night < tour.returns {
+pub fn stop_after(terms: Terms, shows: Shows, night: Night) -> Stop {
+  claim if terms.leaves - 1 <= night < terms.returns {
     result.night > night
-      and promises.place_on(tour, shows, result.night) == result.place
+      and promises.place_on(terms, shows, result.night) == result.place
       and promises.is_free_between(shows, night, result.night)
   }
 
-  var earliest = Stop { night: tour.returns, place: home }
+  var earliest = Stop { night: terms.returns, place: home }
   for other, hall in shows {
     if night < other < earliest.night { earliest = Stop { night: other, place: hall } }
   }
@@ -57,29 +57,29 @@ pub fn stop_after(tour: Terms, shows: Shows, night: Night) -> Stop {
 }
 
 // The journey that she's on during a night with no show.
-pub fn journey_across(tour: Terms, shows: Shows, night: Night) -> Journey {
-  Journey { from: stop_before(tour, shows, night), to: stop_after(tour, shows, night) }
+pub fn journey_across(terms: Terms, shows: Shows, night: Night) -> Journey {
+  Journey { from: stop_before(terms, shows, night), to: stop_after(terms, shows, night) }
 }
 
 // Every journey of the tour, in order. With no shows, she has nowhere to go.
-pub fn journeys(tour: Terms, shows: Shows) -> List<Journey> {
-  claim if promises.are_within_dates(tour, shows) {
-    every journey in result { promises.is_journey(tour, shows, journey.from, journey.to) }
+pub fn journeys(terms: Terms, shows: Shows) -> List<Journey> {
+  claim if promises.are_within_dates(terms, shows) {
+    every journey in result { promises.is_journey(terms, shows, journey.from, journey.to) }
   }
 
   claim every from: Stop {
     every to: Stop {
       if not shows.is_empty()
-          and promises.are_within_dates(tour, shows)
-          and promises.is_journey(tour, shows, from, to) {
+          and promises.are_within_dates(terms, shows)
+          and promises.is_journey(terms, shows, from, to) {
         result.has(Journey { from, to })
       }
     }
   }
 
   if shows.is_empty() { return [] }
-  (shows.keys().sorted() + [tour.returns]).map(night => Journey {
-    from: stop_before(tour, shows, night),
+  (shows.keys().sorted() + [terms.returns]).map(night => Journey {
+    from: stop_before(terms, shows, night),
     to: Stop { night, place: shows.get(night) else home },
   })
 }
@@ -97,9 +97,9 @@ pub fn Journey.learned_on(self, day: Night) -> Journey {
 // dates from any change after it, since she can bring her return forward.
 pub fn Journey.as_learned(self, changes: Changes) -> Journey {
   claim result.to == @to and result.from.place == @from.place
-  claim every tour: Terms {
+  claim every terms: Terms {
     if @from.night < @to.night {
-      result.fits(tour) == promises.has_time(tour, changes, @from, @to)
+      result.fits(terms) == promises.has_time(terms, changes, @from, @to)
     }
   }
 
@@ -121,40 +121,40 @@ pub fn Journey.as_learned(self, changes: Changes) -> Journey {
 }
 
 // The same journey, if she leaves home and is due back on this tour's dates.
-pub fn Journey.on_dates_of(self, tour: Terms) -> Journey {
+pub fn Journey.on_dates_of(self, terms: Terms) -> Journey {
   Journey {
-    from: if @from.place == home { Stop { night: tour.leaves - 1, place: home } } else { @from },
-    to: if @to.place == home { Stop { night: tour.returns, place: home } } else { @to },
+    from: if @from.place == home { Stop { night: terms.leaves - 1, place: home } } else { @from },
+    to: if @to.place == home { Stop { night: terms.returns, place: home } } else { @to },
   }
 }
 
-pub fn Journey.minutes(self, tour: Terms) -> Int? {
+pub fn Journey.minutes(self, terms: Terms) -> Int? {
   if @from.place == @to.place { return 0 }
-  Int(try tour.drive(@from.place, @to.place))
+  Int(try terms.drive(@from.place, @to.place))
 }
 
-pub fn Journey.allowance(self, tour: Terms) -> Int { @days() * tour.daily_minutes }
+pub fn Journey.allowance(self, terms: Terms) -> Int { @days() * terms.daily_minutes }
 
-pub fn Journey.fits(self, tour: Terms) -> Bool {
-  @minutes(tour) is some(minutes) and minutes <= @allowance(tour)
+pub fn Journey.fits(self, terms: Terms) -> Bool {
+  @minutes(terms) is some(minutes) and minutes <= @allowance(terms)
 }
 
 // Once she has arrived, there's nothing to be done about a journey that didn't fit.
-pub fn Journey.is_problem(self, tour: Terms, today: Night) -> Bool {
-  @to.night >= today and not @fits(tour)
+pub fn Journey.is_problem(self, terms: Terms, today: Night) -> Bool {
+  @to.night >= today and not @fits(terms)
 }
 
 // Returns the length of the run that this night's show is in, if that's over her limit.
-pub fn overlong_run(tour: Terms, shows: Shows, night: Night) -> Int? {
-  claim if shows.has(night) { (result is none) == promises.is_rested(tour, shows, night) }
+pub fn overlong_run(terms: Terms, shows: Shows, night: Night) -> Int? {
+  claim if shows.has(night) { (result is none) == promises.is_rested(terms, shows, night) }
 
   var first = night, last = night
   while shows.has(first - 1) { first -= 1 }
   while shows.has(last + 1) { last += 1 }
-  if last - first < tour.shows_in_a_row { return none }
+  if last - first < terms.shows_in_a_row { return none }
 
   prove if shows.has(night) {
-    promises.is_overworked(tour, shows, max(first, night - tour.shows_in_a_row))
+    promises.is_overworked(terms, shows, max(first, night - terms.shows_in_a_row))
   }
 
   last - first + 1

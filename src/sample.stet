@@ -50,11 +50,11 @@ export mutation load(user: User, edit db: State, edit tx: Tx, time_zone: ZoneNam
 }
 
 // Home is place 0, and the halls are numbered from 1 in the order that they were added.
-fn add_drives(edit tour: Terms) {
+fn add_drives(edit terms: Terms) {
   spots = [(0, 0)] + Village.all.map(village => (village.east, village.north))
   for from, here in spots {
     for to, there in spots[..from] {
-      tour.set_drive(from, to, Minutes.of((here.0 - there.0).abs() + (here.1 - there.1).abs()))
+      terms.set_drive(from, to, Minutes.of((here.0 - there.0).abs() + (here.1 - there.1).abs()))
     }
   }
 }

@@ -13,25 +13,25 @@ pub fn all_missing(these: Shows, those: Shows, passes: fn(Night, Place) -> Bool)
 
 pub fn only_cancels(was: Shows, now: Shows) -> Bool { all_missing(now, was, (_, _) => false) }
 
-pub fn can_drive(tour: Terms, from: Place, to: Place, days: Int) -> Bool {
-  from == to or (tour.drive(from, to) is some(minutes) and minutes <= days * tour.daily_minutes)
+pub fn can_drive(terms: Terms, from: Place, to: Place, days: Int) -> Bool {
+  from == to or (terms.drive(from, to) is some(minutes) and minutes <= days * terms.daily_minutes)
 }
 
 // This walks the whole tour, so it finds a new journey wherever the change has made one.
-pub fn new_journeys_fit(tour: Terms, was: Shows, now: Shows, today: Night) -> Bool {
-  claim result == promises.new_journeys_fit(tour, was, now, today)
+pub fn new_journeys_fit(terms: Terms, was: Shows, now: Shows, today: Night) -> Bool {
+  claim result == promises.new_journeys_fit(terms, was, now, today)
 
-  var first = tour.leaves - 1, from = home, is_new = false
-  for night in tour.leaves..tour.returns {
-    invariant first < night and promises.place_on(tour, now, first) == from
+  var first = terms.leaves - 1, from = home, is_new = false
+  for night in terms.leaves..terms.returns {
+    invariant first < night and promises.place_on(terms, now, first) == from
     invariant promises.is_free_between(now, first, night)
     invariant is_new
-      != (promises.place_on(tour, was, first) == from
+      != (promises.place_on(terms, was, first) == from
         and promises.is_free_between(was, first, night))
     invariant every start: Night {
       every end: Night {
-        if end < night and promises.is_late(tour, now, start, end, today) {
-          promises.had_journey(tour, was, now, start, end)
+        if end < night and promises.is_late(terms, now, start, end, today) {
+          promises.had_journey(terms, was, now, start, end)
         }
       }
     }
@@ -39,48 +39,48 @@ pub fn new_journeys_fit(tour: Terms, was: Shows, now: Shows, today: Night) -> Bo
     is_changed = was.get(night) != now.get(night)
     is_new = is_new or is_changed
     to = now.get(night) else continue
-    if is_new and not can_drive(tour, from, to, night - max(first, today)) {
-      prove promises.is_late(tour, now, first, night, today)
+    if is_new and not can_drive(terms, from, to, night - max(first, today)) {
+      prove promises.is_late(terms, now, first, night, today)
       return false
     }
 
     (first, from, is_new) = (night, to, is_changed)
   }
 
-  fits = can_drive(tour, from, home, tour.returns - max(first, today))
-  prove fits != promises.is_late(tour, now, first, tour.returns, today)
+  fits = can_drive(terms, from, home, terms.returns - max(first, today))
+  prove fits != promises.is_late(terms, now, first, terms.returns, today)
   fits or not is_new
 }
 
 pub fn next_stop_fits(
-  tour: Terms,
+  terms: Terms,
   was: Shows,
   now: Shows,
   today: Night,
   maybe_at: [Place],
 ) -> Bool {
-  claim result == promises.next_stop_fits(tour, was, now, today, maybe_at)
+  claim result == promises.next_stop_fits(terms, was, now, today, maybe_at)
 
-  if not tour.leaves <= today <= tour.returns { return true }
+  if not terms.leaves <= today <= terms.returns { return true }
 
   var first = today - 1, last = today
-  while first >= tour.leaves and not now.has(first) {
-    invariant tour.leaves - 1 <= first < today and promises.is_free_between(now, first, today)
+  while first >= terms.leaves and not now.has(first) {
+    invariant terms.leaves - 1 <= first < today and promises.is_free_between(now, first, today)
 
     first -= 1
   }
 
-  while last < tour.returns and not now.has(last) {
-    invariant today <= last <= tour.returns and promises.is_free_between(now, first, last)
+  while last < terms.returns and not now.has(last) {
+    invariant today <= last <= terms.returns and promises.is_free_between(now, first, last)
 
     last += 1
   }
 
-  to = if last == tour.returns { home } else { now.get(last) else panic("it has a show") }
-  is_new = differ_within(was, now, max(first, tour.leaves), min(last, tour.returns - 1))
-  fits = maybe_at.all(place => can_drive(tour, place, to, last - today))
-  prove is_new != promises.had_journey(tour, was, now, first, last)
-  prove fits != promises.may_be_late(tour, now, first, last, today, maybe_at)
+  to = if last == terms.returns { home } else { now.get(last) else panic("it has a show") }
+  is_new = differ_within(was, now, max(first, terms.leaves), min(last, terms.returns - 1))
+  fits = maybe_at.all(place => can_drive(terms, place, to, last - today))
+  prove is_new != promises.had_journey(terms, was, now, first, last)
+  prove fits != promises.may_be_late(terms, now, first, last, today, maybe_at)
   fits or not is_new
 }
 
@@ -146,10 +146,10 @@ pub fn keep_run_limit(tour: Tour, shows: Shows) -> Bool {
   shows.all((first, _) => has_a_rest(tour.terms, shows, first))
 }
 
-fn has_a_rest(tour: Terms, shows: Shows, first: Night) -> Bool {
-  claim result != promises.is_overworked(tour, shows, first)
+fn has_a_rest(terms: Terms, shows: Shows, first: Night) -> Bool {
+  claim result != promises.is_overworked(terms, shows, first)
 
-  for night in first..=first + tour.shows_in_a_row {
+  for night in first..=first + terms.shows_in_a_row {
     if not shows.has(night) { return true }
   }
 

@@ -13,21 +13,21 @@ import ./terms { Place, Terms }
 pub data Warning { hall: Place, summary: Text, why: Text }
 
 // `was` and `now` are the shows before the cancellation, and after it.
-pub fn put_at_risk(tour: Terms, was: Shows, now: Shows, holds: Holds) -> NightSet {
+pub fn put_at_risk(terms: Terms, was: Shows, now: Shows, holds: Holds) -> NightSet {
   claim if every night, _ in holds {
-    tour.leaves <= night < tour.returns and not was.has(night) and not now.has(night)
+    terms.leaves <= night < terms.returns and not was.has(night) and not now.has(night)
   } {
     every night, _ in holds {
       result.has(night)
-        == (is_in_reach(tour, was, holds, night) and not is_in_reach(tour, now, holds, night))
+        == (is_in_reach(terms, was, holds, night) and not is_in_reach(terms, now, holds, night))
     }
   }
 
   var found = NightSet {}
   for night, hold in holds {
     stop = Stop { night, place: hold.hall }
-    if prospects.misfit_at(tour, was, holds, stop) is none
-        and prospects.misfit_at(tour, now, holds, stop) is not none {
+    if prospects.misfit_at(terms, was, holds, stop) is none
+        and prospects.misfit_at(terms, now, holds, stop) is not none {
       found.add(night)
     }
   }
