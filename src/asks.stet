@@ -7,9 +7,9 @@ import ./access
 import ./date_book
 import ./history
 import ./promises
+import ./snapshot { Snapshot }
 import ./state { State, Tour }
 import ./terms { Night, Place }
-import ./vacancies
 import ./whereabouts
 
 pub type AskStatus = offered | asked | no_volunteer
@@ -55,7 +55,7 @@ export mutation ask(
       and promises.are_within_dates(tour.terms, (old db).shows_of(tour_id)) {
     succeeds
       == (user.id == tour.performer_id
-        and vacancies.unfilled_cancellations(old db, user, tour_id).get(wanted) is some(freed)
+        and history.unfilled_cancellations(old db, user, tour_id).get(wanted) is some(freed)
         and hall != freed.hall
         and may_fill(old db, tour_id, tour, hall, wanted, tour.today(old tx.now))
         and (old db).history.count_by(it => it.ask, (freed.id, hall)) == 0
@@ -83,11 +83,10 @@ export mutation ask(
 
   tour = access.own_tour_with(db, user, tour_id, hall)
   (night, name) = (date.day_number(), tour.name_of(hall))
-  cancelled = vacancies.unfilled_cancellations(db, user, tour_id)
+  cancelled = history.unfilled_cancellations(db, user, tour_id)
   cancellation = cancelled.get(night)
     else fail calls.invalid("That night isn't waiting to be filled. Have another look.")
-  if hall == cancellation.hall
-      or not could_fill(db, tour_id, tour, hall, night, tour.today(tx.now)) {
+  if hall == cancellation.hall or not could_fill(Snapshot(db, tour_id, tour, tx.now), hall, night) {
     fail calls.invalid("{name} couldn't fill that night. Have another look.")
   }
 
@@ -104,24 +103,16 @@ export mutation ask(
   history.record(edit db, edit tx, tour_id, tour, hall, :asked(night, cancellation.id))
 }
 
-fn could_fill(
-  db: State,
-  tour_id: Text,
-  tour: Tour,
-  hall: Place,
-  night: Night,
-  today: Night,
-) -> Bool {
-  claim if promises.are_within_dates(tour.terms, db.shows_of(tour_id)) {
-    result == may_fill(db, tour_id, tour, hall, night, today)
+fn could_fill(snapshot: Snapshot, hall: Place, night: Night) -> Bool {
+  claim if snapshot.is_within_dates() {
+    result == (snapshot.is_waiting(hall) and snapshot.may_have(hall, night))
   }
 
-  (shows, holds) = (db.shows_of(tour_id), db.holds_of(tour_id, today))
-  maybe_at = whereabouts.places(db, tour_id, tour, today)
-  candidates = date_book.candidates_for(tour, shows, holds, night, today, maybe_at)
+  candidates = date_book.candidates_for(snapshot, night)
   candidates.any(candidate => candidate.hall == hall and candidate.availability is :open(_))
 }
 
+// This reads the store for itself, so that a slip in a Snapshot can't change it too.
 spec fn may_fill(
   db: State,
   tour_id: Text,

@@ -8,14 +8,12 @@ import ./booking
 import ./held_nights { CheckedHold, HeldNight }
 import ./holds { usual_last_day }
 import ./legs { Legs }
-import ./promises
-import ./prospects { Holds }
 import ./reasons
-import ./route { Shows }
-import ./state { State, Tour }
+import ./route
+import ./snapshot { Snapshot }
+import ./state { State }
 import ./terms { Night, Place, date_of }
 import ./tours { Details }
-import ./whereabouts
 
 pub type Availability =
   | open(Legs)
@@ -81,9 +79,8 @@ export query my_halls(user: User, db: State, now: Now) -> List<OwnHall> {
 
 export query for_hall(user: User, db: State, now: Now, tour_id: Text, hall: Place) -> HallChoices {
   tour = access.tour_for_hall(db, user, tour_id, hall)
-  (shows, today) = (db.shows_of(tour_id), tour.today(now))
-  holds = db.holds_of(tour_id, today)
-  maybe_at = whereabouts.places(db, tour_id, tour, today)
+  snapshot = Snapshot(db, tour_id, tour, now)
+  Snapshot { shows, holds, today, .. } = snapshot
   booked = route.night_of(shows, hall)
   on_hold = db.hold_of(tour_id, hall, today)?.night
   may_hold = booked is none and on_hold is none
@@ -98,29 +95,20 @@ export query for_hall(user: User, db: State, now: Now, tour_id: Text, hall: Plac
     hold_until: if may_hold { usual_last_day(tour.terms, today).map(date_of) } else { none },
     nights: tour.terms.nights().map(night => Choice {
       date: date_of(night),
-      availability: availability(tour, shows, holds, hall, night, today, maybe_at),
+      availability: availability(snapshot, hall, night),
     }),
   }
 }
 
-pub fn availability(
-  tour: Tour,
-  shows: Shows,
-  holds: Holds,
-  hall: Place,
-  night: Night,
-  today: Night,
-  maybe_at: [Place],
-) -> Availability {
+pub fn availability(snapshot: Snapshot, hall: Place, night: Night) -> Availability {
   // A night is shown as open just when it fits, unless it's the hall's own hold.
-  claim if promises.are_within_dates(tour.terms, shows) {
-    (result is :open(_))
-      == (not holds.has(night)
-        and promises.may_have(tour.terms, shows, holds, hall, night, today, maybe_at))
+  claim if snapshot.is_within_dates() {
+    (result is :open(_)) == (not snapshot.holds.has(night) and snapshot.may_have(hall, night))
   }
 
+  Snapshot { tour, shows, holds, today, .. } = snapshot
   if holds.get(night) is some(hold) { return :held(HeldNight(tour, night, hold)) }
-  match booking.obstacle(tour.terms, shows, holds, hall, night, today, maybe_at) {
+  match snapshot.obstacle(hall, night) {
     some(:taken(taken_by)) => if taken_by == hall { :ours } else { :taken(tour.name_of(taken_by)) }
     some(obstacle) => :closed(reasons.label(tour, obstacle), reasons.explain(tour, obstacle))
     none => {

@@ -9,12 +9,10 @@ import ./held_nights { CheckedHold }
 import ./history
 import ./holds { usual_last_day }
 import ./legs { Legs }
-import ./promises
-import ./prospects { Holds }
-import ./route { Changes, Shows }
-import ./state { State, Tour }
+import ./route { Changes }
+import ./snapshot { Snapshot }
+import ./state { State }
 import ./terms { Night, Place, date_of }
-import ./whereabouts
 
 // It's flagged if the route flags the journey to it.
 pub data Show { hall: Place, name: Text, legs: Legs, may_cancel: Bool, is_flagged: Bool }
@@ -31,29 +29,17 @@ pub data Candidate { key hall: Place, name: Text, availability: Availability, ho
 
 export query calendar(user: User, db: State, now: Now, tour_id: Text) -> DateBook {
   tour = access.own_tour(db, user, tour_id)
-  (shows, today) = (db.shows_of(tour_id), tour.today(now))
+  snapshot = Snapshot(db, tour_id, tour, now)
   changes = history.changes(db, user, tour_id, tour)
-  holds = db.holds_of(tour_id, today)
-  waiting = waiting_halls(tour, shows, holds)
-  maybe_at = whereabouts.places(db, tour_id, tour, today)
-  entries = tour.terms.nights().map(night => Entry {
-    date: date_of(night),
-    use: use_of(tour, shows, holds, changes, waiting, night, today, maybe_at),
-  })
+  waiting = waiting_halls(snapshot)
+  entries = tour.terms.nights()
+    .map(night => Entry { date: date_of(night), use: use_of(snapshot, changes, waiting, night) })
 
   DateBook { hall_count: tour.halls.size, entries }
 }
 
-fn use_of(
-  tour: Tour,
-  shows: Shows,
-  holds: Holds,
-  changes: Changes,
-  waiting: [Place],
-  night: Night,
-  today: Night,
-  maybe_at: [Place],
-) -> Use {
+fn use_of(snapshot: Snapshot, changes: Changes, waiting: [Place], night: Night) -> Use {
+  Snapshot { tour, shows, holds, today, .. } = snapshot
   if shows.get(night) is some(hall) {
     // A booked show's journeys don't lose days as time passes.
     whole = booking.visit(tour.terms, shows, hall, night, today: tour.terms.leaves - 1)
@@ -72,18 +58,13 @@ fn use_of(
   if held_nights.check(tour, shows, holds, night) is some(hold) { return :held(hold) }
   if tour.terms.nights_off.has(night) { return :night_off }
   if night <= today { return :passed }
-  :free(
-    waiting.count(
-      hall => booking.obstacle(tour.terms, shows, holds, hall, night, today, maybe_at) is none
-    )
-  )
+  :free(waiting.count(hall => snapshot.obstacle(hall, night) is none))
 }
 
-fn waiting_halls(tour: Tour, shows: Shows, holds: Holds) -> List<Place> {
-  claim every hall: Place {
-    result.has(hall) == (tour.halls.has(hall) and promises.is_waiting(shows, holds, hall))
-  }
+fn waiting_halls(snapshot: Snapshot) -> List<Place> {
+  claim every hall: Place { result.has(hall) == snapshot.is_waiting(hall) }
 
+  Snapshot { tour, shows, holds, .. } = snapshot
   tour.hall_numbers().filter(hall => {
     route.night_of(shows, hall) is none and holds.all((_, hold) => hold.hall != hall)
   })
@@ -97,42 +78,30 @@ export query candidates(
   date: Date,
 ) -> List<Candidate> {
   tour = access.own_tour(db, user, tour_id)
-  today = tour.today(now)
-  holds = db.holds_of(tour_id, today)
-  maybe_at = whereabouts.places(db, tour_id, tour, today)
-  candidates_for(tour, db.shows_of(tour_id), holds, date.day_number(), today, maybe_at)
+  candidates_for(Snapshot(db, tour_id, tour, now), date.day_number())
 }
 
-pub fn candidates_for(
-  tour: Tour,
-  shows: Shows,
-  holds: Holds,
-  night: Night,
-  today: Night,
-  maybe_at: [Place],
-) -> List<Candidate> {
+pub fn candidates_for(snapshot: Snapshot, night: Night) -> List<Candidate> {
   // These are just the halls that have no night or hold, and each is offered this one just when it
   // fits.
   claim every hall: Place {
-    if tour.halls.has(hall) and promises.is_waiting(shows, holds, hall) {
+    if snapshot.is_waiting(hall) {
       any candidate in result { candidate.hall == hall }
     }
   }
 
   claim every candidate in result {
-    tour.halls.has(candidate.hall)
-      and promises.is_waiting(shows, holds, candidate.hall)
-      and if promises.are_within_dates(tour.terms, shows) {
-        (candidate.availability is :open(_))
-          == promises.may_have(tour.terms, shows, holds, candidate.hall, night, today, maybe_at)
+    snapshot.is_waiting(candidate.hall)
+      and if snapshot.is_within_dates() {
+        (candidate.availability is :open(_)) == snapshot.may_have(candidate.hall, night)
       }
   }
 
-  waiting_halls(tour, shows, holds).map(hall => Candidate {
+  waiting_halls(snapshot).map(hall => Candidate {
     hall,
-    name: tour.name_of(hall),
-    availability: choices.availability(tour, shows, holds, hall, night, today, maybe_at),
-    hold_until: usual_last_day(tour.terms, today).map(date_of),
+    name: snapshot.tour.name_of(hall),
+    availability: choices.availability(snapshot, hall, night),
+    hold_until: usual_last_day(snapshot.tour.terms, snapshot.today).map(date_of),
   })
 }
 

@@ -1,4 +1,4 @@
-// What the server answers, and the work that it does in the background. Stet's guides call this file
+// What the server answers, and its work in the background. Stet's guides call this file
 // routes.stet, but here a route is the performer's way between her shows.
 import server/backend
 import server/http

@@ -107,6 +107,30 @@ pub fn changes(db: State, user: User, tour_id: Str, tour: Tour) -> Changes {
   Map.of(latest.map((night, at) => (night, Int(zone.to_local(at).date.day_number()))), pair => pair)
 }
 
+// `id` is that of its line of the history.
+pub data Cancellation { id: Text, hall: Place, hall_name: Text, reason: Text }
+
+// The nights that have been cancelled, and not booked since.
+pub fn unfilled_cancellations(db: State, user: User, tour_id: Text) -> Map<Night, Cancellation> {
+  var found = Map<Night, Cancellation>()
+  for row in db.history.all().under(tour_id) {
+    stored = row.value()
+    event = access.own(user, stored) else continue
+    match event.what {
+      :cancelled(night, reason) => found[night] = Cancellation {
+        id: row.key().1,
+        hall: event.hall,
+        hall_name: event.hall_name,
+        reason,
+      }
+      :booked(night) | :booked_instead(night, _) | :moved(_, night) => _ = found.swap_remove(night)
+      :hold(_, _, _) | :asked(_, _) => {}
+    }
+  }
+
+  found
+}
+
 fn day(night: Night) -> Text { wording.day(date_of(night)) }
 
 pub fn summary(event: Event) -> Text {

@@ -1,5 +1,5 @@
 // The nights that are held, and the journeys that she may have, as each is confirmed or not.
-import ./promises { is_free_between, may_be_stranded, may_stop_at }
+import ./promises { is_free_between, may_stop_at }
 import ./route { Journey, Shows, Stop }
 import ./terms { Night, Place, Terms }
 

@@ -11,6 +11,7 @@ import ./holds
 import ./promises
 import ./reasons
 import ./route { Shows }
+import ./snapshot { Snapshot }
 import ./state { Happening, Notes, State, Tour }
 import ./terms { Night, Place }
 import ./warnings
@@ -59,20 +60,16 @@ export mutation reserve(
   }
 
   tour = access.tour_for_hall(db, user, tour_id, hall)
-  var shows = db.shows_of(tour_id)
-  booked = held?.day_number()
-  check_night(shows, hall, booked)
-  (night, today) = (date.day_number(), tour.today(tx.now))
-  on_hold = db.hold_of(tour_id, hall, today)?.night
+  (night, booked) = (date.day_number(), held?.day_number())
+  check_night(db.shows_of(tour_id), hall, booked)
+  on_hold = db.hold_of(tour_id, hall, tour.today(tx.now))?.night
   if on_hold == night {
     tx.allow_when_full()
   } else {
     history.check_has_room(db, user, tour_id, tour, hall)
   }
 
-  maybe_at = whereabouts.places(db, tour_id, tour, today)
-  standing = db.holds_of(tour_id, today)
-  booking.reserve(tour.terms, edit shows, standing, hall, night, today, maybe_at) catch obstacle {
+  shows = Snapshot(db, tour_id, tour, tx.now).with_booking(hall, night) catch obstacle {
     fail calls.invalid(reasons.explain(tour, obstacle))
   }
 
