@@ -12,6 +12,7 @@ import ./halls
 import ./history
 import ./holds
 import ./itinerary
+import ./lapses
 import ./letters
 import ./outbox
 import ./people
@@ -50,7 +51,7 @@ pub fn add(edit router: backend.Router) {
   backend.add_sign_out(edit router, database)
   router.background(() => account_mail.send_codes(database))
   router.background(() => account_mail.send_links(database))
-  router.background(() => holds.note_lapses())
+  router.background(() => lapses.watch_for_midnights())
   router.background(() => outbox.follow_history())
   router.background(() => letters.send_all())
 }

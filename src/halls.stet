@@ -7,7 +7,7 @@ import server/backend { Now, Tx, User }
 import server/private_rows { Private }
 import ./access
 import ./drives
-import ./holds
+import ./lapses
 import ./outbox
 import ./route
 import ./state { Hall, State, Title, Tour }
@@ -88,7 +88,7 @@ export mutation remove(user: User, edit db: State, edit tx: Tx, tour_id: Text, h
   }
 
   // A lapse is news too, so it's noted first.
-  holds.note_lapse(edit db, edit tx, tour_id, tour, hall)
+  lapses.note_if_lapsed(edit db, edit tx, tour_id, tour, hall)
   if outbox.has_waiting(db, tx, tour_id, hall) {
     fail calls.invalid(
       "An email about {tour.name_of(hall)} has yet to be sent to one of its volunteers. "

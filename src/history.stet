@@ -59,12 +59,7 @@ pub fn record(
       == (old db).history.count_by(it => it.hall, (Text(tour_id), hall))
   }
 
-  // The store's rules for asks need to know that no other line is one.
-  claim every key: (Text, Text) {
-    if db.history.row(key) is some(line) and access.ask_in(line) is not none {
-      what is :asked(_, _) or identical((old db).history.row(key), db.history.row(key))
-    }
-  }
+  claim what is :asked(_, _) or state.has_no_new_ask(old db, db)
 
   hall_name = tour.name_of(hall)
   event = Event { at: tx.now, user_id: tx.user_id, hall, hall_name, what, at_risk }
@@ -79,11 +74,7 @@ pub fn record_lapse(
   hall: Place,
   hold: SavedHold,
 ) {
-  claim every key: (Text, Text) {
-    if db.history.row(key) is some(line) and access.ask_in(line) is not none {
-      identical((old db).history.row(key), db.history.row(key))
-    }
-  }
+  claim state.has_no_new_ask(old db, db)
 
   what = Happening.hold(:lapsed, hold.night, hold.last_day)
   event = Event { at: hold.lapses_at, user_id: "", hall, hall_name: tour.name_of(hall), what }

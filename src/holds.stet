@@ -2,19 +2,19 @@
 import calls { Edit }
 import time { Date }
 import server/backend { Tx, User }
-import server/jobs
 import server/saved_state
 import ../share/wording
 import ./access
 import ./booking
 import ./history { has_room }
 import ./hold_rules
+import ./lapses
 import ./promises
 import ./prospects { Holds }
 import ./reasons
-import ./route { Shows, Stop }
+import ./route { Shows }
 import ./shows { tour_spoken_for }
-import ./state { database, SavedHold, State, Tour }
+import ./state { SavedHold, State, Tour }
 import ./terms { Night, Place, Terms, date_of }
 import ./whereabouts
 
@@ -82,7 +82,7 @@ export mutation make(
   }
 
   check_is_open(tour, db.shows_of(tour_id), db.holds_of(tour_id, today), hall, night, today)
-  note_lapse(edit db, edit tx, tour_id, tour, hall)
+  lapses.note_if_lapsed(edit db, edit tx, tour_id, tour, hall)
   history.check_has_room(db, user, tour_id, tour, hall)
   db.holds.put((tour_id, hall), new_hold(tour, night, until, since: tx.new_id()))
   history.record(edit db, edit tx, tour_id, tour, hall, :hold(:made, night, until))
@@ -215,132 +215,4 @@ fn seen_hold(db: State, tour_id: Str, hall: Place, date: Date, today: Night) -> 
   }
 
   fail calls.invalid("This hall no longer holds that night. Have another look.")
-}
-
-// A change of time zone calls this first, since a lapsed hold's last day may not be over in the new
-// zone.
-pub fn note_tour_lapses(edit db: State, edit tx: Tx, tour_id: Text, tour: Tour) {
-  claim tx.now == old tx.now and tx.user_id == old tx.user_id and tx.role == old tx.role
-  claim identical(db, State { ..old db, holds: db.holds, history: db.history })
-  claim has_only_new_lapses(old db, db, tour_id)
-  claim every key: (Text, Place) {
-    db.holds.row(key)
-      == if key.0 == tour_id {
-        (old db).hold_of(tour_id, key.1, tour.today(old tx.now))
-      } else {
-        (old db).holds.row(key)
-      }
-  }
-
-  spec (before, began) = (db, tx)
-  today = tour.today(tx.now)
-  rows = db.holds.all().under(tour_id).to_map()
-  for key, hold in rows {
-    invariant tx.now == began.now and tx.user_id == began.user_id and tx.role == began.role
-    invariant identical(db, State { ..before, holds: db.holds, history: db.history })
-    invariant has_only_new_lapses(before, db, tour_id)
-    invariant every other: (Text, Place) {
-      if _rest.has(other) or not rows.has(other) { db.holds.row(other) == before.holds.row(other) }
-    }
-
-    invariant every other, saved in rows {
-      _rest.has(other)
-        or db.holds.row(other) == if today <= saved.last_day { some(saved) } else { none }
-    }
-
-    if today <= hold.last_day { continue }
-    prove key == (tour_id, key.1)
-    spec midway = db
-    note_lapse(edit db, edit tx, tour_id, tour, key.1)
-    proof lapses_add_up(before, midway, db, tour_id)
-  }
-}
-
-proof fn lapses_add_up(first: State, second: State, third: State, tour_id: Text) {
-  require has_only_new_lapses(first, second, tour_id)
-    and has_only_new_lapses(second, third, tour_id)
-  claim has_only_new_lapses(first, third, tour_id)
-}
-
-// The store's rules need to know that the history only gains a line as one of these holds ends.
-spec fn has_only_new_lapses(before: State, after: State, tour_id: Text) -> Bool {
-  gained = after.history.count_in(:under(tour_id)) - before.history.count_in(:under(tour_id))
-  gained >= 0
-    and gained == before.holds.count_in(:under(tour_id)) - after.holds.count_in(:under(tour_id))
-    and (every key: (Text, Place) { gained > 0 or after.holds.row(key) == before.holds.row(key) })
-    and every key: (Text, Text) {
-      identical(after.history.row(key), before.history.row(key))
-        or (gained > 0
-          and key.0 == tour_id
-          and before.history.row(key) is none
-          and after.history.row(key) is some(line)
-          and access.ask_in(line) is none)
-    }
-}
-
-// Has each hold lapse at midnight in the tour's new zone, or refuses if that has passed.
-pub fn move_lapses(edit db: State, tour_id: Text, tour: Tour, today: Night) {
-  claim identical(db, State { ..old db, holds: db.holds })
-  claim db.holds.count_in(:under(tour_id)) == (old db).holds.count_in(:under(tour_id))
-  claim if succeeds {
-    every key: (Text, Place) {
-      if key.0 == tour_id and (old db).holds.row(key) is some(hold) {
-        today <= hold.last_day < tour.terms.leaves
-          and db.holds.row(key)
-            == SavedHold { ..hold, lapses_at: tour.midnight_after(hold.last_day) }
-      } else {
-        db.holds.row(key) == (old db).holds.row(key)
-      }
-    }
-  }
-
-  spec before = db
-  rows = db.holds.all().under(tour_id).to_map()
-  for key, hold in rows {
-    invariant identical(db, State { ..before, holds: db.holds })
-    invariant db.holds.count_in(:under(tour_id)) == before.holds.count_in(:under(tour_id))
-    invariant every other: (Text, Place) {
-      if rows.get(other) is some(moved) and not _rest.has(other) {
-        today <= moved.last_day < tour.terms.leaves
-          and db.holds.row(other)
-            == SavedHold { ..moved, lapses_at: tour.midnight_after(moved.last_day) }
-      } else {
-        db.holds.row(other) == before.holds.row(other)
-      }
-    }
-
-    if hold.last_day >= tour.terms.leaves { panic("a hold's last day is before she leaves") }
-    if hold.last_day < today {
-      name = reasons.hold_on(tour, Stop { night: hold.night, place: key.1 })
-      day = wording.day(date_of(hold.last_day))
-      why = "{name} lasts until {day}, which is already over in that time zone."
-      fail calls.invalid(why, field: "time_zone")
-    }
-
-    db.holds.put(key, SavedHold { ..hold, lapses_at: tour.midnight_after(hold.last_day) })
-  }
-}
-
-// Runs until the server stops. A hold ends at midnight without it, and this only notes that.
-pub fn note_lapses() {
-  jobs.when_due(database, db => db.holds.times(it => it.lapses), when_due)
-}
-
-fn when_due(edit db: State, edit tx: Tx, key: (Text, Place)) {
-  tour = db.tours.get(key.0) else panic("a tour is never deleted")
-  tx.allow_when_full()
-  note_lapse(edit db, edit tx, key.0, tour, key.1)
-}
-
-// A change that replaces or removes a hall's row calls this first, in case `note_lapses` is behind.
-pub fn note_lapse(edit db: State, edit tx: Tx, tour_id: Text, tour: Tour, hall: Place) {
-  claim has_only_new_lapses(old db, db, tour_id)
-  claim db.holds.row((tour_id, hall)) == (old db).hold_of(tour_id, hall, tour.today(old tx.now))
-  claim db.holds.differs_only_at((old db).holds, (tour_id, hall))
-
-  hold = db.holds.get((tour_id, hall)) else return
-  if tour.today(tx.now) <= hold.last_day { return }
-
-  db.holds.remove((tour_id, hall))
-  history.record_lapse(edit db, edit tx, tour_id, tour, hall, hold)
 }

@@ -6,7 +6,8 @@ import ./access
 import ./halls
 import ./state { State, Title, sample_title }
 import ./terms { Minutes, Terms, date_of }
-import ./tours { Details, ZoneName }
+import ./tours { Details }
+import ./zones { ZoneName }
 
 // `east` and `north` are minutes from home, on roads that run along a grid.
 table Village | title: Title             | east: Int | north: Int {

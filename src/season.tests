@@ -16,6 +16,7 @@ import ./fixtures { march, spring }
 import ./halls
 import ./holds
 import ./itinerary
+import ./lapses
 import ./legs
 import ./prospects { Hold, Holds }
 import ./route { Shows, Stop }
@@ -325,7 +326,7 @@ fn Season.release(edit self, hall: Place, night: Night) {
 // The server does this at midnight. Here it's often days late, as on a server with no room left.
 fn Season.note_lapse(edit self, hall: Place) {
   (id, tour) = (copy @id, @db.tours.get(@id) else panic("it was planned"))
-  expect @accepts(by: "", (db, tx) => holds.note_lapse(edit db, edit tx, id, tour, hall))
+  expect @accepts(by: "", (db, tx) => lapses.note_if_lapsed(edit db, edit tx, id, tour, hall))
 }
 
 // Whatever the rules for booking say, only a cancellation or a driving time can spoil a hold.

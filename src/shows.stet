@@ -7,7 +7,7 @@ import server/saved_state
 import ./access
 import ./booking
 import ./history
-import ./holds
+import ./lapses
 import ./promises
 import ./reasons
 import ./route { Shows }
@@ -74,7 +74,7 @@ export mutation reserve(
   }
 
   db.shows.put(tour_id, shows)
-  holds.note_lapse(edit db, edit tx, tour_id, tour, hall)
+  lapses.note_if_lapsed(edit db, edit tx, tour_id, tour, hall)
   if on_hold is not none { db.holds.remove((tour_id, hall)) }
   what: Happening = if booked is some(left) {
     :moved(left, night)

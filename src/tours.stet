@@ -7,15 +7,13 @@ import ../share/wording
 import ./access
 import ./history
 import ./hold_rules
-import ./holds
 import ./promises
 import ./prospects { Holds }
 import ./reasons
 import ./route { Changes, Journey, Shows, Stop }
 import ./state { Notes, SavedHold, State, Title, Tour }
 import ./terms { DailyMinutes, Night, Place, RunLimit, Terms, date_of }
-
-pub type ZoneName = Text where it.size <= 64
+import ./zones { ZoneName }
 
 pub data Details {
   title: Title,
@@ -34,15 +32,11 @@ pub fn details_of(tour: Tour) -> Details {
     title: tour.title,
     leaves: date_of(tour.terms.leaves),
     returns: date_of(tour.terms.returns),
-    time_zone: shown_zone(tour),
+    time_zone: zones.shown(tour),
     daily_minutes: tour.terms.daily_minutes,
     shows_in_a_row: tour.terms.shows_in_a_row,
     notes: tour.notes,
   }
-}
-
-fn shown_zone(tour: Tour) -> ZoneName {
-  if tzdata.load(tour.time_zone) is none { "UTC" } else { tour.time_zone }
 }
 
 fn terms_from(details: Details) -> Terms {
@@ -79,6 +73,8 @@ export query mine(user: User, db: State) -> List<ListedTour> {
 
 export query zone_names(_user: User) -> List<Text> { tzdata.names() }
 
+// Unlike `update`, this takes a zone that the server doesn't know, which then counts as UTC. The
+// sample is planned in whichever zone her browser names, and that mustn't keep her from trying it.
 export mutation create(user: User, edit db: State, edit tx: Tx, details: Details) -> Text {
   tour = Tour {
     performer_id: user.id,
@@ -134,14 +130,10 @@ export mutation update(
     }
   }
 
-  // The rest is what the store's rules need to know.
+  // The rest is what the store's rules need to know. A new zone can add lapses to the history, and
+  // its rules for asks have to be sure that those are all.
   claim db.tours.differs_only_at((old db).tours, tour_id)
-  claim every key: (Text, Text) {
-    if db.history.row(key) is some(line) and access.ask_in(line) is not none {
-      identical((old db).history.row(key), db.history.row(key))
-    }
-  }
-
+  claim state.has_no_new_ask(old db, db)
   claim if succeeds
       and (old db).tours.row(tour_id) is some(was)
       and db.tours.row(tour_id) is some(now) {
@@ -163,9 +155,9 @@ export mutation update(
     drives: saved.terms.drives,
   }
 
-  time_zone = chosen_zone(saved, details)
+  time_zone = zones.chosen(saved, details.time_zone)
   tour = Tour { ..saved, title: details.title, notes: details.notes, time_zone, terms: wanted }
-  if time_zone != saved.time_zone { check_has_not_begun(saved, tour, tx.now) }
+  if time_zone != saved.time_zone { zones.check_has_not_begun(saved, tour, tx.now) }
   if wanted.leaves != saved.terms.leaves { check_start(tour, tx.now) }
   check_is_apart(db, user, tour_id, tour)
 
@@ -175,25 +167,10 @@ export mutation update(
   check_keeps_holds(saved, tour, shows, db.holds_of(tour_id, saved.today(tx.now)))
   db.tours.put(tour_id, tour)
   if time_zone != saved.time_zone {
-    holds.note_tour_lapses(edit db, edit tx, tour_id, saved)
-    holds.move_lapses(edit db, tour_id, tour, tour.today(tx.now))
+    zones.carry_holds_over(edit db, edit tx, tour_id, saved, tour)
   }
 
   details
-}
-
-// A saved zone that isn't known is shown as UTC, so getting that back isn't a change.
-fn chosen_zone(saved: Tour, details: Details) -> Text {
-  if details.time_zone == shown_zone(saved) { return saved.time_zone }
-  if details.time_zone is some(name) and tzdata.load(name) is not none { return name }
-  fail calls.invalid("Choose a time zone from the list.", field: "time_zone")
-}
-
-fn check_has_not_begun(saved: Tour, tour: Tour, now: Moment) {
-  if max(saved.today(now), tour.today(now)) >= min(saved.terms.leaves, tour.terms.leaves) {
-    why = "The time zone can't be changed once the tour has begun, in either zone."
-    fail calls.invalid(why, field: "time_zone")
-  }
 }
 
 fn check_start(tour: Tour, now: Moment) {
