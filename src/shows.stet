@@ -59,6 +59,15 @@ export mutation reserve(
       and db.holds.differs_only_at((old db).holds, (tour_id, hall))
   }
 
+  // It adds to this tour's history, and to no other, as the store's rules need to know.
+  claim if succeeds {
+    db.history.count_in(:under(tour_id)) > (old db).history.count_in(:under(tour_id))
+  }
+
+  claim every key: (Text, Text) {
+    key.0 == tour_id or identical(db.history.row(key), (old db).history.row(key))
+  }
+
   tour = access.tour_for_hall(db, user, tour_id, hall)
   (night, booked) = (date.day_number(), held?.day_number())
   check_night(db.shows_of(tour_id), hall, booked)

@@ -120,5 +120,13 @@ pub State is saved_state.Stored {
 
   fn invariants(before: State, after: State, edit checks: saved_state.Checks) {
     check_show_invariants(before, after, edit checks)
+
+    // A start goes from no rows to any at all, and a proof can't follow those guards through
+    // that. So this tests the same things in a way that it can follow.
+    in_order = before.shows.size() > 0 or after.has_valid_shows()
+    checks.guard_rule("the stored shows are in order", in_order)
+    if checks.have_passed() and in_order {
+      proved require if before.is_valid() { after.is_valid() }
+    }
   }
 }

@@ -167,7 +167,8 @@ export mutation update(
   check_keeps_holds(saved, tour, shows, db.holds_of(tour_id, saved.today(tx.now)))
   db.tours.put(tour_id, tour)
   if time_zone != saved.time_zone {
-    zones.carry_holds_over(edit db, edit tx, tour_id, saved, tour)
+    zones.clear_lapsed_holds(edit db, edit tx, tour_id, saved)
+    zones.reset_midnights(edit db, tour_id, tour, tour.today(tx.now))
   }
 
   details

@@ -1,4 +1,6 @@
-// What the two loops in zones.stet have done, which the store's rules are proved from.
+// The invariants of the two loops in zones.stet. Each is its function's claims, for the holds so
+// far. The functions write those out, since the store's rules weren't proved of `tours.update` when
+// they named one of these instead.
 part of zones
 
 // The holds that a loop has yet to come to.
@@ -22,12 +24,6 @@ spec fn has_cleared(before: State, after: State, tour_id: Text, today: Night, re
     }
 }
 
-// No other table has changed, and the tour has as many holds as it had.
-spec fn only_edits_holds(before: State, after: State, tour_id: Text) -> Bool {
-  identical(after, State { ..before, holds: after.holds })
-    and after.holds.count_in(:under(tour_id)) == before.holds.count_in(:under(tour_id))
-}
-
 // Each of the tour's holds is still standing, and now lapses at midnight in the tour's zone.
 spec fn has_reset(
   before: State,
@@ -37,13 +33,15 @@ spec fn has_reset(
   today: Night,
   rest: Rest,
 ) -> Bool {
-  every key: (Text, Place) {
-    if key.0 == tour_id and not rest.has(key) and before.holds.row(key) is some(hold) {
-      today <= hold.last_day < tour.terms.leaves
-        and after.holds.row(key)
-          == SavedHold { ..hold, lapses_at: tour.midnight_after(hold.last_day) }
-    } else {
-      after.holds.row(key) == before.holds.row(key)
+  identical(after, State { ..before, holds: after.holds })
+    and after.holds.count_in(:under(tour_id)) == before.holds.count_in(:under(tour_id))
+    and every key: (Text, Place) {
+      if key.0 == tour_id and not rest.has(key) and before.holds.row(key) is some(hold) {
+        today <= hold.last_day < tour.terms.leaves
+          and after.holds.row(key)
+            == SavedHold { ..hold, lapses_at: tour.midnight_after(hold.last_day) }
+      } else {
+        after.holds.row(key) == before.holds.row(key)
+      }
     }
-  }
 }

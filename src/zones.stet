@@ -32,16 +32,20 @@ pub fn check_has_not_begun(saved: Tour, tour: Tour, now: Moment) {
   }
 }
 
-// Each standing hold keeps its last day, and lapses at the new zone's midnight. Those that have
-// lapsed go first, since their last day may not be over in the new zone.
-pub fn carry_holds_over(edit db: State, edit tx: Tx, tour_id: Text, saved: Tour, tour: Tour) {
-  clear_lapsed_holds(edit db, edit tx, tour_id, saved)
-  reset_midnights(edit db, tour_id, tour, tour.today(tx.now))
-}
-
-fn clear_lapsed_holds(edit db: State, edit tx: Tx, tour_id: Text, tour: Tour) {
-  claim is_same_change(old tx, tx)
-  claim has_cleared(old db, db, tour_id, tour.today(old tx.now), Rest())
+// Call this with the old zone. A lapsed hold's last day may not be over in the new one, so it would
+// come back if its row were left.
+pub fn clear_lapsed_holds(edit db: State, edit tx: Tx, tour_id: Text, tour: Tour) {
+  claim tx.now == old tx.now and tx.user_id == old tx.user_id and tx.role == old tx.role
+  claim identical(db, State { ..old db, holds: db.holds, history: db.history })
+  claim has_only_new_lapses(old db, db, tour_id)
+  claim every key: (Text, Place) {
+    db.holds.row(key)
+      == if key.0 == tour_id {
+        (old db).hold_of(tour_id, key.1, tour.today(old tx.now))
+      } else {
+        (old db).holds.row(key)
+      }
+  }
 
   today = tour.today(tx.now)
   rows = db.holds.all().under(tour_id).to_map()
@@ -54,13 +58,24 @@ fn clear_lapsed_holds(edit db: State, edit tx: Tx, tour_id: Text, tour: Tour) {
   }
 }
 
-fn reset_midnights(edit db: State, tour_id: Text, tour: Tour, today: Night) {
-  claim only_edits_holds(old db, db, tour_id)
-  claim if succeeds { has_reset(old db, db, tour_id, tour, today, Rest()) }
+// Has each hold lapse at midnight in the tour's new zone, or refuses if that has passed.
+pub fn reset_midnights(edit db: State, tour_id: Text, tour: Tour, today: Night) {
+  claim identical(db, State { ..old db, holds: db.holds })
+  claim db.holds.count_in(:under(tour_id)) == (old db).holds.count_in(:under(tour_id))
+  claim if succeeds {
+    every key: (Text, Place) {
+      if key.0 == tour_id and (old db).holds.row(key) is some(hold) {
+        today <= hold.last_day < tour.terms.leaves
+          and db.holds.row(key)
+            == SavedHold { ..hold, lapses_at: tour.midnight_after(hold.last_day) }
+      } else {
+        db.holds.row(key) == (old db).holds.row(key)
+      }
+    }
+  }
 
   rows = db.holds.all().under(tour_id).to_map()
   for key, hold in rows {
-    invariant only_edits_holds(old db, db, tour_id)
     invariant has_reset(old db, db, tour_id, tour, today, _rest)
 
     check_still_stands(tour, key.1, hold, today)

@@ -71,14 +71,6 @@ fn check_show_invariants(before: State, after: State, edit checks: saved_state.C
     "a hall has one night at most",
     changed_tours_pass(before, after, (_, shows) => show_rules.have_a_hall_each(shows)),
   )
-
-  // A start goes from no rows to any at all, and a proof can't follow the guards above through
-  // that. So this tests the same things in a way that it can follow.
-  in_order = before.shows.size() > 0 or after.has_valid_shows()
-  checks.guard_rule("the stored shows are in order", in_order)
-  if checks.have_passed() and in_order {
-    proved require if before.is_valid() { after.is_valid() }
-  }
 }
 
 fn State.has_valid_shows(self) -> Bool {
