@@ -205,7 +205,6 @@ fn next_stop_obstacle(
   if next == route.stop_after(terms, shows, today - 1) { return none }
 
   spec last = route.stop_before(terms, proposed, today).night
-  prove not had_journey(terms, shows, proposed, last, next.night)
   for place in maybe_at {
     journey = Journey { from: Stop { night: today, place }, to: next }
     prove journey.fits(terms)

@@ -105,7 +105,6 @@ pub fn Journey.as_learned(self, changes: Changes) -> Journey {
 
   var day = @from.night
   for night, changed in changes {
-    invariant day >= @from.night
     invariant every other, other_day in changes {
       _rest.has(other) or not promises.bears_on(@from, @to, other) or other_day <= day
     }

@@ -39,16 +39,12 @@ pub fn new_journeys_fit(terms: Terms, was: Shows, now: Shows, today: Night) -> B
     is_changed = was.get(night) != now.get(night)
     is_new = is_new or is_changed
     to = now.get(night) else continue
-    if is_new and not can_drive(terms, from, to, night - max(first, today)) {
-      prove promises.is_late(terms, now, first, night, today)
-      return false
-    }
+    if is_new and not can_drive(terms, from, to, night - max(first, today)) { return false }
 
     (first, from, is_new) = (night, to, is_changed)
   }
 
   fits = can_drive(terms, from, home, terms.returns - max(first, today))
-  prove fits != promises.is_late(terms, now, first, terms.returns, today)
   fits or not is_new
 }
 

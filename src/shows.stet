@@ -18,8 +18,8 @@ import ./warnings
 import ./whereabouts
 
 // `held` isn't a hold, but the call's name for the booked night that the person saw the hall as
-// having, which this gives up. It also ends any hold that the hall has, and booking that hold's
-// night is how it's confirmed.
+// having, which this gives up. A booking also ends any hold that the hall has, and booking that
+// hold's night is how it's confirmed.
 export mutation reserve(
   user: User,
   edit db: State,
@@ -96,7 +96,7 @@ export mutation reserve(
   history.record(edit db, edit tx, tour_id, tour, hall, what)
 }
 
-// A hall can't be made to hold a show, so this goes through whatever journey it leaves.
+// A hall can't be made to put on a show, so this goes through whatever journey it leaves.
 export mutation cancel(
   user: User,
   edit db: State,

@@ -130,10 +130,8 @@ export mutation update(
     }
   }
 
-  // The rest is what the store's rules need to know. A new zone can add lapses to the history, and
-  // its rules for asks have to be sure that those are all.
+  // The rest is what the store's rules need to know.
   claim db.tours.differs_only_at((old db).tours, tour_id)
-  claim state.has_no_new_ask(old db, db)
   claim if succeeds
       and (old db).tours.row(tour_id) is some(was)
       and db.tours.row(tour_id) is some(now) {

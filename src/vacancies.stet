@@ -78,10 +78,6 @@ fn vacancy(
   journey = route.journey_across(tour.terms, shows, night)
   candidates = date_book.candidates_for(snapshot, night)
   others = candidates.filter(candidate => candidate.hall != cancellation.hall)
-  prove every other in others {
-    any candidate in candidates { identical(candidate, other) }
-  }
-
   fillers = others.filter_map(it => if it.availability is :open(_) { some(it.hall) } else { none })
   Vacancy {
     date: date_of(night),

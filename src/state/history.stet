@@ -67,8 +67,8 @@ fn keep_history_rules(before: State, after: State, edit tx: saved_state.Tx) {
   proved require kept_hold_record
 }
 
-// The two rules for asks look at every new line of the history. So to prove them, whatever adds a
-// line of another kind has to claim this.
+// The two rules for asks look at every new line of the history. So to prove them, the functions
+// that add lines in history.stet claim this of every other kind.
 pub spec fn has_no_new_ask(before: State, after: State) -> Bool {
   every key: (Text, Text) {
     if after.history.row(key) is some(line) and access.ask_in(line) is not none {
