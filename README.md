@@ -1,114 +1,84 @@
 # Halls Along the Tour
 
-A solo performer's date book, where village halls choose only the nights that fit the drive between the shows already booked.
+This is a date book for a solo performer who tours village halls. She enters her dates, the driving times, and her limits on daily driving and shows in a row, and then sends each hall a link. A hall's volunteers are offered only the nights that fit the drive between the shows already booked. They can reserve one, or hold it while they ask their committee.
 
-The performer enters her dates, her time zone, her limits and the driving times, and sends each hall its link. A volunteer sees the nights that their hall could have, and why it can't have the rest, and reserves one. When a hall cancels, her date book rechecks the journey and shows who could fill the night, and she can ask any of them with a button, which emails their volunteers. She can move a show from her date book, and also gets a route to print, a history, and an email for each change that someone else makes. A hall's volunteers are emailed about its own night, until they leave it or she removes them. [NOTES.md](NOTES.md) has the rules.
+When a hall cancels, her date book rechecks the journey and shows which halls could fill the night, and she can ask any of them by email. She also gets a route to print, a history, and an email for each change that someone else makes. A hall's volunteers are emailed about its own night. [NOTES.md](NOTES.md) has the rules in detail.
 
-A night can be held for a hall while it asks its committee, by a volunteer or by the performer, who can propose a whole route that way. Everything else has to fit whether the hold is confirmed or not, and it lapses after its last day. That day is before she leaves home, so **no night can be held once the tour has begun.**
+## Booking a night
+You need Stet, and Node 22.15 or later. Start the app from this folder:
 
-If a cancellation puts a hold at risk, that hall's volunteers are emailed, and her email about the cancellation says so too. **A corrected driving time sends no email,** even if it puts a hold at risk. That only shows in her date book, on the hall's calendar and in its volunteers' lists of halls.
+    stet run --watch
 
-The app can't know where she is between shows, so it allows for her last stop and each place that she may have set off for. That can refuse a night that she could make, and it knows of no other places, such as a detour of her own.
+It needs no settings, and prints each email in the terminal instead of sending it.
 
-    stet run --watch    # serves it at http://127.0.0.1:8081, and needs Node 22.15 or later
-    stet test           # runs the tests, and with --scripts tries the built app too
-    stet prove          # proves the claims
-    stet accept         # records the stored types after they change
+1. Open http://127.0.0.1:8081 and press "Create an account". Join as Mara, with `mara@example.com` and a password such as `a-password`. Enter the code that's printed in the terminal.
+2. Press "Try a sample tour". Mara's date book shows three weeks, and how many of its eight halls could have each night.
+3. Go to "Halls", and press "Copy link" beside Aldbeck Institute.
+4. Open that link in a private window, and create a second account in the same way, as Ann with `ann@example.com`. Press "Join and see the nights".
+5. As Ann, choose the first Tuesday and press "Reserve this night". It appears in Mara's date book, and her email appears in the terminal.
+6. Still as Ann, press "Give up this night" and then "Cancel the show".
+7. As Mara, go back to "Date book". A notice says that the Tuesday is free again, and that Birkrigg, Coldwath, Dunnerby and Hazelmoor could fill it. The other three halls are too far from home for two days' driving.
 
-It needs no settings. Create an account with the code that `stet run` prints, and press "Try a sample tour". An admin (below) only looks after accounts. Admins can demote or disable each other.
+## Limits
+The app doesn't know where she is between shows.
+- The route, its flags, the recheck after a cancellation and the check of new dates or limits all take her to set off from her last stop. **So a journey can be said to fit when she has already driven somewhere else, and can't make it from there.**
+- A booking or a move also allows for each place that she may have set off for, but not for a detour of her own or a hall that she has removed. Nothing warns her of that when she removes one.
+- That caution can refuse a night that she could make, and she can't overrule it. A show that she's already driving to may not be put off by a day, or booked again after it's cancelled by mistake.
+
+Some news isn't emailed.
+- **A corrected driving time sends no email,** even if it puts a hold at risk. That only shows in her date book, on the hall's calendar and in its volunteers' lists of halls.
+- A hall that has a show isn't told when she can no longer reach it. Her date book flags the journey, and she has to tell them.
+
+Tours and holds have bounds.
+- A hold's last day is before she leaves home, so **no night can be held once the tour has begun.** The tour's time zone is fixed from then too.
+- A tour lasts up to 366 nights, has up to 60 halls, and can't be deleted. A hall has one night on it at most.
+- Her daily driving is from half an hour to 12 hours, in tens of minutes. She can allow up to 30 shows in a row, and a drive can take up to 6,000 minutes.
+- A tour's or a hall's name has up to 80 characters, a person's up to 100, and notes or a reason up to 2,000. A very long word in a hall's name can overflow the page, especially on a phone.
+- Her tours can't overlap, but the sample doesn't count until she renames it. If she uses it for real under its own name, she can be booked twice for one night.
+
+An account and a server can fill up.
+- An account can store 200 tours and 10,000 lines of history, for good, and make 10,000 changes a day. Once a hall has 50 lines, not counting asks, only the performer can book, move or hold for it.
+- The calendars and notices leave out those quotas. So a hall can be shown a night as open, or be asked to fill it, and then be refused.
+- Anyone can make an account, so strangers can fill the server, and bookings are then refused. Cancelling, confirming, releasing, leaving a hall and replacing a link can use a small reserve. A cancellation with a long reason may not fit in it, and the message doesn't say that a shorter one would.
+
+Mail depends on the relay.
+- An email waits for as long as the relay is down or refuses it, and may arrive twice or out of order.
+- A hall can't be removed while an email about it waits for one of its volunteers. If their mailbox never takes it, she has to remove that volunteer first.
+- A performer can cause thousands of emails to her volunteers, who can only stop them by leaving the hall.
 
 ## What's proved
-The rules are stated in src/promises.stet, apart from the code that they judge. All of the proofs rely on Stet's store, sign-in and mail to work as they say, and share these gaps:
+`stet prove` proves these for every input. The rules that they use are stated in src/promises.stet, apart from the code that they judge.
+- A hall is given a night just when it fits, unless its booking has changed since the person looked, or a quota has been reached. The night has to be free, on offer and after today, and a show that has been played can't move. It mustn't make too many shows in a row, and she has to be able to drive each new journey, from wherever she may be.
+- A hall can cancel up to the day of its show, and that frees just the one night.
+- A hall's night or standing hold is only changed by its own volunteers or the performer, and nobody else can have a held night.
+- A new hold, a booking or a move fits however the other holds turn out. Confirming is checked against the booked shows alone, and a hold that isn't at risk passes that check.
+- Only its performer can change a tour. New dates or limits never leave out a show or a hold, or spoil a journey that fits. A new time zone neither ends a hold nor brings one back.
+- Given how the tour stands, a night is shown as open just when it fits and nobody holds it. A journey that's still to come is flagged just when she hasn't time for it. A cancelled night's notice offers just the other halls that it fits, of those with no night or hold.
+- Only the performer can ask a hall to fill a night, and that changes nothing but the history.
+- Her calls refuse everyone else, the site's staff included, and a hall's calls refuse all but her and its volunteers. A link's page and a volunteer's calendar give away no other link, no account's email address and nothing from the history, apart from where she may be.
+- Each email about a tour has one recipient. A volunteer's is addressed to someone who still volunteers for the hall that it's about.
+
+All of the proofs rely on Stet's store, sign-in and mail to work as they say, and share three gaps.
 - **They start from what's saved.** Saving the driving times as she typed them is only tested, and so are working out today's date and all that the page draws.
-- **What a line of the history says is only tested,** and so is reading it back. That's how the app finds the cancelled nights, the day on which she learned of each journey, and the places where she may be.
-- **A call can be refused before it gets to these rules.** That happens after an account's 10,000 changes in a day, or on a full server. Cancelling, confirming, releasing, leaving a hall and replacing a link can use a small reserve there, which may not take a long reason.
+- **What a line of the history says is only tested,** and so is reading it back. That's how the app finds the cancelled nights, the halls that it has asked, the day on which she learned of each journey, and the places where she may be.
+- **A call can be refused before it gets to these rules.** That happens after an account's 10,000 changes in a day, or on a full server.
 
-Of booking, moving and cancelling, in src/booking.stet and src/shows.stet:
-- A hall's volunteer or the performer is given a night just when it fits, unless the hall's booking has changed since they looked, or the history has reached a quota in NOTES.md.
-- A night fits if it's free, after today, within the tour and not a night off, the hall's show hasn't been played, it doesn't make too many shows in a row, and she can make each new journey. It also has to fit the holds, as below.
-- The new journeys are those to the show, on from it, and across the night that a move leaves. None of them counts today or an earlier day for driving.
-- A new journey from her last stop also has to fit from each of the places where she may be, setting off tomorrow.
-- No other hall gains or loses a night, and a refusal changes nothing.
-- They can cancel up to the day of the show, whatever journey that leaves, and it frees just the one night.
-
-Of holds, in src/holds.stet, src/booking.stet, src/hold_proofs.stet and src/warnings.stet:
-- Nobody else can hold, book or move to a held night.
-- Whichever holds are later confirmed, a new hold, booking or move gives her no journey that doesn't fit, and no run that's too long. Confirming is the exception, and is checked against the booked shows alone.
-- Before the tour, a hall with no night and no hold is given a hold just when the night fits and the history has room. Only the performer can choose its last day, within the bounds below, and otherwise it gets the usual one. Holding again before an old hold's lapse has been noted is only tested.
-- A hold can be released for as long as it lasts. Neither that nor confirming needs room in the history.
-- A hold that isn't at risk can be confirmed. A new one isn't at risk, and isn't put at risk by new dates or limits, or by another hall's hold, booking, move, confirmation, release or lapse. That's proved of each step's rule, and only tested of the saved holds through a whole season.
-- The holds that a cancellation is found to put at risk are just those that weren't before it, and are after it. Saving them in its line and emailing about them are only tested.
-
-Of asking a hall to fill a night, in src/asks.stet:
-- She can ask a hall just when it could fill a cancelled night, isn't the one that cancelled and has a volunteer other than her, and her history has room and no ask of that hall about that cancellation.
-- That each ask is then recorded is only tested. Its emails depend on that, and so does refusing a second ask.
-- Asking changes nothing but the history. Any line that it adds is an ask about that hall and night, and doesn't count toward the hall's 50. That every hall's calendar then stays the same is only tested.
-
-Of every change, in src/state.stet. The store also checks these on every save, with searches of its own, apart from the one for where she may be:
-- A hall's night is only changed by its volunteers or the performer.
-- Only they make, confirm or release its hold, and only she changes the last day. That day is from today to the day before she leaves.
-- A new hold, a booking or a move fits however the other holds turn out, unless it confirms a hold. A booking ends its hall's hold.
-- She can't take a held night off or remove its hall. New dates or limits never leave a hold out, have her leave by its last day, or spoil a run or a journey that it may be in.
-- Every journey that a booking or a move makes fits, by the days after today. A new next stop also fits from each place where she may be.
-- New dates or limits never spoil a journey that fits, counting all of its days. That they spoil none by the days after she learned of it is proved too, in src/tours.stet, but the store doesn't check it.
-- Every show is at one of the tour's halls, within its dates and not on a night off. A hall has one night at most, and there are never too many shows in a row.
-- Nothing is booked for today or earlier, and no show before today is moved or cancelled.
-- Only the performer asks a hall, and the history never has two asks of one hall about one cancellation. An ask leaves every night, hold and set-up as it was.
-- Only its performer changes a tour's set-up or its links, and nobody is made a volunteer by someone else. A volunteer can remove nobody but themselves.
-- A performer's tours never come to overlap, apart from a sample that she hasn't renamed. Tours that overlapped before this rule are let off, and telling which those are is only tested.
-- No account goes over its quota of tours, and only a cancellation or a hold's end adds to a full history. Once a hall has 50 lines, its volunteers can confirm a hold, but can't book, move or hold.
-- A tour's time zone only changes before it has begun by both zones. Each standing hold then keeps its night and its last day and is still standing, and no lapsed hold comes back. Working out the new midnight is only tested.
-- A tour is never deleted, and the history is never rewritten. Each change to its shows or holds adds a line there, unless a new zone only moves the moment of a lapse.
-
-Of what people are shown, in src/choices.stet, src/held_nights.stet, src/vacancies.stet, src/itinerary.stet and src/legs.stet. The minutes and the wording beside these answers are only tested:
-- A night is shown as open to a hall just when it fits and nobody holds it. That leaves out the quotas, so reserving it can still be refused.
-- A hold is said to be at risk just when a journey that she may have to or from it doesn't fit. Which journey is named is only tested.
-- After a cancellation, the journey across that night is rechecked. It's said to fit just when she can drive it on the days after she learned of it.
-- The route has every journey, and flags just those that are still to come and that she hasn't time for.
-- The recheck, the flags and the check of new dates or limits all take her to set off from her last stop. **So a journey can be said to fit when she has already driven somewhere else, and can't make it from there.**
-- The halls that could fill the night are just the others that have no night or hold, and that it fits.
-- A booked journey has a note that it changed late just when it has fewer days than lie between its stops. The note's place and day are only tested.
-
-Of who sees what, mostly in src/privacy.stet. It lists the queries and mutations by hand, and test/privacy_list.py fails if one with a `tour_id` is missing:
-- The performer's calls refuse everyone else, the site's staff included. A hall's calls refuse all but her and its volunteers, and a wrong link neither shows a tour nor joins a hall. No such refusal says whether the tour exists.
-- A link's page and a volunteer's calendar give away no other link, no other volunteer, no account's email address and nothing from the history, except that the calendar uses the places where she may be. What's read to find those leaves out who made each change, and why.
-- People's lists of their own tours and halls have nobody else's.
-- A volunteer can always leave their hall, and that changes nothing else that's saved, in src/volunteers.stet.
-
-Of emails, in src/letters.stet and src/privacy.stet:
-- Hers is addressed to the account that owns the line of the history, and a volunteer's to someone who volunteers for that line's hall when it's written. A warning goes to a volunteer of the hall that it was queued for. None has another recipient or an extra header.
-- Volunteers' emails use a copy of each line that has no reason in it. **That a cancellation's reason doesn't get into their email some other way is only tested.** So is all else about mail, including that a line's owner is the performer, and **that removing a hall never loses a waiting email.**
-
-## What's only checked or tested
-The store checks on every save, without a proof, that only staff set someone else's name.
-
-These are compared with a slow model on random seasons, in src/season.tests:
-- That the queries give those proved functions the right tour, shows, holds and date.
-- Reading from the history which nights were cancelled, on which day she learned of each journey, and where she may be.
-- That new dates, limits or time zones are accepted when they spoil nothing.
-- Which holds each cancellation warns of, and the mark in a volunteer's list of halls.
-- That each hold can be confirmed while it lasts, unless a cancellation or a driving time has put it at risk, and that each lapse is noted once, however late. The model tries every way that the holds could turn out.
-- Which halls the notice offers to ask, and that an ask changes no hall's calendar.
-- The note on a journey that changed late.
-- The performer's calendar, with its count of the halls that fit each night.
-
-Random changes, removals, departures and restarts are made while the relay is down, in src/outages.tests. Each volunteer then has to get just the emails and warnings that they're owed, and a hall's removal has to be refused just while one of its emails waits.
-
-These are played twice with a different secret, to see that no call answers an outsider differently. That leaves out how long a call takes and, for the whole tour, signing in:
-- A cancellation's reason, before the tour and during it, a hall's link, a volunteer's email address, and a whole tour against a stranger, an admin and a visitor.
-
-The rest is tested by hand-made scenes. That includes:
-- Working out today's date, and when a hold lapses, on either side of her midnight, also after a change between random time zones.
-- Saving the driving times, also from a form that's out of date.
-- That her date book offers to move a show whenever it can be cancelled, to the nights that its hall could have, on random books.
-- That the right link lets a volunteer join, and that a replaced one doesn't.
-- Who is emailed about which changes and what each email says, with a relay that's down or never confirms, a crash, and odd or random names and reasons.
-- The largest tour, a full history, 60 holds, 59 put at risk at once, 3,000 emails, 10,000 more waiting, a notice for every night and 16 bookings, holds or asks at once, on the built server, in test/limits.py.
-- Cancelling, confirming, releasing and leaving once the server's memory is full, and their emails, in slow/full_server.py, which is run by hand.
-- Halls booking at once, lost replies, restarts, and all that the page shows.
+## What's only tested
+- Volunteers' emails are written from a copy of each line that's proved to have no reason in it. **That a cancellation's reason doesn't get into their email some other way is only tested.** So is all else about mail, including who is emailed what, and **that removing a hall never loses a waiting email.**
+- Random seasons are compared with a slow model, in src/season.tests. They check that the queries give the proved functions the right facts, that harmless changes to a tour are accepted, and that only a cancellation or a driving time puts a saved hold at risk.
+- Scenes are played twice with a different secret, in src/access.tests, to see that no call answers an outsider differently. That leaves out how long a call takes.
+- The store checks on every save, without a proof, that only staff set someone else's name.
+- Other scenes cover the wording and the minutes that are shown, joining by a link, halls that book at once, lost replies, restarts and outages.
+- test/limits.py takes the built server to its limits. slow/full_server.py fills its memory, and is run by hand. Backups haven't been tried.
 
 ## Reading the code
-In src/, start with terms, route, promises, prospects and booking, which are plain functions, and then state, access and whereabouts. Emails are queued in outbox and written in letters. Most of the other files there export what the screens in site/src/ call.
+    stet test      # runs the tests, and with --scripts tries the built app too
+    stet prove     # proves the claims
+    stet accept    # records the saved types after they change
+
+In src/, start with terms, route, promises, prospects and booking, which are plain functions. Then read state and its parts in src/state/, which have each subject's saved types and the rules that are checked on every save. After those come access, which says who may do what, and snapshot and whereabouts, which say how a tour stands today.
+
+Emails are queued in outbox and written in letters. Most of the other files export what the screens in site/src/ call, and endpoints lists those. The tests share the helpers in fixtures.tests, scenery.tests and inbox.tests.
 
 The page uses Stet's look, data_table, combobox, dialog, toasts, icons, avatar and relative_time. It leaves out tabs, since each of a tour's sections is a screen with its own address, and tooltips, since the reason that a night is closed has to be readable on a phone. The calendar and the driving times aren't data tables, since one is a grid of buttons and the other is a form.
 
@@ -119,5 +89,5 @@ For a hosting service, run `stet release --verify --target x86_64-linux-gnu` and
 - HOST=0.0.0.0 serves other machines, and PORT is 8080 by default. HOSTS lists the names that people call it by, separated by commas, such as notes.example.com or a router's nas.lan or nas.fritz.box. The server refuses any other, apart from an address or a local name such as localhost.
 - STET_BEHIND_PROXY=https says that a proxy in front of it handles TLS. With no proxy, as on a local network, set it to `none`. Passwords and cookies then travel unencrypted. A hall's link is a path under /join/, so keep those out of a proxy's log.
 - DATA is the folder that it saves in, which has to be on a disk that lasts. After the first start, set DATA_THERE=1, so that it won't start empty if that disk is missing. Back it up with `out/backup --from FOLDER --to NEW_FOLDER`, and never with cp.
-- ADMIN_EMAIL and ADMIN_PASSWORD add an admin. Use an address that's yours, since its mail can reset the password. If no admin can sign in, a new address adds another.
+- ADMIN_EMAIL and ADMIN_PASSWORD add an admin, who only looks after accounts. Admins can demote or disable each other. Use an address that's yours, since its mail can reset the password. If no admin can sign in, a new address adds another.
 - SMTP is the mail relay's HOST:PORT, and SMTP_LOGIN is user:password@HOST if it needs a login. MAIL_FROM is the sender's address, and SITE_URL is where a mail's links lead. With none of those, or with SMTP=log, mail is printed in the log instead, including the reasons for cancellations, so only do that on your own machine.

@@ -1,6 +1,6 @@
-import test_tabs { css }
-import server/scenarios
-import ./account { joined }
+import test_tabs { css, open_tab }
+import server/scenarios { becomes_true }
+import ./account { join_by_form, joined }
 import ./main { play }
 import ./volunteers
 
@@ -25,5 +25,38 @@ test "each of the sample's halls has a link of its own" with scenarios {
     for hall in listed {
       ann.send(Server.volunteers.join(id, hall.number, hall.link_code))
     }
+  })
+}
+
+test "README.md's example runs as it's written" with scenarios, test_tabs {
+  play(() => {
+    mara = open_tab("/")
+    join_by_form(mara, "mara")
+    mara.click("Try a sample tour")
+    mara.click("Halls")
+    expect mara.is_visible("Copy link for Aldbeck Institute")
+    mara.click("Manage Aldbeck Institute")
+    link = mara.value("Link for volunteers")
+    mara.click("Done")
+
+    ann = open_tab(
+      "/join/{link.cut_text("/join/").1 else panic("it's a link")}",
+      browser: "private",
+    )
+    join_by_form(ann, "ann")
+    ann.click("Join and see the nights")
+    ann.click("Tue 30 Mar: Open")
+    ann.click("Reserve this night")
+    ann.click("Give up this night")
+    ann.click("Cancel the show")
+
+    mara.click("Date book")
+    expect becomes_true(15s, () => mara.is_visible("Tue 30 Mar is free again"))
+    expect mara.texts(css(".candidates b")) == [
+      "Birkrigg Memorial Hall",
+      "Coldwath Reading Room",
+      "Dunnerby Village Hall",
+      "Hazelmoor Parish Room",
+    ]
   })
 }
