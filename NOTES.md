@@ -62,7 +62,7 @@ None.
 - "Today" and "her midnight" are by the tour's time zone, which she chooses from those that the server knows. A new tour is offered her browser's, or UTC if that's unknown. A saved zone that the server doesn't know counts as UTC, and is shown as that.
 - A new zone is refused once the tour has begun by either zone, or if a standing hold's last day is already over in the new one. If she changes the day that she leaves in the same save, the earlier of the two counts. Otherwise holds keep their last days and lapse at its midnight. The change has no line of history and no email, though a lapse that had yet to be noted is noted then.
 - She can move a show from her date book for as long as she can cancel it. She's shown the hall's own choices, and it's an ordinary move.
-- A hall can only be removed while it has no night and no hold. The history, a notice and an ask name a hall as it was called at the time.
+- A hall can only be removed while it has no night and no hold. A line of the history keeps the name that its hall had at the time, and a notice and an ask use that for the hall that cancelled.
 - Removing a volunteer replaces the hall's link. A volunteer can also leave from the hall's calendar, and is asked first. The link then stays the same, the hall keeps its night or hold, and there's no line of history and no email.
 - Each booking, move, cancellation or ask is a line of the history, and so is each hold that's made, changed, released or lapses. The quotas on lines never hold back a cancellation, or confirming, releasing or lapsing a hold.
 - Bookings, cancellations and holds show on everyone's screens at once. The page asks before she leaves driving times, dates or limits unsaved.
