@@ -1,6 +1,5 @@
-// The tests that state/holds.stet puts each change through. Like those in
-// show_rules.stet, they look only at what would be saved, and share no search with the booking
-// code.
+// The tests that state/holds.stet puts each change through. Like those in show_rules.stet, they
+// look only at what would be saved, and share no search with the booking code.
 import ./promises
 import ./prospects { Holds }
 import ./route { Shows }
